@@ -1,0 +1,2 @@
+# The Morning After the Batch
+A full-screen recovery queue for failed overnight jobs.

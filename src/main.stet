@@ -1,0 +1,59 @@
+// morning JOBS
+//
+// Helps an operator to recover from a night of failed batch jobs.
+import cli
+import io
+import screen_io { ScreenIo }
+import system
+import terminal
+import extra/term_ui as ui
+import ./app { App }
+import ./jobs { BadInput, Catalog }
+import ./view
+
+// Plans the recovery from a night of failed batch jobs.
+data Options {
+  jobs: cli.File,  // a CSV file of what each job uses and produces
+}
+
+Options is cli.Cli { jobs as "JOBS" }
+
+type Failure { message: Text }
+
+// How long the program has to finish after a signal such as SIGTERM.
+const time_to_stop = 5s
+
+// Takes over the terminal, runs the view until it ends, and then puts the terminal back.
+fn run_on_screen(edit app: App) -> ui.Ending {
+  (ending, received) = terminal.full_screen(time_to_stop, screen => with ScreenIo = screen.io() {
+    ui.run(edit app, (edit draft, edit provider) => with ui.View = edit provider {
+      view.show(edit draft)
+    })
+  })
+
+  // If a signal stopped the program, it exits by that signal once main has returned.
+  if received is some(signal) { Signals.exit_with_signal(signal) }
+  ending
+}
+
+fn read_input<T: Owned>(file: cli.File, parse: fn(Str) -> T fails BadInput) -> T {
+  text = io.read_text(file.path()) catch e { fail Failure { message: "{e.unquoted()}" } }
+  parse(text) catch e { fail Failure { message: "{file.text()}: {e.message}" } }
+}
+
+fn run(options: Options) -> u8 {
+  var app = App.new(read_input(options.jobs, text => Catalog.parse(text)))
+  ending = run_on_screen(edit app) catch e {
+    fail Failure { message: "can't use the terminal: {e}" }
+  }
+
+  match ending {
+    :quit => 0
+    :interrupted => 130  // as a shell reports Ctrl-C
+  }
+}
+
+fn main() -> u8 {
+  options = cli.read<Options>("morning") catch e { return cli.report(e) }
+  run(options) catch e { io.report(1, "morning: {system.unquoted_line(e.message)}") }
+}

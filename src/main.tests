@@ -1,0 +1,56 @@
+// These tests run the real main on a fake terminal. Time is simulated, so waiting takes no time.
+import sockets { FakeSignals }
+import system { FakeDisk, FakeEnv, FakeLog, FakeStdin, FakeStdout }
+import unix { FakeTerminal }
+
+const jobs_file = """
+  job,minutes,repeat,deadline,uses,produces
+  extract,50,safe,,,policies
+  print,30,unsafe,08:30,policies,
+  """
+
+fn disk_with_inputs() -> FakeDisk {
+  var disk = FakeDisk.new()
+  disk.files["jobs.csv"] = copy jobs_file.bytes
+  disk
+}
+
+with Env = FakeEnv { arguments: ["jobs.csv"] },
+  Fs, Disk, FileInfo, FileControl = disk_with_inputs(),
+  Log = FakeLog.new(),
+  Signals = FakeSignals.new(),
+  Stdin = FakeStdin { input: [], stays_open: true },
+  Stdout, Console = FakeStdout.new(),
+  Terminal = FakeTerminal.new()
+
+test "q quits, and the terminal is put back" {
+  run_as_written()  // If the q were lost, the program would rightly keep running.
+  Stdin.after(1s, "q")
+  expect main() == 0 and Terminal.mode is :normal
+  expect Stdout.out.contains("extract")
+}
+
+test "Ctrl-C isn't a success" {
+  run_as_written()
+  Stdin.after(1s, "\x03")
+  expect main() == 130
+}
+
+test "the terminal is put back after SIGTERM" {
+  run_as_written()  // If the signal were lost, the program would rightly keep running.
+  Signals.after(1s, :term)
+  _ = main()
+  expect Terminal.mode is :normal and Signals.exit_signal == :term
+}
+
+test "it says so if there's no terminal" {
+  run_as_written()
+  Terminal.attached = false
+  expect main() == 1 and Log.lines.any(line => line.contains("can't use the terminal"))
+}
+
+test "a bad input is reported with its file's name" {
+  run_as_written()
+  Fs.files["jobs.csv"] = copy (jobs_file + "\nprint,1,safe,,,").bytes
+  expect main() == 1 and Log.lines == ["morning: jobs.csv: print is listed twice"]
+}
