@@ -1,4 +1,4 @@
-// morning JOBS
+// morning JOBS LOG
 //
 // Helps an operator to recover from a night of failed batch jobs.
 import cli
@@ -6,17 +6,20 @@ import io
 import screen_io { ScreenIo }
 import system
 import terminal
+import zone
 import extra/term_ui as ui
 import ./app { App }
 import ./jobs { BadInput, Catalog }
+import ./run_log
 import ./view
 
 // Plans the recovery from a night of failed batch jobs.
 data Options {
   jobs: cli.File,  // a CSV file of what each job uses and produces
+  log: cli.File,   // the night's run log
 }
 
-Options is cli.Cli { jobs as "JOBS" }
+Options is cli.Cli { jobs as "JOBS", log as "LOG" }
 
 type Failure { message: Text }
 
@@ -42,7 +45,10 @@ fn read_input<T: Owned>(file: cli.File, parse: fn(Str) -> T fails BadInput) -> T
 }
 
 fn run(options: Options) -> u8 {
-  var app = App.new(read_input(options.jobs, text => Catalog.parse(text)))
+  local = zone.local(system.time_zone()) catch e { fail Failure { message: "{e}" } }
+  catalog = read_input(options.jobs, text => Catalog.parse(text))
+  log = read_input(options.log, text => run_log.parse(text, catalog, local))
+  var app = App.new(catalog, log)
   ending = run_on_screen(edit app) catch e {
     fail Failure { message: "can't use the terminal: {e}" }
   }

@@ -9,13 +9,19 @@ const jobs_file = """
   print,30,unsafe,08:30,policies,
   """
 
+const log_file = """
+  2027-01-07 01:00 extract failed no database
+  2027-01-07 01:01 print skipped
+  """
+
 fn disk_with_inputs() -> FakeDisk {
   var disk = FakeDisk.new()
   disk.files["jobs.csv"] = copy jobs_file.bytes
+  disk.files["night.log"] = copy log_file.bytes
   disk
 }
 
-with Env = FakeEnv { arguments: ["jobs.csv"] },
+with Env = FakeEnv { arguments: ["jobs.csv", "night.log"] },
   Fs, Disk, FileInfo, FileControl = disk_with_inputs(),
   Log = FakeLog.new(),
   Signals = FakeSignals.new(),
@@ -27,7 +33,7 @@ test "q quits, and the terminal is put back" {
   run_as_written()  // If the q were lost, the program would rightly keep running.
   Stdin.after(1s, "q")
   expect main() == 0 and Terminal.mode is :normal
-  expect Stdout.out.contains("extract")
+  expect Stdout.out.contains("no database")
 }
 
 test "Ctrl-C isn't a success" {

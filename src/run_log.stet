@@ -1,0 +1,111 @@
+// The night's run log: one event on each line, such as
+//
+//     2027-01-07 01:12 extract_policies failed ORA-01555: snapshot too old
+import zone { Zone }
+import ./jobs { BadInput, Catalog, Job, JobId }
+
+pub table Outcome | description: Str {
+  succeeded       | "succeeded"
+  failed          | "failed"
+  skipped         | "was skipped"
+  unfinished      | "started and never ended, so it may still be running"
+  never_ran       | "isn't in the log"
+  // It reported success, but it can't have read its feeder's final output.
+  ran_early       | "ran before its inputs were ready"
+}
+
+// How a job's last attempt ended, and what the log said about that.
+pub data Run { outcome: Outcome, message: Text = "" }
+
+// `runs` has an item for each job of the catalog.
+pub data RunLog { began: Moment, runs: List<Run> }
+
+type EventKind = started | ok | failed | skipped
+data Event { at: Moment, job: JobId, kind: EventKind, message: Text }
+
+// `start` and `end` are positions in the night's events.
+data Attempt { run: Run, start: Size = 0, end: Size = 0 }
+
+pub fn parse(text: Str, catalog: Catalog, local: Zone) -> RunLog {
+  var events = parse_events(text, catalog.jobs, local)
+
+  // The logs of several machines may have been joined. Ties keep the order of their lines.
+  events.sort_by(event => event.at)
+  first = events.first() else fail BadInput { message: "it has no events" }
+  attempts = last_attempts(events, catalog.jobs.size)
+  runs = List.filled_by(attempts.size, id => judge(catalog.jobs, attempts, id))
+  RunLog { began: first.at, runs }
+}
+
+pub fn Run.describe(self) -> Text {
+  if @message.is_empty() { @outcome.description } else { "{@outcome.description}: {@message}" }
+}
+
+fn parse_events(text: Str, jobs: [Job], local: Zone) -> List<Event> {
+  var ids = Map<Text, JobId>(), events = List<Event>()
+  for id, job in jobs { ids[job.name] = id }
+  for index, line in text.trim_prefix("\u{feff}").lines() {
+    if line.is_blank() or line.starts_with("#") { continue }
+    event = parse_event(line, ids, local, events.last()?.at) catch e {
+      fail BadInput { message: "line {index + 1}: {e.message}" }
+    }
+
+    events.push(event)
+  }
+
+  events
+}
+
+fn parse_event(line: Str, ids: Map<Text, JobId>, local: Zone, previous: Moment?) -> Event {
+  words = line.words().list()
+  [date, time_of_day, name, kind_name, ..] = words
+    else fail BadInput { message: "expected a date, a time, a job and an event" }
+
+  at = parse_time("{date} {time_of_day}", local, previous)
+    else fail BadInput { message: "expected a date and a time, such as 2027-01-07 01:30" }
+  job = ids.get(name) else fail BadInput { message: "{name} isn't in the jobs file" }
+  kind = EventKind.from_name(kind_name.lower_ascii())
+    else fail BadInput { message: "expected started, ok, failed or skipped, and not {kind_name}" }
+  Event { at, job, kind, message: words[4..].join(" ") }
+}
+
+fn parse_time(text: Str, local: Zone, previous: Moment?) -> Moment? {
+  match (try zone.parse_iso8601(text)).moment_in(local) {
+    :unique(at) | :skipped(_, at) => at
+    // When the clocks go back an hour comes twice, and only the line before can say which this is.
+    :ambiguous(first, second) => if first < (previous else first) { second } else { first }
+  }
+}
+
+fn last_attempts(events: [Event], job_count: Size) -> List<Attempt> {
+  var attempts = List.filled(job_count, Attempt { run: Run { outcome: :never_ran } })
+  for position, event in events {
+    edit attempt = attempts[event.job]
+
+    // A skip touches no file, so what an earlier attempt did still stands.
+    if event.kind is :skipped and attempt.run.outcome is not :never_ran { continue }
+    if event.kind is :started or attempt.run.outcome is not :unfinished { attempt.start = position }
+    attempt.end = position
+    attempt.run = Run { outcome: outcome_after(event.kind), message: event.message }
+  }
+
+  attempts
+}
+
+table outcome_after(kind: EventKind) -> Outcome {
+  :started => :unfinished
+  :ok      => :succeeded
+  :failed  => :failed
+  :skipped => :skipped
+}
+
+// A job that began before a feeder's success read an old file, though both are logged as ok.
+fn judge(jobs: [Job], attempts: [Attempt], id: JobId) -> Run {
+  attempt = attempts[id]
+  if attempt.run.outcome is not :succeeded { return attempt.run }
+  late_feeder = jobs[id].feeders.first_where(feeder => {
+    attempts[feeder].run.outcome is :succeeded and attempts[feeder].end > attempt.start
+  }) else return attempt.run
+
+  Run { outcome: :ran_early, message: "{jobs[late_feeder].name} finished later" }
+}

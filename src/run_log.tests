@@ -1,0 +1,59 @@
+const two_jobs = "job,minutes,repeat,deadline,uses,produces\na,1,safe,,,x\nb,1,safe,,x,"
+
+fn read_log(text: Str) -> RunLog {
+  london = zone.parse_posix("GMT0BST,M3.5.0/1,M10.5.0") else panic("that's a zone")
+  parse(text, Catalog.parse(two_jobs), london)
+}
+
+// Returns the outcomes of a and b, after events such as "01:00 a ok".
+fn outcomes(events: [Str], date: Str = "2027-01-07") -> List<Outcome> {
+  read_log(events.map(event => "{date} {event}").join("\n")).runs.map(run => run.outcome)
+}
+
+fn refusal(text: Str) -> Text {
+  _ = read_log(text) catch e { return e.message }
+  "accepted"
+}
+
+test "a job's last attempt counts" {
+  expect outcomes(["01:00 a failed", "01:10 a OK", "01:20 b ok"]) == [:succeeded, :succeeded]
+  expect outcomes(["01:00 a ok", "01:10 a failed", "01:20 b skipped"]) == [:failed, :skipped]
+  expect outcomes(["01:00 a ok", "01:10 a started"]) == [:unfinished, :never_ran]
+}
+
+test "a skip doesn't hide an earlier attempt" {
+  expect outcomes(["01:00 a ok", "01:05 b started", "01:10 a skipped", "01:20 b skipped"])
+    == [:succeeded, :unfinished]
+}
+
+test "events are taken in order of time, and ties in order of their lines" {
+  expect outcomes(["01:20 b ok", "01:10 a ok", "01:00 a failed"]) == [:succeeded, :succeeded]
+  expect outcomes(["01:00 a ok", "01:00 b started", "01:00 b ok"]) == [:succeeded, :succeeded]
+  expect outcomes(["02:00+02:00 a failed", "01:00:30Z a ok"])[0] == :succeeded
+}
+
+test "a success that began before its feeder's isn't trusted" {
+  expect outcomes(["01:00 a failed", "01:10 b ok", "01:20 a ok"]) == [:succeeded, :ran_early]
+  expect outcomes(["01:00 b started", "01:10 a ok", "01:20 b ok"]) == [:succeeded, :ran_early]
+  expect outcomes(["01:00 b ok", "01:10 a ok", "01:20 b ok"]) == [:succeeded, :succeeded]
+}
+
+test "the hour that comes twice in October keeps its order" {
+  expect outcomes(["01:50 a failed", "01:10 a ok"], "2027-10-31")[0] == :succeeded
+}
+
+test "comments and blank lines are passed over, and a message is kept" {
+  log = read_log("\u{feff}# night 7\r\n\r\n2027-01-07 01:00  a  failed disk full\r\n")
+  expect log.runs[0].describe() == "failed: disk full"
+  expect "{log.began}".starts_with("2027-01-07T01:00:00")
+}
+
+test "a line that can't be understood is refused" {
+  expect refusal("") == "it has no events"
+  expect refusal("\na ok") == "line 2: expected a date, a time, a job and an event"
+  expect refusal("2027-02-30 01:00 a ok").starts_with("line 1: expected a date and a time")
+  expect refusal("2027-01-07 01:00 c ok") == "line 1: c isn't in the jobs file"
+  expect refusal("2027-01-07 01:00 a done").ends_with("or skipped, and not done")
+}
+
+test "no text makes the reader panic" (text: Text) { _ = refusal("2027-01-07 {text}") }
