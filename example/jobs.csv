@@ -47,7 +47,6 @@ extract_solvency,15,safe,,reserves.dat,solvency.csv
 load_warehouse,45,safe,,movements.dat policies.dat ledger.dat,warehouse.db
 refresh_dashboards,10,safe,,warehouse.db,dashboards.cube
 build_management_pack,10,safe,,dashboards.cube,management.pdf
-back_up_warehouse,30,safe,,warehouse.db,warehouse.bak
 load_broker_sales,10,safe,,broker_sales.csv,sales.dat
 calculate_commission,15,safe,,sales.dat,commission.dat
 compose_broker_statements,10,safe,,commission.dat,broker_statements.pdf

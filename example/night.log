@@ -62,7 +62,6 @@
 2027-01-07 02:33 report_cash failed reconciled.dat is not dated today
 2027-01-07 02:33 find_arrears failed reconciled.dat is not dated today
 2027-01-07 02:33 refresh_dashboards failed warehouse.db is not dated today
-2027-01-07 02:33 back_up_warehouse failed warehouse.db is not dated today
 2027-01-07 02:34 compose_arrears_letters failed arrears.dat is not dated today
 2027-01-07 02:34 build_management_pack failed dashboards.cube is not dated today
 2027-01-07 02:35 print_arrears_letters skipped

@@ -1,13 +1,43 @@
-// The state of the interface. This module knows nothing about the screen.
-import ./jobs { Catalog }
-import ./run_log { RunLog }
+// The state of the interface, and what the operator can do to it. This module knows nothing about
+// the screen.
+import ./jobs { JobId }
+import ./night { Cause, Night }
+
+// A line of the queue, which is a cause itself or a failure that's shown under it.
+pub data QueueRow { cause: Cause, job: JobId }
 
 pub type App {
-  pub readonly catalog: Frozen<Catalog>,
-  pub readonly log: Frozen<RunLog>,
-  pub selected: Size = 0,
+  pub readonly night: Frozen<Night>,
+  pub readonly causes: List<Cause>,
+  pub readonly rows: List<QueueRow> = [],
+  pub readonly selected_row: Size = 0,
+  pub readonly unfolded: Set<JobId> = Set(),
 }
 
-pub fn App.new(take catalog: Catalog, take log: RunLog) -> App {
-  App { catalog: Frozen.of(catalog), log: Frozen.of(log) }
+pub fn App.new(take night: Night) -> App {
+  var app = App { causes: night.causes(), night: Frozen.of(night) }
+  app.list_rows()
+  app
+}
+
+// This is none only if nothing failed.
+pub fn App.selected_cause(self) -> JobId? { @rows.get(@selected_row)?.cause.job }
+
+pub fn App.select_row(edit self, row: Size) { @selected_row = row }
+
+// Shows or hides the selected cause's knock-on failures.
+pub fn App.toggle_fold(edit self) {
+  cause = @selected_cause() else return
+  if @unfolded.has(cause) { _ = @unfolded.swap_remove(cause) } else { @unfolded.add(cause) }
+  @list_rows()
+  @selected_row = @rows.find_where(row => row.job == cause) else panic("each cause has a row")
+}
+
+fn App.list_rows(edit self) {
+  @rows.clear()
+  for cause in @causes {
+    @rows.push(QueueRow { cause, job: cause.job })
+    if not @unfolded.has(cause.job) { continue }
+    for job in @night.knock_ons(cause.job) { @rows.push(QueueRow { cause, job }) }
+  }
 }

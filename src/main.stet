@@ -10,6 +10,7 @@ import zone
 import extra/term_ui as ui
 import ./app { App }
 import ./jobs { BadInput, Catalog }
+import ./night { Night }
 import ./run_log
 import ./view
 
@@ -48,7 +49,7 @@ fn run(options: Options) -> u8 {
   local = zone.local(system.time_zone()) catch e { fail Failure { message: "{e}" } }
   catalog = read_input(options.jobs, text => Catalog.parse(text))
   log = read_input(options.log, text => run_log.parse(text, catalog, local))
-  var app = App.new(catalog, log)
+  var app = App.new(Night.new(catalog, log, local))
   ending = run_on_screen(edit app) catch e {
     fail Failure { message: "can't use the terminal: {e}" }
   }

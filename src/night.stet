@@ -1,0 +1,94 @@
+// What happened last night, and which failures caused the others.
+import graph { Graph }
+import zone { Zone }
+import ./jobs { Catalog, Job, JobId }
+import ./run_log { Run, RunLog }
+import ./wall_clock
+
+pub data Deadline { job: JobId, due: Moment }
+
+pub type Night {
+  pub readonly jobs: List<Job>,
+  pub readonly runs: List<Run>,
+  pub readonly began: Moment,
+  // Earliest first.
+  pub readonly deadlines: List<Deadline>,
+  // Leads from each job to the jobs that it feeds.
+  consumers: Graph,
+}
+  claim @runs.size == @jobs.size
+  claim every id, job in @jobs {
+    every feeder in job.feeders { feeder < id }
+  }
+
+pub data Cause { job: JobId, knock_on_count: Size }
+
+pub fn Night.new(catalog: Catalog, log: RunLog, local: Zone) -> Night {
+  require log.runs.size == catalog.jobs.size
+
+  var deadlines = List<Deadline>()
+  for id, job in catalog.jobs {
+    wanted = job.deadline else continue
+    deadlines.push(Deadline { job: id, due: wall_clock.next_time(local, log.began, wanted) })
+  }
+
+  deadlines.sort_by(deadline => deadline.due)
+  feeders = Graph.of(catalog.jobs, (edges, job) => for id in job.feeders { edges.add(id) })
+  Night {
+    jobs: catalog.jobs,
+    runs: log.runs,
+    began: log.began,
+    deadlines,
+    consumers: feeders.reversed(),
+  }
+}
+
+// Any outcome but a success counts, since each leaves the job without a result for today.
+pub fn Night.has_failed(self, id: JobId) -> Bool { @runs[id].outcome is not :succeeded }
+
+// A cause is a failure that no other failure explains.
+pub fn Night.is_cause(self, id: JobId) -> Bool {
+  @has_failed(id) and not @jobs[id].feeders.any(feeder => @has_failed(feeder))
+}
+
+pub fn Night.failure_count(self) -> Size { @runs.count(run => run.outcome is not :succeeded) }
+
+// Returns the causes, most urgent first: by the first deadline that depends on each, and then by
+// how many failures it explains.
+pub fn Night.causes(self) -> List<Cause> {
+  var causes = List<Cause>()
+  for id in 0..@jobs.size {
+    if @is_cause(id) {
+      causes.push(Cause { job: id, knock_on_count: @knock_ons(id).size })
+    }
+  }
+
+  ranks = @deadline_ranks()
+  causes.sort_by(cause => (ranks[cause.job], -cause.knock_on_count))
+  causes
+}
+
+// Returns the failures that an unbroken chain of failures leads to from this job.
+pub fn Night.knock_ons(self, cause: JobId) -> List<JobId> {
+  @reached_from(cause, id => @has_failed(id))
+}
+
+// Returns every job that depends on this one, however indirectly.
+pub fn Night.downstream(self, id: JobId) -> List<JobId> { @reached_from(id, _ => true) }
+
+fn Night.reached_from(self, start: JobId, should_enter: fn(JobId) -> Bool) -> List<JobId> {
+  var is_marked = List.filled(@jobs.size, false)
+  reached = @consumers.mark_reached(edit is_marked, [start], (_, id) => should_enter(id))
+  reached.filter(id => id != start).map(id => JobId(id)).sorted()
+}
+
+// For each job, the position in `deadlines` of the first that depends on it, or else their count.
+fn Night.deadline_ranks(self) -> List<Size> {
+  var ranks = List<Size>.filled(@jobs.size, @deadlines.size)
+  for rank, deadline in @deadlines { ranks[deadline.job] = rank }
+  for id, job in reverse @jobs {
+    for feeder in job.feeders { ranks[feeder] = min(ranks[feeder], ranks[id]) }
+  }
+
+  ranks
+}

@@ -1,0 +1,34 @@
+// Nights for the other tests to use.
+import zone { Zone }
+import ./jobs { Catalog, JobId }
+import ./night { Night }
+import ./run_log
+
+const example_jobs: Str = embed "../example/jobs.csv"
+const example_log: Str = embed "../example/night.log"
+
+pub fn parse_night(jobs_file: Str, log_file: Str) -> Night {
+  catalog = Catalog.parse(jobs_file)
+  Night.new(catalog, run_log.parse(log_file, catalog, Zone.new_utc()), Zone.new_utc())
+}
+
+// The insurer's night in example/, with its forty failures.
+pub fn example_night() -> Night { parse_night(example_jobs, example_log) }
+
+// Each row is a line of the jobs file, after the job's event in the log, as in "ok a,5,safe,,,x".
+pub fn night_of(rows: [Str]) -> Night {
+  var jobs_file = "job,minutes,repeat,deadline,uses,produces\n", log_file = ""
+  for row in rows {
+    (event, some(line)) = row.cut(' ') else panic("a row begins with an event")
+    jobs_file.add("{line}\n")
+    log_file.add("2027-01-07 01:00 {line.cut(',').0} {event}\n")
+  }
+
+  parse_night(jobs_file, log_file)
+}
+
+pub fn id_of(batch: Night, name: Str) -> JobId {
+  batch.jobs.find_where(job => job.name == name) else panic("there's no job {name}")
+}
+
+pub fn names_of(batch: Night, ids: [JobId]) -> Text { ids.map(id => batch.jobs[id].name).join(" ") }

@@ -1,0 +1,28 @@
+// Times of day as the operator reads and writes them.
+import time { TimeOfDay }
+import zone { LocalTime, Zone }
+
+// Returns the first time that the clock shows `wanted`, at or after `from`.
+pub fn next_time(local: Zone, from: Moment, wanted: TimeOfDay) -> Moment {
+  today = local.to_local(from).date
+  at = moment_of(local, LocalTime { date: today, time: wanted })
+  if at >= from { return at }
+
+  // The calendar ends with the year 9999.
+  tomorrow = today.plus_days(1) else return at + 24h
+  moment_of(local, LocalTime { date: tomorrow, time: wanted })
+}
+
+fn moment_of(local: Zone, wall: LocalTime) -> Moment {
+  match local.to_moment(wall) {
+    :unique(at) | :ambiguous(at, _) | :skipped(_, at) => at
+  }
+}
+
+test "a time of day is the next one, even across midnight and a change of the clocks" {
+  london = zone.parse_posix("GMT0BST,M3.5.0/1,M10.5.0") else panic("that's a zone")
+  evening = time.parse("2027-03-27T23:00:00Z") else panic("that's a time")
+  expect next_time(london, evening, time.time_of_day(evening)) == evening
+  expect next_time(london, evening, time.time_of_day(evening + 30m)) == evening + 30m
+  expect next_time(london, evening, time.time_of_day(evening + 9h)) == evening + 8h
+}
