@@ -46,6 +46,9 @@ pub fn Night.new(catalog: Catalog, log: RunLog, local: Zone) -> Night {
 // Any outcome but a success counts, since each leaves the job without a result for today.
 pub fn Night.has_failed(self, id: JobId) -> Bool { @runs[id].outcome is not :succeeded }
 
+// A job that ran early counts as failed, but it did leave a result that others may have used.
+pub fn Night.has_result(self, id: JobId) -> Bool { @runs[id].outcome is :succeeded | :ran_early }
+
 // A cause is a failure that no other failure explains.
 pub fn Night.is_cause(self, id: JobId) -> Bool {
   @has_failed(id) and not @jobs[id].feeders.any(feeder => @has_failed(feeder))

@@ -1,0 +1,49 @@
+// What the operator has decided. A choice for a cause and an answer for an unsafe job are kept
+// apart, so that making one can never count as giving the other.
+import ./jobs { JobId }
+
+pub table Choice | title: Str {
+  rerun          | "rerun"
+  yesterday      | "yesterday's data"
+  hold           | "hold"
+}
+
+// For a job that's unsafe to repeat. `keep` goes on with the result that it made last night.
+pub type Answer = confirmed | keep
+
+pub type Decisions {
+  pub readonly choices: Map<JobId, Choice> = Map(),
+  pub readonly answers: Map<JobId, Answer> = Map(),
+}
+
+pub fn Decisions.new() -> Decisions { Decisions {} }
+
+// An answer was given for certain inputs, so a new choice withdraws those that it affects: the
+// cause's own, and those of the jobs in `downstream`.
+pub fn Decisions.choose(edit self, cause: JobId, choice: Choice, downstream: [JobId]) {
+  if @choices.get(cause) == choice { return }
+  @choices[cause] = choice
+  @withdraw(cause, downstream)
+}
+
+// A new answer changes what the jobs downstream will read, so it withdraws theirs too.
+pub fn Decisions.answer(edit self, job: JobId, answer: Answer, downstream: [JobId]) {
+  if @answers.get(job) == answer { return }
+  @withdraw(job, downstream)
+  @answers[job] = answer
+}
+
+pub fn Decisions.withdraw(edit self, job: JobId, downstream: [JobId]) {
+  _ = @answers.swap_remove(job)
+  for id in downstream { _ = @answers.swap_remove(id) }
+}
+
+test "a new choice withdraws the answers that it affects, and no others" {
+  var decisions = Decisions.new()
+  decisions.choose(0, :rerun, [1])
+  for id in 0..3 { decisions.answer(id, :confirmed, []) }
+  decisions.choose(0, :rerun, [1])
+  expect decisions.answers.size == 3
+  decisions.choose(0, :yesterday, [1])
+  expect decisions.answers.keys() == [2]
+}

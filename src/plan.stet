@@ -1,0 +1,117 @@
+// What the operator's decisions mean for every job.
+import ./decisions { Decisions }
+import ./jobs { JobId }
+import ./night { Night }
+
+// `rewrites` is whether the job's files will change, and `blocks` is whether the jobs that use them
+// have to wait.
+pub table Action | rewrites: Bool | blocks: Bool {
+  // It succeeded, and its inputs won't change.
+  leave          | false          | false
+  rerun          | true           | false
+  // Yesterday's copies of its files are put in their place.
+  restore        | true           | false
+  // It's unsafe to repeat, so last night's result stands although its inputs change.
+  keep           | false          | false
+  hold           | false          | true
+  undecided      | false          | true
+  unconfirmed    | false          | true
+  // A job that feeds it is blocking.
+  blocked        | false          | true
+}
+
+pub data Step {
+  action: Action,
+  // In minutes from the start of the recovery. They're 0 unless it's a rerun.
+  start: Int,
+  finish: Int,
+  // Last night's result was built, however indirectly, on a file that wasn't yet today's.
+  was_on_yesterday: Bool,
+  // The result that there will be after the recovery is built on yesterday's data.
+  is_on_yesterday: Bool,
+  // Last night's result was built, however indirectly, on a file that will now change.
+  is_stale: Bool,
+}
+
+// `steps` has an item for each job. `order` lists the restores and reruns as they're to be done.
+pub type Plan { pub readonly steps: List<Step>, pub readonly order: List<JobId> }
+
+pub fn Plan.new(night: Night, decisions: Decisions) -> Plan {
+  var steps = List<Step>()
+  for id in 0..night.jobs.size { steps.push(next_step(night, decisions, steps, id)) }
+  order = work_order(steps)
+  Plan { steps, order }
+}
+
+// Returns the minutes until all of the reruns have finished.
+pub fn Plan.minutes(self) -> Int { @steps.map(step => step.finish).max() else 0 }
+
+pub fn Plan.jobs_where(self, test: fn(Step) -> Bool) -> List<JobId> {
+  var ids = List<JobId>()
+  for id, step in @steps {
+    if test(step) { ids.push(id) }
+  }
+
+  ids
+}
+
+// `earlier` has the steps of the jobs before this one, which include all that feed it.
+fn next_step(night: Night, decisions: Decisions, earlier: [Step], id: JobId) -> Step {
+  job = night.jobs[id]
+  action = action_for(night, decisions, earlier, id)
+  start = if action is :rerun { ready_at(earlier, job.feeders) } else { 0 }
+  read_old_file = night.runs[id].outcome is :ran_early
+    or job.feeders.any(feeder => night.has_failed(feeder) or earlier[feeder].was_on_yesterday)
+  was_on_yesterday = night.has_result(id) and read_old_file
+  Step {
+    action,
+    start,
+    finish: if action is :rerun { start + job.minutes } else { 0 },
+    was_on_yesterday,
+    is_on_yesterday: match action {
+      :restore => true
+      :rerun => job.feeders.any(feeder => earlier[feeder].is_on_yesterday)
+      :leave | :keep | :hold | :undecided | :unconfirmed | :blocked => was_on_yesterday
+    },
+    is_stale: night.has_result(id)
+      and job.feeders.any(feeder => earlier[feeder].action.rewrites or earlier[feeder].is_stale),
+  }
+}
+
+fn action_for(night: Night, decisions: Decisions, earlier: [Step], id: JobId) -> Action {
+  if night.is_cause(id) {
+    match decisions.choices.get(id) else return :undecided {
+      :hold => return :hold
+      :yesterday => return :restore
+      :rerun => {}
+    }
+  }
+
+  job = night.jobs[id]
+  if job.feeders.any(feeder => earlier[feeder].action.blocks) { return :blocked }
+  has_new_input = job.feeders.any(feeder => earlier[feeder].action.rewrites)
+  if not night.has_failed(id) and not has_new_input { return :leave }
+  if not job.is_unsafe { return :rerun }
+  answer = decisions.answers.get(id) else return :unconfirmed
+  match answer {
+    :confirmed => :rerun
+    :keep => if night.has_result(id) { :keep } else { :unconfirmed }
+  }
+}
+
+fn ready_at(earlier: [Step], feeders: [JobId]) -> Int {
+  var ready = 0
+  for feeder in feeders { ready = max(ready, earlier[feeder].finish) }
+  ready
+}
+
+// The position breaks a tie, which puts a feeder that takes no time before the jobs that it feeds.
+fn work_order(steps: [Step]) -> List<JobId> {
+  var order = List<JobId>()
+  for id, step in steps {
+    if step.action.rewrites { order.push(id) }
+  }
+
+  order.sort_by(id => (steps[id].start, id))
+  order
+}
