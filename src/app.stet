@@ -1,7 +1,9 @@
 // The state of the interface, and what the operator can do to it. This module knows nothing about
 // the screen.
+import ./decisions { Choice, Decisions }
 import ./jobs { JobId }
 import ./night { Cause, Night }
+import ./plan { Plan }
 
 // A line of the queue, which is a cause itself or a failure that's shown under it.
 pub data QueueRow { cause: Cause, job: JobId }
@@ -9,13 +11,22 @@ pub data QueueRow { cause: Cause, job: JobId }
 pub type App {
   pub readonly night: Frozen<Night>,
   pub readonly causes: List<Cause>,
+  pub readonly decisions: Decisions,
+  // This is worked out again after each decision.
+  pub readonly plan: Frozen<Plan>,
   pub readonly rows: List<QueueRow> = [],
   pub readonly selected_row: Size = 0,
   pub readonly unfolded: Set<JobId> = Set(),
 }
 
 pub fn App.new(take night: Night) -> App {
-  var app = App { causes: night.causes(), night: Frozen.of(night) }
+  var app = App {
+    causes: night.causes(),
+    decisions: Decisions.new(),
+    plan: Frozen.of(Plan.new(night, Decisions.new())),
+    night: Frozen.of(night),
+  }
+
   app.list_rows()
   app
 }
@@ -24,6 +35,17 @@ pub fn App.new(take night: Night) -> App {
 pub fn App.selected_cause(self) -> JobId? { @rows.get(@selected_row)?.cause.job }
 
 pub fn App.select_row(edit self, row: Size) { @selected_row = row }
+
+pub fn App.undecided_count(self) -> Size { @plan.steps.count(step => step.action is :undecided) }
+
+// Decides the selected cause.
+pub fn App.choose(edit self, choice: Choice) {
+  cause = @selected_cause() else return
+  @decisions.choose(cause, choice, @night.downstream(cause))
+  @replan()
+}
+
+fn App.replan(edit self) { @plan = Frozen.of(Plan.new(@night, @decisions)) }
 
 // Shows or hides the selected cause's knock-on failures.
 pub fn App.toggle_fold(edit self) {

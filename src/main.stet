@@ -6,21 +6,25 @@ import io
 import screen_io { ScreenIo }
 import system
 import terminal
-import zone
+import time { TimeOfDay }
+import zone { Zone }
 import extra/term_ui as ui
 import ./app { App }
 import ./jobs { BadInput, Catalog }
 import ./night { Night }
+import ./outlook { Timeline }
 import ./run_log
 import ./view
+import ./wall_clock
 
 // Plans the recovery from a night of failed batch jobs.
 data Options {
-  jobs: cli.File,  // a CSV file of what each job uses and produces
-  log: cli.File,   // the night's run log
+  jobs: cli.File,     // a CSV file of what each job uses and produces
+  log: cli.File,      // the night's run log
+  start: TimeOfDay?,  // when the recovery begins, if not now
 }
 
-Options is cli.Cli { jobs as "JOBS", log as "LOG" }
+Options is cli.Cli { jobs as "JOBS", log as "LOG", start as "--start HH:MM" }
 
 type Failure { message: Text }
 
@@ -28,10 +32,13 @@ type Failure { message: Text }
 const time_to_stop = 5s
 
 // Takes over the terminal, runs the view until it ends, and then puts the terminal back.
-fn run_on_screen(edit app: App) -> ui.Ending {
+fn run_on_screen(edit app: App, local: Zone, fixed_start: Moment?) -> ui.Ending {
   (ending, received) = terminal.full_screen(time_to_stop, screen => with ScreenIo = screen.io() {
     ui.run(edit app, (edit draft, edit provider) => with ui.View = edit provider {
-      view.show(edit draft)
+      // The projections move with the clock while the operator thinks.
+      if fixed_start is none { _ = ui.every("clock", 5s) }
+      start = fixed_start else wall_clock.next_whole_minute(Clock.now())
+      view.show(edit draft, Timeline { local, start })
     })
   })
 
@@ -50,7 +57,8 @@ fn run(options: Options) -> u8 {
   catalog = read_input(options.jobs, text => Catalog.parse(text))
   log = read_input(options.log, text => run_log.parse(text, catalog, local))
   var app = App.new(Night.new(catalog, log, local))
-  ending = run_on_screen(edit app) catch e {
+  fixed_start = options.start.map(wanted => wall_clock.next_time(local, log.began, wanted))
+  ending = run_on_screen(edit app, local, fixed_start) catch e {
     fail Failure { message: "can't use the terminal: {e}" }
   }
 

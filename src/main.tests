@@ -1,7 +1,9 @@
 // These tests run the real main on a fake terminal. Time is simulated, so waiting takes no time.
 import sockets { FakeSignals }
 import system { FakeDisk, FakeEnv, FakeLog, FakeStdin, FakeStdout }
+import tasks
 import unix { FakeTerminal }
+import extra/tui
 
 const jobs_file = """
   job,minutes,repeat,deadline,uses,produces
@@ -28,6 +30,13 @@ with Env = FakeEnv { arguments: ["jobs.csv", "night.log"] },
   Stdin = FakeStdin { input: [], stays_open: true },
   Stdout, Console = FakeStdout.new(),
   Terminal = FakeTerminal.new()
+
+// Returns what was on the screen just before the program gave the terminal back.
+fn last_screen() -> Text {
+  var pane = tui.Pane.new(80, 24, 0)
+  _ = pane.push(Stdout.out.cut_bytes("\x1b[?1049l").0)
+  pane.frame(0).text()
+}
 
 test "q quits, and the terminal is put back" {
   run_as_written()  // If the q were lost, the program would rightly keep running.
@@ -59,4 +68,19 @@ test "a bad input is reported with its file's name" {
   run_as_written()
   Fs.files["jobs.csv"] = copy (jobs_file + "\nprint,1,safe,,,").bytes
   expect main() == 1 and Log.lines == ["morning: jobs.csv: print is listed twice"]
+}
+
+test "the start follows the clock" {
+  run_as_written()
+  _ = tasks.sleep(30s)  // The simulated clock begins at 09:00.
+  Stdin.after(10m, "q")
+  expect main() == 0
+  expect Stdout.out.contains("start 09:01") and last_screen().contains("start 09:11")
+}
+
+test "--start fixes the start" {
+  run_as_written()
+  Env.arguments += ["--start", "06:00"]
+  Stdin.after(10m, "q")
+  expect main() == 0 and last_screen().contains("start 06:00")
 }

@@ -1,7 +1,9 @@
 // Nights for the other tests to use.
+import time
 import zone { Zone }
 import ./jobs { Catalog, JobId }
 import ./night { Night }
+import ./outlook { Timeline }
 import ./run_log
 
 const example_jobs: Str = embed "../example/jobs.csv"
@@ -32,3 +34,8 @@ pub fn id_of(batch: Night, name: Str) -> JobId {
 }
 
 pub fn names_of(batch: Night, ids: [JobId]) -> Text { ids.map(id => batch.jobs[id].name).join(" ") }
+
+pub fn six_o_clock() -> Timeline {
+  start = time.parse("2027-01-07T06:00:00Z") else panic("that's a time")
+  Timeline { local: Zone.new_utc(), start }
+}

@@ -1,18 +1,41 @@
 // What the screen shows, and what each key does.
 import extra/term_ui as ui
-import extra/tui { Style }
 import ./app { App }
+import ./outlook { Timeline }
 import ./queue_view
+import ./styles
+
+// The checklist has all of the deadlines.
+const max_header_deadlines = 3
 
 // This runs again after every key, so the state is changed only inside a handler.
-pub fn show(edit app: App) {
-  header(app)
+pub fn show(edit app: App, timeline: Timeline) {
+  header(app, timeline)
   queue_view.show(edit app)
   if ui.is_pressed(:char('q'), help: "quit") { ui.quit() }
   ui.key_help()
 }
 
-fn header(app: App) {
-  failures = app.night.failure_count().with_noun("failure", "failures")
-  ui.label("{failures}, {app.causes.size.with_noun("cause", "causes")}", Style { bold: true })
+fn header(app: App, timeline: Timeline) {
+  ui.row(padding: (1, 0), style: styles.banner, () => {
+    failures = app.night.failure_count().with_noun("failure", "failures")
+    causes = app.causes.size.with_noun("cause", "causes")
+    ui.label("{failures}, {causes}, {app.undecided_count()} undecided", styles.strong)
+    ui.spacer()
+    ui.label("start {timeline.format(timeline.start)}", styles.strong)
+    if app.plan.minutes() > 0 {
+      ui.label(", reruns end {timeline.format(timeline.after(app.plan.minutes()))}", styles.strong)
+    }
+  })
+
+  // Those that will be missed come first, so that none is hidden behind one that's met.
+  deadlines = app.night.deadlines.sorted_by(due => not timeline.verdict(app.plan, due).is_missed())
+  for deadline in deadlines.first_items(max_header_deadlines) {
+    style = styles.for_verdict(timeline.verdict(app.plan, deadline))
+    ui.label(" {timeline.describe(app.night, app.plan, deadline)}", style)
+  }
+
+  if deadlines.size > max_header_deadlines {
+    ui.label(" and {deadlines.size - max_header_deadlines} more on the checklist", styles.muted)
+  }
 }

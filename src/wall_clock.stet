@@ -13,6 +13,10 @@ pub fn next_time(local: Zone, from: Moment, wanted: TimeOfDay) -> Moment {
   moment_of(local, LocalTime { date: tomorrow, time: wanted })
 }
 
+pub fn next_whole_minute(now: Moment) -> Moment {
+  Moment.from_ms(now.ms().ceil_div(60_000) * 60_000)
+}
+
 fn moment_of(local: Zone, wall: LocalTime) -> Moment {
   match local.to_moment(wall) {
     :unique(at) | :ambiguous(at, _) | :skipped(_, at) => at

@@ -1,0 +1,60 @@
+// Whether a plan meets the deadlines.
+import zone { Zone }
+import ./night { Deadline, Night }
+import ./plan { Plan }
+
+pub const yesterday_label = "[YESTERDAY'S DATA]"
+
+// Turns a plan's minutes into times of day.
+pub data Timeline { local: Zone, start: Moment }
+
+pub type Verdict =
+  // Last night's result stands.
+  | done
+  // Yesterday's files stand in for the job's.
+  | replaced
+  | on_time(finish: Moment)
+  | late(finish: Moment)
+  // The job is held, or waits for something, so it has no finish time.
+  | stopped
+
+pub fn Timeline.after(self, minutes: Int) -> Moment { @start + 1m * minutes }
+
+// A time on another day than the start's says so, as in "01:30 (+1d)".
+pub fn Timeline.format(self, at: Moment) -> Text {
+  days = @local.to_local(at).date.day_number() - @local.to_local(@start).date.day_number()
+  clock = @local.format("%H:%M", at)
+  if days == 0 { clock } else { "{clock} ({if days > 0 { "+" } else { "" }}{days}d)" }
+}
+
+pub fn Timeline.verdict(self, plan: Plan, deadline: Deadline) -> Verdict {
+  step = plan.steps[deadline.job]
+  finish = @after(step.finish)
+  match step.action {
+    :leave | :keep => :done
+    :restore => :replaced
+    :rerun => if finish > deadline.due { :late(finish) } else { :on_time(finish) }
+    :hold | :undecided | :unconfirmed | :blocked => :stopped
+  }
+}
+
+pub fn Verdict.is_missed(self) -> Bool { self is :late(_) | :stopped }
+
+// Returns a line such as "print_letters, due 08:30: 08:45, LATE by 15m".
+pub fn Timeline.describe(self, night: Night, plan: Plan, deadline: Deadline) -> Text {
+  outlook: Text = match @verdict(plan, deadline) {
+    :done => "done last night"
+    :replaced => "not run"
+    :on_time(finish) => "{@format(finish)}, {span(deadline.due - finish)} to spare"
+    :late(finish) => "{@format(finish)}, LATE by {span(finish - deadline.due)}"
+    :stopped => "NOT SCHEDULED"
+  }
+
+  label = if plan.steps[deadline.job].is_on_yesterday { " {yesterday_label}" } else { "" }
+  "{night.jobs[deadline.job].name}, due {@format(deadline.due)}: {outlook}{label}"
+}
+
+fn span(length: Duration) -> Text {
+  minutes = length.ms().ceil_div(60_000)
+  if minutes < 60 { "{minutes}m" } else { "{minutes / 60}h{(minutes % 60).zero_pad(2)}m" }
+}
