@@ -1,12 +1,15 @@
 // The state of the interface, and what the operator can do to it. This module knows nothing about
 // the screen.
-import ./decisions { Choice, Decisions }
+import ./decisions { Answer, Choice, Decisions }
 import ./jobs { JobId }
 import ./night { Cause, Night }
 import ./plan { Plan }
 
 // A line of the queue, which is a cause itself or a failure that's shown under it.
 pub data QueueRow { cause: Cause, job: JobId }
+
+pub type Page = causes | unsafe
+pub type Dialog = confirm(JobId)
 
 pub type App {
   pub readonly night: Frozen<Night>,
@@ -17,6 +20,10 @@ pub type App {
   pub readonly rows: List<QueueRow> = [],
   pub readonly selected_row: Size = 0,
   pub readonly unfolded: Set<JobId> = Set(),
+  pub readonly unsafe_jobs: List<JobId> = [],
+  pub readonly selected_unsafe: Size = 0,
+  pub readonly dialog: Dialog? = none,
+  pub page: Page = :causes,
 }
 
 pub fn App.new(take night: Night) -> App {
@@ -45,7 +52,43 @@ pub fn App.choose(edit self, choice: Choice) {
   @replan()
 }
 
-fn App.replan(edit self) { @plan = Frozen.of(Plan.new(@night, @decisions)) }
+pub fn App.unconfirmed_count(self) -> Size {
+  @plan.steps.count(step => step.action is :unconfirmed)
+}
+
+pub fn App.select_unsafe(edit self, row: Size) { @selected_unsafe = row }
+
+pub fn App.ask_to_confirm(edit self) {
+  @dialog = :confirm(@unsafe_jobs.get(@selected_unsafe) else return)
+}
+
+// Confirms the job that the open dialog asks about.
+pub fn App.confirm(edit self) {
+  if @dialog is some(:confirm(job)) { @answer(job, :confirmed) }
+  @close_dialog()
+}
+
+pub fn App.close_dialog(edit self) { @dialog = none }
+
+pub fn App.keep(edit self) {
+  @answer(@unsafe_jobs.get(@selected_unsafe) else return, :keep)
+}
+
+pub fn App.withdraw(edit self) {
+  job = @unsafe_jobs.get(@selected_unsafe) else return
+  @decisions.withdraw(job, @night.downstream(job))
+  @replan()
+}
+
+fn App.answer(edit self, job: JobId, answer: Answer) {
+  @decisions.answer(job, answer, @night.downstream(job))
+  @replan()
+}
+
+fn App.replan(edit self) {
+  @plan = Frozen.of(Plan.new(@night, @decisions))
+  @unsafe_jobs = @plan.unsafe_jobs(@night)
+}
 
 // Shows or hides the selected cause's knock-on failures.
 pub fn App.toggle_fold(edit self) {

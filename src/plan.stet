@@ -46,6 +46,16 @@ pub fn Plan.new(night: Night, decisions: Decisions) -> Plan {
 // Returns the minutes until all of the reruns have finished.
 pub fn Plan.minutes(self) -> Int { @steps.map(step => step.finish).max() else 0 }
 
+pub fn Plan.would_read_yesterday(self, night: Night, id: JobId) -> Bool {
+  night.jobs[id].feeders.any(feeder => @steps[feeder].is_on_yesterday)
+}
+
+// Returns the unsafe jobs that are ready to be run again, whether or not they've been answered.
+pub fn Plan.unsafe_jobs(self, night: Night) -> List<JobId> {
+  ready = @jobs_where(step => step.action is :rerun | :keep | :unconfirmed)
+  ready.filter(id => night.jobs[id].is_unsafe)
+}
+
 pub fn Plan.jobs_where(self, test: fn(Step) -> Bool) -> List<JobId> {
   var ids = List<JobId>()
   for id, step in @steps {

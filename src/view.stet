@@ -1,6 +1,7 @@
 // What the screen shows, and what each key does.
 import extra/term_ui as ui
-import ./app { App }
+import ./app { App, Page }
+import ./confirm_view
 import ./outlook { Timeline }
 import ./queue_view
 import ./styles
@@ -11,9 +12,25 @@ const max_header_deadlines = 3
 // This runs again after every key, so the state is changed only inside a handler.
 pub fn show(edit app: App, timeline: Timeline) {
   header(app, timeline)
-  queue_view.show(edit app)
+  page_tabs(edit app)
+  match app.page {
+    :causes => queue_view.show(edit app)
+    :unsafe => confirm_view.show(edit app)
+  }
+
   if ui.is_pressed(:char('q'), help: "quit") { ui.quit() }
   ui.key_help()
+  if app.dialog is some(:confirm(job)) { confirm_view.dialog(edit app, job) }
+}
+
+fn page_tabs(edit app: App) {
+  waiting = app.unconfirmed_count()
+  unsafe_title = if waiting == 0 { "2 Unsafe jobs" } else { "2 Unsafe jobs ({waiting} to confirm)" }
+  var position: Size = Int(app.page)
+  ui.tabs("pages", ["1 Causes", unsafe_title], edit position, takes_focus: false)
+  app.page = Page.all[position]
+  if ui.is_pressed(:char('1')) { app.page = :causes }
+  if ui.is_pressed(:char('2')) { app.page = :unsafe }
 }
 
 fn header(app: App, timeline: Timeline) {

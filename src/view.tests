@@ -40,3 +40,35 @@ test "a choice moves the deadlines that depend on it" {
 test "a choice on a knock-on failure is made for its cause" {
   expect screen_after("\r{down}y").contains("restore     ▾ extract_policies")
 }
+
+// `pay` succeeded on an old file, and `post` on what `pay` made.
+fn payments_after(keys: Str) -> Text {
+  night = night_of(["failed load,5,safe,,,x", "ok pay,5,unsafe,,x,y", "ok post,5,unsafe,,y,"])
+  screen_of(App.new(night), keys)
+}
+
+test "an unsafe job is confirmed only by c and then a capital Y" {
+  expect payments_after("2cY").contains("No unsafe job is ready")
+  expect payments_after("r2c").contains("Run pay again?")
+  expect payments_after("r2{each("", "Y", "ccc", "cy", "c\r", "c\x1b")}")
+    .contains("unconfirmed pay")
+  expect payments_after("r2cY").contains("rerun       pay\n unconfirmed post")
+  expect payments_after("r2cYcYY").contains("rerun       pay\n unconfirmed post")
+}
+
+test "the dialog warns of a run on yesterday's data" {
+  expect payments_after("y2c").contains("It would run on yesterday's data.")
+  expect not payments_after("r2c").contains("It would run on yesterday's data.")
+}
+
+test "a confirmation is withdrawn by u, or by a change to what the job would read" {
+  both = "r2cY{down}cY"
+  expect payments_after(both).contains("rerun       pay\n rerun       post")
+  expect payments_after("{both}u").contains("rerun       pay\n unconfirmed post")
+  expect payments_after("{both}1y2").contains("unconfirmed pay")
+  expect payments_after("{both}\x1b[AkcY").contains("rerun       pay\n unconfirmed post")
+}
+
+test "k keeps last night's result, with its label" {
+  expect payments_after("r2k").contains("keep        pay [YESTERDAY'S DATA]")
+}

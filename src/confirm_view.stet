@@ -1,0 +1,66 @@
+// The unsafe jobs that the plan would run again, and the dialog that confirms one.
+import extra/term_ui as ui
+import extra/tui { Run }
+import ./app { App }
+import ./jobs { JobId }
+import ./outlook { yesterday_label }
+import ./styles
+
+pub fn show(edit app: App) {
+  if app.unsafe_jobs.is_empty() {
+    return ui.panel("", height: :fill, () => ui.text("No unsafe job is ready to be run again."))
+  }
+
+  selected = ui.list("unsafe", app.unsafe_jobs.size, app.selected_unsafe, at => {
+    job_row(app, app.unsafe_jobs[at])
+  })
+
+  app.select_unsafe(selected)
+  job = app.unsafe_jobs[selected]
+  ui.panel(app.night.jobs[job].name, padding: (1, 0), () => explain(app, job))
+
+  if app.plan.steps[job].action is not :rerun and ui.is_pressed(:char('c'), help: "confirm") {
+    app.ask_to_confirm()
+  }
+
+  if app.night.has_result(job) and ui.is_pressed(:char('k'), help: "keep result") { app.keep() }
+  if ui.is_pressed(:char('u'), help: "withdraw") { app.withdraw() }
+}
+
+// Its key is a capital that does nothing elsewhere, so that a held or doubled key can't confirm.
+pub fn dialog(edit app: App, job: JobId) {
+  ui.dialog("confirm", "Run {app.night.jobs[job].name} again?", width: :percent(85), () => {
+    explain(app, job)
+    if app.plan.would_read_yesterday(app.night, job) {
+      ui.text("It would run on yesterday's data.", styles.alarm)
+    }
+
+    ui.separator()
+    if ui.is_pressed(:char('Y'), help: "(capital) run it again") { app.confirm() }
+    if ui.is_pressed(:escape, help: "cancel") { app.close_dialog() }
+    ui.key_help()
+  })
+}
+
+fn job_row(app: App, job: JobId) {
+  step = app.plan.steps[job]
+  label = if step.is_on_yesterday { " {yesterday_label}" } else { "" }
+  runs: List<Run> = [
+    Run { text: " {step.action.name.pad_end(12)}", style: styles.for_action(step.action) },
+    Run { text: app.night.jobs[job].name },
+    Run { text: label, style: styles.caution },
+  ]
+  ui.styled_text(runs, wraps: false)
+}
+
+fn explain(app: App, job: JobId) {
+  ui.text("It's marked unsafe to repeat. Last night it {app.night.runs[job].describe()}.")
+  if app.night.has_result(job) {
+    ui.text(
+      "A rerun would do its work a second time. If its result is kept, the jobs after it go on "
+        + "with that, labeled as yesterday's data."
+    )
+  } else {
+    ui.text("Check how much of its work was done. The jobs after it wait until it's confirmed.")
+  }
+}
