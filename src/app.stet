@@ -4,6 +4,7 @@ import ./decisions { Answer, Choice, Decisions }
 import ./jobs { JobId }
 import ./night { Cause, Night }
 import ./plan { Plan }
+import ./preview { Preview }
 
 // A line of the queue, which is a cause itself or a failure that's shown under it.
 pub data QueueRow { cause: Cause, job: JobId }
@@ -20,6 +21,8 @@ pub type App {
   pub readonly rows: List<QueueRow> = [],
   pub readonly selected_row: Size = 0,
   pub readonly unfolded: Set<JobId> = Set(),
+  // One for each choice that the selected cause has.
+  pub readonly previews: List<Frozen<Preview>> = [],
   pub readonly unsafe_jobs: List<JobId> = [],
   pub readonly selected_unsafe: Size = 0,
   pub readonly dialog: Dialog? = none,
@@ -35,13 +38,18 @@ pub fn App.new(take night: Night) -> App {
   }
 
   app.list_rows()
+  app.update_previews()
   app
 }
 
 // This is none only if nothing failed.
 pub fn App.selected_cause(self) -> JobId? { @rows.get(@selected_row)?.cause.job }
 
-pub fn App.select_row(edit self, row: Size) { @selected_row = row }
+pub fn App.select_row(edit self, row: Size) {
+  previous = @selected_cause()
+  @selected_row = row
+  if @selected_cause() != previous { @update_previews() }
+}
 
 pub fn App.undecided_count(self) -> Size { @plan.steps.count(step => step.action is :undecided) }
 
@@ -88,6 +96,12 @@ fn App.answer(edit self, job: JobId, answer: Answer) {
 fn App.replan(edit self) {
   @plan = Frozen.of(Plan.new(@night, @decisions))
   @unsafe_jobs = @plan.unsafe_jobs(@night)
+  @update_previews()
+}
+
+fn App.update_previews(edit self) {
+  cause = @selected_cause() else return
+  @previews = Choice.all.map(choice => Frozen.of(Preview.new(@night, @decisions, cause, choice)))
 }
 
 // Shows or hides the selected cause's knock-on failures.

@@ -79,7 +79,8 @@ pub fn Night.knock_ons(self, cause: JobId) -> List<JobId> {
 // Returns every job that depends on this one, however indirectly.
 pub fn Night.downstream(self, id: JobId) -> List<JobId> { @reached_from(id, _ => true) }
 
-fn Night.reached_from(self, start: JobId, should_enter: fn(JobId) -> Bool) -> List<JobId> {
+// Returns the jobs downstream that can be reached through those that pass `should_enter`.
+pub fn Night.reached_from(self, start: JobId, should_enter: fn(JobId) -> Bool) -> List<JobId> {
   var is_marked = List.filled(@jobs.size, false)
   reached = @consumers.mark_reached(edit is_marked, [start], (_, id) => should_enter(id))
   reached.filter(id => id != start).map(id => JobId(id)).sorted()
@@ -95,3 +96,5 @@ fn Night.deadline_ranks(self) -> List<Size> {
 
   ranks
 }
+
+pub fn Night.names(self, ids: [JobId]) -> Text { ids.map(id => @jobs[id].name).join(", ") }

@@ -1,9 +1,11 @@
 // The queue of causes, with their knock-on failures folded under them.
 import extra/term_ui as ui
-import extra/tui { Run }
+import extra/tui { Run, Style }
 import ./app { App, QueueRow }
 import ./decisions { Choice }
-import ./outlook { yesterday_label }
+import ./jobs { JobId }
+import ./outlook { Timeline, yesterday_label }
+import ./preview { Preview }
 import ./styles
 
 table key_for(choice: Choice) -> Char {
@@ -12,13 +14,14 @@ table key_for(choice: Choice) -> Char {
   :hold      => 'h'
 }
 
-pub fn show(edit app: App) {
+pub fn show(edit app: App, timeline: Timeline) {
   if app.rows.is_empty() {
     return ui.panel("", height: :fill, () => ui.text("No job failed."))
   }
 
   selected = ui.list("queue", app.rows.size, app.selected_row, at => queue_row(app, app.rows[at]))
   app.select_row(selected)
+  details(app, timeline, app.rows[selected])
   for choice in Choice.all {
     if ui.is_pressed(:char(key_for(choice)), help: choice.name) { app.choose(choice) }
   }
@@ -45,4 +48,58 @@ fn folded_name(app: App, row: QueueRow) -> Text {
   if row.job != row.cause.job { return "    {name}" }
   if row.cause.knock_on_count == 0 { return "  {name}" }
   "{if app.unfolded.has(row.job) { "▾" } else { "▸" }} {name} (+{row.cause.knock_on_count})"
+}
+
+fn details(app: App, timeline: Timeline, row: QueueRow) {
+  cause = row.cause.job
+  title = "{app.night.jobs[cause].name} (Tab to scroll)"
+  ui.panel(title, height: :weighted(3), () => ui.scroll("details {cause}", () => {
+    for preview in app.previews { show_preview(app, timeline, cause, preview) }
+    ui.text(
+      "These suppose that undecided causes are rerun, and unsafe jobs confirmed.",
+      styles.muted,
+    )
+    ui.text("{app.night.jobs[row.job].name} {app.night.runs[row.job].describe()}", styles.muted)
+  }))
+}
+
+fn show_preview(app: App, timeline: Timeline, cause: JobId, preview: Preview) {
+  mark = if app.decisions.choices.get(cause) == preview.choice { "●" } else { "○" }
+  ui.styled_text([
+    Run { text: "{mark} {key_for(preview.choice)} {preview.choice.title}", style: styles.strong },
+    Run { text: ": {summary(timeline, preview)}" },
+  ])
+  for deadline in preview.deadlines {
+    style = styles.for_verdict(preview.verdict(timeline, deadline))
+    indented(preview.describe(app.night, timeline, deadline), style)
+  }
+
+  if not preview.stale.is_empty() {
+    indented("Makes stale: {app.night.names(preview.stale)}", styles.caution)
+  }
+}
+
+fn indented(text: Str, style: Style) {
+  ui.row(() => {
+    ui.label("", width: :fixed(2))
+    ui.text(text, style, width: :fill)
+  })
+}
+
+fn summary(timeline: Timeline, preview: Preview) -> Text {
+  var parts = List<Text>()
+  if preview.minutes > 0 {
+    parts.push("ends {timeline.format(timeline.after(preview.minutes))}")
+  }
+
+  if not preview.stopped.is_empty() {
+    parts.push(preview.stopped.size.with_noun("job waits", "jobs wait"))
+  }
+
+  if preview.choice is not :hold { parts.push("{preview.stale.size} made stale") }
+  if not preview.on_yesterday.is_empty() {
+    parts.push("{preview.on_yesterday.size} on yesterday's data")
+  }
+
+  parts.join(", ")
 }

@@ -14,7 +14,7 @@ pub fn show(edit app: App, timeline: Timeline) {
   header(app, timeline)
   page_tabs(edit app)
   match app.page {
-    :causes => queue_view.show(edit app)
+    :causes => queue_view.show(edit app, timeline)
     :unsafe => confirm_view.show(edit app)
   }
 

@@ -72,3 +72,16 @@ test "a confirmation is withdrawn by u, or by a change to what the job would rea
 test "k keeps last night's result, with its label" {
   expect payments_after("r2k").contains("keep        pay [YESTERDAY'S DATA]")
 }
+
+test "all three choices can be compared on one screen before any is made" {
+  screen = screen_after("")
+  expect screen.contains("○ r rerun: ends 08:45, 0 made stale")
+  expect screen.contains("08:45, LATE by 15m") and screen.contains("07:50, 40m to spare")
+  expect screen.contains("○ h hold: 28 jobs wait") and screen.contains("5 undecided")
+  expect screen_after("y").contains("● y yesterday's data")
+}
+
+test "the previews follow the selection and the other choices" {
+  expect screen_after(down).contains("Makes stale: build_quote_tables, publish_web_prices")
+  expect screen_after(down).contains("08:45, LATE") and not screen_after("y{down}").contains("LATE")
+}
