@@ -9,7 +9,7 @@ import ./preview { Preview }
 // A line of the queue, which is a cause itself or a failure that's shown under it.
 pub data QueueRow { cause: Cause, job: JobId }
 
-pub type Page = causes | unsafe
+pub type Page = causes | unsafe | checklist
 pub type Dialog = confirm(JobId)
 
 pub type App {

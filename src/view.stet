@@ -1,8 +1,9 @@
 // What the screen shows, and what each key does.
 import extra/term_ui as ui
 import ./app { App, Page }
+import ./checklist
 import ./confirm_view
-import ./outlook { Timeline }
+import ./outlook { Timeline, yesterday_label }
 import ./queue_view
 import ./styles
 
@@ -16,6 +17,7 @@ pub fn show(edit app: App, timeline: Timeline) {
   match app.page {
     :causes => queue_view.show(edit app, timeline)
     :unsafe => confirm_view.show(edit app)
+    :checklist => checklist_page(app, timeline)
   }
 
   if ui.is_pressed(:char('q'), help: "quit") { ui.quit() }
@@ -27,10 +29,20 @@ fn page_tabs(edit app: App) {
   waiting = app.unconfirmed_count()
   unsafe_title = if waiting == 0 { "2 Unsafe jobs" } else { "2 Unsafe jobs ({waiting} to confirm)" }
   var position: Size = Int(app.page)
-  ui.tabs("pages", ["1 Causes", unsafe_title], edit position, takes_focus: false)
+  ui.tabs("pages", ["1 Causes", unsafe_title, "3 Checklist"], edit position, takes_focus: false)
   app.page = Page.all[position]
   if ui.is_pressed(:char('1')) { app.page = :causes }
   if ui.is_pressed(:char('2')) { app.page = :unsafe }
+  if ui.is_pressed(:char('3')) { app.page = :checklist }
+}
+
+fn checklist_page(app: App, timeline: Timeline) {
+  lines = checklist.lines(app.night, app.plan, timeline)
+  ui.separator()
+  ui.scroll_list("checklist", lines.size, at => {
+    line = lines[at]
+    ui.text(line, if line.contains(yesterday_label) { styles.caution } else { styles.plain })
+  })
 }
 
 fn header(app: App, timeline: Timeline) {

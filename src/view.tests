@@ -85,3 +85,8 @@ test "the previews follow the selection and the other choices" {
   expect screen_after(down).contains("Makes stale: build_quote_tables, publish_web_prices")
   expect screen_after(down).contains("08:45, LATE") and not screen_after("y{down}").contains("LATE")
 }
+
+test "the checklist page follows the choices" {
+  expect screen_after("3").contains("INCOMPLETE") and not screen_after("3").contains("[ ]")
+  expect screen_after("r3").contains("[ ] 1. rerun extract_policies  06:00-06:55")
+}

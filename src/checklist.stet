@@ -1,0 +1,139 @@
+// The recovery checklist, as it's shown and saved.
+import printf
+import ./jobs { JobId }
+import ./night { Night }
+import ./outlook { Timeline, yesterday_label }
+import ./plan { Plan }
+
+const indent = "       "
+
+pub fn lines(night: Night, plan: Plan, timeline: Timeline) -> List<Text> {
+  var out = introduction(night, plan, timeline)
+  deadlines = night.deadlines.map(deadline => "  {timeline.describe(night, plan, deadline)}")
+  add_section(edit out, "DEADLINES", deadlines)
+  add_section(edit out, "STEPS, IN ORDER", steps(night, plan, timeline))
+  add_section(edit out, "NOT TO BE RUN", not_run(night, plan))
+  add_section(edit out, "TAKEN TO BE UP TO DATE, SINCE NO JOB PRODUCES THEM", outside_files(night))
+
+  // Names and messages come from files, and this text may be printed on a terminal.
+  out.map(line => printf.replace_control_chars(line))
+}
+
+fn add_section(edit out: List<Text>, title: Str, body: [Text]) {
+  if body.is_empty() { return }
+  out.push("")
+  out.push(title)
+  out.extend(body)
+}
+
+fn introduction(night: Night, plan: Plan, timeline: Timeline) -> List<Text> {
+  var out: List<Text> = [
+    "RECOVERY CHECKLIST",
+    "For the night that began {timeline.local.format("%Y-%m-%d %H:%M", night.began)}, with "
+      + night.failure_count().with_noun("failure", "failures")
+      + ".",
+    "Times suppose a start at {timeline.local.format("%Y-%m-%d %H:%M", timeline.start)}.",
+  ]
+  open = plan.jobs_where(step => step.action is :undecided | :unconfirmed)
+  if not open.is_empty() {
+    out.push("INCOMPLETE. Still to decide or confirm: {night.names(open)}")
+  }
+
+  out
+}
+
+fn steps(night: Night, plan: Plan, timeline: Timeline) -> List<Text> {
+  var out = List<Text>(), numbers = Map<JobId, Int>()
+  for position, id in plan.order {
+    numbers[id] = position + 1
+    step = plan.steps[id]
+    start = timeline.format(timeline.after(step.start))
+    heading = "[ ] {position + 1}. {step.action.name} {labeled_name(night, plan, id)}"
+    if step.action is :restore {
+      out.push("{heading}  {start}")
+      out.push(indent + restore_instruction(night.jobs[id].produces))
+    } else {
+      out.push("{heading}  {start}-{timeline.format(timeline.after(step.finish))}")
+      earlier = night.jobs[id].feeders.filter_map(feeder => numbers.get(feeder)).sorted()
+      if not earlier.is_empty() {
+        out.push("{indent}After {earlier.map(n => "{n}").join(", ")}.")
+      }
+    }
+
+    for warning in warnings(night, plan, id) { out.push(indent + warning) }
+  }
+
+  out
+}
+
+fn restore_instruction(files: [Text]) -> Text {
+  if files.is_empty() { return "It has no files to restore, so go on without it." }
+  "Don't run it. Put yesterday's {files.join(", ")} in place."
+}
+
+fn warnings(night: Night, plan: Plan, id: JobId) -> List<Text> {
+  var out = List<Text>()
+  if not night.has_failed(id) {
+    out.push("It SUCCEEDED last night, but its inputs change: {changed_inputs(night, plan, id)}.")
+  } else if night.is_cause(id) or night.runs[id].outcome is :unfinished | :ran_early {
+    out.push("Last night it {night.runs[id].describe()}")
+  }
+
+  if night.jobs[id].is_unsafe and plan.steps[id].action is :rerun {
+    out.push("UNSAFE TO REPEAT. The operator has confirmed this run.")
+  }
+
+  out
+}
+
+fn changed_inputs(night: Night, plan: Plan, id: JobId) -> Text {
+  var changed = Set<Text>()
+  for feeder in night.jobs[id].feeders {
+    if plan.steps[feeder].action.rewrites { changed.extend(night.jobs[feeder].produces) }
+  }
+
+  night.jobs[id].uses.filter(file => changed.has(file)).join(", ")
+}
+
+fn not_run(night: Night, plan: Plan) -> List<Text> {
+  var out = List<Text>()
+  for id, step in plan.steps {
+    reason = reason_not_run(night, plan, id) else continue
+    stale = if step.is_stale { " Its result goes STALE." } else { "" }
+    out.push("  - {labeled_name(night, plan, id)}: {reason}.{stale}")
+  }
+
+  out
+}
+
+// Returns none for a job that's among the steps, or that has nothing wrong with it.
+fn reason_not_run(night: Night, plan: Plan, id: JobId) -> Text? {
+  match plan.steps[id].action {
+    :rerun | :restore => none
+    :leave => if plan.steps[id].is_on_yesterday { "its inputs stay as they are" } else { none }
+    :keep => "unsafe to repeat, so last night's result is kept"
+    :hold => "held. Last night it {night.runs[id].describe()}"
+    :undecided => "undecided. Last night it {night.runs[id].describe()}"
+    :unconfirmed => "unsafe to repeat, and not confirmed"
+    :blocked => {
+      blockers = night.jobs[id].feeders.filter(feeder => plan.steps[feeder].action.blocks)
+      "waits for {night.names(blockers)}"
+    }
+  }
+}
+
+// A misspelled file hides a link between two jobs, and this is where it shows.
+fn outside_files(night: Night) -> List<Text> {
+  var produced = Set<Text>(), outside = Set<Text>()
+  for job in night.jobs { produced.extend(job.produces) }
+  for job in night.jobs {
+    outside.extend(job.uses.filter(file => not produced.has(file)))
+  }
+
+  outside.map(file => "  {file}")
+}
+
+fn labeled_name(night: Night, plan: Plan, id: JobId) -> Text {
+  name = night.jobs[id].name
+  if plan.steps[id].is_on_yesterday { "{name} {yesterday_label}" } else { name }
+}

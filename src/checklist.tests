@@ -1,0 +1,64 @@
+import ./decisions { Decisions }
+import ./samples { id_of, night_of, parse_night, six_o_clock }
+
+test "a whole checklist" {
+  night = night_of([
+    "failed extract,50,safe,,db,policies",
+    "failed rates,10,safe,,,rates",
+    "skipped print,30,unsafe,08:30,policies rates,",
+    "ok quote,5,safe,,rates,quotes",
+    "ok bill,5,unsafe,,rates,bills",
+    "ok post,5,safe,,bills,",
+    "skipped email,5,unsafe,,quotes policies,",
+    "started reserve,5,safe,,,reserves",
+    "failed report,5,safe,,reserves,",
+    "ok backup,5,safe,,db,",
+  ])
+  var decided = Decisions.new()
+  decided.choose(id_of(night, "extract"), :yesterday, [])
+  decided.choose(id_of(night, "rates"), :rerun, [])
+  decided.choose(id_of(night, "reserve"), :hold, [])
+  decided.answer(id_of(night, "print"), :confirmed, [])
+  decided.answer(id_of(night, "bill"), :keep, [])
+  expect lines(night, Plan.new(night, decided), six_o_clock()).join("\n") == """
+    RECOVERY CHECKLIST
+    For the night that began 2027-01-07 01:00, with 6 failures.
+    Times suppose a start at 2027-01-07 06:00.
+    INCOMPLETE. Still to decide or confirm: email
+
+    DEADLINES
+      print, due 08:30: 06:40, 1h50m to spare [YESTERDAY'S DATA]
+
+    STEPS, IN ORDER
+    [ ] 1. restore extract [YESTERDAY'S DATA]  06:00
+           Don't run it. Put yesterday's policies in place.
+           Last night it failed
+    [ ] 2. rerun rates  06:00-06:10
+           Last night it failed
+    [ ] 3. rerun print [YESTERDAY'S DATA]  06:10-06:40
+           After 1, 2.
+           UNSAFE TO REPEAT. The operator has confirmed this run.
+    [ ] 4. rerun quote  06:10-06:15
+           After 2.
+           It SUCCEEDED last night, but its inputs change: rates.
+
+    NOT TO BE RUN
+      - bill [YESTERDAY'S DATA]: unsafe to repeat, so last night's result is kept. Its result goes STALE.
+      - post [YESTERDAY'S DATA]: its inputs stay as they are. Its result goes STALE.
+      - email: unsafe to repeat, and not confirmed.
+      - reserve: held. Last night it started and never ended, so it may still be running.
+      - report: waits for reserve.
+
+    TAKEN TO BE UP TO DATE, SINCE NO JOB PRODUCES THEM
+      db
+    """
+}
+
+test "a message can't send codes to a terminal" {
+  night = parse_night(
+    "job,minutes,repeat,deadline,uses,produces\na,1,safe,,,",
+    "2027-01-07 01:00 a failed \x1b[2J",
+  )
+  text = lines(night, Plan.new(night, Decisions.new()), six_o_clock()).join("\n")
+  expect text.contains("failed: \u{fffd}[2J")
+}
