@@ -10,7 +10,10 @@ import ./preview { Preview }
 pub data QueueRow { cause: Cause, job: JobId }
 
 pub type Page = causes | unsafe | checklist
-pub type Dialog = confirm(JobId)
+pub type Dialog = confirm(JobId) | quit
+
+// How the last attempt to save the checklist went.
+pub type Notice = saved(file: Text) | not_saved(reason: Text)
 
 pub type App {
   pub readonly night: Frozen<Night>,
@@ -26,6 +29,8 @@ pub type App {
   pub readonly unsafe_jobs: List<JobId> = [],
   pub readonly selected_unsafe: Size = 0,
   pub readonly dialog: Dialog? = none,
+  pub readonly notice: Notice? = none,
+  pub readonly has_unsaved_changes: Bool = false,
   pub page: Page = :causes,
 }
 
@@ -93,7 +98,16 @@ fn App.answer(edit self, job: JobId, answer: Answer) {
   @replan()
 }
 
+pub fn App.ask_to_quit(edit self) { @dialog = :quit }
+
+pub fn App.record_save(edit self, take notice: Notice) {
+  if notice is :saved(_) { @has_unsaved_changes = false }
+  @notice = notice
+}
+
 fn App.replan(edit self) {
+  @has_unsaved_changes = true
+  @notice = none
   @plan = Frozen.of(Plan.new(@night, @decisions))
   @unsafe_jobs = @plan.unsafe_jobs(@night)
   @update_previews()

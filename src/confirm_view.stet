@@ -24,7 +24,9 @@ pub fn show(edit app: App) {
   }
 
   if app.night.has_result(job) and ui.is_pressed(:char('k'), help: "keep result") { app.keep() }
-  if ui.is_pressed(:char('u'), help: "withdraw") { app.withdraw() }
+  if app.decisions.answers.has(job) and ui.is_pressed(:char('u'), help: "withdraw") {
+    app.withdraw()
+  }
 }
 
 // Its key is a capital that does nothing elsewhere, so that a held or doubled key can't confirm.
@@ -36,7 +38,7 @@ pub fn dialog(edit app: App, job: JobId) {
     }
 
     ui.separator()
-    if ui.is_pressed(:char('Y'), help: "(capital) run it again") { app.confirm() }
+    if ui.is_pressed(:char('Y'), help: "run it again") { app.confirm() }
     if ui.is_pressed(:escape, help: "cancel") { app.close_dialog() }
     ui.key_help()
   })

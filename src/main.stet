@@ -1,4 +1,4 @@
-// morning JOBS LOG
+// morning JOBS LOG [--out FILE] [--start HH:MM]
 //
 // Helps an operator to recover from a night of failed batch jobs.
 import cli
@@ -9,7 +9,7 @@ import terminal
 import time { TimeOfDay }
 import zone { Zone }
 import extra/term_ui as ui
-import ./app { App }
+import ./app { App, Notice }
 import ./jobs { BadInput, Catalog }
 import ./night { Night }
 import ./outlook { Timeline }
@@ -21,24 +21,32 @@ import ./wall_clock
 data Options {
   jobs: cli.File,     // a CSV file of what each job uses and produces
   log: cli.File,      // the night's run log
+  out: cli.File?,     // where to write the checklist (default: checklist.txt)
   start: TimeOfDay?,  // when the recovery begins, if not now
 }
 
-Options is cli.Cli { jobs as "JOBS", log as "LOG", start as "--start HH:MM" }
+Options is cli.Cli {
+  jobs as "JOBS", log as "LOG", out as "-o --out", start as "--start HH:MM"
+}
 
 type Failure { message: Text }
 
 // How long the program has to finish after a signal such as SIGTERM.
 const time_to_stop = 5s
 
+fn save(out: Path, checklist: Str) -> Notice {
+  io.save(out, checklist) catch e { return :not_saved("{e.unquoted()}") }
+  :saved("{out.display()}")
+}
+
 // Takes over the terminal, runs the view until it ends, and then puts the terminal back.
-fn run_on_screen(edit app: App, local: Zone, fixed_start: Moment?) -> ui.Ending {
+fn run_on_screen(edit app: App, local: Zone, fixed_start: Moment?, out: Path) -> ui.Ending {
   (ending, received) = terminal.full_screen(time_to_stop, screen => with ScreenIo = screen.io() {
     ui.run(edit app, (edit draft, edit provider) => with ui.View = edit provider {
       // The projections move with the clock while the operator thinks.
       if fixed_start is none { _ = ui.every("clock", 5s) }
       start = fixed_start else wall_clock.next_whole_minute(Clock.now())
-      view.show(edit draft, Timeline { local, start })
+      view.show(edit draft, Timeline { local, start }, text => save(out, text))
     })
   })
 
@@ -52,13 +60,29 @@ fn read_input<T: Owned>(file: cli.File, parse: fn(Str) -> T fails BadInput) -> T
   parse(text) catch e { fail Failure { message: "{file.text()}: {e.message}" } }
 }
 
+fn output_path(options: Options) -> Path {
+  out: Path = options.out?.path() else "checklist.txt"
+  for input in [options.jobs, options.log] {
+    is_input = io.is_same_file(out, input.path()) catch e {
+      fail Failure { message: "{e.unquoted()}" }
+    }
+
+    if is_input {
+      fail Failure { message: "the checklist would overwrite {input.text()}" }
+    }
+  }
+
+  out
+}
+
 fn run(options: Options) -> u8 {
   local = zone.local(system.time_zone()) catch e { fail Failure { message: "{e}" } }
   catalog = read_input(options.jobs, text => Catalog.parse(text))
   log = read_input(options.log, text => run_log.parse(text, catalog, local))
+  out = output_path(options)
   var app = App.new(Night.new(catalog, log, local))
   fixed_start = options.start.map(wanted => wall_clock.next_time(local, log.began, wanted))
-  ending = run_on_screen(edit app, local, fixed_start) catch e {
+  ending = run_on_screen(edit app, local, fixed_start, out) catch e {
     fail Failure { message: "can't use the terminal: {e}" }
   }
 

@@ -84,3 +84,35 @@ test "--start fixes the start" {
   Stdin.after(10m, "q")
   expect main() == 0 and last_screen().contains("start 06:00")
 }
+
+fn saved(name: Str) -> Text { (Fs.files.get(name) else return "").utf8_lossy() }
+
+test "w writes the checklist" {
+  run_as_written()
+  Env.arguments += ["--start", "06:00"]
+  Stdin.after(1s, "r2cYwq")
+  expect main() == 0
+  expect saved("checklist.txt").contains("[ ] 2. rerun print  06:50-07:20")
+}
+
+test "nothing is written without w" {
+  run_as_written()
+  Stdin.after(1s, "rqd")
+  expect main() == 0 and not Fs.files.has("checklist.txt")
+}
+
+test "a save that fails says so, and leaves the earlier checklist whole" {
+  run_as_written()
+  Fs.files["checklist.txt"] = copy "earlier".bytes
+  Fs.free_bytes = 0
+  Stdin.after(1s, "rwq")
+  Stdin.after(2s, "d")
+  expect main() == 0 and saved("checklist.txt") == "earlier"
+  expect last_screen().contains("NOT WRITTEN") and last_screen().contains("haven't been written")
+}
+
+test "the checklist can't overwrite an input" {
+  run_as_written()
+  Env.arguments += ["--out", each("jobs.csv", "./night.log")]
+  expect main() == 1 and Log.lines[0].starts_with("morning: the checklist would overwrite")
+}

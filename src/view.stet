@@ -1,6 +1,6 @@
 // What the screen shows, and what each key does.
 import extra/term_ui as ui
-import ./app { App, Page }
+import ./app { App, Notice, Page }
 import ./checklist
 import ./confirm_view
 import ./outlook { Timeline, yesterday_label }
@@ -10,8 +10,9 @@ import ./styles
 // The checklist has all of the deadlines.
 const max_header_deadlines = 3
 
-// This runs again after every key, so the state is changed only inside a handler.
-pub fn show(edit app: App, timeline: Timeline) {
+// This runs again after every key, so the state is changed only inside a handler. `save` is
+// given the checklist's text.
+pub fn show(edit app: App, timeline: Timeline, save: fn(Str) -> Notice) {
   header(app, timeline)
   page_tabs(edit app)
   match app.page {
@@ -20,9 +21,39 @@ pub fn show(edit app: App, timeline: Timeline) {
     :checklist => checklist_page(app, timeline)
   }
 
-  if ui.is_pressed(:char('q'), help: "quit") { ui.quit() }
+  if ui.is_pressed(:char('w'), help: "write checklist") {
+    app.record_save(save(checklist.lines(app.night, app.plan, timeline).join("\n") + "\n"))
+  }
+
+  if ui.is_pressed(:char('q'), help: "quit") {
+    if app.has_unsaved_changes { app.ask_to_quit() } else { ui.quit() }
+  }
+
+  if app.notice is some(notice) { show_notice(app, notice) }
   ui.key_help()
-  if app.dialog is some(:confirm(job)) { confirm_view.dialog(edit app, job) }
+  match app.dialog else return {
+    :confirm(job) => confirm_view.dialog(edit app, job)
+    :quit => quit_dialog(edit app)
+  }
+}
+
+fn show_notice(app: App, notice: Notice) {
+  match notice {
+    :not_saved(reason) => ui.text("NOT WRITTEN: {reason}", styles.alarm)
+    :saved(file) if app.undecided_count() + app.unconfirmed_count() > 0 => {
+      ui.text("Wrote {file}, marked INCOMPLETE.", styles.caution)
+    }
+    :saved(file) => ui.text("Wrote {file}.", styles.good)
+  }
+}
+
+fn quit_dialog(edit app: App) {
+  ui.dialog("quit", "Quit?", () => {
+    ui.text("Your latest decisions haven't been written to the checklist.")
+    if ui.is_pressed(:char('d'), help: "discard them") { ui.quit() }
+    if ui.is_pressed(:escape, help: "go back") { app.close_dialog() }
+    ui.key_help()
+  })
 }
 
 fn page_tabs(edit app: App) {

@@ -5,7 +5,9 @@ const down = "\x1b[B"
 
 fn render(edit session: ui.Session, edit app: App) -> Text {
   session
-    .render((edit provider) => with ui.View = edit provider { show(edit app, six_o_clock()) })
+    .render((edit provider) => with ui.View = edit provider {
+      show(edit app, six_o_clock(), _ => :saved("out.txt"))
+    })
     .text()
 }
 
@@ -89,4 +91,16 @@ test "the previews follow the selection and the other choices" {
 test "the checklist page follows the choices" {
   expect screen_after("3").contains("INCOMPLETE") and not screen_after("3").contains("[ ]")
   expect screen_after("r3").contains("[ ] 1. rerun extract_policies  06:00-06:55")
+}
+
+test "q asks first if a decision hasn't been written" {
+  expect screen_after("rq").contains("haven't been written")
+  expect screen_after("rwyq").contains("haven't been written")
+  expect not screen_after(each("q", "rwq", "rq\x1b")).contains("haven't been written")
+}
+
+test "the notice of a save lasts only while it's true" {
+  expect screen_after("rw").contains("Wrote out.txt, marked INCOMPLETE.")
+  expect payments_after("hw").contains("Wrote out.txt.")
+  expect not screen_after("rwy").contains("Wrote")
 }
