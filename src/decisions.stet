@@ -21,6 +21,10 @@ pub fn Decisions.new() -> Decisions { Decisions {} }
 // An answer was given for certain inputs, so a new choice withdraws those that it affects: the
 // cause's own, and those of the jobs in `downstream`.
 pub fn Decisions.choose(edit self, cause: JobId, choice: Choice, downstream: [JobId]) {
+  // No choice ever confirms a job.
+  claim every job, answer in @answers { (old @answers).get(job) == answer }
+  claim @choices.get(cause) == choice
+
   if @choices.get(cause) == choice { return }
   @choices[cause] = choice
   @withdraw(cause, downstream)
@@ -28,6 +32,10 @@ pub fn Decisions.choose(edit self, cause: JobId, choice: Choice, downstream: [Jo
 
 // A new answer changes what the jobs downstream will read, so it withdraws theirs too.
 pub fn Decisions.answer(edit self, job: JobId, answer: Answer, downstream: [JobId]) {
+  // An answer is for that job alone.
+  claim every other, given in @answers { other == job or (old @answers).get(other) == given }
+  claim @answers.get(job) == answer
+
   if @answers.get(job) == answer { return }
   @withdraw(job, downstream)
   @answers[job] = answer

@@ -2,6 +2,7 @@
 import ./decisions { Decisions }
 import ./jobs { JobId }
 import ./night { Night }
+import ./plan_rules { keeps_rules }
 
 // `rewrites` is whether the job's files will change, and `blocks` is whether the jobs that use them
 // have to wait.
@@ -37,8 +38,33 @@ pub data Step {
 pub type Plan { pub readonly steps: List<Step>, pub readonly order: List<JobId> }
 
 pub fn Plan.new(night: Night, decisions: Decisions) -> Plan {
+  claim result.steps.size == night.jobs.size
+  claim every id in 0..night.jobs.size { keeps_rules(night, decisions, result.steps, id) }
+
+  // The order has each restore and rerun, and nothing else, once.
+  claim every id, step in result.steps {
+    result.order.has(id) == (step.action is :rerun | :restore)
+  }
+
+  claim every at, id in result.order {
+    id < night.jobs.size and every before in 0..at { result.order[before] != id }
+  }
+
+  // No rerun is listed before a job that feeds it.
+  claim every at, id in result.order {
+    every later in at..result.order.size {
+      not (result.steps[id].action is :rerun and night.jobs[id].feeders.has(result.order[later]))
+    }
+  }
+
   var steps = List<Step>()
-  for id in 0..night.jobs.size { steps.push(next_step(night, decisions, steps, id)) }
+  for id in 0..night.jobs.size {
+    invariant steps.size == id
+    invariant every done in 0..id { keeps_rules(night, decisions, steps, done) }
+
+    steps.push(next_step(night, decisions, steps, id))
+  }
+
   order = work_order(steps)
   Plan { steps, order }
 }
@@ -110,6 +136,8 @@ fn action_for(night: Night, decisions: Decisions, earlier: [Step], id: JobId) ->
 }
 
 fn ready_at(earlier: [Step], feeders: [JobId]) -> Int {
+  claim result >= 0 and every feeder in feeders { earlier[feeder].finish <= result }
+
   var ready = 0
   for feeder in feeders { ready = max(ready, earlier[feeder].finish) }
   ready

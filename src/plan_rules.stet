@@ -1,0 +1,133 @@
+// The rules that every plan keeps. `Plan.new` claims them for each job, and the proofs at the end
+// follow them along chains of any length.
+import ./decisions { Decisions }
+import ./jobs { JobId }
+import ./night { Night }
+import ./plan { Plan, Step }
+
+// An unsafe job is rerun only if it's confirmed.
+pub spec fn is_authorized(night: Night, decisions: Decisions, steps: [Step], id: JobId) -> Bool {
+  if steps[id].action is :rerun and night.jobs[id].is_unsafe {
+    decisions.answers.get(id) is some(:confirmed)
+  } else {
+    true
+  }
+}
+
+// A cause gets what was chosen for it, and no job is stopped without a reason.
+pub spec fn follows_decisions(
+  night: Night,
+  decisions: Decisions,
+  steps: [Step],
+  id: JobId,
+) -> Bool {
+  job = night.jobs[id]
+  action = steps[id].action
+  choice = decisions.choices.get(id)
+  answer = decisions.answers.get(id)
+  is_cause = night.runs[id].outcome is not :succeeded
+    and every feeder in job.feeders { night.runs[feeder].outcome is :succeeded }
+  has_reason = match action {
+    :blocked => any feeder in job.feeders {
+      steps[feeder].action is :hold | :undecided | :unconfirmed | :blocked
+    }
+    :unconfirmed => job.is_unsafe and answer is not some(:confirmed)
+    :keep => job.is_unsafe and answer is some(:keep)
+    else => true
+  }
+
+  has_reason
+    and (action is :undecided) == (is_cause and choice is none)
+    and (action is :hold) == (is_cause and choice is some(:hold))
+    and (action is :restore) == (is_cause and choice is some(:yesterday))
+}
+
+// A rerun takes the job's time, and starts once all that feed it have finished. None of them is
+// held, undecided, unconfirmed or waiting for one that is.
+pub spec fn waits_for_feeders(night: Night, steps: [Step], id: JobId) -> Bool {
+  step = steps[id]
+  if step.action is not :rerun { return step.start == 0 and step.finish == 0 }
+  step.start >= 0
+    and step.finish == step.start + night.jobs[id].minutes
+    and every feeder in night.jobs[id].feeders {
+      steps[feeder].finish <= step.start
+        and steps[feeder].action is :leave | :rerun | :restore | :keep
+    }
+}
+
+// A job is left alone only if it succeeded, and no job that feeds it is changed or stopped.
+pub spec fn is_accounted_for(night: Night, steps: [Step], id: JobId) -> Bool {
+  (steps[id].action is :leave)
+    == (night.runs[id].outcome is :succeeded
+      and every feeder in night.jobs[id].feeders { steps[feeder].action is :leave | :keep })
+}
+
+// A restored file is labeled, a rerun is labeled just if it reads a labeled file, and any other
+// result keeps last night's label.
+pub spec fn is_labeled(night: Night, steps: [Step], id: JobId) -> Bool {
+  step = steps[id]
+  feeders = night.jobs[id].feeders
+  was_old = match night.runs[id].outcome {
+    :ran_early => true
+    :succeeded => any feeder in feeders {
+      night.runs[feeder].outcome is not :succeeded or steps[feeder].was_on_yesterday
+    }
+    else => false
+  }
+
+  is_old = match step.action {
+    :restore => true
+    :rerun => any feeder in feeders { steps[feeder].is_on_yesterday }
+    else => was_old
+  }
+
+  step.was_on_yesterday == was_old and step.is_on_yesterday == is_old
+}
+
+pub spec fn keeps_rules(night: Night, decisions: Decisions, steps: [Step], id: JobId) -> Bool {
+  is_authorized(night, decisions, steps, id)
+    and follows_decisions(night, decisions, steps, id)
+    and waits_for_feeders(night, steps, id)
+    and is_accounted_for(night, steps, id)
+    and is_labeled(night, steps, id)
+}
+
+// Each job in the chain feeds the next.
+spec fn is_chain(night: Night, chain: [JobId]) -> Bool {
+  chain.size > 0
+    and (every id in chain { id < night.jobs.size })
+    and every at in 1..chain.size { night.jobs[chain[at]].feeders.has(chain[at - 1]) }
+}
+
+// However many reruns lie between a labeled file and a result, that result is labeled.
+pub proof fn labels_follow_reruns(night: Night, decisions: Decisions, plan: Plan, chain: [JobId]) {
+  require plan.steps.size == night.jobs.size, is_chain(night, chain)
+  require every id in 0..night.jobs.size { keeps_rules(night, decisions, plan.steps, id) }
+  require plan.steps[chain[0]].action is :restore or plan.steps[chain[0]].is_on_yesterday
+  require every at in 1..chain.size { plan.steps[chain[at]].action is :rerun }
+  claim plan.steps[chain[chain.size - 1]].is_on_yesterday
+
+  if chain.size > 1 {
+    labels_follow_reruns(night, decisions, plan, chain[..chain.size - 1])
+  }
+}
+
+// However many successes lie between a failure and a result that isn't rebuilt, it's labeled.
+pub proof fn labels_follow_last_night(
+  night: Night,
+  decisions: Decisions,
+  plan: Plan,
+  chain: [JobId],
+) {
+  require plan.steps.size == night.jobs.size, is_chain(night, chain), chain.size > 1
+  require every id in 0..night.jobs.size { keeps_rules(night, decisions, plan.steps, id) }
+  require night.runs[chain[0]].outcome is not :succeeded
+  require every at in 1..chain.size { night.runs[chain[at]].outcome is :succeeded }
+
+  spec last = plan.steps[chain[chain.size - 1]]
+  claim last.was_on_yesterday and (last.action is :rerun or last.is_on_yesterday)
+
+  if chain.size > 2 {
+    labels_follow_last_night(night, decisions, plan, chain[..chain.size - 1])
+  }
+}
