@@ -1,4 +1,5 @@
 // A Session runs the view with no terminal.
+import ./plan { Plan }
 import ./samples { example_night, night_of, six_o_clock }
 
 const down = "\x1b[B"
@@ -103,4 +104,45 @@ test "the notice of a save lasts only while it's true" {
   expect screen_after("rw").contains("Wrote out.txt, marked INCOMPLETE.")
   expect payments_after("hw").contains("Wrote out.txt.")
   expect not screen_after("rwy").contains("Wrote")
+}
+
+type ScreenSide = Int where 1 <= it <= 100
+
+test "whatever is pressed, only Y in its dialog confirms a job" (
+  presses: [u8; 40],
+  columns: ScreenSide,
+  rows: ScreenSide,
+) {
+  keys: List<Str> = [
+    "r",
+    "r",
+    "y",
+    "h",
+    "1",
+    "2",
+    "2",
+    "3",
+    "c",
+    "c",
+    "Y",
+    "Y",
+    "k",
+    "u",
+    "w",
+    "\r",
+    "\t",
+    "\x1b",
+    down,
+    "\x1b[A",
+  ]
+  night = night_of(["failed a,5,unsafe,,,x", "ok b,5,unsafe,08:00,x,y", "failed c,5,unsafe,,x,"])
+  var app = App.new(night), session = ui.Session.new((columns, rows)), confirmed = Set<Int>()
+  for press in presses {
+    key = keys[press % keys.size]
+    if key == "Y" and app.dialog is some(:confirm(job)) { confirmed.add(job) }
+    session.send_keys(key)
+    _ = render(edit session, edit app)
+    expect app.plan.order.all(id => app.plan.steps[id].action is :restore or confirmed.has(id))
+    expect app.plan.steps == Plan.new(night, app.decisions).steps
+  }
 }
