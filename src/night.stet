@@ -82,14 +82,19 @@ pub fn Night.downstream(self, id: JobId) -> List<JobId> { @reached_from(id, _ =>
 // Returns the jobs downstream that can be reached through those that pass `should_enter`.
 pub fn Night.reached_from(self, start: JobId, should_enter: fn(JobId) -> Bool) -> List<JobId> {
   var is_marked = List.filled(@jobs.size, false)
+
+  // allow(slow-guard): it loops over the starts, and there is only one.
   reached = @consumers.mark_reached(edit is_marked, [start], (_, id) => should_enter(id))
   reached.filter(id => id != start).map(id => JobId(id)).sorted()
 }
 
-// For each job, the position in `deadlines` of the first that depends on it, or else their count.
+// For each job, how many deadlines are earlier than any that depends on it.
 fn Night.deadline_ranks(self) -> List<Size> {
   var ranks = List<Size>.filled(@jobs.size, @deadlines.size)
-  for rank, deadline in @deadlines { ranks[deadline.job] = rank }
+  for deadline in @deadlines {
+    ranks[deadline.job] = @deadlines.partition_point(other => other.due < deadline.due)
+  }
+
   for id, job in reverse @jobs {
     for feeder in job.feeders { ranks[feeder] = min(ranks[feeder], ranks[id]) }
   }

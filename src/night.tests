@@ -39,4 +39,9 @@ test "the cause behind the first deadline comes first, and then the larger cause
   expect folded(night) == ["urgent", "later", "large b", "small"]
 }
 
+test "between equal deadlines, the larger cause comes first" {
+  night = night_of(["failed a,1,safe,08:00,,", "failed b,1,safe,08:00,,x", "failed c,1,safe,,x,"])
+  expect folded(night) == ["b c", "a"]
+}
+
 expect folded(night_of(["ok a,1,safe,,,"])) == []
