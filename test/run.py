@@ -1,0 +1,81 @@
+#!/usr/bin/env python3
+"""Types into the built program, $PROGRAM, on a pseudo-terminal, and checks what it writes."""
+import fcntl
+import os
+import pathlib
+import pty
+import select
+import struct
+import subprocess
+import termios
+import time
+
+EXAMPLE = pathlib.Path(__file__).resolve().parent.parent / "example"
+DOWN = "\x1b[B"
+LABEL = "[YESTERDAY'S DATA]"
+
+
+def checklist_after(jobs, log, keys, out=None):
+    """Presses the keys, then w and q, and returns the checklist."""
+    keyboard, terminal = pty.openpty()
+    fcntl.ioctl(terminal, termios.TIOCSWINSZ, struct.pack("4H", 24, 80, 0, 0))
+    command = [os.environ["PROGRAM"], jobs, log, "--start", "06:00"] + (["-o", out] if out else [])
+    program = subprocess.Popen(command, stdin=terminal, stdout=terminal, env={"TZ": "UTC"})
+    os.close(terminal)
+
+    def read():
+        assert select.select([keyboard], [], [], 60)[0], "it stopped responding"
+        try:
+            return os.read(keyboard, 65536)
+        except OSError:
+            return b""  # On Linux, this is how a read says that the program has closed the terminal.
+
+    try:
+        screen = b""
+        while b"quit" not in screen:
+            output = read()
+            assert output, "it ended before it drew anything"
+            screen += output
+        os.write(keyboard, (keys + "wq").encode())
+        while read():
+            pass
+        assert program.wait() == 0
+    finally:
+        program.kill()
+    return pathlib.Path(out or "checklist.txt").read_text()
+
+
+def the_example():
+    keys = "y" + (DOWN + "r") * 4 + "2cY" + DOWN + "cY" + DOWN + "k" + DOWN + "cY"
+    text = checklist_after(EXAMPLE / "jobs.csv", EXAMPLE / "night.log", keys)
+    assert f"print_renewal_letters, due 08:30: 07:50, 40m to spare {LABEL}" in text, text
+    assert "INCOMPLETE" not in text and "rerun collect_direct_debits" not in text, text
+
+
+def a_large_night(name, count, uses, has_failed, keys):
+    with open("jobs.csv", "w") as jobs, open("night.log", "w") as log:
+        jobs.write("job,minutes,repeat,deadline,uses,produces\n")
+        for job in range(count):
+            files = " ".join(f"f{feeder}" for feeder in uses(job))
+            jobs.write(f"j{job},1,safe,{'08:30' if job % 100 == 99 else ''},{files},f{job}\n")
+            log.write(f"2027-01-07 01:00 j{job} {'failed' if has_failed(job) else 'ok'}\n")
+    began = time.monotonic()
+    text = checklist_after("jobs.csv", "night.log", keys, out="large.txt")
+    print(f"{name}: {time.monotonic() - began:.1f} s")
+    return text
+
+
+the_example()
+
+chain = a_large_night("chain", 50_000, lambda job: range(max(job - 1, 0), job), lambda job: job == 0, "y3")
+assert f"[ ] 50000. rerun j49999 {LABEL}" in chain
+
+# Every cause shares the same knock-on failures, which is the slowest shape to fold.
+shared = a_large_night(
+    "shared",
+    10_000,
+    lambda job: [] if job < 5000 else range(5000) if job == 5000 else [job - 1],
+    lambda job: True,
+    "\rr3",
+)
+assert "[ ] 1. rerun j0 " in shared and "- j9999: waits for j9998." in shared
