@@ -54,11 +54,8 @@ fn details(app: App, timeline: Timeline, row: QueueRow) {
   cause = row.cause.job
   title = "{app.night.jobs[cause].name} (Tab to scroll)"
   ui.panel(title, height: :weighted(3), () => ui.scroll("details {cause}", () => {
+    ui.text("If undecided causes are rerun, and unsafe jobs confirmed:", styles.muted)
     for preview in app.previews { show_preview(app, timeline, cause, preview) }
-    ui.text(
-      "These suppose that undecided causes are rerun, and unsafe jobs confirmed.",
-      styles.muted,
-    )
     ui.text("{app.night.jobs[row.job].name} {app.night.runs[row.job].describe()}", styles.muted)
   }))
 }

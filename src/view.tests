@@ -78,6 +78,7 @@ test "k keeps last night's result, with its label" {
 
 test "all three choices can be compared on one screen before any is made" {
   screen = screen_after("")
+  expect screen.contains("If undecided causes are rerun, and unsafe jobs confirmed:")
   expect screen.contains("○ r rerun: ends 08:45, 0 made stale")
   expect screen.contains("08:45, LATE by 15m") and screen.contains("07:50, 40m to spare")
   expect screen.contains("○ h hold: 28 jobs wait") and screen.contains("5 undecided")
