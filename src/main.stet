@@ -56,8 +56,10 @@ fn run_on_screen(edit app: App, local: Zone, fixed_start: Moment?, out: Path) ->
 }
 
 fn read_input<T: Owned>(file: cli.File, parse: fn(Str) -> T fails BadInput) -> T {
-  text = io.read_text(file.path()) catch e { fail Failure { message: "{e.unquoted()}" } }
-  parse(text) catch e { fail Failure { message: "{file.text()}: {e.message}" } }
+  bytes = io.read(file.path()) catch e { fail Failure { message: "{e.unquoted()}" } }
+
+  // One job's error message in another encoding mustn't keep the operator from the whole log.
+  parse(bytes.utf8_lossy()) catch e { fail Failure { message: "{file.text()}: {e.message}" } }
 }
 
 fn output_path(options: Options) -> Path {

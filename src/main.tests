@@ -116,3 +116,10 @@ test "the checklist can't overwrite an input" {
   Env.arguments += ["--out", each("jobs.csv", "./night.log")]
   expect main() == 1 and Log.lines[0].starts_with("morning: the checklist would overwrite")
 }
+
+test "a message that isn't UTF-8 is still shown" {
+  run_as_written()
+  Fs.files["night.log"] = concat(["2027-01-07 01:00 extract failed no ", [0xa3], " sign"])
+  Stdin.after(1s, "q")
+  expect main() == 0 and last_screen().contains("no \u{fffd} sign")
+}
