@@ -11,3 +11,18 @@
 3. Every result built on yesterday's data is labeled, however indirectly it depends on it.
 4. No failed job, and no successful job whose inputs will change, is left off the checklist.
 5. Nothing runs on the output of a job that's held, undecided or waiting for a confirmation.
+
+## Other rules
+- A job's last attempt counts. A skip doesn't undo an earlier attempt.
+- A job counts as failed if it failed, was skipped, never ended, isn't in the log, or began before a job that feeds it had succeeded. The last kind has a result, which is labeled as yesterday's data.
+- A failure is a cause if all of the jobs that feed it succeeded. A knock-on failure with several causes is shown under each, and a choice made on its row is made for that cause.
+- Causes with the same first deadline, or none, are in order of how many failures they explain.
+- No choice is made by default. An undecided cause stops the jobs after it, as a hold does, and the checklist is marked INCOMPLETE while a cause is undecided or a job unconfirmed.
+- Yesterday's data means putting yesterday's copies of the cause's files in place, which is taken to need no time. Successful jobs that use them are run again, since the failure may have left a partial file.
+- A restored or kept file doesn't wait for the reruns before it, so neither do the jobs that use it. A kept file does wait behind a hold.
+- An unsafe job is asked about once nothing before it is stopped. A change to a choice or an answer before it withdraws its own answer.
+- A preview supposes that undecided causes are rerun and unanswered unsafe jobs confirmed. The lines at the top of the screen and the checklist suppose nothing.
+- A deadline, and `--start`, mean the first such time of day from the log's first event on. A job that finishes exactly at its deadline is on time.
+- A file that no job produces is taken to be up to date, and the checklist names it. Names are compared exactly. A job may use a file that it also produces.
+- The program won't start, and exits with 1, if two jobs produce one file, jobs feed each other in a circle, a job takes over a week, the log is empty or names an unknown job, a line can't be understood, or the checklist would overwrite an input.
+- Only `w` writes the checklist, and it replaces an earlier one. Decisions and confirmations aren't kept from one run to the next.
