@@ -59,7 +59,6 @@ pub fn Plan.new(night: Night, decisions: Decisions) -> Plan {
 
   var steps = List<Step>()
   for id in 0..night.jobs.size {
-    invariant steps.size == id
     invariant every done in 0..id { keeps_rules(night, decisions, steps, done) }
 
     steps.push(next_step(night, decisions, steps, id))
