@@ -9,7 +9,10 @@ const indent = "       "
 
 pub fn lines(night: Night, plan: Plan, timeline: Timeline) -> List<Text> {
   var out = introduction(night, plan, timeline)
-  deadlines = night.deadlines.map(deadline => "  {timeline.describe(night, plan, deadline)}")
+  deadlines = night.deadlines.map(deadline => {
+    "  {timeline.forecast(night, plan, deadline).labeled_text()}"
+  })
+
   add_section(edit out, "DEADLINES", deadlines)
   add_section(edit out, "STEPS, IN ORDER", steps(night, plan, timeline))
   add_section(edit out, "NOT TO BE RUN", not_run(night, plan))

@@ -3,7 +3,7 @@ import extra/term_ui as ui
 import extra/tui { Run }
 import ./app { App }
 import ./jobs { JobId }
-import ./outlook { yesterday_label }
+import ./label_view
 import ./styles
 
 pub fn show(edit app: App) {
@@ -32,11 +32,12 @@ pub fn show(edit app: App) {
 // Its key is a capital that does nothing elsewhere, so that a held or doubled key can't confirm.
 pub fn dialog(edit app: App, job: JobId) {
   ui.dialog("confirm", "Run {app.night.jobs[job].name} again?", width: :percent(85), () => {
-    explain(app, job)
+    // This comes first, since the log's message can be of any length.
     if app.plan.would_read_yesterday(app.night, job) {
       ui.text("It would run on yesterday's data.", styles.alarm)
     }
 
+    explain(app, job)
     ui.separator()
     if ui.is_pressed(:char('Y'), help: "run it again") { app.confirm() }
     if ui.is_pressed(:escape, help: "cancel") { app.close_dialog() }
@@ -46,17 +47,20 @@ pub fn dialog(edit app: App, job: JobId) {
 
 fn job_row(app: App, job: JobId) {
   step = app.plan.steps[job]
-  label = if step.is_on_yesterday { " {yesterday_label}" } else { "" }
   runs: List<Run> = [
     Run { text: " {step.action.name.pad_end(12)}", style: styles.for_action(step.action) },
     Run { text: app.night.jobs[job].name },
-    Run { text: label, style: styles.caution },
   ]
-  ui.styled_text(runs, wraps: false)
+  ui.row(() => {
+    ui.styled_text(runs, wraps: false)
+    label_view.show(step.is_on_yesterday)
+  })
 }
 
+// A row or a title may cut the job's name short, so here it's given in full.
 fn explain(app: App, job: JobId) {
-  ui.text("It's marked unsafe to repeat. Last night it {app.night.runs[job].describe()}.")
+  name = app.night.jobs[job].name
+  ui.text("{name} is marked unsafe to repeat. Last night it {app.night.runs[job].describe()}.")
   if app.night.has_result(job) {
     ui.text(
       "A rerun would do its work a second time. If its result is kept, the jobs after it go on "

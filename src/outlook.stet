@@ -18,6 +18,10 @@ pub type Verdict =
   // The job is held, or waits for something, so it has no finish time.
   | stopped
 
+// `text` is a line such as "print_letters, due 08:30: 08:45, LATE by 15m". It leaves out the label,
+// so that the screen can keep room for that.
+pub data Forecast { verdict: Verdict, text: Text, is_on_yesterday: Bool }
+
 pub fn Timeline.after(self, minutes: Int) -> Moment { @start + 1m * minutes }
 
 // A time on another day than the start's says so, as in "01:30 (+1d)".
@@ -40,9 +44,9 @@ pub fn Timeline.verdict(self, plan: Plan, deadline: Deadline) -> Verdict {
 
 pub fn Verdict.is_missed(self) -> Bool { self is :late(_) | :stopped }
 
-// Returns a line such as "print_letters, due 08:30: 08:45, LATE by 15m".
-pub fn Timeline.describe(self, night: Night, plan: Plan, deadline: Deadline) -> Text {
-  outlook: Text = match @verdict(plan, deadline) {
+pub fn Timeline.forecast(self, night: Night, plan: Plan, deadline: Deadline) -> Forecast {
+  verdict = @verdict(plan, deadline)
+  outlook: Text = match verdict {
     :done => "done last night"
     :replaced => "not run"
     :on_time(finish) => "{@format(finish)}, {span(deadline.due - finish)} to spare"
@@ -50,8 +54,15 @@ pub fn Timeline.describe(self, night: Night, plan: Plan, deadline: Deadline) -> 
     :stopped => "NOT SCHEDULED"
   }
 
-  label = if plan.steps[deadline.job].is_on_yesterday { " {yesterday_label}" } else { "" }
-  "{night.jobs[deadline.job].name}, due {@format(deadline.due)}: {outlook}{label}"
+  Forecast {
+    verdict,
+    text: "{night.jobs[deadline.job].name}, due {@format(deadline.due)}: {outlook}",
+    is_on_yesterday: plan.steps[deadline.job].is_on_yesterday,
+  }
+}
+
+pub fn Forecast.labeled_text(self) -> Text {
+  if @is_on_yesterday { "{@text} {yesterday_label}" } else { @text }
 }
 
 fn span(length: Duration) -> Text {

@@ -6,7 +6,7 @@ fn outlook(choice: Choice, minutes: Int) -> Text {
   night = night_of(["failed a,60,safe,,,x", "skipped print,{minutes},safe,08:30,x,"])
   var decided = Decisions.new()
   decided.choose(0, choice, [])
-  six_o_clock().describe(night, Plan.new(night, decided), night.deadlines[0])
+  six_o_clock().forecast(night, Plan.new(night, decided), night.deadlines[0]).labeled_text()
 }
 
 expect outlook(:rerun, 90) == "print, due 08:30: 08:30, 0m to spare"

@@ -2,7 +2,7 @@
 import ./decisions { Choice, Decisions }
 import ./jobs { JobId }
 import ./night { Deadline, Night }
-import ./outlook { Timeline, Verdict }
+import ./outlook { Forecast, Timeline }
 import ./plan { Plan }
 
 // The lists have only the cause and the jobs that it affects.
@@ -38,12 +38,8 @@ pub fn Preview.new(night: Night, decisions: Decisions, cause: JobId, choice: Cho
   }
 }
 
-pub fn Preview.verdict(self, timeline: Timeline, deadline: Deadline) -> Verdict {
-  timeline.verdict(@supposed, deadline)
-}
-
-pub fn Preview.describe(self, night: Night, timeline: Timeline, deadline: Deadline) -> Text {
-  timeline.describe(night, @supposed, deadline)
+pub fn Preview.forecast(self, night: Night, timeline: Timeline, deadline: Deadline) -> Forecast {
+  timeline.forecast(night, @supposed, deadline)
 }
 
 // Supposes that each open question is answered with a rerun. Otherwise a job that has two causes

@@ -2,7 +2,7 @@ import ./samples { example_night, id_of, names_of, night_of, six_o_clock }
 
 fn letters(night: Night, decided: Decisions, choice: Choice) -> Text {
   preview = Preview.new(night, decided, id_of(night, "extract_policies"), choice)
-  preview.describe(night, six_o_clock(), preview.deadlines[0])
+  preview.forecast(night, six_o_clock(), preview.deadlines[0]).labeled_text()
 }
 
 test "a preview supposes that the open questions go ahead" {

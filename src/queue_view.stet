@@ -4,7 +4,8 @@ import extra/tui { Run, Style }
 import ./app { App, QueueRow }
 import ./decisions { Choice }
 import ./jobs { JobId }
-import ./outlook { Timeline, yesterday_label }
+import ./label_view
+import ./outlook { Timeline }
 import ./preview { Preview }
 import ./styles
 
@@ -31,16 +32,15 @@ pub fn show(edit app: App, timeline: Timeline) {
 
 fn queue_row(app: App, row: QueueRow) {
   step = app.plan.steps[row.job]
-  label = if step.is_on_yesterday { " {yesterday_label}" } else { "" }
-  ui.styled_text(
-    runs: [
-      Run { text: " {step.action.name.pad_end(12)}", style: styles.for_action(step.action) },
-      Run { text: folded_name(app, row) },
-      Run { text: label, style: styles.caution },
-      Run { text: " {app.night.runs[row.job].describe()}", style: styles.muted },
-    ],
-    wraps: false,
-  )
+  runs: List<Run> = [
+    Run { text: " {step.action.name.pad_end(12)}", style: styles.for_action(step.action) },
+    Run { text: folded_name(app, row) },
+  ]
+  ui.row(() => {
+    ui.styled_text(runs, wraps: false)
+    label_view.show(step.is_on_yesterday)
+    ui.label(" {app.night.runs[row.job].describe()}", styles.muted, width: :fill)
+  })
 }
 
 fn folded_name(app: App, row: QueueRow) -> Text {
@@ -67,8 +67,7 @@ fn show_preview(app: App, timeline: Timeline, cause: JobId, preview: Preview) {
     Run { text: ": {summary(timeline, preview)}" },
   ])
   for deadline in preview.deadlines {
-    style = styles.for_verdict(preview.verdict(timeline, deadline))
-    indented(preview.describe(app.night, timeline, deadline), style)
+    label_view.forecast_row(preview.forecast(app.night, timeline, deadline), indent: 2)
   }
 
   if not preview.stale.is_empty() {

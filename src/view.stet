@@ -3,6 +3,7 @@ import extra/term_ui as ui
 import ./app { App, Notice, Page }
 import ./checklist
 import ./confirm_view
+import ./label_view
 import ./outlook { Timeline, yesterday_label }
 import ./queue_view
 import ./styles
@@ -91,8 +92,7 @@ fn header(app: App, timeline: Timeline) {
   // Those that will be missed come first, so that none is hidden behind one that's met.
   deadlines = app.night.deadlines.sorted_by(due => not timeline.verdict(app.plan, due).is_missed())
   for deadline in deadlines.first_items(max_header_deadlines) {
-    style = styles.for_verdict(timeline.verdict(app.plan, deadline))
-    ui.label(" {timeline.describe(app.night, app.plan, deadline)}", style)
+    label_view.forecast_row(timeline.forecast(app.night, app.plan, deadline), indent: 1)
   }
 
   if deadlines.size > max_header_deadlines {

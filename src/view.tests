@@ -1,6 +1,6 @@
 // A Session runs the view with no terminal.
 import ./plan { Plan }
-import ./samples { example_night, night_of, six_o_clock }
+import ./samples { example_night, night_of, parse_night, six_o_clock }
 
 const down = "\x1b[B"
 
@@ -146,4 +146,57 @@ test "whatever is pressed, only Y in its dialog confirms a job" (
     expect app.plan.order.all(id => app.plan.steps[id].action is :restore or confirmed.has(id))
     expect app.plan.steps == Plan.new(night, app.decisions).steps
   }
+}
+
+const letters = "PROD.INSURANCE.RENEWALS.PRINT_RENEWAL_LETTERS"
+
+test "a long name leaves room for its deadline's time and label" {
+  night = night_of(["failed load,5,safe,,,x", "skipped {letters},1,safe,08:30,x,"])
+  lines = screen_of(App.new(night), "y").lines().map(line => line.words().list().join(" "))
+  expect lines[1..3] == ["{letters}, due 08:30: [YESTERDAY'S DATA]", "06:01, 2h29m to spare"]
+}
+
+type NameSize = Int where 1 <= it <= 120
+type UsableWidth = Int where 50 <= it <= 140
+
+test "no name or message pushes a label off the screen" (
+  name_size: NameSize,
+  message_size: u8,
+  columns: UsableWidth,
+) {
+  (load, print) = ("load{"_".repeat(name_size)}", "print{"字".repeat(name_size)}")
+  night = parse_night(
+    "job,minutes,repeat,deadline,uses,produces\n{load},5,safe,,,x\n{print},1,unsafe,08:30,x,",
+    "2027-01-07 01:00 {load} failed {"oh ".repeat(message_size)}",
+  )
+
+  var app = App.new(night), session = ui.Session.new((columns, 200))
+  session.send_keys("y2cY")
+  unsafe_page = render(edit session, edit app).lines().map(line => Text(line))
+  session.send_keys("1\r")
+  causes_page = render(edit session, edit app).lines().map(line => Text(line))
+
+  // The line at the top, the rows of both lists, and the preview of yesterday's data.
+  expect is_labeled(causes_page, " print")
+  expect is_labeled(unsafe_page, " rerun       print")
+  expect is_labeled(causes_page, " restore     ▾ load")
+  expect is_labeled(causes_page, " rerun           print")
+  preview = causes_page.find_where(line => line.contains("● y")) else panic("it's chosen")
+  expect is_labeled(causes_page[preview..], "│  print")
+}
+
+fn is_labeled(lines: [Text], start: Str) -> Bool {
+  lines.first_where(line => line.starts_with(start)) is some(line)
+    and line.contains(" [YESTERDAY'S DATA]")
+}
+
+test "the dialog has the job's whole name, and its warning, however long the message is" {
+  name = "{letters}.FOR.MOTOR.POLICIES"
+  night = parse_night(
+    "job,minutes,repeat,deadline,uses,produces\nload,5,safe,,,x\n{name},1,unsafe,,x,",
+    "2027-01-07 01:00 load failed\n2027-01-07 01:01 {name} failed {"at line 9 ".repeat(200)}",
+  )
+
+  screen = screen_of(App.new(night), "y2c")
+  expect screen.contains("It would run on yesterday's data.") and screen.contains("│ {name} ")
 }
