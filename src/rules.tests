@@ -1,144 +1,205 @@
 // Tries the rules from end to end: from the text of the two files, through the operator's actions,
 // to the text of the checklist. What's expected is worked out from the generated night alone.
-import ./app { App }
 import ./checklist
-import ./decisions { Choice }
-import ./samples { parse_night, six_o_clock }
+import ./generated { Model, SampleNight, number_of, numbers_of }
+import ./operator { Moves, Operator }
+import ./samples { six_o_clock }
 
-type Minutes = Int where 0 <= it <= 3
+const label = "[YESTERDAY'S DATA]"
 
-// Job i uses the file of each earlier job j for which `uses[j]` is set.
-data SampleJob {
-  uses: [Bool; 6],
-  has_failed: Bool,
-  is_unsafe: Bool,
-  minutes: Minutes,
-  choice: Choice,
-}
-
-// A line of the checklist's steps, such as "[ ] 2. rerun j3 [YESTERDAY'S DATA]  06:00-06:02".
-data Printed { job: Int, is_rerun: Bool, is_labeled: Bool, start: Text, finish: Text }
-
-fn feeders(jobs: [SampleJob], job: Int) -> List<Int> {
-  List.filled_by(job, other => other).filter(other => jobs[job].uses[other])
-}
-
-fn app_for(jobs: [SampleJob]) -> App {
-  var jobs_file = "job,minutes,repeat,deadline,uses,produces\n", log_file = ""
-
-  // They're listed backward, so that the program has to sort them.
-  for at, job in reverse jobs {
-    uses = feeders(jobs, at).map(feeder => "f{feeder}").join(" ")
-    jobs_file.add(
-      "j{at},{job.minutes},{if job.is_unsafe { "unsafe" } else { "safe" }},,{uses},f{at}\n"
-    )
-  }
-
-  for at, job in jobs {
-    log_file.add("2027-01-07 01:0{at} j{at} {if job.has_failed { "failed" } else { "ok" }}\n")
-  }
-
-  App.new(parse_night(jobs_file, log_file))
-}
-
-fn number_of(name: Str) -> Int {
-  name[1..].to_int() else panic("{name} isn't a sample's name")
-}
-
-fn choose_all(edit app: App, jobs: [SampleJob]) {
-  for row in 0..app.rows.size {
-    app.select_row(row)
-    app.choose(jobs[number_of(app.night.jobs[app.rows[row].job].name)].choice)
+test "someone who follows the checklist gets what it says" (samples: SampleNight, moves: Moves) {
+  var her = Operator.new(samples)
+  check_checklist(her)
+  for move in moves.list() {
+    her.make(move)
+    check_checklist(her)
   }
 }
 
-// Confirms those of these jobs that the program asks about.
-fn confirm_all(edit app: App, wanted: [Bool]) {
-  while app.unsafe_jobs.find_where(id => {
-    app.plan.steps[id].action is :unconfirmed and wanted[number_of(app.night.jobs[id].name)]
-  }) is some(row) {
-    app.select_unsafe(row)
-    app.ask_to_confirm()
-    app.confirm()
+// A step of the checklist, such as "[ ] 2. rerun j3 [YESTERDAY'S DATA]  06:00-06:02". The times are
+// in minutes after six, and `notes` has the lines below it.
+data Printed {
+  job: Int,
+  is_rerun: Bool,
+  is_labeled: Bool,
+  start: Int,
+  finish: Int,
+  notes: List<Text> = [],
+}
+
+// What there is after the steps have been followed. The lists have an item for each job.
+data Morning {
+  // Its result holds some of yesterday's data.
+  is_old: List<Bool>,
+  // Its files are final, so they can be used.
+  is_ready: List<Bool>,
+  // The steps that were taken, by job and in order.
+  steps: Map<Int, Printed> = Map(),
+}
+
+fn check_checklist(her: Operator) {
+  lines = checklist.lines(her.app.night, her.app.plan, six_o_clock())
+  morning = follow(her, printed_steps(lines))
+  for job in her.model.numbers() {
+    check_not_run(her, morning, job, lines.first_where(line => line.starts_with("  - j{job}")))
+    expect lines.filter(line => line.starts_with("  j{job}, due"))
+      == deadline_lines(her.model, morning, job)
   }
+
+  // She's asked about just those unsafe jobs that would otherwise be run now.
+  unanswered = her.model.numbers().filter(job => is_unanswered(her, morning, job))
+  expect numbers_of(her.app.night, her.app.unsafe_jobs)
+    == (her.answers.keys() + unanswered).sorted()
+
+  undecided =
+    her.model.numbers().filter(job => her.model.is_cause(job) and not her.choices.has(job))
+  open = lines.get(3)?.strip_prefix("INCOMPLETE. Still to decide or confirm: ") else ""
+  expect open.replace(",", "").words().map(name => number_of(name)).sorted()
+    == (undecided + unanswered).sorted()
 }
 
-fn parse_step(line: Str) -> Printed? {
-  words = (try line.strip_prefix("[ ] ")).words().list()
-  (start, finish) = words[words.size - 1].cut('-')
-  Printed {
-    job: number_of(words[2]),
-    is_rerun: words[1] == "rerun",
-    is_labeled: line.contains("[YESTERDAY'S DATA]"),
-    start,
-    finish: finish else start,
+fn printed_steps(lines: [Text]) -> List<Printed> {
+  var steps = List<Printed>()
+  for line in lines {
+    if line.starts_with("       ") { steps[steps.size - 1].notes.push(line.trim()) }
+    words = (line.strip_prefix("[ ] ") else continue).words().list()
+    expect words[0] == "{steps.size + 1}."
+    (start, finish) = words[words.size - 1].cut('-')
+    steps.push(Printed {
+      job: number_of(words[2]),
+      is_rerun: words[1] == "rerun",
+      is_labeled: line.contains(label),
+      start: minutes_after_six(start),
+      finish: minutes_after_six(finish else start),
+    })
   }
+
+  steps
 }
 
-fn is_downstream_of_failure(jobs: [SampleJob], job: Int) -> Bool {
-  feeders(jobs, job)
-    .any(feeder => jobs[feeder].has_failed or is_downstream_of_failure(jobs, feeder))
+fn minutes_after_six(clock: Str) -> Int {
+  clock.strip_prefix("06:")?.to_int() else panic("{clock} is too late for a sample")
 }
 
-fn is_cause(jobs: [SampleJob], job: Int) -> Bool {
-  jobs[job].has_failed and feeders(jobs, job).all(feeder => not jobs[feeder].has_failed)
-}
+// Does each step in turn, and checks that it's safe to do and rightly described.
+fn follow(her: Operator, steps: [Printed]) -> Morning {
+  model = her.model
+  var morning = Morning {
+    is_old: model.numbers().map(job => read_old_data(model, job)),
+    is_ready: model.numbers().map(job => stands(her, job)),
+  }
 
-test "someone who follows the checklist gets what it says" (
-  jobs: [SampleJob; 7],
-  confirms: [Bool; 7],
-) {
-  var app = app_for(jobs)
-  choose_all(edit app, jobs)
-  confirm_all(edit app, confirms)
-  lines = checklist.lines(app.night, app.plan, six_o_clock())
-
-  // For each job's file: whether it holds any of yesterday's data, and whether it can be used.
-  var is_old = List.filled_by(jobs.size, job => is_downstream_of_failure(jobs, job))
-  var is_ready = List.filled_by(jobs.size, job => not jobs[job].has_failed and not is_old[job])
-  var finished = Map<Int, Text>()
-  for step in lines.filter_map(line => parse_step(line)) {
-    expect not is_ready[step.job]
+  for step in steps {
+    job = model.jobs[step.job]
+    expect not morning.is_ready[step.job]
     if step.is_rerun {
-      inputs = feeders(jobs, step.job)
-      expect confirms[step.job] or not jobs[step.job].is_unsafe
-      expect not is_cause(jobs, step.job) or jobs[step.job].choice is :rerun
-      expect inputs.all(feeder => is_ready[feeder])
-      expect step.start == (inputs.filter_map(feeder => finished.get(feeder)).max() else "06:00")
-      expect number_of(step.finish[2..]) == number_of(step.start[2..]) + jobs[step.job].minutes
-      is_old[step.job] = inputs.any(feeder => is_old[feeder])
+      expect not job.is_unsafe or her.answers.get(step.job) == :confirmed
+      expect not model.is_cause(step.job) or her.choices.get(step.job) == :rerun
+      expect job.feeders.all(feeder => morning.is_ready[feeder])
+      expect step.start
+        == (job.feeders.filter_map(at => morning.steps.get(at)?.finish).max() else 0)
+      expect step.finish == step.start + job.minutes
+      morning.is_old[step.job] = job.feeders.any(feeder => morning.is_old[feeder])
     } else {
-      expect is_cause(jobs, step.job) and jobs[step.job].choice is :yesterday
-      is_old[step.job] = true
+      expect her.choices.get(step.job) == :yesterday and step.start == 0
+      morning.is_old[step.job] = true
     }
 
-    expect step.is_labeled == is_old[step.job]
-    is_ready[step.job] = true
-    finished[step.job] = step.finish
+    expect step.is_labeled == morning.is_old[step.job]
+    check_notes(model, morning, step)
+    morning.is_ready[step.job] = true
+    morning.steps[step.job] = step
   }
 
-  // Whatever is still wrong afterward is listed, and couldn't have been done.
-  for at, job in jobs {
-    line = lines.first_where(text => text.starts_with("  - j{at}"))
-    expect (line is none) == is_ready[at]
-    listed = line else continue
-    expect listed.contains("[YESTERDAY'S DATA]") == (is_old[at] and not job.has_failed)
-    expect not is_cause(jobs, at) or job.choice is not :yesterday
-    expect feeders(jobs, at).any(feeder => not is_ready[feeder])
-      or (job.is_unsafe and not confirms[at])
-      or (is_cause(jobs, at) and job.choice is :hold)
-  }
+  morning
 }
 
-test "each failure is a cause or is folded under one" (jobs: [SampleJob; 7]) {
-  night = app_for(jobs).night
-  var causes = Set<Int>(), shown = Set<Int>()
-  for cause in night.causes() {
-    causes.add(number_of(night.jobs[cause.job].name))
-    for id in [cause.job] + night.knock_ons(cause.job) { shown.add(number_of(night.jobs[id].name)) }
+fn read_old_data(model: Model, job: Int) -> Bool {
+  model.jobs[job].outcome is :ran_early
+    or (model.has_result(job) and model.numbers().any(source => {
+      model.has_failed(source) and model.leads_to(source, job, _ => true)
+    }))
+}
+
+// Returns whether last night's result is the final one.
+fn stands(her: Operator, job: Int) -> Bool {
+  her.answers.get(job) == :keep
+    or (not her.model.has_failed(job) and her.model.jobs[job].feeders.all(at => stands(her, at)))
+}
+
+fn check_notes(model: Model, morning: Morning, step: Printed) {
+  job = model.jobs[step.job]
+  done = morning.steps.keys()
+  var expected = List<Text>()
+  if step.is_rerun {
+    waits_for = job.feeders.filter_map(feeder => done.find(feeder)).sorted().map(at => "{at + 1}")
+    if not waits_for.is_empty() { expected.push("After {waits_for.join(", ")}.") }
+  } else if job.produces.is_empty() {
+    expected.push("It has no files to restore, so go on without it.")
+  } else {
+    expected.push("Don't run it. Put yesterday's {job.produces.join(", ")} in place.")
   }
 
-  for at, job in jobs {
-    expect shown.has(at) == job.has_failed and causes.has(at) == is_cause(jobs, at)
+  if not model.has_failed(step.job) {
+    changed = job.uses.filter(file => done.any(other => model.jobs[other].produces.has(file)))
+    expected.push("It SUCCEEDED last night, but its inputs change: {changed.join(", ")}.")
+  } else if model.is_cause(step.job) or job.outcome is :unfinished | :ran_early {
+    expect step.notes.any(note => note.starts_with("Last night it {job.outcome.description}"))
   }
+
+  if step.is_rerun and job.is_unsafe {
+    expected.push("UNSAFE TO REPEAT. The operator has confirmed this run.")
+  }
+
+  expect step.notes.filter(note => not note.starts_with("Last night it")) == expected
+}
+
+// Whatever is still wrong afterward is listed, and couldn't have been done.
+fn check_not_run(her: Operator, morning: Morning, job: Int, line: Text?) {
+  is_wrong = not morning.is_ready[job] or morning.is_old[job] or is_stale(her.model, morning, job)
+  expect (line is not none) == (is_wrong and not morning.steps.has(job))
+  listed = line else return
+  expect listed.contains(label) == morning.is_old[job]
+  expect listed.ends_with("Its result goes STALE.") == is_stale(her.model, morning, job)
+  expect her.choices.get(job) != :yesterday
+
+  reason: Str = if morning.is_ready[job] {
+    if her.answers.has(job) { "last night's result is kept" } else { "inputs stay as they are" }
+  } else if her.choices.get(job) == :hold {
+    ": held."
+  } else if her.model.is_cause(job) and not her.choices.has(job) {
+    ": undecided."
+  } else if is_unanswered(her, morning, job) {
+    "not confirmed"
+  } else {
+    expect her.model.jobs[job].feeders.any(feeder => not morning.is_ready[feeder])
+    ": waits for j"
+  }
+
+  expect listed.contains(reason)
+}
+
+// Returns whether a step has replaced a file that went into this job's result last night.
+fn is_stale(model: Model, morning: Morning, job: Int) -> Bool {
+  morning.steps.keys().any(changed => model.leads_to(changed, job, at => model.has_result(at)))
+}
+
+fn is_unanswered(her: Operator, morning: Morning, job: Int) -> Bool {
+  her.model.jobs[job].is_unsafe
+    and not her.answers.has(job)
+    and not morning.is_ready[job]
+    and (not her.model.is_cause(job) or her.choices.get(job) == :rerun)
+    and her.model.jobs[job].feeders.all(feeder => morning.is_ready[feeder])
+}
+
+fn deadline_lines(model: Model, morning: Morning, job: Int) -> List<Text> {
+  due = model.jobs[job].due else return []
+  outlook: Text = match morning.steps.get(job) {
+    none => if morning.is_ready[job] { "done last night" } else { "NOT SCHEDULED" }
+    some(step) if not step.is_rerun => "not run"
+    some(step) if step.finish > due => "06:{step.finish.zero_pad(2)}, LATE by {step.finish - due}m"
+    some(step) => "06:{step.finish.zero_pad(2)}, {due - step.finish}m to spare"
+  }
+
+  ["  j{job}, due 06:0{due}: {outlook}{if morning.is_old[job] { " {label}" } else { "" }}"]
 }
