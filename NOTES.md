@@ -22,6 +22,7 @@
 - A restored or kept file doesn't wait for the reruns before it, so neither do the jobs that use it. A kept file does wait behind a hold.
 - An unsafe job is asked about once nothing before it is stopped. A change to a choice or an answer before it withdraws its own answer.
 - A preview supposes that undecided causes are rerun and unanswered unsafe jobs confirmed. The lines at the top of the screen and the checklist suppose nothing.
+- A preview names a stale result only if the choice reaches it, through jobs that will be rerun or that ran last night. So a hold, or a rerun that waits behind one, names none, a result with two causes is named under both, and one that's to be replaced by yesterday's files isn't named.
 - A deadline, and `--start`, mean the first such time of day from the log's first event on. A job that finishes exactly at its deadline is on time.
 - A file that no job produces is taken to be up to date, and the checklist names it. Names are compared exactly. A job may use a file that it also produces.
 - The program won't start, and exits with 1, if two jobs produce one file, jobs feed each other in a circle, a job takes over a week, the log is empty or names an unknown job, a line can't be understood, or the checklist would overwrite an input.

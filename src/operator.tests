@@ -55,6 +55,16 @@ pub fn Operator.make(edit self, move: Move) {
   }
 }
 
+// Makes this choice for the selected cause, and then does what a preview supposes. She reruns the
+// undecided causes, repeats the answers that this didn't withdraw, and confirms the rest.
+pub fn Operator.go_ahead(edit self, choice: Choice) {
+  @choose(@app.selected_row, choice)
+  var answers: [Answer; 7] = [:confirmed; 7]
+  for job, answer in @answers { answers[job] = answer }
+  @make(:choose_all([:rerun; 7]))
+  @make(:answer_all(answers))
+}
+
 pub fn Operator.cause_at(self, row: Size) -> Int {
   number_of(@app.night.jobs[@app.rows[row].cause.job].name)
 }

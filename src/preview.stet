@@ -3,7 +3,7 @@ import ./decisions { Choice, Decisions }
 import ./jobs { JobId }
 import ./night { Deadline, Night }
 import ./outlook { Forecast, Timeline }
-import ./plan { Plan }
+import ./plan { Plan, Step }
 
 // The lists have only the cause and the jobs that it affects.
 pub type Preview {
@@ -29,7 +29,7 @@ pub fn Preview.new(night: Night, decisions: Decisions, cause: JobId, choice: Cho
   is_affected = Set.of(affected)
   Preview {
     choice,
-    stale: affected.filter(id => id != cause and steps[id].is_stale),
+    stale: made_stale(night, steps, cause),
     on_yesterday: affected.filter(id => steps[id].is_on_yesterday),
     stopped: affected.filter(id => steps[id].action.blocks),
     deadlines: night.deadlines.filter(deadline => is_affected.has(deadline.job)),
@@ -40,6 +40,17 @@ pub fn Preview.new(night: Night, decisions: Decisions, cause: JobId, choice: Cho
 
 pub fn Preview.forecast(self, night: Night, timeline: Timeline, deadline: Deadline) -> Forecast {
   timeline.forecast(night, @supposed, deadline)
+}
+
+// A step's `is_stale` isn't enough, since another cause may be the only reason for that. A cause
+// whose result is kept changes no file itself, but it lets the jobs after it run.
+fn made_stale(night: Night, steps: [Step], cause: JobId) -> List<JobId> {
+  if steps[cause].action.blocks { return [] }
+  reached = night.reached_from(cause, id => {
+    steps[id].action is :rerun or (night.has_result(id) and steps[id].action is not :restore)
+  })
+
+  reached.filter(id => steps[id].is_stale)
 }
 
 // Supposes that each open question is answered with a rerun. Otherwise a job that has two causes

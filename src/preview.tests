@@ -1,3 +1,6 @@
+import ./generated { Model, SampleNight, number_of, numbers_of }
+import ./operator { Moves, Operator }
+import ./plan { Step }
 import ./samples { example_night, id_of, names_of, night_of, six_o_clock }
 
 fn letters(night: Night, decided: Decisions, choice: Choice) -> Text {
@@ -36,4 +39,108 @@ test "a cause isn't blamed for what lies beyond another's workaround" {
   var decided = Decisions.new()
   decided.choose(id_of(night, "c"), :yesterday, [])
   expect names_of(night, Preview.new(night, decided, 0, :rerun).stale) == "b"
+}
+
+test "a hold makes nothing stale, even if another cause's rerun does" {
+  night = night_of(["failed a,1,safe,,,x", "failed b,1,safe,,,y", "ok c,1,safe,,x y,"])
+  expect Preview.new(night, Decisions.new(), id_of(night, "a"), :hold).stale == []
+  expect names_of(night, Preview.new(night, Decisions.new(), id_of(night, "a"), :rerun).stale)
+    == "c"
+}
+
+test "a cause isn't blamed for what lies beyond a job that won't run" {
+  night = night_of([
+    "failed a,1,safe,,,x",
+    "failed held,1,safe,,,y",
+    "skipped waits,1,safe,,x y,z",
+    "failed other,1,safe,,,w",
+    "ok report,1,safe,,z w,",
+  ])
+  var decided = Decisions.new()
+  decided.choose(id_of(night, "held"), :hold, [])
+  expect Preview.new(night, decided, id_of(night, "a"), each(Choice.all)).stale == []
+  expect names_of(night, Preview.new(night, decided, id_of(night, "other"), :rerun).stale)
+    == "report"
+}
+
+test "a kept cause is blamed for the reruns that it lets go ahead" {
+  night = night_of([
+    "ok early,1,unsafe,,x,y",
+    "ok late,1,safe,,,x",
+    "failed load,1,safe,,y,z",
+    "ok report,1,safe,,z,",
+    "ok unchanged,1,safe,,y,",
+  ])
+  var decided = Decisions.new()
+  decided.choose(id_of(night, "early"), :rerun, [])
+  decided.answer(id_of(night, "early"), :keep, [])
+  expect names_of(night, Preview.new(night, decided, id_of(night, "early"), :rerun).stale)
+    == "report"
+}
+
+test "each preview comes true if she goes ahead" (samples: SampleNight, moves: Moves) {
+  var her = Operator.new(samples)
+  check_previews(her)
+  for move in moves.list() {
+    her.make(move)
+    check_previews(her)
+  }
+}
+
+fn check_previews(her: Operator) {
+  if her.app.rows.is_empty() { return }
+  (model, night, cause) = (her.model, her.app.night, her.cause_at(her.app.selected_row))
+  expect her.app.previews.map(preview => preview.choice) == [:rerun, :yesterday, :hold]
+  if_held = steps_of(plan_after(her, :hold), night)
+  for preview in her.app.previews {
+    plan = plan_after(her, preview.choice)
+    steps = steps_of(plan, night)
+    stale = numbers_of(night, preview.stale)
+    expect stale == model.numbers().filter(job => is_made_stale(model, steps, cause, job))
+
+    // It misses none that a hold would have spared, unless yesterday's files will replace it
+    // anyway.
+    expect model.numbers().all(job => {
+      stale.has(job)
+        or job == cause
+        or if_held[job].is_stale
+        or not steps[job].is_stale
+        or steps[job].action is :restore
+    })
+
+    affected = model.numbers().filter(job => {
+      job == cause or model.leads_to(cause, job, at => steps[at].action is not :restore)
+    })
+
+    expect numbers_of(night, preview.on_yesterday)
+      == affected.filter(job => steps[job].is_on_yesterday)
+    expect numbers_of(night, preview.stopped)
+      == affected.filter(job => steps[job].action is :hold | :blocked)
+    expect preview.minutes == affected.map(job => steps[job].finish).max()
+    expect numbers_of(night, preview.deadlines.map(deadline => deadline.job))
+      == affected.filter(job => model.jobs[job].due is not none)
+    for deadline in preview.deadlines {
+      expect preview.forecast(night, six_o_clock(), deadline)
+        == six_o_clock().forecast(night, plan, deadline)
+    }
+  }
+}
+
+fn plan_after(take her: Operator, choice: Choice) -> Plan {
+  her.go_ahead(choice)
+  her.app.plan.value
+}
+
+// Returns the steps in order of the model's numbers.
+fn steps_of(plan: Plan, night: Night) -> List<Step> {
+  List.filled_by(plan.steps.size, job => plan.steps[id_of(night, "j{job}")])
+}
+
+// The choice reaches a result through jobs that will be rerun or that ran last night.
+fn is_made_stale(model: Model, steps: [Step], cause: Int, job: Int) -> Bool {
+  steps[cause].action is :rerun | :restore | :keep
+    and steps[job].is_stale
+    and model.leads_to(cause, job, at => {
+      steps[at].action is :rerun or (model.has_result(at) and steps[at].action is not :restore)
+    })
 }
