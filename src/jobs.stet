@@ -26,6 +26,21 @@ pub type Catalog { pub readonly jobs: List<Job> }
   claim every id, job in @jobs {
     every feeder in job.feeders { feeder < id }
   }
+  claim are_linked(@jobs)
+
+// Each job's feeders are exactly the other jobs that produce a file which it uses.
+pub spec fn are_linked(jobs: [Job]) -> Bool {
+  opaque
+  every id, job in jobs {
+    every other, producer in jobs {
+      job.feeders.has(other)
+        == (other != id and any file in job.uses { producer.produces.has(file) })
+    }
+  }
+}
+
+// They're equal apart from their feeders, which depend on the order of the list.
+spec fn is_same_job(a: Job, b: Job) -> Bool { a == Job { ..b, feeders: a.feeders } }
 
 pub data BadInput { message: Text }
 
@@ -59,6 +74,17 @@ pub fn Catalog.parse(text: Str) -> Catalog {
     produces: file_names(row.produces),
   })
 
+  Catalog.of(listed)
+}
+
+fn Catalog.of(listed: List<Job>) -> Catalog {
+  // No job is lost or changed on its way into the catalog.
+  claim if succeeds {
+    result.jobs.size == listed.size and every wanted in listed {
+      any job in result.jobs { is_same_job(job, wanted) }
+    }
+  }
+
   check_names(listed)
   jobs = link(in_dependency_order(link(listed)))
   if not has_feeders_first(jobs) { panic("the jobs were sorted by their feeders") }
@@ -90,6 +116,39 @@ fn check_names(jobs: [Job]) {
 
 // Sets each job's feeders, as positions in this list.
 fn link(take jobs: List<Job>) -> List<Job> {
+  claim if succeeds { are_linked(result) and result.size == old jobs.size }
+  claim if succeeds {
+    every id, job in result { is_same_job(job, (old jobs)[id]) }
+  }
+
+  producers = producers_of(jobs)
+  spec listed = jobs
+  for id, edit job in jobs {
+    invariant every at, other in jobs { is_same_job(other, listed[at]) }
+    invariant every done in 0..id {
+      every other: JobId {
+        jobs[done].feeders.has(other)
+          == (other != done and any file in listed[done].uses { producers.get(file) == other })
+      }
+    }
+
+    job.feeders = feeders_of(id, job.uses, producers)
+  }
+
+  jobs
+}
+
+fn producers_of(jobs: [Job]) -> Map<Text, JobId> {
+  claim if succeeds {
+    every id, job in jobs {
+      every file in job.produces { result.get(file) == id }
+    }
+  }
+
+  claim if succeeds {
+    every file, id in result { id < jobs.size and jobs[id].produces.has(file) }
+  }
+
   var producers = Map<Text, JobId>()
   for id, job in jobs {
     for file in job.produces {
@@ -101,20 +160,28 @@ fn link(take jobs: List<Job>) -> List<Job> {
     }
   }
 
-  for id, edit job in jobs {
-    var feeders = Set<JobId>()
-    for file in job.uses {
-      // A job that updates a file in place doesn't wait for itself.
-      if producers.get(file) is some(producer) and producer != id { feeders.add(producer) }
-    }
+  producers
+}
 
-    job.feeders = feeders.keys()
+fn feeders_of(id: JobId, uses: [Text], producers: Map<Text, JobId>) -> List<JobId> {
+  claim every other: JobId {
+    result.has(other) == (other != id and any file in uses { producers.get(file) == other })
   }
 
-  jobs
+  var feeders = Set<JobId>()
+  for file in uses {
+    // A job that updates a file in place doesn't wait for itself.
+    if producers.get(file) is some(producer) and producer != id { feeders.add(producer) }
+  }
+
+  feeders.keys()
 }
 
 fn in_dependency_order(jobs: [Job]) -> List<Job> {
+  claim if succeeds {
+    result.size == jobs.size and every job in jobs { result.has(job) }
+  }
+
   needs = graph.Graph.of(jobs, (edges, job) => for feeder in job.feeders { edges.add(feeder) })
   order = needs.reverse_toposort() catch cycle {
     names = cycle.nodes.map(id => jobs[id].name).join(", ")

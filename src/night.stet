@@ -1,7 +1,7 @@
 // What happened last night, and which failures caused the others.
 import graph { Graph }
 import zone { Zone }
-import ./jobs { Catalog, Job, JobId }
+import ./jobs { Catalog, Job, JobId, are_linked }
 import ./run_log { Run, RunLog }
 import ./wall_clock
 
@@ -17,6 +17,7 @@ pub type Night {
   consumers: Graph,
 }
   claim @runs.size == @jobs.size
+  claim are_linked(@jobs)
   claim every id, job in @jobs {
     every feeder in job.feeders { feeder < id }
   }
