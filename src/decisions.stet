@@ -24,6 +24,9 @@ pub fn Decisions.choose(edit self, cause: JobId, choice: Choice, downstream: [Jo
   // No choice ever confirms a job.
   claim every job, answer in @answers { (old @answers).get(job) == answer }
   claim @choices.get(cause) == choice
+  claim every other: JobId {
+    other == cause or @choices.get(other) == (old @choices).get(other)
+  }
 
   if @choices.get(cause) == choice { return }
   @choices[cause] = choice

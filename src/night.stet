@@ -72,9 +72,14 @@ pub fn Night.causes(self) -> List<Cause> {
   causes
 }
 
-// Returns the failures that an unbroken chain of failures leads to from this job.
+// Returns the failures that an unbroken chain of failures leads to from this job. It's called for
+// every cause, so unlike `reached_from` it visits only the jobs that it finds.
 pub fn Night.knock_ons(self, cause: JobId) -> List<JobId> {
-  @reached_from(cause, id => @has_failed(id))
+  var is_marked = List.filled(@jobs.size, false)
+
+  // allow(slow-guard): it loops over the starts, and there is only one.
+  reached = @consumers.mark_reached(edit is_marked, [cause], (_, id) => @has_failed(id))
+  reached.filter(id => id != cause).map(id => JobId(id)).sorted()
 }
 
 // Returns every job that depends on this one, however indirectly.
@@ -82,11 +87,29 @@ pub fn Night.downstream(self, id: JobId) -> List<JobId> { @reached_from(id, _ =>
 
 // Returns the jobs downstream that can be reached through those that pass `should_enter`.
 pub fn Night.reached_from(self, start: JobId, should_enter: fn(JobId) -> Bool) -> List<JobId> {
-  var is_marked = List.filled(@jobs.size, false)
+  claim every id in result { id < @jobs.size }
+  claim every id, job in @jobs {
+    result.has(id)
+      == (should_enter(id) and any feeder in job.feeders { feeder == start or result.has(feeder) })
+  }
 
-  // allow(slow-guard): it loops over the starts, and there is only one.
-  reached = @consumers.mark_reached(edit is_marked, [start], (_, id) => should_enter(id))
-  reached.filter(id => id != start).map(id => JobId(id)).sorted()
+  var is_reached = List<Bool>(), reached = List<JobId>()
+  for id, job in @jobs {
+    invariant is_reached.size == id
+    invariant every done in 0..id {
+      is_reached[done]
+        == (should_enter(done)
+          and any feeder in @jobs[done].feeders { feeder == start or is_reached[feeder] })
+    }
+
+    invariant every other: JobId { reached.has(other) == (other < id and is_reached[other]) }
+
+    is_fed = job.feeders.any(feeder => feeder == start or is_reached[feeder])
+    is_reached.push(is_fed and should_enter(id))
+    if is_reached[id] { reached.push(id) }
+  }
+
+  reached
 }
 
 // For each job, how many deadlines are earlier than any that depends on it.

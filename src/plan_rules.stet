@@ -84,12 +84,21 @@ pub spec fn is_labeled(night: Night, steps: [Step], id: JobId) -> Bool {
   step.was_on_yesterday == was_old and step.is_on_yesterday == is_old
 }
 
+// Last night's result goes stale just if a file that it read is replaced, or is itself stale.
+pub spec fn is_marked_stale(night: Night, steps: [Step], id: JobId) -> Bool {
+  steps[id].is_stale
+    == (night.runs[id].outcome is :succeeded | :ran_early and any feeder in night.jobs[id].feeders {
+      steps[feeder].action is :rerun | :restore or steps[feeder].is_stale
+    })
+}
+
 pub spec fn keeps_rules(night: Night, decisions: Decisions, steps: [Step], id: JobId) -> Bool {
   is_authorized(night, decisions, steps, id)
     and follows_decisions(night, decisions, steps, id)
     and waits_for_feeders(night, steps, id)
     and is_accounted_for(night, steps, id)
     and is_labeled(night, steps, id)
+    and is_marked_stale(night, steps, id)
 }
 
 // Each job in the chain feeds the next.
@@ -129,5 +138,42 @@ pub proof fn labels_follow_last_night(
 
   if chain.size > 2 {
     labels_follow_last_night(night, decisions, plan, chain[..chain.size - 1])
+  }
+}
+
+// However many successes lie between a replaced file and a result, that result is marked stale.
+pub proof fn staleness_follows_last_night(
+  night: Night,
+  decisions: Decisions,
+  plan: Plan,
+  chain: [JobId],
+) {
+  require plan.steps.size == night.jobs.size, is_chain(night, chain), chain.size > 1
+  require every id in 0..night.jobs.size { keeps_rules(night, decisions, plan.steps, id) }
+  require plan.steps[chain[0]].action is :rerun | :restore
+  require every at in 1..chain.size { night.runs[chain[at]].outcome is :succeeded | :ran_early }
+  claim plan.steps[chain[chain.size - 1]].is_stale
+
+  if chain.size > 2 {
+    staleness_follows_last_night(night, decisions, plan, chain[..chain.size - 1])
+  }
+}
+
+// No stale result can pass for a good one, since it's either rebuilt or labeled.
+pub proof fn stale_results_are_labeled(night: Night, decisions: Decisions, plan: Plan, id: JobId) {
+  require plan.steps.size == night.jobs.size, id < night.jobs.size
+  require every job in 0..night.jobs.size { keeps_rules(night, decisions, plan.steps, job) }
+
+  spec step = plan.steps[id]
+  claim if step.is_stale {
+    step.was_on_yesterday and (step.action is :rerun or step.is_on_yesterday)
+  }
+
+  decreases id
+
+  prove every feeder in night.jobs[id].feeders {
+    if plan.steps[feeder].is_stale { plan.steps[feeder].was_on_yesterday }
+  } by {
+    stale_results_are_labeled(night, decisions, plan, feeder)
   }
 }

@@ -4,6 +4,7 @@ import ./jobs { JobId }
 import ./night { Deadline, Night }
 import ./outlook { Forecast, Timeline }
 import ./plan { Plan, Step }
+import ./plan_rules { is_marked_stale, keeps_rules }
 
 // The lists have only the cause and the jobs that it affects.
 pub type Preview {
@@ -19,10 +20,44 @@ pub type Preview {
 }
 
 pub fn Preview.new(night: Night, decisions: Decisions, cause: JobId, choice: Choice) -> Preview {
+  require cause < night.jobs.size and night.is_cause(cause)
+
+  // It shows this choice. A rerun may wait behind a hold, and she may have kept the old result.
+  claim result.choice == choice and result.supposed.steps.size == night.jobs.size
+  claim match choice {
+    :rerun => result.supposed.steps[cause].action is not :hold | :restore | :undecided | :leave
+    :yesterday => result.supposed.steps[cause].action is :restore
+    :hold => result.supposed.steps[cause].action is :hold
+  }
+
+  // It names just the stale results that the choice reaches.
+  claim every id in 0..night.jobs.size {
+    is_marked_stale(night, result.supposed.steps, id)
+      and result.stale.has(id) == is_blamed(night, result.supposed.steps, cause, id)
+  }
+
+  // A hold isn't blamed for anything.
+  claim if choice is :hold { result.stale.is_empty() }
+
+  // If the cause's files are replaced, it misses no success that was built on the old ones.
+  claim every id in 0..night.jobs.size {
+    if result.supposed.steps[cause].action is :rerun | :restore and was_built_on(night, cause, id) {
+      result.stale.has(id)
+    }
+  }
+
   var chosen = copy decisions
   chosen.choose(cause, choice, night.downstream(cause))
-  supposed = Plan.new(night, going_ahead(night, chosen))
+  going = going_ahead(night, chosen)
+  supposed = Plan.new(night, going)
   steps = supposed.steps
+  prove every id in 0..steps.size {
+    if steps[cause].action is :rerun | :restore and was_built_on(night, cause, id) {
+      is_blamed(night, steps, cause, id)
+    }
+  } by {
+    blames_what_was_built_on(night, going, steps, cause, id)
+  }
 
   // Yesterday's files don't depend on anything that happens today.
   affected = [cause] + night.reached_from(cause, id => steps[id].action is not :restore)
@@ -45,17 +80,77 @@ pub fn Preview.forecast(self, night: Night, timeline: Timeline, deadline: Deadli
 // A step's `is_stale` isn't enough, since another cause may be the only reason for that. A cause
 // whose result is kept changes no file itself, but it lets the jobs after it run.
 fn made_stale(night: Night, steps: [Step], cause: JobId) -> List<JobId> {
+  require steps.size == night.jobs.size
+  claim every id in result { id < steps.size }
+  claim every id in 0..steps.size { result.has(id) == is_blamed(night, steps, cause, id) }
+
   if steps[cause].action.blocks { return [] }
   reached = night.reached_from(cause, id => {
     steps[id].action is :rerun or (night.has_result(id) and steps[id].action is not :restore)
   })
 
+  prove every id in 0..steps.size { reached.has(id) == reaches(night, steps, cause, id) }
   reached.filter(id => steps[id].is_stale)
+}
+
+// The result goes stale, and the choice for this cause reaches it.
+spec fn is_blamed(night: Night, steps: [Step], cause: JobId, id: JobId) -> Bool {
+  steps[id].is_stale
+    and steps[cause].action is not :hold | :undecided | :unconfirmed | :blocked
+    and reaches(night, steps, cause, id)
+}
+
+// A chain of files leads from the cause to this job, through jobs that will be rerun, or that ran
+// last night and won't be replaced by yesterday's files.
+spec fn reaches(night: Night, steps: [Step], cause: JobId, id: JobId) -> Bool {
+  decreases id
+
+  if id >= night.jobs.size or id >= steps.size { return false }
+  has_run = night.runs[id].outcome is :succeeded | :ran_early
+  (steps[id].action is :rerun or (has_run and steps[id].action is not :restore))
+    and any feeder in night.jobs[id].feeders {
+      feeder == cause or reaches(night, steps, cause, feeder)
+    }
+}
+
+// The job succeeded on one of the cause's files, or on the result of another that did.
+spec fn was_built_on(night: Night, cause: JobId, id: JobId) -> Bool {
+  decreases id
+
+  id < night.jobs.size
+    and night.runs[id].outcome is :succeeded
+    and any feeder in night.jobs[id].feeders {
+      feeder == cause or was_built_on(night, cause, feeder)
+    }
+}
+
+proof fn blames_what_was_built_on(
+  night: Night,
+  decisions: Decisions,
+  steps: [Step],
+  cause: JobId,
+  id: JobId,
+) {
+  require steps.size == night.jobs.size,
+    cause < steps.size,
+    steps[cause].action is :rerun | :restore
+  require every job in 0..steps.size { keeps_rules(night, decisions, steps, job) }
+  require was_built_on(night, cause, id)
+  claim is_blamed(night, steps, cause, id)
+  decreases id
+
+  prove every feeder in night.jobs[id].feeders {
+    if was_built_on(night, cause, feeder) { is_blamed(night, steps, cause, feeder) }
+  } by {
+    blames_what_was_built_on(night, decisions, steps, cause, feeder)
+  }
 }
 
 // Supposes that each open question is answered with a rerun. Otherwise a job that has two causes
 // would have no finish time to compare until both were decided.
 fn going_ahead(night: Night, take decided: Decisions) -> Decisions {
+  claim every cause, choice in old decided.choices { result.choices.get(cause) == choice }
+
   for id, job in night.jobs {
     if night.is_cause(id) and not decided.choices.has(id) { decided.choose(id, :rerun, []) }
     if job.is_unsafe and not decided.answers.has(id) { decided.answer(id, :confirmed, []) }
