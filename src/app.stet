@@ -1,5 +1,6 @@
 // The state of the interface, and what the operator can do to it. This module knows nothing about
 // the screen.
+import ./answer_rules { confirms_only, spares_others, withdraws_answers }
 import ./decisions { Answer, Choice, Decisions }
 import ./jobs { JobId }
 import ./night { Cause, Night }
@@ -33,8 +34,20 @@ pub type App {
   pub readonly has_unsaved_changes: Bool = false,
   pub page: Page = :causes,
 }
+  // The plan is never out of date, so it keeps its rules for the decisions as they are now.
+  claim @plan == Plan.new(@night, @decisions)
+
+  // A changed choice or answer withdraws every answer after it.
+  claim every pub method {
+    identical(@night, old @night) and withdraws_answers(@night, old @decisions, @decisions)
+  }
+
+  // Only `confirm` can confirm a job.
+  claim every pub method except [confirm] { confirms_only(none, old @decisions, @decisions) }
 
 pub fn App.new(take night: Night) -> App {
+  claim result.decisions.answers.is_empty() and result.decisions.choices.is_empty()
+
   var app = App {
     causes: night.causes(),
     decisions: Decisions.new(),
@@ -60,9 +73,15 @@ pub fn App.undecided_count(self) -> Size { @plan.steps.count(step => step.action
 
 // Decides the selected cause.
 pub fn App.choose(edit self, choice: Choice) {
+  claim if (old self).selected_cause() is some(cause) {
+    @decisions.choices.get(cause) == choice
+      and spares_others(@night, cause, old @decisions, @decisions)
+  }
+
   cause = @selected_cause() else return
-  @decisions.choose(cause, choice, @night.downstream(cause))
-  @replan()
+  var decisions = copy @decisions
+  decisions.choose(cause, choice, @night.downstream(cause))
+  @replan(decisions)
 }
 
 pub fn App.unconfirmed_count(self) -> Size {
@@ -77,6 +96,13 @@ pub fn App.ask_to_confirm(edit self) {
 
 // Confirms the job that the open dialog asks about.
 pub fn App.confirm(edit self) {
+  claim match old @dialog {
+    some(:confirm(job)) => confirms_only(job, old @decisions, @decisions)
+      and @decisions.answers.get(job) is some(:confirmed)
+      and spares_others(@night, job, old @decisions, @decisions)
+    else => confirms_only(none, old @decisions, @decisions)
+  }
+
   if @dialog is some(:confirm(job)) { @answer(job, :confirmed) }
   @close_dialog()
 }
@@ -89,13 +115,15 @@ pub fn App.keep(edit self) {
 
 pub fn App.withdraw(edit self) {
   job = @unsafe_jobs.get(@selected_unsafe) else return
-  @decisions.withdraw(job, @night.downstream(job))
-  @replan()
+  var decisions = copy @decisions
+  decisions.withdraw(job, @night.downstream(job))
+  @replan(decisions)
 }
 
 fn App.answer(edit self, job: JobId, answer: Answer) {
-  @decisions.answer(job, answer, @night.downstream(job))
-  @replan()
+  var decisions = copy @decisions
+  decisions.answer(job, answer, @night.downstream(job))
+  @replan(decisions)
 }
 
 pub fn App.ask_to_quit(edit self) { @dialog = :quit }
@@ -105,7 +133,9 @@ pub fn App.record_save(edit self, take notice: Notice) {
   @notice = notice
 }
 
-fn App.replan(edit self) {
+// The decisions and the plan change together, and only here.
+fn App.replan(edit self, take decisions: Decisions) {
+  @decisions = decisions
   @has_unsaved_changes = true
   @notice = none
   @plan = Frozen.of(Plan.new(@night, @decisions))

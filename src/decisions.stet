@@ -28,6 +28,16 @@ pub fn Decisions.choose(edit self, cause: JobId, choice: Choice, downstream: [Jo
     other == cause or @choices.get(other) == (old @choices).get(other)
   }
 
+  // A new choice withdraws just those answers, and the same one again withdraws none.
+  claim every job: JobId {
+    @answers.get(job)
+      == if (old @choices).get(cause) != choice and (job == cause or downstream.has(job)) {
+        none
+      } else {
+        (old @answers).get(job)
+      }
+  }
+
   if @choices.get(cause) == choice { return }
   @choices[cause] = choice
   @withdraw(cause, downstream)
@@ -39,12 +49,28 @@ pub fn Decisions.answer(edit self, job: JobId, answer: Answer, downstream: [JobI
   claim every other, given in @answers { other == job or (old @answers).get(other) == given }
   claim @answers.get(job) == answer
 
+  // A new answer withdraws just those downstream, and the same one again withdraws none.
+  claim every other: JobId {
+    other == job
+      or @answers.get(other)
+        == if (old @answers).get(job) != answer and downstream.has(other) {
+          none
+        } else {
+          (old @answers).get(other)
+        }
+  }
+
   if @answers.get(job) == answer { return }
   @withdraw(job, downstream)
   @answers[job] = answer
 }
 
 pub fn Decisions.withdraw(edit self, job: JobId, downstream: [JobId]) {
+  claim every other: JobId {
+    @answers.get(other)
+      == if other == job or downstream.has(other) { none } else { (old @answers).get(other) }
+  }
+
   _ = @answers.swap_remove(job)
   for id in downstream { _ = @answers.swap_remove(id) }
 }

@@ -83,7 +83,30 @@ pub fn Night.knock_ons(self, cause: JobId) -> List<JobId> {
 }
 
 // Returns every job that depends on this one, however indirectly.
-pub fn Night.downstream(self, id: JobId) -> List<JobId> { @reached_from(id, _ => true) }
+pub fn Night.downstream(self, id: JobId) -> List<JobId> {
+  claim every other in result { other < @jobs.size }
+  claim every other in 0..@jobs.size { result.has(other) == @depends_on(other, id) }
+
+  @reached_from(id, _ => true)
+}
+
+// A chain of files, of any length, leads from `source` to this job.
+pub spec fn Night.depends_on(self, id: JobId, source: JobId) -> Bool {
+  claim if result { source < id }
+  decreases id
+
+  id < @jobs.size
+    and any feeder in @jobs[id].feeders { feeder == source or @depends_on(feeder, source) }
+}
+
+pub proof fn dependence_is_transitive(night: Night, last: JobId, middle: JobId, first: JobId) {
+  about night.depends_on(last, middle), night.depends_on(middle, first)
+  claim if night.depends_on(last, middle) and night.depends_on(middle, first) {
+    night.depends_on(last, first)
+  }
+
+  decreases last
+}
 
 // Returns the jobs downstream that can be reached through those that pass `should_enter`.
 pub fn Night.reached_from(self, start: JobId, should_enter: fn(JobId) -> Bool) -> List<JobId> {

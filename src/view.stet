@@ -14,6 +14,11 @@ const max_header_deadlines = 3
 // This runs again after every key, so the state is changed only inside a handler. `save` is
 // given the checklist's text.
 pub fn show(edit app: App, timeline: Timeline, save: fn(Str) -> Notice) {
+  // The only key that confirms a job is a capital Y.
+  claim before App.confirm(_) {
+    last ui.is_pressed(key, _, _) returned true and key is :char('Y')
+  }
+
   header(app, timeline)
   page_tabs(edit app)
   match app.page {
