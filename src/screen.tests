@@ -1,0 +1,162 @@
+// Presses keys on generated nights, and checks that the screen and the saved checklist say what the
+// plan and the previews do. rules.tests and preview.tests check that those are right.
+import extra/term_ui as ui
+import ./app { App }
+import ./checklist
+import ./decisions { Choice }
+import ./generated { SampleNight, read_night }
+import ./jobs { JobId }
+import ./preview { Preview }
+import ./samples { six_o_clock }
+import ./view
+
+const label = "[YESTERDAY'S DATA]"
+
+table Press | keys: Str {
+  rerun     | "1r"
+  yesterday | "1y"
+  hold      | "1h"
+  next      | "1\x1b[B"
+  unfold    | "1\r"
+  rerun_all | "1r\x1b[Br\x1b[Br"
+  confirm   | "2cY"
+  keep      | "2k"
+  withdraw  | "2u"
+  ask_next  | "2\x1b[B"
+}
+
+// The screen is large enough for everything to be in sight.
+type Desk { app: App, session: ui.Session = ui.Session.new((140, 120)), saved: Text = "" }
+
+// Returns the lines that aren't blank, without their borders or any extra spaces.
+fn Desk.press(edit self, keys: Str) -> List<Text> {
+  @session.send_keys(keys)
+  frame = @session.render((edit provider) => with ui.View = edit provider {
+    view.show(edit @app, six_o_clock(), text => {
+      @saved = text
+      :saved("out.txt")
+    })
+  })
+
+  squeezed(frame.text().replace("│", "").lines())
+}
+
+fn squeezed(lines: [Str]) -> List<Text> {
+  lines.map(line => line.words().list().join(" ")).filter(line => not line.is_empty())
+}
+
+test "every page shows what has been worked out" (samples: SampleNight, presses: [Press; 6]) {
+  var desk = Desk { app: App.new(read_night(samples)) }
+  for press in presses {
+    _ = desk.press(press.keys)
+    causes_page = desk.press("1")
+    check_top(desk.app, causes_page)
+    check_queue(desk.app, causes_page)
+    unsafe_page = desk.press("2")
+    check_unsafe_jobs(desk.app, unsafe_page)
+  }
+
+  checklist_page = desk.press("3w")
+  expect desk.saved
+    == checklist.lines(desk.app.night, desk.app.plan, six_o_clock()).join("\n") + "\n"
+  expect checklist_page.join("\n").contains(squeezed(desk.saved.lines()).join("\n"))
+}
+
+fn labeled(app: App, job: JobId, text: Str) -> Text {
+  if app.plan.steps[job].is_on_yesterday { "{text} {label}" } else { text }
+}
+
+fn tabs_at(screen: [Text]) -> Size {
+  screen.find_where(line => line.starts_with("1 Causes")) else panic("the tabs are shown")
+}
+
+// No deadline that will be missed is hidden behind one that's met, or behind a later one.
+fn check_top(app: App, screen: [Text]) {
+  undecided = app.causes.count(cause => not app.decisions.choices.has(cause.job))
+  expect screen[0].contains(", {undecided} undecided")
+  end = app.plan.order.map(job => app.plan.steps[job].finish).max() else 0
+  expect screen[0].ends_with(
+    if end > 0 { "reruns end 06:{end.zero_pad(2)}" } else { "start 06:00" }
+  )
+
+  expect app.night.deadlines.map(deadline => deadline.due).is_sorted()
+  all = app.night.deadlines.map(
+    due => six_o_clock().forecast(app.night, app.plan, due).labeled_text()
+  )
+  missed = all.filter(line => line.contains("LATE") or line.contains("NOT SCHEDULED"))
+  var expected = missed + all.filter(line => not missed.has(line))
+  expected.truncate(3)
+  if all.size > 3 { expected.push("and {all.size - 3} more on the checklist") }
+  expect screen[1..tabs_at(screen)] == expected
+}
+
+fn check_queue(app: App, screen: [Text]) {
+  cause = app.selected_cause() else return
+  for at, row in app.rows {
+    line = screen[tabs_at(screen) + 1 + at]
+    expect line.starts_with("{app.plan.steps[row.job].action.name} ")
+    expect line.contains(" {app.night.jobs[row.job].name} ")
+    expect line.contains(label) == app.plan.steps[row.job].is_on_yesterday
+  }
+
+  top = screen.find_where(line => line.starts_with("If undecided")) else panic("it's shown")
+  expect screen[top - 1].contains(" {app.night.jobs[cause].name} ")
+  expected = Choice.all.flat_map(choice => {
+    preview_lines(app, cause, Preview.new(app.night, app.decisions, cause, choice))
+  })
+
+  expect screen[top + 1..screen.size - 3] == expected
+}
+
+fn preview_lines(app: App, cause: JobId, preview: Preview) -> List<Text> {
+  var parts = List<Text>()
+  if preview.minutes > 0 { parts.push("ends 06:{preview.minutes.zero_pad(2)}") }
+  if preview.stopped.size == 1 { parts.push("1 job waits") }
+  if preview.stopped.size > 1 { parts.push("{preview.stopped.size} jobs wait") }
+  if preview.choice is not :hold { parts.push("{preview.stale.size} made stale") }
+  if preview.on_yesterday.size > 0 {
+    parts.push("{preview.on_yesterday.size} on yesterday's data")
+  }
+
+  mark = if app.decisions.choices.get(cause) == preview.choice { "●" } else { "○" }
+  title = preview.choice.title
+  var lines: List<Text> = ["{mark} {title[..1]} {title}: {parts.join(", ")}"]
+  for deadline in preview.deadlines {
+    lines.push(preview.forecast(app.night, six_o_clock(), deadline).labeled_text())
+  }
+
+  stale = preview.stale.map(job => app.night.jobs[job].name)
+  if not stale.is_empty() { lines.push("Makes stale: {stale.join(", ")}") }
+  lines
+}
+
+fn check_unsafe_jobs(app: App, screen: [Text]) {
+  waiting = app.unsafe_jobs.count(job => not app.decisions.answers.has(job))
+  count = if waiting > 0 { "({waiting} to confirm) " } else { "" }
+  expect screen[tabs_at(screen)].ends_with("2 Unsafe jobs {count}3 Checklist")
+  for at, job in app.unsafe_jobs {
+    expect screen[tabs_at(screen) + 1 + at]
+      == labeled(app, job, "{app.plan.steps[job].action.name} {app.night.jobs[job].name}")
+  }
+}
+
+test "Y confirms the job that the dialog names, which warns if it'll be labeled" (
+  samples: SampleNight,
+  presses: [Press; 6],
+) {
+  var desk = Desk { app: App.new(read_night(samples)) }
+  for press in presses {
+    _ = desk.press(press.keys)
+    dialog = desk.press("2c").join("\n")
+    before = copy desk.app.decisions.answers
+    _ = desk.press("Y")
+    for id, job in desk.app.night.jobs {
+      is_new = desk.app.decisions.answers.get(id) == :confirmed and before.get(id) != :confirmed
+      expect is_new == dialog.contains("Run {job.name} again?")
+      if not is_new { continue }
+      expect desk.app.plan.steps[id].action is :rerun
+      expect dialog.contains("It would run on yesterday's data.")
+        == desk.app.plan.steps[id].is_on_yesterday
+    }
+  }
+}
