@@ -54,6 +54,13 @@ test "a whole checklist" {
     """
 }
 
+test "each file that no job produces is named once, so that a misspelling shows" {
+  night = night_of(["failed a,1,safe,,db,rates", "ok b,1,safe,,rates db Rates,"])
+  expect lines(night, Plan.new(night, Decisions.new()), six_o_clock())
+    .join("\n")
+    .ends_with("NO JOB PRODUCES THEM\n  db\n  Rates")
+}
+
 test "a message can't send codes to a terminal" {
   night = parse_night(
     "job,minutes,repeat,deadline,uses,produces\na,1,safe,,,",

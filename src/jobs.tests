@@ -41,6 +41,13 @@ test "a job is never taken to be safe by default" {
   expect refusal("job,minutes,deadline,uses,produces\na,1,,,").contains("repeat")
 }
 
+test "a spreadsheet's byte-order mark, line ends and no-break spaces hide no link" {
+  jobs = Catalog.parse("\u{feff}{header}a,1,safe,,,x\u{a0}\r\nb,1,safe,,\u{a0}x,\r\n").jobs
+  expect jobs[1].feeders == [0]
+}
+
+expect refusal(header + "a,{each(0, 10080)},safe,,,") == "accepted"
+
 test "a bad number or time is refused" {
   expect refusal(header + "a,{each("", "-1", "10081", "x")},safe,,,").contains("minutes")
   expect refusal(header + "a,1,safe,25:00,,").contains("deadline")

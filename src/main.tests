@@ -95,6 +95,29 @@ test "w writes the checklist" {
   expect saved("checklist.txt").contains("[ ] 2. rerun print  06:50-07:20")
 }
 
+test "the log, the deadlines, --start and the checklist are all in local time" {
+  run_as_written()
+  Env.vars["TZ"] = each("JST-9", "PST8")
+  Env.arguments += ["--start", "06:00"]
+  Stdin.after(1s, "r2cYwq")
+  expect main() == 0
+  checklist = saved("checklist.txt")
+  expect checklist.contains("began 2027-01-07 01:00") and checklist.contains("at 2027-01-07 06:00")
+  expect checklist.contains("print, due 08:30: 07:20, 1h10m to spare\n")
+}
+
+test "a missing file, a bad log or an unknown time zone is reported" {
+  run_as_written()
+  problem = each("other.log: no such file", "night.log: line 1: stray", "zone")
+  if problem.starts_with("other") { Env.arguments[1] = "other.log" }
+  if problem == "zone" { Env.vars["TZ"] = "Nowhere/Land" }
+  if problem.starts_with("night") {
+    Fs.files["night.log"] = copy "2027-01-07 01:00 stray ok".bytes
+  }
+
+  expect main() == 1 and Log.lines[0].contains(problem)
+}
+
 test "nothing is written without w" {
   run_as_written()
   Stdin.after(1s, "rqd")

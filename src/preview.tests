@@ -78,6 +78,20 @@ test "a kept cause is blamed for the reruns that it lets go ahead" {
     == "report"
 }
 
+test "supposing that a cause is rerun doesn't undo an answer that she gave" {
+  night = night_of([
+    "failed a,1,safe,,,x",
+    "ok b,1,safe,,x,y",
+    "failed c,1,safe,,y,z",
+    "ok pay,30,unsafe,,z,",
+  ])
+  var decided = Decisions.new()
+  decided.choose(id_of(night, "c"), :yesterday, [])
+  expect Preview.new(night, decided, id_of(night, "c"), :yesterday).minutes == 30
+  decided.answer(id_of(night, "pay"), :keep, [])
+  expect Preview.new(night, decided, id_of(night, "c"), :yesterday).minutes == 0
+}
+
 test "each preview comes true if she goes ahead" (samples: SampleNight, moves: Moves) {
   var her = Operator.new(samples)
   check_previews(her)

@@ -54,8 +54,12 @@ fn check_checklist(her: Operator) {
   undecided =
     her.model.numbers().filter(job => her.model.is_cause(job) and not her.choices.has(job))
   open = lines.get(3)?.strip_prefix("INCOMPLETE. Still to decide or confirm: ") else ""
-  expect open.replace(",", "").words().map(name => number_of(name)).sorted()
-    == (undecided + unanswered).sorted()
+  expect numbers_in(open) == (undecided + unanswered).sorted()
+}
+
+// Reads a list of names such as "j3, j1", and sorts it.
+fn numbers_in(names: Str) -> List<Int> {
+  names.replace(",", "").words().map(name => number_of(name)).sorted()
 }
 
 fn printed_steps(lines: [Text]) -> List<Printed> {
@@ -172,7 +176,9 @@ fn check_not_run(her: Operator, morning: Morning, job: Int, line: Text?) {
   } else if is_unanswered(her, morning, job) {
     "not confirmed"
   } else {
-    expect her.model.jobs[job].feeders.any(feeder => not morning.is_ready[feeder])
+    awaited = her.model.jobs[job].feeders.filter(feeder => not morning.is_ready[feeder])
+    expect not awaited.is_empty()
+    expect numbers_in(listed.cut_text(": waits for ").1?.cut('.').0 else "") == awaited
     ": waits for j"
   }
 

@@ -40,6 +40,17 @@ test "a success that began before its feeder's isn't trusted" {
 
 test "the hour that comes twice in October keeps its order" {
   expect outcomes(["01:50 a failed", "01:10 a ok"], "2027-10-31")[0] == :succeeded
+  expect outcomes(["00:50 b skipped", "01:50 a failed", "01:10 a ok"], "2027-10-31")[0]
+    == :succeeded
+}
+
+test "a time that the clocks skip in March comes after the hour before it" {
+  expect outcomes(["00:45 a failed", "01:30 a ok"], "2027-03-28")[0] == :succeeded
+}
+
+test "the night begins at its earliest event, wherever that's listed" {
+  log = read_log("2027-01-07 07:00 b ok\n2027-01-06 23:00 a ok\n2027-01-07 08:00 b ok")
+  expect "{log.began}".starts_with("2027-01-06T23:00:00")
 }
 
 test "comments and blank lines are passed over, and a message is kept" {

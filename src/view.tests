@@ -59,6 +59,13 @@ test "an unsafe job is confirmed only by c and then a capital Y" {
   expect payments_after("r2cYcYY").contains("rerun       pay\n unconfirmed post")
 }
 
+test "Escape closes the dialog, so that a later Y confirms nothing" {
+  var app = App.new(night_of(["failed pay,5,unsafe,,,"])), session = ui.Session.new((80, 24))
+  session.send_keys("r2c\x1bY", uses_alt: false)
+  screen = render(edit session, edit app)
+  expect screen.contains("unconfirmed pay") and not screen.contains("Run pay again?")
+}
+
 test "the dialog warns of a run on yesterday's data" {
   expect payments_after("y2c").contains("It would run on yesterday's data.")
   expect not payments_after("r2c").contains("It would run on yesterday's data.")
@@ -101,8 +108,17 @@ test "q asks first if a decision hasn't been written" {
   expect not screen_after(each("q", "rwq", "rq\x1b")).contains("haven't been written")
 }
 
+test "only d discards decisions that haven't been written" {
+  var app = App.new(example_night()), session = ui.Session.new((80, 24))
+  key = each("q", "\r", "y", "Y", "d")
+  session.send_keys("rq{key}")
+  _ = render(edit session, edit app)
+  expect session.has_quit() == (key == "d")
+}
+
 test "the notice of a save lasts only while it's true" {
   expect screen_after("rw").contains("Wrote out.txt, marked INCOMPLETE.")
+  expect payments_after("rw").contains("Wrote out.txt, marked INCOMPLETE.")
   expect payments_after("hw").contains("Wrote out.txt.")
   expect not screen_after("rwy").contains("Wrote")
 }
