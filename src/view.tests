@@ -199,6 +199,12 @@ test "no name or message pushes a label off the screen" (
   expect is_labeled(causes_page, " rerun           print")
   preview = causes_page.find_where(line => line.contains("● y")) else panic("it's chosen")
   expect is_labeled(causes_page[preview..], "│  print")
+
+  // The checklist's lines wrap, which may split a label: one for the deadline, and one for each
+  // step.
+  session.send_keys("3")
+  checklist_page = render(edit session, edit app).cut_text("RECOVERY CHECKLIST").1 else ""
+  expect checklist_page.count("[YESTERDAY'S") == 3 and checklist_page.count("DATA]") == 3
 }
 
 fn is_labeled(lines: [Text], start: Str) -> Bool {
