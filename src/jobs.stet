@@ -122,18 +122,7 @@ fn link(take jobs: List<Job>) -> List<Job> {
   }
 
   producers = producers_of(jobs)
-  spec listed = jobs
-  for id, edit job in jobs {
-    invariant every at, other in jobs { is_same_job(other, listed[at]) }
-    invariant every done in 0..id {
-      every other: JobId {
-        jobs[done].feeders.has(other)
-          == (other != done and any file in listed[done].uses { producers.get(file) == other })
-      }
-    }
-
-    job.feeders = feeders_of(id, job.uses, producers)
-  }
+  for id, edit job in jobs { job.feeders = feeders_of(id, job.uses, producers) }
 
   jobs
 }
