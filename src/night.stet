@@ -87,7 +87,7 @@ pub fn Night.downstream(self, id: JobId) -> List<JobId> {
   claim every other in result { other < @jobs.size }
   claim every other in 0..@jobs.size { result.has(other) == @depends_on(other, id) }
 
-  @reached_from(id, _ => true)
+  @reached_from(id, List.filled(@jobs.size, true))
 }
 
 // A chain of files, of any length, leads from `source` to this job.
@@ -108,12 +108,13 @@ pub proof fn dependence_is_transitive(night: Night, last: JobId, middle: JobId, 
   decreases last
 }
 
-// Returns the jobs downstream that can be reached through those that pass `should_enter`.
-pub fn Night.reached_from(self, start: JobId, should_enter: fn(JobId) -> Bool) -> List<JobId> {
+// Returns the jobs downstream that can be reached through those that are set in `is_open`.
+pub fn Night.reached_from(self, start: JobId, is_open: [Bool]) -> List<JobId> {
+  require is_open.size == @jobs.size
   claim every id in result { id < @jobs.size }
   claim every id, job in @jobs {
     result.has(id)
-      == (should_enter(id) and any feeder in job.feeders { feeder == start or result.has(feeder) })
+      == (is_open[id] and any feeder in job.feeders { feeder == start or result.has(feeder) })
   }
 
   var is_reached = List<Bool>(), reached = List<JobId>()
@@ -121,14 +122,14 @@ pub fn Night.reached_from(self, start: JobId, should_enter: fn(JobId) -> Bool) -
     invariant is_reached.size == id
     invariant every done in 0..id {
       is_reached[done]
-        == (should_enter(done)
+        == (is_open[done]
           and any feeder in @jobs[done].feeders { feeder == start or is_reached[feeder] })
     }
 
     invariant every other: JobId { reached.has(other) == (other < id and is_reached[other]) }
 
     is_fed = job.feeders.any(feeder => feeder == start or is_reached[feeder])
-    is_reached.push(is_fed and should_enter(id))
+    is_reached.push(is_fed and is_open[id])
     if is_reached[id] { reached.push(id) }
   }
 

@@ -64,6 +64,13 @@ pub fn Plan.new(night: Night, decisions: Decisions) -> Plan {
     steps.push(next_step(night, decisions, steps, id))
   }
 
+  // A feeder starts no later than the rerun that it feeds, which is why sorting puts it first.
+  prove every id, step in steps {
+    every feeder in night.jobs[id].feeders {
+      step.action is not :rerun or steps[feeder].start <= step.start
+    }
+  }
+
   order = work_order(steps)
   Plan { steps, order }
 }
@@ -144,6 +151,18 @@ fn ready_at(earlier: [Step], feeders: [JobId]) -> Int {
 
 // The position breaks a tie, which puts a feeder that takes no time before the jobs that it feeds.
 fn work_order(steps: [Step]) -> List<JobId> {
+  claim every id, step in steps { result.has(id) == step.action.rewrites }
+  claim every at, id in result {
+    id < steps.size and every before in 0..at { result[before] != id }
+  }
+
+  claim every at, id in result {
+    every later in at..result.size {
+      steps[id].start < steps[result[later]].start
+        or (steps[id].start == steps[result[later]].start and id <= result[later])
+    }
+  }
+
   var order = List<JobId>()
   for id, step in steps {
     if step.action.rewrites { order.push(id) }

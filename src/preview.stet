@@ -60,7 +60,7 @@ pub fn Preview.new(night: Night, decisions: Decisions, cause: JobId, choice: Cho
   }
 
   // Yesterday's files don't depend on anything that happens today.
-  affected = [cause] + night.reached_from(cause, id => steps[id].action is not :restore)
+  affected = [cause] + night.reached_from(cause, steps.map(step => step.action is not :restore))
   is_affected = Set.of(affected)
   Preview {
     choice,
@@ -85,10 +85,11 @@ fn made_stale(night: Night, steps: [Step], cause: JobId) -> List<JobId> {
   claim every id in 0..steps.size { result.has(id) == is_blamed(night, steps, cause, id) }
 
   if steps[cause].action.blocks { return [] }
-  reached = night.reached_from(cause, id => {
+  passes_it_on = List.filled_by(steps.size, id => {
     steps[id].action is :rerun or (night.has_result(id) and steps[id].action is not :restore)
   })
 
+  reached = night.reached_from(cause, passes_it_on)
   prove every id in 0..steps.size { reached.has(id) == reaches(night, steps, cause, id) }
   reached.filter(id => steps[id].is_stale)
 }
