@@ -11,6 +11,8 @@
 3. Every result built on yesterday's data is labeled, however indirectly it depends on it.
 4. No failed job, and no successful job whose inputs will change, is left off the checklist.
 5. Nothing runs on the output of a job that's held, undecided or waiting for a confirmation.
+6. Before a choice is made, its preview names the results that it would make stale. A stale result is either rebuilt or labeled.
+7. No confirmation outlasts a change to a choice or an answer before it.
 
 ## Other rules
 - A job's last attempt counts. A skip doesn't undo an earlier attempt.
@@ -20,9 +22,10 @@
 - No choice is made by default. An undecided cause stops the jobs after it, as a hold does, and the checklist is marked INCOMPLETE while a cause is undecided or a job unconfirmed.
 - Yesterday's data means putting yesterday's copies of the cause's files in place, which is taken to need no time. Successful jobs that use them are run again, since the failure may have left a partial file.
 - A restored or kept file doesn't wait for the reruns before it, so neither do the jobs that use it. A kept file does wait behind a hold.
-- An unsafe job is asked about once nothing before it is stopped. A change to a choice or an answer before it withdraws its own answer.
+- An unsafe job is asked about once nothing before it is stopped. A change to a choice or an answer before it withdraws its own answer, whether that was to confirm or to keep. Making the same choice again withdraws nothing.
 - A preview supposes that undecided causes are rerun and unanswered unsafe jobs confirmed. The lines at the top of the screen and the checklist suppose nothing.
 - A preview names a stale result only if the choice reaches it, through jobs that will be rerun or that ran last night. So a hold, or a rerun that waits behind one, names none, a result with two causes is named under both, and one that's to be replaced by yesterday's files isn't named.
+- A long name never pushes the label off the screen. A deadline's line wraps beside its label, a row of a list cuts the name short, and the panel below the list has the name in full.
 - A deadline, and `--start`, mean the first such time of day from the log's first event on. A job that finishes exactly at its deadline is on time.
 - A file that no job produces is taken to be up to date, and the checklist names it. Names are compared exactly. A job may use a file that it also produces.
 - The program won't start, and exits with 1, if two jobs produce one file, jobs feed each other in a circle, a job takes over a week, the log is empty or names an unknown job, a line can't be understood, or the checklist would overwrite an input.
