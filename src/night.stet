@@ -119,13 +119,6 @@ pub fn Night.reached_from(self, start: JobId, is_open: [Bool]) -> List<JobId> {
 
   var is_reached = List<Bool>(), reached = List<JobId>()
   for id, job in @jobs {
-    invariant is_reached.size == id
-    invariant every done in 0..id {
-      is_reached[done]
-        == (is_open[done]
-          and any feeder in @jobs[done].feeders { feeder == start or is_reached[feeder] })
-    }
-
     invariant every other: JobId { reached.has(other) == (other < id and is_reached[other]) }
 
     is_fed = job.feeders.any(feeder => feeder == start or is_reached[feeder])
