@@ -54,6 +54,47 @@ test "a whole checklist" {
     """
 }
 
+// Returns the checklist once every cause is rerun, after events such as "01:00 load failed".
+fn after_posting(events: [Str]) -> Text {
+  night = parse_night(
+    """
+      job,minutes,repeat,deadline,uses,produces
+      load,5,safe,,,payments
+      post,5,safe,,payments master,master
+      print,5,safe,08:30,master,
+      """,
+    events.map(event => "2027-01-07 {event}").join("\n"),
+  )
+
+  var decided = Decisions.new()
+  for cause in night.causes() { decided.choose(cause.job, :rerun, []) }
+  lines(night, Plan.new(night, decided), six_o_clock()).join("\n")
+}
+
+test "a rerun doesn't take yesterday's data out of a file that's updated in place" {
+  text = after_posting(["01:00 load failed", "01:10 post ok", "01:20 print ok"])
+  expect text.contains("2. rerun post [YESTERDAY'S DATA]")
+  expect text.contains("print, due 08:30: 06:15, 2h15m to spare [YESTERDAY'S DATA]")
+}
+
+test "nor does a later attempt in the night, however that ended" {
+  ending = each("ok", "failed", "started")
+  text = after_posting([
+    "01:00 load failed",
+    "01:10 post ok",
+    "02:00 load ok",
+    "02:10 post {ending}",
+    "02:20 print ok",
+  ])
+  expect text.contains("post [YESTERDAY'S DATA]") and text.contains("print [YESTERDAY'S DATA]")
+}
+
+test "an update in place isn't labeled if it never succeeded on an old file" {
+  expect not after_posting(["01:00 load failed", "01:10 post failed"]).contains("YESTERDAY")
+  expect not after_posting(["01:00 load ok", "01:10 post ok", "01:20 post failed"])
+    .contains("YESTERDAY")
+}
+
 test "each file that no job produces is named once, so that a misspelling shows" {
   night = night_of(["failed a,1,safe,,db,rates", "ok b,1,safe,,rates db Rates,"])
   expect lines(night, Plan.new(night, Decisions.new()), six_o_clock())
