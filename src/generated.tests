@@ -52,6 +52,10 @@ pub data ModelJob {
   produces: List<Text>,
   feeders: List<Int>,
   outcome: Outcome,
+  // It uses a file of its own, and one of its attempts succeeded.
+  has_updated: Bool,
+  // One such attempt began before a job that feeds it had succeeded.
+  has_updated_early: Bool,
   is_unsafe: Bool,
   minutes: Int,
   due: Int?,
@@ -67,12 +71,15 @@ pub fn Model.new(samples: SampleNight) -> Model {
     uses = Set.of(sample.picks.map(pick => files[files.size - 1 - pick % files.size])).keys()
     feeders = numbers_to(number).filter(other => jobs[other].produces.any(file => uses.has(file)))
     outcome = outcome_of(samples, number, feeders)
+    updates = if uses.any(file => produces.has(file)) { successes(samples, number) } else { [] }
     due = sample.due.map(minute => Int(minute))
     jobs.push(ModelJob {
       uses,
       produces,
       feeders,
       outcome,
+      has_updated: not updates.is_empty(),
+      has_updated_early: updates.any(began => is_early(samples, began, feeders)),
       is_unsafe: sample.is_unsafe,
       minutes: sample.minutes,
       due,
@@ -145,14 +152,24 @@ fn last_attempt(samples: SampleNight, job: Int) -> (Int, Int) {
   (if history_of(samples, job).last.contains(" ") { began } else { ended }, ended)
 }
 
+// Returns when each of the attempts that succeeded began.
+fn successes(samples: SampleNight, job: Int) -> List<Int> {
+  var starts = List<Int>()
+  if history_of(samples, job).before.ends_with("ok") { starts.push(2 * job) }
+  if history_of(samples, job).last.ends_with("ok") { starts.push(last_attempt(samples, job).0) }
+  starts
+}
+
+fn is_early(samples: SampleNight, began: Int, feeders: [Int]) -> Bool {
+  feeders.any(feeder => {
+    history_of(samples, feeder).outcome is :succeeded and last_attempt(samples, feeder).1 > began
+  })
+}
+
 fn outcome_of(samples: SampleNight, job: Int, feeders: [Int]) -> Outcome {
   logged = history_of(samples, job).outcome
-  is_early = feeders.any(feeder => {
-    history_of(samples, feeder).outcome is :succeeded
-      and last_attempt(samples, feeder).1 > last_attempt(samples, job).0
-  })
-
-  if logged is :succeeded and is_early { :ran_early } else { logged }
+  began = last_attempt(samples, job).0
+  if logged is :succeeded and is_early(samples, began, feeders) { :ran_early } else { logged }
 }
 
 fn log_lines(job: Int, events: Str, began: Int, ended: Int) -> Text {

@@ -2,7 +2,7 @@
 import ./decisions { Decisions }
 import ./jobs { JobId }
 import ./night { Night }
-import ./plan_rules { keeps_rules }
+import ./plan_rules { keeps_rules, passes_labels_on }
 
 // `rewrites` is whether the job's files will change, and `blocks` is whether the jobs that use them
 // have to wait.
@@ -40,6 +40,7 @@ pub type Plan { pub readonly steps: List<Step>, pub readonly order: List<JobId> 
 pub fn Plan.new(night: Night, decisions: Decisions) -> Plan {
   claim result.steps.size == night.jobs.size
   claim every id in 0..night.jobs.size { keeps_rules(night, decisions, result.steps, id) }
+  claim every id in 0..night.jobs.size { passes_labels_on(night, result.steps, id) }
 
   // The order has each restore and rerun, and nothing else, once.
   claim every id, step in result.steps {

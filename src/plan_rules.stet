@@ -84,6 +84,17 @@ pub spec fn is_labeled(night: Night, steps: [Step], id: JobId) -> Bool {
   step.was_on_yesterday == was_old and step.is_on_yesterday == is_old
 }
 
+// A rerun can't take the label off a file by reading it. This goes by the files themselves and not
+// by the feeders, so it covers a job's own file, which it finds as it was left last night.
+pub spec fn passes_labels_on(night: Night, steps: [Step], id: JobId) -> Bool {
+  step = steps[id]
+  step.action is not :rerun or step.is_on_yesterday or every other, producer in night.jobs {
+    if any file in night.jobs[id].uses { producer.produces.has(file) } {
+      if other == id { not step.was_on_yesterday } else { not steps[other].is_on_yesterday }
+    }
+  }
+}
+
 // Last night's result goes stale just if a file that it read is replaced, or is itself stale.
 pub spec fn is_marked_stale(night: Night, steps: [Step], id: JobId) -> Bool {
   steps[id].is_stale

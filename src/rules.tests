@@ -103,7 +103,7 @@ fn follow(her: Operator, steps: [Printed]) -> Morning {
       expect step.start
         == (job.feeders.filter_map(at => morning.steps.get(at)?.finish).max() else 0)
       expect step.finish == step.start + job.minutes
-      morning.is_old[step.job] = job.feeders.any(feeder => morning.is_old[feeder])
+      morning.is_old[step.job] = job.uses.any(file => holds_old_data(model, morning, file))
     } else {
       expect her.choices.get(step.job) == :yesterday and step.start == 0
       morning.is_old[step.job] = true
@@ -118,10 +118,17 @@ fn follow(her: Operator, steps: [Printed]) -> Morning {
   morning
 }
 
+fn holds_old_data(model: Model, morning: Morning, file: Text) -> Bool {
+  model.numbers().any(job => model.jobs[job].produces.has(file) and morning.is_old[job])
+}
+
+// A later attempt replaces an earlier one's work, unless the job updates a file in place.
 fn read_old_data(model: Model, job: Int) -> Bool {
   model.jobs[job].outcome is :ran_early
-    or (model.has_result(job) and model.numbers().any(source => {
-      model.has_failed(source) and model.leads_to(source, job, _ => true)
+    or model.jobs[job].has_updated_early
+    or ((model.has_result(job) or model.jobs[job].has_updated) and model.numbers().any(source => {
+      (model.has_failed(source) or model.jobs[source].has_updated_early)
+        and model.leads_to(source, job, _ => true)
     }))
 }
 
