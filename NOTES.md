@@ -27,6 +27,7 @@
 - A preview names a stale result only if the choice reaches it, through jobs that will be rerun or that ran last night. So a hold, or a rerun that waits behind one, names none, a result with two causes is named under both, and one that's to be replaced by yesterday's files isn't named.
 - A long name never pushes the label off the screen. A deadline's line wraps beside its label, a row of a list cuts the name short, and the panel below the list has the name in full.
 - A deadline, and `--start`, mean the first such time of day from the log's first event on. A job that finishes exactly at its deadline is on time.
-- A file that no job produces is taken to be up to date, and the checklist names it. Names are compared exactly. A job may use a file that it also produces.
+- A file that no job produces is taken to be up to date, and the checklist names it. Names are compared exactly.
+- A job may use a file that it also produces. If any of its attempts succeeded on yesterday's data, that file is taken to hold it still, so no later attempt or rerun takes the label off, and the checklist says why. An attempt that failed is taken to have added nothing.
 - The program won't start, and exits with 1, if two jobs produce one file, jobs feed each other in a circle, a job takes over a week, the log is empty or names an unknown job, a line can't be understood, or the checklist would overwrite an input.
 - Only `w` writes the checklist, and it replaces an earlier one. Decisions and confirmations aren't kept from one run to the next.

@@ -82,11 +82,19 @@ fn warnings(night: Night, plan: Plan, id: JobId) -> List<Text> {
     out.push("Last night it {night.runs[id].describe()}")
   }
 
+  if plan.steps[id].action is :rerun and plan.has_old_update(night, id) {
+    out.push("{old_update(night, id)}, and a rerun doesn't take it out.")
+  }
+
   if night.jobs[id].is_unsafe and plan.steps[id].action is :rerun {
     out.push("UNSAFE TO REPEAT. The operator has confirmed this run.")
   }
 
   out
+}
+
+fn old_update(night: Night, id: JobId) -> Text {
+  "It put yesterday's data into {night.jobs[id].updated_files().join(", ")}"
 }
 
 fn changed_inputs(night: Night, plan: Plan, id: JobId) -> Text {
@@ -102,8 +110,9 @@ fn not_run(night: Night, plan: Plan) -> List<Text> {
   var out = List<Text>()
   for id, step in plan.steps {
     reason = reason_not_run(night, plan, id) else continue
+    update = if plan.has_old_update(night, id) { " {old_update(night, id)}." } else { "" }
     stale = if step.is_stale { " Its result goes STALE." } else { "" }
-    out.push("  - {labeled_name(night, plan, id)}: {reason}.{stale}")
+    out.push("  - {labeled_name(night, plan, id)}: {reason}.{update}{stale}")
   }
 
   out

@@ -21,6 +21,14 @@ pub data Job {
   feeders: List<JobId> = [],
 }
 
+// Returns the files that it both uses and produces, to which each run adds its own changes.
+pub fn Job.updated_files(self) -> List<Text> {
+  claim result.is_empty() == not any file in @uses { @produces.has(file) }
+
+  own = Set.of(@produces)
+  @uses.filter(file => own.has(file))
+}
+
 pub type Catalog { pub readonly jobs: List<Job> }
   // Each job comes after all that feed it, so one pass over the list follows the data.
   claim every id, job in @jobs {

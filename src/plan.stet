@@ -80,7 +80,12 @@ pub fn Plan.new(night: Night, decisions: Decisions) -> Plan {
 pub fn Plan.minutes(self) -> Int { @steps.map(step => step.finish).max() else 0 }
 
 pub fn Plan.would_read_yesterday(self, night: Night, id: JobId) -> Bool {
-  night.jobs[id].feeders.any(feeder => @steps[feeder].is_on_yesterday)
+  night.jobs[id].feeders.any(feeder => @steps[feeder].is_on_yesterday) or @has_old_update(night, id)
+}
+
+// Last night the job put yesterday's data into a file that it updates in place.
+pub fn Plan.has_old_update(self, night: Night, id: JobId) -> Bool {
+  @steps[id].was_on_yesterday and not night.jobs[id].updated_files().is_empty()
 }
 
 // Returns the unsafe jobs that are ready to be run again, whether or not they've been answered.
@@ -103,9 +108,7 @@ fn next_step(night: Night, decisions: Decisions, earlier: [Step], id: JobId) -> 
   job = night.jobs[id]
   action = action_for(night, decisions, earlier, id)
   start = if action is :rerun { ready_at(earlier, job.feeders) } else { 0 }
-  read_old_file = night.runs[id].outcome is :ran_early
-    or job.feeders.any(feeder => night.has_failed(feeder) or earlier[feeder].was_on_yesterday)
-  was_on_yesterday = night.has_result(id) and read_old_file
+  was_on_yesterday = read_old_file(night, earlier, id)
   Step {
     action,
     start,
@@ -114,11 +117,23 @@ fn next_step(night: Night, decisions: Decisions, earlier: [Step], id: JobId) -> 
     is_on_yesterday: match action {
       :restore => true
       :rerun => job.feeders.any(feeder => earlier[feeder].is_on_yesterday)
+        or (was_on_yesterday and not job.updated_files().is_empty())
       :leave | :keep | :hold | :undecided | :unconfirmed | :blocked => was_on_yesterday
     },
     is_stale: night.has_result(id)
       and job.feeders.any(feeder => earlier[feeder].action.rewrites or earlier[feeder].is_stale),
   }
+}
+
+// Only the last attempt counts, except in a file that's updated in place, which holds the work of
+// every attempt that succeeded.
+fn read_old_file(night: Night, earlier: [Step], id: JobId) -> Bool {
+  (job, run) = (night.jobs[id], night.runs[id])
+  has_old_feeder =
+    job.feeders.any(feeder => night.has_failed(feeder) or earlier[feeder].was_on_yesterday)
+  if night.has_result(id) and (run.outcome is :ran_early or has_old_feeder) { return true }
+  timing = run.first_success else return false
+  (timing is :early or has_old_feeder) and not job.updated_files().is_empty()
 }
 
 fn action_for(night: Night, decisions: Decisions, earlier: [Step], id: JobId) -> Action {

@@ -63,21 +63,32 @@ pub spec fn is_accounted_for(night: Night, steps: [Step], id: JobId) -> Bool {
 }
 
 // A restored file is labeled, a rerun is labeled just if it reads a labeled file, and any other
-// result keeps last night's label.
+// result keeps last night's label. A file that's updated in place keeps what any success put in it.
 pub spec fn is_labeled(night: Night, steps: [Step], id: JobId) -> Bool {
   step = steps[id]
-  feeders = night.jobs[id].feeders
-  was_old = match night.runs[id].outcome {
+  job = night.jobs[id]
+  is_in_place = any file in job.uses { job.produces.has(file) }
+  has_old_feeder = any feeder in job.feeders {
+    night.runs[feeder].outcome is not :succeeded or steps[feeder].was_on_yesterday
+  }
+
+  last_was_old = match night.runs[id].outcome {
     :ran_early => true
-    :succeeded => any feeder in feeders {
-      night.runs[feeder].outcome is not :succeeded or steps[feeder].was_on_yesterday
-    }
+    :succeeded => has_old_feeder
     else => false
   }
 
+  first_was_old = match night.runs[id].first_success {
+    some(:early) => true
+    some(:in_turn) => has_old_feeder
+    none => false
+  }
+
+  was_old = last_was_old or (is_in_place and first_was_old)
   is_old = match step.action {
     :restore => true
-    :rerun => any feeder in feeders { steps[feeder].is_on_yesterday }
+    :rerun => (is_in_place and was_old)
+      or any feeder in job.feeders { steps[feeder].is_on_yesterday }
     else => was_old
   }
 

@@ -158,11 +158,21 @@ fn check_notes(model: Model, morning: Morning, step: Printed) {
     expect step.notes.any(note => note.starts_with("Last night it {job.outcome.description}"))
   }
 
+  if step.is_rerun and old_update(model, step.job) is some(note) {
+    expected.push("{note}, and a rerun doesn't take it out.")
+  }
+
   if step.is_rerun and job.is_unsafe {
     expected.push("UNSAFE TO REPEAT. The operator has confirmed this run.")
   }
 
   expect step.notes.filter(note => not note.starts_with("Last night it")) == expected
+}
+
+fn old_update(model: Model, job: Int) -> Text? {
+  own = model.jobs[job].uses.filter(file => model.jobs[job].produces.has(file))
+  if own.is_empty() or not read_old_data(model, job) { return none }
+  "It put yesterday's data into {own.join(", ")}"
 }
 
 // Whatever is still wrong afterward is listed, and couldn't have been done.
@@ -173,6 +183,10 @@ fn check_not_run(her: Operator, morning: Morning, job: Int, line: Text?) {
   expect listed.contains(label) == morning.is_old[job]
   expect listed.ends_with("Its result goes STALE.") == is_stale(her.model, morning, job)
   expect her.choices.get(job) != :yesterday
+  expect match old_update(her.model, job) {
+    some(note) => listed.contains(" {note}.")
+    none => not listed.contains("It put")
+  }
 
   reason: Str = if morning.is_ready[job] {
     if her.answers.has(job) { "last night's result is kept" } else { "inputs stay as they are" }

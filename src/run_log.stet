@@ -14,8 +14,13 @@ pub table Outcome | description: Str {
   ran_early       | "ran before its inputs were ready"
 }
 
-// How a job's last attempt ended, and what the log said about that.
-pub data Run { outcome: Outcome, message: Text = "" }
+// An attempt is early if it began before a job that feeds it had succeeded.
+pub type Timing = in_turn | early
+
+// How a job's last attempt ended, and what the log said about that. `first_success` is none if no
+// attempt succeeded. It matters to a job that updates a file in place, where that attempt's work
+// outlasts the later ones.
+pub data Run { outcome: Outcome, message: Text, first_success: Timing? }
 
 // `runs` has an item for each job of the catalog.
 pub data RunLog { began: Moment, runs: List<Run> }
@@ -23,8 +28,14 @@ pub data RunLog { began: Moment, runs: List<Run> }
 type EventKind = started | ok | failed | skipped
 data Event { at: Moment, job: JobId, kind: EventKind, message: Text }
 
-// `start` and `end` are positions in the night's events.
-data Attempt { run: Run, start: Size = 0, end: Size = 0 }
+// A job's last attempt. The numbers are positions in the night's events.
+data Attempt {
+  outcome: Outcome = :never_ran,
+  message: Text = "",
+  start: Size = 0,
+  end: Size = 0,
+  first_success_start: Size? = none,
+}
 
 pub fn parse(text: Str, catalog: Catalog, local: Zone) -> RunLog {
   var events = parse_events(text, catalog.jobs, local)
@@ -78,15 +89,19 @@ fn parse_time(text: Str, local: Zone, previous: Moment?) -> Moment? {
 }
 
 fn last_attempts(events: [Event], job_count: Size) -> List<Attempt> {
-  var attempts = List.filled(job_count, Attempt { run: Run { outcome: :never_ran } })
+  var attempts = List.filled(job_count, Attempt {})
   for position, event in events {
     edit attempt = attempts[event.job]
 
     // A skip touches no file, so what an earlier attempt did still stands.
-    if event.kind is :skipped and attempt.run.outcome is not :never_ran { continue }
-    if event.kind is :started or attempt.run.outcome is not :unfinished { attempt.start = position }
+    if event.kind is :skipped and attempt.outcome is not :never_ran { continue }
+    if event.kind is :started or attempt.outcome is not :unfinished { attempt.start = position }
     attempt.end = position
-    attempt.run = Run { outcome: outcome_after(event.kind), message: event.message }
+    attempt.outcome = outcome_after(event.kind)
+    attempt.message = event.message
+    if event.kind is :ok and attempt.first_success_start is none {
+      attempt.first_success_start = attempt.start
+    }
   }
 
   attempts
@@ -102,10 +117,18 @@ table outcome_after(kind: EventKind) -> Outcome {
 // A job that began before a feeder's success read an old file, though both are logged as ok.
 fn judge(jobs: [Job], attempts: [Attempt], id: JobId) -> Run {
   attempt = attempts[id]
-  if attempt.run.outcome is not :succeeded { return attempt.run }
-  late_feeder = jobs[id].feeders.first_where(feeder => {
-    attempts[feeder].run.outcome is :succeeded and attempts[feeder].end > attempt.start
-  }) else return attempt.run
+  first_success = attempt.first_success_start.map(start => {
+    if late_feeder(jobs[id], attempts, start) is none { Timing.in_turn } else { Timing.early }
+  })
 
-  Run { outcome: :ran_early, message: "{jobs[late_feeder].name} finished later" }
+  if attempt.outcome is :succeeded
+      and late_feeder(jobs[id], attempts, attempt.start) is some(late) {
+    return Run { outcome: :ran_early, message: "{jobs[late].name} finished later", first_success }
+  }
+
+  Run { outcome: attempt.outcome, message: attempt.message, first_success }
+}
+
+fn late_feeder(job: Job, attempts: [Attempt], start: Size) -> JobId? {
+  job.feeders.first_where(id => attempts[id].outcome is :succeeded and attempts[id].end > start)
 }
