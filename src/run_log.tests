@@ -38,6 +38,13 @@ test "a success that began before its feeder's isn't trusted" {
   expect outcomes(["01:00 b ok", "01:10 a ok", "01:20 b ok"]) == [:succeeded, :succeeded]
 }
 
+test "a success that's reported twice is still one attempt" {
+  again = each("01:20 b ok", "01:21 b ok")
+  expect outcomes(["01:00 b started", "01:10 a ok", "01:20 b ok", again])[1] == :ran_early
+  expect outcomes(["01:00 b ok", "01:00 a ok", "01:00 b ok"])[1] == :ran_early
+  expect outcomes(["01:00 a ok", "01:00 b ok", "01:00 a ok", "01:00 b ok"])[1] == :succeeded
+}
+
 test "the hour that comes twice in October keeps its order" {
   expect outcomes(["01:50 a failed", "01:10 a ok"], "2027-10-31")[0] == :succeeded
   expect outcomes(["00:50 b skipped", "01:50 a failed", "01:10 a ok"], "2027-10-31")[0]
