@@ -20,6 +20,7 @@ table History | before: Str      | last: Str        | after: Str | outcome: Outc
   released    | "skipped"        | "started ok"     | ""         | :succeeded
   ok_and_skip | ""               | "started ok"     | "skipped"  | :succeeded
   bare_retry  | "started failed" | "ok"             | ""         | :succeeded
+  echoed      | ""               | "started ok"     | "ok"       | :succeeded
   failed      | ""               | "started failed" | "skipped"  | :failed
   broke       | "started ok"     | "failed"         | ""         | :failed
   skipped     | ""               | "skipped"        | ""         | :skipped
@@ -106,6 +107,12 @@ pub fn Model.leads_to(self, source: Int, job: Int, test: fn(Int) -> Bool) -> Boo
 
 // Returns the night that the program reads from the samples' two files.
 pub fn read_night(samples: SampleNight) -> Night {
+  (jobs_file, log_file) = files_of(samples)
+  parse_night(jobs_file, log_file)
+}
+
+// Returns the jobs file and the log.
+pub fn files_of(samples: SampleNight) -> (Text, Text) {
   model = Model.new(samples)
   var jobs_file = "job,minutes,repeat,deadline,uses,produces\n", log_file = ""
   for number in model.numbers().sorted_by(number => (samples[number].place, -number)) {
@@ -122,7 +129,7 @@ pub fn read_night(samples: SampleNight) -> Night {
     log_file.add(log_lines(number, history.after, 300 + number, 300 + number))
   }
 
-  parse_night(jobs_file, log_file)
+  (jobs_file, log_file)
 }
 
 pub fn number_of(name: Str) -> Int {
@@ -162,7 +169,11 @@ fn successes(samples: SampleNight, job: Int) -> List<Int> {
 
 fn is_early(samples: SampleNight, began: Int, feeders: [Int]) -> Bool {
   feeders.any(feeder => {
-    history_of(samples, feeder).outcome is :succeeded and last_attempt(samples, feeder).1 > began
+    history = history_of(samples, feeder)
+
+    // A second ok may be that of a run whose start wasn't logged, so the file is only sure by then.
+    ready = if history.after == "ok" { 300 + feeder } else { last_attempt(samples, feeder).1 }
+    history.outcome is :succeeded and ready > began
   })
 }
 

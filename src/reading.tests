@@ -1,5 +1,6 @@
 // What the program makes of a generated night, before the operator has decided anything.
-import ./generated { Model, SampleNight, number_of, numbers_of, read_night }
+import ./generated { Model, SampleNight, files_of, number_of, numbers_of, read_night }
+import ./samples { parse_night }
 
 test "each job is read once, with its files, its feeders and how it ended" (samples: SampleNight) {
   (model, night) = (Model.new(samples), read_night(samples))
@@ -11,6 +12,14 @@ test "each job is read once, with its files, its feeders and how it ended" (samp
     expect numbers_of(night, job.feeders) == expected.feeders
     expect night.runs[id].outcome == expected.outcome
   }
+}
+
+test "a line that's in the log twice changes nothing" (samples: SampleNight, picks: List<u8>) {
+  (jobs_file, log_file) = files_of(samples)
+  lines = log_file.lines()
+  repeats = picks.map(pick => lines[pick % lines.size]).join("\n")
+  expect parse_night(jobs_file, log_file + repeats).runs == read_night(samples).runs
+  expect parse_night(jobs_file, log_file + log_file).runs == read_night(samples).runs
 }
 
 test "each failure is a cause or is folded under all of its causes" (samples: SampleNight) {
