@@ -16,6 +16,7 @@
 
 ## Other rules
 - A job's last attempt counts. A skip doesn't undo an earlier attempt.
+- An ending with no `started` of its own is an attempt that began as it ended. But a second `ok` belongs to the attempt before it, if that has a `started` or ended at the same time. The jobs that it feeds are judged by the later `ok`.
 - A job counts as failed if it failed, was skipped, never ended, isn't in the log, or began before a job that feeds it had succeeded. The last kind has a result, which is labeled as yesterday's data.
 - A failure is a cause if all of the jobs that feed it succeeded. A knock-on failure with several causes is shown under each, and a choice made on its row is made for that cause.
 - Causes with the same first deadline, or none, are in order of how many failures they explain.

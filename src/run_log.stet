@@ -95,7 +95,13 @@ fn last_attempts(events: [Event], job_count: Size) -> List<Attempt> {
 
     // A skip touches no file, so what an earlier attempt did still stands.
     if event.kind is :skipped and attempt.outcome is not :never_ran { continue }
-    if event.kind is :started or attempt.outcome is not :unfinished { attempt.start = position }
+
+    // Joined logs may report one success twice, which mustn't hide when that attempt began.
+    is_repeat = event.kind is :ok and attempt.outcome is :succeeded
+    if is_repeat and event.at == events[attempt.end].at { continue }
+    has_start =
+      attempt.outcome is :unfinished or (is_repeat and events[attempt.start].kind is :started)
+    if event.kind is :started or not has_start { attempt.start = position }
     attempt.end = position
     attempt.outcome = outcome_after(event.kind)
     attempt.message = event.message
