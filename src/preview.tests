@@ -78,6 +78,22 @@ test "a kept cause is blamed for the reruns that it lets go ahead" {
     == "report"
 }
 
+test "a kept cause isn't blamed for what only another cause makes stale" {
+  night = night_of([
+    "ok early,1,unsafe,,x,y",
+    "ok late,1,safe,,,x",
+    "failed other,1,safe,,,w",
+    "ok report,1,safe,,y w,z",
+    "ok summary,1,safe,,z,",
+  ])
+  var decided = Decisions.new()
+  decided.choose(id_of(night, "early"), :rerun, [])
+  decided.answer(id_of(night, "early"), :keep, [])
+  expect Preview.new(night, decided, id_of(night, "early"), :rerun).stale == []
+  expect names_of(night, Preview.new(night, decided, id_of(night, "other"), :rerun).stale)
+    == "report summary"
+}
+
 test "supposing that a cause is rerun doesn't undo an answer that she gave" {
   night = night_of([
     "failed a,1,safe,,,x",
