@@ -39,6 +39,11 @@ pub fn Preview.new(night: Night, decisions: Decisions, cause: JobId, choice: Cho
   // A hold isn't blamed for anything.
   claim if choice is :hold { result.stale.is_empty() }
 
+  // Nor is any choice blamed for what only another cause does.
+  claim every id in 0..night.jobs.size {
+    if result.stale.has(id) { is_stale_because_of(night, result.supposed.steps, cause, id) }
+  }
+
   // If the cause's files are replaced, it misses no success that was built on the old ones.
   claim every id in 0..night.jobs.size {
     if result.supposed.steps[cause].action is :rerun | :restore and was_built_on(night, cause, id) {
@@ -112,6 +117,20 @@ spec fn reaches(night: Night, steps: [Step], cause: JobId, id: JobId) -> Bool {
     and any feeder in night.jobs[id].feeders {
       feeder == cause or reaches(night, steps, cause, feeder)
     }
+}
+
+// This result was built on a file that's to be replaced, and that belongs to the cause or to a
+// failure after it. A success doesn't count, since it's only rerun because of some failure.
+spec fn is_stale_because_of(night: Night, steps: [Step], cause: JobId, id: JobId) -> Bool {
+  decreases id
+
+  if id >= night.jobs.size or id >= steps.size { return false }
+  night.runs[id].outcome is :succeeded | :ran_early and any feeder in night.jobs[id].feeders {
+    is_stale_because_of(night, steps, cause, feeder)
+      or ((feeder == cause or night.depends_on(feeder, cause))
+        and night.runs[feeder].outcome is not :succeeded
+        and steps[feeder].action is :rerun | :restore)
+  }
 }
 
 // The job succeeded on one of the cause's files, or on the result of another that did.
