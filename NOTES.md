@@ -25,7 +25,7 @@
 - A restored or kept file doesn't wait for the reruns before it, so neither do the jobs that use it. A kept file does wait behind a hold.
 - An unsafe job is asked about once nothing before it is stopped. A change to a choice or an answer before it withdraws its own answer, whether that was to confirm or to keep. Making the same choice again withdraws nothing.
 - A preview supposes that undecided causes are rerun and unanswered unsafe jobs confirmed. The lines at the top of the screen and the checklist suppose nothing.
-- A preview names a stale result only if the choice reaches it, through jobs that will be rerun or that ran last night. So a hold, or a rerun that waits behind one, names none, a result with two causes is named under both, and one that's to be replaced by yesterday's files isn't named.
+- A preview names a stale result only if the choice reaches it, through jobs that will be rerun or that ran last night. So a hold, or a rerun that waits behind one, names none, a result with two causes is named under both, and one that's to be replaced by yesterday's files isn't named. If the cause's own result is kept, its preview names only what goes stale through the failures that this lets be rerun.
 - A long name never pushes the label off the screen. A deadline's line wraps beside its label, a row of a list cuts the name short, and the panel below the list has the name in full.
 - A deadline, and `--start`, mean the first such time of day from the log's first event on. A job that finishes exactly at its deadline is on time.
 - A file that no job produces is taken to be up to date, and the checklist names it. Names are compared exactly.

@@ -64,6 +64,12 @@ pub fn Preview.new(night: Night, decisions: Decisions, cause: JobId, choice: Cho
     blames_what_was_built_on(night, going, steps, cause, id)
   }
 
+  prove every id in 0..steps.size {
+    if is_blamed(night, steps, cause, id) { is_stale_because_of(night, steps, cause, id) }
+  } by {
+    blames_with_reason(night, steps, cause, id)
+  }
+
   // Yesterday's files don't depend on anything that happens today.
   affected = [cause] + night.reached_from(cause, steps.map(step => step.action is not :restore))
   is_affected = Set.of(affected)
@@ -83,11 +89,12 @@ pub fn Preview.forecast(self, night: Night, timeline: Timeline, deadline: Deadli
 }
 
 // A step's `is_stale` isn't enough, since another cause may be the only reason for that. A cause
-// whose result is kept changes no file itself, but it lets the jobs after it run.
+// whose result is kept changes no file itself, but it lets the failures after it be rerun.
 fn made_stale(night: Night, steps: [Step], cause: JobId) -> List<JobId> {
   require steps.size == night.jobs.size
   claim every id in result { id < steps.size }
   claim every id in 0..steps.size { result.has(id) == is_blamed(night, steps, cause, id) }
+  claim if steps[cause].action.blocks { result.is_empty() }
 
   if steps[cause].action.blocks { return [] }
   passes_it_on = List.filled_by(steps.size, id => {
@@ -96,19 +103,45 @@ fn made_stale(night: Night, steps: [Step], cause: JobId) -> List<JobId> {
 
   reached = night.reached_from(cause, passes_it_on)
   prove every id in 0..steps.size { reached.has(id) == reaches(night, steps, cause, id) }
-  reached.filter(id => steps[id].is_stale)
+  is_reached = Set.of(reached)
+  var stale = Set<JobId>()
+  for id, job in night.jobs {
+    invariant every other: JobId {
+      stale.has(other) == (other < id and is_blamed(night, steps, cause, other))
+    }
+
+    if not steps[id].is_stale or not is_reached.has(id) { continue }
+    has_changed_input = job.feeders.any(feeder => {
+      is_recovered = night.has_failed(feeder) and steps[feeder].action.rewrites
+      stale.has(feeder) or (is_recovered and (feeder == cause or is_reached.has(feeder)))
+    })
+
+    if has_changed_input { stale.add(id) }
+  }
+
+  stale.keys()
 }
 
-// The result goes stale, and the choice for this cause reaches it.
+// The result goes stale, and the choice reaches it through a failed job whose files are replaced.
+// That's the cause itself, unless its result is kept.
 spec fn is_blamed(night: Night, steps: [Step], cause: JobId, id: JobId) -> Bool {
-  steps[id].is_stale
+  decreases id
+
+  reaches(night, steps, cause, id)
+    and steps[id].is_stale
     and steps[cause].action is not :hold | :undecided | :unconfirmed | :blocked
-    and reaches(night, steps, cause, id)
+    and any feeder in night.jobs[id].feeders {
+      is_blamed(night, steps, cause, feeder)
+        or ((feeder == cause or reaches(night, steps, cause, feeder))
+          and night.runs[feeder].outcome is not :succeeded
+          and steps[feeder].action is :rerun | :restore)
+    }
 }
 
 // A chain of files leads from the cause to this job, through jobs that will be rerun, or that ran
 // last night and won't be replaced by yesterday's files.
 spec fn reaches(night: Night, steps: [Step], cause: JobId, id: JobId) -> Bool {
+  claim if result { night.depends_on(id, cause) }
   decreases id
 
   if id >= night.jobs.size or id >= steps.size { return false }
@@ -153,6 +186,7 @@ proof fn blames_what_was_built_on(
 ) {
   require steps.size == night.jobs.size,
     cause < steps.size,
+    night.has_failed(cause),
     steps[cause].action is :rerun | :restore
   require every job in 0..steps.size { keeps_rules(night, decisions, steps, job) }
   require was_built_on(night, cause, id)
@@ -163,6 +197,20 @@ proof fn blames_what_was_built_on(
     if was_built_on(night, cause, feeder) { is_blamed(night, steps, cause, feeder) }
   } by {
     blames_what_was_built_on(night, decisions, steps, cause, feeder)
+  }
+}
+
+proof fn blames_with_reason(night: Night, steps: [Step], cause: JobId, id: JobId) {
+  require steps.size == night.jobs.size, cause < steps.size
+  require every job in 0..steps.size { is_marked_stale(night, steps, job) }
+  require is_blamed(night, steps, cause, id)
+  claim is_stale_because_of(night, steps, cause, id)
+  decreases id
+
+  prove every feeder in night.jobs[id].feeders {
+    if is_blamed(night, steps, cause, feeder) { is_stale_because_of(night, steps, cause, feeder) }
+  } by {
+    blames_with_reason(night, steps, cause, feeder)
   }
 }
 

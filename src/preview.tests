@@ -166,11 +166,23 @@ fn steps_of(plan: Plan, night: Night) -> List<Step> {
   List.filled_by(plan.steps.size, job => plan.steps[id_of(night, "j{job}")])
 }
 
-// The choice reaches a result through jobs that will be rerun or that ran last night.
+// The choice reaches a result through jobs that will be rerun or that ran last night. If the
+// cause's own result is kept, one of them has to be a failure that's rerun.
 fn is_made_stale(model: Model, steps: [Step], cause: Int, job: Int) -> Bool {
-  steps[cause].action is :rerun | :restore | :keep
-    and steps[job].is_stale
-    and model.leads_to(cause, job, at => {
-      steps[at].action is :rerun or (model.has_result(at) and steps[at].action is not :restore)
+  steps[job].is_stale and match steps[cause].action {
+    :rerun | :restore => is_reached(model, steps, cause, job)
+    :keep => model.numbers().any(failure => {
+      model.has_failed(failure)
+        and steps[failure].action is :rerun
+        and is_reached(model, steps, cause, failure)
+        and is_reached(model, steps, failure, job)
     })
+    else => false
+  }
+}
+
+fn is_reached(model: Model, steps: [Step], source: Int, job: Int) -> Bool {
+  model.leads_to(source, job, at => {
+    steps[at].action is :rerun or (model.has_result(at) and steps[at].action is not :restore)
+  })
 }
