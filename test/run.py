@@ -52,12 +52,12 @@ def the_example():
     assert "INCOMPLETE" not in text and "rerun collect_direct_debits" not in text, text
 
 
-def a_large_night(name, count, uses, has_failed, keys):
+def a_large_night(name, count, uses, has_failed, keys, produces=lambda job: [job]):
     with open("jobs.csv", "w") as jobs, open("night.log", "w") as log:
         jobs.write("job,minutes,repeat,deadline,uses,produces\n")
         for job in range(count):
-            files = " ".join(f"f{feeder}" for feeder in uses(job))
-            jobs.write(f"j{job},1,safe,{'08:30' if job % 100 == 99 else ''},{files},f{job}\n")
+            files = ",".join(" ".join(f"f{file}" for file in of(job)) for of in (uses, produces))
+            jobs.write(f"j{job},1,safe,{'08:30' if job % 100 == 99 else ''},{files}\n")
             log.write(f"2027-01-07 01:00 j{job} {'failed' if has_failed(job) else 'ok'}\n")
     began = time.monotonic()
     text = checklist_after("jobs.csv", "night.log", keys, out="large.txt")
@@ -79,3 +79,14 @@ shared = a_large_night(
     "\rr3",
 )
 assert "[ ] 1. rerun j0 " in shared and "- j9999: waits for j9998." in shared
+
+# One job splits its extract into a file for each of the others.
+split = a_large_night(
+    "split",
+    50_000,
+    lambda job: [job] if job > 0 else [],
+    lambda job: job == 0,
+    "r3",
+    produces=lambda job: [] if job > 0 else range(1, 50_000),
+)
+assert split.endswith("It SUCCEEDED last night, but its inputs change: f49999.\n")
