@@ -13,6 +13,7 @@ import time
 EXAMPLE = pathlib.Path(__file__).resolve().parent.parent / "example"
 DOWN = "\x1b[B"
 LABEL = "[YESTERDAY'S DATA]"
+WIDE = 50_000
 
 
 def checklist_after(jobs, log, keys, out=None):
@@ -52,12 +53,12 @@ def the_example():
     assert "INCOMPLETE" not in text and "rerun collect_direct_debits" not in text, text
 
 
-def a_large_night(name, count, uses, has_failed, keys, produces=lambda job: [job]):
+def a_large_night(name, count, uses, has_failed, keys, produces=lambda job: [job], repeat="safe"):
     with open("jobs.csv", "w") as jobs, open("night.log", "w") as log:
         jobs.write("job,minutes,repeat,deadline,uses,produces\n")
         for job in range(count):
             files = ",".join(" ".join(f"f{file}" for file in of(job)) for of in (uses, produces))
-            jobs.write(f"j{job},1,safe,{'08:30' if job % 100 == 99 else ''},{files}\n")
+            jobs.write(f"j{job},1,{repeat},{'08:30' if job % 100 == 99 else ''},{files}\n")
             log.write(f"2027-01-07 01:00 j{job} {'failed' if has_failed(job) else 'ok'}\n")
     began = time.monotonic()
     text = checklist_after("jobs.csv", "night.log", keys, out="large.txt")
@@ -80,13 +81,32 @@ shared = a_large_night(
 )
 assert "[ ] 1. rerun j0 " in shared and "- j9999: waits for j9998." in shared
 
-# One job splits its extract into a file for each of the others.
-split = a_large_night(
-    "split",
-    50_000,
-    lambda job: [job] if job > 0 else [],
-    lambda job: job == 0,
-    "r3",
-    produces=lambda job: [] if job > 0 else range(1, 50_000),
-)
+
+def a_wide_night(name, uses, produces, has_failed=lambda job: job == 0, repeat="safe"):
+    """Goes through every page on a night where one of the program's lists is as long as it can be."""
+    return a_large_night(name, WIDE, uses, has_failed, "\ryr2cY3" + DOWN, produces, repeat)
+
+
+def first_only(files):
+    return lambda job: files if job == 0 else []
+
+
+def all_but_first(files):
+    return lambda job: files(job) if job > 0 else []
+
+
+split = a_wide_night("split", all_but_first(lambda job: [job]), first_only(range(1, WIDE)))
 assert split.endswith("It SUCCEEDED last night, but its inputs change: f49999.\n")
+
+merged = a_wide_night("merged", first_only(range(1, WIDE)), lambda job: [job], lambda job: job > 0)
+assert "with 49999 failures" in merged and f"- j0 {LABEL}: waits for j2, j3, " in merged
+
+in_place = a_wide_night(
+    "in place",
+    lambda job: range(WIDE) if job == 1 else [],
+    lambda job: [0] if job == 0 else range(1, WIDE) if job == 1 else [],
+)
+assert f"[ ] 2. rerun j1 {LABEL}" in in_place and "f49999, and a rerun doesn't" in in_place
+
+unsafe = a_wide_night("unsafe", all_but_first(lambda job: [0]), lambda job: [job], repeat="unsafe")
+assert "[ ] 1. rerun j0 " in unsafe and f"- j49999 {LABEL}: unsafe to repeat, and not" in unsafe
