@@ -46,7 +46,7 @@ fn introduction(night: Night, plan: Plan, timeline: Timeline) -> List<Text> {
 }
 
 fn steps(night: Night, plan: Plan, timeline: Timeline) -> List<Text> {
-  var out = List<Text>(), numbers = Map<JobId, Int>()
+  var out = List<Text>(), numbers = Map<JobId, Int>(), replaced = Set<Text>()
   for position, id in plan.order {
     numbers[id] = position + 1
     step = plan.steps[id]
@@ -63,7 +63,8 @@ fn steps(night: Night, plan: Plan, timeline: Timeline) -> List<Text> {
       }
     }
 
-    for warning in warnings(night, plan, id) { out.push(indent + warning) }
+    for warning in warnings(night, plan, id, replaced) { out.push(indent + warning) }
+    replaced.extend(night.jobs[id].produces)
   }
 
   out
@@ -74,10 +75,12 @@ fn restore_instruction(files: [Text]) -> Text {
   "Don't run it. Put yesterday's {files.join(", ")} in place."
 }
 
-fn warnings(night: Night, plan: Plan, id: JobId) -> List<Text> {
+// `replaced` has the files of the steps before this one.
+fn warnings(night: Night, plan: Plan, id: JobId, replaced: Set<Text>) -> List<Text> {
   var out = List<Text>()
   if not night.has_failed(id) {
-    out.push("It SUCCEEDED last night, but its inputs change: {changed_inputs(night, plan, id)}.")
+    changed = night.jobs[id].uses.filter(file => replaced.has(file))
+    out.push("It SUCCEEDED last night, but its inputs change: {changed.join(", ")}.")
   } else if night.is_cause(id) or night.runs[id].outcome is :unfinished | :ran_early {
     out.push("Last night it {night.runs[id].describe()}")
   }
@@ -95,15 +98,6 @@ fn warnings(night: Night, plan: Plan, id: JobId) -> List<Text> {
 
 fn old_update(night: Night, id: JobId) -> Text {
   "It put yesterday's data into {night.jobs[id].updated_files().join(", ")}"
-}
-
-fn changed_inputs(night: Night, plan: Plan, id: JobId) -> Text {
-  var changed = Set<Text>()
-  for feeder in night.jobs[id].feeders {
-    if plan.steps[feeder].action.rewrites { changed.extend(night.jobs[feeder].produces) }
-  }
-
-  night.jobs[id].uses.filter(file => changed.has(file)).join(", ")
 }
 
 fn not_run(night: Night, plan: Plan) -> List<Text> {

@@ -99,7 +99,8 @@ split = a_wide_night("split", all_but_first(lambda job: [job]), first_only(range
 assert split.endswith("It SUCCEEDED last night, but its inputs change: f49999.\n")
 
 merged = a_wide_night("merged", first_only(range(1, WIDE)), lambda job: [job], lambda job: job > 0)
-assert "with 49999 failures" in merged and f"- j0 {LABEL}: waits for j2, j3, " in merged
+assert "[ ] 1. rerun j99 " in merged  # It has a deadline, so it's at the top of the queue.
+assert "with 49,999 failures" in merged and f"- j0 {LABEL}: waits for j1, j2, " in merged
 
 in_place = a_wide_night(
     "in place",
