@@ -110,10 +110,19 @@ pub fn App.confirm(edit self) {
 pub fn App.close_dialog(edit self) { @dialog = none }
 
 pub fn App.keep(edit self) {
+  claim if (old @unsafe_jobs).get(old @selected_unsafe) is some(job) {
+    @decisions.answers.get(job) is some(:keep)
+      and spares_others(@night, job, old @decisions, @decisions)
+  }
+
   @answer(@unsafe_jobs.get(@selected_unsafe) else return, :keep)
 }
 
 pub fn App.withdraw(edit self) {
+  claim if (old @unsafe_jobs).get(old @selected_unsafe) is some(job) {
+    not @decisions.answers.has(job) and spares_others(@night, job, old @decisions, @decisions)
+  }
+
   job = @unsafe_jobs.get(@selected_unsafe) else return
   var decisions = copy @decisions
   decisions.withdraw(job, @night.downstream(job))

@@ -159,6 +159,7 @@ fn action_for(night: Night, decisions: Decisions, earlier: [Step], id: JobId) ->
 
 fn ready_at(earlier: [Step], feeders: [JobId]) -> Int {
   claim result >= 0 and every feeder in feeders { earlier[feeder].finish <= result }
+  claim result == 0 or any feeder in feeders { earlier[feeder].finish == result }
 
   var ready = 0
   for feeder in feeders { ready = max(ready, earlier[feeder].finish) }

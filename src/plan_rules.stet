@@ -14,7 +14,8 @@ pub spec fn is_authorized(night: Night, decisions: Decisions, steps: [Step], id:
   }
 }
 
-// A cause gets what was chosen for it, and no job is stopped without a reason.
+// A cause gets what was chosen for it, no job is stopped without a reason, and only a result that
+// exists is kept.
 pub spec fn follows_decisions(
   night: Night,
   decisions: Decisions,
@@ -27,12 +28,13 @@ pub spec fn follows_decisions(
   answer = decisions.answers.get(id)
   is_cause = night.runs[id].outcome is not :succeeded
     and every feeder in job.feeders { night.runs[feeder].outcome is :succeeded }
+  is_kept = answer is some(:keep) and night.runs[id].outcome is :succeeded | :ran_early
   has_reason = match action {
     :blocked => any feeder in job.feeders {
       steps[feeder].action is :hold | :undecided | :unconfirmed | :blocked
     }
-    :unconfirmed => job.is_unsafe and answer is not some(:confirmed)
-    :keep => job.is_unsafe and answer is some(:keep)
+    :unconfirmed => job.is_unsafe and answer is not some(:confirmed) and not is_kept
+    :keep => job.is_unsafe and is_kept
     else => true
   }
 
@@ -42,12 +44,14 @@ pub spec fn follows_decisions(
     and (action is :restore) == (is_cause and choice is some(:yesterday))
 }
 
-// A rerun takes the job's time, and starts once all that feed it have finished. None of them is
-// held, undecided, unconfirmed or waiting for one that is.
+// A rerun takes the job's time, and starts as soon as all that feed it have finished. None of them
+// is held, undecided, unconfirmed or waiting for one that is.
 pub spec fn waits_for_feeders(night: Night, steps: [Step], id: JobId) -> Bool {
   step = steps[id]
   if step.action is not :rerun { return step.start == 0 and step.finish == 0 }
   step.start >= 0
+    and (step.start == 0
+      or any feeder in night.jobs[id].feeders { steps[feeder].finish == step.start })
     and step.finish == step.start + night.jobs[id].minutes
     and every feeder in night.jobs[id].feeders {
       steps[feeder].finish <= step.start
