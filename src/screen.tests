@@ -25,8 +25,8 @@ table Press | keys: Str {
   ask_next  | "2\x1b[B"
 }
 
-// The screen is large enough for everything to be in sight.
-type Desk { app: App, session: ui.Session = ui.Session.new((140, 120)), saved: Text = "" }
+// The screen is large enough for everything to be in sight, and for no line to wrap.
+type Desk { app: App, session: ui.Session = ui.Session.new((200, 120)), saved: Text = "" }
 
 // Returns the lines that aren't blank, without their borders or any extra spaces.
 fn Desk.press(edit self, keys: Str) -> List<Text> {
