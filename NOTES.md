@@ -4,6 +4,13 @@
 - **Does an unsafe job that never started need a confirmation?** Here it does, since a log can miss a start.
 - **How many jobs can run at once?** Here, any number. Each starts as soon as the jobs that feed it have finished, so on a machine with few slots the projected times are too early.
 - **What did a successful job read, if the job that feeds it failed?** The log doesn't say. Here it's taken to have read yesterday's file, so its result is labeled until it's rebuilt.
+- **Should the checklist roll back a file that's updated in place, before its job is rerun?** Here it doesn't, so a file that got yesterday's data stays labeled. So does one whose job was rerun in the night, even if someone rolled it back first.
+- **Should she be told that an unsafe job succeeded before its last attempt failed?** Here the dialog gives only the failure, and she can't keep the result. She might confirm a second payment run.
+- **Can an `ok` with no `started` be trusted?** Here it is, even after a failure, so a job that someone marked ok by hand isn't labeled. In a log with no starts, nor is a long job that began before its feeder ended.
+- **Should a log that covers two nights, or a `--start` before the log's end, be refused?** Here neither is. An `ok` from the night before counts, and times are projected from a start that has passed.
+- **Which day is a deadline on?** Here, the first on which it follows the log's first event. If the log begins at 01:00, a deadline of 00:30 is tomorrow's, and shows as met.
+- **Is a deadline missed if its own job is replaced by yesterday's data?** Here it says "not run", but it isn't moved to the top as a missed one is, so three others can hide it there.
+- **Should `w` ask before it replaces a checklist from an earlier run?** Here it doesn't, even if the new one is incomplete.
 
 ## Rules that must always hold
 1. A job marked unsafe to repeat is never scheduled without a separate confirmation.
@@ -15,6 +22,8 @@
 7. No confirmation outlasts a change to a choice or an answer before it.
 
 ## Other rules
+- Events are taken in order of time, and ties in order of their lines. So a job is taken to have run early if its start is listed before its feeder's `ok` of the same time.
+- In the hour that comes twice when the clocks go back, a time is the earlier one unless that would put it before the line above. Joined logs need offsets that night, or an early start can be missed.
 - A job's last attempt counts. A skip doesn't undo an earlier attempt.
 - An ending with no `started` of its own is an attempt that began as it ended. But a second `ok` belongs to the attempt before it, if that has a `started` or ended at the same time. The jobs that it feeds are judged by the later `ok`.
 - A job counts as failed if it failed, was skipped, never ended, isn't in the log, or began before a job that feeds it had succeeded. The last kind has a result, which is labeled as yesterday's data.

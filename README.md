@@ -29,27 +29,27 @@ The log has one night's events: a date, a time, a job, one of `started`, `ok`, `
     2027-01-06 23:41 print skipped
 
 ## What's proved
-The proofs start from the rows of the jobs file and from how each job ended, once those have been read. They stop at the plan and the previews, before any text is made of them. `stet prove --list-claims` lists the claims.
+The proofs start from the rows of the jobs file and from how each job ended and whether it ran early, once those have been read. They stop at the plan and the previews, before any text is made of them. `stet prove --list-claims` lists the claims.
 
 **The links** (src/jobs.stet)
 - A job's feeders are exactly the other jobs that produce a file which it uses. Sorting the jobs loses none and changes none.
 
 **The plan** (src/plan.stet, src/plan_rules.stet)
-- An unsafe job is rerun only if that job is confirmed.
-- Each rerun is listed once, after every rerun and restore that feeds it, and isn't timed to start until they've finished.
-- A result is labeled if it's built on yesterday's data, through any number of reruns or of last night's successes.
+- An unsafe job is rerun only if that job is confirmed. Its result is kept only if it has one, and she said to keep it.
+- Each rerun is listed once, after every rerun and restore that feeds it, and is timed to start as soon as they've finished.
+- A result is labeled if it's built on yesterday's data, through any number of reruns or of last night's successes. That includes a file that its job updates in place.
 - A result is marked stale just if a file that went into it is replaced, through any number of last night's results. A stale result is either rebuilt or labeled.
 - A job is left alone only if it succeeded and none of its inputs will change.
 - Each cause gets what was chosen for it, and nothing is rerun on the output of a job that's held, undecided, unconfirmed or waiting for one of those.
 
 **The previews** (src/preview.stet)
-- In the plan that a preview supposes, it names just the stale results that the choice reaches. If the cause is rerun or restored there, that includes every success that was built on its files, directly or through other successes. A hold names none.
+- In the plan that a preview supposes, it names just the results that go stale because the cause, or a failure that the choice reaches, is rerun or restored. If the cause itself is, that includes every success that was built on its files, directly or through other successes. A hold names none.
 - That plan has the choice in it. That the rest of it is what she'd get by going ahead is only tested.
 
 **The operator's decisions** (src/app.stet, src/answer_rules.stet, src/view.stet)
 - The plan is always the one for the decisions as they are now.
 - No job is confirmed at the start. Only a capital `Y` confirms one, and only the one whose dialog is open. That the dialog shows that job's name is only tested.
-- A changed choice or answer withdraws the answer of every job after it, however far after, and a changed choice withdraws the cause's own. A choice or a confirmation leaves alone what was decided for the jobs that don't depend on it.
+- A changed choice or answer withdraws the answer of every job after it, however far after, and a changed choice withdraws the cause's own. Choosing, confirming, keeping and withdrawing each take effect, and leave alone what was decided for the jobs that don't depend on that one.
 
 ## What's checked on every run
 That the jobs are sorted with their feeders first, and that a preview is for a cause. The program panics otherwise.
@@ -57,14 +57,14 @@ That the jobs are sorted with their feeders first, and that a preview is for a c
 ## What's only tested
 Reading the two files, judging from the log how each job ended, folding and ranking the causes, the previews' times and counts, refreshing the previews, listing the unsafe jobs, times of day and deadlines, the other keys, the screen, and the checklist's text and saving.
 
-Most of that is tested on generated nights of seven jobs, as well as on fixed cases. The jobs have several files each, and deadlines. The logs have skips, second attempts, and jobs that never ended or ran early. A generated operator chooses, confirms, keeps results and changes her mind.
+Most of that is tested on generated nights of seven jobs, as well as on fixed cases. The jobs have several files each, and deadlines. The logs have skips, second attempts, repeated lines, and jobs that never ended or ran early. A generated operator chooses, confirms, keeps results and changes her mind.
 
 | Tests in src/ | What they check |
 |-|-|
-| reading.tests | The links, outcomes, folding and ranking match a model |
+| reading.tests | The links, outcomes, folding and ranking match a model, and a repeated line changes nothing |
 | rules.tests | After each move, someone who follows the printed checklist gets what it says |
 | preview.tests | Each preview comes true if she goes ahead |
 | screen.tests | Each page, and the saved checklist, say what was worked out |
 | view.tests | The label stays on a screen of 50 columns or more, beside long names and messages |
 
-Time zones, the clocks' changes and refused inputs have only fixed cases. test/run.py runs the built program on nights of up to 50,000 jobs.
+Events at the same time, time zones, the clocks' changes and refused inputs have only fixed cases. test/run.py runs the built program on nights of up to 50,000 jobs, and of as many files for one job.
