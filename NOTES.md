@@ -1,16 +1,11 @@
 # Notes
 
 ## Open questions about the spec
-- **Does an unsafe job that never started need a confirmation?** Here it does, since a log can miss a start.
-- **How many jobs can run at once?** Here, any number. Each starts as soon as the jobs that feed it have finished, so on a machine with few slots the projected times are too early.
-- **What did a successful job read, if the job that feeds it failed?** The log doesn't say. Here it's taken to have read yesterday's file, so its result is labeled until it's rebuilt.
-- **Should the checklist roll back a file that's updated in place, before its job is rerun?** Here it doesn't, so a file that got yesterday's data stays labeled. So does one whose job was rerun in the night, even if someone rolled it back first.
 - **Should she be told that an unsafe job succeeded before its last attempt failed?** Here the dialog gives only the failure, and she can't keep the result. She might confirm a second payment run.
 - **Can an `ok` with no `started` be trusted?** Here it is, even after a failure, so a job that someone marked ok by hand isn't labeled. In a log with no starts, nor is a long job that began before its feeder ended.
 - **Should a log that covers two nights, or a `--start` before the log's end, be refused?** Here neither is. An `ok` from the night before counts, and times are projected from a start that has passed.
 - **Which day is a deadline on?** Here, the first on which it follows the log's first event. If the log begins at 01:00, a deadline of 00:30 is tomorrow's, and shows as met.
 - **Is a deadline missed if its own job is replaced by yesterday's data?** Here it says "not run", but it isn't moved to the top as a missed one is, so three others can hide it there.
-- **Should `w` ask before it replaces a checklist from an earlier run?** Here it doesn't, even if the new one is incomplete.
 
 ## Rules that must always hold
 1. A job marked unsafe to repeat is never scheduled without a separate confirmation.
@@ -27,17 +22,20 @@
 - A job's last attempt counts. A skip doesn't undo an earlier attempt.
 - An ending with no `started` of its own is an attempt that began as it ended. But a second `ok` belongs to the attempt before it, if that has a `started` or ended at the same time. The jobs that it feeds are judged by the later `ok`.
 - A job counts as failed if it failed, was skipped, never ended, isn't in the log, or began before a job that feeds it had succeeded. The last kind has a result, which is labeled as yesterday's data.
+- A job that succeeded after its feeder failed is taken to have read yesterday's file, so its result is labeled until it's rebuilt.
 - A failure is a cause if all of the jobs that feed it succeeded. A knock-on failure with several causes is shown under each, and a choice made on its row is made for that cause.
 - Causes with the same first deadline, or none, are in order of how many failures they explain.
 - No choice is made by default. An undecided cause stops the jobs after it, as a hold does, and the checklist is marked INCOMPLETE while a cause is undecided or a job unconfirmed.
 - Yesterday's data means putting yesterday's copies of the cause's files in place, which is taken to need no time. Successful jobs that use them are run again, since the failure may have left a partial file.
 - A restored or kept file doesn't wait for the reruns before it, so neither do the jobs that use it. A kept file does wait behind a hold.
+- Any number of jobs can run at once. Each starts as soon as the jobs that feed it have finished.
+- An unsafe job needs a confirmation even if it never started, since a log can miss a start.
 - An unsafe job is asked about once nothing before it is stopped. A change to a choice or an answer before it withdraws its own answer, whether that was to confirm or to keep. Making the same choice again withdraws nothing.
 - A preview supposes that undecided causes are rerun and unanswered unsafe jobs confirmed. The lines at the top of the screen and the checklist suppose nothing.
 - A preview names a stale result only if the choice reaches it, through jobs that will be rerun or that ran last night. So a hold, or a rerun that waits behind one, names none, a result with two causes is named under both, and one that's to be replaced by yesterday's files isn't named. If the cause's own result is kept, its preview names only what goes stale through the failures that this lets be rerun.
 - A long name never pushes the label off the screen. A deadline's line wraps beside its label, a row of a list cuts the name short, and the panel below the list has the name in full.
 - A deadline, and `--start`, mean the first such time of day from the log's first event on. A job that finishes exactly at its deadline is on time.
 - A file that no job produces is taken to be up to date, and the checklist names it. Names are compared exactly.
-- A job may use a file that it also produces. If any of its attempts succeeded on yesterday's data, that file is taken to hold it still, so no later attempt or rerun takes the label off, and the checklist says why. An attempt that failed is taken to have added nothing.
+- A job may use a file that it also produces. If any of its attempts succeeded on yesterday's data, that file is taken to hold it still, so no later attempt or rerun takes the label off, and the checklist says why. The checklist rolls nothing back. An attempt that failed is taken to have added nothing.
 - The program won't start, and exits with 1, if two jobs produce one file, jobs feed each other in a circle, a job takes over a week, the log is empty or names an unknown job, a line can't be understood, or the checklist would overwrite an input.
-- Only `w` writes the checklist, and it replaces an earlier one. Decisions and confirmations aren't kept from one run to the next.
+- Only `w` writes the checklist, and it replaces an earlier one without asking. Decisions and confirmations aren't kept from one run to the next.
