@@ -1,14 +1,13 @@
 // Presses keys on generated nights, and checks that the screen and the saved checklist say what the
 // plan and the previews do. rules.tests and preview.tests check that those are right.
-import extra/term_ui as ui
 import ./app { App }
 import ./checklist
 import ./decisions { Choice }
+import ./desk { Desk, squeezed }
 import ./generated { SampleNight, read_night }
 import ./jobs { JobId }
 import ./preview { Preview }
 import ./samples { six_o_clock }
-import ./view
 
 const label = "[YESTERDAY'S DATA]"
 
@@ -25,28 +24,8 @@ table Press | keys: Str {
   ask_next  | "2\x1b[B"
 }
 
-// The screen is large enough for everything to be in sight, and for no line to wrap.
-type Desk { app: App, session: ui.Session = ui.Session.new((200, 120)), saved: Text = "" }
-
-// Returns the lines that aren't blank, without their borders or any extra spaces.
-fn Desk.press(edit self, keys: Str) -> List<Text> {
-  @session.send_keys(keys)
-  frame = @session.render((edit provider) => with ui.View = edit provider {
-    view.show(edit @app, six_o_clock(), text => {
-      @saved = text
-      :saved("out.txt")
-    })
-  })
-
-  squeezed(frame.text().replace("│", "").lines())
-}
-
-fn squeezed(lines: [Str]) -> List<Text> {
-  lines.map(line => line.words().list().join(" ")).filter(line => not line.is_empty())
-}
-
 test "every page shows what has been worked out" (samples: SampleNight, presses: [Press; 6]) {
-  var desk = Desk { app: App.new(read_night(samples)) }
+  var desk = Desk.new(read_night(samples))
   for press in presses {
     _ = desk.press(press.keys)
     causes_page = desk.press("1")
@@ -144,7 +123,7 @@ test "Y confirms the job that the dialog names, which warns if it'll be labeled"
   samples: SampleNight,
   presses: [Press; 6],
 ) {
-  var desk = Desk { app: App.new(read_night(samples)) }
+  var desk = Desk.new(read_night(samples))
   for press in presses {
     _ = desk.press(press.keys)
     dialog = desk.press("2c").join("\n")

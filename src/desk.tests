@@ -1,0 +1,66 @@
+// Presses keys on a night, and reads back the screen and the saved checklist.
+import extra/term_ui as ui
+import ./app { App }
+import ./night { Night }
+import ./samples { six_o_clock }
+import ./view
+
+pub type Desk {
+  pub readonly app: App,
+  pub readonly saved: Text = "",
+  session: ui.Session,
+  screen: Text = "",
+}
+
+// By default the screen is large enough for everything to be in sight, and for no line to wrap.
+pub fn Desk.new(take night: Night, columns: u8 = 200, rows: u8 = 120) -> Desk {
+  Desk { app: App.new(night), session: ui.Session.new((columns, rows)) }
+}
+
+// Returns the lines that aren't blank, without their borders or any extra spaces.
+pub fn Desk.press(edit self, keys: Str) -> List<Text> {
+  @session.send_keys(keys)
+  frame = @session.render((edit provider) => with ui.View = edit provider {
+    view.show(edit @app, six_o_clock(), text => {
+      @saved = text
+      :saved("out.txt")
+    })
+  })
+
+  @screen = frame.text()
+  squeezed(@screen.replace("│", "").lines())
+}
+
+// Returns as one line the text in the panel or dialog whose title begins so, and none from around
+// it.
+pub fn Desk.box(self, title: Str) -> Text {
+  (above, some(below)) = @screen.cut_text("╭ {title}") else panic("{title} isn't on the screen")
+  left = (above.cut_last('\n').1 else above).char_count()
+  var words = List<Text>()
+  for line in below.lines()[1..] {
+    chars = line.char_list()
+    if chars[left] == '╰' { break }
+    var inside = ""
+    for char in chars[left + 1..] {
+      if char is '│' | '┃' { break }
+      inside.push_char(char)
+    }
+
+    for word in inside.words() { words.push(word) }
+  }
+
+  words.join(" ")
+}
+
+// Returns as one line what the saved checklist says of this job, as a step or as one not to be run.
+pub fn Desk.entry(self, name: Str) -> Text {
+  entries = squeezed(@saved.replace("\n       ", " ").lines())
+  entries.first_where(entry => match entry.replace(":", "").words().list() {
+    ["[", "]", _, _, job, ..] | ["-", job, ..] => job == name
+    else => false
+  }) else ""
+}
+
+pub fn squeezed(lines: [Str]) -> List<Text> {
+  lines.map(line => line.words().list().join(" ")).filter(line => not line.is_empty())
+}
