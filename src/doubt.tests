@@ -1,0 +1,61 @@
+// Results that the log leaves in doubt, as the operator meets them.
+import ./desk { Desk }
+import ./samples { parse_night }
+
+const label = "[YESTERDAY'S DATA]"
+
+// The events are such as "01:00 pay ok", and the screen is 80 by 24.
+fn desk_for(jobs: [Str], events: [Str]) -> Desk {
+  night = parse_night(
+    "job,minutes,repeat,deadline,uses,produces\n{jobs.join("\n")}",
+    events.map(event => "2027-01-07 {event}").join("\n"),
+  )
+
+  Desk.new(night, 80, 24)
+}
+
+// Returns the first line of each of the saved checklist's steps.
+fn steps(desk: Desk) -> List<Text> {
+  desk.saved.lines().filter_map(line => line.strip_prefix("[ ] ")).map(line => Text(line))
+}
+
+// `pay` succeeded, and was then started again by mistake. It may update its file in place.
+fn paid_once() -> Desk {
+  desk_for(
+    ["pay,10,unsafe,07:00,{each("", "paid")},paid", "ledger,20,safe,,paid,"],
+    [
+      "00:50 pay started",
+      "01:00 pay ok",
+      "01:55 pay started",
+      "02:00 pay failed duplicate batch",
+      "02:01 ledger skipped",
+    ],
+  )
+}
+
+test "she's told that an unsafe job succeeded before it failed" {
+  var desk = paid_once()
+  _ = desk.press("r")
+  on_causes_page = desk.box("pay")
+  _ = desk.press("2")
+  on_unsafe_page = desk.box("pay")
+  _ = desk.press("c")
+  for text in [on_causes_page, on_unsafe_page, desk.box("Run pay again?")] {
+    expect text.contains("succeeded at 01:00") and text.contains("failed: duplicate batch")
+    expect text.contains("A rerun would do its work a second time.")
+  }
+
+  _ = desk.press("Yw")
+  expect steps(desk) == ["1. rerun pay  06:00-06:10", "2. rerun ledger  06:10-06:30"]
+  expect desk.entry("pay").contains("succeeded at 01:00")
+  expect desk.entry("pay").contains("failed: duplicate batch")
+  expect not desk.saved.contains(label)
+}
+
+test "she can go on with that success, which is labeled" {
+  var desk = paid_once()
+  _ = desk.press("r2kw")
+  expect steps(desk) == ["1. rerun ledger {label}  06:00-06:20"]
+  expect desk.entry("pay").starts_with("- pay {label}: unsafe to repeat, so last night's result")
+  expect not desk.saved.contains("INCOMPLETE")
+}
