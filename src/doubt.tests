@@ -5,7 +5,7 @@ import ./samples { parse_night }
 const label = "[YESTERDAY'S DATA]"
 
 // The events are such as "01:00 pay ok", and the screen is 80 by 24.
-fn desk_for(jobs: [Str], events: [Str]) -> Desk {
+fn desk_for(jobs: List<Text>, events: List<Text>) -> Desk {
   night = parse_night(
     "job,minutes,repeat,deadline,uses,produces\n{jobs.join("\n")}",
     events.map(event => "2027-01-07 {event}").join("\n"),
@@ -58,4 +58,27 @@ test "she can go on with that success, which is labeled" {
   expect steps(desk) == ["1. rerun ledger {label}  06:00-06:20"]
   expect desk.entry("pay").starts_with("- pay {label}: unsafe to repeat, so last night's result")
   expect not desk.saved.contains("INCOMPLETE")
+}
+
+type NameSize = Int where 1 <= it <= 120
+type MessageSize = Int where 0 <= it <= 1000
+type JobCount = Int where 0 <= it <= 40
+
+test "no name, message or list of other jobs pushes that success out of sight" (
+  name_size: NameSize,
+  message_size: MessageSize,
+  others: JobCount,
+) {
+  pay = "pay{"_".repeat(name_size)}"
+  var desk = desk_for(
+    ["{pay},10,unsafe,07:00,,"] + List.filled_by(others, at => "j{at},1,unsafe,08:00,,"),
+    ["01:00 {pay} ok", "02:00 {pay} failed {"oh ".repeat(message_size)}"],
+  )
+
+  _ = desk.press("r\x1b[B".repeat(others + 1) + "2")
+  panel = desk.box("pay")
+  _ = desk.press("c")
+  for text in [panel, desk.box("Run pay")] {
+    expect text.contains("succeeded at 01:00. A rerun would do its work a second time.")
+  }
 }

@@ -23,6 +23,8 @@ table History | before: Str      | last: Str        | after: Str | outcome: Outc
   echoed      | ""               | "started ok"     | "ok"       | :succeeded
   failed      | ""               | "started failed" | "skipped"  | :failed
   broke       | "started ok"     | "failed"         | ""         | :failed
+  relapsed    | "started ok"     | "started failed" | ""         | :failed
+  broke_later | "started ok"     | "started ok"     | "failed"   | :failed
   skipped     | ""               | "skipped"        | ""         | :skipped
   hung        | "started ok"     | "started"        | "skipped"  | :unfinished
   absent      | ""               | ""               | ""         | :never_ran
@@ -53,6 +55,8 @@ pub data ModelJob {
   produces: List<Text>,
   feeders: List<Int>,
   outcome: Outcome,
+  // The time of its latest success, as the screen would give it.
+  succeeded_at: Text?,
   // It uses a file of its own, and one of its attempts succeeded.
   has_updated: Bool,
   // One such attempt began before a job that feeds it had succeeded.
@@ -79,6 +83,7 @@ pub fn Model.new(samples: SampleNight) -> Model {
       produces,
       feeders,
       outcome,
+      succeeded_at: latest_success(samples, number).map(minute => shown_time(minute)),
       has_updated: not updates.is_empty(),
       has_updated_early: updates.any(began => is_early(samples, began, feeders)),
       is_unsafe: sample.is_unsafe,
@@ -92,7 +97,17 @@ pub fn Model.new(samples: SampleNight) -> Model {
 
 pub fn Model.numbers(self) -> List<Int> { numbers_to(@jobs.size) }
 pub fn Model.has_failed(self, job: Int) -> Bool { @jobs[job].outcome != :succeeded }
-pub fn Model.has_result(self, job: Int) -> Bool { @jobs[job].outcome is :succeeded | :ran_early }
+
+pub fn Model.has_result(self, job: Int) -> Bool {
+  @jobs[job].outcome is :succeeded | :ran_early or @is_in_doubt(job)
+}
+
+// It's unsafe and it succeeded, and its last attempt then failed or never ended.
+pub fn Model.is_in_doubt(self, job: Int) -> Bool {
+  @jobs[job].is_unsafe
+    and @jobs[job].succeeded_at is not none
+    and @jobs[job].outcome is :failed | :unfinished
+}
 
 pub fn Model.is_cause(self, job: Int) -> Bool {
   @has_failed(job) and @jobs[job].feeders.all(feeder => not @has_failed(feeder))
@@ -167,6 +182,13 @@ fn successes(samples: SampleNight, job: Int) -> List<Int> {
   starts
 }
 
+fn latest_success(samples: SampleNight, job: Int) -> Int? {
+  history = history_of(samples, job)
+  if history.after == "ok" { return 300 + job }
+  if history.last.ends_with("ok") { return last_attempt(samples, job).1 }
+  if history.before.ends_with("ok") { 2 * job + 1 } else { none }
+}
+
 fn is_early(samples: SampleNight, began: Int, feeders: [Int]) -> Bool {
   feeders.any(feeder => {
     history = history_of(samples, feeder)
@@ -186,10 +208,18 @@ fn outcome_of(samples: SampleNight, job: Int, feeders: [Int]) -> Outcome {
 fn log_lines(job: Int, events: Str, began: Int, ended: Int) -> Text {
   var text = ""
   for at, event in events.words().list() {
-    minute = 23 * 60 + if at == 0 and events.contains(" ") { began } else { ended }
-    clock = "{(minute / 60 % 24).zero_pad(2)}:{(minute % 60).zero_pad(2)}"
-    text.add("2027-01-0{6 + minute / (24 * 60)} {clock} j{job} {event}\n")
+    minute = if at == 0 and events.contains(" ") { began } else { ended }
+    text.add("2027-01-0{if minute < 60 { 6 } else { 7 }} {clock(minute)} j{job} {event}\n")
   }
 
   text
+}
+
+// These two take minutes after 23:00.
+fn clock(minute: Int) -> Text {
+  "{((23 + minute / 60) % 24).zero_pad(2)}:{(minute % 60).zero_pad(2)}"
+}
+
+fn shown_time(minute: Int) -> Text {
+  clock(minute) + if minute < 60 { " (-1d)" } else { "" }
 }

@@ -29,7 +29,7 @@ data Printed {
 
 // What there is after the steps have been followed. The lists have an item for each job.
 data Morning {
-  // Its result holds some of yesterday's data.
+  // Its result holds some of yesterday's data, or is in doubt.
   is_old: List<Bool>,
   // Its files are final, so they can be used.
   is_ready: List<Bool>,
@@ -89,7 +89,7 @@ fn minutes_after_six(clock: Str) -> Int {
 fn follow(her: Operator, steps: [Printed]) -> Morning {
   model = her.model
   var morning = Morning {
-    is_old: model.numbers().map(job => read_old_data(model, job)),
+    is_old: model.numbers().map(job => read_old_data(model, job) or model.is_in_doubt(job)),
     is_ready: model.numbers().map(job => stands(her, job)),
   }
 
@@ -103,6 +103,9 @@ fn follow(her: Operator, steps: [Printed]) -> Morning {
       expect step.start
         == (job.feeders.filter_map(at => morning.steps.get(at)?.finish).max() else 0)
       expect step.finish == step.start + job.minutes
+
+      // A rerun ends any doubt about the job's own files, but leaves old data in one that it reads.
+      morning.is_old[step.job] = read_old_data(model, step.job)
       morning.is_old[step.job] = job.uses.any(file => holds_old_data(model, morning, file))
     } else {
       expect her.choices.get(step.job) == :yesterday and step.start == 0
@@ -154,7 +157,9 @@ fn check_notes(model: Model, morning: Morning, step: Printed) {
   if not model.has_failed(step.job) {
     changed = job.uses.filter(file => done.any(other => model.jobs[other].produces.has(file)))
     expected.push("It SUCCEEDED last night, but its inputs change: {changed.join(", ")}.")
-  } else if model.is_cause(step.job) or job.outcome is :unfinished | :ran_early {
+  } else if model.is_cause(step.job)
+      or job.outcome is :unfinished | :ran_early
+      or model.is_in_doubt(step.job) {
     expect step.notes.any(note => note.starts_with("Last night it {job.outcome.description}"))
   }
 

@@ -4,7 +4,7 @@ import ./app { App }
 import ./checklist
 import ./decisions { Choice }
 import ./desk { Desk, squeezed }
-import ./generated { SampleNight, read_night }
+import ./generated { Model, SampleNight, number_of, read_night }
 import ./jobs { JobId }
 import ./preview { Preview }
 import ./samples { six_o_clock }
@@ -136,6 +136,54 @@ test "Y confirms the job that the dialog names, which warns if it'll be labeled"
       expect desk.app.plan.steps[id].action is :rerun
       expect dialog.contains("It would run on yesterday's data.")
         == desk.app.plan.steps[id].is_on_yesterday
+    }
+  }
+}
+
+test "she's never asked to confirm a job without being told of its success" (samples: SampleNight) {
+  // She reruns every cause, and then confirms each job that she's asked about.
+  model = Model.new(samples)
+  var desk = Desk.new(read_night(samples)), row = 0
+  _ = desk.press("r\x1b[B".repeat(7) + "2")
+  while desk.app.unsafe_jobs.get(row) is some(id) {
+    name = copy desk.app.night.jobs[id].name
+    (job, has_result) = (model.jobs[number_of(name)], model.has_result(number_of(name)))
+    expect desk.press("").any(line => line.contains("k keep result")) == has_result
+    panel = desk.box(name)
+    _ = desk.press("c")
+    for text in [panel, desk.box("Run {name} again?")] {
+      expect text.contains("Last night it {job.outcome.description}")
+      expect text.contains("A rerun would do its work a second time.") == has_result
+      expect match job.succeeded_at {
+        some(at) => text.contains("succeeded at {at}.")
+        none => not text.contains("succeeded at")
+      }
+    }
+
+    _ = desk.press("Y")
+    _ = desk.press("\x1b[B")
+    row += 1
+  }
+}
+
+test "whatever she decides, the checklist gives both attempts of a job that's in doubt" (
+  samples: SampleNight,
+  presses: [Press; 6],
+) {
+  model = Model.new(samples)
+  var desk = Desk.new(read_night(samples))
+  for press in presses {
+    _ = desk.press(press.keys + "w")
+    for number, job in model.jobs {
+      entry = desk.entry("j{number}")
+      if model.is_in_doubt(number) {
+        expect entry.contains("Last night it {job.outcome.description}")
+      }
+
+      expect match job.succeeded_at {
+        some(at) if model.is_in_doubt(number) => entry.contains("succeeded at {at}.")
+        else => not entry.contains("succeeded at")
+      }
     }
   }
 }
