@@ -1,7 +1,6 @@
 # Notes
 
 ## Open questions about the spec
-- **Should she be told that an unsafe job succeeded before its last attempt failed?** Here the dialog gives only the failure, and she can't keep the result. She might confirm a second payment run.
 - **Can an `ok` with no `started` be trusted?** Here it is, even after a failure, so a job that someone marked ok by hand isn't labeled. In a log with no starts, nor is a long job that began before its feeder ended.
 - **Should a log that covers two nights, or a `--start` before the log's end, be refused?** Here neither is. An `ok` from the night before counts, and times are projected from a start that has passed.
 - **Which day is a deadline on?** Here, the first on which it follows the log's first event. If the log begins at 01:00, a deadline of 00:30 is tomorrow's, and shows as met.
@@ -15,6 +14,8 @@
 5. Nothing runs on the output of a job that's held, undecided or waiting for a confirmation.
 6. Before a choice is made, its preview names the results that it would make stale. A stale result is either rebuilt or labeled.
 7. No confirmation outlasts a change to a choice or an answer before it.
+8. She's never asked to confirm an unsafe job without being told that it already succeeded that night, if the log says so.
+9. A result in doubt is labeled until it's rebuilt, and so is everything built on it.
 
 ## Other rules
 - Events are taken in order of time, and ties in order of their lines. So a job is taken to have run early if its start is listed before its feeder's `ok` of the same time.
@@ -22,6 +23,9 @@
 - A job's last attempt counts. A skip doesn't undo an earlier attempt.
 - An ending with no `started` of its own is an attempt that began as it ended. But a second `ok` belongs to the attempt before it, if that has a `started` or ended at the same time. The jobs that it feeds are judged by the later `ok`.
 - A job counts as failed if it failed, was skipped, never ended, isn't in the log, or began before a job that feeds it had succeeded. The last kind has a result, which is labeled as yesterday's data.
+- If an unsafe job succeeded, and its last attempt then failed or never ended, it counts as failed and has a result in doubt, which `k` keeps. Its panels, its dialog and its entry on the checklist give its latest success and its last attempt.
+- A result in doubt is labeled as yesterday's data. A rerun on today's inputs takes that label off, even from a file that the job updates in place.
+- The panels and the dialog of any unsafe job that succeeded give the time, and say that a rerun would do its work a second time.
 - A job that succeeded after its feeder failed is taken to have read yesterday's file, so its result is labeled until it's rebuilt.
 - A failure is a cause if all of the jobs that feed it succeeded. A knock-on failure with several causes is shown under each, and a choice made on its row is made for that cause.
 - Causes with the same first deadline, or none, are in order of how many failures they explain.

@@ -28,8 +28,11 @@ The log has one night's events: a date, a time, a job, one of `started`, `ok`, `
     2027-01-06 23:40 extract failed ORA-01555: snapshot too old
     2027-01-06 23:41 print skipped
 
+### Results in doubt
+If an unsafe job succeeded, and a later attempt failed or never ended, you're told of both before you confirm it. `k` goes on with that success. Its result is labeled as yesterday's data until it's rerun, since the log can't show what the later attempt left in its files.
+
 ## What's proved
-The proofs start from the rows of the jobs file and from how each job ended and whether it ran early, once those have been read. They stop at the plan and the previews, before any text is made of them. `stet prove --list-claims` lists the claims.
+The proofs start from the rows of the jobs file and from how each job ended, whether it had succeeded before and whether it ran early, once those have been read. They stop at the plan and the previews, before any text is made of them. `stet prove --list-claims` lists the claims.
 
 **The links** (src/jobs.stet)
 - A job's feeders are exactly the other jobs that produce a file which it uses. Sorting the jobs loses none and changes none.
@@ -38,6 +41,7 @@ The proofs start from the rows of the jobs file and from how each job ended and 
 - An unsafe job is rerun only if that job is confirmed. Its result is kept only if it has one, and she said to keep it.
 - Each rerun is listed once, after every rerun and restore that feeds it, and is timed to start as soon as they've finished.
 - A result is labeled if it's built on yesterday's data, through any number of reruns or of last night's successes. That includes a file that its job updates in place.
+- A result in doubt is labeled unless it's rerun. So is a result that was built on it and isn't rerun, or that will be built on it as it stands.
 - A result is marked stale just if a file that went into it is replaced, through any number of last night's results. A stale result is either rebuilt or labeled.
 - A job is left alone only if it succeeded and none of its inputs will change.
 - Each cause gets what was chosen for it, and nothing is rerun on the output of a job that's held, undecided, unconfirmed or waiting for one of those.
@@ -64,7 +68,8 @@ Most of that is tested on generated nights of seven jobs, as well as on fixed ca
 | reading.tests | The links, outcomes, folding and ranking match a model, and a repeated line changes nothing |
 | rules.tests | After each move, someone who follows the printed checklist gets what it says |
 | preview.tests | Each preview comes true if she goes ahead |
-| screen.tests | Each page, and the saved checklist, say what was worked out |
+| screen.tests | Each page, and the saved checklist, say what was worked out. She's told of an unsafe job's success whenever she's asked about it |
+| doubt.tests | That warning stays on a screen of 80 by 24, beside long names, messages and lists |
 | view.tests | The label stays on a screen of 50 columns or more, beside long names and messages |
 
 Events at the same time, time zones, the clocks' changes and refused inputs have only fixed cases. test/run.py runs the built program on nights of up to 50,000 jobs, and of as many files for one job.

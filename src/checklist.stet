@@ -1,5 +1,6 @@
 // The recovery checklist, as it's shown and saved.
 import printf
+import ./history
 import ./jobs { JobId }
 import ./night { Night }
 import ./outlook { Timeline, yesterday_label }
@@ -15,7 +16,7 @@ pub fn lines(night: Night, plan: Plan, timeline: Timeline) -> List<Text> {
 
   add_section(edit out, "DEADLINES", deadlines)
   add_section(edit out, "STEPS, IN ORDER", steps(night, plan, timeline))
-  add_section(edit out, "NOT TO BE RUN", not_run(night, plan))
+  add_section(edit out, "NOT TO BE RUN", not_run(night, plan, timeline))
   add_section(edit out, "TAKEN TO BE UP TO DATE, SINCE NO JOB PRODUCES THEM", outside_files(night))
 
   // Names and messages come from files, and this text may be printed on a terminal.
@@ -63,7 +64,7 @@ fn steps(night: Night, plan: Plan, timeline: Timeline) -> List<Text> {
       }
     }
 
-    for warning in warnings(night, plan, id, replaced) { out.push(indent + warning) }
+    for warning in warnings(night, plan, timeline, id, replaced) { out.push(indent + warning) }
     replaced.extend(night.jobs[id].produces)
   }
 
@@ -76,13 +77,19 @@ fn restore_instruction(files: [Text]) -> Text {
 }
 
 // `replaced` has the files of the steps before this one.
-fn warnings(night: Night, plan: Plan, id: JobId, replaced: Set<Text>) -> List<Text> {
+fn warnings(
+  night: Night,
+  plan: Plan,
+  timeline: Timeline,
+  id: JobId,
+  replaced: Set<Text>,
+) -> List<Text> {
   var out = List<Text>()
   if not night.has_failed(id) {
     changed = night.jobs[id].uses.filter(file => replaced.has(file))
     out.push("It SUCCEEDED last night, but its inputs change: {changed.join(", ")}.")
-  } else if night.is_cause(id) or night.runs[id].outcome is :unfinished | :ran_early {
-    out.push("Last night it {night.runs[id].describe()}")
+  } else if night.is_cause(id) or night.runs[id].outcome is :unfinished or night.has_result(id) {
+    out.extend(last_night(night, timeline, id))
   }
 
   if plan.steps[id].action is :rerun and plan.has_old_update(night, id) {
@@ -96,17 +103,30 @@ fn warnings(night: Night, plan: Plan, id: JobId, replaced: Set<Text>) -> List<Te
   out
 }
 
+// Gives the last attempt, after any success that it leaves in doubt.
+fn last_night(night: Night, timeline: Timeline, id: JobId) -> List<Text> {
+  var out = List<Text>()
+  if night.is_in_doubt(id) and history.success(night, timeline, id) is some(success) {
+    out.push(success)
+  }
+
+  out.push("Last night it {night.runs[id].describe()}")
+  out
+}
+
 fn old_update(night: Night, id: JobId) -> Text {
   "It put yesterday's data into {night.jobs[id].updated_files().join(", ")}"
 }
 
-fn not_run(night: Night, plan: Plan) -> List<Text> {
+fn not_run(night: Night, plan: Plan, timeline: Timeline) -> List<Text> {
   var out = List<Text>()
   for id, step in plan.steps {
     reason = reason_not_run(night, plan, id) else continue
+    needs_history = step.action is :hold | :undecided or night.is_in_doubt(id)
+    past = if needs_history { " {last_night(night, timeline, id).join(" ")}." } else { "" }
     update = if plan.has_old_update(night, id) { " {old_update(night, id)}." } else { "" }
     stale = if step.is_stale { " Its result goes STALE." } else { "" }
-    out.push("  - {labeled_name(night, plan, id)}: {reason}.{update}{stale}")
+    out.push("  - {labeled_name(night, plan, id)}: {reason}.{past}{update}{stale}")
   }
 
   out
@@ -118,8 +138,8 @@ fn reason_not_run(night: Night, plan: Plan, id: JobId) -> Text? {
     :rerun | :restore => none
     :leave => if plan.steps[id].is_on_yesterday { "its inputs stay as they are" } else { none }
     :keep => "unsafe to repeat, so last night's result is kept"
-    :hold => "held. Last night it {night.runs[id].describe()}"
-    :undecided => "undecided. Last night it {night.runs[id].describe()}"
+    :hold => "held"
+    :undecided => "undecided"
     :unconfirmed => "unsafe to repeat, and not confirmed"
     :blocked => {
       blockers = night.jobs[id].feeders.filter(feeder => plan.steps[feeder].action.blocks)

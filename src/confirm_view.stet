@@ -2,11 +2,13 @@
 import extra/term_ui as ui
 import extra/tui { Run }
 import ./app { App }
+import ./history
 import ./jobs { JobId }
 import ./label_view
+import ./outlook { Timeline }
 import ./styles
 
-pub fn show(edit app: App) {
+pub fn show(edit app: App, timeline: Timeline) {
   if app.unsafe_jobs.is_empty() {
     return ui.panel("", height: :fill, () => ui.text("No unsafe job is ready to be run again."))
   }
@@ -17,7 +19,7 @@ pub fn show(edit app: App) {
 
   app.select_unsafe(selected)
   job = app.unsafe_jobs[selected]
-  ui.panel(app.night.jobs[job].name, padding: (1, 0), () => explain(app, job))
+  ui.panel(app.night.jobs[job].name, padding: (1, 0), () => explain(app, timeline, job))
 
   if app.plan.steps[job].action is not :rerun and ui.is_pressed(:char('c'), help: "confirm") {
     app.ask_to_confirm()
@@ -30,14 +32,14 @@ pub fn show(edit app: App) {
 }
 
 // Its key is a capital that does nothing elsewhere, so that a held or doubled key can't confirm.
-pub fn dialog(edit app: App, job: JobId) {
+pub fn dialog(edit app: App, timeline: Timeline, job: JobId) {
   ui.dialog("confirm", "Run {app.night.jobs[job].name} again?", width: :percent(85), () => {
     // This comes first, since the log's message can be of any length.
     if app.plan.would_read_yesterday(app.night, job) {
       ui.text("It would run on yesterday's data.", styles.alarm)
     }
 
-    explain(app, job)
+    explain(app, timeline, job)
     ui.separator()
     if ui.is_pressed(:char('Y'), help: "run it again") { app.confirm() }
     if ui.is_pressed(:escape, help: "cancel") { app.close_dialog() }
@@ -58,13 +60,17 @@ fn job_row(app: App, job: JobId) {
 }
 
 // A row or a title may cut the job's name short, so here it's given in full.
-fn explain(app: App, job: JobId) {
+fn explain(app: App, timeline: Timeline, job: JobId) {
+  // This comes before the name and the message, which can be of any length.
+  if history.repeat_warning(app.night, timeline, job) is some(warning) {
+    ui.text(warning, styles.alarm)
+  }
+
   name = app.night.jobs[job].name
   ui.text("{name} is marked unsafe to repeat. Last night it {app.night.runs[job].describe()}.")
   if app.night.has_result(job) {
     ui.text(
-      "A rerun would do its work a second time. If its result is kept, the jobs after it go on "
-        + "with that, labeled as yesterday's data."
+      "If its result is kept, the jobs after it go on with that, labeled as yesterday's data."
     )
   } else {
     ui.text("Check how much of its work was done. The jobs after it wait until it's confirmed.")

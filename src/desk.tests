@@ -13,7 +13,7 @@ pub type Desk {
 }
 
 // By default the screen is large enough for everything to be in sight, and for no line to wrap.
-pub fn Desk.new(take night: Night, columns: u8 = 200, rows: u8 = 120) -> Desk {
+pub fn Desk.new(take night: Night, columns: u16 = 300, rows: u16 = 120) -> Desk {
   Desk { app: App.new(night), session: ui.Session.new((columns, rows)) }
 }
 

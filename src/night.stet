@@ -47,8 +47,18 @@ pub fn Night.new(catalog: Catalog, log: RunLog, local: Zone) -> Night {
 // Any outcome but a success counts, since each leaves the job without a result for today.
 pub fn Night.has_failed(self, id: JobId) -> Bool { @runs[id].outcome is not :succeeded }
 
-// A job that ran early counts as failed, but it did leave a result that others may have used.
-pub fn Night.has_result(self, id: JobId) -> Bool { @runs[id].outcome is :succeeded | :ran_early }
+// A job that ran early or is in doubt counts as failed, but it did leave a result that others may
+// have used.
+pub fn Night.has_result(self, id: JobId) -> Bool {
+  @runs[id].outcome is :succeeded | :ran_early or @is_in_doubt(id)
+}
+
+// The log can't show what's in the job's files. It's unsafe and it succeeded, but a later attempt
+// didn't.
+pub fn Night.is_in_doubt(self, id: JobId) -> Bool {
+  run = @runs[id]
+  @jobs[id].is_unsafe and run.outcome is :failed | :unfinished and run.succeeded_at is not none
+}
 
 // A cause is a failure that no other failure explains.
 pub fn Night.is_cause(self, id: JobId) -> Bool {

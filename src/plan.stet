@@ -28,7 +28,9 @@ pub data Step {
   finish: Int,
   // Last night's result was built, however indirectly, on a file that wasn't yet today's.
   was_on_yesterday: Bool,
-  // The result that there will be after the recovery is built on yesterday's data.
+  // The result that there will be after the recovery is built on yesterday's data, or is in doubt.
+  // A doubt isn't part of `was_on_yesterday`, since a rerun ends it even in a file that's updated
+  // in place.
   is_on_yesterday: Bool,
   // Last night's result was built, however indirectly, on a file that will now change.
   is_stale: Bool,
@@ -118,7 +120,8 @@ fn next_step(night: Night, decisions: Decisions, earlier: [Step], id: JobId) -> 
       :restore => true
       :rerun => job.feeders.any(feeder => earlier[feeder].is_on_yesterday)
         or (was_on_yesterday and not job.updated_files().is_empty())
-      :leave | :keep | :hold | :undecided | :unconfirmed | :blocked => was_on_yesterday
+      :leave | :keep | :hold | :undecided | :unconfirmed | :blocked =>
+        was_on_yesterday or night.is_in_doubt(id)
     },
     is_stale: night.has_result(id)
       and job.feeders.any(feeder => earlier[feeder].action.rewrites or earlier[feeder].is_stale),

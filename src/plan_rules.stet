@@ -5,6 +5,18 @@ import ./jobs { JobId }
 import ./night { Night }
 import ./plan { Plan, Step }
 
+// An unsafe job succeeded, and its last attempt then failed or never ended.
+spec fn is_doubtful(night: Night, id: JobId) -> Bool {
+  match night.runs[id].outcome {
+    :failed | :unfinished => night.jobs[id].is_unsafe and night.runs[id].succeeded_at is not none
+    else => false
+  }
+}
+
+pub spec fn left_result(night: Night, id: JobId) -> Bool {
+  night.runs[id].outcome is :succeeded | :ran_early or is_doubtful(night, id)
+}
+
 // An unsafe job is rerun only if it's confirmed.
 pub spec fn is_authorized(night: Night, decisions: Decisions, steps: [Step], id: JobId) -> Bool {
   if steps[id].action is :rerun and night.jobs[id].is_unsafe {
@@ -28,7 +40,7 @@ pub spec fn follows_decisions(
   answer = decisions.answers.get(id)
   is_cause = night.runs[id].outcome is not :succeeded
     and every feeder in job.feeders { night.runs[feeder].outcome is :succeeded }
-  is_kept = answer is some(:keep) and night.runs[id].outcome is :succeeded | :ran_early
+  is_kept = answer is some(:keep) and left_result(night, id)
   has_reason = match action {
     :blocked => any feeder in job.feeders {
       steps[feeder].action is :hold | :undecided | :unconfirmed | :blocked
@@ -67,7 +79,8 @@ pub spec fn is_accounted_for(night: Night, steps: [Step], id: JobId) -> Bool {
 }
 
 // A restored file is labeled, a rerun is labeled just if it reads a labeled file, and any other
-// result keeps last night's label. A file that's updated in place keeps what any success put in it.
+// result keeps last night's label, or has one for being in doubt. A file that's updated in place
+// keeps what any success put in it.
 pub spec fn is_labeled(night: Night, steps: [Step], id: JobId) -> Bool {
   step = steps[id]
   job = night.jobs[id]
@@ -78,8 +91,7 @@ pub spec fn is_labeled(night: Night, steps: [Step], id: JobId) -> Bool {
 
   last_was_old = match night.runs[id].outcome {
     :ran_early => true
-    :succeeded => has_old_feeder
-    else => false
+    else => left_result(night, id) and has_old_feeder
   }
 
   first_was_old = match night.runs[id].first_success {
@@ -93,7 +105,7 @@ pub spec fn is_labeled(night: Night, steps: [Step], id: JobId) -> Bool {
     :restore => true
     :rerun => (is_in_place and was_old)
       or any feeder in job.feeders { steps[feeder].is_on_yesterday }
-    else => was_old
+    else => was_old or is_doubtful(night, id)
   }
 
   step.was_on_yesterday == was_old and step.is_on_yesterday == is_old
@@ -113,7 +125,7 @@ pub spec fn passes_labels_on(night: Night, steps: [Step], id: JobId) -> Bool {
 // Last night's result goes stale just if a file that it read is replaced, or is itself stale.
 pub spec fn is_marked_stale(night: Night, steps: [Step], id: JobId) -> Bool {
   steps[id].is_stale
-    == (night.runs[id].outcome is :succeeded | :ran_early and any feeder in night.jobs[id].feeders {
+    == (left_result(night, id) and any feeder in night.jobs[id].feeders {
       steps[feeder].action is :rerun | :restore or steps[feeder].is_stale
     })
 }
@@ -157,13 +169,29 @@ pub proof fn labels_follow_last_night(
   require plan.steps.size == night.jobs.size, is_chain(night, chain), chain.size > 1
   require every id in 0..night.jobs.size { keeps_rules(night, decisions, plan.steps, id) }
   require night.runs[chain[0]].outcome is not :succeeded
-  require every at in 1..chain.size { night.runs[chain[at]].outcome is :succeeded }
+  require every at in 1..chain.size { left_result(night, chain[at]) }
 
   spec last = plan.steps[chain[chain.size - 1]]
   claim last.was_on_yesterday and (last.action is :rerun or last.is_on_yesterday)
 
   if chain.size > 2 {
     labels_follow_last_night(night, decisions, plan, chain[..chain.size - 1])
+  }
+}
+
+// A result in doubt is labeled until it's rebuilt. So is each result that's then built on it, and
+// each that was built on it last night and isn't rebuilt. The two proofs above go on from those.
+pub proof fn doubts_are_labeled(night: Night, decisions: Decisions, plan: Plan, id: JobId) {
+  require plan.steps.size == night.jobs.size, id < night.jobs.size, is_doubtful(night, id)
+  require every job in 0..night.jobs.size { keeps_rules(night, decisions, plan.steps, job) }
+
+  spec is_rebuilt = plan.steps[id].action is :rerun
+  claim is_rebuilt or plan.steps[id].is_on_yesterday
+  claim every user, step in plan.steps {
+    if night.jobs[user].feeders.has(id) {
+      step.is_on_yesterday
+        or if step.action is :rerun { is_rebuilt } else { not left_result(night, user) }
+    }
   }
 }
 
@@ -177,7 +205,7 @@ pub proof fn staleness_follows_last_night(
   require plan.steps.size == night.jobs.size, is_chain(night, chain), chain.size > 1
   require every id in 0..night.jobs.size { keeps_rules(night, decisions, plan.steps, id) }
   require plan.steps[chain[0]].action is :rerun | :restore
-  require every at in 1..chain.size { night.runs[chain[at]].outcome is :succeeded | :ran_early }
+  require every at in 1..chain.size { left_result(night, chain[at]) }
   claim plan.steps[chain[chain.size - 1]].is_stale
 
   if chain.size > 2 {

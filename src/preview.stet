@@ -4,7 +4,7 @@ import ./jobs { JobId }
 import ./night { Deadline, Night }
 import ./outlook { Forecast, Timeline }
 import ./plan { Plan, Step }
-import ./plan_rules { is_marked_stale, keeps_rules }
+import ./plan_rules { is_marked_stale, keeps_rules, left_result }
 
 // The lists have only the cause and the jobs that it affects.
 pub type Preview {
@@ -145,8 +145,7 @@ spec fn reaches(night: Night, steps: [Step], cause: JobId, id: JobId) -> Bool {
   decreases id
 
   if id >= night.jobs.size or id >= steps.size { return false }
-  has_run = night.runs[id].outcome is :succeeded | :ran_early
-  (steps[id].action is :rerun or (has_run and steps[id].action is not :restore))
+  (steps[id].action is :rerun or (left_result(night, id) and steps[id].action is not :restore))
     and any feeder in night.jobs[id].feeders {
       feeder == cause or reaches(night, steps, cause, feeder)
     }
@@ -158,7 +157,7 @@ spec fn is_stale_because_of(night: Night, steps: [Step], cause: JobId, id: JobId
   decreases id
 
   if id >= night.jobs.size or id >= steps.size { return false }
-  night.runs[id].outcome is :succeeded | :ran_early and any feeder in night.jobs[id].feeders {
+  left_result(night, id) and any feeder in night.jobs[id].feeders {
     is_stale_because_of(night, steps, cause, feeder)
       or ((feeder == cause or night.depends_on(feeder, cause))
         and night.runs[feeder].outcome is not :succeeded

@@ -3,6 +3,7 @@ import extra/term_ui as ui
 import extra/tui { Run, Style }
 import ./app { App, QueueRow }
 import ./decisions { Choice }
+import ./history
 import ./jobs { JobId }
 import ./label_view
 import ./outlook { Timeline }
@@ -56,6 +57,10 @@ fn details(app: App, timeline: Timeline, row: QueueRow) {
   ui.panel(title, height: :weighted(3), () => ui.scroll("details {cause}", () => {
     ui.text("If undecided causes are rerun, and unsafe jobs confirmed:", styles.muted)
     for preview in app.previews { show_preview(app, timeline, cause, preview) }
+    if history.repeat_warning(app.night, timeline, row.job) is some(warning) {
+      ui.text(warning, styles.alarm)
+    }
+
     ui.text("{app.night.jobs[row.job].name} {app.night.runs[row.job].describe()}", styles.muted)
   }))
 }

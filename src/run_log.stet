@@ -17,10 +17,16 @@ pub table Outcome | description: Str {
 // An attempt is early if it began before a job that feeds it had succeeded.
 pub type Timing = in_turn | early
 
-// How a job's last attempt ended, and what the log said about that. `first_success` is none if no
-// attempt succeeded. It matters to a job that updates a file in place, where that attempt's work
-// outlasts the later ones.
-pub data Run { outcome: Outcome, message: Text, first_success: Timing? }
+pub data Run {
+  // How the job's last attempt ended, and what the log said about that.
+  outcome: Outcome,
+  message: Text,
+  // This is none if no attempt succeeded. It matters to a job that updates a file in place, where
+  // that attempt's work outlasts the later ones.
+  first_success: Timing?,
+  // When it last succeeded, whatever came after that.
+  succeeded_at: Moment?,
+}
 
 // `runs` has an item for each job of the catalog.
 pub data RunLog { began: Moment, runs: List<Run> }
@@ -35,6 +41,7 @@ data Attempt {
   start: Size = 0,
   end: Size = 0,
   first_success_start: Size? = none,
+  succeeded_at: Moment? = none,
 }
 
 pub fn parse(text: Str, catalog: Catalog, local: Zone) -> RunLog {
@@ -105,8 +112,9 @@ fn last_attempts(events: [Event], job_count: Size) -> List<Attempt> {
     attempt.end = position
     attempt.outcome = outcome_after(event.kind)
     attempt.message = event.message
-    if event.kind is :ok and attempt.first_success_start is none {
-      attempt.first_success_start = attempt.start
+    if event.kind is :ok {
+      if attempt.first_success_start is none { attempt.first_success_start = attempt.start }
+      attempt.succeeded_at = event.at
     }
   }
 
@@ -127,12 +135,19 @@ fn judge(jobs: [Job], attempts: [Attempt], id: JobId) -> Run {
     if late_feeder(jobs[id], attempts, start) is none { Timing.in_turn } else { Timing.early }
   })
 
-  if attempt.outcome is :succeeded
-      and late_feeder(jobs[id], attempts, attempt.start) is some(late) {
-    return Run { outcome: :ran_early, message: "{jobs[late].name} finished later", first_success }
+  run = Run {
+    outcome: attempt.outcome,
+    message: attempt.message,
+    first_success,
+    succeeded_at: attempt.succeeded_at,
   }
 
-  Run { outcome: attempt.outcome, message: attempt.message, first_success }
+  if attempt.outcome is :succeeded
+      and late_feeder(jobs[id], attempts, attempt.start) is some(late) {
+    return Run { ..run, outcome: :ran_early, message: "{jobs[late].name} finished later" }
+  }
+
+  run
 }
 
 fn late_feeder(job: Job, attempts: [Attempt], start: Size) -> JobId? {

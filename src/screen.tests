@@ -5,6 +5,7 @@ import ./checklist
 import ./decisions { Choice }
 import ./desk { Desk, squeezed }
 import ./generated { Model, SampleNight, number_of, read_night }
+import ./history
 import ./jobs { JobId }
 import ./preview { Preview }
 import ./samples { six_o_clock }
@@ -80,10 +81,12 @@ fn check_queue(app: App, screen: [Text]) {
 
   top = screen.find_where(line => line.starts_with("If undecided")) else panic("it's shown")
   expect screen[top - 1].contains(" {app.night.jobs[cause].name} ")
-  expected = Choice.all.flat_map(choice => {
+  var expected = Choice.all.flat_map(choice => {
     preview_lines(app, cause, Preview.new(app.night, app.decisions, cause, choice))
   })
 
+  warning = history.repeat_warning(app.night, six_o_clock(), app.rows[app.selected_row].job)
+  if warning is some(line) { expected.push(line) }
   expect screen[top + 1..screen.size - 3] == expected
 }
 

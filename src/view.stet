@@ -23,7 +23,7 @@ pub fn show(edit app: App, timeline: Timeline, save: fn(Str) -> Notice) {
   page_tabs(edit app)
   match app.page {
     :causes => queue_view.show(edit app, timeline)
-    :unsafe => confirm_view.show(edit app)
+    :unsafe => confirm_view.show(edit app, timeline)
     :checklist => checklist_page(app, timeline)
   }
 
@@ -38,7 +38,7 @@ pub fn show(edit app: App, timeline: Timeline, save: fn(Str) -> Notice) {
   if app.notice is some(notice) { show_notice(app, notice) }
   ui.key_help()
   match app.dialog else return {
-    :confirm(job) => confirm_view.dialog(edit app, job)
+    :confirm(job) => confirm_view.dialog(edit app, timeline, job)
     :quit => quit_dialog(edit app)
   }
 }
