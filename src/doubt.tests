@@ -82,3 +82,30 @@ test "no name, message or list of other jobs pushes that success out of sight" (
     expect text.contains("succeeded at 01:00. A rerun would do its work a second time.")
   }
 }
+
+// `report` ran after these events of `extract`, which may update its file in place.
+fn report_after(events: [Str]) -> Desk {
+  desk_for(
+    ["extract,10,safe,,{each("", "policies")},policies", "report,20,safe,,policies,"],
+    events.map(event => "{event[..5]} extract {event[6..]}")
+      + ["01:06 report started", "01:26 report ok"],
+  )
+}
+
+test "a job that was marked ok after it failed is a cause, and is labeled until it's rerun" {
+  again = each("01:05 ok", "01:07 ok", "01:30 ok")
+  var desk = report_after(["00:50 started", "01:00 failed no database", "01:05 ok by hand", again])
+  expect desk.press("")[0].starts_with("1 failure, 1 cause")
+  expect desk.box("extract").ends_with("extract was marked ok after it failed: no database")
+  _ = desk.press("hw")
+  expect desk.entry("extract").contains(label) and desk.entry("report").contains(label)
+  _ = desk.press("rw")
+  expect steps(desk) == ["1. rerun extract  06:00-06:10", "2. rerun report  06:10-06:30"]
+  expect not desk.saved.contains(label)
+}
+
+test "that ok is trusted if the job was started again, or if none of its starts is logged" {
+  starts: List<Str> = each(["00:50 started", "01:01 started"], [])
+  var desk = report_after(starts + ["01:00 failed", "01:05 ok"])
+  expect desk.press("").has("No job failed.")
+}
