@@ -19,12 +19,17 @@ table History | before: Str      | last: Str        | after: Str | outcome: Outc
   ran_twice   | "started ok"     | "started ok"     | ""         | :succeeded
   released    | "skipped"        | "started ok"     | ""         | :succeeded
   ok_and_skip | ""               | "started ok"     | "skipped"  | :succeeded
-  bare_retry  | "started failed" | "ok"             | ""         | :succeeded
+  bare_retry  | "failed"         | "ok"             | ""         | :succeeded
+  mark_redone | "failed ok"      | "started ok"     | ""         | :succeeded
   echoed      | ""               | "started ok"     | "ok"       | :succeeded
   failed      | ""               | "started failed" | "skipped"  | :failed
   broke       | "started ok"     | "failed"         | ""         | :failed
   relapsed    | "started ok"     | "started failed" | ""         | :failed
   broke_later | "started ok"     | "started ok"     | "failed"   | :failed
+  mark_failed | "failed ok"      | "started failed" | ""         | :failed
+  marked      | "started failed" | "ok"             | ""         | :marked_ok
+  mark_echoed | "started failed" | "ok"             | "ok"       | :marked_ok
+  marked_late | "started ok"     | "failed ok"      | ""         | :marked_ok
   skipped     | ""               | "skipped"        | ""         | :skipped
   hung        | "started ok"     | "started"        | "skipped"  | :unfinished
   absent      | ""               | ""               | ""         | :never_ran
@@ -55,8 +60,9 @@ pub data ModelJob {
   produces: List<Text>,
   feeders: List<Int>,
   outcome: Outcome,
-  // The time of its latest success, as the screen would give it.
+  // The times of its latest success and of any later ok that's in doubt, as the screen gives them.
   succeeded_at: Text?,
+  marked_ok_at: Text?,
   // It uses a file of its own, and one of its attempts succeeded.
   has_updated: Bool,
   // One such attempt began before a job that feeds it had succeeded.
@@ -84,6 +90,7 @@ pub fn Model.new(samples: SampleNight) -> Model {
       feeders,
       outcome,
       succeeded_at: latest_success(samples, number).map(minute => shown_time(minute)),
+      marked_ok_at: latest_mark(samples, number).map(minute => shown_time(minute)),
       has_updated: not updates.is_empty(),
       has_updated_early: updates.any(began => is_early(samples, began, feeders)),
       is_unsafe: sample.is_unsafe,
@@ -102,11 +109,22 @@ pub fn Model.has_result(self, job: Int) -> Bool {
   @jobs[job].outcome is :succeeded | :ran_early or @is_in_doubt(job)
 }
 
-// It's unsafe and it succeeded, and its last attempt then failed or never ended.
+// It was marked ok, or it's unsafe and has an ok before a last attempt that failed or never ended.
 pub fn Model.is_in_doubt(self, job: Int) -> Bool {
-  @jobs[job].is_unsafe
-    and @jobs[job].succeeded_at is not none
-    and @jobs[job].outcome is :failed | :unfinished
+  @jobs[job].outcome is :marked_ok
+    or (not @jobs[job].warnings().is_empty() and @jobs[job].outcome is :failed | :unfinished)
+}
+
+// Returns what she has to be told before she runs it again.
+pub fn ModelJob.warnings(self) -> List<Text> {
+  var told = List<Text>()
+  if not @is_unsafe { return told }
+  if @succeeded_at is some(at) { told.push("It already succeeded at {at}.") }
+  if @marked_ok_at is some(at) {
+    told.push("It was marked ok at {at}, and may have succeeded.")
+  }
+
+  told
 }
 
 pub fn Model.is_cause(self, job: Int) -> Bool {
@@ -184,9 +202,17 @@ fn successes(samples: SampleNight, job: Int) -> List<Int> {
 
 fn latest_success(samples: SampleNight, job: Int) -> Int? {
   history = history_of(samples, job)
-  if history.after == "ok" { return 300 + job }
-  if history.last.ends_with("ok") { return last_attempt(samples, job).1 }
-  if history.before.ends_with("ok") { 2 * job + 1 } else { none }
+  if history.last.ends_with("ok") and history.outcome is not :marked_ok {
+    return if history.after == "ok" { 300 + job } else { last_attempt(samples, job).1 }
+  }
+
+  if history.before == "started ok" { 2 * job + 1 } else { none }
+}
+
+fn latest_mark(samples: SampleNight, job: Int) -> Int? {
+  history = history_of(samples, job)
+  if history.outcome is :marked_ok { return last_attempt(samples, job).1 }
+  if history is :mark_failed { 2 * job + 1 } else { none }
 }
 
 fn is_early(samples: SampleNight, began: Int, feeders: [Int]) -> Bool {
@@ -194,8 +220,8 @@ fn is_early(samples: SampleNight, began: Int, feeders: [Int]) -> Bool {
     history = history_of(samples, feeder)
 
     // A second ok may be that of a run whose start wasn't logged, so the file is only sure by then.
-    ready = if history.after == "ok" { 300 + feeder } else { last_attempt(samples, feeder).1 }
-    history.outcome is :succeeded and ready > began
+    ready = if history is :echoed { 300 + feeder } else { last_attempt(samples, feeder).1 }
+    history.outcome is :succeeded | :marked_ok and ready > began
   })
 }
 

@@ -163,9 +163,7 @@ fn check_notes(model: Model, morning: Morning, step: Printed) {
     expect step.notes.any(note => note.starts_with("Last night it {job.outcome.description}"))
   }
 
-  if model.is_in_doubt(step.job) and job.succeeded_at is some(at) {
-    expected.push("It already succeeded at {at}.")
-  }
+  if model.is_in_doubt(step.job) and job.is_unsafe { expected.push(job.warnings().join(" ")) }
 
   if step.is_rerun and old_update(model, step.job) is some(note) {
     expected.push("{note}, and a rerun doesn't take it out.")

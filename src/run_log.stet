@@ -12,6 +12,8 @@ pub table Outcome | description: Str {
   never_ran       | "isn't in the log"
   // It reported success, but it can't have read its feeder's final output.
   ran_early       | "ran before its inputs were ready"
+  // Its starts are logged, and yet none comes between its failure and its ok.
+  marked_ok       | "was marked ok after it failed"
 }
 
 // An attempt is early if it began before a job that feeds it had succeeded.

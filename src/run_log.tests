@@ -75,3 +75,27 @@ test "a line that can't be understood is refused" {
 }
 
 test "no text makes the reader panic" (text: Text) { _ = refusal("2027-01-07 {text}") }
+
+test "a job is marked ok just if an ok follows a failure and its last start is before both" (
+  kinds: [EventKind; 8],
+  count: u8,
+) {
+  events = kinds[..1 + count % 8]
+  log = List.filled_by(events.size, at => "2027-01-07 01:0{at} a {events[at].name} line {at}")
+  run = read_log(log.join("\n")).runs[0]
+  last_start = events.find_last_where(kind => kind is :started)
+  last_ok = events.find_last_where(kind => kind is :ok) else 0
+  failure = events[..last_ok].find_last_where(kind => kind is :failed)
+  if last_start is some(start) and failure is some(failed) and start < failed {
+    last_failure = events.find_last_where(kind => kind is :failed) else panic("it failed")
+    again = if last_failure > failed { "; then it failed: line {last_failure}" } else { "" }
+    expect run.describe() == "was marked ok after it failed: line {failed}{again}"
+  } else {
+    last = events.last_where(kind => kind is not :skipped) else :skipped
+    expect run.outcome.name == match last {
+      :started => "unfinished"
+      :ok => "succeeded"
+      :failed | :skipped => last.name
+    }
+  }
+}

@@ -157,10 +157,7 @@ test "she's never asked to confirm a job without being told of its success" (sam
     for text in [panel, desk.box("Run {name} again?")] {
       expect text.contains("Last night it {job.outcome.description}")
       expect text.contains("A rerun would do its work a second time.") == has_result
-      expect match job.succeeded_at {
-        some(at) => text.contains("succeeded at {at}.")
-        none => not text.contains("succeeded at")
-      }
+      expect warnings_in(text) == job.warnings()
     }
 
     _ = desk.press("Y")
@@ -183,10 +180,13 @@ test "whatever she decides, the checklist gives both attempts of a job that's in
         expect entry.contains("Last night it {job.outcome.description}")
       }
 
-      expect match job.succeeded_at {
-        some(at) if model.is_in_doubt(number) => entry.contains("succeeded at {at}.")
-        else => not entry.contains("succeeded at")
-      }
+      expect warnings_in(entry) == if model.is_in_doubt(number) { job.warnings() } else { [] }
     }
   }
+}
+
+// Returns the sentences that give the time of an ok.
+fn warnings_in(text: Str) -> List<Text> {
+  sentences = text.split_text("It ").map(part => "It {part.cut('.').0}.")
+  sentences.filter(sentence => sentence.contains("succeeded at") or sentence.contains("ok at"))
 }
