@@ -1,7 +1,9 @@
 # Notes
 
 ## Open questions about the spec
-- **Can an `ok` with no `started` be trusted?** Here it is, even after a failure, so a job that someone marked ok by hand isn't labeled. In a log with no starts, nor is a long job that began before its feeder ended.
+- **Does a rerun clear a file that another job updated in place, from a result in doubt?** Here it doesn't. That job succeeded after its feeder failed, so its file is taken to hold yesterday's data still. Only the doubtful job's own label comes off.
+- **Does an `ok` in doubt count as an unsafe job's success, if the job is started again and fails?** Here it does, since it may have been real. She's told that it was marked ok and may have succeeded, and `k` keeps it.
+- **What if a job that was marked ok fails again, with no `started`?** Here it wasn't started again, so it's still marked ok, with a labeled result, and both failures' messages are given.
 - **Should a log that covers two nights, or a `--start` before the log's end, be refused?** Here neither is. An `ok` from the night before counts, and times are projected from a start that has passed.
 - **Which day is a deadline on?** Here, the first on which it follows the log's first event. If the log begins at 01:00, a deadline of 00:30 is tomorrow's, and shows as met.
 - **Is a deadline missed if its own job is replaced by yesterday's data?** Here it says "not run", but it isn't moved to the top as a missed one is, so three others can hide it there.
@@ -22,10 +24,12 @@
 - In the hour that comes twice when the clocks go back, a time is the earlier one unless that would put it before the line above. Joined logs need offsets that night, or an early start can be missed.
 - A job's last attempt counts. A skip doesn't undo an earlier attempt.
 - An ending with no `started` of its own is an attempt that began as it ended. But a second `ok` belongs to the attempt before it, if that has a `started` or ended at the same time. The jobs that it feeds are judged by the later `ok`.
-- A job counts as failed if it failed, was skipped, never ended, isn't in the log, or began before a job that feeds it had succeeded. The last kind has a result, which is labeled as yesterday's data.
+- A job counts as failed if it failed, was skipped, never ended, isn't in the log, was marked ok, or began before a job that feeds it had succeeded or been marked ok. The last two kinds have a result, which is labeled as yesterday's data.
+- An `ok` is a mark, and in doubt, if the job has a `started` anywhere in the log but none between a failure and that `ok`. Repeating it changes nothing. Until the job's next `started` its result is in doubt, and it's described as marked ok after it failed, with the failure's message.
+- Any other `ok` is trusted. So in a log with no starts, neither a mark nor a long job that began before its feeder ended is noticed.
 - If an unsafe job succeeded, and its last attempt then failed or never ended, it counts as failed and has a result in doubt, which `k` keeps. Its panels, its dialog and its entry on the checklist give its latest success and its last attempt.
 - A result in doubt is labeled as yesterday's data. A rerun on today's inputs takes that label off, even from a file that the job updates in place.
-- The panels and the dialog of any unsafe job that succeeded give the time, and say that a rerun would do its work a second time.
+- The panels and the dialog of any unsafe job that succeeded or was marked ok give the time, and say that a rerun would do its work a second time.
 - A job that succeeded after its feeder failed is taken to have read yesterday's file, so its result is labeled until it's rebuilt.
 - A failure is a cause if all of the jobs that feed it succeeded. A knock-on failure with several causes is shown under each, and a choice made on its row is made for that cause.
 - Causes with the same first deadline, or none, are in order of how many failures they explain.

@@ -31,8 +31,10 @@ The log has one night's events: a date, a time, a job, one of `started`, `ok`, `
 ### Results in doubt
 If an unsafe job succeeded, and a later attempt failed or never ended, you're told of both before you confirm it. `k` goes on with that success. Its result is labeled as yesterday's data until it's rerun, since the log can't show what the later attempt left in its files.
 
+If the log has a job's starts, but none between a failure and the `ok` after it, that job is shown as "marked ok after it failed". It counts as failed, and its result is labeled, as are those built on it. If the job really was rerun, add the missing `started` line to the log, between the failure and the `ok`.
+
 ## What's proved
-The proofs start from the rows of the jobs file and from how each job ended, whether it had succeeded before and whether it ran early, once those have been read. They stop at the plan and the previews, before any text is made of them. `stet prove --list-claims` lists the claims.
+The proofs start from the rows of the jobs file and from how each job ended, whether it had an earlier `ok` and whether it ran early, once those have been read. They stop at the plan and the previews, before any text is made of them. `stet prove --list-claims` lists the claims.
 
 **The links** (src/jobs.stet)
 - A job's feeders are exactly the other jobs that produce a file which it uses. Sorting the jobs loses none and changes none.
@@ -61,15 +63,16 @@ That the jobs are sorted with their feeders first, and that a preview is for a c
 ## What's only tested
 Reading the two files, judging from the log how each job ended, folding and ranking the causes, the previews' times and counts, refreshing the previews, listing the unsafe jobs, times of day and deadlines, the other keys, the screen, and the checklist's text and saving.
 
-Most of that is tested on generated nights of seven jobs, as well as on fixed cases. The jobs have several files each, and deadlines. The logs have skips, second attempts, repeated lines, and jobs that never ended or ran early. A generated operator chooses, confirms, keeps results and changes her mind.
+Most of that is tested on generated nights of seven jobs, as well as on fixed cases. The jobs have several files each, and deadlines. The logs have skips, second attempts, repeated lines, and jobs that never ended, ran early or were marked ok. A generated operator chooses, confirms, keeps results and changes her mind.
 
 | Tests in src/ | What they check |
 |-|-|
 | reading.tests | The links, outcomes, folding and ranking match a model, and a repeated line changes nothing |
+| run_log.tests | Any order of up to eight events of one job is judged as NOTES.md says |
 | rules.tests | After each move, someone who follows the printed checklist gets what it says |
 | preview.tests | Each preview comes true if she goes ahead |
 | screen.tests | Each page, and the saved checklist, say what was worked out. She's told of an unsafe job's success whenever she's asked about it |
-| doubt.tests | That warning stays on a screen of 80 by 24, beside long names, messages and lists |
+| doubt.tests | That warning stays on a screen of 24 rows and 50 columns or more, beside long names, messages and lists |
 | view.tests | The label stays on a screen of 50 columns or more, beside long names and messages |
 
 Events at the same time, time zones, the clocks' changes and refused inputs have only fixed cases. test/run.py runs the built program on nights of up to 50,000 jobs, and of as many files for one job.

@@ -61,13 +61,16 @@ fn job_row(app: App, job: JobId) {
 
 // A row or a title may cut the job's name short, so here it's given in full.
 fn explain(app: App, timeline: Timeline, job: JobId) {
-  // This comes before the name and the message, which can be of any length.
+  // A panel that's short of room cuts the end off each paragraph. So the warning begins the one
+  // with the name and the message, which can be of any length.
+  var runs = List<Run>()
   if history.repeat_warning(app.night, timeline, job) is some(warning) {
-    ui.text(warning, styles.alarm)
+    runs.push(Run { text: "{warning}\n", style: styles.alarm })
   }
 
-  name = app.night.jobs[job].name
-  ui.text("{name} is marked unsafe to repeat. Last night it {app.night.runs[job].describe()}.")
+  (name, last) = (app.night.jobs[job].name, app.night.runs[job].describe())
+  runs.push(Run { text: "{name} is marked unsafe to repeat. Last night it {last}." })
+  ui.styled_text(runs)
   if app.night.has_result(job) {
     ui.text(
       "If its result is kept, the jobs after it go on with that, labeled as yesterday's data."

@@ -4,14 +4,14 @@ import ./samples { parse_night }
 
 const label = "[YESTERDAY'S DATA]"
 
-// The events are such as "01:00 pay ok", and the screen is 80 by 24.
-fn desk_for(jobs: List<Text>, events: List<Text>) -> Desk {
+// The events are such as "01:00 pay ok", and the screen has 24 rows.
+fn desk_for(jobs: List<Text>, events: List<Text>, columns: u16 = 80) -> Desk {
   night = parse_night(
     "job,minutes,repeat,deadline,uses,produces\n{jobs.join("\n")}",
     events.map(event => "2027-01-07 {event}").join("\n"),
   )
 
-  Desk.new(night, 80, 24)
+  Desk.new(night, columns, 24)
 }
 
 // Returns the first line of each of the saved checklist's steps.
@@ -62,24 +62,44 @@ test "she can go on with that success, which is labeled" {
 
 type NameSize = Int where 1 <= it <= 120
 type MessageSize = Int where 0 <= it <= 1000
+type UsableWidth = u16 where 50 <= it <= 140
 type JobCount = Int where 0 <= it <= 40
 
 test "no name, message or list of other jobs pushes that success out of sight" (
   name_size: NameSize,
   message_size: MessageSize,
   others: JobCount,
+  columns: UsableWidth,
+  is_marked: Bool,
+) {
+  check_in_sight(name_size, message_size, others, columns, is_marked)
+}
+
+test "nor do the longest of them, on the narrowest screen" {
+  check_in_sight(each(1, 120), each(0, 419, 1000), each(0, 40), 50, each(false, true))
+}
+
+fn check_in_sight(
+  name_size: Size,
+  message_size: Size,
+  others: Size,
+  columns: u16,
+  is_marked: Bool,
 ) {
   pay = "pay{"_".repeat(name_size)}"
+  mark: List<Text> = if is_marked { ["00:50 {pay} started", "02:05 {pay} ok"] } else { [] }
   var desk = desk_for(
     ["{pay},10,unsafe,07:00,,"] + List.filled_by(others, at => "j{at},1,unsafe,08:00,,"),
-    ["01:00 {pay} ok", "02:00 {pay} failed {"oh ".repeat(message_size)}"],
+    ["01:00 {pay} ok", "02:00 {pay} failed {"oh ".repeat(message_size)}"] + mark,
+    columns,
   )
 
   _ = desk.press("r\x1b[B".repeat(others + 1) + "2")
   panel = desk.box("pay")
   _ = desk.press("c")
   for text in [panel, desk.box("Run pay")] {
-    expect text.contains("succeeded at 01:00. A rerun would do its work a second time.")
+    expect text.contains("succeeded at 01:00.") and text.contains("ok at 02:05") == is_marked
+    expect text.contains("A rerun would do its work a second time.")
   }
 }
 
@@ -108,4 +128,14 @@ test "that ok is trusted if the job was started again, or if none of its starts 
   starts: List<Str> = each(["00:50 started", "01:01 started"], [])
   var desk = report_after(starts + ["01:00 failed", "01:05 ok"])
   expect desk.press("").has("No job failed.")
+}
+
+test "what a later job put into its own file, on an ok that's in doubt, stays labeled" {
+  var desk = desk_for(
+    ["extract,10,safe,,,policies", "post,20,safe,,policies master,master"],
+    ["00:50 extract started", "01:00 extract failed", "01:05 extract ok", "01:10 post ok"],
+  )
+
+  _ = desk.press("rw")
+  expect steps(desk) == ["1. rerun extract  06:00-06:10", "2. rerun post {label}  06:10-06:30"]
 }

@@ -53,11 +53,13 @@ pub fn Night.has_result(self, id: JobId) -> Bool {
   @runs[id].outcome is :succeeded | :ran_early or @is_in_doubt(id)
 }
 
-// The log can't show what's in the job's files. It's unsafe and it succeeded, but a later attempt
-// didn't.
+// The log can't show what's in the job's files. Either it was marked ok, or it's unsafe and has an
+// ok from before a last attempt that didn't succeed.
 pub fn Night.is_in_doubt(self, id: JobId) -> Bool {
   run = @runs[id]
-  @jobs[id].is_unsafe and run.outcome is :failed | :unfinished and run.succeeded_at is not none
+  has_ok = run.succeeded_at is not none or run.marked_ok_at is not none
+  run.outcome is :marked_ok
+    or (@jobs[id].is_unsafe and has_ok and run.outcome is :failed | :unfinished)
 }
 
 // A cause is a failure that no other failure explains.

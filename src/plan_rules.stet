@@ -5,10 +5,13 @@ import ./jobs { JobId }
 import ./night { Night }
 import ./plan { Plan, Step }
 
-// An unsafe job succeeded, and its last attempt then failed or never ended.
+// A job was marked ok, or an unsafe one has an ok and its last attempt then failed or never ended.
 spec fn is_doubtful(night: Night, id: JobId) -> Bool {
-  match night.runs[id].outcome {
-    :failed | :unfinished => night.jobs[id].is_unsafe and night.runs[id].succeeded_at is not none
+  run = night.runs[id]
+  match run.outcome {
+    :marked_ok => true
+    :failed | :unfinished =>
+      night.jobs[id].is_unsafe and not (run.succeeded_at is none and run.marked_ok_at is none)
     else => false
   }
 }

@@ -26,8 +26,9 @@ pub data Run {
   // This is none if no attempt succeeded. It matters to a job that updates a file in place, where
   // that attempt's work outlasts the later ones.
   first_success: Timing?,
-  // When it last succeeded, whatever came after that.
+  // When it last succeeded, and when it was last marked ok since then, whatever came afterward.
   succeeded_at: Moment?,
+  marked_ok_at: Moment?,
 }
 
 // `runs` has an item for each job of the catalog.
@@ -44,6 +45,9 @@ data Attempt {
   end: Size = 0,
   first_success_start: Size? = none,
   succeeded_at: Moment? = none,
+  marked_ok_at: Moment? = none,
+  // The message of a failure that was then marked ok, if the job hasn't been started since.
+  marked_failure: Text? = none,
 }
 
 pub fn parse(text: Str, catalog: Catalog, local: Zone) -> RunLog {
@@ -99,6 +103,8 @@ fn parse_time(text: Str, local: Zone, previous: Moment?) -> Moment? {
 
 fn last_attempts(events: [Event], job_count: Size) -> List<Attempt> {
   var attempts = List.filled(job_count, Attempt {})
+  ever_started =
+    Set.of(events.filter_map(event => if event.kind is :started { event.job } else { none }))
   for position, event in events {
     edit attempt = attempts[event.job]
 
@@ -108,6 +114,14 @@ fn last_attempts(events: [Event], job_count: Size) -> List<Attempt> {
     // Joined logs may report one success twice, which mustn't hide when that attempt began.
     is_repeat = event.kind is :ok and attempt.outcome is :succeeded
     if is_repeat and event.at == events[attempt.end].at { continue }
+    if is_repeat and attempt.marked_failure is not none { continue }
+
+    // A rerun would have been logged, so this ok may be someone's way to let the night go on. Only
+    // a start ends the doubt.
+    is_mark = event.kind is :ok and attempt.outcome is :failed and ever_started.has(event.job)
+    if is_mark { attempt.marked_failure = attempt.message }
+    if event.kind is :started { attempt.marked_failure = none }
+
     has_start =
       attempt.outcome is :unfinished or (is_repeat and events[attempt.start].kind is :started)
     if event.kind is :started or not has_start { attempt.start = position }
@@ -116,7 +130,8 @@ fn last_attempts(events: [Event], job_count: Size) -> List<Attempt> {
     attempt.message = event.message
     if event.kind is :ok {
       if attempt.first_success_start is none { attempt.first_success_start = attempt.start }
-      attempt.succeeded_at = event.at
+      if not is_mark { attempt.succeeded_at = event.at }
+      attempt.marked_ok_at = if is_mark { event.at } else { none }
     }
   }
 
@@ -142,6 +157,17 @@ fn judge(jobs: [Job], attempts: [Attempt], id: JobId) -> Run {
     message: attempt.message,
     first_success,
     succeeded_at: attempt.succeeded_at,
+    marked_ok_at: attempt.marked_ok_at,
+  }
+
+  if attempt.marked_failure is some(failure) {
+    again = if run.outcome is :failed { "then it {run.describe()}" } else { "" }
+    parts: List<Text> = [failure, again]
+    return Run {
+      ..run,
+      outcome: :marked_ok,
+      message: parts.filter(part => not part.is_empty()).join("; "),
+    }
   }
 
   if attempt.outcome is :succeeded
