@@ -146,3 +146,45 @@ test "a message that isn't UTF-8 is still shown" {
   Stdin.after(1s, "q")
   expect main() == 0 and last_screen().contains("no \u{fffd} sign")
 }
+
+// `extract` is due at 08:30 and failed at 01:00 on the 7th, and `backup` was ok at this time.
+fn set_up_night(backup_at: Str, start: Str) {
+  jobs = "job,minutes,repeat,deadline,uses,produces\nbackup,5,safe,,,\nextract,10,safe,08:30,,"
+  Fs.files["jobs.csv"] = copy jobs.bytes
+  Fs.files["night.log"] = concat([backup_at, " backup ok\n2027-01-07 01:00 extract failed"])
+  Env.arguments += ["--start", start]
+  Stdin.after(1s, "rw")
+  Stdin.after(2s, "q")
+}
+
+test "a log that begins the morning before has this morning's deadlines and start" {
+  run_as_written()
+  set_up_night("2027-01-06 {each("07:00", "05:30", "01:01")}", "06:00")
+  expect main() == 0 and last_screen().contains(" extract, due 08:30: 06:10, 2h20m to spare\n")
+  expect saved("checklist.txt").contains("Times suppose a start at 2027-01-07 06:00.")
+}
+
+test "a log of 24 hours is refused" {
+  run_as_written()
+  set_up_night("2027-01-06 01:00", "06:00")
+  expect main() == 1
+  expect Log.lines == [
+    "morning: night.log: it has to cover less than 24 hours, and it runs from 2027-01-06 01:00 to "
+      + "2027-01-07 01:00",
+  ]
+}
+
+test "a start before the log's last event is refused" {
+  run_as_written()
+  last = each("2027-01-07 06:05", "2027-01-07 06:00:30")
+  set_up_night(last, "06:00")
+  expect main() == 1
+  expect Log.lines
+    == ["morning: --start 2027-01-07 06:00 is before the log's last event, at {last}"]
+}
+
+test "a start at the log's last event isn't" {
+  run_as_written()
+  set_up_night("2027-01-07 06:05", "06:05")
+  expect main() == 0 and last_screen().contains("start 06:05")
+}
