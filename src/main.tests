@@ -188,3 +188,45 @@ test "a start at the log's last event isn't" {
   set_up_night("2027-01-07 06:05", "06:05")
   expect main() == 0 and last_screen().contains("start 06:05")
 }
+
+// These are whole hours, so that they often meet at a limit.
+type Hour = Int where 0 <= it < 24
+type Span = Int where 0 <= it <= 26
+
+test "each time is put on the right day, or the night is refused" (
+  first: Hour,
+  span: Span,
+  due: Hour,
+  start: Hour,
+) {
+  run_as_written()
+  Env.vars["TZ"] = each("UTC0", "JST-9")
+  last = first + span
+  jobs = "job,minutes,repeat,deadline,uses,produces\na,0,safe,{due.zero_pad(2)}:00,,"
+  Fs.files["jobs.csv"] = copy jobs.bytes
+  Fs.files["night.log"] = concat(["{hour_text(last)} a failed\n{hour_text(first)} a started"])
+  Env.arguments += ["--start", "{start.zero_pad(2)}:00"]
+  Stdin.after(1s, "rwq")
+  code = main()
+  (due_at, start_at) = (placed(due, first, last), placed(start, first, last))
+  if span >= 24 or start_at < last {
+    other = if span >= 24 { first } else { start_at }
+    expect code == 1 and not Fs.files.has("checklist.txt")
+    expect Log.lines[0].contains(hour_text(other)) and Log.lines[0].contains(hour_text(last))
+    return
+  }
+
+  checklist = saved("checklist.txt")
+  gap = if due_at == start_at { "0m" } else { "{(due_at - start_at).abs()}h00m" }
+  expect code == 0 and checklist.contains("began {hour_text(first)}")
+  expect checklist.contains("a start at {hour_text(start_at)}.")
+  expect checklist.contains(if due_at < start_at { ", LATE by {gap}" } else { ", {gap} to spare" })
+}
+
+// These two count hours from the start of January 6.
+fn placed(hour: Hour, first: Int, last: Int) -> Int {
+  candidates = [hour, hour + 24, hour + 48, hour + 72]
+  candidates.first_where(at => at >= first and at >= last - 12) else panic("that's enough days")
+}
+
+fn hour_text(hours: Int) -> Text { "2027-01-0{6 + hours / 24} {(hours % 24).zero_pad(2)}:00" }
