@@ -28,6 +28,11 @@ The log has one night's events: a date, a time, a job, one of `started`, `ok`, `
     2027-01-06 23:40 extract failed ORA-01555: snapshot too old
     2027-01-06 23:41 print skipped
 
+### Which day a time is on
+A deadline or `--start` is the first such time of day from the log's first event on, or from 12 hours before its last event if that's later. So a 00:30 deadline in a log that begins at 01:00 is the next day's.
+
+A log whose first and last events are 24 hours or more apart is refused, and so is a `--start` before its last event. The program then gives both dates and times, and exits with 1.
+
 ### Results in doubt
 If an unsafe job succeeded, and a later attempt failed or never ended, you're told of both before you confirm it. `k` goes on with that success. Its result is labeled as yesterday's data until it's rerun, since the log can't show what the later attempt left in its files.
 
@@ -60,6 +65,8 @@ The proofs start from the rows of the jobs file and from how each job ended, whe
 ## What's checked on every run
 That the jobs are sorted with their feeders first, and that a preview is for a cause. The program panics otherwise.
 
+That the log covers less than 24 hours, and that `--start` isn't before its end. It refuses to start otherwise.
+
 ## What's only tested
 Reading the two files, judging from the log how each job ended, folding and ranking the causes, the previews' times and counts, refreshing the previews, listing the unsafe jobs, times of day and deadlines, the other keys, the screen, and the checklist's text and saving.
 
@@ -73,6 +80,7 @@ Most of that is tested on generated nights of seven jobs, as well as on fixed ca
 | preview.tests | Each preview comes true if she goes ahead |
 | screen.tests | Each page, and the saved checklist, say what was worked out. She's told of an unsafe job's success whenever she's asked about it |
 | doubt.tests | That warning stays on a screen of 24 rows and 50 columns or more, beside long names, messages and lists |
+| main.tests | On logs of 0 to 26 hours, a deadline and the start are on the right day, or the night is refused |
 | view.tests | The label stays on a screen of 50 columns or more, beside long names and messages |
 
-Events at the same time, time zones, the clocks' changes and refused inputs have only fixed cases. test/run.py runs the built program on nights of up to 50,000 jobs, and of as many files for one job.
+Events at the same time, time zones, the clocks' changes and other refused inputs have only fixed cases. test/run.py runs the built program on nights of up to 50,000 jobs, and of as many files for one job.

@@ -13,7 +13,7 @@ import ./app { App, Notice }
 import ./jobs { BadInput, Catalog }
 import ./night { Night }
 import ./outlook { Timeline }
-import ./run_log
+import ./run_log { RunLog }
 import ./view
 import ./wall_clock
 
@@ -77,13 +77,27 @@ fn output_path(options: Options) -> Path {
   out
 }
 
+fn recovery_start(log: RunLog, local: Zone, wanted: TimeOfDay) -> Moment {
+  // No time is projected from a start that had passed when the log ended.
+  claim if succeeds { result >= log.ended }
+
+  start = log.moment_of(local, wanted)
+  if start < log.ended {
+    (given, last) =
+      (wall_clock.date_and_time(local, start), wall_clock.date_and_time(local, log.ended))
+    fail Failure { message: "--start {given} is before the log's last event, at {last}" }
+  }
+
+  start
+}
+
 fn run(options: Options) -> u8 {
   local = zone.local(system.time_zone()) catch e { fail Failure { message: "{e}" } }
   catalog = read_input(options.jobs, text => Catalog.parse(text))
   log = read_input(options.log, text => run_log.parse(text, catalog, local))
   out = output_path(options)
+  fixed_start = options.start.map(wanted => recovery_start(log, local, wanted))
   var app = App.new(Night.new(catalog, log, local))
-  fixed_start = options.start.map(wanted => wall_clock.next_time(local, log.began, wanted))
   ending = run_on_screen(edit app, local, fixed_start, out) catch e {
     fail Failure { message: "can't use the terminal: {e}" }
   }

@@ -3,7 +3,6 @@ import graph { Graph }
 import zone { Zone }
 import ./jobs { Catalog, Job, JobId, are_linked }
 import ./run_log { Run, RunLog }
-import ./wall_clock
 
 pub data Deadline { job: JobId, due: Moment }
 
@@ -30,7 +29,7 @@ pub fn Night.new(catalog: Catalog, log: RunLog, local: Zone) -> Night {
   var deadlines = List<Deadline>()
   for id, job in catalog.jobs {
     wanted = job.deadline else continue
-    deadlines.push(Deadline { job: id, due: wall_clock.next_time(local, log.began, wanted) })
+    deadlines.push(Deadline { job: id, due: log.moment_of(local, wanted) })
   }
 
   deadlines.sort_by(deadline => deadline.due)

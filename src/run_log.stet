@@ -1,8 +1,10 @@
 // The night's run log: one event on each line, such as
 //
 //     2027-01-07 01:12 extract_policies failed ORA-01555: snapshot too old
+import time { TimeOfDay }
 import zone { Zone }
 import ./jobs { BadInput, Catalog, Job, JobId }
+import ./wall_clock
 
 pub table Outcome | description: Str {
   succeeded       | "succeeded"
@@ -31,8 +33,8 @@ pub data Run {
   marked_ok_at: Moment?,
 }
 
-// `runs` has an item for each job of the catalog.
-pub data RunLog { began: Moment, runs: List<Run> }
+// The times are those of its first and last events. `runs` has an item for each job of the catalog.
+pub data RunLog { began: Moment, ended: Moment, runs: List<Run> }
 
 type EventKind = started | ok | failed | skipped
 data Event { at: Moment, job: JobId, kind: EventKind, message: Text }
@@ -51,14 +53,30 @@ data Attempt {
 }
 
 pub fn parse(text: Str, catalog: Catalog, local: Zone) -> RunLog {
+  // One night's success can't be taken for the next's.
+  claim if succeeds { result.ended - result.began < 24h }
+
   var events = parse_events(text, catalog.jobs, local)
 
   // The logs of several machines may have been joined. Ties keep the order of their lines.
   events.sort_by(event => event.at)
   first = events.first() else fail BadInput { message: "it has no events" }
+  last = events[events.size - 1]
+  if last.at - first.at >= 24h {
+    (from, to) =
+      (wall_clock.date_and_time(local, first.at), wall_clock.date_and_time(local, last.at))
+    fail BadInput { message: "it has to cover less than 24 hours, and it runs from {from} to {to}" }
+  }
+
   attempts = last_attempts(events, catalog.jobs.size)
   runs = List.filled_by(attempts.size, id => judge(catalog.jobs, attempts, id))
-  RunLog { began: first.at, runs }
+  RunLog { began: first.at, ended: last.at, runs }
+}
+
+// Puts a deadline or a start on its day. A log may begin before that time of day on the morning
+// before, so only its last 12 hours count.
+pub fn RunLog.moment_of(self, local: Zone, wanted: TimeOfDay) -> Moment {
+  wall_clock.next_time(local, max(@began, @ended - 12h), wanted)
 }
 
 pub fn Run.describe(self) -> Text {

@@ -5,21 +5,27 @@ import zone { LocalTime, Zone }
 // Returns the first time that the clock shows `wanted`, at or after `from`.
 pub fn next_time(local: Zone, from: Moment, wanted: TimeOfDay) -> Moment {
   today = local.to_local(from).date
-  at = moment_of(local, LocalTime { date: today, time: wanted })
+  at = moment_of(local, LocalTime { date: today, time: wanted }, from)
   if at >= from { return at }
 
   // The calendar ends with the year 9999.
   tomorrow = today.plus_days(1) else return at + 24h
-  moment_of(local, LocalTime { date: tomorrow, time: wanted })
+  moment_of(local, LocalTime { date: tomorrow, time: wanted }, from)
 }
 
 pub fn next_whole_minute(now: Moment) -> Moment {
   Moment.from_ms(now.ms().ceil_div(60_000) * 60_000)
 }
 
-fn moment_of(local: Zone, wall: LocalTime) -> Moment {
+// It has the seconds if there are any, since they may be all that two times differ by.
+pub fn date_and_time(local: Zone, at: Moment) -> Text {
+  local.format("%Y-%m-%d %H:%M:%S%.f", at).trim_suffix(":00")
+}
+
+fn moment_of(local: Zone, wall: LocalTime, from: Moment) -> Moment {
   match local.to_moment(wall) {
-    :unique(at) | :ambiguous(at, _) | :skipped(_, at) => at
+    :unique(at) | :skipped(_, at) => at
+    :ambiguous(first, second) => if first >= from { first } else { second }
   }
 }
 
