@@ -222,3 +222,19 @@ test "the dialog has the job's whole name, and its warning, however long the mes
   screen = screen_of(App.new(night), "y2c")
   expect screen.contains("It would run on yesterday's data.") and screen.contains("│ {name} ")
 }
+
+test "a deadline that she gave up isn't hidden behind those that were met" {
+  night = night_of([
+    "ok a,1,safe,06:30,,",
+    "ok b,1,safe,06:40,,",
+    "ok c,1,safe,06:50,,",
+    "failed print,1,safe,08:30,,",
+  ])
+  lines = screen_of(App.new(night), "y").lines().map(line => line.words().list().join(" "))
+  expect lines[1..5] == [
+    "print, due 08:30: not run [YESTERDAY'S DATA]",
+    "a, due 06:30: done last night",
+    "b, due 06:40: done last night",
+    "and 1 more on the checklist",
+  ]
+}
