@@ -50,7 +50,7 @@ fn tabs_at(screen: [Text]) -> Size {
   screen.find_where(line => line.starts_with("1 Causes")) else panic("the tabs are shown")
 }
 
-// No deadline that will be missed is hidden behind one that's met, or behind a later one.
+// No deadline that isn't met is hidden behind one that is, or behind a later one.
 fn check_top(app: App, screen: [Text]) {
   undecided = app.causes.count(cause => not app.decisions.choices.has(cause.job))
   expect screen[0].contains(", {undecided} undecided")
@@ -63,7 +63,8 @@ fn check_top(app: App, screen: [Text]) {
   all = app.night.deadlines.map(
     due => six_o_clock().forecast(app.night, app.plan, due).labeled_text()
   )
-  missed = all.filter(line => line.contains("LATE") or line.contains("NOT SCHEDULED"))
+  missed =
+    all.filter(line => not line.contains("done last night") and not line.contains("to spare"))
   var expected = missed + all.filter(line => not missed.has(line))
   expected.truncate(3)
   if all.size > 3 { expected.push("and {all.size - 3} more on the checklist") }
