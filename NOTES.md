@@ -4,7 +4,6 @@
 - **Does a rerun clear a file that another job updated in place, from a result in doubt?** Here it doesn't. That job succeeded after its feeder failed, so its file is taken to hold yesterday's data still. Only the doubtful job's own label comes off.
 - **Does an `ok` in doubt count as an unsafe job's success, if the job is started again and fails?** Here it does, since it may have been real. She's told that it was marked ok and may have succeeded, and `k` keeps it.
 - **What if a job that was marked ok fails again, with no `started`?** Here it wasn't started again, so it's still marked ok, with a labeled result, and both failures' messages are given.
-- **Is a deadline missed if its own job is replaced by yesterday's data?** Here it says "not run", but it isn't moved to the top as a missed one is, so three others can hide it there.
 
 ## Rules that must always hold
 1. A job marked unsafe to repeat is never scheduled without a separate confirmation.
@@ -41,6 +40,7 @@
 - A preview names a stale result only if the choice reaches it, through jobs that will be rerun or that ran last night. So a hold, or a rerun that waits behind one, names none, a result with two causes is named under both, and one that's to be replaced by yesterday's files isn't named. If the cause's own result is kept, its preview names only what goes stale through the failures that this lets be rerun.
 - A long name never pushes the label off the screen. A deadline's line wraps beside its label, a row of a list cuts the name short, and the panel below the list has the name in full.
 - A deadline, and `--start`, mean the first such time of day from the log's first event on, or from 12 hours before its last event if that's later. A job that finishes exactly at its deadline is on time.
+- The top of the screen has three deadlines, with the missed ones first. One whose own job is replaced by yesterday's data says "not run", and is ranked as missed.
 - A file that no job produces is taken to be up to date, and the checklist names it. Names are compared exactly.
 - A job may use a file that it also produces. If any of its attempts succeeded on yesterday's data, that file is taken to hold it still, so no later attempt or rerun takes the label off, and the checklist says why. The checklist rolls nothing back. An attempt that failed is taken to have added nothing.
 - The program won't start, and exits with 1, if two jobs produce one file, jobs feed each other in a circle, a job takes over a week, the log is empty or names an unknown job, a line can't be understood, or the checklist would overwrite an input.

@@ -42,7 +42,7 @@ pub fn Timeline.verdict(self, plan: Plan, deadline: Deadline) -> Verdict {
   }
 }
 
-pub fn Verdict.is_missed(self) -> Bool { self is :late(_) | :stopped }
+pub fn Verdict.is_missed(self) -> Bool { self is not :done | :on_time(_) }
 
 pub fn Timeline.forecast(self, night: Night, plan: Plan, deadline: Deadline) -> Forecast {
   verdict = @verdict(plan, deadline)
