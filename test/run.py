@@ -53,12 +53,15 @@ def the_example():
     assert "INCOMPLETE" not in text and "rerun collect_direct_debits" not in text, text
 
 
-def a_large_night(name, count, uses, has_failed, keys, produces=lambda job: [job], repeat="safe"):
+def a_large_night(
+    name, count, uses, has_failed, keys, produces=lambda job: [job], repeat="safe", earlier=()
+):
     with open("jobs.csv", "w") as jobs, open("night.log", "w") as log:
         jobs.write("job,minutes,repeat,deadline,uses,produces\n")
         for job in range(count):
             files = ",".join(" ".join(f"f{file}" for file in of(job)) for of in (uses, produces))
             jobs.write(f"j{job},1,{repeat},{'08:30' if job % 100 == 99 else ''},{files}\n")
+            log.writelines(f"2027-01-07 00:30 j{job} {event}\n" for event in earlier)
             log.write(f"2027-01-07 01:00 j{job} {'failed' if has_failed(job) else 'ok'}\n")
     began = time.monotonic()
     text = checklist_after("jobs.csv", "night.log", keys, out="large.txt")
@@ -111,3 +114,17 @@ assert f"[ ] 2. rerun j1 {LABEL}" in in_place and "f49999, and a rerun doesn't" 
 
 unsafe = a_wide_night("unsafe", all_but_first(lambda job: [0]), lambda job: [job], repeat="unsafe")
 assert "[ ] 1. rerun j0 " in unsafe and f"- j49999 {LABEL}: unsafe to repeat, and not" in unsafe
+
+# Every job is unsafe and in doubt: it succeeded and failed, and the odd ones were then marked ok.
+doubts = a_large_night(
+    "doubts",
+    WIDE,
+    all_but_first(lambda job: [0]),
+    lambda job: job % 2 == 0,
+    "\rr2k" + DOWN + "cY3",
+    repeat="unsafe",
+    earlier=["started", "ok", "started", "failed"],
+)
+assert f"- j0 {LABEL}: unsafe to repeat, so last night's result is kept." in doubts
+assert doubts.count("It already succeeded at 00:30.") == WIDE
+assert doubts.count("It was marked ok at 01:00") == WIDE // 2
