@@ -39,10 +39,10 @@
 - A preview supposes that undecided causes are rerun and unanswered unsafe jobs confirmed. The lines at the top of the screen and the checklist suppose nothing.
 - A preview names a stale result only if the choice reaches it, through jobs that will be rerun or that ran last night. So a hold, or a rerun that waits behind one, names none, a result with two causes is named under both, and one that's to be replaced by yesterday's files isn't named. If the cause's own result is kept, its preview names only what goes stale through the failures that this lets be rerun.
 - A long name never pushes the label off the screen. A deadline's line wraps beside its label, a row of a list cuts the name short, and the panel below the list has the name in full.
-- A deadline, and `--start`, mean the first such time of day from the log's first event on, or from 12 hours before its last event if that's later. A job that finishes exactly at its deadline is on time.
+- A job that finishes exactly at its deadline is on time.
 - The top of the screen has three deadlines, with the missed ones first. One whose own job is replaced by yesterday's data says "not run", and is ranked as missed.
 - A file that no job produces is taken to be up to date, and the checklist names it. Names are compared exactly.
-- A job may use a file that it also produces. If any of its attempts succeeded on yesterday's data, that file is taken to hold it still, so no later attempt or rerun takes the label off, and the checklist says why. The checklist rolls nothing back. An attempt that failed is taken to have added nothing.
+- A job may use a file that it also produces. If any of its attempts succeeded on yesterday's data, that file is taken to hold it still, so no later attempt or rerun takes the label off, and the checklist says why and rolls nothing back. An attempt that failed is taken to have added nothing.
 - The program won't start, and exits with 1, if two jobs produce one file, jobs feed each other in a circle, a job takes over a week, the log is empty or names an unknown job, a line can't be understood, or the checklist would overwrite an input.
-- Nor will it start if the log's first and last events are 24 hours or more apart, or `--start` is before its last event. The message gives both dates and times, with seconds if they have any. Without `--start`, the clock isn't compared with the log.
+- Seconds count toward the limits on the log's length and on `--start`, and a refusal shows them if there are any. Without `--start`, the clock isn't compared with the log.
 - Only `w` writes the checklist, and it replaces an earlier one without asking. Decisions and confirmations aren't kept from one run to the next.

@@ -34,7 +34,7 @@ A deadline or `--start` is the first such time of day from the log's first event
 A log whose first and last events are 24 hours or more apart is refused, and so is a `--start` before its last event. The program then gives both dates and times, and exits with 1.
 
 ### Results in doubt
-If an unsafe job succeeded, and a later attempt failed or never ended, you're told of both before you confirm it. `k` goes on with that success. Its result is labeled as yesterday's data until it's rerun, since the log can't show what the later attempt left in its files.
+If an unsafe job succeeded, and a later attempt failed or never ended, you're told of both before you confirm it. `k` goes on with that success. Its result is labeled as yesterday's data until it's rerun on today's inputs, since the log can't show what the later attempt left in its files.
 
 If the log has a job's starts, but none between a failure and the `ok` after it, that job is shown as "marked ok after it failed". It counts as failed, and its result is labeled, as are those built on it. If the job really was rerun, add the missing `started` line to the log, between the failure and the `ok`.
 
@@ -68,7 +68,7 @@ That the jobs are sorted with their feeders first, and that a preview is for a c
 That the log covers less than 24 hours, and that `--start` isn't before its end. It refuses to start otherwise.
 
 ## What's only tested
-Reading the two files, judging from the log how each job ended, folding and ranking the causes, the previews' times and counts, refreshing the previews, listing the unsafe jobs, times of day and deadlines, the other keys, the screen, and the checklist's text and saving.
+Reading the two files, judging from the log how each job ended, folding and ranking the causes, the previews' times and counts, refreshing the previews, listing the unsafe jobs, times of day and deadlines, the warning that an unsafe job already succeeded, the other keys, the screen, and the checklist's text and saving.
 
 Most of that is tested on generated nights of seven jobs, as well as on fixed cases. The jobs have several files each, and deadlines. The logs have skips, second attempts, repeated lines, and jobs that never ended, ran early or were marked ok. A generated operator chooses, confirms, keeps results and changes her mind.
 
