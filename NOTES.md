@@ -1,9 +1,10 @@
 # Notes
 
 ## Open questions about the spec
-- **Does a rerun clear a file that another job updated in place, from a result in doubt?** Here it doesn't. That job succeeded after its feeder failed, so its file is taken to hold yesterday's data still. Only the doubtful job's own label comes off.
-- **Does an `ok` in doubt count as an unsafe job's success, if the job is started again and fails?** Here it does, since it may have been real. She's told that it was marked ok and may have succeeded, and `k` keeps it.
-- **What if a job that was marked ok fails again, with no `started`?** Here it wasn't started again, so it's still marked ok, with a labeled result, and both failures' messages are given.
+- **Is a step still done while the job that feeds it waits to be done again?** Here it is, and it's shown as stale. That job is unconfirmed or stopped, so its file isn't yet to be replaced. The step has to be done again as soon as that job is scheduled.
+- **Does a rerun take the label off a file that its job updates in place, after that file was restored?** Here it doesn't, since the rerun reads yesterday's copy. If the restore wasn't marked done, it isn't labeled.
+- **What does a deadline say once its own job's restore is done?** Here it still says "not run", and is ranked as missed.
+- **What if two copies of the program have one record open?** Here the first to save keeps it. The other's saves fail, and its screen says so.
 
 ## Rules that must always hold
 1. A job marked unsafe to repeat is never scheduled without a separate confirmation.
@@ -13,8 +14,11 @@
 5. Nothing runs on the output of a job that's held, undecided or waiting for a confirmation.
 6. Before a choice is made, its preview names the results that it would make stale. A stale result is either rebuilt or labeled.
 7. No confirmation outlasts a change to a choice or an answer before it.
-8. She's never asked to confirm an unsafe job without being told that it already succeeded that night, if the log says so.
+8. She's never asked to confirm an unsafe job without being told that it already succeeded, if the log or a mark says so.
 9. A result in doubt is labeled until it's rebuilt, and so is everything built on it.
+10. A confirmation is good for one run. An unsafe job that has a mark is never scheduled again without a new one.
+11. No step counts as done if a file that it read has since been replaced, or is to be, unless she keeps its result.
+12. Resuming never loses a mark or a label, unless she was told that the save failed.
 
 ## Other rules
 - Events are taken in order of time, and ties in order of their lines. So a job is taken to have run early if its start is listed before its feeder's `ok` of the same time.
@@ -22,20 +26,20 @@
 - A job's last attempt counts. A skip doesn't undo an earlier attempt.
 - An ending with no `started` of its own is an attempt that began as it ended. But a second `ok` belongs to the attempt before it, if that has a `started` or ended at the same time. The jobs that it feeds are judged by the later `ok`.
 - A job counts as failed if it failed, was skipped, never ended, isn't in the log, was marked ok, or began before a job that feeds it had succeeded or been marked ok. The last two kinds have a result, which is labeled as yesterday's data.
-- An `ok` is a mark, and in doubt, if the job has a `started` anywhere in the log but none between a failure and that `ok`. Repeating it changes nothing. Until the job's next `started` its result is in doubt, and it's described as marked ok after it failed, with the failure's message.
-- Any other `ok` is trusted. So in a log with no starts, neither a mark nor a long job that began before its feeder ended is noticed.
-- If an unsafe job succeeded, and its last attempt then failed or never ended, it counts as failed and has a result in doubt, which `k` keeps. Its panels, its dialog and its entry on the checklist give its latest success and its last attempt.
-- A result in doubt is labeled as yesterday's data. A rerun on today's inputs takes that label off, even from a file that the job updates in place.
+- An `ok` is taken to be marked by hand, and is in doubt, if the job has a `started` anywhere in the log but none between a failure and that `ok`. Repeating it changes nothing. Until the job's next `started` its result is in doubt, and it's described as marked ok after it failed, with the failure's message. If it fails again with no `started`, it's still marked ok, and both messages are given.
+- Any other `ok` is trusted. So in a log with no starts, neither an `ok` by hand nor a long job that began before its feeder ended is noticed.
+- If an unsafe job succeeded, and its last attempt then failed or never ended, it counts as failed and has a result in doubt, which `k` keeps. Its panels, its dialog and its entry on the checklist give its latest success and its last attempt. An `ok` in doubt counts as such a success, and she's told that the job may have succeeded.
+- A result in doubt is labeled as yesterday's data. A rerun on today's inputs takes that label off, even from a file that the job updates in place. It stays on a file that another job updated in place from that result.
 - The panels and the dialog of any unsafe job that succeeded or was marked ok give the time, and say that a rerun would do its work a second time.
 - A job that succeeded after its feeder failed is taken to have read yesterday's file, so its result is labeled until it's rebuilt.
-- A failure is a cause if all of the jobs that feed it succeeded. A knock-on failure with several causes is shown under each, and a choice made on its row is made for that cause.
+- Last night's failure is a cause if all of the jobs that feed it succeeded. A knock-on failure with several causes is shown under each, and a choice made on its row is made for that cause.
 - Causes with the same first deadline, or none, are in order of how many failures they explain.
 - No choice is made by default. An undecided cause stops the jobs after it, as a hold does, and the checklist is marked INCOMPLETE while a cause is undecided or a job unconfirmed.
 - Yesterday's data means putting yesterday's copies of the cause's files in place, which is taken to need no time. Successful jobs that use them are run again, since the failure may have left a partial file.
 - A restored or kept file doesn't wait for the reruns before it, so neither do the jobs that use it. A kept file does wait behind a hold.
 - Any number of jobs can run at once. Each starts as soon as the jobs that feed it have finished.
 - An unsafe job needs a confirmation even if it never started, since a log can miss a start.
-- An unsafe job is asked about once nothing before it is stopped. A change to a choice or an answer before it withdraws its own answer, whether that was to confirm or to keep. Making the same choice again withdraws nothing.
+- An unsafe job is asked about once nothing before it is stopped. A change to a choice or an answer before it withdraws its own answer, whether that was to confirm or to keep. Making the same choice again withdraws nothing, and nor does using a confirmation.
 - A preview supposes that undecided causes are rerun and unanswered unsafe jobs confirmed. The lines at the top of the screen and the checklist suppose nothing.
 - A preview names a stale result only if the choice reaches it, through jobs that will be rerun or that ran last night. So a hold, or a rerun that waits behind one, names none, a result with two causes is named under both, and one that's to be replaced by yesterday's files isn't named. If the cause's own result is kept, its preview names only what goes stale through the failures that this lets be rerun.
 - A long name never pushes the label off the screen. A deadline's line wraps beside its label, a row of a list cuts the name short, and the panel below the list has the name in full.
@@ -45,4 +49,25 @@
 - A job may use a file that it also produces. If any of its attempts succeeded on yesterday's data, that file is taken to hold it still, so no later attempt or rerun takes the label off, and the checklist says why and rolls nothing back. An attempt that failed is taken to have added nothing.
 - The program won't start, and exits with 1, if two jobs produce one file, jobs feed each other in a circle, a job takes over a week, the log is empty or names an unknown job, a line can't be understood, or the checklist would overwrite an input.
 - Seconds count toward the limits on the log's length and on `--start`, and a refusal shows them if there are any. Without `--start`, the clock isn't compared with the log.
-- Only `w` writes the checklist, and it replaces an earlier one without asking. Decisions and confirmations aren't kept from one run to the next.
+- Only `w` writes the checklist, and it replaces an earlier one without asking.
+
+### This morning's marks
+- A restore can be marked done or failed, but not started, and it comes after no step. A running step can only be marked done or failed.
+- Only the screen says whether a step is ready or what it waits for. The saved checklist has the rest, with the marks.
+- Steps are listed in the order that they'd start in if none had been marked.
+- A running step ends its minutes after its mark. Past that it's overdue, and is taken to end now.
+- A step that's marked failed is a cause from then on, and the failures after it fold under it. Its choice, its answer and the answers after it are withdrawn.
+- This morning's runs count as last night's do. So an unsafe job that fails after a success has a result in doubt. A restore that's done leaves it no result to keep, though she's still told of the success.
+- A done step has to be done again if a job that feeds it is to be rerun or restored, is running, or has been marked done since. So does one whose feeder has been marked failed since, unless that feeder's result is kept. If she goes back to her earlier choice, it's done as before.
+- A hold, an undecided cause or an unconfirmed job stops every step after it that isn't done or running, even beyond one that is. A held cause's own restore stays done.
+- A cause whose rerun is done takes no more choices, unless that rerun has to be done again. A hold that's made then can always be lifted.
+- While a step is running, no choice or answer can be changed for it or for a job that it depends on.
+- A result that was made this morning and is kept isn't listed among the steps, but its deadline gives the time when it was done.
+- A preview doesn't name a result that's stale only because of steps that are already done.
+- `u` stops at her last choice or answer that changed something, even one from before she resumed. Taking back a failure brings back the job's choice, but no answer.
+
+### The record
+- It's first written at her first choice. A save that failed is tried again at her next change, and at `w`.
+- The inputs are the same if both files have the same bytes, and the time zone puts the log's start at the same moment. An empty file is a damaged record.
+- Resuming withdraws each unused confirmation as `u` does, so the answers after it go too.
+- Without `--start`, the clock isn't compared with the marks.
