@@ -29,6 +29,8 @@ pub type App {
   pub readonly previews: List<Frozen<Preview>> = [],
   pub readonly unsafe_jobs: List<JobId> = [],
   pub readonly selected_unsafe: Size = 0,
+  // A position in the plan's order.
+  pub readonly selected_step: Size = 0,
   pub readonly dialog: Dialog? = none,
   pub readonly notice: Notice? = none,
   pub readonly has_unsaved_changes: Bool = false,
@@ -133,6 +135,17 @@ fn App.answer(edit self, job: JobId, answer: Answer) {
   var decisions = copy @decisions
   decisions.answer(job, answer, @night.downstream(job))
   @replan(decisions)
+}
+
+// Returns the job of the checklist's selected step, which is the last if the list has shrunk.
+pub fn App.selected_job(self) -> JobId? { @plan.order.get(@selected_step) else @plan.order.last() }
+
+// Returns false if there's no step so far from the selected one.
+pub fn App.move_selection(edit self, steps: Int) -> Bool {
+  position = min(@selected_step, @plan.order.size - 1) + steps
+  if not (0 <= position < @plan.order.size) { return false }
+  @selected_step = position
+  true
 }
 
 pub fn App.ask_to_quit(edit self) { @dialog = :quit }

@@ -8,26 +8,43 @@ import ./plan { Plan }
 
 const indent = "       "
 
+// `job` is that of the step which begins on this line.
+pub data Line { text: Text, job: JobId? = none }
+
 pub fn lines(night: Night, plan: Plan, timeline: Timeline) -> List<Text> {
-  var out = introduction(night, plan, timeline)
+  linked_lines(night, plan, timeline).map(line => line.text)
+}
+
+pub fn linked_lines(night: Night, plan: Plan, timeline: Timeline) -> List<Line> {
+  var out = plain(introduction(night, plan, timeline))
   deadlines = night.deadlines.map(deadline => {
     "  {timeline.forecast(night, plan, deadline).labeled_text()}"
   })
 
-  add_section(edit out, "DEADLINES", deadlines)
+  add_section(edit out, "DEADLINES", plain(deadlines))
   add_section(edit out, "STEPS, IN ORDER", steps(night, plan, timeline))
-  add_section(edit out, "NOT TO BE RUN", not_run(night, plan, timeline))
-  add_section(edit out, "TAKEN TO BE UP TO DATE, SINCE NO JOB PRODUCES THEM", outside_files(night))
+  add_section(edit out, "NOT TO BE RUN", plain(not_run(night, plan, timeline)))
+  add_section(
+    edit out,
+    "TAKEN TO BE UP TO DATE, SINCE NO JOB PRODUCES THEM",
+    plain(outside_files(night)),
+  )
 
   // Names and messages come from files, and this text may be printed on a terminal.
-  out.map(line => printf.replace_control_chars(line))
+  for edit line in out { line.text = printf.replace_control_chars(line.text) }
+  out
 }
 
-fn add_section(edit out: List<Text>, title: Str, body: [Text]) {
+fn plain(take texts: List<Text>) -> List<Line> {
+  var out = List<Line>()
+  for text in take texts { out.push(Line { text }) }
+  out
+}
+
+fn add_section(edit out: List<Line>, title: Str, take body: List<Line>) {
   if body.is_empty() { return }
-  out.push("")
-  out.push(title)
-  out.extend(body)
+  out.append(plain(["", title]))
+  out.append(body)
 }
 
 fn introduction(night: Night, plan: Plan, timeline: Timeline) -> List<Text> {
@@ -46,29 +63,32 @@ fn introduction(night: Night, plan: Plan, timeline: Timeline) -> List<Text> {
   out
 }
 
-fn steps(night: Night, plan: Plan, timeline: Timeline) -> List<Text> {
-  var out = List<Text>(), numbers = Map<JobId, Int>(), replaced = Set<Text>()
+fn steps(night: Night, plan: Plan, timeline: Timeline) -> List<Line> {
+  var out = List<Line>(), numbers = Map<JobId, Int>(), replaced = Set<Text>()
   for position, id in plan.order {
     numbers[id] = position + 1
-    step = plan.steps[id]
-    start = timeline.format(timeline.after(step.start))
-    heading = "[ ] {position + 1}. {step.action.name} {labeled_name(night, plan, id)}"
-    if step.action is :restore {
-      out.push("{heading}  {start}")
-      out.push(indent + restore_instruction(night.jobs[id].produces))
-    } else {
-      out.push("{heading}  {start}-{timeline.format(timeline.after(step.finish))}")
-      earlier = night.jobs[id].feeders.filter_map(feeder => numbers.get(feeder)).sorted()
-      if not earlier.is_empty() {
-        out.push("{indent}After {earlier.map(n => "{n}").join(", ")}.")
-      }
-    }
-
-    for warning in warnings(night, plan, timeline, id, replaced) { out.push(indent + warning) }
+    out.push(Line { text: heading(night, plan, timeline, id, position + 1), job: id })
+    notes = instructions(night, plan, id, numbers) + warnings(night, plan, timeline, id, replaced)
+    for note in notes { out.push(Line { text: indent + note }) }
     replaced.extend(night.jobs[id].produces)
   }
 
   out
+}
+
+fn heading(night: Night, plan: Plan, timeline: Timeline, id: JobId, number: Int) -> Text {
+  step = plan.steps[id]
+  title = "{number}. {step.action.name} {labeled_name(night, plan, id)}"
+  start = timeline.format(timeline.after(step.start))
+  if step.action is :restore { return "[ ] {title}  {start}" }
+  "[ ] {title}  {start}-{timeline.format(timeline.after(step.finish))}"
+}
+
+// `numbers` has those of the steps so far.
+fn instructions(night: Night, plan: Plan, id: JobId, numbers: Map<JobId, Int>) -> List<Text> {
+  if plan.steps[id].action is :restore { return [restore_instruction(night.jobs[id].produces)] }
+  earlier = night.jobs[id].feeders.filter_map(feeder => numbers.get(feeder)).sorted()
+  if earlier.is_empty() { [] } else { ["After {earlier.map(n => "{n}").join(", ")}."] }
 }
 
 fn restore_instruction(files: [Text]) -> Text {

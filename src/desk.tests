@@ -10,6 +10,7 @@ pub type Desk {
   pub readonly saved: Text = "",
   session: ui.Session,
   screen: Text = "",
+  highlighted: Text = "",
 }
 
 // By default the screen is large enough for everything to be in sight, and for no line to wrap.
@@ -28,7 +29,13 @@ pub fn Desk.press(edit self, keys: Str) -> List<Text> {
   })
 
   @screen = frame.text()
+  @highlighted = ui.highlighted_text(frame)
   squeezed(@screen.replace("│", "").lines())
+}
+
+// Returns the line of the step that's selected on the screen.
+pub fn Desk.selection(self) -> Text {
+  squeezed(@highlighted.lines()).first_where(line => line.starts_with("[")) else ""
 }
 
 // Returns as one line the text in the panel or dialog whose title begins so, and none from around

@@ -81,6 +81,12 @@ pub fn Plan.new(night: Night, decisions: Decisions) -> Plan {
 // Returns the minutes until all of the reruns have finished.
 pub fn Plan.minutes(self) -> Int { @steps.map(step => step.finish).max() else 0 }
 
+// Returns the steps that have to be done before this one can be.
+pub fn Plan.awaited(self, night: Night, id: JobId) -> List<JobId> {
+  if @steps[id].action is not :rerun { return [] }
+  night.jobs[id].feeders.filter(feeder => @steps[feeder].action.rewrites)
+}
+
 pub fn Plan.would_read_yesterday(self, night: Night, id: JobId) -> Bool {
   night.jobs[id].feeders.any(feeder => @steps[feeder].is_on_yesterday) or @has_old_update(night, id)
 }

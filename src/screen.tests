@@ -8,7 +8,7 @@ import ./generated { Model, SampleNight, number_of, read_night }
 import ./history
 import ./jobs { JobId }
 import ./preview { Preview }
-import ./samples { six_o_clock }
+import ./samples { id_of, six_o_clock }
 
 const label = "[YESTERDAY'S DATA]"
 
@@ -39,7 +39,18 @@ test "every page shows what has been worked out" (samples: SampleNight, presses:
   checklist_page = desk.press("3w")
   expect desk.saved
     == checklist.lines(desk.app.night, desk.app.plan, six_o_clock()).join("\n") + "\n"
-  expect checklist_page.join("\n").contains(squeezed(desk.saved.lines()).join("\n"))
+  expect checklist_page.join("\n").contains(with_readiness(desk).join("\n"))
+}
+
+// Returns the saved checklist's lines, and what the screen adds to each step.
+fn with_readiness(desk: Desk) -> List<Text> {
+  (night, order) = (desk.app.night, desk.app.plan.order)
+  squeezed(desk.saved.lines()).map(line => {
+    ["[", "]", _, work, name, ..] = line.words().list() else return line
+    feeders = night.jobs[id_of(night, name)].feeders.filter(feeder => order.has(feeder))
+    if work == "restore" or feeders.is_empty() { return "{line} ready" }
+    "{line} waits for {night.names(feeders)}"
+  })
 }
 
 fn labeled(app: App, job: JobId, text: Str) -> Text {

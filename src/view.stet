@@ -2,9 +2,10 @@
 import extra/term_ui as ui
 import ./app { App, Notice, Page }
 import ./checklist
+import ./checklist_view
 import ./confirm_view
 import ./label_view
-import ./outlook { Timeline, yesterday_label }
+import ./outlook { Timeline }
 import ./queue_view
 import ./styles
 
@@ -24,7 +25,7 @@ pub fn show(edit app: App, timeline: Timeline, save: fn(Str) -> Notice) {
   match app.page {
     :causes => queue_view.show(edit app, timeline)
     :unsafe => confirm_view.show(edit app, timeline)
-    :checklist => checklist_page(app, timeline)
+    :checklist => checklist_view.show(edit app, timeline)
   }
 
   if ui.is_pressed(:char('w'), help: "write checklist") {
@@ -71,15 +72,6 @@ fn page_tabs(edit app: App) {
   if ui.is_pressed(:char('1')) { app.page = :causes }
   if ui.is_pressed(:char('2')) { app.page = :unsafe }
   if ui.is_pressed(:char('3')) { app.page = :checklist }
-}
-
-fn checklist_page(app: App, timeline: Timeline) {
-  lines = checklist.lines(app.night, app.plan, timeline)
-  ui.separator()
-  ui.scroll_list("checklist", lines.size, at => {
-    line = lines[at]
-    ui.text(line, if line.contains(yesterday_label) { styles.caution } else { styles.plain })
-  })
 }
 
 fn header(app: App, timeline: Timeline) {

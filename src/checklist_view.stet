@@ -1,0 +1,48 @@
+// The checklist's page, on which she selects a step.
+import extra/term_ui as ui
+import extra/tui { Style }
+import ./app { App }
+import ./checklist { Line }
+import ./jobs { JobId }
+import ./outlook { Timeline, yesterday_label }
+import ./styles
+
+const list_name = "checklist"
+
+pub fn show(edit app: App, timeline: Timeline) {
+  lines = checklist.linked_lines(app.night, app.plan, timeline)
+  ui.separator()
+  ui.scroll_list(list_name, lines.size, at => show_line(app, lines[at]))
+
+  // Beyond the first or the last step, an arrow goes on to the list and scrolls it.
+  ui.intercept_keys(event => {
+    has_moved = app.dialog is none and match event {
+      :key(:up, :plain) => app.move_selection(-1)
+      :key(:down, :plain) => app.move_selection(1)
+      else => false
+    }
+
+    if has_moved { scroll_to_selection(app, lines) }
+    has_moved
+  })
+}
+
+fn show_line(app: App, line: Line) {
+  style = if line.text.contains(yesterday_label) { styles.caution } else { styles.plain }
+  job = line.job else return ui.text(line.text, style)
+  ui.text(line.text + readiness(app, job), Style { ..style, reverse: app.selected_job() == job })
+}
+
+fn readiness(app: App, job: JobId) -> Text {
+  awaited = app.plan.awaited(app.night, job)
+  if awaited.is_empty() { "  ready" } else { "  waits for {app.night.names(awaited)}" }
+}
+
+fn scroll_to_selection(app: App, lines: [Line]) {
+  job = app.selected_job() else return
+  at = lines.find_where(line => line.job == job) else panic("each step has a line")
+  (first, end) = ui.visible_items(list_name)
+
+  // The first and the last of those may be only partly in view.
+  if at <= first or at >= end - 1 { ui.scroll_to(list_name, at) }
+}

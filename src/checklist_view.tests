@@ -1,0 +1,46 @@
+import ./desk { Desk }
+import ./samples { example_night }
+
+const up = "\x1b[A"
+const down = "\x1b[B"
+
+// The example's first cause is rerun, on a screen of 80 by 24.
+fn on_checklist() -> Desk {
+  var desk = Desk.new(example_night(), 80, 24)
+  _ = desk.press("r3")
+  desk
+}
+
+test "a step says that it's ready, or what it waits for" {
+  var desk = on_checklist()
+  expect desk.selection() == "[ ] 1. rerun extract_policies 06:00-06:55 ready"
+  _ = desk.press(down)
+  expect desk.selection() == "[ ] 2. rerun validate_policies 06:55-07:05 waits for extract_policies"
+}
+
+test "the arrows go through every step, keep it in sight, and then scroll to the ends" {
+  var desk = on_checklist()
+  count = desk.app.plan.order.size
+  for number in 2..=count {
+    _ = desk.press(down)
+    expect desk.selection().starts_with("[ ] {number}. ")
+  }
+
+  expect desk.press(down.repeat(100)).any(line => line.starts_with("broker_sales.csv"))
+  for number in reverse 1..count {
+    _ = desk.press(up)
+    expect desk.selection().starts_with("[ ] {number}. ")
+  }
+
+  expect desk.press(up.repeat(20)).any(line => line.starts_with("RECOVERY CHECKLIST"))
+}
+
+test "the selection stays put behind a dialog, and on the list when that shrinks" {
+  var desk = on_checklist()
+  _ = desk.press("q{down}\x1b")
+  expect desk.selection().starts_with("[ ] 1. ")
+  _ = desk.press("{down.repeat(5)}1h{down}{down}{down}{down}r3")
+  expect desk.app.selected_job() == desk.app.plan.order.last() and desk.app.plan.order.size == 2
+  _ = desk.press(up)
+  expect desk.selection().starts_with("[ ] 1. ")
+}
