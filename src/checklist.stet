@@ -155,7 +155,7 @@ fn not_run(night: Night, plan: Plan, timeline: Timeline) -> List<Text> {
 // Returns none for a job that's among the steps, or that has nothing wrong with it.
 fn reason_not_run(night: Night, plan: Plan, id: JobId) -> Text? {
   match plan.steps[id].action {
-    :rerun | :restore => none
+    :rerun | :done | :restore | :restored => none
     :leave => if plan.steps[id].is_on_yesterday { "its inputs stay as they are" } else { none }
     :keep => "unsafe to repeat, so last night's result is kept"
     :hold => "held"

@@ -1,7 +1,8 @@
-// What happened last night, and which failures caused the others.
+// What happened last night and has been marked since, and which failures caused the others.
 import graph { Graph }
 import zone { Zone }
 import ./jobs { Catalog, Job, JobId, are_linked }
+import ./morning { Mark, Morning, Progress }
 import ./run_log { Run, RunLog }
 
 pub data Deadline { job: JobId, due: Moment }
@@ -12,6 +13,7 @@ pub type Night {
   pub readonly began: Moment,
   // Earliest first.
   pub readonly deadlines: List<Deadline>,
+  pub readonly morning: Morning,
   // Leads from each job to the jobs that it feeds.
   consumers: Graph,
 }
@@ -39,22 +41,34 @@ pub fn Night.new(catalog: Catalog, log: RunLog, local: Zone) -> Night {
     runs: log.runs,
     began: log.began,
     deadlines,
+    morning: Morning.new(),
     consumers: feeders.reversed(),
   }
 }
 
+pub fn Night.add_mark(edit self, mark: Mark) { @morning.add(mark) }
+
+pub fn Night.progress(self, id: JobId) -> Progress { @morning.progress(id) }
+
 // Any outcome but a success counts, since each leaves the job without a result for today.
 pub fn Night.has_failed(self, id: JobId) -> Bool { @runs[id].outcome is not :succeeded }
 
+// It failed, and no step has made up for that yet.
+pub fn Night.is_still_failed(self, id: JobId) -> Bool {
+  @has_failed(id) and @progress(id).done is none
+}
+
 // A job that ran early or is in doubt counts as failed, but it did leave a result that others may
-// have used.
+// have used. A restore leaves it with none.
 pub fn Night.has_result(self, id: JobId) -> Bool {
+  if @progress(id).done is some(mark) { return mark.work is :rerun }
   @runs[id].outcome is :succeeded | :ran_early or @is_in_doubt(id)
 }
 
 // The log can't show what's in the job's files. Either it was marked ok, or it's unsafe and has an
 // ok from before a last attempt that didn't succeed.
 pub fn Night.is_in_doubt(self, id: JobId) -> Bool {
+  if @progress(id).done is not none { return false }
   run = @runs[id]
   has_ok = run.succeeded_at is not none or run.marked_ok_at is not none
   run.outcome is :marked_ok

@@ -15,6 +15,9 @@ pub type Verdict =
   | replaced
   | on_time(finish: Moment)
   | late(finish: Moment)
+  // This morning's result stands.
+  | done_on_time(finish: Moment)
+  | done_late(finish: Moment)
   // The job is held, or waits for something, so it has no finish time.
   | stopped
 
@@ -31,26 +34,29 @@ pub fn Timeline.format(self, at: Moment) -> Text {
   if days == 0 { clock } else { "{clock} ({if days > 0 { "+" } else { "" }}{days}d)" }
 }
 
-pub fn Timeline.verdict(self, plan: Plan, deadline: Deadline) -> Verdict {
+pub fn Timeline.verdict(self, night: Night, plan: Plan, deadline: Deadline) -> Verdict {
   step = plan.steps[deadline.job]
   finish = @after(step.finish)
   match step.action {
-    :leave | :keep => :done
-    :restore => :replaced
+    :leave | :keep | :done => {
+      at = night.progress(deadline.job).succeeded_at else return :done
+      if at > deadline.due { :done_late(at) } else { :done_on_time(at) }
+    }
+    :restore | :restored => :replaced
     :rerun => if finish > deadline.due { :late(finish) } else { :on_time(finish) }
     :hold | :undecided | :unconfirmed | :blocked => :stopped
   }
 }
 
-pub fn Verdict.is_missed(self) -> Bool { self is not :done | :on_time(_) }
+pub fn Verdict.is_missed(self) -> Bool { self is not :done | :on_time(_) | :done_on_time(_) }
 
 pub fn Timeline.forecast(self, night: Night, plan: Plan, deadline: Deadline) -> Forecast {
-  verdict = @verdict(plan, deadline)
+  verdict = @verdict(night, plan, deadline)
   outlook: Text = match verdict {
     :done => "done last night"
     :replaced => "not run"
-    :on_time(finish) => "{@format(finish)}, {span(deadline.due - finish)} to spare"
-    :late(finish) => "{@format(finish)}, LATE by {span(finish - deadline.due)}"
+    :on_time(finish) | :late(finish) => @margin(finish, deadline.due)
+    :done_on_time(finish) | :done_late(finish) => "done {@margin(finish, deadline.due)}"
     :stopped => "NOT SCHEDULED"
   }
 
@@ -59,6 +65,11 @@ pub fn Timeline.forecast(self, night: Night, plan: Plan, deadline: Deadline) -> 
     text: "{night.jobs[deadline.job].name}, due {@format(deadline.due)}: {outlook}",
     is_on_yesterday: plan.steps[deadline.job].is_on_yesterday,
   }
+}
+
+fn Timeline.margin(self, finish: Moment, due: Moment) -> Text {
+  if finish > due { return "{@format(finish)}, LATE by {span(finish - due)}" }
+  "{@format(finish)}, {span(due - finish)} to spare"
 }
 
 pub fn Forecast.labeled_text(self) -> Text {

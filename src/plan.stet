@@ -1,42 +1,51 @@
 // What the operator's decisions mean for every job.
 import ./decisions { Decisions }
 import ./jobs { JobId }
+import ./morning { Work }
 import ./night { Night }
 import ./plan_rules { keeps_rules, passes_labels_on }
 
-// `rewrites` is whether the job's files will change, and `blocks` is whether the jobs that use them
-// have to wait.
-pub table Action | rewrites: Bool | blocks: Bool {
-  // It succeeded, and its inputs won't change.
-  leave          | false          | false
-  rerun          | true           | false
-  // Yesterday's copies of its files are put in their place.
-  restore        | true           | false
-  // It's unsafe to repeat, so last night's result stands although its inputs change.
-  keep           | false          | false
-  hold           | false          | true
-  undecided      | false          | true
-  unconfirmed    | false          | true
-  // A job that feeds it is blocking.
-  blocked        | false          | true
+// `work` is what the job's step on the checklist is, if it has one. `rewrites` is whether the job's
+// files will change, and `blocks` is whether it's stopped.
+pub table Action | work: Work? | rewrites: Bool | blocks: Bool {
+  // It succeeded last night, and its inputs won't change.
+  leave          | none        | false          | false
+  rerun          | :rerun      | true           | false
+  // It was rerun this morning, and its inputs won't change.
+  done           | :rerun      | false          | false
+  // Yesterday's copies of its files are to be put in their place, or have been.
+  restore        | :restore    | true           | false
+  restored       | :restore    | false          | false
+  // It's unsafe to repeat, so its result stands although its inputs change.
+  keep           | none        | false          | false
+  hold           | none        | false          | true
+  undecided      | none        | false          | true
+  unconfirmed    | none        | false          | true
+  // A job before it is stopped.
+  blocked        | none        | false          | true
 }
 
 pub data Step {
   action: Action,
-  // In minutes from the start of the recovery. They're 0 unless it's a rerun.
+  // The job that those after this one have to wait for. A step that's done isn't stopped itself,
+  // but it passes on a hold of its own, or one from before it.
+  stopped_by: JobId?,
+  // In minutes from the start. They're 0 unless it's a rerun that isn't done.
   start: Int,
   finish: Int,
-  // Last night's result was built, however indirectly, on a file that wasn't yet today's.
+  // When it would start if no step had been marked, which gives it a place that no mark changes.
+  turn: Int,
+  // The files that it has now were built, however indirectly, on one that wasn't today's.
   was_on_yesterday: Bool,
   // The result that there will be after the recovery is built on yesterday's data, or is in doubt.
   // A doubt isn't part of `was_on_yesterday`, since a rerun ends it even in a file that's updated
   // in place.
   is_on_yesterday: Bool,
-  // Last night's result was built, however indirectly, on a file that will now change.
+  // The result that it has now was built, however indirectly, on a file that has changed or will.
   is_stale: Bool,
 }
 
-// `steps` has an item for each job. `order` lists the restores and reruns as they're to be done.
+// `steps` has an item for each job. `order` lists the restores and reruns, done or not.
 pub type Plan { pub readonly steps: List<Step>, pub readonly order: List<JobId> }
 
 pub fn Plan.new(night: Night, decisions: Decisions) -> Plan {
@@ -46,7 +55,7 @@ pub fn Plan.new(night: Night, decisions: Decisions) -> Plan {
 
   // The order has each restore and rerun, and nothing else, once.
   claim every id, step in result.steps {
-    result.order.has(id) == (step.action is :rerun | :restore)
+    result.order.has(id) == (step.action is :rerun | :done | :restore | :restored)
   }
 
   claim every at, id in result.order {
@@ -56,7 +65,8 @@ pub fn Plan.new(night: Night, decisions: Decisions) -> Plan {
   // No rerun is listed before a job that feeds it.
   claim every at, id in result.order {
     every later in at..result.order.size {
-      not (result.steps[id].action is :rerun and night.jobs[id].feeders.has(result.order[later]))
+      not (result.steps[id].action is :rerun | :done
+        and night.jobs[id].feeders.has(result.order[later]))
     }
   }
 
@@ -70,7 +80,7 @@ pub fn Plan.new(night: Night, decisions: Decisions) -> Plan {
   // A feeder starts no later than the rerun that it feeds, which is why sorting puts it first.
   prove every id, step in steps {
     every feeder in night.jobs[id].feeders {
-      step.action is not :rerun or steps[feeder].start <= step.start
+      step.action.work is not some(:rerun) or steps[feeder].turn <= step.turn
     }
   }
 
@@ -91,7 +101,7 @@ pub fn Plan.would_read_yesterday(self, night: Night, id: JobId) -> Bool {
   night.jobs[id].feeders.any(feeder => @steps[feeder].is_on_yesterday) or @has_old_update(night, id)
 }
 
-// Last night the job put yesterday's data into a file that it updates in place.
+// The job has put yesterday's data into a file that it updates in place.
 pub fn Plan.has_old_update(self, night: Night, id: JobId) -> Bool {
   @steps[id].was_on_yesterday and not night.jobs[id].updated_files().is_empty()
 }
@@ -119,51 +129,105 @@ fn next_step(night: Night, decisions: Decisions, earlier: [Step], id: JobId) -> 
   was_on_yesterday = read_old_file(night, earlier, id)
   Step {
     action,
+    stopped_by: stopper(night, decisions, earlier, id, action),
     start,
     finish: if action is :rerun { start + job.minutes } else { 0 },
+    turn: if action.work is some(:rerun) { turn_after(night, earlier, job.feeders) } else { 0 },
     was_on_yesterday,
     is_on_yesterday: match action {
-      :restore => true
+      :restore | :restored => true
       :rerun => job.feeders.any(feeder => earlier[feeder].is_on_yesterday)
         or (was_on_yesterday and not job.updated_files().is_empty())
-      :leave | :keep | :hold | :undecided | :unconfirmed | :blocked =>
+      :leave | :done | :keep | :hold | :undecided | :unconfirmed | :blocked =>
         was_on_yesterday or night.is_in_doubt(id)
     },
-    is_stale: night.has_result(id)
-      and job.feeders.any(feeder => earlier[feeder].action.rewrites or earlier[feeder].is_stale),
+    is_stale: night.has_result(id) and job.feeders.any(feeder => {
+      changes_for(night, earlier, feeder, id) or earlier[feeder].is_stale
+    }),
   }
+}
+
+// Returns whether the feeder's files will be replaced, or have been since the job's result was
+// made.
+pub fn changes_for(night: Night, steps: [Step], feeder: JobId, id: JobId) -> Bool {
+  steps[feeder].action.rewrites or night.morning.has_replaced(feeder, id)
 }
 
 // Only the last attempt counts, except in a file that's updated in place, which holds the work of
 // every attempt that succeeded.
 fn read_old_file(night: Night, earlier: [Step], id: JobId) -> Bool {
   (job, run) = (night.jobs[id], night.runs[id])
-  has_old_feeder =
-    job.feeders.any(feeder => night.has_failed(feeder) or earlier[feeder].was_on_yesterday)
+
+  // A file is only ever replaced because it wasn't today's.
+  has_old_feeder = job.feeders.any(feeder => {
+    night.is_still_failed(feeder)
+      or earlier[feeder].was_on_yesterday
+      or night.morning.has_replaced(feeder, id)
+  })
+
+  if night.progress(id).done is some(mark) {
+    return mark.work is :restore or mark.is_on_yesterday or has_old_feeder
+  }
+
   if night.has_result(id) and (run.outcome is :ran_early or has_old_feeder) { return true }
   timing = run.first_success else return false
   (timing is :early or has_old_feeder) and not job.updated_files().is_empty()
 }
 
 fn action_for(night: Night, decisions: Decisions, earlier: [Step], id: JobId) -> Action {
+  (job, progress) = (night.jobs[id], night.progress(id))
+  has_new_input = job.feeders.any(feeder => changes_for(night, earlier, feeder, id))
+  if progress.has_done(:rerun) and not has_new_input { return :done }
   if night.is_cause(id) {
     match decisions.choices.get(id) else return :undecided {
-      :hold => return :hold
-      :yesterday => return :restore
+      :hold => return if progress.has_done(:restore) { :restored } else { :hold }
+      :yesterday => return if progress.has_done(:restore) { :restored } else { :restore }
       :rerun => {}
     }
   }
 
-  job = night.jobs[id]
-  if job.feeders.any(feeder => earlier[feeder].action.blocks) { return :blocked }
-  has_new_input = job.feeders.any(feeder => earlier[feeder].action.rewrites)
-  if not night.has_failed(id) and not has_new_input { return :leave }
+  if job.feeders.any(feeder => earlier[feeder].stopped_by is not none) { return :blocked }
+  if not night.has_failed(id) and progress.done is none and not has_new_input { return :leave }
   if not job.is_unsafe { return :rerun }
   answer = decisions.answers.get(id) else return :unconfirmed
   match answer {
     :confirmed => :rerun
     :keep => if night.has_result(id) { :keep } else { :unconfirmed }
   }
+}
+
+fn stopper(
+  night: Night,
+  decisions: Decisions,
+  earlier: [Step],
+  id: JobId,
+  action: Action,
+) -> JobId? {
+  if action.blocks or (decisions.choices.get(id) is some(:hold) and night.is_cause(id)) {
+    return id
+  }
+
+  if action.work is some(:restore) { return none }
+  for feeder in night.jobs[id].feeders {
+    if earlier[feeder].stopped_by is some(stopped) { return stopped }
+  }
+
+  none
+}
+
+fn turn_after(night: Night, earlier: [Step], feeders: [JobId]) -> Int {
+  var turn = 0
+  for feeder in feeders {
+    minutes = if earlier[feeder].action.work is some(:rerun) {
+      night.jobs[feeder].minutes
+    } else {
+      0
+    }
+
+    turn = max(turn, earlier[feeder].turn + minutes)
+  }
+
+  turn
 }
 
 fn ready_at(earlier: [Step], feeders: [JobId]) -> Int {
@@ -177,23 +241,23 @@ fn ready_at(earlier: [Step], feeders: [JobId]) -> Int {
 
 // The position breaks a tie, which puts a feeder that takes no time before the jobs that it feeds.
 fn work_order(steps: [Step]) -> List<JobId> {
-  claim every id, step in steps { result.has(id) == step.action.rewrites }
+  claim every id, step in steps { result.has(id) == (step.action.work is not none) }
   claim every at, id in result {
     id < steps.size and every before in 0..at { result[before] != id }
   }
 
   claim every at, id in result {
     every later in at..result.size {
-      steps[id].start < steps[result[later]].start
-        or (steps[id].start == steps[result[later]].start and id <= result[later])
+      steps[id].turn < steps[result[later]].turn
+        or (steps[id].turn == steps[result[later]].turn and id <= result[later])
     }
   }
 
   var order = List<JobId>()
   for id, step in steps {
-    if step.action.rewrites { order.push(id) }
+    if step.action.work is not none { order.push(id) }
   }
 
-  order.sort_by(id => (steps[id].start, id))
+  order.sort_by(id => (steps[id].turn, id))
   order
 }

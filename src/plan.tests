@@ -1,5 +1,6 @@
 import ./decisions { Answer, Choice }
-import ./samples { id_of, names_of, night_of }
+import ./morning { Mark, MarkKind }
+import ./samples { id_of, names_of, night_of, six_o_clock }
 
 fn plan_for(night: Night, choices: [(Str, Choice)], answers: [(Str, Answer)] = []) -> Plan {
   var decided = Decisions.new()
@@ -77,4 +78,69 @@ test "a job starts when its slowest feeder finishes" {
   expect names_of(night, plan.order) == "slow quick middle join"
   expect plan.order.map(id => plan.steps[id].finish) == [30, 0, 10, 35] and plan.minutes() == 35
   expect plan_for(night, [("slow", :yesterday), ("quick", :rerun)]).minutes() == 15
+}
+
+// Marks these jobs' steps in turn, as they are in the plan for these decisions.
+fn marked(take night: Night, plan: Plan, names: Str, kind: MarkKind = :done) -> Night {
+  for name in names.words() {
+    job = id_of(night, name)
+    step = plan.steps[job]
+    work = step.action.work else panic("{name} isn't a step")
+    at = six_o_clock().start
+    night.add_mark(Mark { job, work, kind, at, is_on_yesterday: step.is_on_yesterday })
+  }
+
+  night
+}
+
+fn done_on_yesterday(middle: Str, names: Str) -> Night {
+  night = chain(middle)
+  marked(night, plan_for(night, [("a", :yesterday)], [("b", :confirmed)]), names)
+}
+
+test "a done step takes no more time, and what it feeds still has to be run" {
+  plan = plan_for(done_on_yesterday("ok b,20,safe", "a b"), [("a", :yesterday)])
+  expect actions(plan) == "restored* done* rerun*! leave" and plan.minutes() == 5
+}
+
+test "a step is done again if a file that it read is to be replaced, or has been" {
+  night = done_on_yesterday("ok b,20,safe", "a b c")
+  expect actions(plan_for(night, [("a", :yesterday)])) == "restored* done* done* leave"
+  again = plan_for(night, [("a", :rerun)])
+  expect actions(again) == "rerun rerun! rerun! leave"
+  expect actions(plan_for(marked(night, again, "a"), [("a", :rerun)])) == "done rerun! rerun! leave"
+  expect actions(plan_for(marked(night, again, "a b c"), [("a", :rerun)])) == "done done done leave"
+}
+
+test "what's built on an unsafe job stays done until that's confirmed" {
+  night = done_on_yesterday("skipped b,20,unsafe", "a b c")
+  expect actions(plan_for(night, [("a", :rerun)])) == "rerun unconfirmed*! done*! leave"
+  expect actions(plan_for(night, [("a", :rerun)], [("b", :keep)])) == "rerun keep*! done*! leave"
+  expect actions(plan_for(night, [("a", :rerun)], [("b", :confirmed)]))
+    == "rerun rerun! rerun! leave"
+}
+
+test "a hold stops only the steps that aren't done" {
+  plan = plan_for(done_on_yesterday("ok b,20,safe", "a b"), [("a", :hold)])
+  expect actions(plan) == "restored* done* blocked*! leave"
+}
+
+test "a rerun that reads its own restored file is labeled" {
+  night = night_of(["failed a,1,safe,,x,x"])
+  expect actions(plan_for(night, [("a", :rerun)])) == "rerun"
+  restored = marked(night, plan_for(night, [("a", :yesterday)]), "a")
+  expect actions(plan_for(restored, [("a", :rerun)])) == "rerun*"
+}
+
+test "a step that's done early keeps its place in the order" {
+  night = night_of([
+    "failed slow,30,safe,,,x",
+    "failed quick,10,safe,,,y",
+    "failed after_slow,5,safe,,x,",
+    "failed after_quick,5,safe,,y,",
+  ])
+  choices: List<(Str, Choice)> = [("slow", :rerun), ("quick", :rerun)]
+  before = plan_for(night, choices)
+  expect names_of(night, before.order) == "slow quick after_quick after_slow"
+  expect plan_for(marked(night, before, "slow"), choices).order == before.order
 }

@@ -12,15 +12,15 @@ pub const caution = Style { color: :yellow }
 pub const alarm = Style { color: :red, bold: true }
 
 pub table for_verdict(verdict: Verdict) -> Style {
-  :done                => muted
-  :on_time(_)          => good
-  :replaced            => caution
-  :late(_) or :stopped => alarm
+  :done                                 => muted
+  :on_time(_) or :done_on_time(_)       => good
+  :replaced                             => caution
+  :late(_) or :done_late(_) or :stopped => alarm
 }
 
 pub table for_action(action: Action) -> Style {
-  :leave or :blocked         => muted
-  :rerun                     => good
-  :restore or :keep or :hold => caution
-  :undecided or :unconfirmed => alarm
+  :leave or :blocked or :done or :restored => muted
+  :rerun                                   => good
+  :restore or :keep or :hold               => caution
+  :undecided or :unconfirmed               => alarm
 }

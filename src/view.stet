@@ -87,7 +87,8 @@ fn header(app: App, timeline: Timeline) {
   })
 
   // Those that will be missed come first, so that none is hidden behind one that's met.
-  deadlines = app.night.deadlines.sorted_by(due => not timeline.verdict(app.plan, due).is_missed())
+  deadlines =
+    app.night.deadlines.sorted_by(due => not timeline.verdict(app.night, app.plan, due).is_missed())
   for deadline in deadlines.first_items(max_header_deadlines) {
     label_view.forecast_row(timeline.forecast(app.night, app.plan, deadline), indent: 1)
   }

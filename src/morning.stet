@@ -1,0 +1,46 @@
+// What the operator has marked since the recovery began.
+import ./jobs { JobId }
+
+pub type Work = rerun | restore
+pub type MarkKind = done
+
+// It keeps the label that its step had, since the files that the step read may be replaced later.
+pub data Mark { job: JobId, work: Work, kind: MarkKind, at: Moment, is_on_yesterday: Bool }
+
+// What one job's marks add up to. Marks are numbered from 1, so 0 stands for last night.
+pub data Progress {
+  // The latest that was done, which made the files that the job has now.
+  done: Mark? = none,
+  done_number: Size = 0,
+  // When a rerun was last done.
+  succeeded_at: Moment? = none,
+}
+
+pub type Morning { pub readonly marks: List<Mark> = [], by_job: Map<JobId, Progress> = Map() }
+
+pub fn Morning.new() -> Morning { Morning {} }
+
+pub fn Morning.progress(self, job: JobId) -> Progress { @by_job.get(job) else Progress {} }
+
+pub fn Morning.add(edit self, mark: Mark) {
+  @marks.push(mark)
+  @by_job[mark.job] = @progress(mark.job).after(mark, @marks.size)
+}
+
+fn Progress.after(self, mark: Mark, number: Size) -> Progress {
+  match mark.kind {
+    :done => Progress {
+      done: mark,
+      done_number: number,
+      succeeded_at: if mark.work is :rerun { mark.at } else { @succeeded_at },
+    }
+  }
+}
+
+// Returns whether its latest step was of this kind, and was done.
+pub fn Progress.has_done(self, work: Work) -> Bool { @done?.work == work }
+
+// Returns whether the feeder's files have been replaced since the job's result was made.
+pub fn Morning.has_replaced(self, feeder: JobId, job: JobId) -> Bool {
+  @progress(feeder).done_number > @progress(job).done_number
+}
