@@ -3,6 +3,7 @@
 import ./answer_rules { confirms_only, spares_others, withdraws_answers }
 import ./decisions { Answer, Choice, Decisions }
 import ./jobs { JobId }
+import ./morning { Mark, MarkKind }
 import ./night { Cause, Night }
 import ./plan { Plan }
 import ./preview { Preview }
@@ -13,14 +14,16 @@ pub data QueueRow { cause: Cause, job: JobId }
 pub type Page = causes | unsafe | checklist
 pub type Dialog = confirm(JobId) | quit
 
-// How the last attempt to save the checklist went.
-pub type Notice = saved(file: Text) | not_saved(reason: Text)
+// How the last attempt to save the checklist went, or why a step wasn't marked.
+pub type Notice = saved(file: Text) | not_saved(reason: Text) | waits_for(List<JobId>)
 
 pub type App {
   pub readonly night: Frozen<Night>,
+  // The time that the screen shows, which the plan counts from and a mark is given.
+  pub readonly start: Moment,
   pub readonly causes: List<Cause>,
   pub readonly decisions: Decisions,
-  // This is worked out again after each decision.
+  // This is worked out again after each decision and mark.
   pub readonly plan: Frozen<Plan>,
   pub readonly rows: List<QueueRow> = [],
   pub readonly selected_row: Size = 0,
@@ -47,10 +50,11 @@ pub type App {
   // Only `confirm` can confirm a job.
   claim every pub method except [confirm] { confirms_only(none, old @decisions, @decisions) }
 
-pub fn App.new(take night: Night) -> App {
+pub fn App.new(take night: Night, start: Moment) -> App {
   claim result.decisions.answers.is_empty() and result.decisions.choices.is_empty()
 
   var app = App {
+    start,
     causes: night.causes(),
     decisions: Decisions.new(),
     plan: Frozen.of(Plan.new(night, Decisions.new())),
@@ -61,6 +65,8 @@ pub fn App.new(take night: Night) -> App {
   app.update_previews()
   app
 }
+
+pub fn App.set_start(edit self, start: Moment) { @start = start }
 
 // This is none only if nothing failed.
 pub fn App.selected_cause(self) -> JobId? { @rows.get(@selected_row)?.cause.job }
@@ -83,7 +89,7 @@ pub fn App.choose(edit self, choice: Choice) {
   cause = @selected_cause() else return
   var decisions = copy @decisions
   decisions.choose(cause, choice, @night.downstream(cause))
-  @replan(decisions)
+  @replan(@night, decisions)
 }
 
 pub fn App.unconfirmed_count(self) -> Size {
@@ -128,13 +134,13 @@ pub fn App.withdraw(edit self) {
   job = @unsafe_jobs.get(@selected_unsafe) else return
   var decisions = copy @decisions
   decisions.withdraw(job, @night.downstream(job))
-  @replan(decisions)
+  @replan(@night, decisions)
 }
 
 fn App.answer(edit self, job: JobId, answer: Answer) {
   var decisions = copy @decisions
   decisions.answer(job, answer, @night.downstream(job))
-  @replan(decisions)
+  @replan(@night, decisions)
 }
 
 // Returns the job of the checklist's selected step, which is the last if the list has shrunk.
@@ -145,7 +151,26 @@ pub fn App.move_selection(edit self, steps: Int) -> Bool {
   position = min(@selected_step, @plan.order.size - 1) + steps
   if not (0 <= position < @plan.order.size) { return false }
   @selected_step = position
+  if @notice is some(:waits_for(_)) { @notice = none }
   true
+}
+
+// Marks the selected step, if it's ready.
+pub fn App.mark(edit self, kind: MarkKind) {
+  job = @selected_job() else return
+  step = @plan.steps[job]
+  if not step.action.takes(kind) { return }
+  awaited = @plan.awaited(@night, job)
+  if not awaited.is_empty() {
+    @notice = :waits_for(awaited)
+    return
+  }
+
+  work = step.action.work else panic("only a step takes a mark")
+  var night = copy @night.value, decisions = copy @decisions
+  decisions.use_up(job)
+  night.add_mark(Mark { job, work, kind, at: @start, is_on_yesterday: step.is_on_yesterday })
+  @replan(Frozen.of(night), decisions)
 }
 
 pub fn App.ask_to_quit(edit self) { @dialog = :quit }
@@ -155,8 +180,9 @@ pub fn App.record_save(edit self, take notice: Notice) {
   @notice = notice
 }
 
-// The decisions and the plan change together, and only here.
-fn App.replan(edit self, take decisions: Decisions) {
+// The marks, the decisions and the plan change together, and only here.
+fn App.replan(edit self, take night: Frozen<Night>, take decisions: Decisions) {
+  @night = night
   @decisions = decisions
   @has_unsaved_changes = true
   @notice = none

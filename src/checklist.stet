@@ -4,9 +4,10 @@ import ./history
 import ./jobs { JobId }
 import ./night { Night }
 import ./outlook { Timeline, yesterday_label }
-import ./plan { Plan }
+import ./plan { Plan, changes_for }
 
 const indent = "       "
+const stale_note = "Its result goes STALE."
 
 // `job` is that of the step which begins on this line.
 pub data Line { text: Text, job: JobId? = none }
@@ -24,6 +25,7 @@ pub fn linked_lines(night: Night, plan: Plan, timeline: Timeline) -> List<Line> 
   add_section(edit out, "DEADLINES", plain(deadlines))
   add_section(edit out, "STEPS, IN ORDER", steps(night, plan, timeline))
   add_section(edit out, "NOT TO BE RUN", plain(not_run(night, plan, timeline)))
+  add_section(edit out, "THIS MORNING", plain(marks(night, timeline)))
   add_section(
     edit out,
     "TAKEN TO BE UP TO DATE, SINCE NO JOB PRODUCES THEM",
@@ -64,24 +66,60 @@ fn introduction(night: Night, plan: Plan, timeline: Timeline) -> List<Text> {
 }
 
 fn steps(night: Night, plan: Plan, timeline: Timeline) -> List<Line> {
-  var out = List<Line>(), numbers = Map<JobId, Int>(), replaced = Set<Text>()
+  var out = List<Line>(), numbers = Map<JobId, Int>()
+  replaced = replaced_files(night, plan)
   for position, id in plan.order {
     numbers[id] = position + 1
     out.push(Line { text: heading(night, plan, timeline, id, position + 1), job: id })
-    notes = instructions(night, plan, id, numbers) + warnings(night, plan, timeline, id, replaced)
+    notes = if plan.steps[id].action.rewrites {
+      instructions(night, plan, id, numbers) + warnings(night, plan, timeline, id, replaced)
+    } else {
+      notes_when_done(night, plan, id)
+    }
+
     for note in notes { out.push(Line { text: indent + note }) }
-    replaced.extend(night.jobs[id].produces)
   }
 
   out
 }
 
+// Returns the files that will be replaced or have been, each with the job that produces it.
+fn replaced_files(night: Night, plan: Plan) -> Map<Text, JobId> {
+  var files = Map<Text, JobId>()
+  for id, step in plan.steps {
+    if not step.action.rewrites and night.progress(id).done is none { continue }
+    for file in night.jobs[id].produces { files[file] = id }
+  }
+
+  files
+}
+
 fn heading(night: Night, plan: Plan, timeline: Timeline, id: JobId, number: Int) -> Text {
   step = plan.steps[id]
-  title = "{number}. {step.action.name} {labeled_name(night, plan, id)}"
+  work = step.action.work else panic("the order has only steps")
+  title = "{number}. {work.name} {labeled_name(night, plan, id)}"
+  if not step.action.rewrites and night.progress(id).done is some(mark) {
+    return "[x] {title}  done {timeline.format(mark.at)}"
+  }
+
   start = timeline.format(timeline.after(step.start))
   if step.action is :restore { return "[ ] {title}  {start}" }
   "[ ] {title}  {start}-{timeline.format(timeline.after(step.finish))}"
+}
+
+fn notes_when_done(night: Night, plan: Plan, id: JobId) -> List<Text> {
+  step = plan.steps[id]
+  var out = List<Text>()
+  if step.stopped_by == id {
+    out.push("It's held, so the steps after it that aren't done wait.")
+  }
+
+  if step.action is :done and plan.has_old_update(night, id) {
+    out.push("{old_update(night, id)}.")
+  }
+
+  if step.is_stale { out.push(stale_note) }
+  out
 }
 
 // `numbers` has those of the steps so far.
@@ -96,20 +134,25 @@ fn restore_instruction(files: [Text]) -> Text {
   "Don't run it. Put yesterday's {files.join(", ")} in place."
 }
 
-// `replaced` has the files of the steps before this one.
 fn warnings(
   night: Night,
   plan: Plan,
   timeline: Timeline,
   id: JobId,
-  replaced: Set<Text>,
+  replaced: Map<Text, JobId>,
 ) -> List<Text> {
   var out = List<Text>()
-  if not night.has_failed(id) {
-    changed = night.jobs[id].uses.filter(file => replaced.has(file))
-    out.push("It SUCCEEDED last night, but its inputs change: {changed.join(", ")}.")
+  if night.has_succeeded(id) {
+    changed = night.jobs[id].uses.filter(file => {
+      replaced.get(file) is some(feeder)
+        and feeder != id
+        and changes_for(night, plan.steps, feeder, id)
+    })
+
+    when = night.progress(id).succeeded_at.map(at => "at {timeline.format(at)}") else "last night"
+    out.push("It SUCCEEDED {when}, but its inputs change: {changed.join(", ")}.")
   } else if night.is_cause(id) or night.runs[id].outcome is :unfinished or night.has_result(id) {
-    out.extend(last_night(night, timeline, id))
+    out.extend(attempts(night, timeline, id))
   }
 
   if plan.steps[id].action is :rerun and plan.has_old_update(night, id) {
@@ -123,13 +166,14 @@ fn warnings(
   out
 }
 
-// Gives the last attempt, after any success that it leaves in doubt.
-fn last_night(night: Night, timeline: Timeline, id: JobId) -> List<Text> {
+// Gives this morning's last attempt and last night's, after any success that they leave in doubt.
+fn attempts(night: Night, timeline: Timeline, id: JobId) -> List<Text> {
   var out = List<Text>()
   if night.is_in_doubt(id) and history.success(night, timeline, id) is some(success) {
     out.push(success)
   }
 
+  if history.this_morning(night, timeline, id) is some(latest) { out.push(latest) }
   out.push("Last night it {night.runs[id].describe()}")
   out
 }
@@ -143,9 +187,9 @@ fn not_run(night: Night, plan: Plan, timeline: Timeline) -> List<Text> {
   for id, step in plan.steps {
     reason = reason_not_run(night, plan, id) else continue
     needs_history = step.action is :hold | :undecided or night.is_in_doubt(id)
-    past = if needs_history { " {last_night(night, timeline, id).join(" ")}." } else { "" }
+    past = if needs_history { " {attempts(night, timeline, id).join(" ")}." } else { "" }
     update = if plan.has_old_update(night, id) { " {old_update(night, id)}." } else { "" }
-    stale = if step.is_stale { " Its result goes STALE." } else { "" }
+    stale = if step.is_stale { " {stale_note}" } else { "" }
     out.push("  - {labeled_name(night, plan, id)}: {reason}.{past}{update}{stale}")
   }
 
@@ -157,15 +201,25 @@ fn reason_not_run(night: Night, plan: Plan, id: JobId) -> Text? {
   match plan.steps[id].action {
     :rerun | :done | :restore | :restored => none
     :leave => if plan.steps[id].is_on_yesterday { "its inputs stay as they are" } else { none }
+    :keep if night.progress(id).succeeded_at is not none => {
+      "unsafe to repeat, so this morning's result is kept"
+    }
     :keep => "unsafe to repeat, so last night's result is kept"
     :hold => "held"
     :undecided => "undecided"
     :unconfirmed => "unsafe to repeat, and not confirmed"
     :blocked => {
-      blockers = night.jobs[id].feeders.filter(feeder => plan.steps[feeder].action.blocks)
-      "waits for {night.names(blockers)}"
+      blockers = night.jobs[id].feeders.filter_map(feeder => plan.steps[feeder].stopped_by)
+      "waits for {night.names(Set.of(blockers).keys())}"
     }
   }
+}
+
+fn marks(night: Night, timeline: Timeline) -> List<Text> {
+  night.morning.marks.map(mark => {
+    name = labeled(night.jobs[mark.job].name, mark.is_on_yesterday)
+    "  {timeline.format(mark.at)}  {mark.kind.name}: {mark.work.name} {name}"
+  })
 }
 
 // A misspelled file hides a link between two jobs, and this is where it shows.
@@ -180,6 +234,9 @@ fn outside_files(night: Night) -> List<Text> {
 }
 
 fn labeled_name(night: Night, plan: Plan, id: JobId) -> Text {
-  name = night.jobs[id].name
-  if plan.steps[id].is_on_yesterday { "{name} {yesterday_label}" } else { name }
+  labeled(night.jobs[id].name, plan.steps[id].is_on_yesterday)
+}
+
+fn labeled(name: Str, is_on_yesterday: Bool) -> Text {
+  if is_on_yesterday { "{name} {yesterday_label}" } else { name }
 }

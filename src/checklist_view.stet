@@ -1,9 +1,10 @@
-// The checklist's page, on which she selects a step.
+// The checklist's page, on which she selects a step and marks it.
 import extra/term_ui as ui
 import extra/tui { Style }
 import ./app { App }
 import ./checklist { Line }
 import ./jobs { JobId }
+import ./morning { MarkKind }
 import ./outlook { Timeline, yesterday_label }
 import ./styles
 
@@ -25,6 +26,14 @@ pub fn show(edit app: App, timeline: Timeline) {
     if has_moved { scroll_to_selection(app, lines) }
     has_moved
   })
+
+  action = app.plan.steps[app.selected_job() else return].action
+  for kind in MarkKind.all {
+    if action.takes(kind) and ui.is_pressed(:char(kind.key), help: kind.name) {
+      scroll_to_selection(app, lines)
+      app.mark(kind)
+    }
+  }
 }
 
 fn show_line(app: App, line: Line) {
@@ -34,6 +43,7 @@ fn show_line(app: App, line: Line) {
 }
 
 fn readiness(app: App, job: JobId) -> Text {
+  if app.plan.steps[job].action is not :rerun | :restore { return "" }
   awaited = app.plan.awaited(app.night, job)
   if awaited.is_empty() { "  ready" } else { "  waits for {app.night.names(awaited)}" }
 }

@@ -69,7 +69,8 @@ fn explain(app: App, timeline: Timeline, job: JobId) {
   }
 
   (name, last) = (app.night.jobs[job].name, app.night.runs[job].describe())
-  runs.push(Run { text: "{name} is marked unsafe to repeat. Last night it {last}." })
+  since = history.this_morning(app.night, timeline, job).map(text => " {text}") else ""
+  runs.push(Run { text: "{name} is marked unsafe to repeat.{since} Last night it {last}." })
   ui.styled_text(runs)
   if app.night.has_result(job) {
     ui.text(

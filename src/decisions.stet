@@ -65,6 +65,9 @@ pub fn Decisions.answer(edit self, job: JobId, answer: Answer, downstream: [JobI
   @answers[job] = answer
 }
 
+// The jobs downstream will read just what they were answered for, so their answers stand.
+pub fn Decisions.use_up(edit self, job: JobId) { @withdraw(job, []) }
+
 pub fn Decisions.withdraw(edit self, job: JobId, downstream: [JobId]) {
   claim every other: JobId {
     @answers.get(other)

@@ -2,7 +2,7 @@
 import extra/term_ui as ui
 import ./app { App }
 import ./night { Night }
-import ./samples { six_o_clock }
+import ./samples { app_at_six, moment_at, six_o_clock }
 import ./view
 
 pub type Desk {
@@ -15,14 +15,14 @@ pub type Desk {
 
 // By default the screen is large enough for everything to be in sight, and for no line to wrap.
 pub fn Desk.new(take night: Night, columns: u16 = 300, rows: u16 = 120) -> Desk {
-  Desk { app: App.new(night), session: ui.Session.new((columns, rows)) }
+  Desk { app: app_at_six(night), session: ui.Session.new((columns, rows)) }
 }
 
 // Returns the lines that aren't blank, without their borders or any extra spaces.
 pub fn Desk.press(edit self, keys: Str) -> List<Text> {
   @session.send_keys(keys)
   frame = @session.render((edit provider) => with ui.View = edit provider {
-    view.show(edit @app, six_o_clock(), text => {
+    view.show(edit @app, six_o_clock().local, text => {
       @saved = text
       :saved("out.txt")
     })
@@ -32,6 +32,8 @@ pub fn Desk.press(edit self, keys: Str) -> List<Text> {
   @highlighted = ui.highlighted_text(frame)
   squeezed(@screen.replace("│", "").lines())
 }
+
+pub fn Desk.wait_until(edit self, clock: Str) { @app.set_start(moment_at(clock)) }
 
 // Returns the line of the step that's selected on the screen.
 pub fn Desk.selection(self) -> Text {

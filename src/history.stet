@@ -1,17 +1,19 @@
-// What the operator is told of an unsafe job's success, which its last attempt may not show. Each
-// function returns none unless the job is unsafe to repeat, and the log has an ok for it.
+// What the operator is told of a job's attempts, which the end of the log may not show.
 import ./jobs { JobId }
 import ./night { Night }
 import ./outlook { Timeline }
 
+// Returns none unless the job is unsafe to repeat, and has an ok in the log or a rerun that was
+// done.
 pub fn success(night: Night, timeline: Timeline, id: JobId) -> Text? {
   if not night.jobs[id].is_unsafe { return none }
+  rerun_at = night.progress(id).succeeded_at
   var sentences = List<Text>()
-  if night.runs[id].succeeded_at is some(at) {
+  if (rerun_at else night.runs[id].succeeded_at) is some(at) {
     sentences.push("It already succeeded at {timeline.format(at)}.")
   }
 
-  if night.runs[id].marked_ok_at is some(at) {
+  if rerun_at is none and night.runs[id].marked_ok_at is some(at) {
     sentences.push("It was marked ok at {timeline.format(at)}, and may have succeeded.")
   }
 
@@ -20,4 +22,10 @@ pub fn success(night: Night, timeline: Timeline, id: JobId) -> Text? {
 
 pub fn repeat_warning(night: Night, timeline: Timeline, id: JobId) -> Text? {
   "{try success(night, timeline, id)} A rerun would do its work a second time."
+}
+
+// Says how its latest step ended, as in "Its restore was marked done at 06:00."
+pub fn this_morning(night: Night, timeline: Timeline, id: JobId) -> Text? {
+  mark = try night.progress(id).done
+  "Its {mark.work.name} was marked {mark.kind.name} at {timeline.format(mark.at)}."
 }

@@ -12,7 +12,6 @@ import extra/term_ui as ui
 import ./app { App, Notice }
 import ./jobs { BadInput, Catalog }
 import ./night { Night }
-import ./outlook { Timeline }
 import ./run_log { RunLog }
 import ./view
 import ./wall_clock
@@ -39,14 +38,15 @@ fn save(out: Path, checklist: Str) -> Notice {
   :saved("{out.display()}")
 }
 
+fn start_by_clock() -> Moment { wall_clock.next_whole_minute(Clock.now()) }
+
 // Takes over the terminal, runs the view until it ends, and then puts the terminal back.
-fn run_on_screen(edit app: App, local: Zone, fixed_start: Moment?, out: Path) -> ui.Ending {
+fn run_on_screen(edit app: App, local: Zone, follows_clock: Bool, out: Path) -> ui.Ending {
   (ending, received) = terminal.full_screen(time_to_stop, screen => with ScreenIo = screen.io() {
     ui.run(edit app, (edit draft, edit provider) => with ui.View = edit provider {
       // The projections move with the clock while the operator thinks.
-      if fixed_start is none { _ = ui.every("clock", 5s) }
-      start = fixed_start else wall_clock.next_whole_minute(Clock.now())
-      view.show(edit draft, Timeline { local, start }, text => save(out, text))
+      if follows_clock and ui.every("clock", 5s) { draft.set_start(start_by_clock()) }
+      view.show(edit draft, local, text => save(out, text))
     })
   })
 
@@ -97,8 +97,8 @@ fn run(options: Options) -> u8 {
   log = read_input(options.log, text => run_log.parse(text, catalog, local))
   out = output_path(options)
   fixed_start = options.start.map(wanted => recovery_start(log, local, wanted))
-  var app = App.new(Night.new(catalog, log, local))
-  ending = run_on_screen(edit app, local, fixed_start, out) catch e {
+  var app = App.new(Night.new(catalog, log, local), fixed_start else start_by_clock())
+  ending = run_on_screen(edit app, local, fixed_start is none, out) catch e {
     fail Failure { message: "can't use the terminal: {e}" }
   }
 

@@ -2,7 +2,10 @@
 import ./jobs { JobId }
 
 pub type Work = rerun | restore
-pub type MarkKind = done
+
+pub table MarkKind | key: Char {
+  done             | 'd'
+}
 
 // It keeps the label that its step had, since the files that the step read may be replaced later.
 pub data Mark { job: JobId, work: Work, kind: MarkKind, at: Moment, is_on_yesterday: Bool }

@@ -58,6 +58,11 @@ pub fn Night.is_still_failed(self, id: JobId) -> Bool {
   @has_failed(id) and @progress(id).done is none
 }
 
+// Its latest attempt succeeded, whether that was last night or this morning.
+pub fn Night.has_succeeded(self, id: JobId) -> Bool {
+  if @progress(id).done is none { not @has_failed(id) } else { @progress(id).has_done(:rerun) }
+}
+
 // A job that ran early or is in doubt counts as failed, but it did leave a result that others may
 // have used. A restore leaves it with none.
 pub fn Night.has_result(self, id: JobId) -> Bool {

@@ -3,6 +3,7 @@
 import ./app { App }
 import ./decisions { Answer, Choice }
 import ./generated { Model, SampleNight, number_of, read_night }
+import ./samples { app_at_six }
 
 // Each number picks a row of the queue, or of the list of unsafe jobs.
 pub type Move =
@@ -32,7 +33,7 @@ pub type Operator {
 }
 
 pub fn Operator.new(samples: SampleNight) -> Operator {
-  Operator { model: Model.new(samples), app: App.new(read_night(samples)) }
+  Operator { model: Model.new(samples), app: app_at_six(read_night(samples)) }
 }
 
 pub fn Operator.make(edit self, move: Move) {

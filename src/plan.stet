@@ -1,7 +1,7 @@
 // What the operator's decisions mean for every job.
 import ./decisions { Decisions }
 import ./jobs { JobId }
-import ./morning { Work }
+import ./morning { MarkKind, Work }
 import ./night { Night }
 import ./plan_rules { keeps_rules, passes_labels_on }
 
@@ -23,6 +23,12 @@ pub table Action | work: Work? | rewrites: Bool | blocks: Bool {
   unconfirmed    | none        | false          | true
   // A job before it is stopped.
   blocked        | none        | false          | true
+}
+
+// Returns whether its step can be given this mark, once those that it comes after are done.
+pub table Action.takes(self, kind: MarkKind) -> Bool {
+  :rerun or :restore | :done => true
+  _                  | _     => false
 }
 
 pub data Step {

@@ -1,6 +1,7 @@
 // Nights for the other tests to use.
 import time
 import zone { Zone }
+import ./app { App }
 import ./jobs { Catalog, JobId }
 import ./night { Night }
 import ./outlook { Timeline }
@@ -39,3 +40,26 @@ pub fn six_o_clock() -> Timeline {
   start = time.parse("2027-01-07T06:00:00Z") else panic("that's a time")
   Timeline { local: Zone.new_utc(), start }
 }
+
+pub fn app_at_six(take night: Night) -> App { App.new(night, six_o_clock().start) }
+
+// `clock` is such as "06:20", on the morning after these nights.
+pub fn moment_at(clock: Str) -> Moment {
+  time.parse("2027-01-07T{clock}:00Z") else panic("{clock} isn't a time")
+}
+
+// `extract` feeds `rate`, which feeds `print`. `rate` may update its own file in place.
+pub fn letters_jobs(is_in_place: Bool = false) -> Text {
+  """
+    job,minutes,repeat,deadline,uses,produces
+    extract,30,safe,,,policies
+    rate,20,safe,,policies{if is_in_place { " rated" } else { "" }},rated
+    print,10,unsafe,07:30,rated,
+    """
+}
+
+pub const letters_log = """
+  2027-01-07 01:00 extract failed
+  2027-01-07 01:01 rate skipped
+  2027-01-07 01:01 print skipped
+  """

@@ -1,4 +1,5 @@
 // What the screen shows, and what each key does.
+import zone { Zone }
 import extra/term_ui as ui
 import ./app { App, Notice, Page }
 import ./checklist
@@ -14,12 +15,13 @@ const max_header_deadlines = 3
 
 // This runs again after every key, so the state is changed only inside a handler. `save` is
 // given the checklist's text.
-pub fn show(edit app: App, timeline: Timeline, save: fn(Str) -> Notice) {
+pub fn show(edit app: App, local: Zone, save: fn(Str) -> Notice) {
   // The only key that confirms a job is a capital Y.
   claim before App.confirm(_) {
     last ui.is_pressed(key, _, _) returned true and key is :char('Y')
   }
 
+  timeline = Timeline { local, start: app.start }
   header(app, timeline)
   page_tabs(edit app)
   match app.page {
@@ -46,6 +48,7 @@ pub fn show(edit app: App, timeline: Timeline, save: fn(Str) -> Notice) {
 
 fn show_notice(app: App, notice: Notice) {
   match notice {
+    :waits_for(jobs) => ui.label("Not marked: it waits for {app.night.names(jobs)}.", styles.alarm)
     :not_saved(reason) => ui.text("NOT WRITTEN: {reason}", styles.alarm)
     :saved(file) if app.undecided_count() + app.unconfirmed_count() > 0 => {
       ui.text("Wrote {file}, marked INCOMPLETE.", styles.caution)
@@ -85,6 +88,13 @@ fn header(app: App, timeline: Timeline) {
       ui.label(", reruns end {timeline.format(timeline.after(app.plan.minutes()))}", styles.strong)
     }
   })
+
+  if not app.night.morning.marks.is_empty() {
+    ui.label(
+      " {app.plan.steps.count(step => step.action is :done | :restored)} done",
+      styles.strong,
+    )
+  }
 
   // Those that will be missed come first, so that none is hidden behind one that's met.
   deadlines =

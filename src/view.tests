@@ -1,13 +1,13 @@
 // A Session runs the view with no terminal.
 import ./plan { Plan }
-import ./samples { example_night, night_of, parse_night, six_o_clock }
+import ./samples { app_at_six, example_night, night_of, parse_night, six_o_clock }
 
 const down = "\x1b[B"
 
 fn render(edit session: ui.Session, edit app: App) -> Text {
   session
     .render((edit provider) => with ui.View = edit provider {
-      show(edit app, six_o_clock(), _ => :saved("out.txt"))
+      show(edit app, six_o_clock().local, _ => :saved("out.txt"))
     })
     .text()
 }
@@ -19,7 +19,7 @@ fn screen_of(take app: App, keys: Str) -> Text {
   render(edit session, edit app)
 }
 
-fn screen_after(keys: Str) -> Text { screen_of(App.new(example_night()), keys) }
+fn screen_after(keys: Str) -> Text { screen_of(app_at_six(example_night()), keys) }
 
 test "knock-on failures are folded under their causes until Enter" {
   expect screen_after("").contains("40 failures, 5 causes")
@@ -30,7 +30,7 @@ test "knock-on failures are folded under their causes until Enter" {
 }
 
 test "a good night says so" {
-  expect screen_of(App.new(night_of(["ok a,1,safe,,,"])), "\rr").contains("No job failed.")
+  expect screen_of(app_at_six(night_of(["ok a,1,safe,,,"])), "\rr").contains("No job failed.")
 }
 
 test "a choice moves the deadlines that depend on it" {
@@ -47,7 +47,7 @@ test "a choice on a knock-on failure is made for its cause" {
 // `pay` succeeded on an old file, and `post` on what `pay` made.
 fn payments_after(keys: Str) -> Text {
   night = night_of(["failed load,5,safe,,,x", "ok pay,5,unsafe,,x,y", "ok post,5,unsafe,,y,"])
-  screen_of(App.new(night), keys)
+  screen_of(app_at_six(night), keys)
 }
 
 test "an unsafe job is confirmed only by c and then a capital Y" {
@@ -60,7 +60,7 @@ test "an unsafe job is confirmed only by c and then a capital Y" {
 }
 
 test "Escape closes the dialog, so that a later Y confirms nothing" {
-  var app = App.new(night_of(["failed pay,5,unsafe,,,"])), session = ui.Session.new((80, 24))
+  var app = app_at_six(night_of(["failed pay,5,unsafe,,,"])), session = ui.Session.new((80, 24))
   session.send_keys("r2c\x1bY", uses_alt: false)
   screen = render(edit session, edit app)
   expect screen.contains("unconfirmed pay") and not screen.contains("Run pay again?")
@@ -109,7 +109,7 @@ test "q asks first if a decision hasn't been written" {
 }
 
 test "only d discards decisions that haven't been written" {
-  var app = App.new(example_night()), session = ui.Session.new((80, 24))
+  var app = app_at_six(example_night()), session = ui.Session.new((80, 24))
   key = each("q", "\r", "y", "Y", "d")
   session.send_keys("rq{key}")
   _ = render(edit session, edit app)
@@ -153,7 +153,7 @@ test "whatever is pressed, only Y in its dialog confirms a job" (
     "\x1b[A",
   ]
   night = night_of(["failed a,5,unsafe,,,x", "ok b,5,unsafe,08:00,x,y", "failed c,5,unsafe,,x,"])
-  var app = App.new(night), session = ui.Session.new((columns, rows)), confirmed = Set<Int>()
+  var app = app_at_six(night), session = ui.Session.new((columns, rows)), confirmed = Set<Int>()
   for press in presses {
     key = keys[press % keys.size]
     if key == "Y" and app.dialog is some(:confirm(job)) { confirmed.add(job) }
@@ -168,7 +168,7 @@ const letters = "PROD.INSURANCE.RENEWALS.PRINT_RENEWAL_LETTERS"
 
 test "a long name leaves room for its deadline's time and label" {
   night = night_of(["failed load,5,safe,,,x", "skipped {letters},1,safe,08:30,x,"])
-  lines = screen_of(App.new(night), "y").lines().map(line => line.words().list().join(" "))
+  lines = screen_of(app_at_six(night), "y").lines().map(line => line.words().list().join(" "))
   expect lines[1..3] == ["{letters}, due 08:30: [YESTERDAY'S DATA]", "06:01, 2h29m to spare"]
 }
 
@@ -186,7 +186,7 @@ test "no name or message pushes a label off the screen" (
     "2027-01-07 01:00 {load} failed {"oh ".repeat(message_size)}",
   )
 
-  var app = App.new(night), session = ui.Session.new((columns, 200))
+  var app = app_at_six(night), session = ui.Session.new((columns, 200))
   session.send_keys("y2cY")
   unsafe_page = render(edit session, edit app).lines().map(line => Text(line))
   session.send_keys("1\r")
@@ -219,7 +219,7 @@ test "the dialog has the job's whole name, and its warning, however long the mes
     "2027-01-07 01:00 load failed\n2027-01-07 01:01 {name} failed {"at line 9 ".repeat(200)}",
   )
 
-  screen = screen_of(App.new(night), "y2c")
+  screen = screen_of(app_at_six(night), "y2c")
   expect screen.contains("It would run on yesterday's data.") and screen.contains("│ {name} ")
 }
 
@@ -230,7 +230,7 @@ test "a deadline that she gave up isn't hidden behind those that were met" {
     "ok c,1,safe,06:50,,",
     "failed print,1,safe,08:30,,",
   ])
-  lines = screen_of(App.new(night), "y").lines().map(line => line.words().list().join(" "))
+  lines = screen_of(app_at_six(night), "y").lines().map(line => line.words().list().join(" "))
   expect lines[1..5] == [
     "print, due 08:30: not run [YESTERDAY'S DATA]",
     "a, due 06:30: done last night",

@@ -1,0 +1,86 @@
+// Marks, as the operator meets them on the screen.
+import ./desk { Desk }
+import ./samples { letters_jobs, letters_log, night_of, parse_night }
+
+const label = "[YESTERDAY'S DATA]"
+const up = "\x1b[A"
+const down = "\x1b[B"
+
+fn letters() -> Desk { Desk.new(parse_night(letters_jobs(), letters_log), 100, 50) }
+
+// Presses the keys, and returns the first line of each step on the screen.
+fn steps_after(edit desk: Desk, keys: Str) -> List<Text> {
+  desk.press(keys).filter(line => line.starts_with("["))
+}
+
+test "a step is marked only when those before it are done, and then takes no more marks" {
+  var desk = letters()
+  expect desk.press("r2cY3{down}d").has("Not marked: it waits for extract.")
+  expect desk.app.night.morning.marks.is_empty()
+  expect not desk.press(up).any(line => line.starts_with("Not marked"))
+  desk.wait_until("06:25")
+  expect steps_after(edit desk, "dd") == [
+    "[x] 1. rerun extract done 06:25",
+    "[ ] 2. rerun rate 06:25-06:45 ready",
+    "[ ] 3. rerun print 06:45-06:55 waits for rate",
+  ]
+  expect desk.app.night.morning.marks.size == 1
+  expect desk.press("")[1..3] == ["1 done", "print, due 07:30: 06:55, 35m to spare"]
+}
+
+// All three steps are done on yesterday's data, by 06:30.
+fn printed() -> Desk {
+  var desk = letters()
+  _ = desk.press("y3d")
+  desk.wait_until("06:20")
+  _ = desk.press("{down}d")
+  desk.wait_until("06:30")
+  _ = desk.press("2cY3{down}d")
+  desk.wait_until("08:00")
+  desk
+}
+
+test "THIS MORNING keeps each mark's time and label, after its step is done again" {
+  var desk = printed()
+  _ = desk.press("1r3{up}{up}dw")
+  expect desk.saved.ends_with("""
+    THIS MORNING
+      06:00  done: restore extract {label}
+      06:20  done: rerun rate {label}
+      06:30  done: rerun print {label}
+      08:00  done: rerun extract
+
+    """)
+  expect desk.entry("rate").ends_with("It SUCCEEDED at 06:20, but its inputs change: policies.")
+}
+
+test "a confirmation is good for one run" {
+  var desk = printed()
+  expect desk.press("2").has("No unsafe job is ready to be run again.")
+  _ = desk.press("1r2c")
+  expect desk.box("Run print again?").contains("It already succeeded at 06:30. A rerun would")
+  expect desk.app.decisions.answers.is_empty() and desk.app.unconfirmed_count() == 1
+}
+
+test "a hold names itself, and not the done step between" {
+  var desk = letters()
+  _ = desk.press("y3d{down}d1hw")
+  expect desk.entry("print") == "- print: waits for extract."
+  expect desk.saved.contains("[x] 1. restore extract {label}  done 06:00\n       It's held")
+  expect desk.saved.contains("[x] 2. rerun rate {label}  done 06:00\n")
+}
+
+test "a deadline that was done late is ranked as missed" {
+  var desk = Desk.new(night_of([
+    "ok a,1,safe,06:30,,",
+    "ok b,1,safe,06:40,,",
+    "ok c,1,safe,06:50,,",
+    "failed print,1,safe,07:00,,",
+  ]))
+  (at, first) = each(
+    ("07:00", "a, due 06:30: done last night"),
+    ("07:05", "print, due 07:00: done 07:05, LATE by 5m"),
+  )
+  desk.wait_until(at)
+  expect desk.press("r3d")[2] == first
+}
