@@ -17,6 +17,15 @@ pub type Dialog = confirm(JobId) | quit
 // How the last attempt to save the checklist went, or why a step wasn't marked.
 pub type Notice = saved(file: Text) | not_saved(reason: Text) | waits_for(List<JobId>)
 
+// Why what was decided for a job can't be changed.
+pub type Lock = rerun_done
+
+pub fn Lock.describe(self) -> Text {
+  match self {
+    :rerun_done => "Its rerun is done, so it takes no more choices."
+  }
+}
+
 pub type App {
   pub readonly night: Frozen<Night>,
   // The time that the screen shows, which the plan counts from and a mark is given.
@@ -79,14 +88,21 @@ pub fn App.select_row(edit self, row: Size) {
 
 pub fn App.undecided_count(self) -> Size { @plan.steps.count(step => step.action is :undecided) }
 
+pub fn App.lock(self, job: JobId) -> Lock? {
+  // She may have held it while its rerun was to be done again, and has to be able to lift that.
+  step = @plan.steps[job]
+  if step.action is :done and step.stopped_by != job { :rerun_done } else { none }
+}
+
 // Decides the selected cause.
 pub fn App.choose(edit self, choice: Choice) {
-  claim if (old self).selected_cause() is some(cause) {
+  claim if (old self).selected_cause() is some(cause) and (old self).lock(cause) is none {
     @decisions.choices.get(cause) == choice
       and spares_others(@night, cause, old @decisions, @decisions)
   }
 
   cause = @selected_cause() else return
+  if @lock(cause) is not none { return }
   var decisions = copy @decisions
   decisions.choose(cause, choice, @night.downstream(cause))
   @replan(@night, decisions)

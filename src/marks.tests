@@ -84,3 +84,33 @@ test "a deadline that was done late is ranked as missed" {
   desk.wait_until(at)
   expect desk.press("r3d")[2] == first
 }
+
+test "a cause whose rerun is done takes no more choices" {
+  var desk = letters()
+  before = desk.press("r2cY3d1")
+  expect desk.press(each("y", "h", "r")) == before
+  expect desk.box("extract").starts_with("Its rerun is done, so it takes no more choices.")
+  expect not desk.box("extract").contains("yesterday")
+}
+
+test "one whose restore is done can be rerun, and the preview names this morning's results" {
+  var desk = printed()
+  screen = desk.press("1")
+  expect screen.has("○ r rerun: ends 09:00, 2 made stale")
+    and screen.has("Makes stale: rate, print")
+  expect screen.has("● y yesterday's data: 0 made stale, 3 on yesterday's data")
+  expect screen.has("○ h hold: 3 on yesterday's data")
+  expect desk.press("h").any(line => line.starts_with("hold ▸ extract"))
+}
+
+test "a hold can be lifted after a change of mind has made the cause's rerun done again" {
+  var desk = Desk.new(night_of([
+    "failed a,1,safe,07:00,,x",
+    "ok b,1,safe,,x,y",
+    "failed c,1,safe,,y,z",
+    "ok d,1,safe,,z,",
+  ]))
+  _ = desk.press("y{down}r3d{down}d{down}d1{up}r{down}h{up}yw")
+  expect desk.saved.contains("[x] 3. rerun c") and desk.entry("d").contains("waits for c")
+  expect steps_after(edit desk, "{down}r3")[3] == "[ ] 4. rerun d {label} 06:00-06:01 ready"
+}

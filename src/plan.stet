@@ -51,6 +51,9 @@ pub data Step {
   is_stale: Bool,
 }
 
+// Yesterday's files stand in for the job's, or will.
+pub fn Step.restores(self) -> Bool { @action is :restore | :restored }
+
 // `steps` has an item for each job. `order` lists the restores and reruns, done or not.
 pub type Plan { pub readonly steps: List<Step>, pub readonly order: List<JobId> }
 

@@ -71,7 +71,7 @@ pub fn Preview.new(night: Night, decisions: Decisions, cause: JobId, choice: Cho
   }
 
   // Yesterday's files don't depend on anything that happens today.
-  affected = [cause] + night.reached_from(cause, steps.map(step => step.action is not :restore))
+  affected = [cause] + night.reached_from(cause, steps.map(step => not step.restores()))
   is_affected = Set.of(affected)
   Preview {
     choice,
@@ -94,11 +94,11 @@ fn made_stale(night: Night, steps: [Step], cause: JobId) -> List<JobId> {
   require steps.size == night.jobs.size
   claim every id in result { id < steps.size }
   claim every id in 0..steps.size { result.has(id) == is_blamed(night, steps, cause, id) }
-  claim if steps[cause].action.blocks { result.is_empty() }
+  claim if steps[cause].stopped_by == cause { result.is_empty() }
 
-  if steps[cause].action.blocks { return [] }
+  if steps[cause].stopped_by == cause { return [] }
   passes_it_on = List.filled_by(steps.size, id => {
-    steps[id].action is :rerun or (night.has_result(id) and steps[id].action is not :restore)
+    steps[id].action is :rerun or (night.has_result(id) and not steps[id].restores())
   })
 
   reached = night.reached_from(cause, passes_it_on)

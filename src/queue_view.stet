@@ -7,6 +7,7 @@ import ./history
 import ./jobs { JobId }
 import ./label_view
 import ./outlook { Timeline }
+import ./plan { Action }
 import ./preview { Preview }
 import ./styles
 
@@ -33,8 +34,16 @@ pub fn show(edit app: App, timeline: Timeline) {
 
 fn queue_row(app: App, row: QueueRow) {
   step = app.plan.steps[row.job]
+
+  // A hold still matters after the cause's own step is done.
+  action = if step.stopped_by == row.job and not step.action.blocks {
+    Action.hold
+  } else {
+    step.action
+  }
+
   runs: List<Run> = [
-    Run { text: " {step.action.name.pad_end(12)}", style: styles.for_action(step.action) },
+    Run { text: " {action.name.pad_end(12)}", style: styles.for_action(action) },
     Run { text: folded_name(app, row) },
   ]
   ui.row(() => {
@@ -55,12 +64,19 @@ fn details(app: App, timeline: Timeline, row: QueueRow) {
   cause = row.cause.job
   title = "{app.night.jobs[cause].name} (Tab to scroll)"
   ui.panel(title, height: :weighted(3), () => ui.scroll("details {cause}", () => {
+    lock = app.lock(cause)
+    if lock is some(reason) { ui.text(reason.describe(), styles.caution) }
     ui.text("If undecided causes are rerun, and unsafe jobs confirmed:", styles.muted)
-    for preview in app.previews { show_preview(app, timeline, cause, preview) }
+    for preview in app.previews {
+      if lock is some(:rerun_done) and preview.choice is not :rerun { continue }
+      show_preview(app, timeline, cause, preview)
+    }
+
     if history.repeat_warning(app.night, timeline, row.job) is some(warning) {
       ui.text(warning, styles.alarm)
     }
 
+    if history.this_morning(app.night, timeline, row.job) is some(latest) { ui.text(latest) }
     ui.text("{app.night.jobs[row.job].name} {app.night.runs[row.job].describe()}", styles.muted)
   }))
 }
