@@ -18,11 +18,12 @@ pub type Dialog = confirm(JobId) | quit
 pub type Notice = saved(file: Text) | not_saved(reason: Text) | waits_for(List<JobId>)
 
 // Why what was decided for a job can't be changed.
-pub type Lock = rerun_done
+pub type Lock = rerun_done | running(JobId)
 
-pub fn Lock.describe(self) -> Text {
+pub fn Lock.describe(self, night: Night) -> Text {
   match self {
     :rerun_done => "Its rerun is done, so it takes no more choices."
+    :running(job) => "It can't be changed while {night.jobs[job].name} is running."
   }
 }
 
@@ -49,7 +50,7 @@ pub type App {
   pub page: Page = :causes,
 }
   // The plan is never out of date, so it keeps its rules for the decisions as they are now.
-  claim @plan == Plan.new(@night, @decisions)
+  claim @plan == Plan.new(@night, @decisions, @start)
 
   // A changed choice or answer withdraws every answer after it.
   claim every pub method {
@@ -66,7 +67,7 @@ pub fn App.new(take night: Night, start: Moment) -> App {
     start,
     causes: night.causes(),
     decisions: Decisions.new(),
-    plan: Frozen.of(Plan.new(night, Decisions.new())),
+    plan: Frozen.of(Plan.new(night, Decisions.new(), start)),
     night: Frozen.of(night),
   }
 
@@ -75,7 +76,12 @@ pub fn App.new(take night: Night, start: Moment) -> App {
   app
 }
 
-pub fn App.set_start(edit self, start: Moment) { @start = start }
+pub fn App.set_start(edit self, start: Moment) {
+  if start == @start { return }
+  @start = start
+  @plan = Frozen.of(Plan.new(@night, @decisions, @start))
+  @update_previews()
+}
 
 // This is none only if nothing failed.
 pub fn App.selected_cause(self) -> JobId? { @rows.get(@selected_row)?.cause.job }
@@ -91,7 +97,10 @@ pub fn App.undecided_count(self) -> Size { @plan.steps.count(step => step.action
 pub fn App.lock(self, job: JobId) -> Lock? {
   // She may have held it while its rerun was to be done again, and has to be able to lift that.
   step = @plan.steps[job]
-  if step.action is :done and step.stopped_by != job { :rerun_done } else { none }
+  if step.action is :done and step.stopped_by != job { return :rerun_done }
+  if @night.morning.marks.is_empty() { return none }
+  at_stake = [job] + @night.downstream(job)
+  :running(try at_stake.first_where(id => @night.progress(id).running_since is not none))
 }
 
 // Decides the selected cause.
@@ -114,9 +123,13 @@ pub fn App.unconfirmed_count(self) -> Size {
 
 pub fn App.select_unsafe(edit self, row: Size) { @selected_unsafe = row }
 
-pub fn App.ask_to_confirm(edit self) {
-  @dialog = :confirm(@unsafe_jobs.get(@selected_unsafe) else return)
+// Returns the selected unsafe job, if its answer can be changed.
+pub fn App.job_to_answer(self) -> JobId? {
+  job = try @unsafe_jobs.get(@selected_unsafe)
+  if @lock(job) is none { job } else { none }
 }
+
+pub fn App.ask_to_confirm(edit self) { @dialog = :confirm(@job_to_answer() else return) }
 
 // Confirms the job that the open dialog asks about.
 pub fn App.confirm(edit self) {
@@ -134,20 +147,20 @@ pub fn App.confirm(edit self) {
 pub fn App.close_dialog(edit self) { @dialog = none }
 
 pub fn App.keep(edit self) {
-  claim if (old @unsafe_jobs).get(old @selected_unsafe) is some(job) {
+  claim if (old self).job_to_answer() is some(job) {
     @decisions.answers.get(job) is some(:keep)
       and spares_others(@night, job, old @decisions, @decisions)
   }
 
-  @answer(@unsafe_jobs.get(@selected_unsafe) else return, :keep)
+  @answer(@job_to_answer() else return, :keep)
 }
 
 pub fn App.withdraw(edit self) {
-  claim if (old @unsafe_jobs).get(old @selected_unsafe) is some(job) {
+  claim if (old self).job_to_answer() is some(job) {
     not @decisions.answers.has(job) and spares_others(@night, job, old @decisions, @decisions)
   }
 
-  job = @unsafe_jobs.get(@selected_unsafe) else return
+  job = @job_to_answer() else return
   var decisions = copy @decisions
   decisions.withdraw(job, @night.downstream(job))
   @replan(@night, decisions)
@@ -196,20 +209,21 @@ pub fn App.record_save(edit self, take notice: Notice) {
   @notice = notice
 }
 
-// The marks, the decisions and the plan change together, and only here.
+// The marks and the decisions change only here, together with the plan.
 fn App.replan(edit self, take night: Frozen<Night>, take decisions: Decisions) {
   @night = night
   @decisions = decisions
   @has_unsaved_changes = true
   @notice = none
-  @plan = Frozen.of(Plan.new(@night, @decisions))
+  @plan = Frozen.of(Plan.new(@night, @decisions, @start))
   @unsafe_jobs = @plan.unsafe_jobs(@night)
   @update_previews()
 }
 
 fn App.update_previews(edit self) {
   cause = @selected_cause() else return
-  @previews = Choice.all.map(choice => Frozen.of(Preview.new(@night, @decisions, cause, choice)))
+  @previews =
+    Choice.all.map(choice => Frozen.of(Preview.new(@night, @decisions, cause, choice, @start)))
 }
 
 // Shows or hides the selected cause's knock-on failures.

@@ -102,9 +102,15 @@ fn heading(night: Night, plan: Plan, timeline: Timeline, id: JobId, number: Int)
     return "[x] {title}  done {timeline.format(mark.at)}"
   }
 
-  start = timeline.format(timeline.after(step.start))
+  (start, finish) =
+    (timeline.format(timeline.after(step.start)), timeline.format(timeline.after(step.finish)))
+  if night.progress(id).running_since is some(since) {
+    is_overdue = night.expected_end(id) is some(end) and timeline.start > end
+    return "[>] {title}  {timeline.format(since)}-{finish}  {if is_overdue { "overdue" } else { "running" }}"
+  }
+
   if step.action is :restore { return "[ ] {title}  {start}" }
-  "[ ] {title}  {start}-{timeline.format(timeline.after(step.finish))}"
+  "[ ] {title}  {start}-{finish}"
 }
 
 fn notes_when_done(night: Night, plan: Plan, id: JobId) -> List<Text> {
@@ -155,11 +161,11 @@ fn warnings(
     out.extend(attempts(night, timeline, id))
   }
 
-  if plan.steps[id].action is :rerun and plan.has_old_update(night, id) {
+  if plan.steps[id].action is :rerun | :running and plan.has_old_update(night, id) {
     out.push("{old_update(night, id)}, and a rerun doesn't take it out.")
   }
 
-  if night.jobs[id].is_unsafe and plan.steps[id].action is :rerun {
+  if night.jobs[id].is_unsafe and plan.steps[id].action is :rerun | :running {
     out.push("UNSAFE TO REPEAT. The operator has confirmed this run.")
   }
 
@@ -199,7 +205,7 @@ fn not_run(night: Night, plan: Plan, timeline: Timeline) -> List<Text> {
 // Returns none for a job that's among the steps, or that has nothing wrong with it.
 fn reason_not_run(night: Night, plan: Plan, id: JobId) -> Text? {
   match plan.steps[id].action {
-    :rerun | :done | :restore | :restored => none
+    :rerun | :running | :done | :restore | :restored => none
     :leave => if plan.steps[id].is_on_yesterday { "its inputs stay as they are" } else { none }
     :keep if night.progress(id).succeeded_at is not none => {
       "unsafe to repeat, so this morning's result is kept"

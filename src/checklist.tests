@@ -1,5 +1,5 @@
 import ./decisions { Decisions }
-import ./samples { id_of, night_of, parse_night, six_o_clock }
+import ./samples { id_of, night_of, parse_night, six, six_o_clock }
 
 test "a whole checklist" {
   night = night_of([
@@ -20,7 +20,7 @@ test "a whole checklist" {
   decided.choose(id_of(night, "reserve"), :hold, [])
   decided.answer(id_of(night, "print"), :confirmed, [])
   decided.answer(id_of(night, "bill"), :keep, [])
-  expect lines(night, Plan.new(night, decided), six_o_clock()).join("\n") == """
+  expect lines(night, Plan.new(night, decided, six), six_o_clock()).join("\n") == """
     RECOVERY CHECKLIST
     For the night that began 2027-01-07 01:00, with 6 failures.
     Times suppose a start at 2027-01-07 06:00.
@@ -68,7 +68,7 @@ fn after_posting(events: [Str]) -> Text {
 
   var decided = Decisions.new()
   for cause in night.causes() { decided.choose(cause.job, :rerun, []) }
-  lines(night, Plan.new(night, decided), six_o_clock()).join("\n")
+  lines(night, Plan.new(night, decided, six), six_o_clock()).join("\n")
 }
 
 test "a rerun doesn't take yesterday's data out of a file that's updated in place" {
@@ -97,7 +97,7 @@ test "an update in place isn't labeled if it never succeeded on an old file" {
 
 test "each file that no job produces is named once, so that a misspelling shows" {
   night = night_of(["failed a,1,safe,,db,rates", "ok b,1,safe,,rates db Rates,"])
-  expect lines(night, Plan.new(night, Decisions.new()), six_o_clock())
+  expect lines(night, Plan.new(night, Decisions.new(), six), six_o_clock())
     .join("\n")
     .ends_with("NO JOB PRODUCES THEM\n  db\n  Rates")
 }
@@ -107,6 +107,6 @@ test "a message can't send codes to a terminal" {
     "job,minutes,repeat,deadline,uses,produces\na,1,safe,,,",
     "2027-01-07 01:00 a failed \x1b[2J",
   )
-  text = lines(night, Plan.new(night, Decisions.new()), six_o_clock()).join("\n")
+  text = lines(night, Plan.new(night, Decisions.new(), six), six_o_clock()).join("\n")
   expect text.contains("failed: \u{fffd}[2J")
 }

@@ -20,6 +20,7 @@ pub fn show(edit app: App, timeline: Timeline) {
   app.select_unsafe(selected)
   job = app.unsafe_jobs[selected]
   ui.panel(app.night.jobs[job].name, padding: (1, 0), () => explain(app, timeline, job))
+  if app.lock(job) is some(reason) { return ui.label(reason.describe(app.night), styles.caution) }
 
   if app.plan.steps[job].action is not :rerun and ui.is_pressed(:char('c'), help: "confirm") {
     app.ask_to_confirm()

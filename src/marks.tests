@@ -25,7 +25,7 @@ test "a step is marked only when those before it are done, and then takes no mor
     "[ ] 3. rerun print 06:45-06:55 waits for rate",
   ]
   expect desk.app.night.morning.marks.size == 1
-  expect desk.press("")[1..3] == ["1 done", "print, due 07:30: 06:55, 35m to spare"]
+  expect desk.press("")[1..3] == ["1 done, 0 running", "print, due 07:30: 06:55, 35m to spare"]
 }
 
 // All three steps are done on yesterday's data, by 06:30.
@@ -113,4 +113,48 @@ test "a hold can be lifted after a change of mind has made the cause's rerun don
   _ = desk.press("y{down}r3d{down}d{down}d1{up}r{down}h{up}yw")
   expect desk.saved.contains("[x] 3. rerun c") and desk.entry("d").contains("waits for c")
   expect steps_after(edit desk, "{down}r3")[3] == "[ ] 4. rerun d {label} 06:00-06:01 ready"
+}
+
+test "a running step is timed from its mark, and once it's overdue is taken to end now" {
+  var desk = letters()
+  _ = desk.press("r2cY3s")
+  (now, step, letters_at) = each(
+    ("06:20", "06:00-06:30 running", "07:00, 30m"),
+    ("06:30", "06:00-06:30 running", "07:00, 30m"),
+    ("06:31", "06:00-06:31 overdue", "07:01, 29m"),
+  )
+  desk.wait_until(now)
+  expect steps_after(edit desk, "s")[0] == "[>] 1. rerun extract {step}"
+  expect desk.press("")[1..3] == ["0 done, 1 running", "print, due 07:30: {letters_at} to spare"]
+  expect desk.press("{down}s").has("Not marked: it waits for extract.")
+  _ = desk.press("1")
+  expect desk.box("extract").contains("0 made stale print, due 07:30: {letters_at} to spare ○ y")
+}
+
+test "a restore can't be marked as started" {
+  var desk = letters()
+  _ = desk.press("y3s")
+  expect desk.app.night.morning.marks.is_empty()
+}
+
+test "while a step is running, nothing can be changed for it or before it" {
+  var desk = letters()
+  (keys, running) = each(("r3s1", "extract"), ("y3d{down}s1", "rate"))
+  before = desk.press(keys)
+  expect desk.box("extract").starts_with("It can't be changed while {running} is running.")
+  expect desk.press(each("r", "y", "h")) == before
+}
+
+test "that includes the answer for a job whose kept result it reads, but not one after it" {
+  var desk = Desk.new(night_of([
+    "failed a,1,safe,07:00,,x",
+    "ok pay,1,unsafe,,x,y",
+    "failed c,1,safe,,y,z",
+    "ok post,1,unsafe,,z,",
+  ]))
+  before = desk.press("r{down}r2k3{down}s2")
+  expect before.has("It can't be changed while c is running.")
+  expect desk.press(each("u", "cY")) == before
+  expect desk.press("{down}cY").has("rerun post {label}")
+  expect desk.press("3d2{up}u").has("unconfirmed pay {label}")
 }

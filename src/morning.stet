@@ -4,6 +4,7 @@ import ./jobs { JobId }
 pub type Work = rerun | restore
 
 pub table MarkKind | key: Char {
+  started          | 's'
   done             | 'd'
 }
 
@@ -12,6 +13,8 @@ pub data Mark { job: JobId, work: Work, kind: MarkKind, at: Moment, is_on_yester
 
 // What one job's marks add up to. Marks are numbered from 1, so 0 stands for last night.
 pub data Progress {
+  // This is set while its latest mark is a start.
+  running_since: Moment? = none,
   // The latest that was done, which made the files that the job has now.
   done: Mark? = none,
   done_number: Size = 0,
@@ -32,6 +35,7 @@ pub fn Morning.add(edit self, mark: Mark) {
 
 fn Progress.after(self, mark: Mark, number: Size) -> Progress {
   match mark.kind {
+    :started => Progress { ..self, running_since: mark.at }
     :done => Progress {
       done: mark,
       done_number: number,
@@ -40,7 +44,7 @@ fn Progress.after(self, mark: Mark, number: Size) -> Progress {
   }
 }
 
-// Returns whether its latest step was of this kind, and was done.
+// Returns whether its latest step to end was of this kind, and was done.
 pub fn Progress.has_done(self, work: Work) -> Bool { @done?.work == work }
 
 // Returns whether the feeder's files have been replaced since the job's result was made.

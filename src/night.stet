@@ -50,6 +50,11 @@ pub fn Night.add_mark(edit self, mark: Mark) { @morning.add(mark) }
 
 pub fn Night.progress(self, id: JobId) -> Progress { @morning.progress(id) }
 
+// Returns when the job should end, if it's running.
+pub fn Night.expected_end(self, id: JobId) -> Moment? {
+  (try @progress(id).running_since) + 1m * @jobs[id].minutes
+}
+
 // Any outcome but a success counts, since each leaves the job without a result for today.
 pub fn Night.has_failed(self, id: JobId) -> Bool { @runs[id].outcome is not :succeeded }
 

@@ -43,7 +43,7 @@ pub fn Timeline.verdict(self, night: Night, plan: Plan, deadline: Deadline) -> V
       if at > deadline.due { :done_late(at) } else { :done_on_time(at) }
     }
     :restore | :restored => :replaced
-    :rerun => if finish > deadline.due { :late(finish) } else { :on_time(finish) }
+    :rerun | :running => if finish > deadline.due { :late(finish) } else { :on_time(finish) }
     :hold | :undecided | :unconfirmed | :blocked => :stopped
   }
 }

@@ -1,12 +1,12 @@
 import ./decisions { Choice, Decisions }
-import ./samples { night_of, six_o_clock }
+import ./samples { night_of, six, six_o_clock }
 
 // Describes the deadline of a job that takes this long after its feeder's 60 minutes.
 fn outlook(choice: Choice, minutes: Int) -> Text {
   night = night_of(["failed a,60,safe,,,x", "skipped print,{minutes},safe,08:30,x,"])
   var decided = Decisions.new()
   decided.choose(0, choice, [])
-  six_o_clock().forecast(night, Plan.new(night, decided), night.deadlines[0]).labeled_text()
+  six_o_clock().forecast(night, Plan.new(night, decided, six), night.deadlines[0]).labeled_text()
 }
 
 expect outlook(:rerun, 90) == "print, due 08:30: 08:30, 0m to spare"

@@ -11,6 +11,7 @@ pub table Action | work: Work? | rewrites: Bool | blocks: Bool {
   // It succeeded last night, and its inputs won't change.
   leave          | none        | false          | false
   rerun          | :rerun      | true           | false
+  running        | :rerun      | true           | false
   // It was rerun this morning, and its inputs won't change.
   done           | :rerun      | false          | false
   // Yesterday's copies of its files are to be put in their place, or have been.
@@ -27,14 +28,15 @@ pub table Action | work: Work? | rewrites: Bool | blocks: Bool {
 
 // Returns whether its step can be given this mark, once those that it comes after are done.
 pub table Action.takes(self, kind: MarkKind) -> Bool {
-  :rerun or :restore | :done => true
-  _                  | _     => false
+  :rerun               | _     => true
+  :running or :restore | :done => true
+  _                    | _     => false
 }
 
 pub data Step {
   action: Action,
-  // The job that those after this one have to wait for. A step that's done isn't stopped itself,
-  // but it passes on a hold of its own, or one from before it.
+  // The job that those after this one have to wait for. A step that's running or done isn't stopped
+  // itself, but it passes on a hold of its own, or one from before it.
   stopped_by: JobId?,
   // In minutes from the start. They're 0 unless it's a rerun that isn't done.
   start: Int,
@@ -57,14 +59,14 @@ pub fn Step.restores(self) -> Bool { @action is :restore | :restored }
 // `steps` has an item for each job. `order` lists the restores and reruns, done or not.
 pub type Plan { pub readonly steps: List<Step>, pub readonly order: List<JobId> }
 
-pub fn Plan.new(night: Night, decisions: Decisions) -> Plan {
+pub fn Plan.new(night: Night, decisions: Decisions, now: Moment) -> Plan {
   claim result.steps.size == night.jobs.size
   claim every id in 0..night.jobs.size { keeps_rules(night, decisions, result.steps, id) }
   claim every id in 0..night.jobs.size { passes_labels_on(night, result.steps, id) }
 
   // The order has each restore and rerun, and nothing else, once.
   claim every id, step in result.steps {
-    result.order.has(id) == (step.action is :rerun | :done | :restore | :restored)
+    result.order.has(id) == (step.action is :rerun | :running | :done | :restore | :restored)
   }
 
   claim every at, id in result.order {
@@ -74,7 +76,7 @@ pub fn Plan.new(night: Night, decisions: Decisions) -> Plan {
   // No rerun is listed before a job that feeds it.
   claim every at, id in result.order {
     every later in at..result.order.size {
-      not (result.steps[id].action is :rerun | :done
+      not (result.steps[id].action is :rerun | :running | :done
         and night.jobs[id].feeders.has(result.order[later]))
     }
   }
@@ -83,7 +85,7 @@ pub fn Plan.new(night: Night, decisions: Decisions) -> Plan {
   for id in 0..night.jobs.size {
     invariant every done in 0..id { keeps_rules(night, decisions, steps, done) }
 
-    steps.push(next_step(night, decisions, steps, id))
+    steps.push(next_step(night, decisions, now, steps, id))
   }
 
   // A feeder starts no later than the rerun that it feeds, which is why sorting puts it first.
@@ -131,7 +133,7 @@ pub fn Plan.jobs_where(self, test: fn(Step) -> Bool) -> List<JobId> {
 }
 
 // `earlier` has the steps of the jobs before this one, which include all that feed it.
-fn next_step(night: Night, decisions: Decisions, earlier: [Step], id: JobId) -> Step {
+fn next_step(night: Night, decisions: Decisions, now: Moment, earlier: [Step], id: JobId) -> Step {
   job = night.jobs[id]
   action = action_for(night, decisions, earlier, id)
   start = if action is :rerun { ready_at(earlier, job.feeders) } else { 0 }
@@ -140,12 +142,16 @@ fn next_step(night: Night, decisions: Decisions, earlier: [Step], id: JobId) -> 
     action,
     stopped_by: stopper(night, decisions, earlier, id, action),
     start,
-    finish: if action is :rerun { start + job.minutes } else { 0 },
+    finish: match action {
+      :rerun => start + job.minutes
+      :running => minutes_left(night, now, id)
+      else => 0
+    },
     turn: if action.work is some(:rerun) { turn_after(night, earlier, job.feeders) } else { 0 },
     was_on_yesterday,
     is_on_yesterday: match action {
       :restore | :restored => true
-      :rerun => job.feeders.any(feeder => earlier[feeder].is_on_yesterday)
+      :rerun | :running => job.feeders.any(feeder => earlier[feeder].is_on_yesterday)
         or (was_on_yesterday and not job.updated_files().is_empty())
       :leave | :done | :keep | :hold | :undecided | :unconfirmed | :blocked =>
         was_on_yesterday or night.is_in_doubt(id)
@@ -188,15 +194,24 @@ fn action_for(night: Night, decisions: Decisions, earlier: [Step], id: JobId) ->
   has_new_input = job.feeders.any(feeder => changes_for(night, earlier, feeder, id))
   if progress.has_done(:rerun) and not has_new_input { return :done }
   if night.is_cause(id) {
+    is_restored = progress.has_done(:restore) and progress.running_since is none
     match decisions.choices.get(id) else return :undecided {
-      :hold => return if progress.has_done(:restore) { :restored } else { :hold }
-      :yesterday => return if progress.has_done(:restore) { :restored } else { :restore }
+      :hold => return if is_restored { :restored } else { :hold }
+      :yesterday => return if is_restored { :restored } else { :restore }
       :rerun => {}
     }
   }
 
+  // Only a preview can suppose that a running job's inputs change. It would then be run again.
+  needs_run = has_new_input or not night.has_succeeded(id)
+  if needs_run
+      and progress.running_since is not none
+      and not job.feeders.any(feeder => earlier[feeder].action.rewrites) {
+    return :running
+  }
+
   if job.feeders.any(feeder => earlier[feeder].stopped_by is not none) { return :blocked }
-  if not night.has_failed(id) and progress.done is none and not has_new_input { return :leave }
+  if not needs_run { return :leave }
   if not job.is_unsafe { return :rerun }
   answer = decisions.answers.get(id) else return :unconfirmed
   match answer {
@@ -222,6 +237,12 @@ fn stopper(
   }
 
   none
+}
+
+// A step that's overdue is taken to end now.
+fn minutes_left(night: Night, now: Moment, id: JobId) -> Int {
+  end = night.expected_end(id) else panic("it's running")
+  max((end - now).ms().ceil_div(60_000), 0)
 }
 
 fn turn_after(night: Night, earlier: [Step], feeders: [JobId]) -> Int {

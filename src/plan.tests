@@ -1,12 +1,12 @@
 import ./decisions { Answer, Choice }
 import ./morning { Mark, MarkKind }
-import ./samples { id_of, names_of, night_of, six_o_clock }
+import ./samples { id_of, names_of, night_of, six }
 
 fn plan_for(night: Night, choices: [(Str, Choice)], answers: [(Str, Answer)] = []) -> Plan {
   var decided = Decisions.new()
   for (name, choice) in choices { decided.choose(id_of(night, name), choice, []) }
   for (name, answer) in answers { decided.answer(id_of(night, name), answer, []) }
-  Plan.new(night, decided)
+  Plan.new(night, decided, six)
 }
 
 // Returns each job's action, with * if it's on yesterday's data and ! if it's made stale.
@@ -86,8 +86,7 @@ fn marked(take night: Night, plan: Plan, names: Str, kind: MarkKind = :done) -> 
     job = id_of(night, name)
     step = plan.steps[job]
     work = step.action.work else panic("{name} isn't a step")
-    at = six_o_clock().start
-    night.add_mark(Mark { job, work, kind, at, is_on_yesterday: step.is_on_yesterday })
+    night.add_mark(Mark { job, work, kind, at: six, is_on_yesterday: step.is_on_yesterday })
   }
 
   night

@@ -19,7 +19,13 @@ pub type Preview {
   supposed: Plan,
 }
 
-pub fn Preview.new(night: Night, decisions: Decisions, cause: JobId, choice: Choice) -> Preview {
+pub fn Preview.new(
+  night: Night,
+  decisions: Decisions,
+  cause: JobId,
+  choice: Choice,
+  now: Moment,
+) -> Preview {
   require cause < night.jobs.size and night.is_cause(cause)
 
   // It shows this choice. A rerun may wait behind a hold, and she may have kept the old result.
@@ -54,7 +60,7 @@ pub fn Preview.new(night: Night, decisions: Decisions, cause: JobId, choice: Cho
   var chosen = copy decisions
   chosen.choose(cause, choice, night.downstream(cause))
   going = going_ahead(night, chosen)
-  supposed = Plan.new(night, going)
+  supposed = Plan.new(night, going, now)
   steps = supposed.steps
   prove every id in 0..steps.size {
     if steps[cause].action is :rerun | :restore and was_built_on(night, cause, id) {
@@ -98,7 +104,7 @@ fn made_stale(night: Night, steps: [Step], cause: JobId) -> List<JobId> {
 
   if steps[cause].stopped_by == cause { return [] }
   passes_it_on = List.filled_by(steps.size, id => {
-    steps[id].action is :rerun or (night.has_result(id) and not steps[id].restores())
+    steps[id].action is :rerun | :running or (night.has_result(id) and not steps[id].restores())
   })
 
   reached = night.reached_from(cause, passes_it_on)

@@ -1,10 +1,10 @@
 import ./generated { Model, SampleNight, number_of, numbers_of }
 import ./operator { Moves, Operator }
 import ./plan { Step }
-import ./samples { example_night, id_of, names_of, night_of, six_o_clock }
+import ./samples { example_night, id_of, names_of, night_of, six, six_o_clock }
 
 fn letters(night: Night, decided: Decisions, choice: Choice) -> Text {
-  preview = Preview.new(night, decided, id_of(night, "extract_policies"), choice)
+  preview = Preview.new(night, decided, id_of(night, "extract_policies"), choice, six)
   preview.forecast(night, six_o_clock(), preview.deadlines[0]).labeled_text()
 }
 
@@ -26,10 +26,10 @@ test "a preview respects what's decided" {
 test "a rerun or a workaround makes the successful results downstream stale, and a hold doesn't" {
   night = example_night()
   cause = id_of(night, "load_bank_receipts")
-  preview = Preview.new(night, Decisions.new(), cause, each(Choice.rerun, Choice.yesterday))
+  preview = Preview.new(night, Decisions.new(), cause, each(Choice.rerun, Choice.yesterday), six)
   expect names_of(night, preview.stale) == "update_balances collect_direct_debits post_ledger"
   expect preview.on_yesterday.size == if preview.choice is :rerun { 0 } else { 12 }
-  held = Preview.new(night, Decisions.new(), cause, :hold)
+  held = Preview.new(night, Decisions.new(), cause, :hold, six)
   expect held.stale == [] and held.stopped.size == 12
 }
 
@@ -38,13 +38,13 @@ test "a cause isn't blamed for what lies beyond another's workaround" {
     night_of(["failed a,1,safe,,,x", "ok b,1,safe,,x,y", "failed c,1,safe,,y,z", "ok d,1,safe,,z,"])
   var decided = Decisions.new()
   decided.choose(id_of(night, "c"), :yesterday, [])
-  expect names_of(night, Preview.new(night, decided, 0, :rerun).stale) == "b"
+  expect names_of(night, Preview.new(night, decided, 0, :rerun, six).stale) == "b"
 }
 
 test "a hold makes nothing stale, even if another cause's rerun does" {
   night = night_of(["failed a,1,safe,,,x", "failed b,1,safe,,,y", "ok c,1,safe,,x y,"])
-  expect Preview.new(night, Decisions.new(), id_of(night, "a"), :hold).stale == []
-  expect names_of(night, Preview.new(night, Decisions.new(), id_of(night, "a"), :rerun).stale)
+  expect Preview.new(night, Decisions.new(), id_of(night, "a"), :hold, six).stale == []
+  expect names_of(night, Preview.new(night, Decisions.new(), id_of(night, "a"), :rerun, six).stale)
     == "c"
 }
 
@@ -58,8 +58,8 @@ test "a cause isn't blamed for what lies beyond a job that won't run" {
   ])
   var decided = Decisions.new()
   decided.choose(id_of(night, "held"), :hold, [])
-  expect Preview.new(night, decided, id_of(night, "a"), each(Choice.all)).stale == []
-  expect names_of(night, Preview.new(night, decided, id_of(night, "other"), :rerun).stale)
+  expect Preview.new(night, decided, id_of(night, "a"), each(Choice.all), six).stale == []
+  expect names_of(night, Preview.new(night, decided, id_of(night, "other"), :rerun, six).stale)
     == "report"
 }
 
@@ -74,7 +74,7 @@ test "a kept cause is blamed for the reruns that it lets go ahead" {
   var decided = Decisions.new()
   decided.choose(id_of(night, "early"), :rerun, [])
   decided.answer(id_of(night, "early"), :keep, [])
-  expect names_of(night, Preview.new(night, decided, id_of(night, "early"), :rerun).stale)
+  expect names_of(night, Preview.new(night, decided, id_of(night, "early"), :rerun, six).stale)
     == "report"
 }
 
@@ -89,8 +89,8 @@ test "a kept cause isn't blamed for what only another cause makes stale" {
   var decided = Decisions.new()
   decided.choose(id_of(night, "early"), :rerun, [])
   decided.answer(id_of(night, "early"), :keep, [])
-  expect Preview.new(night, decided, id_of(night, "early"), :rerun).stale == []
-  expect names_of(night, Preview.new(night, decided, id_of(night, "other"), :rerun).stale)
+  expect Preview.new(night, decided, id_of(night, "early"), :rerun, six).stale == []
+  expect names_of(night, Preview.new(night, decided, id_of(night, "other"), :rerun, six).stale)
     == "report summary"
 }
 
@@ -103,9 +103,9 @@ test "supposing that a cause is rerun doesn't undo an answer that she gave" {
   ])
   var decided = Decisions.new()
   decided.choose(id_of(night, "c"), :yesterday, [])
-  expect Preview.new(night, decided, id_of(night, "c"), :yesterday).minutes == 30
+  expect Preview.new(night, decided, id_of(night, "c"), :yesterday, six).minutes == 30
   decided.answer(id_of(night, "pay"), :keep, [])
-  expect Preview.new(night, decided, id_of(night, "c"), :yesterday).minutes == 0
+  expect Preview.new(night, decided, id_of(night, "c"), :yesterday, six).minutes == 0
 }
 
 test "each preview comes true if she goes ahead" (samples: SampleNight, moves: Moves) {

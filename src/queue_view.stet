@@ -65,7 +65,7 @@ fn details(app: App, timeline: Timeline, row: QueueRow) {
   title = "{app.night.jobs[cause].name} (Tab to scroll)"
   ui.panel(title, height: :weighted(3), () => ui.scroll("details {cause}", () => {
     lock = app.lock(cause)
-    if lock is some(reason) { ui.text(reason.describe(), styles.caution) }
+    if lock is some(reason) { ui.text(reason.describe(app.night), styles.caution) }
     ui.text("If undecided causes are rerun, and unsafe jobs confirmed:", styles.muted)
     for preview in app.previews {
       if lock is some(:rerun_done) and preview.choice is not :rerun { continue }

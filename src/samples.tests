@@ -36,12 +36,11 @@ pub fn id_of(batch: Night, name: Str) -> JobId {
 
 pub fn names_of(batch: Night, ids: [JobId]) -> Text { ids.map(id => batch.jobs[id].name).join(" ") }
 
-pub fn six_o_clock() -> Timeline {
-  start = time.parse("2027-01-07T06:00:00Z") else panic("that's a time")
-  Timeline { local: Zone.new_utc(), start }
-}
+pub const six: Moment = moment_at("06:00")
 
-pub fn app_at_six(take night: Night) -> App { App.new(night, six_o_clock().start) }
+pub fn six_o_clock() -> Timeline { Timeline { local: Zone.new_utc(), start: six } }
+
+pub fn app_at_six(take night: Night) -> App { App.new(night, six) }
 
 // `clock` is such as "06:20", on the morning after these nights.
 pub fn moment_at(clock: Str) -> Moment {

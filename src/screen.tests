@@ -8,7 +8,7 @@ import ./generated { Model, SampleNight, number_of, read_night }
 import ./history
 import ./jobs { JobId }
 import ./preview { Preview }
-import ./samples { id_of, six_o_clock }
+import ./samples { id_of, six, six_o_clock }
 
 const label = "[YESTERDAY'S DATA]"
 
@@ -94,7 +94,7 @@ fn check_queue(app: App, screen: [Text]) {
   top = screen.find_where(line => line.starts_with("If undecided")) else panic("it's shown")
   expect screen[top - 1].contains(" {app.night.jobs[cause].name} ")
   var expected = Choice.all.flat_map(choice => {
-    preview_lines(app, cause, Preview.new(app.night, app.decisions, cause, choice))
+    preview_lines(app, cause, Preview.new(app.night, app.decisions, cause, choice, six))
   })
 
   warning = history.repeat_warning(app.night, six_o_clock(), app.rows[app.selected_row].job)

@@ -20,7 +20,7 @@ pub table for_verdict(verdict: Verdict) -> Style {
 
 pub table for_action(action: Action) -> Style {
   :leave or :blocked or :done or :restored => muted
-  :rerun                                   => good
+  :rerun or :running                       => good
   :restore or :keep or :hold               => caution
   :undecided or :unconfirmed               => alarm
 }

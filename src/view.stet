@@ -90,10 +90,9 @@ fn header(app: App, timeline: Timeline) {
   })
 
   if not app.night.morning.marks.is_empty() {
-    ui.label(
-      " {app.plan.steps.count(step => step.action is :done | :restored)} done",
-      styles.strong,
-    )
+    done = app.plan.steps.count(step => step.action is :done | :restored)
+    running = app.plan.steps.count(step => step.action is :running)
+    ui.label(" {done} done, {running} running", styles.strong)
   }
 
   // Those that will be missed come first, so that none is hidden behind one that's met.

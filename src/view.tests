@@ -1,6 +1,6 @@
 // A Session runs the view with no terminal.
 import ./plan { Plan }
-import ./samples { app_at_six, example_night, night_of, parse_night, six_o_clock }
+import ./samples { app_at_six, example_night, night_of, parse_night, six, six_o_clock }
 
 const down = "\x1b[B"
 
@@ -160,7 +160,7 @@ test "whatever is pressed, only Y in its dialog confirms a job" (
     session.send_keys(key)
     _ = render(edit session, edit app)
     expect app.plan.order.all(id => app.plan.steps[id].action is :restore or confirmed.has(id))
-    expect app.plan.steps == Plan.new(night, app.decisions).steps
+    expect app.plan.steps == Plan.new(night, app.decisions, six).steps
   }
 }
 
