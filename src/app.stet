@@ -92,6 +92,11 @@ pub fn App.select_row(edit self, row: Size) {
   if @selected_cause() != previous { @update_previews() }
 }
 
+// This includes a job that succeeded last night, and failed this morning.
+pub fn App.failure_count(self) -> Size {
+  @night.failure_count() + @causes.count(cause => not @night.failed_last_night(cause.job))
+}
+
 pub fn App.undecided_count(self) -> Size { @plan.steps.count(step => step.action is :undecided) }
 
 pub fn App.lock(self, job: JobId) -> Lock? {
@@ -197,9 +202,15 @@ pub fn App.mark(edit self, kind: MarkKind) {
 
   work = step.action.work else panic("only a step takes a mark")
   var night = copy @night.value, decisions = copy @decisions
-  decisions.use_up(job)
+  if kind is :failed {
+    decisions.reopen(job, @night.downstream(job))
+  } else {
+    decisions.use_up(job)
+  }
+
   night.add_mark(Mark { job, work, kind, at: @start, is_on_yesterday: step.is_on_yesterday })
   @replan(Frozen.of(night), decisions)
+  if kind is :failed { @list_causes(job) }
 }
 
 pub fn App.ask_to_quit(edit self) { @dialog = :quit }
@@ -232,6 +243,14 @@ pub fn App.toggle_fold(edit self) {
   if @unfolded.has(cause) { _ = @unfolded.swap_remove(cause) } else { @unfolded.add(cause) }
   @list_rows()
   @selected_row = @rows.find_where(row => row.job == cause) else panic("each cause has a row")
+}
+
+// Builds the queue again, and selects this job if it's a cause.
+fn App.list_causes(edit self, job: JobId) {
+  @causes = @night.causes()
+  @list_rows()
+  @selected_row = @rows.find_where(row => row.job == job and row.cause.job == job) else 0
+  @update_previews()
 }
 
 fn App.list_rows(edit self) {

@@ -65,6 +65,12 @@ pub fn Decisions.answer(edit self, job: JobId, answer: Answer, downstream: [JobI
   @answers[job] = answer
 }
 
+// The job has failed again, so nothing that was decided for it holds.
+pub fn Decisions.reopen(edit self, job: JobId, downstream: [JobId]) {
+  _ = @choices.swap_remove(job)
+  @withdraw(job, downstream)
+}
+
 // The jobs downstream will read just what they were answered for, so their answers stand.
 pub fn Decisions.use_up(edit self, job: JobId) { @withdraw(job, []) }
 

@@ -26,6 +26,7 @@ pub fn repeat_warning(night: Night, timeline: Timeline, id: JobId) -> Text? {
 
 // Says how its latest step ended, as in "Its restore was marked done at 06:00."
 pub fn this_morning(night: Night, timeline: Timeline, id: JobId) -> Text? {
-  mark = try night.progress(id).done
+  progress = night.progress(id)
+  mark = try (if progress.ended_in_failure() { progress.failure } else { progress.done })
   "Its {mark.work.name} was marked {mark.kind.name} at {timeline.format(mark.at)}."
 }

@@ -158,3 +158,67 @@ test "that includes the answer for a job whose kept result it reads, but not one
   expect desk.press("{down}cY").has("rerun post {label}")
   expect desk.press("3d2{up}u").has("unconfirmed pay {label}")
 }
+
+test "a step that fails becomes an undecided cause, and the steps beside it go on" {
+  var desk = Desk.new(night_of([
+    "failed load,5,safe,,,x",
+    "ok rate,5,safe,,x,y",
+    "ok print,5,unsafe,,y,",
+    "ok bill,5,unsafe,,x,",
+  ]))
+  _ = desk.press("r2cY{down}cY3d{down}{each("s", "")}f")
+  expect steps_after(edit desk, "w")
+    == ["[x] 1. rerun load done 06:00", "[ ] 2. rerun bill 06:00-06:05 ready"]
+  expect desk.entry("rate")
+    == "- rate: undecided. Its rerun was marked failed at 06:00. Last night it succeeded."
+  expect desk.press("1")[0].starts_with("2 failures, 2 causes, 1 undecided")
+  expect desk.box("rate").contains("○ r rerun: ends 06:10")
+  expect desk.press("r2").has("unconfirmed print {label}")
+}
+
+test "the failures after it fold under it, and no longer under the first cause" {
+  var desk = letters()
+  expect desk.press("r3d{down}f1\r")[4..7] == [
+    "undecided ▾ rate (+1) Its rerun was marked failed at 06:00.",
+    "blocked print was skipped",
+    "done extract Its rerun was marked done at 06:00.",
+  ]
+}
+
+test "a restore that fails has to be chosen again, and done again" {
+  var desk = letters()
+  expect steps_after(edit desk, "y3f").is_empty()
+  expect steps_after(edit desk, "1y3")[0] == "[ ] 1. restore extract {label} 06:00 ready"
+}
+
+test "after a failed rerun, going back to yesterday's data doesn't bring the done steps back" {
+  var desk = printed()
+  _ = desk.press("1r3{up}{up}fw")
+  expect desk.entry("rate") == "- rate {label}: waits for extract."
+  expect steps_after(edit desk, "1y3") == [
+    "[ ] 1. restore extract {label} 08:00 ready",
+    "[ ] 2. rerun rate {label} 08:00-08:20 waits for extract",
+  ]
+}
+
+test "an unsafe job that fails after this morning's success is in doubt, and can be kept" {
+  var desk = printed()
+  _ = desk.press("1r2cY3{up}{up}d{down}d{down}f1r2")
+  expect desk.box("print").starts_with("It already succeeded at 06:30. A rerun would do its work")
+  expect desk.box("print").contains("Its rerun was marked failed at 08:00.")
+  _ = desk.press("kw")
+  expect desk.entry("print").starts_with("- print {label}: unsafe to repeat, so this morning's")
+}
+
+test "a running step can be marked, even after a job before it has failed" {
+  var desk = Desk.new(night_of([
+    "failed a,1,safe,07:00,,x",
+    "ok pay,1,unsafe,,x,y",
+    "failed c,1,safe,,y,z",
+    "ok report,1,safe,,z,",
+  ]))
+  expect steps_after(edit desk, "r{down}r2k3{down}s{up}f")
+    == ["[>] 1. rerun c {label} 06:00-06:01 running"]
+  expect steps_after(edit desk, "1r3dw") == ["[x] 1. rerun c {label} done 06:00"]
+  expect desk.entry("report").contains("waits for pay")
+}

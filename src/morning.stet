@@ -6,6 +6,7 @@ pub type Work = rerun | restore
 pub table MarkKind | key: Char {
   started          | 's'
   done             | 'd'
+  failed           | 'f'
 }
 
 // It keeps the label that its step had, since the files that the step read may be replaced later.
@@ -18,6 +19,9 @@ pub data Progress {
   // The latest that was done, which made the files that the job has now.
   done: Mark? = none,
   done_number: Size = 0,
+  // The latest that failed.
+  failure: Mark? = none,
+  failure_number: Size = 0,
   // When a rerun was last done.
   succeeded_at: Moment? = none,
 }
@@ -36,7 +40,10 @@ pub fn Morning.add(edit self, mark: Mark) {
 fn Progress.after(self, mark: Mark, number: Size) -> Progress {
   match mark.kind {
     :started => Progress { ..self, running_since: mark.at }
+    :failed => Progress { ..self, running_since: none, failure: mark, failure_number: number }
     :done => Progress {
+      ..self,
+      running_since: none,
       done: mark,
       done_number: number,
       succeeded_at: if mark.work is :rerun { mark.at } else { @succeeded_at },
@@ -45,9 +52,18 @@ fn Progress.after(self, mark: Mark, number: Size) -> Progress {
 }
 
 // Returns whether its latest step to end was of this kind, and was done.
-pub fn Progress.has_done(self, work: Work) -> Bool { @done?.work == work }
+pub fn Progress.has_done(self, work: Work) -> Bool {
+  @done?.work == work and not @ended_in_failure()
+}
+
+pub fn Progress.ended_in_failure(self) -> Bool { @failure_number > @done_number }
 
 // Returns whether the feeder's files have been replaced since the job's result was made.
 pub fn Morning.has_replaced(self, feeder: JobId, job: JobId) -> Bool {
   @progress(feeder).done_number > @progress(job).done_number
+}
+
+// Returns whether a failure may have spoiled the feeder's files since the job's result was made.
+pub fn Morning.has_spoiled(self, feeder: JobId, job: JobId) -> Bool {
+  @progress(feeder).failure_number > @progress(job).done_number
 }

@@ -56,40 +56,52 @@ pub fn Night.expected_end(self, id: JobId) -> Moment? {
 }
 
 // Any outcome but a success counts, since each leaves the job without a result for today.
-pub fn Night.has_failed(self, id: JobId) -> Bool { @runs[id].outcome is not :succeeded }
+pub fn Night.failed_last_night(self, id: JobId) -> Bool { @runs[id].outcome is not :succeeded }
+
+// It failed last night or this morning, whatever has been done about that since.
+pub fn Night.has_failed(self, id: JobId) -> Bool {
+  @failed_last_night(id) or @progress(id).failure is not none
+}
 
 // It failed, and no step has made up for that yet.
 pub fn Night.is_still_failed(self, id: JobId) -> Bool {
-  @has_failed(id) and @progress(id).done is none
+  @progress(id).ended_in_failure() or (@failed_last_night(id) and @progress(id).done is none)
 }
 
 // Its latest attempt succeeded, whether that was last night or this morning.
 pub fn Night.has_succeeded(self, id: JobId) -> Bool {
-  if @progress(id).done is none { not @has_failed(id) } else { @progress(id).has_done(:rerun) }
+  not @is_still_failed(id) and not @progress(id).has_done(:restore)
 }
 
 // A job that ran early or is in doubt counts as failed, but it did leave a result that others may
 // have used. A restore leaves it with none.
 pub fn Night.has_result(self, id: JobId) -> Bool {
-  if @progress(id).done is some(mark) { return mark.work is :rerun }
-  @runs[id].outcome is :succeeded | :ran_early or @is_in_doubt(id)
+  progress = @progress(id)
+  ran_early = @runs[id].outcome is :ran_early and progress.done is none and progress.failure is none
+  @has_succeeded(id) or ran_early or @is_in_doubt(id)
 }
 
-// The log can't show what's in the job's files. Either it was marked ok, or it's unsafe and has an
-// ok from before a last attempt that didn't succeed.
+// Nothing shows what's in the job's files. Either it was marked ok, or it's unsafe and has a
+// success from before a last attempt that didn't succeed.
 pub fn Night.is_in_doubt(self, id: JobId) -> Bool {
-  if @progress(id).done is not none { return false }
-  run = @runs[id]
+  (run, progress) = (@runs[id], @progress(id))
+  if progress.done is some(mark) {
+    return @jobs[id].is_unsafe and mark.work is :rerun and progress.ended_in_failure()
+  }
+
   has_ok = run.succeeded_at is not none or run.marked_ok_at is not none
-  run.outcome is :marked_ok
-    or (@jobs[id].is_unsafe and has_ok and run.outcome is :failed | :unfinished)
+  ended_badly = run.outcome is :failed | :unfinished or progress.ended_in_failure()
+  run.outcome is :marked_ok or (@jobs[id].is_unsafe and has_ok and ended_badly)
 }
 
-// A cause is a failure that no other failure explains.
+// A cause is a failure that no other failure explains. That includes each of this morning's, since
+// a step can only be marked when its inputs are ready.
 pub fn Night.is_cause(self, id: JobId) -> Bool {
-  @has_failed(id) and not @jobs[id].feeders.any(feeder => @has_failed(feeder))
+  @progress(id).failure is not none
+    or (@failed_last_night(id) and not @jobs[id].feeders.any(feeder => @failed_last_night(feeder)))
 }
 
+// This counts only last night's.
 pub fn Night.failure_count(self) -> Size { @runs.count(run => run.outcome is not :succeeded) }
 
 // Returns the causes, most urgent first: by the first deadline that depends on each, and then by
@@ -107,13 +119,16 @@ pub fn Night.causes(self) -> List<Cause> {
   causes
 }
 
-// Returns the failures that an unbroken chain of failures leads to from this job. It's called for
-// every cause, so unlike `reached_from` it visits only the jobs that it finds.
+// Returns the failures that a chain of last night's leads to from this job, up to any other cause.
+// It's called for every cause, so unlike `reached_from` it visits only the jobs that it finds.
 pub fn Night.knock_ons(self, cause: JobId) -> List<JobId> {
   var is_marked = List.filled(@jobs.size, false)
 
   // allow(slow-guard): it loops over the starts, and there is only one.
-  reached = @consumers.mark_reached(edit is_marked, [cause], (_, id) => @has_failed(id))
+  reached = @consumers.mark_reached(edit is_marked, [cause], (_, id) => {
+    @failed_last_night(id) and @progress(id).failure is none
+  })
+
   reached.filter(id => id != cause).map(id => JobId(id)).sorted()
 }
 

@@ -28,9 +28,9 @@ pub table Action | work: Work? | rewrites: Bool | blocks: Bool {
 
 // Returns whether its step can be given this mark, once those that it comes after are done.
 pub table Action.takes(self, kind: MarkKind) -> Bool {
-  :rerun               | _     => true
-  :running or :restore | :done => true
-  _                    | _     => false
+  :rerun               | _                => true
+  :running or :restore | :done or :failed => true
+  _                    | _                => false
 }
 
 pub data Step {
@@ -181,7 +181,9 @@ fn read_old_file(night: Night, earlier: [Step], id: JobId) -> Bool {
   })
 
   if night.progress(id).done is some(mark) {
-    return mark.work is :restore or mark.is_on_yesterday or has_old_feeder
+    is_old = mark.work is :restore or mark.is_on_yesterday or has_old_feeder
+    is_lost = night.is_still_failed(id) and not night.has_result(id)
+    return is_old and (not is_lost or not job.updated_files().is_empty())
   }
 
   if night.has_result(id) and (run.outcome is :ran_early or has_old_feeder) { return true }
@@ -192,7 +194,12 @@ fn read_old_file(night: Night, earlier: [Step], id: JobId) -> Bool {
 fn action_for(night: Night, decisions: Decisions, earlier: [Step], id: JobId) -> Action {
   (job, progress) = (night.jobs[id], night.progress(id))
   has_new_input = job.feeders.any(feeder => changes_for(night, earlier, feeder, id))
-  if progress.has_done(:rerun) and not has_new_input { return :done }
+  if progress.has_done(:rerun) and not has_new_input and not job.feeders.any(feeder => {
+    night.morning.has_spoiled(feeder, id) and earlier[feeder].action is not :keep
+  }) {
+    return :done
+  }
+
   if night.is_cause(id) {
     is_restored = progress.has_done(:restore) and progress.running_since is none
     match decisions.choices.get(id) else return :undecided {

@@ -22,7 +22,8 @@ pub fn show(edit app: App, timeline: Timeline) {
     return ui.panel("", height: :fill, () => ui.text("No job failed."))
   }
 
-  selected = ui.list("queue", app.rows.size, app.selected_row, at => queue_row(app, app.rows[at]))
+  selected =
+    ui.list("queue", app.rows.size, app.selected_row, at => queue_row(app, timeline, app.rows[at]))
   app.select_row(selected)
   details(app, timeline, app.rows[selected])
   for choice in Choice.all {
@@ -32,7 +33,7 @@ pub fn show(edit app: App, timeline: Timeline) {
   if ui.is_pressed(:enter, help: "unfold") { app.toggle_fold() }
 }
 
-fn queue_row(app: App, row: QueueRow) {
+fn queue_row(app: App, timeline: Timeline, row: QueueRow) {
   step = app.plan.steps[row.job]
 
   // A hold still matters after the cause's own step is done.
@@ -46,10 +47,12 @@ fn queue_row(app: App, row: QueueRow) {
     Run { text: " {action.name.pad_end(12)}", style: styles.for_action(action) },
     Run { text: folded_name(app, row) },
   ]
+  latest =
+    history.this_morning(app.night, timeline, row.job) else app.night.runs[row.job].describe()
   ui.row(() => {
     ui.styled_text(runs, wraps: false)
     label_view.show(step.is_on_yesterday)
-    ui.label(" {app.night.runs[row.job].describe()}", styles.muted, width: :fill)
+    ui.label(" {latest}", styles.muted, width: :fill)
   })
 }
 
@@ -76,8 +79,11 @@ fn details(app: App, timeline: Timeline, row: QueueRow) {
       ui.text(warning, styles.alarm)
     }
 
-    if history.this_morning(app.night, timeline, row.job) is some(latest) { ui.text(latest) }
-    ui.text("{app.night.jobs[row.job].name} {app.night.runs[row.job].describe()}", styles.muted)
+    (name, last) = (app.night.jobs[row.job].name, app.night.runs[row.job].describe())
+    match history.this_morning(app.night, timeline, row.job) {
+      some(latest) => ui.text("{name}: {latest} Last night it {last}", styles.muted)
+      none => ui.text("{name} {last}", styles.muted)
+    }
   }))
 }
 

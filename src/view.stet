@@ -79,7 +79,7 @@ fn page_tabs(edit app: App) {
 
 fn header(app: App, timeline: Timeline) {
   ui.row(padding: (1, 0), style: styles.banner, () => {
-    failures = app.night.failure_count().with_noun("failure", "failures")
+    failures = app.failure_count().with_noun("failure", "failures")
     causes = app.causes.size.with_noun("cause", "causes")
     ui.label("{failures}, {causes}, {app.undecided_count()} undecided", styles.strong)
     ui.spacer()
