@@ -33,6 +33,8 @@ pub type App {
   pub readonly start: Moment,
   pub readonly causes: List<Cause>,
   pub readonly decisions: Decisions,
+  // How many marks there were at her last choice or answer. Those can't be taken back.
+  pub readonly settled_marks: Size = 0,
   // This is worked out again after each decision and mark.
   pub readonly plan: Frozen<Plan>,
   pub readonly rows: List<QueueRow> = [],
@@ -119,7 +121,7 @@ pub fn App.choose(edit self, choice: Choice) {
   if @lock(cause) is not none { return }
   var decisions = copy @decisions
   decisions.choose(cause, choice, @night.downstream(cause))
-  @replan(@night, decisions)
+  @decide(decisions)
 }
 
 pub fn App.unconfirmed_count(self) -> Size {
@@ -168,13 +170,13 @@ pub fn App.withdraw(edit self) {
   job = @job_to_answer() else return
   var decisions = copy @decisions
   decisions.withdraw(job, @night.downstream(job))
-  @replan(@night, decisions)
+  @decide(decisions)
 }
 
 fn App.answer(edit self, job: JobId, answer: Answer) {
   var decisions = copy @decisions
   decisions.answer(job, answer, @night.downstream(job))
-  @replan(@night, decisions)
+  @decide(decisions)
 }
 
 // Returns the job of the checklist's selected step, which is the last if the list has shrunk.
@@ -211,6 +213,28 @@ pub fn App.mark(edit self, kind: MarkKind) {
   night.add_mark(Mark { job, work, kind, at: @start, is_on_yesterday: step.is_on_yesterday })
   @replan(Frozen.of(night), decisions)
   if kind is :failed { @list_causes(job) }
+  @update_previews()
+}
+
+pub fn App.can_undo(self) -> Bool { @night.morning.marks.size > @settled_marks }
+
+// Takes back the latest mark, and selects its step. A failure withdrew the job's choice and some
+// answers, and only the choice comes back.
+pub fn App.undo(edit self) {
+  if not @can_undo() { return }
+  marks = copy @night.morning.marks
+  mark = marks[marks.size - 1]
+  var night = copy @night.value, decisions = copy @decisions
+  night.set_marks(marks[..marks.size - 1])
+  if mark.kind is :failed and night.is_cause(mark.job) {
+    choice: Choice = if mark.work is :rerun { :rerun } else { :yesterday }
+    decisions.choose(mark.job, choice, @night.downstream(mark.job))
+  }
+
+  @replan(Frozen.of(night), decisions)
+  if @plan.order.find(mark.job) is some(position) { @selected_step = position }
+  if mark.kind is :failed { @list_causes(mark.job) }
+  @update_previews()
 }
 
 pub fn App.ask_to_quit(edit self) { @dialog = :quit }
@@ -218,6 +242,12 @@ pub fn App.ask_to_quit(edit self) { @dialog = :quit }
 pub fn App.record_save(edit self, take notice: Notice) {
   if notice is :saved(_) { @has_unsaved_changes = false }
   @notice = notice
+}
+
+fn App.decide(edit self, take decisions: Decisions) {
+  if decisions != @decisions { @settled_marks = @night.morning.marks.size }
+  @replan(@night, decisions)
+  @update_previews()
 }
 
 // The marks and the decisions change only here, together with the plan.
@@ -228,7 +258,6 @@ fn App.replan(edit self, take night: Frozen<Night>, take decisions: Decisions) {
   @notice = none
   @plan = Frozen.of(Plan.new(@night, @decisions, @start))
   @unsafe_jobs = @plan.unsafe_jobs(@night)
-  @update_previews()
 }
 
 fn App.update_previews(edit self) {
@@ -250,7 +279,6 @@ fn App.list_causes(edit self, job: JobId) {
   @causes = @night.causes()
   @list_rows()
   @selected_row = @rows.find_where(row => row.job == job and row.cause.job == job) else 0
-  @update_previews()
 }
 
 fn App.list_rows(edit self) {

@@ -27,6 +27,11 @@ pub fn show(edit app: App, timeline: Timeline) {
     has_moved
   })
 
+  if app.can_undo() and ui.is_pressed(:char('u'), help: "undo") {
+    app.undo()
+    scroll_to_selection(app, checklist.linked_lines(app.night, app.plan, timeline))
+  }
+
   action = app.plan.steps[app.selected_job() else return].action
   for kind in MarkKind.all {
     if action.takes(kind) and ui.is_pressed(:char(kind.key), help: kind.name) {

@@ -222,3 +222,34 @@ test "a running step can be marked, even after a job before it has failed" {
   expect steps_after(edit desk, "1r3dw") == ["[x] 1. rerun c {label} done 06:00"]
   expect desk.entry("report").contains("waits for pay")
 }
+
+test "u takes back each mark in turn, as far as her last choice or answer" {
+  var desk = letters()
+  after_choice = desk.press("y3d1r3")
+  started = desk.press("s")
+  done = desk.press("d{down}")
+  _ = desk.press("f")
+  expect desk.press("u") == done and desk.press("u") == started
+  expect desk.press("u") == after_choice and desk.press("u") == after_choice
+}
+
+test "a choice that changes nothing doesn't stop u" {
+  var desk = letters()
+  _ = desk.press("{each("y3d1y", "r3d1y", "r3s1h")}3u")
+  expect desk.app.night.morning.marks.is_empty()
+}
+
+test "taking back a failure brings back the cause's choice, but no answer" {
+  var desk = letters()
+  choice = each("r", "y")
+  before = desk.press("{choice}3")
+  expect desk.press("2cY3fu") == before
+}
+
+test "taking back an unsafe job's mark leaves it unconfirmed" {
+  var desk = letters()
+  before = desk.press("r3d{down}d")
+  _ = desk.press("2cY3{down}{each("s", "d", "f", "sd", "sf")}uuw")
+  expect desk.entry("print") == "- print: unsafe to repeat, and not confirmed."
+  expect desk.press("")[..4] == before[..4]
+}

@@ -37,6 +37,12 @@ pub fn Morning.add(edit self, mark: Mark) {
   @by_job[mark.job] = @progress(mark.job).after(mark, @marks.size)
 }
 
+pub fn Morning.of(marks: [Mark]) -> Morning {
+  var morning = Morning.new()
+  for mark in marks { morning.add(mark) }
+  morning
+}
+
 fn Progress.after(self, mark: Mark, number: Size) -> Progress {
   match mark.kind {
     :started => Progress { ..self, running_since: mark.at }

@@ -47,6 +47,7 @@ pub fn Night.new(catalog: Catalog, log: RunLog, local: Zone) -> Night {
 }
 
 pub fn Night.add_mark(edit self, mark: Mark) { @morning.add(mark) }
+pub fn Night.set_marks(edit self, marks: [Mark]) { @morning = Morning.of(marks) }
 
 pub fn Night.progress(self, id: JobId) -> Progress { @morning.progress(id) }
 
