@@ -7,6 +7,7 @@ import ./morning { Mark, MarkKind }
 import ./night { Cause, Night }
 import ./plan { Plan }
 import ./preview { Preview }
+import ./record { Record }
 
 // A line of the queue, which is a cause itself or a failure that's shown under it.
 pub data QueueRow { cause: Cause, job: JobId }
@@ -65,17 +66,37 @@ pub type App {
 pub fn App.new(take night: Night, start: Moment) -> App {
   claim result.decisions.answers.is_empty() and result.decisions.choices.is_empty()
 
+  App.resume(night, Record {}, start)
+}
+
+// She may have run a job without marking it, so no confirmation is carried over.
+pub fn App.resume(take night: Night, record: Record, start: Moment) -> App {
+  require record.fits(night.jobs.size)
+
+  night.set_marks(record.marks)
+  var decisions = copy record.decisions
+  for job, answer in record.decisions.answers {
+    if answer is :confirmed { decisions.withdraw(job, night.downstream(job)) }
+  }
+
+  plan = Plan.new(night, decisions, start)
   var app = App {
     start,
     causes: night.causes(),
-    decisions: Decisions.new(),
-    plan: Frozen.of(Plan.new(night, Decisions.new(), start)),
+    decisions,
+    settled_marks: record.settled_marks,
+    unsafe_jobs: plan.unsafe_jobs(night),
+    plan: Frozen.of(plan),
     night: Frozen.of(night),
   }
 
   app.list_rows()
   app.update_previews()
   app
+}
+
+pub fn App.record(self) -> Record {
+  Record { decisions: @decisions, marks: @night.morning.marks, settled_marks: @settled_marks }
 }
 
 pub fn App.set_start(edit self, start: Moment) {

@@ -1,5 +1,6 @@
 // What the operator has decided. A choice for a cause and an answer for an unsafe job are kept
 // apart, so that making one can never count as giving the other.
+import bytes { Bytes }
 import ./jobs { JobId }
 
 pub table Choice | title: Str {
@@ -15,6 +16,8 @@ pub type Decisions {
   pub readonly choices: Map<JobId, Choice> = Map(),
   pub readonly answers: Map<JobId, Answer> = Map(),
 }
+
+pub Decisions is Bytes
 
 pub fn Decisions.new() -> Decisions { Decisions {} }
 
