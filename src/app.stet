@@ -18,6 +18,9 @@ pub type Dialog = confirm(JobId) | quit
 // How the last attempt to save the checklist went, or why a step wasn't marked.
 pub type Notice = saved(file: Text) | not_saved(reason: Text) | waits_for(List<JobId>)
 
+// How the record stands. One that's due is saved before the screen is drawn again.
+pub type Recording = off | saved | due | failed(reason: Text)
+
 // Why what was decided for a job can't be changed.
 pub type Lock = rerun_done | running(JobId)
 
@@ -50,6 +53,7 @@ pub type App {
   pub readonly dialog: Dialog? = none,
   pub readonly notice: Notice? = none,
   pub readonly has_unsaved_changes: Bool = false,
+  pub recording: Recording = :off,
   pub page: Page = :causes,
 }
   // The plan is never out of date, so it keeps its rules for the decisions as they are now.
@@ -63,15 +67,12 @@ pub type App {
   // Only `confirm` can confirm a job.
   claim every pub method except [confirm] { confirms_only(none, old @decisions, @decisions) }
 
-pub fn App.new(take night: Night, start: Moment) -> App {
-  claim result.decisions.answers.is_empty() and result.decisions.choices.is_empty()
-
-  App.resume(night, Record {}, start)
-}
-
-// She may have run a job without marking it, so no confirmation is carried over.
-pub fn App.resume(take night: Night, record: Record, start: Moment) -> App {
+// Goes on from the record, which may be empty. She may have run a job without marking it, so no
+// confirmation is carried over.
+pub fn App.new(take night: Night, record: Record, start: Moment) -> App {
   require record.fits(night.jobs.size)
+  claim every _, answer in result.decisions.answers { answer is not :confirmed }
+  claim result.decisions.choices == record.decisions.choices
 
   night.set_marks(record.marks)
   var decisions = copy record.decisions
@@ -260,8 +261,10 @@ pub fn App.undo(edit self) {
 
 pub fn App.ask_to_quit(edit self) { @dialog = :quit }
 
-pub fn App.record_save(edit self, take notice: Notice) {
+// A record that couldn't be saved is then tried again.
+pub fn App.note_checklist_save(edit self, take notice: Notice) {
   if notice is :saved(_) { @has_unsaved_changes = false }
+  if @recording is :failed(_) { @recording = :due }
   @notice = notice
 }
 
@@ -276,6 +279,7 @@ fn App.replan(edit self, take night: Frozen<Night>, take decisions: Decisions) {
   @night = night
   @decisions = decisions
   @has_unsaved_changes = true
+  if @recording is not :off { @recording = :due }
   @notice = none
   @plan = Frozen.of(Plan.new(@night, @decisions, @start))
   @unsafe_jobs = @plan.unsafe_jobs(@night)

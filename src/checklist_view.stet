@@ -10,6 +10,12 @@ import ./styles
 
 const list_name = "checklist"
 
+table key_for(kind: MarkKind) -> Char {
+  :started => 's'
+  :done    => 'd'
+  :failed  => 'f'
+}
+
 pub fn show(edit app: App, timeline: Timeline) {
   lines = checklist.linked_lines(app.night, app.plan, timeline)
   ui.separator()
@@ -34,7 +40,7 @@ pub fn show(edit app: App, timeline: Timeline) {
 
   action = app.plan.steps[app.selected_job() else return].action
   for kind in MarkKind.all {
-    if action.takes(kind) and ui.is_pressed(:char(kind.key), help: kind.name) {
+    if action.takes(kind) and ui.is_pressed(:char(key_for(kind)), help: kind.name) {
       scroll_to_selection(app, lines)
       app.mark(kind)
     }

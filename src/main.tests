@@ -1,9 +1,11 @@
 // These tests run the real main on a fake terminal. Time is simulated, so waiting takes no time.
+import file_details
 import sockets { FakeSignals }
 import system { FakeDisk, FakeEnv, FakeLog, FakeStdin, FakeStdout }
 import tasks
 import unix { FakeTerminal }
 import extra/tui
+import ./record { Saved }
 
 const jobs_file = """
   job,minutes,repeat,deadline,uses,produces
@@ -230,3 +232,31 @@ fn placed(hour: Hour, first: Int, last: Int) -> Int {
 }
 
 fn hour_text(hours: Int) -> Text { "2027-01-0{6 + hours / 24} {(hours % 24).zero_pad(2)}:00" }
+
+test "the checklist can't overwrite the record, even by a link that led nowhere at first" {
+  run_as_written()
+  file_details.make_symlink("morning.rec", "checklist.txt")
+  Env.arguments += ["--record", "morning.rec"]
+  Stdin.after(1s, "rw")
+  Stdin.after(2s, "qd")
+  expect main() == 0 and last_screen().contains("NOT WRITTEN: it would overwrite the record")
+  expect Saved.decode(Fs.files.get("morning.rec") else []) is not none
+}
+
+test "a record is refused in another time zone, where its times would be wrong" {
+  run_as_written()
+  Env.arguments += ["--record", "morning.rec"]
+  Stdin.after(1s, "rqd")
+  expect main() == 0
+  Env.vars["TZ"] = "PST8"
+  expect main() == 1 and Log.lines[0].ends_with("a different jobs file, log or time zone")
+}
+
+test "a mark has the start that's on the screen, and its step follows the clock" {
+  run_as_written()
+  _ = tasks.sleep(30s)
+  Stdin.after(10m, "r3s")
+  Stdin.after(70m, "wq")
+  expect main() == 0
+  expect saved("checklist.txt").contains("[>] 1. rerun extract  09:11-10:11  overdue")
+}

@@ -2,12 +2,7 @@
 import ./jobs { JobId }
 
 pub type Work = rerun | restore
-
-pub table MarkKind | key: Char {
-  started          | 's'
-  done             | 'd'
-  failed           | 'f'
-}
+pub type MarkKind = started | done | failed
 
 // It keeps the label that its step had, since the files that the step read may be replaced later.
 pub data Mark { job: JobId, work: Work, kind: MarkKind, at: Moment, is_on_yesterday: Bool }

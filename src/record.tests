@@ -32,7 +32,7 @@ test "a record is damaged by any flipped bit, and by any cut or addition" {
 
 test "resuming keeps the choices and the marks, and withdraws an unused confirmation" {
   kept = sample().record
-  app = App.resume(parse_night(letters_jobs(), letters_log), kept, six)
+  app = App.new(parse_night(letters_jobs(), letters_log), kept, six)
   expect app.night.morning.marks == kept.marks and app.decisions.choices == kept.decisions.choices
   expect app.plan.steps.map(step => step.action) == [:restored, :running, :unconfirmed]
   expect app.unsafe_jobs == [2] and app.can_undo()
@@ -48,7 +48,7 @@ test "a result that she kept stays kept, unless it's after such a confirmation" 
   var desk = Desk.new(night)
   _ = desk.press("r2cY{down}k{down}k")
   expect desk.app.decisions.answers.size == 3
-  app = App.resume(night, desk.app.record(), six)
+  app = App.new(night, desk.app.record(), six)
   expect night.names(app.decisions.answers.keys()) == "bill"
 }
 

@@ -5,6 +5,7 @@ import ./app { App }
 import ./jobs { Catalog, JobId }
 import ./night { Night }
 import ./outlook { Timeline }
+import ./record { Record }
 import ./run_log
 
 const example_jobs: Str = embed "../example/jobs.csv"
@@ -40,7 +41,7 @@ pub const six: Moment = moment_at("06:00")
 
 pub fn six_o_clock() -> Timeline { Timeline { local: Zone.new_utc(), start: six } }
 
-pub fn app_at_six(take night: Night) -> App { App.new(night, six) }
+pub fn app_at_six(take night: Night) -> App { App.new(night, Record {}, six) }
 
 // `clock` is such as "06:20", on the morning after these nights.
 pub fn moment_at(clock: Str) -> Moment {

@@ -31,11 +31,15 @@ pub fn show(edit app: App, local: Zone, save: fn(Str) -> Notice) {
   }
 
   if ui.is_pressed(:char('w'), help: "write checklist") {
-    app.record_save(save(checklist.lines(app.night, app.plan, timeline).join("\n") + "\n"))
+    app.note_checklist_save(save(checklist.lines(app.night, app.plan, timeline).join("\n") + "\n"))
   }
 
   if ui.is_pressed(:char('q'), help: "quit") {
-    if app.has_unsaved_changes { app.ask_to_quit() } else { ui.quit() }
+    if app.has_unsaved_changes or app.recording is :failed(_) {
+      app.ask_to_quit()
+    } else {
+      ui.quit()
+    }
   }
 
   if app.notice is some(notice) { show_notice(app, notice) }
@@ -59,8 +63,14 @@ fn show_notice(app: App, notice: Notice) {
 
 fn quit_dialog(edit app: App) {
   ui.dialog("quit", "Quit?", () => {
-    ui.text("Your latest decisions haven't been written to the checklist.")
-    if ui.is_pressed(:char('d'), help: "discard them") { ui.quit() }
+    (warning, help) = match app.recording {
+      :off => ("haven't been written to the checklist", "discard them")
+      :saved | :due => ("are in the record, but not yet in the checklist", "quit")
+      :failed(_) => ("aren't in the record", "discard them")
+    }
+
+    ui.text("Your latest decisions {warning}.")
+    if ui.is_pressed(:char('d'), help: help) { ui.quit() }
     if ui.is_pressed(:escape, help: "go back") { app.close_dialog() }
     ui.key_help()
   })
@@ -94,6 +104,8 @@ fn header(app: App, timeline: Timeline) {
     running = app.plan.steps.count(step => step.action is :running)
     ui.label(" {done} done, {running} running", styles.strong)
   }
+
+  if app.recording is :failed(reason) { ui.label(" RECORD NOT SAVED: {reason}", styles.alarm) }
 
   // Those that will be missed come first, so that none is hidden behind one that's met.
   deadlines =

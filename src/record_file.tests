@@ -1,0 +1,95 @@
+import server/scenarios { power_loss, read_file, read_file_bytes, set_disk_fault, write_file }
+import ./samples { letters_jobs }
+import ./machine { Sitting, on_machine, refusal, with_record }
+
+const down = "\x1b[B"
+
+fn is_warned(screen: [Text]) -> Bool { screen.any(line => line.starts_with("RECORD NOT SAVED")) }
+
+test "what the screen has shown outlasts a power cut" with scenarios {
+  on_machine(scene: () => {
+    shown = Sitting.open("06:00").press("y3d{down}s\x1b[A")
+    power_loss()
+    expect Sitting.open("06:00").press("3") == shown
+  })
+}
+
+test "without --record nothing is kept" with scenarios {
+  on_machine(scene: () => {
+    first = Sitting.open("06:00", "jobs.csv night.log")
+    before = first.press("")
+    _ = first.press("r3d")
+    first.process.signal(:kill)
+    expect Sitting.open("06:00", "jobs.csv night.log").press("") == before
+  })
+}
+
+test "if a save fails, every page says so until one succeeds" with scenarios {
+  on_machine(scene: () => {
+    var her = Sitting.open("06:00")
+    expect not is_warned(her.press("r"))
+    set_disk_fault(each(:full, :error))
+    for keys in ["3d", "1", "2", "3{down}s"] { expect is_warned(her.press(keys)) }
+    expect her.press("q").any(line => line.contains("aren't in the record"))
+    expect is_warned(her.press("\x1b"))
+    set_disk_fault(:ok)
+    (key, count) = each(("w", "1 done, 1 running"), ("d", "2 done, 0 running"))
+    expect not is_warned(her.press(key))
+    her.reopen("06:00")
+    expect her.press("")[1] == count
+  })
+}
+
+test "of two copies that mark at once, one is saved and the other is told" with scenarios {
+  on_machine(scene: () => {
+    first = Sitting.open("06:00")
+    _ = first.press("r3")
+    second = Sitting.open("06:00")
+    first.process.type_text("s")
+    second.process.type_text("3d")
+    (first_lost, second_lost) = (is_warned(first.press("")), is_warned(second.press("")))
+    expect first_lost != second_lost
+    expect Sitting.open("06:00").press("")[1]
+      == if first_lost { "1 done, 0 running" } else { "0 done, 1 running" }
+  })
+}
+
+test "looking at a record changes nothing, and quitting says that her work is in it"
+    with scenarios {
+  on_machine(scene: () => {
+    first = Sitting.open("06:00")
+    expect first.press("r2cYq").any(line => line.contains("are in the record"))
+    before = read_file_bytes("morning.rec")
+    second = Sitting.open("06:00")
+    _ = second.press("3q")
+    expect second.process.exit_code() == 0 and read_file_bytes("morning.rec") == before
+  })
+}
+
+test "the record can't be an input or the checklist, even before that exists" with scenarios {
+  on_machine(scene: () => {
+    for (file, more) in [
+      ("jobs.csv", ""),
+      ("./night.log", ""),
+      ("./checklist.txt", ""),
+      ("a", " -o ./a"),
+    ] {
+      expect refusal("jobs.csv night.log --record {file}{more}", file.trim_prefix("./"))
+        == "morning: {file}: the record can't be an input or the checklist"
+    }
+
+    expect read_file("checklist.txt") is none
+  })
+}
+
+test "a record is refused if it's cut short, or if the jobs file has changed" with scenarios {
+  on_machine(scene: () => {
+    _ = Sitting.open("06:00").press("r")
+    whole = read_file_bytes("morning.rec") else panic("it was saved")
+    write_file("morning.rec", whole[..each(0, whole.size - 1)])
+    expect refusal(with_record) == "morning: morning.rec: it's damaged, or isn't a record"
+    write_file("morning.rec", whole)
+    write_file("jobs.csv", letters_jobs(is_in_place: true))
+    expect refusal(with_record).contains("made from a different jobs file")
+  })
+}
