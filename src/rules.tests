@@ -126,7 +126,7 @@ fn holds_old_data(model: Model, morning: Morning, file: Text) -> Bool {
 }
 
 // A later attempt replaces an earlier one's work, unless the job updates a file in place.
-fn read_old_data(model: Model, job: Int) -> Bool {
+pub fn read_old_data(model: Model, job: Int) -> Bool {
   model.jobs[job].outcome is :ran_early
     or model.jobs[job].has_updated_early
     or ((model.has_result(job) or model.jobs[job].has_updated) and model.numbers().any(source => {

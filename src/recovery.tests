@@ -1,0 +1,198 @@
+// Tries the rules from end to end on generated mornings. After each of her moves, the checklist's
+// text has to say what worker.tests and disk.tests make of them.
+import ./checklist
+import ./decisions { Choice }
+import ./disk { Disk, Event }
+import ./generated { SampleNight, number_of, numbers_of }
+import ./history
+import ./morning { Work }
+import ./outlook { Timeline }
+import ./samples { id_of, six_o_clock }
+import ./worker { Move, State, Worker }
+
+const label = " [YESTERDAY'S DATA]"
+
+data Day { first_choices: [Bool; 7], first_steps: u8, moves: [Move; 24] }
+
+fn Day.list(self) -> List<Move> {
+  var moves: List<Move> = [:decide_all(@first_choices), :finish(@first_steps)]
+  moves.extend(@moves)
+  moves
+}
+
+test "the checklist stays true as she carries it out" (samples: SampleNight, day: Day) {
+  var her = Worker.new(samples)
+  for move in day.list() {
+    (order, marks) = (copy her.app.plan.order, her.events.size)
+    her.make(move)
+    check_checklist(her)
+    check_questions(her)
+    has_marked = her.events.size > marks and her.events[marks].kind is not :failed
+    if has_marked or move is :wait { expect her.app.plan.order == order }
+  }
+}
+
+fn Worker.timeline(self) -> Timeline { Timeline { ..six_o_clock(), start: @app.start } }
+fn clock(minute: Int) -> Text { "06:{minute.zero_pad(2)}" }
+
+fn name(job: Int, is_labeled: Bool) -> Text {
+  if is_labeled { "j{job}{label}" } else { "j{job}" }
+}
+
+fn check_checklist(her: Worker) {
+  lines = checklist.lines(her.app.night, her.app.plan, her.timeline())
+  states = her.states()
+  (disk, ends) = follow(her, states, lines.filter(line => line.starts_with("[")))
+  for job, state in states {
+    is_labeled = disk.files[job].is_labeled()
+    entry = lines.first_where(line => line.starts_with("  - j{job}"))
+    expect (entry is not none)
+      == (state is :kept | :stopped | :unconfirmed or (state is :fine and is_labeled))
+    if entry is some(text) {
+      expect text.starts_with("  - {name(job, is_labeled)}: ")
+      expect text.ends_with("STALE.") == disk.is_stale(job)
+    } else if not is_labeled {
+      // Whatever she isn't warned of is a result for today, from the files as they'll finally be.
+      expect disk.files[job].has_result and not disk.is_stale(job)
+    }
+
+    due = her.model.jobs[job].due else continue
+    expected =
+      "  j{job}, due {clock(due)}: {outlook(state, ends.get(job), disk.files[job].rerun_at, due)}"
+    expect lines.has(if is_labeled { expected + label } else { expected })
+  }
+
+  expect lines.filter(line => line.starts_with("  06:")) == marks(her)
+}
+
+// Checks each step's line, and does those that are left. Returns the files then, and when each of
+// those steps ends.
+fn follow(her: Worker, states: [State], headings: [Text]) -> (Disk, Map<Int, Int>) {
+  var disk = her.disk(), ends = Map<Int, Int>(), seen = Set<Int>()
+  for at, heading in headings {
+    job = number_of(heading.cut_text(" j").1.map(rest => "j{rest[..1]}") else panic("it has a job"))
+    (files, feeders, minutes) =
+      (disk.files[job], her.model.jobs[job].feeders, her.model.jobs[job].minutes)
+    ready = feeders.filter_map(feeder => ends.get(feeder)).max() else her.minute
+    due = (files.running_since else ready) + minutes
+    (box, work, times) = match states[job] {
+      :done(work) => ("x", work, "done {clock(files.ending?.minute else panic("it ended"))}")
+      :to_do(:restore) => (" ", Work.restore, clock(her.minute))
+      :to_do(:rerun) => (" ", Work.rerun, "{clock(ready)}-{clock(due)}")
+      :running if due < her.minute =>
+        (">", Work.rerun, "{clock(due - minutes)}-{clock(her.minute)}  overdue")
+      :running => (">", Work.rerun, "{clock(due - minutes)}-{clock(due)}  running")
+      else => panic("j{job} isn't a step")
+    }
+
+    is_labeled = if box == "x" { files.is_labeled() } else { disk.would_label(job, work) }
+    expect heading == "[{box}] {at + 1}. {work.name} {name(job, is_labeled)}  {times}"
+    if work is :rerun {
+      expect feeders.all(feeder => seen.has(feeder) or not states[feeder].is_step())
+    }
+
+    seen.add(job)
+    if box == "x" { continue }
+    ends[job] = if work is :restore { her.minute } else { max(due, her.minute) }
+    disk.apply(Event { job, work, kind: :done, minute: her.minute })
+  }
+
+  expect headings.size == seen.size and seen.size == states.count(state => state.is_step())
+
+  // No step that counts as done is built directly on a file that has now been replaced.
+  for job, state in states {
+    if state == :done(:rerun) {
+      expect not her.model.jobs[job].feeders.any(feeder => disk.is_replaced(feeder, job))
+    }
+  }
+
+  (disk, ends)
+}
+
+fn State.is_step(self) -> Bool { self is :to_do(_) | :running | :done(_) }
+
+fn outlook(state: State, end: Int?, rerun_at: Int?, due: Int) -> Text {
+  match state {
+    :stopped | :unconfirmed => "NOT SCHEDULED"
+    :to_do(:restore) | :done(:restore) => "not run"
+    :to_do(:rerun) | :running => margin(end else panic("it's a step"), due)
+    else => rerun_at.map(at => "done {margin(at, due)}") else "done last night"
+  }
+}
+
+fn margin(end: Int, due: Int) -> Text {
+  if end > due {
+    "{clock(end)}, LATE by {end - due}m"
+  } else {
+    "{clock(end)}, {due - end}m to spare"
+  }
+}
+
+fn marks(her: Worker) -> List<Text> {
+  var disk = Disk.after(her.model, []), lines = List<Text>()
+  for event in her.events {
+    job = name(event.job, disk.would_label(event.job, event.work))
+    lines.push("  {clock(event.minute)}  {event.kind.name}: {event.work.name} {job}")
+    disk.apply(event)
+  }
+
+  lines
+}
+
+fn check_questions(her: Worker) {
+  (night, disk) = (her.app.night, her.disk())
+  expect numbers_of(night, her.app.causes.map(cause => cause.job)) == her.causes()
+  expect numbers_of(night, her.app.unsafe_jobs) == her.asked()
+  for job in her.asked() {
+    id = id_of(night, "j{job}")
+    told = match disk.files[job].rerun_at {
+      some(at) => "It already succeeded at {clock(at)}."
+      none => her.model.jobs[job].warnings().join(" ")
+    }
+
+    expect (history.success(night, her.timeline(), id) else "") == told
+    expect night.has_result(id) == disk.files[job].has_result
+  }
+}
+
+test "each preview comes true, however far she has got" (samples: SampleNight, day: Day) {
+  var her = Worker.new(samples)
+  for at, move in day.list() {
+    her.make(move)
+    causes = her.causes()
+    if at % 4 != 1 or causes.is_empty() { continue }
+
+    // While a step is running she may be unable to do what a preview supposes.
+    cause = causes[at / 4 % causes.size]
+    her.select(cause)
+    if her.is_locked(cause) or is_held_up(her) { continue }
+    for position, choice in Choice.all { check_preview(her, cause, position, choice) }
+  }
+}
+
+fn is_held_up(her: Worker) -> Bool {
+  states = her.states()
+  her.model.numbers().any(job => her.is_locked(job) and states[job] is :stopped | :unconfirmed)
+}
+
+fn check_preview(her: Worker, cause: Int, position: Size, choice: Choice) {
+  (preview, night) = (her.app.previews[position], her.app.night)
+  var ahead = copy her, held = copy her
+  ahead.go_ahead(cause, choice)
+  held.go_ahead(cause, :hold)
+  for deadline in preview.deadlines {
+    expect preview.forecast(night, her.timeline(), deadline)
+      == her.timeline().forecast(night, ahead.app.plan, deadline)
+  }
+
+  // It names only results that go stale, and all that a hold would spare but a restore won't
+  // replace.
+  for id, step in ahead.app.plan.steps {
+    is_spared = step.is_stale and not held.app.plan.steps[id].is_stale
+    if is_spared and not step.restores() and id != id_of(night, "j{cause}") {
+      expect preview.stale.has(id)
+    }
+
+    expect step.is_stale or not preview.stale.has(id)
+  }
+}
