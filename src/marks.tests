@@ -210,6 +210,18 @@ test "an unsafe job that fails after this morning's success is in doubt, and can
   expect desk.entry("print").starts_with("- print {label}: unsafe to repeat, so this morning's")
 }
 
+test "if that result is kept, what was built on it is done as before" {
+  var desk = Desk.new(night_of([
+    "failed load,5,safe,,,x",
+    "skipped pay,5,unsafe,,x,y",
+    "skipped post,5,safe,,y,",
+  ]))
+  _ = desk.press("y2cY3d{down}d{down}d1r2cY3{up}{up}d{down}fw")
+  expect desk.entry("post") == "- post {label}: waits for pay. Its result goes STALE."
+  expect steps_after(edit desk, "1r2k3")
+    == ["[x] 1. rerun load done 06:00", "[x] 2. rerun post {label} done 06:00"]
+}
+
 test "a running step can be marked, even after a job before it has failed" {
   var desk = Desk.new(night_of([
     "failed a,1,safe,07:00,,x",
