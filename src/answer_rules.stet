@@ -1,6 +1,7 @@
 // The rules for how the operator's answers may change. `App` claims them of each of its methods.
 import ./decisions { Decisions }
 import ./jobs { JobId }
+import ./morning { MarkKind }
 import ./night { Night }
 
 // Neither the choice nor the answer for this job has changed.
@@ -32,4 +33,38 @@ pub spec fn spares_others(night: Night, changed: JobId, was: Decisions, now: Dec
   every job in 0..night.jobs.size {
     job == changed or night.depends_on(job, changed) or is_unchanged(was, now, job)
   }
+}
+
+// Nothing is decided differently for a job that's running, or for one before it.
+pub spec fn spares_running(night: Night, was: Decisions, now: Decisions) -> Bool {
+  every job in 0..night.jobs.size { is_unchanged(was, now, job) or not feeds_running(night, job) }
+}
+
+// The job is running, or one that depends on it is.
+pub spec fn feeds_running(night: Night, job: JobId) -> Bool {
+  any other in 0..night.jobs.size {
+    night.progress(other).running_since is not none
+      and (other == job or night.depends_on(other, job))
+  }
+}
+
+// Any mark uses up the job's confirmation. A failure also withdraws its choice and the answers
+// after it, and nothing else changes.
+pub spec fn answers_mark(
+  night: Night,
+  marked: JobId,
+  kind: MarkKind,
+  was: Decisions,
+  now: Decisions,
+) -> Bool {
+  not now.answers.has(marked)
+    and now.choices.get(marked) == (if kind is :failed { none } else { was.choices.get(marked) })
+    and every job in 0..night.jobs.size {
+      job == marked
+        or if kind is :failed and night.depends_on(job, marked) {
+          not now.answers.has(job) and now.choices.get(job) == was.choices.get(job)
+        } else {
+          is_unchanged(was, now, job)
+        }
+    }
 }

@@ -1,11 +1,14 @@
 // The state of the interface, and what the operator can do to it. This module knows nothing about
 // the screen.
-import ./answer_rules { confirms_only, spares_others, withdraws_answers }
+import ./answer_rules {
+  answers_mark, confirms_only, feeds_running, spares_others, spares_running, withdraws_answers,
+}
 import ./decisions { Answer, Choice, Decisions }
 import ./jobs { JobId }
 import ./morning { Mark, MarkKind }
 import ./night { Cause, Night }
 import ./plan { Plan }
+import ./plan_rules { adds_mark, is_markable }
 import ./preview { Preview }
 import ./record { Record }
 
@@ -59,9 +62,16 @@ pub type App {
   // The plan is never out of date, so it keeps its rules for the decisions as they are now.
   claim @plan == Plan.new(@night, @decisions, @start)
 
-  // A changed choice or answer withdraws every answer after it.
+  // A changed choice or answer withdraws every answer after it. `mark` has a claim of its own,
+  // since using a confirmation isn't a change.
+  claim every pub method except [mark] { withdraws_answers(old @night, old @decisions, @decisions) }
+
+  // Only `mark` and `undo` change the marks, or what's decided for a running job or before it.
+  claim every pub method except [mark, undo] {
+    identical(@night, old @night) and spares_running(@night, old @decisions, @decisions)
+  }
   claim every pub method {
-    identical(@night, old @night) and withdraws_answers(@night, old @decisions, @decisions)
+    identical(@night.jobs, old @night.jobs) and identical(@night.runs, old @night.runs)
   }
 
   // Only `confirm` can confirm a job.
@@ -73,10 +83,16 @@ pub fn App.new(take night: Night, record: Record, start: Moment) -> App {
   require record.fits(night.jobs.size)
   claim every _, answer in result.decisions.answers { answer is not :confirmed }
   claim result.decisions.choices == record.decisions.choices
+  claim result.night.morning.marks == record.marks
 
   night.set_marks(record.marks)
   var decisions = copy record.decisions
   for job, answer in record.decisions.answers {
+    invariant decisions.choices == record.decisions.choices
+    invariant every other, left in decisions.answers {
+      record.decisions.answers.get(other) == left and (left is not :confirmed or _rest.has(other))
+    }
+
     if answer is :confirmed { decisions.withdraw(job, night.downstream(job)) }
   }
 
@@ -97,6 +113,8 @@ pub fn App.new(take night: Night, record: Record, start: Moment) -> App {
 }
 
 pub fn App.record(self) -> Record {
+  claim result.marks == @night.morning.marks and result.decisions == @decisions
+
   Record { decisions: @decisions, marks: @night.morning.marks, settled_marks: @settled_marks }
 }
 
@@ -124,6 +142,12 @@ pub fn App.failure_count(self) -> Size {
 pub fn App.undecided_count(self) -> Size { @plan.steps.count(step => step.action is :undecided) }
 
 pub fn App.lock(self, job: JobId) -> Lock? {
+  claim if job < @night.jobs.size {
+    (result is none)
+      == not (feeds_running(@night, job)
+        or (@plan.steps[job].action is :done and @plan.steps[job].stopped_by != job))
+  }
+
   // She may have held it while its rerun was to be done again, and has to be able to lift that.
   step = @plan.steps[job]
   if step.action is :done and step.stopped_by != job { return :rerun_done }
@@ -163,13 +187,15 @@ pub fn App.ask_to_confirm(edit self) { @dialog = :confirm(@job_to_answer() else 
 // Confirms the job that the open dialog asks about.
 pub fn App.confirm(edit self) {
   claim match old @dialog {
-    some(:confirm(job)) => confirms_only(job, old @decisions, @decisions)
-      and @decisions.answers.get(job) is some(:confirmed)
-      and spares_others(@night, job, old @decisions, @decisions)
+    some(:confirm(job)) if (old self).lock(job) is none => {
+      confirms_only(job, old @decisions, @decisions)
+        and @decisions.answers.get(job) is some(:confirmed)
+        and spares_others(@night, job, old @decisions, @decisions)
+    }
     else => confirms_only(none, old @decisions, @decisions)
   }
 
-  if @dialog is some(:confirm(job)) { @answer(job, :confirmed) }
+  if @dialog is some(:confirm(job)) and @lock(job) is none { @answer(job, :confirmed) }
   @close_dialog()
 }
 
@@ -215,6 +241,14 @@ pub fn App.move_selection(edit self, steps: Int) -> Bool {
 
 // Marks the selected step, if it's ready.
 pub fn App.mark(edit self, kind: MarkKind) {
+  claim match (old self).selected_job() {
+    some(job) if is_markable(old @night, old @plan, job, kind) => {
+      adds_mark(old @night, @night, job, (old @plan).steps[job], kind, old @start)
+        and answers_mark(old @night, job, kind, old @decisions, @decisions)
+    }
+    else => identical(@night, old @night) and identical(@decisions, old @decisions)
+  }
+
   job = @selected_job() else return
   step = @plan.steps[job]
   if not step.action.takes(kind) { return }
@@ -243,6 +277,11 @@ pub fn App.can_undo(self) -> Bool { @night.morning.marks.size > @settled_marks }
 // Takes back the latest mark, and selects its step. A failure withdrew the job's choice and some
 // answers, and only the choice comes back.
 pub fn App.undo(edit self) {
+  spec were = old @night.morning.marks
+  claim @night.morning.marks
+    == if were.size > old @settled_marks { were[..were.size - 1] } else { were }
+  claim every job, answer in @decisions.answers { (old @decisions).answers.get(job) == answer }
+
   if not @can_undo() { return }
   marks = copy @night.morning.marks
   mark = marks[marks.size - 1]

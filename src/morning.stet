@@ -22,19 +22,48 @@ pub data Progress {
 }
 
 pub type Morning { pub readonly marks: List<Mark> = [], by_job: Map<JobId, Progress> = Map() }
+  // Each job's progress has its latest mark of `done`, and misses no failure.
+  claim every job, progress in @by_job {
+    not @marks.is_empty()
+      and progress.done_number <= @marks.size
+      and progress.failure_number <= @marks.size
+      and (progress.failure is none) == (progress.failure_number == 0)
+      and match progress.done {
+        some(mark) => progress.done_number > 0
+          and @marks[progress.done_number - 1] == mark
+          and mark.job == job
+          and mark.kind is :done
+        none => progress.done_number == 0
+      }
+  }
+  claim every at, mark in @marks {
+    @by_job.get(mark.job) is some(progress)
+      and (mark.kind is not :done or at < progress.done_number)
+      and (mark.kind is not :failed or at < progress.failure_number)
+  }
 
 pub fn Morning.new() -> Morning { Morning {} }
 
 pub fn Morning.progress(self, job: JobId) -> Progress { @by_job.get(job) else Progress {} }
 
 pub fn Morning.add(edit self, mark: Mark) {
+  claim @marks == old @marks + [mark]
+
+  progress = @progress(mark.job).after(mark, @marks.size + 1)
   @marks.push(mark)
-  @by_job[mark.job] = @progress(mark.job).after(mark, @marks.size)
+  @by_job[mark.job] = progress
 }
 
 pub fn Morning.of(marks: [Mark]) -> Morning {
+  claim result.marks == marks
+
   var morning = Morning.new()
-  for mark in marks { morning.add(mark) }
+  for at, mark in marks {
+    invariant morning.marks == marks[..at]
+
+    morning.add(mark)
+  }
+
   morning
 }
 

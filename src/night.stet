@@ -78,7 +78,8 @@ pub fn Night.has_succeeded(self, id: JobId) -> Bool {
 // have used. A restore leaves it with none.
 pub fn Night.has_result(self, id: JobId) -> Bool {
   progress = @progress(id)
-  ran_early = @runs[id].outcome is :ran_early and progress.done is none and progress.failure is none
+  ran_early =
+    @runs[id].outcome is :ran_early and progress.done is none and not progress.ended_in_failure()
   @has_succeeded(id) or ran_early or @is_in_doubt(id)
 }
 

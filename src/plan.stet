@@ -3,7 +3,7 @@ import ./decisions { Decisions }
 import ./jobs { JobId }
 import ./morning { MarkKind, Work }
 import ./night { Night }
-import ./plan_rules { keeps_rules, passes_labels_on }
+import ./plan_rules { keeps_rules, needs_choice, passes_labels_on }
 
 // `work` is what the job's step on the checklist is, if it has one. `rewrites` is whether the job's
 // files will change, and `blocks` is whether it's stopped.
@@ -85,14 +85,14 @@ pub fn Plan.new(night: Night, decisions: Decisions, now: Moment) -> Plan {
   for id in 0..night.jobs.size {
     invariant every done in 0..id { keeps_rules(night, decisions, steps, done) }
 
-    steps.push(next_step(night, decisions, now, steps, id))
-  }
-
-  // A feeder starts no later than the rerun that it feeds, which is why sorting puts it first.
-  prove every id, step in steps {
-    every feeder in night.jobs[id].feeders {
-      step.action.work is not some(:rerun) or steps[feeder].turn <= step.turn
+    // A feeder's turn is no later than that of the rerun that it feeds, so sorting puts it first.
+    invariant every done in 0..id {
+      steps[done].turn >= 0 and every feeder in night.jobs[done].feeders {
+        steps[done].action.work is not some(:rerun) or steps[feeder].turn <= steps[done].turn
+      }
     }
+
+    steps.push(next_step(night, decisions, now, steps, id))
   }
 
   order = work_order(steps)
@@ -134,11 +134,26 @@ pub fn Plan.jobs_where(self, test: fn(Step) -> Bool) -> List<JobId> {
 
 // `earlier` has the steps of the jobs before this one, which include all that feed it.
 fn next_step(night: Night, decisions: Decisions, now: Moment, earlier: [Step], id: JobId) -> Step {
+  proved require earlier.size == id and id < night.jobs.size
+  proved require every done in 0..id { keeps_rules(night, decisions, earlier, done) }
+  claim keeps_rules(night, decisions, earlier + [result], id)
+
   job = night.jobs[id]
+
+  // So a job whose feeder has failed since it was done is never taken to need nothing.
+  prove every feeder in job.feeders {
+    if night.progress(feeder).ended_in_failure() {
+      earlier[feeder].action is :rerun | :running | :restore | :keep
+        or earlier[feeder].stopped_by is not none
+    }
+  }
+
+  prove every feeder in job.feeders { (earlier[feeder].stopped_by else 0) < id }
+
   action = action_for(night, decisions, earlier, id)
   start = if action is :rerun { ready_at(earlier, job.feeders) } else { 0 }
   was_on_yesterday = read_old_file(night, earlier, id)
-  Step {
+  step = Step {
     action,
     stopped_by: stopper(night, decisions, earlier, id, action),
     start,
@@ -160,6 +175,19 @@ fn next_step(night: Night, decisions: Decisions, now: Moment, earlier: [Step], i
       changes_for(night, earlier, feeder, id) or earlier[feeder].is_stale
     }),
   }
+
+  spec steps = earlier + [step]
+  prove steps[id] == step
+    and every feeder in job.feeders { feeder < id and steps[feeder] == earlier[feeder] }
+  prove plan_rules.is_authorized(night, decisions, steps, id)
+  prove plan_rules.counts_as_done(night, decisions, steps, id)
+  prove plan_rules.follows_decisions(night, decisions, steps, id)
+  prove plan_rules.passes_stops_on(night, decisions, steps, id)
+  prove plan_rules.waits_for_feeders(night, steps, id)
+  prove plan_rules.is_accounted_for(night, steps, id)
+  prove plan_rules.is_labeled(night, steps, id)
+  prove plan_rules.is_marked_stale(night, steps, id)
+  step
 }
 
 // Returns whether the feeder's files will be replaced, or have been since the job's result was
@@ -234,6 +262,19 @@ fn stopper(
   id: JobId,
   action: Action,
 ) -> JobId? {
+  proved require earlier.size == id and id < night.jobs.size
+
+  spec is_stopped =
+    action.blocks or (decisions.choices.get(id) is some(:hold) and needs_choice(night, id))
+  spec feeders = night.jobs[id].feeders
+  claim match result {
+    _ if is_stopped => result == id
+    some(_) => action is not :restore | :restored
+      and any feeder in feeders { earlier[feeder].stopped_by == result }
+    none => action is :restore | :restored
+      or every feeder in feeders { earlier[feeder].stopped_by is none }
+  }
+
   if action.blocks or (decisions.choices.get(id) is some(:hold) and night.is_cause(id)) {
     return id
   }
@@ -253,6 +294,8 @@ fn minutes_left(night: Night, now: Moment, id: JobId) -> Int {
 }
 
 fn turn_after(night: Night, earlier: [Step], feeders: [JobId]) -> Int {
+  claim result >= 0 and every feeder in feeders { earlier[feeder].turn <= result }
+
   var turn = 0
   for feeder in feeders {
     minutes = if earlier[feeder].action.work is some(:rerun) {

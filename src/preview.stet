@@ -4,7 +4,7 @@ import ./jobs { JobId }
 import ./night { Deadline, Night }
 import ./outlook { Forecast, Timeline }
 import ./plan { Plan, Step }
-import ./plan_rules { is_marked_stale, keeps_rules, left_result }
+import ./plan_rules { is_marked_stale, keeps_rules, left_result, succeeded_last }
 
 // The lists have only the cause and the jobs that it affects.
 pub type Preview {
@@ -28,12 +28,15 @@ pub fn Preview.new(
 ) -> Preview {
   require cause < night.jobs.size and night.is_cause(cause)
 
-  // It shows this choice. A rerun may wait behind a hold, and she may have kept the old result.
+  // It shows this choice, unless the cause's rerun is done. A rerun may wait behind a hold, and she
+  // may have kept the old result.
   claim result.choice == choice and result.supposed.steps.size == night.jobs.size
   claim match choice {
-    :rerun => result.supposed.steps[cause].action is not :hold | :restore | :undecided | :leave
-    :yesterday => result.supposed.steps[cause].action is :restore
-    :hold => result.supposed.steps[cause].action is :hold
+    :rerun =>
+      result.supposed.steps[cause].action is not :hold | :restore | :restored | :undecided | :leave
+    :yesterday => result.supposed.steps[cause].action is :restore | :restored | :done
+    :hold => result.supposed.steps[cause].stopped_by == cause
+      and result.supposed.steps[cause].action is :hold | :restored | :done
   }
 
   // It names just the stale results that the choice reaches.
@@ -52,7 +55,8 @@ pub fn Preview.new(
 
   // If the cause's files are replaced, it misses no success that was built on the old ones.
   claim every id in 0..night.jobs.size {
-    if result.supposed.steps[cause].action is :rerun | :restore and was_built_on(night, cause, id) {
+    if result.supposed.steps[cause].action is :rerun | :running | :restore
+        and was_built_on(night, result.supposed.steps, cause, id) {
       result.stale.has(id)
     }
   }
@@ -63,7 +67,8 @@ pub fn Preview.new(
   supposed = Plan.new(night, going, now)
   steps = supposed.steps
   prove every id in 0..steps.size {
-    if steps[cause].action is :rerun | :restore and was_built_on(night, cause, id) {
+    if steps[cause].action is :rerun | :running | :restore
+        and was_built_on(night, steps, cause, id) {
       is_blamed(night, steps, cause, id)
     }
   } by {
@@ -135,23 +140,25 @@ spec fn is_blamed(night: Night, steps: [Step], cause: JobId, id: JobId) -> Bool 
 
   reaches(night, steps, cause, id)
     and steps[id].is_stale
-    and steps[cause].action is not :hold | :undecided | :unconfirmed | :blocked
+    and steps[cause].stopped_by != cause
     and any feeder in night.jobs[id].feeders {
       is_blamed(night, steps, cause, feeder)
         or ((feeder == cause or reaches(night, steps, cause, feeder))
-          and night.runs[feeder].outcome is not :succeeded
-          and steps[feeder].action is :rerun | :restore)
+          and (night.runs[feeder].outcome is not :succeeded
+            or night.progress(feeder).failure is not none)
+          and steps[feeder].action is :rerun | :running | :restore)
     }
 }
 
-// A chain of files leads from the cause to this job, through jobs that will be rerun, or that ran
-// last night and won't be replaced by yesterday's files.
+// A chain of files leads from the cause to this job, through jobs that will be rerun, or that have
+// a result and won't be replaced by yesterday's files.
 spec fn reaches(night: Night, steps: [Step], cause: JobId, id: JobId) -> Bool {
   claim if result { night.depends_on(id, cause) }
   decreases id
 
   if id >= night.jobs.size or id >= steps.size { return false }
-  (steps[id].action is :rerun or (left_result(night, id) and steps[id].action is not :restore))
+  (steps[id].action is :rerun | :running
+      or (left_result(night, id) and steps[id].action is not :restore | :restored))
     and any feeder in night.jobs[id].feeders {
       feeder == cause or reaches(night, steps, cause, feeder)
     }
@@ -166,19 +173,23 @@ spec fn is_stale_because_of(night: Night, steps: [Step], cause: JobId, id: JobId
   left_result(night, id) and any feeder in night.jobs[id].feeders {
     is_stale_because_of(night, steps, cause, feeder)
       or ((feeder == cause or night.depends_on(feeder, cause))
-        and night.runs[feeder].outcome is not :succeeded
-        and steps[feeder].action is :rerun | :restore)
+        and (night.runs[feeder].outcome is not :succeeded
+          or night.progress(feeder).failure is not none)
+        and steps[feeder].action is :rerun | :running | :restore)
   }
 }
 
-// The job succeeded on one of the cause's files, or on the result of another that did.
-spec fn was_built_on(night: Night, cause: JobId, id: JobId) -> Bool {
+// The job succeeded on one of the cause's files, or on the result of another that did, and isn't to
+// be replaced by yesterday's files.
+spec fn was_built_on(night: Night, steps: [Step], cause: JobId, id: JobId) -> Bool {
   decreases id
 
   id < night.jobs.size
-    and night.runs[id].outcome is :succeeded
+    and id < steps.size
+    and succeeded_last(night, id)
+    and steps[id].action is not :restore
     and any feeder in night.jobs[id].feeders {
-      feeder == cause or was_built_on(night, cause, feeder)
+      feeder == cause or was_built_on(night, steps, cause, feeder)
     }
 }
 
@@ -192,14 +203,14 @@ proof fn blames_what_was_built_on(
   require steps.size == night.jobs.size,
     cause < steps.size,
     night.has_failed(cause),
-    steps[cause].action is :rerun | :restore
+    steps[cause].action is :rerun | :running | :restore
   require every job in 0..steps.size { keeps_rules(night, decisions, steps, job) }
-  require was_built_on(night, cause, id)
+  require was_built_on(night, steps, cause, id)
   claim is_blamed(night, steps, cause, id)
   decreases id
 
   prove every feeder in night.jobs[id].feeders {
-    if was_built_on(night, cause, feeder) { is_blamed(night, steps, cause, feeder) }
+    if was_built_on(night, steps, cause, feeder) { is_blamed(night, steps, cause, feeder) }
   } by {
     blames_what_was_built_on(night, decisions, steps, cause, feeder)
   }

@@ -31,6 +31,8 @@ pub fn Saved.decode(contents: [u8]) -> Saved? {
   bytes.try_decode<Saved>(body)
 }
 
+claim every saved: Saved { Saved.decode(saved.encode()) == saved }
+
 // Returns whether all that it speaks of is in a night of so many jobs.
 pub fn Record.fits(self, job_count: Size) -> Bool {
   @marks.all(mark => mark.job < job_count)
