@@ -88,7 +88,6 @@ pub fn App.new(take night: Night, record: Record, start: Moment) -> App {
   night.set_marks(record.marks)
   var decisions = copy record.decisions
   for job, answer in record.decisions.answers {
-    invariant decisions.choices == record.decisions.choices
     invariant every other, left in decisions.answers {
       record.decisions.answers.get(other) == left and (left is not :confirmed or _rest.has(other))
     }

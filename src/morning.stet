@@ -58,12 +58,7 @@ pub fn Morning.of(marks: [Mark]) -> Morning {
   claim result.marks == marks
 
   var morning = Morning.new()
-  for at, mark in marks {
-    invariant morning.marks == marks[..at]
-
-    morning.add(mark)
-  }
-
+  for mark in marks { morning.add(mark) }
   morning
 }
 
