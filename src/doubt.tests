@@ -79,12 +79,17 @@ test "nor do the longest of them, on the narrowest screen" {
   check_in_sight(each(1, 120), each(0, 419, 1000), each(0, 40), 50, each(false, true))
 }
 
+test "nor does the count of this morning's steps" {
+  check_in_sight(each(1, 120), each(0, 419, 1000), 40, 50, each(false, true), has_marks: true)
+}
+
 fn check_in_sight(
   name_size: Size,
   message_size: Size,
   others: Size,
   columns: u16,
   is_marked: Bool,
+  has_marks: Bool = false,
 ) {
   pay = "pay{"_".repeat(name_size)}"
   mark: List<Text> = if is_marked { ["00:50 {pay} started", "02:05 {pay} ok"] } else { [] }
@@ -95,6 +100,8 @@ fn check_in_sight(
   )
 
   _ = desk.press("r\x1b[B".repeat(others + 1) + "2")
+  if has_marks { _ = desk.press("\x1b[FcY3s2\x1b[H") }
+  expect desk.app.night.morning.marks.is_empty() != has_marks
   panel = desk.box("pay")
   _ = desk.press("c")
   for text in [panel, desk.box("Run pay")] {

@@ -16,12 +16,12 @@ LABEL = "[YESTERDAY'S DATA]"
 WIDE = 50_000
 
 
-def checklist_after(jobs, log, keys, out=None):
-    """Presses the keys, then w and q, and returns the checklist."""
+def checklist_after(jobs, log, keys, out=None, more=(), kill=False):
+    """Presses the keys, then w, and returns the checklist once the program has quit or been killed."""
     keyboard, terminal = pty.openpty()
     fcntl.ioctl(terminal, termios.TIOCSWINSZ, struct.pack("4H", 24, 80, 0, 0))
     command = [os.environ["PROGRAM"], jobs, log, "--start", "06:00"] + (["-o", out] if out else [])
-    program = subprocess.Popen(command, stdin=terminal, stdout=terminal, env={"TZ": "UTC"})
+    program = subprocess.Popen(command + list(more), stdin=terminal, stdout=terminal, env={"TZ": "UTC"})
     os.close(terminal)
 
     def read():
@@ -37,12 +37,13 @@ def checklist_after(jobs, log, keys, out=None):
             output = read()
             assert output, "it ended before it drew anything"
             screen += output
-        os.write(keyboard, (keys + "wq").encode())
-        while read():
-            pass
-        assert program.wait() == 0
+        os.write(keyboard, (keys + ("w" if kill else "wq")).encode())
+        while (output := read()) and not (kill and b"Wrote" in screen + output):
+            screen = output
+        assert kill or program.wait() == 0
     finally:
         program.kill()
+        program.wait()
     return pathlib.Path(out or "checklist.txt").read_text()
 
 
@@ -74,6 +75,21 @@ the_example()
 chain = a_large_night("chain", 50_000, lambda job: range(max(job - 1, 0), job), lambda job: job == 0, "y3")
 assert f"[ ] 50000. rerun j49999 {LABEL}" in chain
 
+
+def a_morning(name, keys):
+    """Makes marks on the latest large night, kills the program, and checks that it resumes."""
+    record = ["--record", f"{name}.rec"]
+    pathlib.Path(record[1]).unlink(missing_ok=True)
+    began = time.monotonic()
+    text = checklist_after("jobs.csv", "night.log", keys, "large.txt", record, kill=True)
+    assert checklist_after("jobs.csv", "night.log", "", "resumed.txt", record) == text
+    print(f"{name}, with marks: {time.monotonic() - began:.1f} s")
+    return text
+
+
+chain = a_morning("chain", "y3d" + DOWN + "sd" + DOWN + "fus1r")
+assert f"[x] 2. rerun j1 {LABEL}  done 06:00" in chain and f"[>] 3. rerun j2 {LABEL}" in chain
+
 # Every cause shares the same knock-on failures, which is the slowest shape to fold.
 shared = a_large_night(
     "shared",
@@ -83,6 +99,7 @@ shared = a_large_night(
     "\rr3",
 )
 assert "[ ] 1. rerun j0 " in shared and "- j9999: waits for j9998." in shared
+assert "06:00  failed: rerun j0" in a_morning("shared", "r3sfuf")
 
 
 def a_wide_night(name, uses, produces, has_failed=lambda job: job == 0, repeat="safe"):
@@ -100,6 +117,7 @@ def all_but_first(files):
 
 split = a_wide_night("split", all_but_first(lambda job: [job]), first_only(range(1, WIDE)))
 assert split.endswith("It SUCCEEDED last night, but its inputs change: f49999.\n")
+assert "It SUCCEEDED at 06:00, but its inputs change: f1." in a_morning("split", "y3d" + DOWN + "d1r")
 
 merged = a_wide_night("merged", first_only(range(1, WIDE)), lambda job: [job], lambda job: job > 0)
 assert "[ ] 1. rerun j99 " in merged  # It has a deadline, so it's at the top of the queue.
