@@ -1,5 +1,7 @@
+import system { FakeDisk }
 import server/scenarios { power_loss, read_file, read_file_bytes, set_disk_fault, write_file }
-import ./samples { letters_jobs }
+import ./morning { Mark }
+import ./samples { letters_jobs, six }
 import ./machine { Sitting, on_machine, refusal, with_record }
 
 const down = "\x1b[B"
@@ -92,4 +94,33 @@ test "a record is refused if it's cut short, or if the jobs file has changed" wi
     write_file("jobs.csv", letters_jobs(is_in_place: true))
     expect refusal(with_record).contains("made from a different jobs file")
   })
+}
+
+fn with_marks(count: Size) -> Record {
+  mark = Mark { job: 0, work: :restore, kind: :done, at: six, is_on_yesterday: true }
+  Record { marks: List.filled(count, mark) }
+}
+
+fn opened() -> RecordFile { RecordFile.open("morning.rec", [1], 1) }
+
+test "wherever the power fails, the record is whole and has every save that succeeded"
+    with Fs, Disk, FileInfo, FileControl = FakeDisk.new() {
+  file = opened()
+  expect file.save(with_marks(1)) is none
+  Disk.power_loss_after = each(0..12)
+  failure = file.save(with_marks(2))
+  Disk.restart(each(0..10))
+  found = opened().found
+  expect found == with_marks(2) or (failure is not none and found == with_marks(1))
+}
+
+test "wherever a save fails, the next one can succeed"
+    with Fs, Disk, FileInfo, FileControl = FakeDisk.new() {
+  expect opened().save(with_marks(1)) is none
+  file = opened()
+  Fs.failing_changes = [each(0..12)]
+  failure = file.save(with_marks(2))
+  expect failure is not none or opened().found == with_marks(2)
+  Fs.failing_changes = []
+  expect file.save(with_marks(3)) is none and opened().found == with_marks(3)
 }
