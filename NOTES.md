@@ -55,8 +55,9 @@
 - A restore can be marked done or failed, but not started, and it comes after no step. A running step can only be marked done or failed.
 - Only the screen says whether a step is ready or what it waits for. The saved checklist has the rest, with the marks.
 - Steps are listed in the order that they'd start in if none had been marked.
-- A running step ends its minutes after its mark. Past that it's overdue, and is taken to end now.
-- A step that's marked failed is a cause from then on, and the failures after it fold under it. Its choice, its answer and the answers after it are withdrawn.
+- A running step is taken to end its minutes after its mark. Past that it's overdue, and is taken to end now.
+- A deadline whose job was rerun this morning gives the time of that mark. If that was late, it's ranked as missed.
+- A step that's marked failed is a cause from then on, and counts among the failures at the top of the screen. The failures after it fold under it. Its choice, its answer and the answers after it are withdrawn.
 - This morning's runs count as last night's do. So an unsafe job that fails after a success has a result in doubt. A restore that's done leaves it no result to keep, though she's still told of the success.
 - A done step has to be done again if a job that feeds it is to be rerun or restored, is running, or has been marked done since. So does one whose feeder has been marked failed since, unless that feeder's result is kept. If she goes back to her earlier choice, it's done as before.
 - A hold, an undecided cause or an unconfirmed job stops every step after it that isn't done or running, even beyond one that is. A held cause's own restore stays done.
@@ -64,10 +65,10 @@
 - While a step is running, no choice or answer can be changed for it or for a job that it depends on.
 - A result that was made this morning and is kept isn't listed among the steps, but its deadline gives the time when it was done.
 - A preview doesn't name a result that's stale only because of steps that are already done.
-- `u` stops at her last choice or answer that changed something, even one from before she resumed. Taking back a failure brings back the job's choice, but no answer.
+- `u` stops at her last choice or answer that changed something, even one from before she resumed. It selects that mark's step. Taking back a failure brings back the job's choice, but no answer.
 
 ### The record
-- It's first written at her first choice. A save that failed is tried again at her next change, and at `w`.
+- It isn't written until she changes something. `q` asks first if its last save failed.
 - The inputs are the same if both files have the same bytes, and the time zone puts the log's start at the same moment. An empty file is a damaged record.
 - Resuming withdraws each unused confirmation as `u` does, so the answers after it go too.
 - Without `--start`, the clock isn't compared with the marks.

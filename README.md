@@ -1,5 +1,5 @@
 # The Morning After the Batch
-A full-screen recovery queue for failed overnight jobs. It folds knock-on failures under their causes, and puts the cause behind the first deadline at the top. For each cause you choose a rerun, yesterday's data or a hold, and see beforehand when the jobs would finish and which results would go stale. Then it writes an ordered checklist. It runs no job itself.
+A full-screen recovery queue for failed overnight jobs. It folds knock-on failures under their causes, and puts the cause behind the first deadline at the top. For each cause you choose a rerun, yesterday's data or a hold, and see beforehand when the jobs would finish and which results would go stale. Then it writes an ordered checklist, and follows you as you mark its steps. It runs no job itself.
 
     stet build
     tmp/main example/jobs.csv example/night.log --start 06:00
@@ -13,7 +13,24 @@ Without `--start`, the times follow the clock. The checklist goes to checklist.t
 | Everywhere | `1` `2` `3` change the page, the arrows move, `w` writes the checklist, `q` quits |
 | 1 Causes | `r` rerun, `y` yesterday's data, `h` hold, Enter unfolds the knock-on failures, Tab moves between the queue and the details |
 | 2 Unsafe jobs | `c` and then a capital `Y` confirm a rerun, `k` keeps last night's result, `u` withdraws either |
-| 3 Checklist | The arrows and the page keys scroll |
+| 3 Checklist | The arrows select a step, and the page keys scroll. `s` marks it as started, `d` as done and `f` as failed. `u` takes back the latest mark |
+
+## Carrying it out
+A step says "ready" once all that it comes after are done, and can then be marked. The mark's time is the start that's on the screen. A running step shows `[>]` and a done one `[x]`, and the times allow for both. A step that fails becomes a cause, for you to decide again. The checklist lists every mark under THIS MORNING.
+
+You can change your mind, as by printing on yesterday's data and rerunning the cause afterward. The steps that read a file which is to be replaced then have to be done again, and an unsafe one needs a new confirmation. A cause whose rerun is done takes no more choices, and nothing can be changed for a running step or for a job before it.
+
+### The record
+With `--record FILE`, every choice, answer and mark is saved at once, and starting with that file again resumes. Without it nothing is kept.
+
+**If the log is still growing, copy it first, and always open the copy.** A record belongs to the exact files that it was made from, so one more line in the log gets it refused.
+
+    cp night.log night-at-six.log
+    tmp/main jobs.csv night-at-six.log --record morning.rec
+
+Resuming withdraws any confirmation that you haven't used, since you may have run that job without marking it. If a save fails, the top of the screen says RECORD NOT SAVED until one succeeds. It's tried again at your next change, or at `w`.
+
+The program exits with 1, and leaves the file alone, if the record is damaged, was made from other inputs or in another time zone, or is itself an input or the checklist. It does the same for a `--start` before the record's latest mark.
 
 ## The two files
 The jobs file is CSV. `minutes` is how long the job takes, `repeat` is `safe` or `unsafe`, and `deadline` may be empty. Files are separated by spaces, commas, semicolons or bars, so their names can't hold those.
@@ -39,48 +56,58 @@ If an unsafe job succeeded, and a later attempt failed or never ended, you're to
 If the log has a job's starts, but none between a failure and the `ok` after it, that job is shown as "marked ok after it failed". It counts as failed, and its result is labeled, as are those built on it. If the job really was rerun, add the missing `started` line to the log, between the failure and the `ok`.
 
 ## What's proved
-The proofs start from the rows of the jobs file and from how each job ended, whether it had an earlier `ok` and whether it ran early, once those have been read. They stop at the plan and the previews, before any text is made of them. `stet prove --list-claims` lists the claims.
+The proofs start from the rows of the jobs file and from how each job ended, whether it had an earlier `ok` and whether it ran early, once those have been read, and from the marks. They stop at the plan and the previews, before any text is made of them. `stet prove --list-claims` lists the claims.
 
 **The links** (src/jobs.stet)
 - A job's feeders are exactly the other jobs that produce a file which it uses. Sorting the jobs loses none and changes none.
 
 **The plan** (src/plan.stet, src/plan_rules.stet)
-- An unsafe job is rerun only if that job is confirmed. Its result is kept only if it has one, and she said to keep it.
-- Each rerun is listed once, after every rerun and restore that feeds it, and is timed to start as soon as they've finished.
-- A result is labeled if it's built on yesterday's data, through any number of reruns or of last night's successes. That includes a file that its job updates in place.
+- An unsafe job is scheduled only if that job is confirmed. Its result is kept only if it has one, and she said to keep it.
+- Each rerun is listed once, after every rerun and restore that feeds it. Until it's marked, it's timed to start as soon as they've finished. A done step takes no time.
+- A rerun counts as done only if it was marked so, and no file that it read has been replaced by a later mark, or is to be. It keeps the label of that mark, and no hold undoes it.
+- A result is labeled if it's built on yesterday's data, through any number of reruns or of earlier successes. That includes a file that its job updates in place.
 - A result in doubt is labeled unless it's rerun. So is a result that was built on it and isn't rerun, or that will be built on it as it stands.
-- A result is marked stale just if a file that went into it is replaced, through any number of last night's results. A stale result is either rebuilt or labeled.
-- A job is left alone only if it succeeded and none of its inputs will change.
-- Each cause gets what was chosen for it, and nothing is rerun on the output of a job that's held, undecided, unconfirmed or waiting for one of those.
+- A result is marked stale just if a file that went into it is replaced, through any number of earlier results. A stale result is either rebuilt or labeled.
+- A job is left alone only if it succeeded last night and none of its inputs has changed or will.
+- Each cause gets what was chosen for it, unless its step is done. Nothing is scheduled on the output of a job that's held, undecided, unconfirmed or waiting for one of those, even beyond a rerun that's done.
 
 **The previews** (src/preview.stet)
-- In the plan that a preview supposes, it names just the results that go stale because the cause, or a failure that the choice reaches, is rerun or restored. If the cause itself is, that includes every success that was built on its files, directly or through other successes. A hold names none.
-- That plan has the choice in it. That the rest of it is what she'd get by going ahead is only tested.
+- In the plan that a preview supposes, it names just the results that go stale because the cause, or a failure that the choice reaches, is still to be rerun or restored. If the cause itself is, that includes every success that was built on its files, directly or through other successes, short of one that's to be restored. A hold names none.
+- That plan has the choice in it, unless the cause's rerun is done. That the rest of it is what she'd get by going ahead is only tested.
 
 **The operator's decisions** (src/app.stet, src/answer_rules.stet, src/view.stet)
-- The plan is always the one for the decisions as they are now.
-- No job is confirmed at the start. Only a capital `Y` confirms one, and only the one whose dialog is open. That the dialog shows that job's name is only tested.
-- A changed choice or answer withdraws the answer of every job after it, however far after, and a changed choice withdraws the cause's own. Choosing, confirming, keeping and withdrawing each take effect, and leave alone what was decided for the jobs that don't depend on that one.
+- The plan is always the one for the decisions, the marks and the start as they are now.
+- No job is confirmed at the start, even on resuming. Only a capital `Y` confirms one, and only the one whose dialog is open. That the dialog shows that job's name is only tested.
+- A changed choice or answer withdraws the answer of every job after it, however far after, and a changed choice withdraws the cause's own. Choosing, confirming, keeping and withdrawing leave alone what was decided for the jobs that don't depend on that one. They take effect unless the job's rerun is done, or it or a job after it is running, and they change nothing for a running job or one before it.
+
+**The marks** (src/app.stet, src/morning.stet, src/record.stet)
+- The selected step is marked just if it's ready or running, and only a rerun can be started. The mark has the step's label and the start.
+- Any mark uses up its job's confirmation. A failure also withdraws the job's choice and the answers after it, and a mark changes no other decision.
+- `u` takes back only the latest mark, and brings back no answer. How far back it goes is only tested.
+- A record has all of the marks and decisions, and its bytes read back as they were written. Resuming keeps its marks, with their labels, and its choices. Getting those bytes to the disk and back is only tested.
 
 ## What's checked on every run
-That the jobs are sorted with their feeders first, and that a preview is for a cause. The program panics otherwise.
+That the jobs are sorted with their feeders first, that a preview is for a cause, and that only a step is marked. The program panics otherwise.
 
-That the log covers less than 24 hours, and that `--start` isn't before its end. It refuses to start otherwise.
+That the log covers less than 24 hours, that `--start` isn't before its end or the record's latest mark, and that the record's checksum and inputs match. It refuses to start otherwise.
 
 ## What's only tested
-Reading the two files, judging from the log how each job ended, folding and ranking the causes, the previews' times and counts, refreshing the previews, listing the unsafe jobs, times of day and deadlines, the warning that an unsafe job already succeeded, the other keys, the screen, and the checklist's text and saving.
+Reading the two files, judging from the log how each job ended, folding and ranking the causes, the previews' times and counts, refreshing the previews, listing the unsafe jobs, times of day and deadlines, the warning that an unsafe job already succeeded, a running step's times, that it stays running until it's marked, that marking keeps the steps' order, the other keys, the screen, the checklist's text and saving, and saving the record.
 
-Most of that is tested on generated nights of seven jobs, as well as on fixed cases. The jobs have several files each, and deadlines. The logs have skips, second attempts, repeated lines, and jobs that never ended, ran early or were marked ok. A generated operator chooses, confirms, keeps results and changes her mind.
+Most of that is tested on generated nights of seven jobs, as well as on fixed cases. The jobs have several files each, and deadlines. The logs have skips, second attempts, repeated lines, and jobs that never ended, ran early or were marked ok. A generated operator chooses, confirms, keeps results and changes her mind. Another also marks steps, takes marks back, waits and resumes.
 
 | Tests in src/ | What they check |
 |-|-|
 | reading.tests | The links, outcomes, folding and ranking match a model, and a repeated line changes nothing |
 | run_log.tests | Any order of up to eight events of one job is judged as NOTES.md says |
 | rules.tests | After each move, someone who follows the printed checklist gets what it says |
+| recovery.tests | After each mark or other move, the checklist agrees with a model of what's in each file. The previews' deadlines still come true |
+| record_file.tests | Power cuts and failures at each point of a save, two copies at once, and the refusals |
+| cases.tests | Whole mornings through the real main, which is killed between steps |
 | preview.tests | Each preview comes true if she goes ahead |
 | screen.tests | Each page, and the saved checklist, say what was worked out. She's told of an unsafe job's success whenever she's asked about it |
 | doubt.tests | That warning stays on a screen of 24 rows and 50 columns or more, beside long names, messages and lists |
 | main.tests | On logs of 0 to 26 hours, a deadline and the start are on the right day, or the night is refused |
 | view.tests | The label stays on a screen of 50 columns or more, beside long names and messages |
 
-Events at the same time, time zones, the clocks' changes and other refused inputs have only fixed cases. test/run.py runs the built program on nights of up to 50,000 jobs, and of as many files for one job.
+Events at the same time, time zones, the clocks' changes and other refused inputs have only fixed cases. test/run.py runs the built program on nights of up to 50,000 jobs, and of as many files for one job. On three of them it makes marks, kills the program and resumes.
