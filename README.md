@@ -64,7 +64,7 @@ The proofs start from the rows of the jobs file and from how each job ended, whe
 **The plan** (src/plan.stet, src/plan_rules.stet)
 - An unsafe job is scheduled only if that job is confirmed. Its result is kept only if it has one, and she said to keep it.
 - Each rerun is listed once, after every rerun and restore that feeds it. Until it's marked, it's timed to start as soon as they've finished. A done step takes no time.
-- A rerun counts as done only if it was marked so, and no file that it read has been replaced by a later mark, or is to be. It keeps the label of that mark, and no hold undoes it.
+- A rerun counts as done only if it was marked so, and no file that it read has been replaced by a later mark, or is to be. It keeps the label of that mark.
 - A result is labeled if it's built on yesterday's data, through any number of reruns or of earlier successes. That includes a file that its job updates in place.
 - A result in doubt is labeled unless it's rerun. So is a result that was built on it and isn't rerun, or that will be built on it as it stands.
 - A result is marked stale just if a file that went into it is replaced, through any number of earlier results. A stale result is either rebuilt or labeled.

@@ -177,6 +177,11 @@ pub fn App.select_unsafe(edit self, row: Size) { @selected_unsafe = row }
 
 // Returns the selected unsafe job, if its answer can be changed.
 pub fn App.job_to_answer(self) -> JobId? {
+  claim match @unsafe_jobs.get(@selected_unsafe) {
+    some(job) if @lock(job) is none => result == job
+    else => result is none
+  }
+
   job = try @unsafe_jobs.get(@selected_unsafe)
   if @lock(job) is none { job } else { none }
 }
