@@ -1,10 +1,8 @@
 # Notes
 
 ## Open questions about the spec
-- **Is a step still done while the job that feeds it waits to be done again?** Here it is, and it's shown as stale. That job is unconfirmed or stopped, so its file isn't yet to be replaced. The step has to be done again as soon as that job is scheduled.
-- **Does a rerun take the label off a file that its job updates in place, after that file was restored?** Here it doesn't, since the rerun reads yesterday's copy. If the restore wasn't marked done, it isn't labeled.
-- **What does a deadline say once its own job's restore is done?** Here it still says "not run", and is ranked as missed.
-- **What if two copies of the program have one record open?** Here the first to save keeps it. The other's saves fail, and its screen says so.
+- **Should `a` restart a job that's unsafe to repeat?** Here it doesn't, since that would be a second run on one confirmation (rules 1 and 10). She has to use `f`, choose again and confirm it, which withdraws her answers after it. It could ask for a new confirmation instead.
+- **Should `a` restart a step if a job before it has been stopped since it began?** Here it doesn't, since the new attempt would run on that job's output (rule 5). That happens if it reads a kept result, and a failure, `u` or resuming leaves that result's job unconfirmed or waiting.
 
 ## Rules that must always hold
 1. A job marked unsafe to repeat is never scheduled without a separate confirmation.
@@ -19,6 +17,8 @@
 10. A confirmation is good for one run. An unsafe job that has a mark is never scheduled again without a new one.
 11. No step counts as done if a file that it read has since been replaced, or is to be, unless she keeps its result.
 12. Resuming never loses a mark or a label, unless she was told that the save failed.
+13. A running step is always timed from its latest start or restart, also after resuming.
+14. Restarting a step never changes a label, or what she decided for another job.
 
 ## Other rules
 - Events are taken in order of time, and ties in order of their lines. So a job is taken to have run early if its start is listed before its feeder's `ok` of the same time.
@@ -52,14 +52,20 @@
 - Only `w` writes the checklist, and it replaces an earlier one without asking.
 
 ### This morning's marks
-- A restore can be marked done or failed, but not started, and it comes after no step. A running step can only be marked done or failed.
+- A restore can be marked done or failed, but not started, and it comes after no step. A running step can only be marked done, failed or restarted.
+- A restart is one mark, and isn't counted as a failure. The step goes on running with its number and its label, and her choices and answers stand.
+- While a restarted step is running or overdue, its line says "attempt 2" and so on, counting from its latest `s`. The saved checklist says so too.
+- `a` does nothing on a step that isn't running. On a running one that can't be restarted, it marks nothing and says why. The help line offers it only where it restarts the step.
 - Only the screen says whether a step is ready or what it waits for. The saved checklist has the rest, with the marks.
 - Steps are listed in the order that they'd start in if none had been marked.
-- A running step is taken to end its minutes after its mark. Past that it's overdue, and is taken to end now.
+- A running step is taken to end its minutes after its latest start or restart. Past that it's overdue, and is taken to end now.
 - A deadline whose job was rerun this morning gives the time of that mark. If that was late, it's ranked as missed.
+- A deadline whose own job's restore is done still says "not run", and is ranked as missed.
 - A step that's marked failed is a cause from then on, and counts among the failures at the top of the screen. The failures after it fold under it. Its choice, its answer and the answers after it are withdrawn.
 - This morning's runs count as last night's do. So an unsafe job that fails after a success has a result in doubt. A restore that's done leaves it no result to keep, though she's still told of the success.
 - A done step has to be done again if a job that feeds it is to be rerun or restored, is running, or has been marked done since. So does one whose feeder has been marked failed since, unless that feeder's result is kept. If she goes back to her earlier choice, it's done as before.
+- A done step stays done, and is shown as stale, while a job that feeds it has to be done again but is unconfirmed or stopped. It has to be done again as soon as that job is scheduled.
+- Once the restore of a file that its job updates in place is done, a rerun doesn't take the label off, since it reads yesterday's copy. A restore that wasn't marked done leaves no label.
 - A hold, an undecided cause or an unconfirmed job stops every step after it that isn't done or running, even beyond one that is. A held cause's own restore stays done.
 - A cause whose rerun is done takes no more choices, unless that rerun has to be done again. A hold that's made then can always be lifted.
 - While a step is running, no choice or answer can be changed for it or for a job that it depends on.
@@ -69,6 +75,7 @@
 
 ### The record
 - It isn't written until she changes something. `q` asks first if its last save failed.
+- If two copies of the program have one record open, the first to save keeps it. The other's saves fail, and its screen says so.
 - The inputs are the same if both files have the same bytes, and the time zone puts the log's start at the same moment. An empty file is a damaged record.
 - Resuming withdraws each unused confirmation as `u` does, so the answers after it go too.
 - Without `--start`, the clock isn't compared with the marks.
