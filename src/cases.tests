@@ -1,4 +1,5 @@
 // Whole mornings, through the real main. Each `reopen` kills the program and starts it again.
+import codec
 import server/scenarios { write_file }
 import ./machine { Sitting, on_machine, refusal, with_record }
 import ./samples { letters_log }
@@ -185,5 +186,27 @@ test "a record is refused for an earlier start, a longer log, or not being one" 
     write_file("morning.rec", "hello")
     expect refusal("{with_record} --start 07:00")
       == "morning: morning.rec: it's damaged, or isn't a record"
+  })
+}
+
+// The built program saved this before it had restarts, after `r` and `s` on extract at 06:00.
+const first_format_record = """
+  83fc01a6112e9e8339de5fe1bdfe00a105503bad423678f88908f2c0c7db1e0038b68c74640600c09a3d0082a91f
+  6c286200c09a3d6050d6893b17642fef4b44b88a03f756dde3582088c0362979e330a7fc0a19038333243081b6cb
+  1dd5bd90cad901febbb9585c5ca6866369c95bc70742b2aa7f9aecf334a44b746ebe3567925d560d39f8125355
+  """
+
+fn open_first_format_record(clock: Str) -> Sitting {
+  contents = codec.from_hex(first_format_record.replace("\n", "")) else panic("it's hex")
+  write_file("morning.rec", contents)
+  Sitting.open(clock)
+}
+
+test "a record from before there were restarts still opens" with scenarios {
+  on_machine(scene: () => {
+    expect open_first_format_record("06:20").steps() == [
+      "[>] 1. rerun extract 06:00-06:30 running",
+      "[ ] 2. rerun rate 06:30-06:50 waits for extract",
+    ]
   })
 }
