@@ -34,6 +34,9 @@ pub fn Lock.describe(self, night: Night) -> Text {
   }
 }
 
+// Why a running step can't be restarted.
+pub type RestartRefusal = unsafe | waits_for(JobId)
+
 pub type App {
   pub readonly night: Frozen<Night>,
   // The time that the screen shows, which the plan counts from and a mark is given.
@@ -243,6 +246,13 @@ pub fn App.move_selection(edit self, steps: Int) -> Bool {
   true
 }
 
+// A restart is a new run. An unsafe job has used up its confirmation, and no run may begin on the
+// output of a job that has been stopped since the step was started.
+pub fn App.restart_refusal(self, job: JobId) -> RestartRefusal? {
+  if @night.jobs[job].is_unsafe { return :unsafe }
+  :waits_for(try @plan.steps[job].stopped_by)
+}
+
 // Marks the selected step, if it's ready.
 pub fn App.mark(edit self, kind: MarkKind) {
   claim match (old self).selected_job() {
@@ -262,6 +272,7 @@ pub fn App.mark(edit self, kind: MarkKind) {
     return
   }
 
+  if kind is :restarted and @restart_refusal(job) is not none { return }
   work = step.action.work else panic("only a step takes a mark")
   var night = copy @night.value, decisions = copy @decisions
   if kind is :failed {

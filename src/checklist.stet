@@ -106,7 +106,10 @@ fn heading(night: Night, plan: Plan, timeline: Timeline, id: JobId, number: Int)
     (timeline.format(timeline.after(step.start)), timeline.format(timeline.after(step.finish)))
   if night.progress(id).running_since is some(since) {
     is_overdue = night.expected_end(id) is some(end) and timeline.start > end
-    return "[>] {title}  {timeline.format(since)}-{finish}  {if is_overdue { "overdue" } else { "running" }}"
+    status = if is_overdue { "overdue" } else { "running" }
+    restarts = night.progress(id).restarts
+    attempt = if restarts > 0 { ", attempt {restarts + 1}" } else { "" }
+    return "[>] {title}  {timeline.format(since)}-{finish}  {status}{attempt}"
   }
 
   if step.action is :restore { return "[ ] {title}  {start}" }

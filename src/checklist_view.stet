@@ -11,9 +11,10 @@ import ./styles
 const list_name = "checklist"
 
 table key_for(kind: MarkKind) -> Char {
-  :started => 's'
-  :done    => 'd'
-  :failed  => 'f'
+  :started   => 's'
+  :done      => 'd'
+  :failed    => 'f'
+  :restarted => 'a'
 }
 
 pub fn show(edit app: App, timeline: Timeline) {
@@ -38,13 +39,20 @@ pub fn show(edit app: App, timeline: Timeline) {
     scroll_to_selection(app, checklist.linked_lines(app.night, app.plan, timeline))
   }
 
-  action = app.plan.steps[app.selected_job() else return].action
+  job = app.selected_job() else return
+  action = app.plan.steps[job].action
   for kind in MarkKind.all {
-    if action.takes(kind) and ui.is_pressed(:char(key_for(kind)), help: kind.name) {
+    if action.takes(kind) and ui.is_pressed(:char(key_for(kind)), help: help_for(app, job, kind)) {
       scroll_to_selection(app, lines)
       app.mark(kind)
     }
   }
+}
+
+// A key with no help is left off the help line.
+fn help_for(app: App, job: JobId, kind: MarkKind) -> Text {
+  if kind is not :restarted { return kind.name }
+  if app.restart_refusal(job) is none { "again" } else { "" }
 }
 
 fn show_line(app: App, line: Line) {

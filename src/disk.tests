@@ -17,6 +17,7 @@ pub data Files {
   is_in_doubt: Bool,
   has_result: Bool,
   running_since: Int? = none,
+  attempt: Int = 0,
   // The latest step that ended, and the minute of the latest rerun that was done.
   ending: Event? = none,
   rerun_at: Int? = none,
@@ -69,10 +70,11 @@ pub fn Disk.apply(edit self, event: Event) {
   saw = @files.map(files => (files.version, files.failures))
   is_unsafe = @model.jobs[event.job].is_unsafe
   edit files = @files[event.job]
-  files.running_since = if event.kind is :started { event.minute } else { none }
-  if event.kind is not :started { files.ending = event }
+  files.running_since = if event.kind is :started | :restarted { event.minute } else { none }
+  if event.kind is :done | :failed { files.ending = event }
   match event.kind {
-    :started => {}
+    :started => files.attempt = 1
+    :restarted => files.attempt += 1
     :done => {
       files.version += 1
       files.saw = saw

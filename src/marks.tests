@@ -265,3 +265,62 @@ test "taking back an unsafe job's mark leaves it unconfirmed" {
   expect desk.entry("print") == "- print: unsafe to repeat, and not confirmed."
   expect desk.press("")[..4] == before[..4]
 }
+
+fn offers_restart(screen: [Text]) -> Bool { screen.any(line => line.contains("a again")) }
+
+test "a restarted step is timed from that mark, and so is being overdue" {
+  var desk = letters()
+  expect offers_restart(desk.press("r2cY3s"))
+  desk.wait_until("06:20")
+  _ = desk.press("a")
+  (now, times, letters_at) = each(
+    ("06:31", "06:20-06:50  running", "07:20, 10m"),
+    ("06:50", "06:20-06:50  running", "07:20, 10m"),
+    ("06:51", "06:20-06:51  overdue", "07:21, 9m"),
+  )
+  desk.wait_until(now)
+  expect desk.press("w")[1..3] == ["0 done, 1 running", "print, due 07:30: {letters_at} to spare"]
+  expect desk.saved.contains("[>] 1. rerun extract  {times}, attempt 2\n")
+}
+
+test "taking back the mark after a restart brings back that attempt" {
+  var desk = letters()
+  _ = desk.press("r3s")
+  desk.wait_until("06:10")
+  _ = desk.press("a")
+  desk.wait_until("06:20")
+  expect steps_after(edit desk, "{each("a", "d", "f")}u")[0]
+    == "[>] 1. rerun extract 06:10-06:40 running, attempt 2"
+}
+
+test "`a` does nothing, and isn't offered, unless the selected step is running" {
+  var desk = letters()
+  before = desk.press(each("3", "r3", "r3{down}", "r3d", "y3", "y3d", "r3s{down}", "r3s1", "r3sq"))
+  record = desk.app.record()
+  expect not offers_restart(before) and desk.press("a") == before and desk.app.record() == record
+}
+
+test "an unsafe job isn't restarted, since its confirmation was good for one run" {
+  var desk = letters()
+  expect not offers_restart(desk.press("r2cY3d{down}d{down}s"))
+  record = desk.app.record()
+  desk.wait_until("06:05")
+  screen = desk.press("a")
+  expect screen.has("[>] 3. rerun print 06:00-06:10 running") and desk.app.record() == record
+}
+
+test "nor is a step restarted on the output of a job that has since been stopped" {
+  var desk = Desk.new(night_of([
+    "failed a,1,safe,07:00,,x",
+    "ok pay,1,unsafe,,x,y",
+    "failed c,1,safe,,y,z",
+    "ok report,1,safe,,z,",
+  ]))
+
+  // The failure of `a` withdraws the answer that kept pay's result, and `u` doesn't bring it back.
+  expect offers_restart(desk.press("r{down}r2k3{down}{each("s", "d{down}s")}"))
+  expect not offers_restart(desk.press("{up}{up}f{each("", "u")}{down}{down}"))
+  record = desk.app.record()
+  _ = desk.press("a")
+  expect desk.selection().ends_with("running") and desk.app.record() == record
+}

@@ -2,15 +2,17 @@
 import ./jobs { JobId }
 
 pub type Work = rerun | restore
-pub type MarkKind = started | done | failed
+pub type MarkKind = started | done | failed | restarted
 
 // It keeps the label that its step had, since the files that the step read may be replaced later.
 pub data Mark { job: JobId, work: Work, kind: MarkKind, at: Moment, is_on_yesterday: Bool }
 
 // What one job's marks add up to. Marks are numbered from 1, so 0 stands for last night.
 pub data Progress {
-  // This is set while its latest mark is a start.
+  // This is set while its latest mark is a start or a restart.
   running_since: Moment? = none,
+  // How many there have been since its latest start.
+  restarts: Size = 0,
   // The latest that was done, which made the files that the job has now.
   done: Mark? = none,
   done_number: Size = 0,
@@ -64,7 +66,8 @@ pub fn Morning.of(marks: [Mark]) -> Morning {
 
 fn Progress.after(self, mark: Mark, number: Size) -> Progress {
   match mark.kind {
-    :started => Progress { ..self, running_since: mark.at }
+    :started => Progress { ..self, running_since: mark.at, restarts: 0 }
+    :restarted => Progress { ..self, running_since: mark.at, restarts: @restarts + 1 }
     :failed => Progress { ..self, running_since: none, failure: mark, failure_number: number }
     :done => Progress {
       ..self,

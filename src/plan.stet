@@ -28,9 +28,10 @@ pub table Action | work: Work? | rewrites: Bool | blocks: Bool {
 
 // Returns whether its step can be given this mark, once those that it comes after are done.
 pub table Action.takes(self, kind: MarkKind) -> Bool {
-  :rerun               | _                => true
-  :running or :restore | :done or :failed => true
-  _                    | _                => false
+  :rerun                         | :started         => true
+  :running                       | :restarted       => true
+  :rerun or :running or :restore | :done or :failed => true
+  _                              | _                => false
 }
 
 pub data Step {

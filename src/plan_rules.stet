@@ -236,13 +236,16 @@ pub spec fn keeps_rules(night: Night, decisions: Decisions, steps: [Step], id: J
 }
 
 // A step can be marked once all that it comes after are done. Only a rerun can be started, and a
-// step that's done takes no more marks.
+// step that's done takes no more marks. Only a running step can be restarted, if it's safe to
+// repeat and nothing stops it.
 pub spec fn is_markable(night: Night, plan: Plan, id: JobId, kind: MarkKind) -> Bool {
   match plan.steps[id].action {
-    :rerun => every feeder in night.jobs[id].feeders {
+    :rerun => kind is not :restarted and every feeder in night.jobs[id].feeders {
       plan.steps[feeder].action is not :rerun | :running | :restore
     }
-    :running | :restore => kind is not :started
+    :running if kind is :restarted =>
+      not night.jobs[id].is_unsafe and plan.steps[id].stopped_by is none
+    :running | :restore => kind is :done | :failed
     else => false
   }
 }

@@ -75,13 +75,14 @@ fn follow(her: Worker, states: [State], headings: [Text]) -> (Disk, Map<Int, Int
       (disk.files[job], her.model.jobs[job].feeders, her.model.jobs[job].minutes)
     ready = feeders.filter_map(feeder => ends.get(feeder)).max() else her.minute
     due = (files.running_since else ready) + minutes
+    attempt = if files.attempt > 1 { ", attempt {files.attempt}" } else { "" }
     (box, work, times) = match states[job] {
       :done(work) => ("x", work, "done {clock(files.ending?.minute else panic("it ended"))}")
       :to_do(:restore) => (" ", Work.restore, clock(her.minute))
       :to_do(:rerun) => (" ", Work.rerun, "{clock(ready)}-{clock(due)}")
       :running if due < her.minute =>
-        (">", Work.rerun, "{clock(due - minutes)}-{clock(her.minute)}  overdue")
-      :running => (">", Work.rerun, "{clock(due - minutes)}-{clock(due)}  running")
+        (">", Work.rerun, "{clock(due - minutes)}-{clock(her.minute)}  overdue{attempt}")
+      :running => (">", Work.rerun, "{clock(due - minutes)}-{clock(due)}  running{attempt}")
       else => panic("j{job} isn't a step")
     }
 

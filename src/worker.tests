@@ -168,6 +168,20 @@ fn Worker.ready(self) -> List<Int> {
   })
 }
 
+// A new attempt is a new run, so rules 5 and 10 apply to it.
+fn Worker.may_restart(self, job: Int) -> Bool {
+  states = @states()
+  states[job] is :running and not @model.jobs[job].is_unsafe and not @is_behind_stop(states, job)
+}
+
+fn Worker.is_behind_stop(self, states: [State], job: Int) -> Bool {
+  @model.jobs[job].feeders.any(at => {
+    states[at] is :stopped | :unconfirmed
+      or @choices.get(at) == :hold
+      or (states[at] is :running | :done(:rerun) and @is_behind_stop(states, at))
+  })
+}
+
 fn Worker.is_from(self, source: Int, job: Int) -> Bool {
   job == source or @model.leads_to(source, job, _ => true)
 }
@@ -224,6 +238,7 @@ fn Worker.mark(edit self, job: Int, kind: MarkKind) {
   @app.mark(kind)
   state = @states()[job]
   if not @ready().has(job) or (kind is :started and state != :to_do(:rerun)) { return }
+  if kind is :restarted and not @may_restart(job) { return }
   @undo.push(@choices)
   work: Work = if state == :to_do(:restore) { :restore } else { :rerun }
   @events.push(Event { job, work, kind, minute: @minute })
