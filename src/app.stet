@@ -19,7 +19,11 @@ pub type Page = causes | unsafe | checklist
 pub type Dialog = confirm(JobId) | quit
 
 // How the last attempt to save the checklist went, or why a step wasn't marked.
-pub type Notice = saved(file: Text) | not_saved(reason: Text) | waits_for(List<JobId>)
+pub type Notice =
+  | saved(file: Text)
+  | not_saved(reason: Text)
+  | waits_for(List<JobId>)
+  | not_restarted(RestartRefusal)
 
 // How the record stands. One that's due is saved before the screen is drawn again.
 pub type Recording = off | saved | due | failed(reason: Text)
@@ -36,6 +40,13 @@ pub fn Lock.describe(self, night: Night) -> Text {
 
 // Why a running step can't be restarted.
 pub type RestartRefusal = unsafe | waits_for(JobId)
+
+pub fn RestartRefusal.describe(self, night: Night) -> Text {
+  match self {
+    :unsafe => "it's unsafe to repeat. Mark it failed, choose a rerun and confirm it."
+    :waits_for(job) => "a new attempt has to wait for {night.jobs[job].name}. Mark it failed first."
+  }
+}
 
 pub type App {
   pub readonly night: Frozen<Night>,
@@ -242,7 +253,7 @@ pub fn App.move_selection(edit self, steps: Int) -> Bool {
   position = min(@selected_step, @plan.order.size - 1) + steps
   if not (0 <= position < @plan.order.size) { return false }
   @selected_step = position
-  if @notice is some(:waits_for(_)) { @notice = none }
+  if @notice is some(:waits_for(_) | :not_restarted(_)) { @notice = none }
   true
 }
 
@@ -272,7 +283,11 @@ pub fn App.mark(edit self, kind: MarkKind) {
     return
   }
 
-  if kind is :restarted and @restart_refusal(job) is not none { return }
+  if kind is :restarted and @restart_refusal(job) is some(refusal) {
+    @notice = :not_restarted(refusal)
+    return
+  }
+
   work = step.action.work else panic("only a step takes a mark")
   var night = copy @night.value, decisions = copy @decisions
   if kind is :failed {

@@ -307,6 +307,9 @@ test "an unsafe job isn't restarted, since its confirmation was good for one run
   desk.wait_until("06:05")
   screen = desk.press("a")
   expect screen.has("[>] 3. rerun print 06:00-06:10 running") and desk.app.record() == record
+  notice = "Not restarted: it's unsafe to repeat. Mark it failed, choose a rerun and confirm it."
+  expect screen.has(notice) and not desk.press(up).has(notice)
+  expect desk.press("{down}f1r2cY3s").has("[>] 3. rerun print 06:05-06:15 running")
 }
 
 test "nor is a step restarted on the output of a job that has since been stopped" {
@@ -321,6 +324,7 @@ test "nor is a step restarted on the output of a job that has since been stopped
   expect offers_restart(desk.press("r{down}r2k3{down}{each("s", "d{down}s")}"))
   expect not offers_restart(desk.press("{up}{up}f{each("", "u")}{down}{down}"))
   record = desk.app.record()
-  _ = desk.press("a")
+  notice = "Not restarted: a new attempt has to wait for pay. Mark it failed first."
+  expect desk.press("a").has(notice)
   expect desk.selection().ends_with("running") and desk.app.record() == record
 }

@@ -53,6 +53,7 @@ pub fn show(edit app: App, local: Zone, save: fn(Str) -> Notice) {
 fn show_notice(app: App, notice: Notice) {
   match notice {
     :waits_for(jobs) => ui.label("Not marked: it waits for {app.night.names(jobs)}.", styles.alarm)
+    :not_restarted(reason) => ui.text("Not restarted: {reason.describe(app.night)}", styles.alarm)
     :not_saved(reason) => ui.text("NOT WRITTEN: {reason}", styles.alarm)
     :saved(file) if app.undecided_count() + app.unconfirmed_count() > 0 => {
       ui.text("Wrote {file}, marked INCOMPLETE.", styles.caution)
