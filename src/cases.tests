@@ -10,6 +10,8 @@ const down = "\x1b[B"
 
 fn Sitting.steps(self) -> List<Text> { @press("3").filter(line => line.starts_with("[")) }
 
+fn Sitting.marks(self) -> List<Text> { @press("3").filter(line => line.starts_with("06:")) }
+
 fn Sitting.deadline(self) -> Text {
   @press("").first_where(line => line.starts_with("print, due")) else panic("it's at the top")
 }
@@ -65,7 +67,7 @@ test "a step that fails is a cause, with the usual previews" with scenarios {
       """)
     expect her.press(down).has("Its rerun is done, so it takes no more choices.")
     expect her.is_unchanged_by("y") and her.steps() == ["[x] 1. rerun extract done 06:45"]
-    expect her.press("").filter(line => line.starts_with("06:")) == [
+    expect her.marks() == [
       "06:00 started: rerun extract",
       "06:45 done: rerun extract",
       "06:45 started: rerun rate",
@@ -208,5 +210,91 @@ test "a record from before there were restarts still opens" with scenarios {
       "[>] 1. rerun extract 06:00-06:30 running",
       "[ ] 2. rerun rate 06:30-06:50 waits for extract",
     ]
+  })
+}
+
+fn started_extract() -> Sitting {
+  var her = Sitting.open("06:00")
+  _ = her.press("r3s")
+  her.reopen("06:20")
+  her
+}
+
+test "a restart times the step anew and keeps her answers, even from such a record" with scenarios {
+  is_first_format = each(false, true)
+  on_machine(scene: () => {
+    her = if is_first_format { open_first_format_record("06:20") } else { started_extract() }
+    expect her.press("2cY3a")[1..3]
+      == ["0 done, 1 running", "print, due 07:30: 07:20, 10m to spare"]
+    expect her.steps() == [
+      "[>] 1. rerun extract 06:20-06:50 running, attempt 2",
+      "[ ] 2. rerun rate 06:50-07:10 waits for extract",
+      "[ ] 3. rerun print 07:10-07:20 waits for rate",
+    ]
+    expect her.marks() == ["06:00 started: rerun extract", "06:20 restarted: rerun extract"]
+  })
+}
+
+test "u takes a restart back, and the step is timed from its earlier start" with scenarios {
+  on_machine(scene: () => {
+    her = started_extract()
+    expect her.press("2cY3au").has("print, due 07:30: 07:00, 30m to spare")
+    expect her.steps()[0] == "[>] 1. rerun extract 06:00-06:30 running"
+    expect her.marks() == ["06:00 started: rerun extract"]
+  })
+}
+
+fn twice_restarted_rate() -> Sitting {
+  var her = Sitting.open("06:00")
+  _ = her.press("r3d{down}s")
+  her.reopen("06:45")
+  expect her.steps()[1] == "[>] 2. rerun rate 06:00-06:45 overdue"
+  expect her.press("{down}a")[0].starts_with("3 failures, 1 cause, 0 undecided")
+  expect her.steps()[1] == "[>] 2. rerun rate 06:45-07:05 running, attempt 2"
+  her.reopen("06:50")
+  expect her.steps()[1] == "[>] 2. rerun rate 06:45-07:05 running, attempt 2"
+  expect her.press("{down}a").has("[>] 2. rerun rate 06:50-07:10 running, attempt 3")
+  her
+}
+
+test "restarts outlast a kill, and count for the previews and as the latest mark" with scenarios {
+  on_machine(scene: () => {
+    her = twice_restarted_rate()
+    expect her.press("1").join("\n").contains("""
+      ● r rerun: ends 07:20, 0 made stale
+      print, due 07:30: 07:20, 10m to spare
+      """)
+    her.process.signal(:kill)
+    expect refusal("{with_record} --start 06:48")
+      == "morning: --start 2027-01-07 06:48 is before the record's latest mark, at 2027-01-07 06:50"
+  })
+}
+
+test "a restarted step can still fail, and its attempts are then counted afresh" with scenarios {
+  on_machine(scene: () => {
+    var her = twice_restarted_rate()
+    her.reopen("06:55")
+    expect her.press("3{down}f1").any(line => line.starts_with("undecided ▸ rate"))
+    expect her.press("r3s").has("[>] 2. rerun rate 06:55-07:15 running")
+    expect her.marks() == [
+      "06:00 done: rerun extract",
+      "06:00 started: rerun rate",
+      "06:45 restarted: rerun rate",
+      "06:50 restarted: rerun rate",
+      "06:55 failed: rerun rate",
+      "06:55 started: rerun rate",
+    ]
+  })
+}
+
+test "a restarted step keeps its label, and has no attempt number once it's done" with scenarios {
+  on_machine(scene: () => {
+    var her = Sitting.open("06:00")
+    _ = her.press("y3d{down}s")
+    her.reopen("06:10")
+    expect her.press("3{down}a").has("[>] 2. rerun rate {label} 06:10-06:30 running, attempt 2")
+    expect her.marks()[2..] == ["06:10 restarted: rerun rate {label}"]
+    her.reopen("06:30")
+    expect her.press("3{down}d").has("[x] 2. rerun rate {label} done 06:30")
   })
 }
