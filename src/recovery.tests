@@ -32,6 +32,23 @@ test "the checklist stays true as she carries it out" (samples: SampleNight, day
   }
 }
 
+// Her other moves seldom leave a step running, so here she starts one after each of them.
+test "a restart changes no label and no decision" (samples: SampleNight, day: Day, pick: u8) {
+  var her = Worker.new(samples)
+  for move in day.list() {
+    her.make(move)
+    her.make(:mark_ready(pick, :started))
+    her.make(:wait)
+    before = copy her.app
+    her.make(:mark_ready(pick, :restarted))
+    check_checklist(her)
+    expect her.app.plan.steps.map(step => step.is_on_yesterday)
+      == before.plan.steps.map(step => step.is_on_yesterday)
+    expect her.app.decisions == before.decisions and her.app.plan.order == before.plan.order
+    expect her.app.night.causes() == before.causes
+  }
+}
+
 fn Worker.timeline(self) -> Timeline { Timeline { ..six_o_clock(), start: @app.start } }
 fn clock(minute: Int) -> Text { "06:{minute.zero_pad(2)}" }
 

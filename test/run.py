@@ -89,6 +89,9 @@ def a_morning(name, keys):
 
 chain = a_morning("chain", "y3d" + DOWN + "sd" + DOWN + "fus1r")
 assert f"[x] 2. rerun j1 {LABEL}  done 06:00" in chain and f"[>] 3. rerun j2 {LABEL}" in chain
+restarted = a_morning("restarts", "y3d" + DOWN + "saaau")
+assert f"[>] 2. rerun j1 {LABEL}  06:00-06:01  running, attempt 3\n" in restarted
+assert restarted.count(f"06:00  restarted: rerun j1 {LABEL}") == 2
 
 # Every cause shares the same knock-on failures, which is the slowest shape to fold.
 shared = a_large_night(
