@@ -44,6 +44,31 @@ pub type Morning { pub readonly marks: List<Mark> = [], by_job: Map<JobId, Progr
       and (mark.kind is not :failed or at < progress.failure_number)
   }
 
+  // A job's time and its count of restarts are those that the marks give.
+  claim every job: JobId {
+    (@by_job.get(job) else Progress {}).running_since == latest_start(@marks, job)
+      and (@by_job.get(job) else Progress {}).restarts == restart_count(@marks, job)
+  }
+
+// The time of the job's latest mark, if that's a start or a restart.
+pub spec fn latest_start(marks: [Mark], job: JobId) -> Moment? {
+  decreases marks.size
+
+  last = try marks.last()
+  if last.job != job { return latest_start(marks[..marks.size - 1], job) }
+  if last.kind is :started | :restarted { last.at } else { none }
+}
+
+// How many times the job has been restarted since it was last started.
+spec fn restart_count(marks: [Mark], job: JobId) -> Int {
+  decreases marks.size
+
+  last = marks.last() else return 0
+  if last.job == job and last.kind is :started { return 0 }
+  earlier = restart_count(marks[..marks.size - 1], job)
+  if last.job == job and last.kind is :restarted { earlier + 1 } else { earlier }
+}
+
 pub fn Morning.new() -> Morning { Morning {} }
 
 pub fn Morning.progress(self, job: JobId) -> Progress { @by_job.get(job) else Progress {} }

@@ -3,7 +3,7 @@ import ./decisions { Decisions }
 import ./jobs { JobId }
 import ./morning { MarkKind, Work }
 import ./night { Night }
-import ./plan_rules { keeps_rules, needs_choice, passes_labels_on }
+import ./plan_rules { is_timed_from_mark, keeps_rules, needs_choice, passes_labels_on }
 
 // `work` is what the job's step on the checklist is, if it has one. `rewrites` is whether the job's
 // files will change, and `blocks` is whether it's stopped.
@@ -64,6 +64,7 @@ pub fn Plan.new(night: Night, decisions: Decisions, now: Moment) -> Plan {
   claim result.steps.size == night.jobs.size
   claim every id in 0..night.jobs.size { keeps_rules(night, decisions, result.steps, id) }
   claim every id in 0..night.jobs.size { passes_labels_on(night, result.steps, id) }
+  claim every id, step in result.steps { is_timed_from_mark(night, now, step, id) }
 
   // The order has each restore and rerun, and nothing else, once.
   claim every id, step in result.steps {
@@ -138,6 +139,7 @@ fn next_step(night: Night, decisions: Decisions, now: Moment, earlier: [Step], i
   proved require earlier.size == id and id < night.jobs.size
   proved require every done in 0..id { keeps_rules(night, decisions, earlier, done) }
   claim keeps_rules(night, decisions, earlier + [result], id)
+  claim is_timed_from_mark(night, now, result, id)
 
   job = night.jobs[id]
 

@@ -2,7 +2,7 @@
 // follow them along chains of any length.
 import ./decisions { Decisions }
 import ./jobs { JobId }
-import ./morning { Mark, MarkKind, Work }
+import ./morning { Mark, MarkKind, Work, latest_start }
 import ./night { Night }
 import ./plan { Plan, Step }
 
@@ -154,6 +154,15 @@ pub spec fn waits_for_feeders(night: Night, steps: [Step], id: JobId) -> Bool {
     and every feeder in night.jobs[id].feeders {
       steps[feeder].finish <= step.start and steps[feeder].stopped_by is none
     }
+}
+
+// A running step ends its minutes after its latest start or restart, rounded up to a whole minute
+// from now. If that has passed, it ends now.
+pub spec fn is_timed_from_mark(night: Night, now: Moment, step: Step, id: JobId) -> Bool {
+  if step.action is not :running { return true }
+  since = latest_start(night.morning.marks, id) else return false
+  left = (since + 1m * night.jobs[id].minutes - now).ms()
+  if left <= 0 { step.finish == 0 } else { left <= step.finish * 60_000 < left + 60_000 }
 }
 
 // A job is left alone only if it succeeded last night and hasn't run since, and no job that feeds
