@@ -11,6 +11,7 @@ import ./plan { Plan }
 import ./plan_rules { adds_mark, is_markable }
 import ./preview { Preview }
 import ./record { Record }
+import ./restart_rules { Planned, restarts_keep_labels, stands_alike }
 
 // A line of the queue, which is a cause itself or a failure that's shown under it.
 pub data QueueRow { cause: Cause, job: JobId }
@@ -75,6 +76,7 @@ pub type App {
 }
   // The plan is never out of date, so it keeps its rules for the decisions as they are now.
   claim @plan == Plan.new(@night, @decisions, @start)
+  claim Planned { night: @night.value, decisions: @decisions, steps: @plan.steps }.is_sound()
 
   // A changed choice or answer withdraws every answer after it. `mark` has a claim of its own,
   // since using a confirmation isn't a change.
@@ -274,6 +276,21 @@ pub fn App.mark(edit self, kind: MarkKind) {
     else => identical(@night, old @night) and identical(@decisions, old @decisions)
   }
 
+  // A restart changes no label, and nothing that's to be done.
+  claim if kind is :restarted {
+    every id, step in @plan.steps { stands_alike((old @plan).steps[id], step) }
+  }
+
+  // No run of an unsafe job begins without a confirmation of its own, and no run at all on the
+  // output of a job that's stopped.
+  claim if kind is :started | :restarted
+      and @night.morning.marks.get(old @night.morning.marks.size) is some(mark) {
+    (not @night.jobs[mark.job].is_unsafe or (old @decisions).answers.get(mark.job) == :confirmed)
+      and every feeder in @night.jobs[mark.job].feeders {
+        (old @plan).steps[feeder].stopped_by is none
+      }
+  }
+
   job = @selected_job() else return
   step = @plan.steps[job]
   if not step.action.takes(kind) { return }
@@ -296,8 +313,22 @@ pub fn App.mark(edit self, kind: MarkKind) {
     decisions.use_up(job)
   }
 
+  prove answers_mark(@night, job, kind, @decisions, decisions)
   night.add_mark(Mark { job, work, kind, at: @start, is_on_yesterday: step.is_on_yesterday })
+  spec was = Planned { night: @night.value, decisions: @decisions, steps: @plan.steps }
   @replan(Frozen.of(night), decisions)
+  spec now = Planned { night: @night.value, decisions: @decisions, steps: @plan.steps }
+  prove was.steps.size == now.steps.size
+  prove was.is_sound() and now.is_sound()
+  prove if kind is :restarted { was.night.progress(job).running_since is not none }
+  prove if kind is :restarted { restart_rules.has_same_progress(was.night, now.night) }
+  prove if kind is :restarted { restart_rules.has_same_decisions(was, now) }
+  prove every id in 0..now.steps.size {
+    if kind is :restarted { stands_alike(was.steps[id], now.steps[id]) }
+  } by {
+    restarts_keep_labels(was, now, id)
+  }
+
   if kind is :failed { @list_causes(job) }
   @update_previews()
 }

@@ -83,6 +83,19 @@ pub spec fn is_authorized(night: Night, decisions: Decisions, steps: [Step], id:
   }
 }
 
+// A step that was started goes on running while it's needed and its inputs stand. Any other job
+// that has to be rerun waits if one that feeds it is stopped, whatever she has answered.
+pub spec fn runs_or_waits(night: Night, steps: [Step], id: JobId) -> Bool {
+  (action, feeders) = (steps[id].action, night.jobs[id].feeders)
+  if action is :done | :restore | :restored | :hold | :undecided { return true }
+  is_running = night.progress(id).running_since is not none
+    and (not succeeded_last(night, id) or any feeder in feeders { was_replaced(night, feeder, id) })
+    and every feeder in feeders { steps[feeder].action is not :rerun | :running | :restore }
+  (action is :running) == is_running
+    and (action is :blocked)
+      == (not is_running and any feeder in feeders { steps[feeder].stopped_by is not none })
+}
+
 // A rerun that was marked done counts just while the files that it read stand, whatever is held. A
 // restore does until its job is to be rerun.
 pub spec fn counts_as_done(night: Night, decisions: Decisions, steps: [Step], id: JobId) -> Bool {
@@ -235,6 +248,7 @@ pub spec fn is_marked_stale(night: Night, steps: [Step], id: JobId) -> Bool {
 
 pub spec fn keeps_rules(night: Night, decisions: Decisions, steps: [Step], id: JobId) -> Bool {
   is_authorized(night, decisions, steps, id)
+    and runs_or_waits(night, steps, id)
     and counts_as_done(night, decisions, steps, id)
     and follows_decisions(night, decisions, steps, id)
     and passes_stops_on(night, decisions, steps, id)
