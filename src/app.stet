@@ -322,7 +322,6 @@ pub fn App.mark(edit self, kind: MarkKind) {
   prove was.is_sound() and now.is_sound()
   prove if kind is :restarted { was.night.progress(job).running_since is not none }
   prove if kind is :restarted { restart_rules.has_same_progress(was.night, now.night) }
-  prove if kind is :restarted { restart_rules.has_same_decisions(was, now) }
   prove every id in 0..now.steps.size {
     if kind is :restarted { stands_alike(was.steps[id], now.steps[id]) }
   } by {

@@ -33,7 +33,7 @@ pub spec fn has_same_progress(was: Night, now: Night) -> Bool {
 }
 
 // An answer matters only for an unsafe job.
-pub spec fn has_same_decisions(was: Planned, now: Planned) -> Bool {
+spec fn has_same_decisions(was: Planned, now: Planned) -> Bool {
   every id, job in was.night.jobs {
     now.decisions.choices.get(id) == was.decisions.choices.get(id)
       and (not job.is_unsafe or now.decisions.answers.get(id) == was.decisions.answers.get(id))
