@@ -13,10 +13,12 @@ Without `--start`, the times follow the clock. The checklist goes to checklist.t
 | Everywhere | `1` `2` `3` change the page, the arrows move, `w` writes the checklist, `q` quits |
 | 1 Causes | `r` rerun, `y` yesterday's data, `h` hold, Enter unfolds the knock-on failures, Tab moves between the queue and the details |
 | 2 Unsafe jobs | `c` and then a capital `Y` confirm a rerun, `k` keeps last night's result, `u` withdraws either |
-| 3 Checklist | The arrows select a step, and the page keys scroll. `s` marks it as started, `d` as done and `f` as failed. `u` takes back the latest mark |
+| 3 Checklist | The arrows select a step, and the page keys scroll. `s` marks it as started, `d` as done and `f` as failed. `a` restarts a running one. `u` takes back the latest mark |
 
 ## Carrying it out
 A step says "ready" once all that it comes after are done, and can then be marked. The mark's time is the start that's on the screen. A running step shows `[>]` and a done one `[x]`, and the times allow for both. A step that fails becomes a cause, for you to decide again. The checklist lists every mark under THIS MORNING.
+
+If a running step stops and you simply submit it again, press `a`. It's timed from then, its line says "attempt 2" and so on, and your choices and answers stand. `a` is refused for a job that's unsafe to repeat, since each run needs its own confirmation, and for a step behind a job that has since become undecided or unconfirmed. Use `f` for those.
 
 You can change your mind, as by printing on yesterday's data and rerunning the cause afterward. The steps that read a file which is to be replaced then have to be done again, and an unsafe one needs a new confirmation. A cause whose rerun is done takes no more choices, and nothing can be changed for a running step or for a job before it.
 
@@ -64,6 +66,7 @@ The proofs start from the rows of the jobs file and from how each job ended, whe
 **The plan** (src/plan.stet, src/plan_rules.stet)
 - An unsafe job is scheduled only if that job is confirmed. Its result is kept only if it has one, and she said to keep it.
 - Each rerun is listed once, after every rerun and restore that feeds it. Until it's marked, it's timed to start as soon as they've finished. A done step takes no time.
+- A running step is timed to end its minutes after its latest start or restart, or now if that has passed.
 - A rerun counts as done only if it was marked so, and no file that it read has been replaced by a later mark, or is to be. It keeps the label of that mark.
 - A result is labeled if it's built on yesterday's data, through any number of reruns or of earlier successes. That includes a file that its job updates in place.
 - A result in doubt is labeled unless it's rerun. So is a result that was built on it and isn't rerun, or that will be built on it as it stands.
@@ -80,8 +83,10 @@ The proofs start from the rows of the jobs file and from how each job ended, whe
 - No job is confirmed at the start, even on resuming. Only a capital `Y` confirms one, and only the one whose dialog is open. That the dialog shows that job's name is only tested.
 - A changed choice or answer withdraws the answer of every job after it, however far after, and a changed choice withdraws the cause's own. Choosing, confirming, keeping and withdrawing leave alone what was decided for the jobs that don't depend on that one. They take effect unless the job's rerun is done, or it or a job after it is running, and they change nothing for a running job or one before it.
 
-**The marks** (src/app.stet, src/morning.stet, src/record.stet)
-- The selected step is marked just if it's ready or running, and only a rerun can be started. The mark has the step's label and the start.
+**The marks** (src/app.stet, src/morning.stet, src/restart_rules.stet, src/record.stet)
+- The selected step is marked done or failed just if it's ready or running, and started just if it's a ready rerun. It's restarted just if it's running, is safe to repeat and isn't behind a stopped job. The mark has the step's label and the start.
+- No start or restart is marked for an unsafe job that has no unused confirmation, or on the output of a job that's stopped.
+- A restart changes no job's label, nor what's to be done with any job. A job's restarts are counted from its latest start.
 - Any mark uses up its job's confirmation. A failure also withdraws the job's choice and the answers after it, and a mark changes no other decision.
 - `u` takes back only the latest mark, and brings back no answer. How far back it goes is only tested.
 - A record has all of the marks and decisions, and its bytes read back as they were written. Resuming keeps its marks, with their labels, and its choices. Getting those bytes to the disk and back is only tested.
@@ -92,9 +97,9 @@ That the jobs are sorted with their feeders first, that a preview is for a cause
 That the log covers less than 24 hours, that `--start` isn't before its end or the record's latest mark, and that the record's checksum and inputs match. It refuses to start otherwise.
 
 ## What's only tested
-Reading the two files, judging from the log how each job ended, folding and ranking the causes, the previews' times and counts, refreshing the previews, listing the unsafe jobs, times of day and deadlines, the warning that an unsafe job already succeeded, a running step's times, that it stays running until it's marked, that marking keeps the steps' order, the other keys, the screen, the checklist's text and saving, and saving the record.
+Reading the two files, judging from the log how each job ended, folding and ranking the causes, the previews' times and counts, refreshing the previews, listing the unsafe jobs, times of day and deadlines, the warning that an unsafe job already succeeded, the times, attempt number and "overdue" on a running step's line, that it stays running until it's marked, that marking keeps the steps' order, the other keys, the screen, the checklist's text and saving, and saving the record.
 
-Most of that is tested on generated nights of seven jobs, as well as on fixed cases. The jobs have several files each, and deadlines. The logs have skips, second attempts, repeated lines, and jobs that never ended, ran early or were marked ok. A generated operator chooses, confirms, keeps results and changes her mind. Another also marks steps, takes marks back, waits and resumes.
+Most of that is tested on generated nights of seven jobs, as well as on fixed cases. The jobs have several files each, and deadlines. The logs have skips, second attempts, repeated lines, and jobs that never ended, ran early or were marked ok. A generated operator chooses, confirms, keeps results and changes her mind. Another also marks and restarts steps, takes marks back, waits and resumes.
 
 | Tests in src/ | What they check |
 |-|-|
@@ -103,7 +108,7 @@ Most of that is tested on generated nights of seven jobs, as well as on fixed ca
 | rules.tests | After each move, someone who follows the printed checklist gets what it says |
 | recovery.tests | After each mark or other move, the checklist agrees with a model of what's in each file. The previews' deadlines still come true |
 | record_file.tests | Power cuts and failures at each point of a save, two copies at once, and the refusals |
-| cases.tests | Whole mornings through the real main, which is killed between steps |
+| cases.tests | Whole mornings through the real main, which is killed between steps, and a record from before there were restarts |
 | preview.tests | Each preview comes true if she goes ahead |
 | screen.tests | Each page, and the saved checklist, say what was worked out. She's told of an unsafe job's success whenever she's asked about it |
 | doubt.tests | That warning stays on a screen of 24 rows and 50 columns or more, beside long names, messages and lists |
