@@ -50,7 +50,10 @@ test "a restart changes no label and no decision" (samples: SampleNight, day: Da
 }
 
 fn Worker.timeline(self) -> Timeline { Timeline { ..six_o_clock(), start: @app.start } }
-fn clock(minute: Int) -> Text { "06:{minute.zero_pad(2)}" }
+
+fn clock(minute: Int) -> Text {
+  "{(6 + minute / 60).zero_pad(2)}:{(minute % 60).zero_pad(2)}"
+}
 
 fn name(job: Int, is_labeled: Bool) -> Text {
   if is_labeled { "j{job}{label}" } else { "j{job}" }
@@ -140,10 +143,14 @@ fn outlook(state: State, end: Int?, rerun_at: Int?, due: Int) -> Text {
 
 fn margin(end: Int, due: Int) -> Text {
   if end > due {
-    "{clock(end)}, LATE by {end - due}m"
+    "{clock(end)}, LATE by {span(end - due)}"
   } else {
-    "{clock(end)}, {due - end}m to spare"
+    "{clock(end)}, {span(due - end)} to spare"
   }
+}
+
+fn span(minutes: Int) -> Text {
+  if minutes < 60 { "{minutes}m" } else { "{minutes / 60}h{(minutes % 60).zero_pad(2)}m" }
 }
 
 fn marks(her: Worker) -> List<Text> {
