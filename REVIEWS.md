@@ -1,0 +1,72 @@
+# Reviews
+
+## 2027-01-07, at 1dd6d21
+I read the code and its claims, and typed into the built program on a terminal. I tried:
+- Marks, restarts, `u` and resuming, mixed with kept results and changed choices. Doubled keys, keys behind a dialog, and small screens.
+- Odd inputs: other line ends, a byte order mark, wrong columns, a file cut short, control characters, the same log twice, and the years 0 and 9999.
+- A record reached through a link, cut short while in use, open in two copies, or in a missing folder.
+- 50,000 jobs that each have a deadline (9 s for the session), 1,000 jobs that each use all before them, and a million lines of log (about 1 s each).
+- About 1,900 random small nights with 300 random moves each. None panicked or hung. I didn't check their answers.
+
+### Bugs, worst first
+Every jobs file below begins with `job,minutes,repeat,deadline,uses,produces`. The time zone is UTC unless one is given.
+
+#### 1. A running step stops counting as running when another step is marked failed
+The jobs and the log are:
+
+    extract,30,safe,,,a
+    post,10,unsafe,,a,b
+    rate,20,safe,,b,c
+    print,40,unsafe,07:00,c,
+
+    2027-01-07 01:00 extract failed
+    2027-01-07 01:10 post ok
+    2027-01-07 01:20 rate failed
+    2027-01-07 01:21 print skipped
+
+Start with `--start 06:00` and a new `--record`, and press:
+
+| Keys | What she does |
+|-|-|
+| `r ↓ y 2 k 3 d ↓ d` | Restores `extract`, keeps `post` and reruns `rate`. Both steps are done |
+| `2 c Y 3 f` | Reruns `post` after all, and it fails |
+| `1 ↓ y` | Chooses yesterday's data for `rate` |
+| `↓ r ↑ ↑ r 2 k` | Chooses to rerun `extract` and keep `post`. `rate` shows as done again |
+| `↓ c Y 3 ↓ s` | Confirms and starts `print`, which is running, 06:00-06:40 |
+
+Resume with `--start 06:30`, and press `3 f` to mark `extract` failed.
+
+**Right:** `print` is still running, 06:00-06:40, with "20m to spare", and can be marked done or failed. It has had no mark since its start, and NOTES.md's rule 13 says that a running step is always timed from that.
+
+**What it did:**
+- The top says "0 done, 0 running" and "print, due 07:00: NOT SCHEDULED". `print` is gone from the steps, so it can't be marked.
+- The screen and the saved checklist list it under NOT TO BE RUN, as "unsafe to repeat, and not confirmed". That line and its deadline have lost their label, though it's printing on yesterday's data (rule 3). Page 2 refuses to confirm it "while print is running".
+- The only step is now "restore rate", shown as ready, which tells her to replace the file that `print` is reading. After `d ↓ d`, `print` counts as done, though its input was replaced while it ran (rule 11).
+- If `print` is `safe` (leave out `↓ c Y` in the last row), its line says "06:00-07:10  running  waits for rate". The top says "0 running" and "07:10, LATE by 10m", for a run that ends at 06:40.
+
+#### 2. A record from another time zone is accepted if the log's times have offsets
+The job is `extract,30,safe,07:00,,a`, and the log is `2027-01-07 01:00Z extract failed`. With `--start 06:00` and a new record, press `r 3 s`. The top says "06:30, 30m to spare". Resume with `TZ=CET-1` and `--start 07:10`.
+
+**Right:** it exits with 1. README.md says so of a record that "was made from other inputs or in another time zone".
+
+**What it did:** it resumed without a warning. The mark kept its moment but the deadline moved by an hour, so the same run is now "LATE by 30m". NOTES.md's narrower rule allows this, so the two files disagree.
+
+#### 3. The checklist says that a job's inputs change, and names none
+Press the first three rows of keys in bug 1, and then `3`.
+
+**Right:** the step "restore rate" names `b`, which the failure of `post` may have spoiled, or gives another reason.
+
+**What it did:** it says "It SUCCEEDED at 06:00, but its inputs change: ."
+
+### For the owner to decide
+I saw each of these. README.md or NOTES.md allows the first seven, but they could hurt.
+- **An `ok` by hand can hide the whole failure.** If a job is `skipped` and then `ok` with no start, the screen says "No job failed", and nothing built on it is labeled. That's so even if other jobs' starts are logged. The same goes for `failed` and then `ok` in a log with no starts.
+- **A missed deadline can show as met.** With a log that begins at 01:00, a job due at 00:30 has "(+1d): 06:40, 17h50m to spare".
+- **A slip in a file's name hides a link.** If `print` uses `A` and the failed `extract` produces `a`, `print` is "done last night", with no label. The only sign is the checklist's last section. A no-break space between two names does the same.
+- **A failed attempt leaves no label on a file that it updates in place.** Start such a job on yesterday's data, mark it failed, and rerun it on today's. It has no label, though the first attempt may have written part of its work.
+- **A failure can't be decided while a job after it runs on a kept result.** If `extract` fails again while `print` runs on the kept result of `post`, she can't choose its rerun until `print` ends. Yet that rerun wouldn't touch what `print` reads.
+- **`u` forgets that an unsafe job ran.** After `d` and a stray `u` on `print`, its dialog says only "Last night it was skipped".
+- **Without `--start`, marks in the future are accepted.** A record with a start at 23:00 opens at 21:08, and shows that step as running, 23:00-23:30.
+- **A doubled `f` fails two steps.** The first leaves the list, so the second `f` marks the next one if it's ready. That withdraws the answers after it, which `u` doesn't bring back.
+- **A job that finished late last night isn't called late.** One due at 02:00 that ended at 05:20 says just "done last night".
+- **A log whose lines end in a bare carriage return is read as one event,** and isn't refused. She's then told that an unsafe job with an `ok` "isn't in the log", and is asked to confirm it.
