@@ -58,33 +58,35 @@ If an unsafe job succeeded, and a later attempt failed or never ended, you're to
 If the log has a job's starts, but none between a failure and the `ok` after it, that job is shown as "marked ok after it failed". It counts as failed, and its result is labeled, as are those built on it. If the job really was rerun, add the missing `started` line to the log, between the failure and the `ok`.
 
 ## What's proved
-The proofs start from the rows of the jobs file and from how each job ended, whether it had an earlier `ok` and whether it ran early, once those have been read, and from the marks. They stop at the plan and the previews, before any text is made of them. `stet prove --list-claims` lists the claims.
+The proofs cover working out the plan and the previews from the jobs, how each one ended, and the operator's decisions and marks. Reading the two files, judging how each job ended, and the text on the screen and the checklist are only tested. `stet prove --list-claims` lists the claims.
 
 **The links** (src/jobs.stet)
 - A job's feeders are exactly the other jobs that produce a file which it uses. Sorting the jobs loses none and changes none.
 
 **The plan** (src/plan.stet, src/plan_rules.stet)
 - An unsafe job is scheduled only if that job is confirmed. Its result is kept only if it has one, and she said to keep it.
-- Each rerun is listed once, after every rerun and restore that feeds it. Until it's marked, it's timed to start as soon as they've finished. A done step takes no time.
-- A running step is timed to end its minutes after its latest start or restart, or now if that has passed.
-- A rerun counts as done only if it was marked so, and no file that it read has been replaced by a later mark, or is to be. It keeps the label of that mark.
-- A result is labeled if it's built on yesterday's data, through any number of reruns or of earlier successes. That includes a file that its job updates in place.
+- Each rerun is listed once, after every rerun and restore whose files it uses. Until it's marked, it's timed to start as soon as they've finished. A done step takes no time.
+- While the plan counts a step as running, it's timed from its latest start or restart, and is taken to end now if it's overdue. That a started step counts as running until its next mark isn't proved, and REVIEWS.md has a case where it doesn't.
+- A rerun counts as done only if it was marked so, and no file that it read has been replaced since that mark, or is to be. It keeps the label of that mark. That no file was replaced while it ran isn't proved.
+- A result is labeled if it's built on yesterday's data, through any number of reruns or of earlier successes. That includes a file that its job updates in place, but an attempt that failed is taken to have put nothing in it.
 - A result in doubt is labeled unless it's rerun. So is a result that was built on it and isn't rerun, or that will be built on it as it stands.
 - A result is marked stale just if a file that went into it is replaced, through any number of earlier results. A stale result is either rebuilt or labeled.
 - A job is left alone only if it succeeded last night and none of its inputs has changed or will.
 - Each cause gets what was chosen for it, unless its step is done. Nothing is scheduled on the output of a job that's held, undecided, unconfirmed or waiting for one of those, even beyond a rerun that's done.
 
 **The previews** (src/preview.stet)
-- In the plan that a preview supposes, it names just the results that go stale because the cause, or a failure that the choice reaches, is still to be rerun or restored. If the cause itself is, that includes every success that was built on its files, directly or through other successes, short of one that's to be restored. A hold names none.
-- That plan has the choice in it, unless the cause's rerun is done. That the rest of it is what she'd get by going ahead is only tested.
+- A preview calls a result stale only if the cause, or a failure after it, is to have its files replaced, and the result was built on those. A hold makes nothing stale.
+- If the cause is to be rerun or restored, the preview names every success that was built on its files, directly or through other successes. It stops at a job that's to be restored itself.
+- A preview is worked out with its choice made, unless the cause's rerun is done. That she gets what it shows by going ahead is only tested.
 
 **The operator's decisions** (src/app.stet, src/answer_rules.stet, src/view.stet)
-- The plan is always the one for the decisions, the marks and the start as they are now.
+- The plan is always the one for the decisions, the marks and the start time as they are now.
 - No job is confirmed at the start, even on resuming. Only a capital `Y` confirms one, and only the one whose dialog is open. That the dialog shows that job's name is only tested.
-- A changed choice or answer withdraws the answer of every job after it, however far after, and a changed choice withdraws the cause's own. Choosing, confirming, keeping and withdrawing leave alone what was decided for the jobs that don't depend on that one. They take effect unless the job's rerun is done, or it or a job after it is running, and they change nothing for a running job or one before it.
+- A changed choice or answer withdraws the answer of every job after it, however far after, and a changed choice withdraws the cause's own. What was decided for any other job stands.
+- A choice or an answer takes effect unless the job's rerun is done, or it or a job after it is running. It never changes what was decided for a running job, or for one before it.
 
 **The marks** (src/app.stet, src/morning.stet, src/restart_rules.stet, src/record.stet)
-- The selected step is marked done or failed just if it's ready or running, and started just if it's a ready rerun. It's restarted just if it's running, is safe to repeat and isn't behind a stopped job. The mark has the step's label and the start.
+- The selected step is marked done or failed just if it's ready or running, and started just if it's a ready rerun. It's restarted just if it's running, is safe to repeat and isn't behind a stopped job. The mark has the step's label, and the plan's start time.
 - No start or restart is marked for an unsafe job that has no unused confirmation, or on the output of a job that's stopped.
 - A restart changes no job's label, nor what's to be done with any job. A job's restarts are counted from its latest start.
 - Any mark uses up its job's confirmation. A failure also withdraws the job's choice and the answers after it, and a mark changes no other decision.
@@ -97,7 +99,7 @@ That the jobs are sorted with their feeders first, that a preview is for a cause
 That the log covers less than 24 hours, that `--start` isn't before its end or the record's latest mark, and that the record's checksum and inputs match. It refuses to start otherwise.
 
 ## What's only tested
-Reading the two files, judging from the log how each job ended, folding and ranking the causes, the previews' times and counts, refreshing the previews, listing the unsafe jobs, times of day and deadlines, the warning that an unsafe job already succeeded, the times, attempt number and "overdue" on a running step's line, that it stays running until it's marked, that marking keeps the steps' order, the other keys, the screen, the checklist's text and saving, and saving the record.
+Reading the two files, judging from the log how each job ended, folding and ranking the causes, the previews' times and counts, refreshing the previews, listing the unsafe jobs, times of day and deadlines, the warning that an unsafe job already succeeded, the times, attempt number and "overdue" on a running step's line, that it stays running until it's marked (which can fail, as above), that marking keeps the steps' order, the other keys, the screen, the checklist's text and saving, and saving the record.
 
 Most of that is tested on generated nights of seven jobs, as well as on fixed cases. The jobs have several files each, and deadlines. The logs have skips, second attempts, repeated lines, and jobs that never ended, ran early or were marked ok. A generated operator chooses, confirms, keeps results and changes her mind. Another also marks and restarts steps, takes marks back, waits and resumes.
 
