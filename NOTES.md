@@ -1,8 +1,7 @@
 # Notes
 
 ## Open questions about the spec
-- **Should `a` restart a job that's unsafe to repeat?** Here it doesn't, since that would be a second run on one confirmation (rules 1 and 10). She has to use `f`, choose again and confirm it, which withdraws her answers after it. It could ask for a new confirmation instead.
-- **Should `a` restart a step if a job before it has been stopped since it began?** Here it doesn't, since the new attempt would run on that job's output (rule 5). That happens if it reads a kept result, and a failure, `u` or resuming leaves that result's job unconfirmed or waiting.
+None.
 
 ## Rules that must always hold
 1. A job marked unsafe to repeat is never scheduled without a separate confirmation.
@@ -55,6 +54,8 @@
 - A restore can be marked done or failed, but not started, and it comes after no step. A running step can only be marked done, failed or restarted.
 - A restart is one mark, and isn't counted as a failure. The step goes on running with its number and its label, and her choices and answers stand.
 - While a restarted step is running or overdue, its line says "attempt 2" and so on, counting from its latest `s`. The saved checklist says so too.
+- `a` doesn't restart a job that's unsafe to repeat, since that would be a second run on one confirmation (rules 1 and 10). She has to use `f`, choose again and confirm it.
+- `a` doesn't restart a step if a job before it has been stopped since it began, since the new attempt would run on that job's output (rule 5). That happens if it reads a kept result, and a failure, `u` or resuming leaves that result's job unconfirmed or waiting.
 - `a` does nothing on a step that isn't running. On a running one that can't be restarted, it marks nothing and says why. The help line offers it only where it restarts the step.
 - Only the screen says whether a step is ready or what it waits for. The saved checklist has the rest, with the marks.
 - Steps are listed in the order that they'd start in if none had been marked.
