@@ -8,7 +8,7 @@ import ./jobs { JobId }
 import ./morning { Mark, MarkKind }
 import ./night { Cause, Night }
 import ./plan { Plan }
-import ./plan_rules { adds_mark, is_markable }
+import ./plan_rules { adds_mark, is_being_read, is_markable, runs_until_marked }
 import ./preview { Preview }
 import ./record { Record }
 import ./restart_rules { Planned, restarts_keep_labels, stands_alike }
@@ -77,6 +77,9 @@ pub type App {
   // The plan is never out of date, so it keeps its rules for the decisions as they are now.
   claim @plan == Plan.new(@night, @decisions, @start)
   claim Planned { night: @night.value, decisions: @decisions, steps: @plan.steps }.is_sound()
+
+  // Whatever she does about other jobs, a step that she has started counts as running.
+  claim every id, step in @plan.steps { runs_until_marked(@night, step, id) }
 
   // A changed choice or answer withdraws every answer after it. `mark` has a claim of its own,
   // since using a confirmation isn't a change.
@@ -289,6 +292,12 @@ pub fn App.mark(edit self, kind: MarkKind) {
       and every feeder in @night.jobs[mark.job].feeders {
         (old @plan).steps[feeder].stopped_by is none
       }
+  }
+
+  // No step is begun, or done at one go, while a running one reads its files.
+  claim if @night.morning.marks.get(old @night.morning.marks.size) is some(mark) {
+    (old @plan).steps[mark.job].action is :running
+      or not is_being_read(old @night, (old @plan).steps, mark.job)
   }
 
   job = @selected_job() else return

@@ -59,6 +59,15 @@ pub spec fn latest_start(marks: [Mark], job: JobId) -> Moment? {
   if last.kind is :started | :restarted { last.at } else { none }
 }
 
+// The label of the job's latest start.
+pub spec fn start_label(marks: [Mark], job: JobId) -> Bool {
+  decreases marks.size
+
+  last = marks.last() else return false
+  if last.job == job and last.kind is :started { return last.is_on_yesterday }
+  start_label(marks[..marks.size - 1], job)
+}
+
 // How many times the job has been restarted since it was last started.
 spec fn restart_count(marks: [Mark], job: JobId) -> Int {
   decreases marks.size

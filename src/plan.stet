@@ -3,7 +3,9 @@ import ./decisions { Decisions }
 import ./jobs { JobId }
 import ./morning { MarkKind, Work }
 import ./night { Night }
-import ./plan_rules { is_timed_from_mark, keeps_rules, needs_choice, passes_labels_on }
+import ./plan_rules {
+  is_being_read, is_timed_from_mark, keeps_rules, needs_choice, passes_labels_on,
+}
 
 // `work` is what the job's step on the checklist is, if it has one. `rewrites` is whether the job's
 // files will change, and `blocks` is whether it's stopped.
@@ -106,6 +108,13 @@ pub fn Plan.minutes(self) -> Int { @steps.map(step => step.finish).max() else 0 
 
 // Returns the steps that have to be done before this one can be.
 pub fn Plan.awaited(self, night: Night, id: JobId) -> List<JobId> {
+  require @steps.size == night.jobs.size and id < @steps.size
+
+  // No step is ready if it would replace a file that a running one reads.
+  claim if @steps[id].action is :rerun | :restore and is_being_read(night, @steps, id) {
+    not result.is_empty()
+  }
+
   if @steps[id].action is not :rerun { return [] }
   night.jobs[id].feeders.filter(feeder => @steps[feeder].action.rewrites)
 }

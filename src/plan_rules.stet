@@ -2,7 +2,7 @@
 // follow them along chains of any length.
 import ./decisions { Decisions }
 import ./jobs { JobId }
-import ./morning { Mark, MarkKind, Work, latest_start }
+import ./morning { Mark, MarkKind, Work, latest_start, start_label }
 import ./night { Night }
 import ./plan { Plan, Step }
 
@@ -176,6 +176,23 @@ pub spec fn is_timed_from_mark(night: Night, now: Moment, step: Step, id: JobId)
   since = latest_start(night.morning.marks, id) else return false
   left = (since + 1m * night.jobs[id].minutes - now).ms()
   if left <= 0 { step.finish == 0 } else { left <= step.finish * 60_000 < left + 60_000 }
+}
+
+// This goes by the marks alone. A step is running from its start until its next ending, and has the
+// label that it was started with.
+pub spec fn runs_until_marked(night: Night, step: Step, id: JobId) -> Bool {
+  marks = night.morning.marks
+  if latest_start(marks, id) is none { return step.action is not :running }
+  step.action is :running and (step.is_on_yesterday or not start_label(marks, id))
+}
+
+// Another job is running, and uses a file that this one produces.
+pub spec fn is_being_read(night: Night, steps: [Step], id: JobId) -> Bool {
+  any other, reader in night.jobs {
+    other != id
+      and steps[other].action is :running
+      and any file in reader.uses { night.jobs[id].produces.has(file) }
+  }
 }
 
 // A job is left alone only if it succeeded last night and hasn't run since, and no job that feeds
