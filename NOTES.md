@@ -1,7 +1,7 @@
 # Notes
 
 ## Open questions about the spec
-None.
+- **Should the times allow for a running step's second run, if a file that it reads is to be replaced?** Here they don't. Its deadline and the steps after it are timed from this run. Once it's marked done it has to be done again (rule 11), and they move.
 
 ## Rules that must always hold
 1. A job marked unsafe to repeat is never scheduled without a separate confirmation.
@@ -18,6 +18,7 @@ None.
 12. Resuming never loses a mark or a label, unless she was told that the save failed.
 13. A running step is always timed from its latest start or restart, also after resuming.
 14. Restarting a step never changes a label, or what she decided for another job.
+15. Whatever she does about other jobs, a step that she has started counts as running, with its times and its label, until she marks it done or failed or takes its start back. She's never told that she can replace a file that it's reading.
 
 ## Other rules
 - Events are taken in order of time, and ties in order of their lines. So a job is taken to have run early if its start is listed before its feeder's `ok` of the same time.
@@ -52,12 +53,13 @@ None.
 
 ### This morning's marks
 - A restore can be marked done or failed, but not started, and it comes after no step. A running step can only be marked done, failed or restarted.
+- A rerun or a restore waits for each running step that reads its files. It keeps its place in the list, is timed from their end and takes no mark, and its entry on the checklist names them.
 - A restart is one mark, and isn't counted as a failure. The step goes on running with its number and its label, and her choices and answers stand.
 - While a restarted step is running or overdue, its line says "attempt 2" and so on, counting from its latest `s`. The saved checklist says so too.
 - `a` doesn't restart a job that's unsafe to repeat, since that would be a second run on one confirmation (rules 1 and 10). She has to use `f`, choose again and confirm it.
-- `a` doesn't restart a step if a job before it has been stopped since it began, since the new attempt would run on that job's output (rule 5). That happens if it reads a kept result, and a failure, `u` or resuming leaves that result's job unconfirmed or waiting.
+- `a` doesn't restart a step if a job before it has been stopped since it began, since the new attempt would run on that job's output (rule 5), or if a file that it reads is now to be replaced (rule 2). That happens if it reads a kept result, and a failure, `u` or resuming leaves that result's job unconfirmed or waiting.
 - `a` does nothing on a step that isn't running. On a running one that can't be restarted, it marks nothing and says why. The help line offers it only where it restarts the step.
-- Only the screen says whether a step is ready or what it waits for. The saved checklist has the rest, with the marks.
+- Only the screen says on a step's line whether it's ready or what it waits for. The saved checklist has the rest, with the marks.
 - Steps are listed in the order that they'd start in if none had been marked.
 - A running step is taken to end its minutes after its latest start or restart. Past that it's overdue, and is taken to end now.
 - A deadline whose job was rerun this morning gives the time of that mark. If that was late, it's ranked as missed.
@@ -69,7 +71,7 @@ None.
 - Once the restore of a file that its job updates in place is done, a rerun doesn't take the label off, since it reads yesterday's copy. A restore that wasn't marked done leaves no label.
 - A hold, an undecided cause or an unconfirmed job stops every step after it that isn't done or running, even beyond one that is. A held cause's own restore stays done.
 - A cause whose rerun is done takes no more choices, unless that rerun has to be done again. A hold that's made then can always be lifted.
-- While a step is running, no choice or answer can be changed for it or for a job that it depends on.
+- While a step is running, no choice or answer can be changed for it or for a job that it depends on. The preview of another choice for such a cause supposes that the run is given up, if its own choice or its inputs would change.
 - A result that was made this morning and is kept isn't listed among the steps, but its deadline gives the time when it was done.
 - A preview doesn't name a result that's stale only because of steps that are already done.
 - `u` stops at her last choice or answer that changed something, even one from before she resumed. It selects that mark's step. Taking back a failure brings back the job's choice, but no answer.

@@ -16,9 +16,9 @@ Without `--start`, the times follow the clock. The checklist goes to checklist.t
 | 3 Checklist | The arrows select a step, and the page keys scroll. `s` marks it as started, `d` as done and `f` as failed. `a` restarts a running one. `u` takes back the latest mark |
 
 ## Carrying it out
-A step says "ready" once all that it comes after are done, and can then be marked. The mark's time is the start that's on the screen. A running step shows `[>]` and a done one `[x]`, and the times allow for both. A step that fails becomes a cause, for you to decide again. The checklist lists every mark under THIS MORNING.
+A step says "ready" once all that it comes after are done, and can then be marked. The mark's time is the start that's on the screen. A running step shows `[>]` and a done one `[x]`, and the times allow for both. A step that you've started stays running, with its label, until you mark it done or failed or take its start back. Meanwhile any step that would replace a file which it reads has to wait. A step that fails becomes a cause, for you to decide again. The checklist lists every mark under THIS MORNING.
 
-If a running step stops and you simply submit it again, press `a`. It's timed from then, its line says "attempt 2" and so on, and your choices and answers stand. `a` is refused for a job that's unsafe to repeat, since each run needs its own confirmation, and for a step behind a job that has since become undecided or unconfirmed. Use `f` for those.
+If a running step stops and you simply submit it again, press `a`. It's timed from then, its line says "attempt 2" and so on, and your choices and answers stand. `a` is refused for a job that's unsafe to repeat, since each run needs its own confirmation, and for a step behind a job that has since become undecided or unconfirmed, or is now to be rerun or restored. Use `f` for those.
 
 You can change your mind, as by printing on yesterday's data and rerunning the cause afterward. The steps that read a file which is to be replaced then have to be done again, and an unsafe one needs a new confirmation. A cause whose rerun is done takes no more choices, and nothing can be changed for a running step or for a job before it.
 
@@ -65,14 +65,15 @@ The proofs cover working out the plan and the previews from the jobs, how each o
 
 **The plan** (src/plan.stet, src/plan_rules.stet)
 - An unsafe job is scheduled only if that job is confirmed. Its result is kept only if it has one, and she said to keep it.
-- Each rerun is listed once, after every rerun and restore whose files it uses. Until it's marked, it's timed to start as soon as they've finished. A done step takes no time.
-- While the plan counts a step as running, it's timed from its latest start or restart, and is taken to end now if it's overdue. That a started step counts as running until its next mark isn't proved, and REVIEWS.md has a case where it doesn't.
-- A rerun counts as done only if it was marked so, and no file that it read has been replaced since that mark, or is to be. It keeps the label of that mark. That no file was replaced while it ran isn't proved.
+- Each rerun is listed once, after every rerun and restore whose files it uses. Until it's marked, it's timed to start as soon as they've finished, and so have the running steps that read its own files. A restore is timed after those running steps too. A done step takes no time.
+- A step counts as running just if its latest mark is a start or a restart, whatever else is decided or marked. It's timed from that mark, and is taken to end now if it's overdue. If it was labeled when it started, it still is.
+- No step is ready, or takes a mark, while it's still to do and a running step reads one of its files.
+- A rerun counts as done only if it was marked so, and no file that it read has been replaced since that mark, or is to be. It keeps the label of that mark. A file that an older record says was replaced while it ran isn't noticed.
 - A result is labeled if it's built on yesterday's data, through any number of reruns or of earlier successes. That includes a file that its job updates in place, but an attempt that failed is taken to have put nothing in it.
 - A result in doubt is labeled unless it's rerun. So is a result that was built on it and isn't rerun, or that will be built on it as it stands.
 - A result is marked stale just if a file that went into it is replaced, through any number of earlier results. A stale result is either rebuilt or labeled.
 - A job is left alone only if it succeeded last night and none of its inputs has changed or will.
-- Each cause gets what was chosen for it, unless its step is done. Nothing is scheduled on the output of a job that's held, undecided, unconfirmed or waiting for one of those, even beyond a rerun that's done.
+- Each cause gets what was chosen for it, unless its step is running or done. Nothing is scheduled on the output of a job that's held, undecided, unconfirmed or waiting for one of those, even beyond a rerun that's done.
 
 **The previews** (src/preview.stet)
 - A preview calls a result stale only if the cause, or a failure after it, is to have its files replaced, and the result was built on those. A hold makes nothing stale.
@@ -86,7 +87,7 @@ The proofs cover working out the plan and the previews from the jobs, how each o
 - A choice or an answer takes effect unless the job's rerun is done, or it or a job after it is running. It never changes what was decided for a running job, or for one before it.
 
 **The marks** (src/app.stet, src/morning.stet, src/restart_rules.stet, src/record.stet)
-- The selected step is marked done or failed just if it's ready or running, and started just if it's a ready rerun. It's restarted just if it's running, is safe to repeat and isn't behind a stopped job. The mark has the step's label, and the plan's start time.
+- The selected step is marked done or failed just if it's ready or running, and started just if it's a ready rerun. It's restarted just if it's running, is safe to repeat, isn't behind a stopped job and reads no file that's to be replaced. The mark has the step's label, and the plan's start time.
 - No start or restart is marked for an unsafe job that has no unused confirmation, or on the output of a job that's stopped.
 - A restart changes no job's label, nor what's to be done with any job. A job's restarts are counted from its latest start.
 - Any mark uses up its job's confirmation. A failure also withdraws the job's choice and the answers after it, and a mark changes no other decision.
@@ -99,7 +100,7 @@ That the jobs are sorted with their feeders first, that a preview is for a cause
 That the log covers less than 24 hours, that `--start` isn't before its end or the record's latest mark, and that the record's checksum and inputs match. It refuses to start otherwise.
 
 ## What's only tested
-Reading the two files, judging from the log how each job ended, folding and ranking the causes, the previews' times and counts, refreshing the previews, listing the unsafe jobs, times of day and deadlines, the warning that an unsafe job already succeeded, the times, attempt number and "overdue" on a running step's line, that it stays running until it's marked (which can fail, as above), that marking keeps the steps' order, the other keys, the screen, the checklist's text and saving, and saving the record.
+Reading the two files, judging from the log how each job ended, folding and ranking the causes, the previews' times and counts, refreshing the previews, listing the unsafe jobs, times of day and deadlines, the warning that an unsafe job already succeeded, the times, attempt number and "overdue" on a running step's line, that it gains no label, that marking keeps the steps' order, the other keys, the screen, the checklist's text and saving, and saving the record.
 
 Most of that is tested on generated nights of seven jobs, as well as on fixed cases. The jobs have several files each, and deadlines. The logs have skips, second attempts, repeated lines, and jobs that never ended, ran early or were marked ok. A generated operator chooses, confirms, keeps results and changes her mind. Another also marks and restarts steps, takes marks back, waits and resumes.
 

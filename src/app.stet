@@ -171,7 +171,7 @@ pub fn App.lock(self, job: JobId) -> Lock? {
   if step.action is :done and step.stopped_by != job { return :rerun_done }
   if @night.morning.marks.is_empty() { return none }
   at_stake = [job] + @night.downstream(job)
-  :running(try at_stake.first_where(id => @night.progress(id).running_since is not none))
+  :running(try at_stake.first_where(id => @night.is_running(id)))
 }
 
 // Decides the selected cause.
@@ -263,10 +263,11 @@ pub fn App.move_selection(edit self, steps: Int) -> Bool {
 }
 
 // A restart is a new run. An unsafe job has used up its confirmation, and no run may begin on the
-// output of a job that has been stopped since the step was started.
+// output of a job that has been stopped since the step was started, or whose files are now to be
+// replaced.
 pub fn App.restart_refusal(self, job: JobId) -> RestartRefusal? {
   if @night.jobs[job].is_unsafe { return :unsafe }
-  :waits_for(try @plan.steps[job].stopped_by)
+  :waits_for(try (@plan.steps[job].stopped_by else @plan.pending_feeders(@night, job).first()))
 }
 
 // Marks the selected step, if it's ready.

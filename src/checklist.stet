@@ -133,9 +133,23 @@ fn notes_when_done(night: Night, plan: Plan, id: JobId) -> List<Text> {
 
 // `numbers` has those of the steps so far.
 fn instructions(night: Night, plan: Plan, id: JobId, numbers: Map<JobId, Int>) -> List<Text> {
-  if plan.steps[id].action is :restore { return [restore_instruction(night.jobs[id].produces)] }
-  earlier = night.jobs[id].feeders.filter_map(feeder => numbers.get(feeder)).sorted()
-  if earlier.is_empty() { [] } else { ["After {earlier.map(n => "{n}").join(", ")}."] }
+  step = plan.steps[id]
+  var out = List<Text>()
+  if step.action is not :running and step.read_until is not none {
+    readers = night.names(plan.readers(night, id))
+    out.push("Wait until its files are no longer being read by {readers}.")
+  }
+
+  if step.action is :restore { return out + [restore_instruction(night.jobs[id].produces)] }
+
+  // A running step doesn't come after one that now has to wait for it.
+  feeders = night.jobs[id].feeders.filter(feeder => {
+    step.action is not :running or not plan.steps[feeder].action.rewrites
+  })
+
+  earlier = feeders.filter_map(feeder => numbers.get(feeder)).sorted()
+  if not earlier.is_empty() { out.push("After {earlier.map(n => "{n}").join(", ")}.") }
+  out
 }
 
 fn restore_instruction(files: [Text]) -> Text {

@@ -13,6 +13,8 @@ pub data Progress {
   running_since: Moment? = none,
   // How many there have been since its latest start.
   restarts: Size = 0,
+  // The label of that start.
+  started_on_yesterday: Bool = false,
   // The latest that was done, which made the files that the job has now.
   done: Mark? = none,
   done_number: Size = 0,
@@ -44,10 +46,11 @@ pub type Morning { pub readonly marks: List<Mark> = [], by_job: Map<JobId, Progr
       and (mark.kind is not :failed or at < progress.failure_number)
   }
 
-  // A job's time and its count of restarts are those that the marks give.
+  // A job's time, its count of restarts and its start's label are those that the marks give.
   claim every job: JobId {
     (@by_job.get(job) else Progress {}).running_since == latest_start(@marks, job)
       and (@by_job.get(job) else Progress {}).restarts == restart_count(@marks, job)
+      and (@by_job.get(job) else Progress {}).started_on_yesterday == start_label(@marks, job)
   }
 
 // The time of the job's latest mark, if that's a start or a restart.
@@ -100,7 +103,12 @@ pub fn Morning.of(marks: [Mark]) -> Morning {
 
 fn Progress.after(self, mark: Mark, number: Size) -> Progress {
   match mark.kind {
-    :started => Progress { ..self, running_since: mark.at, restarts: 0 }
+    :started => Progress {
+      ..self,
+      running_since: mark.at,
+      restarts: 0,
+      started_on_yesterday: mark.is_on_yesterday,
+    }
     :restarted => Progress { ..self, running_since: mark.at, restarts: @restarts + 1 }
     :failed => Progress { ..self, running_since: none, failure: mark, failure_number: number }
     :done => Progress {

@@ -3,6 +3,7 @@ import graph { Graph }
 import zone { Zone }
 import ./jobs { Catalog, Job, JobId, are_linked }
 import ./morning { Mark, Morning, Progress }
+import ./restart_rules { has_same_progress }
 import ./run_log { Run, RunLog }
 
 pub data Deadline { job: JobId, due: Moment }
@@ -46,10 +47,19 @@ pub fn Night.new(catalog: Catalog, log: RunLog, local: Zone) -> Night {
   }
 }
 
-pub fn Night.add_mark(edit self, mark: Mark) { @morning.add(mark) }
+pub fn Night.add_mark(edit self, mark: Mark) {
+  claim if mark.kind is :restarted and (old self).is_running(mark.job) {
+    has_same_progress(old self, self)
+  }
+
+  @morning.add(mark)
+}
+
 pub fn Night.set_marks(edit self, marks: [Mark]) { @morning = Morning.of(marks) }
 
 pub fn Night.progress(self, id: JobId) -> Progress { @morning.progress(id) }
+
+pub fn Night.is_running(self, id: JobId) -> Bool { @progress(id).running_since is not none }
 
 // Returns when the job should end, if it's running.
 pub fn Night.expected_end(self, id: JobId) -> Moment? {

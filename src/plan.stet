@@ -5,6 +5,7 @@ import ./morning { MarkKind, Work }
 import ./night { Night }
 import ./plan_rules {
   is_being_read, is_timed_from_mark, keeps_rules, needs_choice, passes_labels_on,
+  runs_unless_interrupted, runs_until_marked, waits_for_readers,
 }
 
 // `work` is what the job's step on the checklist is, if it has one. `rewrites` is whether the job's
@@ -41,9 +42,11 @@ pub data Step {
   // The job that those after this one have to wait for. A step that's running or done isn't stopped
   // itself, but it passes on a hold of its own, or one from before it.
   stopped_by: JobId?,
-  // In minutes from the start. They're 0 unless it's a rerun that isn't done.
+  // In minutes from the start. They're 0 unless it's a step that isn't done.
   start: Int,
   finish: Int,
+  // When the running steps that read its files will have ended, if there are any.
+  read_until: Int?,
   // When it would start if no step had been marked, which gives it a place that no mark changes.
   turn: Int,
   // The files that it has now were built, however indirectly, on one that wasn't today's.
@@ -62,11 +65,27 @@ pub fn Step.restores(self) -> Bool { @action is :restore | :restored }
 // `steps` has an item for each job. `order` lists the restores and reruns, done or not.
 pub type Plan { pub readonly steps: List<Step>, pub readonly order: List<JobId> }
 
-pub fn Plan.new(night: Night, decisions: Decisions, now: Moment) -> Plan {
+// Only a preview gives `interruptible`. If one of those jobs is running, and its choice or its
+// inputs change, it's planned as if that run were given up.
+pub fn Plan.new(
+  night: Night,
+  decisions: Decisions,
+  now: Moment,
+  interruptible: Set<JobId> = Set(),
+) -> Plan {
   claim result.steps.size == night.jobs.size
   claim every id in 0..night.jobs.size { keeps_rules(night, decisions, result.steps, id) }
   claim every id in 0..night.jobs.size { passes_labels_on(night, result.steps, id) }
   claim every id, step in result.steps { is_timed_from_mark(night, now, step, id) }
+  claim every id, step in result.steps {
+    interruptible.has(id) or runs_until_marked(night, step, id)
+  }
+
+  claim every id in 0..night.jobs.size {
+    runs_unless_interrupted(night, decisions, interruptible, result.steps, id)
+  }
+
+  claim every id in 0..night.jobs.size { waits_for_readers(night, result.steps, id) }
 
   // The order has each restore and rerun, and nothing else, once.
   claim every id, step in result.steps {
@@ -85,9 +104,17 @@ pub fn Plan.new(night: Night, decisions: Decisions, now: Moment) -> Plan {
     }
   }
 
+  read_until = read_times(night, now, interruptible)
   var steps = List<Step>()
   for id in 0..night.jobs.size {
     invariant every done in 0..id { keeps_rules(night, decisions, steps, done) }
+
+    invariant every done in 0..id {
+      steps[done].read_until == read_until.get(done)
+        and if steps[done].action is :running {
+          steps[done].finish == minutes_left(night, now, done)
+        }
+    }
 
     // A feeder's turn is no later than that of the rerun that it feeds, so sorting puts it first.
     invariant every done in 0..id {
@@ -96,7 +123,7 @@ pub fn Plan.new(night: Night, decisions: Decisions, now: Moment) -> Plan {
       }
     }
 
-    steps.push(next_step(night, decisions, now, steps, id))
+    steps.push(next_step(night, decisions, now, interruptible, steps, id, read_until.get(id)))
   }
 
   order = work_order(steps)
@@ -115,8 +142,29 @@ pub fn Plan.awaited(self, night: Night, id: JobId) -> List<JobId> {
     not result.is_empty()
   }
 
-  if @steps[id].action is not :rerun { return [] }
+  match @steps[id].action {
+    :rerun => @pending_feeders(night, id) + @readers(night, id)
+    :restore => @readers(night, id)
+    else => []
+  }
+}
+
+// Returns the jobs that feed this one, and whose files are still to be replaced.
+pub fn Plan.pending_feeders(self, night: Night, id: JobId) -> List<JobId> {
   night.jobs[id].feeders.filter(feeder => @steps[feeder].action.rewrites)
+}
+
+// Returns the running steps that read this job's files.
+pub fn Plan.readers(self, night: Night, id: JobId) -> List<JobId> {
+  require @steps.size == night.jobs.size and id < @steps.size
+  claim result.is_empty() == not is_being_read(night, @steps, id)
+
+  var readers = List<JobId>()
+  for other, step in @steps {
+    if step.action is :running and night.jobs[other].feeders.has(id) { readers.push(other) }
+  }
+
+  readers
 }
 
 pub fn Plan.would_read_yesterday(self, night: Night, id: JobId) -> Bool {
@@ -144,11 +192,21 @@ pub fn Plan.jobs_where(self, test: fn(Step) -> Bool) -> List<JobId> {
 }
 
 // `earlier` has the steps of the jobs before this one, which include all that feed it.
-fn next_step(night: Night, decisions: Decisions, now: Moment, earlier: [Step], id: JobId) -> Step {
+fn next_step(
+  night: Night,
+  decisions: Decisions,
+  now: Moment,
+  interruptible: Set<JobId>,
+  earlier: [Step],
+  id: JobId,
+  read_until: Int?,
+) -> Step {
   proved require earlier.size == id and id < night.jobs.size
   proved require every done in 0..id { keeps_rules(night, decisions, earlier, done) }
   claim keeps_rules(night, decisions, earlier + [result], id)
-  claim is_timed_from_mark(night, now, result, id)
+  claim runs_unless_interrupted(night, decisions, interruptible, earlier + [result], id)
+  claim is_timed_from_mark(night, now, result, id) and result.read_until == read_until
+  claim if result.action is :running { result.finish == minutes_left(night, now, id) }
 
   job = night.jobs[id]
 
@@ -162,8 +220,13 @@ fn next_step(night: Night, decisions: Decisions, now: Moment, earlier: [Step], i
 
   prove every feeder in job.feeders { (earlier[feeder].stopped_by else 0) < id }
 
-  action = action_for(night, decisions, earlier, id)
-  start = if action is :rerun { ready_at(earlier, job.feeders) } else { 0 }
+  action = action_for(night, decisions, earlier, id, interruptible.has(id))
+  start = match action {
+    :rerun => max(ready_at(earlier, job.feeders), read_until else 0)
+    :restore => read_until else 0
+    else => 0
+  }
+
   was_on_yesterday = read_old_file(night, earlier, id)
   step = Step {
     action,
@@ -172,14 +235,16 @@ fn next_step(night: Night, decisions: Decisions, now: Moment, earlier: [Step], i
     finish: match action {
       :rerun => start + job.minutes
       :running => minutes_left(night, now, id)
-      else => 0
+      else => start
     },
+    read_until,
     turn: if action.work is some(:rerun) { turn_after(night, earlier, job.feeders) } else { 0 },
     was_on_yesterday,
     is_on_yesterday: match action {
       :restore | :restored => true
       :rerun | :running => job.feeders.any(feeder => earlier[feeder].is_on_yesterday)
         or (was_on_yesterday and not job.updated_files().is_empty())
+        or (action is :running and night.progress(id).started_on_yesterday)
       :leave | :done | :keep | :hold | :undecided | :unconfirmed | :blocked =>
         was_on_yesterday or night.is_in_doubt(id)
     },
@@ -217,6 +282,7 @@ fn read_old_file(night: Night, earlier: [Step], id: JobId) -> Bool {
   has_old_feeder = job.feeders.any(feeder => {
     night.is_still_failed(feeder)
       or earlier[feeder].was_on_yesterday
+      or earlier[feeder].action is :running
       or night.morning.has_replaced(feeder, id)
   })
 
@@ -231,8 +297,20 @@ fn read_old_file(night: Night, earlier: [Step], id: JobId) -> Bool {
   (timing is :early or has_old_feeder) and not job.updated_files().is_empty()
 }
 
-fn action_for(night: Night, decisions: Decisions, earlier: [Step], id: JobId) -> Action {
+fn action_for(
+  night: Night,
+  decisions: Decisions,
+  earlier: [Step],
+  id: JobId,
+  is_interruptible: Bool,
+) -> Action {
   (job, progress) = (night.jobs[id], night.progress(id))
+  if night.is_running(id) {
+    is_outdated = (night.is_cause(id) and decisions.choices.get(id) is not some(:rerun))
+      or job.feeders.any(feeder => earlier[feeder].action.rewrites)
+    if not (is_interruptible and is_outdated) { return :running }
+  }
+
   has_new_input = job.feeders.any(feeder => changes_for(night, earlier, feeder, id))
   if progress.has_done(:rerun) and not has_new_input and not job.feeders.any(feeder => {
     night.morning.has_spoiled(feeder, id) and earlier[feeder].action is not :keep
@@ -249,16 +327,8 @@ fn action_for(night: Night, decisions: Decisions, earlier: [Step], id: JobId) ->
     }
   }
 
-  // Only a preview can suppose that a running job's inputs change. It would then be run again.
-  needs_run = has_new_input or not night.has_succeeded(id)
-  if needs_run
-      and progress.running_since is not none
-      and not job.feeders.any(feeder => earlier[feeder].action.rewrites) {
-    return :running
-  }
-
   if job.feeders.any(feeder => earlier[feeder].stopped_by is not none) { return :blocked }
-  if not needs_run { return :leave }
+  if night.has_succeeded(id) and not has_new_input { return :leave }
   if not job.is_unsafe { return :rerun }
   answer = decisions.answers.get(id) else return :unconfirmed
   match answer {
@@ -297,6 +367,50 @@ fn stopper(
   }
 
   none
+}
+
+// For each job whose files a running step reads, returns the minutes until the last such step ends.
+// One that's interruptible holds nothing up.
+fn read_times(night: Night, now: Moment, interruptible: Set<JobId>) -> Map<JobId, Int> {
+  claim every id, job in night.jobs {
+    if night.is_running(id) and not interruptible.has(id) {
+      every feeder in job.feeders {
+        result.get(feeder) is some(end) and minutes_left(night, now, id) <= end
+      }
+    }
+  }
+
+  claim every feeder, end in result {
+    any id, job in night.jobs {
+      night.is_running(id)
+        and not interruptible.has(id)
+        and job.feeders.has(feeder)
+        and minutes_left(night, now, id) == end
+    }
+  }
+
+  var times = Map<JobId, Int>()
+  for id, job in night.jobs {
+    invariant every done in 0..id {
+      if night.is_running(done) and not interruptible.has(done) {
+        every feeder in night.jobs[done].feeders {
+          times.get(feeder) is some(end) and minutes_left(night, now, done) <= end
+        }
+      }
+    }
+
+    if not night.is_running(id) or interruptible.has(id) { continue }
+    left = minutes_left(night, now, id)
+    spec before = times
+    for at, feeder in job.feeders {
+      invariant every other, was in before { times.get(other) is some(end) and was <= end }
+      invariant every other in job.feeders[..at] { times.get(other) is some(end) and left <= end }
+
+      times[feeder] = max(times.get(feeder) else 0, left)
+    }
+  }
+
+  times
 }
 
 // A step that's overdue is taken to end now.

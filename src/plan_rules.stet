@@ -71,29 +71,35 @@ pub spec fn needs_choice(night: Night, id: JobId) -> Bool {
       and every feeder in night.jobs[id].feeders { night.runs[feeder].outcome is :succeeded })
 }
 
-// An unsafe job is scheduled only if it's confirmed, and a job is running only if it's marked so,
-// and had to be rerun.
+// An unsafe job is scheduled only if it's confirmed, and a job is running only if it's marked so.
 pub spec fn is_authorized(night: Night, decisions: Decisions, steps: [Step], id: JobId) -> Bool {
   match steps[id].action {
     :rerun => not night.jobs[id].is_unsafe or decisions.answers.get(id) is some(:confirmed)
     :running => night.progress(id).running_since is not none
-      and (not succeeded_last(night, id)
-        or any feeder in night.jobs[id].feeders { was_replaced(night, feeder, id) })
     else => true
   }
 }
 
-// A step that was started goes on running while it's needed and its inputs stand. Any other job
-// that has to be rerun waits if one that feeds it is stopped, whatever she has answered.
-pub spec fn runs_or_waits(night: Night, steps: [Step], id: JobId) -> Bool {
+// A step that was started is running, unless it's interruptible and its choice or inputs change.
+pub spec fn runs_unless_interrupted(
+  night: Night,
+  decisions: Decisions,
+  interruptible: Set<JobId>,
+  steps: [Step],
+  id: JobId,
+) -> Bool {
+  is_outdated = (needs_choice(night, id) and decisions.choices.get(id) is not some(:rerun))
+    or any feeder in night.jobs[id].feeders { steps[feeder].action is :rerun | :running | :restore }
+  (steps[id].action is :running)
+    == (night.progress(id).running_since is not none
+      and not (interruptible.has(id) and is_outdated))
+}
+
+// A job that has to be rerun waits if one that feeds it is stopped, whatever she has answered.
+pub spec fn waits_behind_stops(night: Night, steps: [Step], id: JobId) -> Bool {
   (action, feeders) = (steps[id].action, night.jobs[id].feeders)
-  if action is :done | :restore | :restored | :hold | :undecided { return true }
-  is_running = night.progress(id).running_since is not none
-    and (not succeeded_last(night, id) or any feeder in feeders { was_replaced(night, feeder, id) })
-    and every feeder in feeders { steps[feeder].action is not :rerun | :running | :restore }
-  (action is :running) == is_running
-    and (action is :blocked)
-      == (not is_running and any feeder in feeders { steps[feeder].stopped_by is not none })
+  action is :running | :done | :restore | :restored | :hold | :undecided
+    or (action is :blocked) == any feeder in feeders { steps[feeder].stopped_by is not none }
 }
 
 // A rerun that was marked done counts just while the files that it read stand, whatever is held. A
@@ -105,7 +111,8 @@ pub spec fn counts_as_done(night: Night, decisions: Decisions, steps: [Step], id
         or steps[feeder].action is :keep)
   }
 
-  (steps[id].action is :done) == (did_last(night, id, :rerun) and inputs_stand)
+  (steps[id].action is :done)
+      == (did_last(night, id, :rerun) and inputs_stand and steps[id].action is not :running)
     and (steps[id].action is :restored)
       == (did_last(night, id, :restore)
         and night.progress(id).running_since is none
@@ -113,8 +120,8 @@ pub spec fn counts_as_done(night: Night, decisions: Decisions, steps: [Step], id
         and decisions.choices.get(id) is some(:yesterday | :hold))
 }
 
-// A cause whose step isn't done gets what was chosen for it, no job is stopped without a reason,
-// and only a result that exists is kept.
+// A cause whose step isn't running or done gets what was chosen for it, no job is stopped without a
+// reason, and only a result that exists is kept.
 pub spec fn follows_decisions(
   night: Night,
   decisions: Decisions,
@@ -125,7 +132,7 @@ pub spec fn follows_decisions(
   action = steps[id].action
   choice = decisions.choices.get(id)
   answer = decisions.answers.get(id)
-  is_open = needs_choice(night, id) and action is not :done | :restored
+  is_open = needs_choice(night, id) and action is not :running | :done | :restored
   is_kept = answer is some(:keep) and left_result(night, id)
   has_reason = match action {
     :blocked => any feeder in job.feeders { steps[feeder].stopped_by is not none }
@@ -154,14 +161,17 @@ pub spec fn passes_stops_on(night: Night, decisions: Decisions, steps: [Step], i
   }
 }
 
-// A rerun takes the job's time, and starts as soon as all that feed it have finished. None of them
-// is stopped. Any other step that isn't running takes no time.
+// A rerun takes the job's time, and starts as soon as all that feed it have finished and its own
+// files aren't being read. None of its feeders is stopped. Any other step that isn't running takes
+// no time.
 pub spec fn waits_for_feeders(night: Night, steps: [Step], id: JobId) -> Bool {
   step = steps[id]
   if step.action is :running { return step.start == 0 and step.finish >= 0 }
+  free_at = step.read_until else 0
+  if step.action is :restore { return step.start == free_at and step.finish == free_at }
   if step.action is not :rerun { return step.start == 0 and step.finish == 0 }
-  step.start >= 0
-    and (step.start == 0
+  step.start >= max(free_at, 0)
+    and (step.start == max(free_at, 0)
       or any feeder in night.jobs[id].feeders { steps[feeder].finish == step.start })
     and step.finish == step.start + night.jobs[id].minutes
     and every feeder in night.jobs[id].feeders {
@@ -195,20 +205,36 @@ pub spec fn is_being_read(night: Night, steps: [Step], id: JobId) -> Bool {
   }
 }
 
+// A step that's still to do waits for each running one that reads its files, and no longer.
+pub spec fn waits_for_readers(night: Night, steps: [Step], id: JobId) -> Bool {
+  if steps[id].action is not :rerun | :restore { return true }
+  (every other, reader in night.jobs {
+    if steps[other].action is :running and reader.feeders.has(id) {
+      steps[id].read_until is some(end) and steps[other].finish <= end
+    }
+  })
+    and (steps[id].read_until is none or any other, reader in night.jobs {
+      steps[other].action is :running
+        and reader.feeders.has(id)
+        and steps[id].read_until == steps[other].finish
+    })
+}
+
 // A job is left alone only if it succeeded last night and hasn't run since, and no job that feeds
 // it is changed or stopped.
 pub spec fn is_accounted_for(night: Night, steps: [Step], id: JobId) -> Bool {
   (steps[id].action is :leave)
     == (succeeded_last(night, id)
       and night.progress(id).done is none
+      and steps[id].action is not :running
       and every feeder in night.jobs[id].feeders {
         not is_new_input(night, steps, feeder, id) and steps[feeder].stopped_by is none
       })
 }
 
-// A restored file is labeled, a rerun is labeled just if it reads a labeled file, and any other
-// result keeps the label that it was made with, or has one for being in doubt. A file that's
-// updated in place keeps what any success or restore put in it.
+// A restored file is labeled, a rerun is labeled just if it reads a labeled file or is running from
+// a labeled start, and any other result keeps the label that it was made with, or has one for being
+// in doubt. A file that's updated in place keeps what any success or restore put in it.
 pub spec fn is_labeled(night: Night, steps: [Step], id: JobId) -> Bool {
   step = steps[id]
   job = night.jobs[id]
@@ -216,6 +242,7 @@ pub spec fn is_labeled(night: Night, steps: [Step], id: JobId) -> Bool {
   has_old_feeder = any feeder in job.feeders {
     is_unrecovered(night, feeder)
       or steps[feeder].was_on_yesterday
+      or steps[feeder].action is :running
       or was_replaced(night, feeder, id)
   }
 
@@ -235,6 +262,7 @@ pub spec fn is_labeled(night: Night, steps: [Step], id: JobId) -> Bool {
   is_old = match step.action {
     :restore | :restored => true
     :rerun | :running => (is_in_place and was_old)
+      or (step.action is :running and night.progress(id).started_on_yesterday)
       or any feeder in job.feeders { steps[feeder].is_on_yesterday }
     else => was_old or is_doubtful(night, id)
   }
@@ -265,7 +293,7 @@ pub spec fn is_marked_stale(night: Night, steps: [Step], id: JobId) -> Bool {
 
 pub spec fn keeps_rules(night: Night, decisions: Decisions, steps: [Step], id: JobId) -> Bool {
   is_authorized(night, decisions, steps, id)
-    and runs_or_waits(night, steps, id)
+    and waits_behind_stops(night, steps, id)
     and counts_as_done(night, decisions, steps, id)
     and follows_decisions(night, decisions, steps, id)
     and passes_stops_on(night, decisions, steps, id)
@@ -275,16 +303,19 @@ pub spec fn keeps_rules(night: Night, decisions: Decisions, steps: [Step], id: J
     and is_marked_stale(night, steps, id)
 }
 
-// A step can be marked once all that it comes after are done. Only a rerun can be started, and a
-// step that's done takes no more marks. Only a running step can be restarted, if it's safe to
-// repeat and nothing stops it.
+// A step can be marked once all that it comes after are done, and its files aren't being read. Only
+// a rerun can be started, and a step that's done takes no more marks. Only a running step can be
+// restarted, if it's safe to repeat, nothing stops it and its inputs stand.
 pub spec fn is_markable(night: Night, plan: Plan, id: JobId, kind: MarkKind) -> Bool {
+  has_inputs = every feeder in night.jobs[id].feeders {
+    plan.steps[feeder].action is not :rerun | :running | :restore
+  }
+
   match plan.steps[id].action {
-    :rerun => kind is not :restarted and every feeder in night.jobs[id].feeders {
-      plan.steps[feeder].action is not :rerun | :running | :restore
-    }
+    :rerun | :restore if is_being_read(night, plan.steps, id) => false
+    :rerun => kind is not :restarted and has_inputs
     :running if kind is :restarted =>
-      not night.jobs[id].is_unsafe and plan.steps[id].stopped_by is none
+      not night.jobs[id].is_unsafe and plan.steps[id].stopped_by is none and has_inputs
     :running | :restore => kind is :done | :failed
     else => false
   }
@@ -399,7 +430,7 @@ pub proof fn stale_results_are_labeled(night: Night, decisions: Decisions, plan:
 
   // A good result is replaced only if it's stale itself, or built on a job that has failed since.
   prove every feeder in night.jobs[id].feeders {
-    if plan.steps[feeder].action is :rerun | :running | :restore and succeeded_last(night, feeder) {
+    if plan.steps[feeder].action is :rerun | :restore and succeeded_last(night, feeder) {
       plan.steps[feeder].is_stale or plan.steps[feeder].was_on_yesterday
     }
   } by {

@@ -64,7 +64,7 @@ pub fn Preview.new(
   var chosen = copy decisions
   chosen.choose(cause, choice, night.downstream(cause))
   going = going_ahead(night, chosen)
-  supposed = Plan.new(night, going, now)
+  supposed = Plan.new(night, going, now, reconsidered(night, decisions, cause, choice))
   steps = supposed.steps
   prove every id in 0..steps.size {
     if steps[cause].action is :rerun | :running | :restore
@@ -203,6 +203,7 @@ proof fn blames_what_was_built_on(
   require steps.size == night.jobs.size,
     cause < steps.size,
     night.has_failed(cause),
+    steps[cause].stopped_by != cause,
     steps[cause].action is :rerun | :running | :restore
   require every job in 0..steps.size { keeps_rules(night, decisions, steps, job) }
   require was_built_on(night, steps, cause, id)
@@ -228,6 +229,14 @@ proof fn blames_with_reason(night: Night, steps: [Step], cause: JobId, id: JobId
   } by {
     blames_with_reason(night, steps, cause, feeder)
   }
+}
+
+// Returns the running steps that keep her from making this choice, unless she has made it already.
+// The preview shows what it would lead to all the same.
+fn reconsidered(night: Night, decisions: Decisions, cause: JobId, choice: Choice) -> Set<JobId> {
+  current = if night.is_running(cause) { Choice.rerun } else { decisions.choices.get(cause) }
+  if current == choice { return Set() }
+  Set.of(([cause] + night.downstream(cause)).filter(id => night.is_running(id)))
 }
 
 // Supposes that each open question is answered with a rerun. Otherwise a job that has two causes

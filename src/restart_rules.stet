@@ -4,7 +4,7 @@ import ./jobs { JobId }
 import ./morning { Progress }
 import ./night { Night }
 import ./plan { Step }
-import ./plan_rules { keeps_rules }
+import ./plan_rules { keeps_rules, runs_until_marked }
 
 // A plan's steps, and what they were worked out from.
 pub data Planned { night: Night, decisions: Decisions, steps: List<Step> }
@@ -18,8 +18,9 @@ pub spec fn stands_alike(was: Step, now: Step) -> Bool {
 }
 
 pub spec fn Planned.is_sound(self) -> Bool {
-  @steps.size == @night.jobs.size
-    and every id in 0..@steps.size { keeps_rules(@night, @decisions, @steps, id) }
+  @steps.size == @night.jobs.size and every id in 0..@steps.size {
+    keeps_rules(@night, @decisions, @steps, id) and runs_until_marked(@night, @steps[id], id)
+  }
 }
 
 // The same steps are running, though perhaps from other times, and the same have ended.
