@@ -54,6 +54,22 @@ pub data SampleJob {
 
 pub type SampleNight = [SampleJob; 7]
 
+// Makes a chain of the first three jobs: a failure, an unsafe success and another failure.
+pub fn with_chain(take samples: SampleNight) -> SampleNight {
+  for job in 0..3 {
+    samples[job] = SampleJob {
+      ..samples[job],
+      file_count: 1,
+      picks: [1; 3],
+      history: if job == 1 { :ok } else { :failed },
+      timing: :in_turn,
+      is_unsafe: job == 1,
+    }
+  }
+
+  samples
+}
+
 // Job number n is named "jn". Its feeders are numbers too, which differ from the program's ids.
 pub data ModelJob {
   uses: List<Text>,

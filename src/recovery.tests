@@ -3,7 +3,7 @@
 import ./checklist
 import ./decisions { Choice }
 import ./disk { Disk, Event }
-import ./generated { SampleNight, number_of, numbers_of }
+import ./generated { SampleNight, number_of, numbers_of, with_chain }
 import ./history
 import ./morning { Work }
 import ./outlook { Timeline }
@@ -46,6 +46,40 @@ test "a restart changes no label and no decision" (samples: SampleNight, day: Da
       == before.plan.steps.map(step => step.is_on_yesterday)
     expect her.app.decisions == before.decisions and her.app.plan.order == before.plan.order
     expect her.app.night.causes() == before.causes
+  }
+}
+
+// Random moves never get this far, so she begins with fixed ones. After them j2 counts as done only
+// while the result of j1 is kept, and is otherwise to be restored.
+test "a step goes on running when a file before it is to be replaced" (
+  samples: SampleNight,
+  done_first: [Bool; 7],
+  moves: [Move; 12],
+) {
+  var her = Worker.new(with_chain(samples))
+  her.choose(0, :yesterday)
+  her.choose(2, :rerun)
+  her.answer(1, :keep)
+  her.mark(0, :done)
+  her.mark(2, :done)
+  her.answer(1, :confirmed)
+  her.mark(1, :failed)
+  her.choose(2, :yesterday)
+  her.choose(0, :rerun)
+  her.choose(1, :rerun)
+  her.answer(1, :keep)
+  her.make(:decide_all([true; 7]))
+  for job in 3..7 {
+    if her.states()[job].is_step() {
+      her.mark(job, if done_first[job] { :done } else { :started })
+    }
+  }
+
+  her.mark(0, :failed)
+  check_checklist(her)
+  for move in moves {
+    her.make(move)
+    check_checklist(her)
   }
 }
 
@@ -93,12 +127,13 @@ fn follow(her: Worker, states: [State], headings: [Text]) -> (Disk, Map<Int, Int
     job = number_of(heading.cut_text(" j").1.map(rest => "j{rest[..1]}") else panic("it has a job"))
     (files, feeders, minutes) =
       (disk.files[job], her.model.jobs[job].feeders, her.model.jobs[job].minutes)
-    ready = feeders.filter_map(feeder => ends.get(feeder)).max() else her.minute
+    free = her.readers(states, job).map(reader => her.end_of_run(reader)).max() else her.minute
+    ready = max(feeders.filter_map(feeder => ends.get(feeder)).max() else her.minute, free)
     due = (files.running_since else ready) + minutes
     attempt = if files.attempt > 1 { ", attempt {files.attempt}" } else { "" }
     (box, work, times) = match states[job] {
       :done(work) => ("x", work, "done {clock(files.ending?.minute else panic("it ended"))}")
-      :to_do(:restore) => (" ", Work.restore, clock(her.minute))
+      :to_do(:restore) => (" ", Work.restore, clock(free))
       :to_do(:rerun) => (" ", Work.rerun, "{clock(ready)}-{clock(due)}")
       :running if due < her.minute =>
         (">", Work.rerun, "{clock(due - minutes)}-{clock(her.minute)}  overdue{attempt}")
@@ -106,7 +141,13 @@ fn follow(her: Worker, states: [State], headings: [Text]) -> (Disk, Map<Int, Int
       else => panic("j{job} isn't a step")
     }
 
-    is_labeled = if box == "x" { files.is_labeled() } else { disk.would_label(job, work) }
+    // A running step reads the files as they are now.
+    is_labeled = match states[job] {
+      :done(_) => files.is_labeled()
+      :running => her.disk().would_label(job, work)
+      else => disk.would_label(job, work)
+    }
+
     expect heading == "[{box}] {at + 1}. {work.name} {name(job, is_labeled)}  {times}"
     if work is :rerun {
       expect feeders.all(feeder => seen.has(feeder) or not states[feeder].is_step())
@@ -114,7 +155,7 @@ fn follow(her: Worker, states: [State], headings: [Text]) -> (Disk, Map<Int, Int
 
     seen.add(job)
     if box == "x" { continue }
-    ends[job] = if work is :restore { her.minute } else { max(due, her.minute) }
+    ends[job] = if work is :restore { free } else { max(due, her.minute) }
     disk.apply(Event { job, work, kind: :done, minute: her.minute })
   }
 
@@ -128,6 +169,11 @@ fn follow(her: Worker, states: [State], headings: [Text]) -> (Disk, Map<Int, Int
   }
 
   (disk, ends)
+}
+
+fn Worker.end_of_run(self, job: Int) -> Int {
+  since = @disk().files[job].running_since else panic("it's running")
+  max(since + @model.jobs[job].minutes, @minute)
 }
 
 fn State.is_step(self) -> Bool { self is :to_do(_) | :running | :done(_) }

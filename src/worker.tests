@@ -162,16 +162,26 @@ fn Worker.steps(self) -> List<Int> {
 fn Worker.ready(self) -> List<Int> {
   states = @states()
   @model.numbers().filter(job => match states[job] {
+    :to_do(_) if not @readers(states, job).is_empty() => false
     :running | :to_do(:restore) => true
     :to_do(:rerun) => @model.jobs[job].feeders.all(at => states[at] is :fine | :kept | :done(_))
     else => false
   })
 }
 
-// A new attempt is a new run, so rules 5 and 10 apply to it.
+// Returns the running jobs that read this one's files.
+pub fn Worker.readers(self, states: [State], job: Int) -> List<Int> {
+  @model.numbers()
+    .filter(other => states[other] is :running and @model.jobs[other].feeders.has(job))
+}
+
+// A new attempt is a new run, so rules 2, 5 and 10 apply to it.
 fn Worker.may_restart(self, job: Int) -> Bool {
   states = @states()
-  states[job] is :running and not @model.jobs[job].is_unsafe and not @is_behind_stop(states, job)
+  states[job] is :running
+    and not @model.jobs[job].is_unsafe
+    and not @is_behind_stop(states, job)
+    and not @model.jobs[job].feeders.any(at => states[at] is :to_do(_))
 }
 
 fn Worker.is_behind_stop(self, states: [State], job: Int) -> Bool {
@@ -192,7 +202,7 @@ fn Worker.forget_answers_from(edit self, source: Int) {
   }
 }
 
-fn Worker.choose(edit self, cause: Int, choice: Choice) {
+pub fn Worker.choose(edit self, cause: Int, choice: Choice) {
   @select(cause)
   @app.choose(choice)
   if @is_locked(cause) or @choices.get(cause) == choice { return }
@@ -208,7 +218,7 @@ fn Worker.answer_all(edit self, answers: [Answer]) {
 }
 
 // The screen offers to keep only a result that there is, and to withdraw only an answer.
-fn Worker.answer(edit self, job: Int, wanted: Answer?) {
+pub fn Worker.answer(edit self, job: Int, wanted: Answer?) {
   answer = if wanted == :keep and not @disk().files[job].has_result {
     Answer.confirmed
   } else {
@@ -232,7 +242,7 @@ fn Worker.answer(edit self, job: Int, wanted: Answer?) {
   @undo.clear()
 }
 
-fn Worker.mark(edit self, job: Int, kind: MarkKind) {
+pub fn Worker.mark(edit self, job: Int, kind: MarkKind) {
   while @app.move_selection(-1) {}
   _ = @app.move_selection(@steps().find(job) else panic("j{job} isn't a step"))
   @app.mark(kind)
