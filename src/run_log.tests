@@ -99,3 +99,62 @@ test "a job is marked ok just if an ok follows a failure and its last start is b
     }
   }
 }
+
+// There are few of each, so that lines often share a time. In October two of these come twice.
+const sample_times: List<Text> = ["00:50", "01:10", "01:40", "02:10"]
+const sample_dates: List<Text> = ["2027-01-07", "2027-10-31"]
+
+type SampleTime = Int where 0 <= it < 4
+data SampleLine { time: SampleTime, is_feeder: Bool, kind: EventKind, has_message: Bool }
+
+fn SampleLine.text(self, date: Str) -> Text {
+  (job, message) = (if @is_feeder { "a" } else { "b" }, if @has_message { " oh" } else { "" })
+  "{date} {sample_times[@time]} {job} {@kind.name}{message}"
+}
+
+fn SampleLine.may_be_retry(self, log: [SampleLine]) -> Bool {
+  kinds =
+    log.filter(line => line.time == @time and line.is_feeder == @is_feeder).map(line => line.kind)
+  kinds.has(:started) and kinds.has(:failed)
+}
+
+fn read_lines(lines: [SampleLine], date: Str) -> RunLog {
+  read_log(lines.map(line => line.text(date)).join("\n"))
+}
+
+test "apart from retries, repeating lines further down changes no answer" (
+  lines: [SampleLine; 8],
+  repeats: [(u8, u8); 6],
+) {
+  date = each(sample_dates)
+  var longer: List<SampleLine> = copy lines[..]
+  for (pick, distance) in repeats {
+    at = pick % longer.size
+    if longer[at].may_be_retry(lines) { continue }
+    longer.insert(at + 1 + distance % (longer.size - at), longer[at])
+    expect read_lines(longer, date) == read_lines(lines, date)
+  }
+}
+
+test "every other line counts, as it would with a message of its own" (lines: [SampleLine; 12]) {
+  date = each(sample_dates)
+  var distinct = List<Text>()
+  for at, line in lines {
+    if line.may_be_retry(lines) or not lines[..at].has(line) {
+      distinct.push("{line.text(date)} {at}")
+    }
+  }
+
+  expect read_lines(lines, date).runs.map(run => Run { ..run, message: "" })
+    == read_log(distinct.join("\n")).runs.map(run => Run { ..run, message: "" })
+}
+
+test "a new attempt within a minute needs seconds, or a message of its own" {
+  (line, outcome) = each(
+    ("01:00:30 a started", Outcome.unfinished),
+    ("01:00 a started again", Outcome.unfinished),
+    ("01:00:00 a STARTED", Outcome.succeeded),
+    ("02:00+01:00 a started", Outcome.succeeded),
+  )
+  expect outcomes(["01:00 a started", "01:00 a ok", line])[0] == outcome
+}
