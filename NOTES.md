@@ -19,10 +19,12 @@
 13. A running step is always timed from its latest start or restart, also after resuming.
 14. Restarting a step never changes a label, or what she decided for another job.
 15. Whatever she does about other jobs, a step that she has started counts as running, with its times and its label, until she marks it done or failed or takes its start back. She's never told that she can replace a file that it's reading.
+16. Apart from the exception for retries that README.md gives, repeating lines further down the log changes no answer.
 
 ## Other rules
 - Events are taken in order of time, and ties in order of their lines. So a job is taken to have run early if its start is listed before its feeder's `ok` of the same time.
-- In the hour that comes twice when the clocks go back, a time is the earlier one unless that would put it before the line above. Joined logs need offsets that night, or an early start can be missed.
+- In the hour that comes twice when the clocks go back, a time is the earlier one unless that would put it before the line above. Joined logs need offsets that night, or an early start can be missed. When looking for repeats, such a time is always taken as the earlier one, so a job's same event at the same time in both hours needs an offset too.
+- Lines are compared by what they say. Spacing, an event's capitals and the way that a time is written make no difference.
 - A job's last attempt counts. A skip doesn't undo an earlier attempt.
 - An ending with no `started` of its own is an attempt that began as it ended. But a second `ok` belongs to the attempt before it, if that has a `started` or ended at the same time. The jobs that it feeds are judged by the later `ok`.
 - A job counts as failed if it failed, was skipped, never ended, isn't in the log, was marked ok, or began before a job that feeds it had succeeded or been marked ok. The last two kinds have a result, which is labeled as yesterday's data.

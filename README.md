@@ -47,6 +47,11 @@ The log has one night's events: a date, a time, a job, one of `started`, `ok`, `
     2027-01-06 23:40 extract failed ORA-01555: snapshot too old
     2027-01-06 23:41 print skipped
 
+### Repeated lines
+A line with the same time, job, event and message as an earlier line is passed over, so logs that overlap can be joined. The exception is a job with both a start and a failure at one time. That may be a retry, so all its lines of that time count.
+
+**Any other new attempt within the same minute needs seconds, or a message of its own.** Otherwise it's taken for a repeat.
+
 ### Which day a time is on
 A deadline or `--start` is the first such time of day from the log's first event on, or from 12 hours before its last event if that's later. So a 00:30 deadline in a log that begins at 01:00 is the next day's.
 
@@ -106,8 +111,8 @@ Most of that is tested on generated nights of seven jobs, as well as on fixed ca
 
 | Tests in src/ | What they check |
 |-|-|
-| reading.tests | The links, outcomes, folding and ranking match a model, and a repeated line changes nothing |
-| run_log.tests | Any order of up to eight events of one job is judged as NOTES.md says |
+| reading.tests | The links, outcomes, folding and ranking match a model, and a repeated line changes nothing on nights whose events all have different times |
+| run_log.tests | Any order of up to eight events of one job is judged as NOTES.md says. Among two jobs' events that share their times, repeats are passed over just as above, even when the clocks go back |
 | rules.tests | After each move, someone who follows the printed checklist gets what it says |
 | recovery.tests | After each mark or other move, the checklist agrees with a model of what's in each file. The previews' deadlines still come true |
 | record_file.tests | Power cuts and failures at each point of a save, two copies at once, and the refusals |
@@ -118,4 +123,4 @@ Most of that is tested on generated nights of seven jobs, as well as on fixed ca
 | main.tests | On logs of 0 to 26 hours, a deadline and the start are on the right day, or the night is refused |
 | view.tests | The label stays on a screen of 50 columns or more, beside long names and messages |
 
-Events at the same time, time zones, the clocks' changes and other refused inputs have only fixed cases. test/run.py runs the built program on nights of up to 50,000 jobs, and of as many files for one job. On three of them it makes marks, kills the program and resumes.
+Apart from repeats, events at the same time, time zones, the clocks' changes and other refused inputs have only fixed cases. test/run.py runs the built program on nights of up to 50,000 jobs, and of as many files for one job. On three of them it makes marks, kills the program and resumes.

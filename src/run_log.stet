@@ -37,7 +37,10 @@ pub data Run {
 pub data RunLog { began: Moment, ended: Moment, runs: List<Run> }
 
 type EventKind = started | ok | failed | skipped
-data Event { at: Moment, job: JobId, kind: EventKind, message: Text }
+
+// When the clocks go back an hour comes twice, and `later_at` is the second moment that the line's
+// time could mean.
+data Event { at: Moment, later_at: Moment?, job: JobId, kind: EventKind, message: Text }
 
 // A job's last attempt. The numbers are positions in the night's events.
 data Attempt {
@@ -57,6 +60,8 @@ pub fn parse(text: Str, catalog: Catalog, local: Zone) -> RunLog {
   claim if succeeds { result.ended - result.began < 24h }
 
   var events = parse_events(text, catalog.jobs, local)
+  drop_repeats(edit events)
+  settle_times(edit events)
 
   // The logs of several machines may have been joined. Ties keep the order of their lines.
   events.sort_by(event => event.at)
@@ -88,7 +93,7 @@ fn parse_events(text: Str, jobs: [Job], local: Zone) -> List<Event> {
   for id, job in jobs { ids[job.name] = id }
   for index, line in text.trim_prefix("\u{feff}").lines() {
     if line.is_blank() or line.starts_with("#") { continue }
-    event = parse_event(line, ids, local, events.last()?.at) catch e {
+    event = parse_event(line, ids, local) catch e {
       fail BadInput { message: "line {index + 1}: {e.message}" }
     }
 
@@ -98,24 +103,47 @@ fn parse_events(text: Str, jobs: [Job], local: Zone) -> List<Event> {
   events
 }
 
-fn parse_event(line: Str, ids: Map<Text, JobId>, local: Zone, previous: Moment?) -> Event {
+fn parse_event(line: Str, ids: Map<Text, JobId>, local: Zone) -> Event {
   words = line.words().list()
   [date, time_of_day, name, kind_name, ..] = words
     else fail BadInput { message: "expected a date, a time, a job and an event" }
 
-  at = parse_time("{date} {time_of_day}", local, previous)
+  (at, later_at) = parse_time("{date} {time_of_day}", local)
     else fail BadInput { message: "expected a date and a time, such as 2027-01-07 01:30" }
   job = ids.get(name) else fail BadInput { message: "{name} isn't in the jobs file" }
   kind = EventKind.from_name(kind_name.lower_ascii())
     else fail BadInput { message: "expected started, ok, failed or skipped, and not {kind_name}" }
-  Event { at, job, kind, message: words[4..].join(" ") }
+  Event { at, later_at, job, kind, message: words[4..].join(" ") }
 }
 
-fn parse_time(text: Str, local: Zone, previous: Moment?) -> Moment? {
+fn parse_time(text: Str, local: Zone) -> (Moment, Moment?)? {
   match (try zone.parse_iso8601(text)).moment_in(local) {
-    :unique(at) | :skipped(_, at) => at
-    // When the clocks go back an hour comes twice, and only the line before can say which this is.
-    :ambiguous(first, second) => if first < (previous else first) { second } else { first }
+    :unique(at) | :skipped(_, at) => (at, none)
+    :ambiguous(first, second) => (first, second)
+  }
+}
+
+// Keeps the first of the lines that say the same. But a job that both started and failed at one
+// time may have been retried, so all its lines of that time are kept.
+fn drop_repeats(edit events: List<Event>) {
+  retries = times_of(events, :started).intersection(times_of(events, :failed))
+  var seen = Set<(Moment, JobId, EventKind, Text)>()
+  events.retain(event => {
+    retries.has((event.job, event.at)) or seen.add((event.at, event.job, event.kind, event.message))
+  })
+}
+
+fn times_of(events: [Event], kind: EventKind) -> Set<(JobId, Moment)> {
+  Set.of(events.filter_map(event => if event.kind == kind { (event.job, event.at) } else { none }))
+}
+
+// Only the line before can say which of two moments a time means. Repeats have to be dropped first,
+// or one could be taken for a new event an hour later.
+fn settle_times(edit events: List<Event>) {
+  for position in 1..events.size {
+    if events[position].later_at is some(later) and events[position].at < events[position - 1].at {
+      events[position].at = later
+    }
   }
 }
 
