@@ -1,5 +1,7 @@
 // Which step a mark goes to.
 import ./desk { Desk }
+import ./generated { SampleNight, read_night }
+import ./jobs { JobId }
 import ./samples { night_of }
 
 const label = "[YESTERDAY'S DATA]"
@@ -46,4 +48,56 @@ test "u selects its mark's step, and no other if that's left unconfirmed" {
   expect desk.selection() == "[>] 3. rerun rate 06:00-06:20 running"
   _ = desk.press("{up}d{down}ud")
   expect desk.selection() == "" and desk.mark_count() == 2
+}
+
+// Each begins and ends on the checklist's page, and changes the steps at most once.
+table Press | keys: Str {
+  up        | "\x1b[A"
+  down      | "\x1b[B"
+  start     | "s"
+  done      | "d"
+  failed    | "f"
+  again     | "a"
+  undo      | "u"
+  rerun     | "1r3"
+  yesterday | "1y3"
+  hold      | "1h3"
+  earlier   | "1\x1b[A3"
+  confirm   | "2cY\x1b[B3"
+}
+
+// Returns the checklist's page, once she has chosen to rerun every cause.
+fn rerunning(samples: SampleNight, columns: u16, rows: u16) -> Desk {
+  var desk = Desk.new(read_night(samples), columns, rows)
+  _ = desk.press("r{down}".repeat(7) + "3")
+  desk
+}
+
+test "the selection stays with her job, and only that job is marked" (
+  samples: SampleNight,
+  presses: [Press; 20],
+) {
+  var desk = rerunning(samples, 120, 120), hers: JobId? = none, place = 0
+  for press in presses {
+    (order, marks, can_undo) =
+      (copy desk.app.plan.order, copy desk.app.night.morning.marks, desk.app.can_undo())
+    screen = desk.press(press.keys)
+    if desk.app.night.morning.marks.get(marks.size) is some(mark) {
+      expect mark.job == (hers else order[0])
+      hers = mark.job
+    } else if press is :undo and can_undo {
+      hers = marks[marks.size - 1].job
+    } else if press is :up | :down and not order.is_empty() {
+      wanted = order.find(hers else order[0]).map(at => if press is :up { at - 1 } else { at + 1 })
+      hers = order[(wanted else place).clamp(0, order.size - 1)]
+    }
+
+    now = desk.app.plan.order
+    if hers is some(job) { place = now.find(job) else order.find(job) else place }
+    if now.get(place) is some(job) and (hers else job) == job {
+      expect desk.selection().contains(" {desk.app.night.jobs[job].name} ")
+    } else {
+      expect desk.selection() == "" and not offers_marks(screen)
+    }
+  }
 }
