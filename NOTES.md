@@ -20,6 +20,7 @@
 14. Restarting a step never changes a label, or what she decided for another job.
 15. Whatever she does about other jobs, a step that she has started counts as running, with its times and its label, until she marks it done or failed or takes its start back. She's never told that she can replace a file that it's reading.
 16. Apart from the exception for retries that README.md gives, repeating lines further down the log changes no answer.
+17. A mark goes only to the job that she has selected.
 
 ## Other rules
 - Events are taken in order of time, and ties in order of their lines. So a job is taken to have run early if its start is listed before its feeder's `ok` of the same time.
@@ -62,6 +63,7 @@
 - `a` doesn't restart a step if a job before it has been stopped since it began, since the new attempt would run on that job's output (rule 5), or if a file that it reads is now to be replaced (rule 2). That happens if it reads a kept result, and a failure, `u` or resuming leaves that result's job unconfirmed or waiting.
 - `a` does nothing on a step that isn't running. On a running one that can't be restarted, it marks nothing and says why. The help line offers it only where it restarts the step.
 - Only the screen says on a step's line whether it's ready or what it waits for. The saved checklist has the rest, with the marks.
+- An arrow at either end of the steps counts as selecting the step there. A mark that's refused doesn't. Resuming puts the selection back on the first step.
 - Steps are listed in the order that they'd start in if none had been marked.
 - A running step is taken to end its minutes after its latest start or restart. Past that it's overdue, and is taken to end now.
 - A deadline whose job was rerun this morning gives the time of that mark. If that was late, it's ranked as missed.
@@ -76,7 +78,7 @@
 - While a step is running, no choice or answer can be changed for it or for a job that it depends on. The preview of another choice for such a cause supposes that the run is given up, if its own choice or its inputs would change.
 - A result that was made this morning and is kept isn't listed among the steps, but its deadline gives the time when it was done.
 - A preview doesn't name a result that's stale only because of steps that are already done.
-- `u` stops at her last choice or answer that changed something, even one from before she resumed. It selects that mark's step. Taking back a failure brings back the job's choice, but no answer.
+- `u` stops at her last choice or answer that changed something, even one from before she resumed. It selects that mark's step, or none if its job is then off the list. Taking back a failure brings back the job's choice, but no answer.
 
 ### The record
 - It isn't written until she changes something. `q` asks first if its last save failed.

@@ -66,8 +66,10 @@ pub type App {
   pub readonly previews: List<Frozen<Preview>> = [],
   pub readonly unsafe_jobs: List<JobId> = [],
   pub readonly selected_unsafe: Size = 0,
-  // A position in the plan's order.
-  pub readonly selected_step: Size = 0,
+  // The job whose step she last selected or marked, and the latest position that it had in the
+  // plan's order.
+  followed_job: JobId? = none,
+  followed_place: Size = 0,
   pub readonly dialog: Dialog? = none,
   pub readonly notice: Notice? = none,
   pub readonly has_unsaved_changes: Bool = false,
@@ -91,6 +93,11 @@ pub type App {
   }
   claim every pub method {
     identical(@night.jobs, old @night.jobs) and identical(@night.runs, old @night.runs)
+  }
+
+  // Only an arrow or `u` takes the selection to another job.
+  claim every pub method except [move_selection, undo] {
+    old @followed_job is none or @followed_job == old @followed_job
   }
 
   // Only `confirm` can confirm a job.
@@ -250,14 +257,23 @@ fn App.answer(edit self, job: JobId, answer: Answer) {
   @decide(decisions)
 }
 
-// Returns the job of the checklist's selected step, which is the last if the list has shrunk.
-pub fn App.selected_job(self) -> JobId? { @plan.order.get(@selected_step) else @plan.order.last() }
+// Returns the job of the checklist's selected step. There's none while her job is off the list.
+pub fn App.selected_job(self) -> JobId? {
+  claim result is none or result == (@followed_job else @plan.order.first())
 
-// Returns false if there's no step so far from the selected one.
+  job = @followed_job else return @plan.order.first()
+  if @plan.order.has(job) { job } else { none }
+}
+
+// Returns false if there's no step so far from the selected one. If none is selected, this selects
+// the step that's now in its place, or else the last.
 pub fn App.move_selection(edit self, steps: Int) -> Bool {
-  position = min(@selected_step, @plan.order.size - 1) + steps
-  if not (0 <= position < @plan.order.size) { return false }
-  @selected_step = position
+  if @plan.order.is_empty() { return false }
+  previous = @selected_job()
+  wanted = if previous is none { @followed_place } else { @followed_place + steps }
+  @followed_place = wanted.clamp(0, @plan.order.size - 1)
+  @followed_job = @plan.order[@followed_place]
+  if @followed_job == previous { return false }
   if @notice is some(:waits_for(_) | :not_restarted(_)) { @notice = none }
   true
 }
@@ -325,6 +341,7 @@ pub fn App.mark(edit self, kind: MarkKind) {
 
   prove answers_mark(@night, job, kind, @decisions, decisions)
   night.add_mark(Mark { job, work, kind, at: @start, is_on_yesterday: step.is_on_yesterday })
+  @followed_job = job
   spec was = Planned { night: @night.value, decisions: @decisions, steps: @plan.steps }
   @replan(Frozen.of(night), decisions)
   spec now = Planned { night: @night.value, decisions: @decisions, steps: @plan.steps }
@@ -362,8 +379,8 @@ pub fn App.undo(edit self) {
     decisions.choose(mark.job, choice, @night.downstream(mark.job))
   }
 
+  @follow(mark.job)
   @replan(Frozen.of(night), decisions)
-  if @plan.order.find(mark.job) is some(position) { @selected_step = position }
   if mark.kind is :failed { @list_causes(mark.job) }
   @update_previews()
 }
@@ -392,6 +409,12 @@ fn App.replan(edit self, take night: Frozen<Night>, take decisions: Decisions) {
   @notice = none
   @plan = Frozen.of(Plan.new(@night, @decisions, @start))
   @unsafe_jobs = @plan.unsafe_jobs(@night)
+  if @followed_job is some(job) { @follow(job) }
+}
+
+fn App.follow(edit self, job: JobId) {
+  @followed_job = job
+  if @plan.order.find(job) is some(place) { @followed_place = place }
 }
 
 fn App.update_previews(edit self) {

@@ -35,11 +35,13 @@ test "the arrows go through every step, keep it in sight, and then scroll to the
   expect desk.press(up.repeat(20)).any(line => line.starts_with("RECOVERY CHECKLIST"))
 }
 
-test "the selection stays put behind a dialog, and on the list when that shrinks" {
+test "the selection stays put behind a dialog, and an arrow brings it back to a list that shrank" {
   var desk = on_checklist()
   _ = desk.press("q{down}\x1b")
   expect desk.selection().starts_with("[ ] 1. ")
   _ = desk.press("{down.repeat(5)}1h{down}{down}{down}{down}r3")
+  expect desk.app.selected_job() is none
+  _ = desk.press(up)
   expect desk.app.selected_job() == desk.app.plan.order.last() and desk.app.plan.order.size == 2
   _ = desk.press(up)
   expect desk.selection().starts_with("[ ] 1. ")

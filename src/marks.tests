@@ -231,7 +231,7 @@ test "a running step can be marked, even after a job before it has failed" {
   ]))
   expect steps_after(edit desk, "r{down}r2k3{down}s{up}f")
     == ["[>] 1. rerun c {label} 06:00-06:01 running"]
-  expect steps_after(edit desk, "1r3dw") == ["[x] 1. rerun c {label} done 06:00"]
+  expect steps_after(edit desk, "1r3{down}dw") == ["[x] 1. rerun c {label} done 06:00"]
   expect desk.entry("report").contains("waits for pay")
 }
 
