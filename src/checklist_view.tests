@@ -3,6 +3,7 @@ import ./samples { example_night }
 
 const up = "\x1b[A"
 const down = "\x1b[B"
+const page_up = "\x1b[5~"
 
 // The example's first cause is rerun, on a screen of 80 by 24.
 fn on_checklist() -> Desk {
@@ -45,4 +46,27 @@ test "the selection stays put behind a dialog, and an arrow brings it back to a 
   expect desk.app.selected_job() == desk.app.plan.order.last() and desk.app.plan.order.size == 2
   _ = desk.press(up)
   expect desk.selection().starts_with("[ ] 1. ")
+}
+
+fn on_step_16() -> Desk {
+  var desk = Desk.new(example_night(), 80, 24)
+  _ = desk.press("r{down}".repeat(4) + "3" + "d{down}".repeat(15))
+  desk
+}
+
+const step_16 = "[ ] 16. rerun update_motor_register"
+
+test "opening the page shows the selected step" {
+  var desk = on_step_16()
+  _ = desk.press("1")
+  _ = desk.press("3")
+  expect desk.selection().starts_with(step_16)
+}
+
+test "a key for a step that's out of sight only brings it back" {
+  var desk = on_step_16()
+  expect desk.press(page_up.repeat(10)).any(line => line.starts_with("RECOVERY CHECKLIST"))
+  expect desk.press(each("d", "s", "f", "a"))[1] == "15 done, 0 running"
+  expect desk.selection().starts_with(step_16)
+  expect desk.press("d")[1] == "16 done, 0 running"
 }
