@@ -1,5 +1,5 @@
 import ./desk { Desk }
-import ./samples { example_night }
+import ./samples { example_night, night_of }
 
 const up = "\x1b[A"
 const down = "\x1b[B"
@@ -69,4 +69,11 @@ test "a key for a step that's out of sight only brings it back" {
   expect desk.press(each("d", "s", "f", "a"))[1] == "15 done, 0 running"
   expect desk.selection().starts_with(step_16)
   expect desk.press("d")[1] == "16 done, 0 running"
+}
+
+test "a line that's taller than the page is marked from its top, and none is without any room" {
+  (rows, marks) = each((8, 1), (4, 0))
+  var desk = Desk.new(night_of(["failed {"long".repeat(100)},1,safe,,,"]), 50, u16(rows))
+  _ = desk.press("r3dd")
+  expect desk.app.night.morning.marks.size == marks
 }

@@ -40,6 +40,15 @@ pub fn Desk.selection(self) -> Text {
   squeezed(@highlighted.lines()).first_where(line => line.starts_with("[")) else ""
 }
 
+// Returns whether the screen has all of that line, as a large one would show it.
+pub fn Desk.shows_selection(self) -> Bool {
+  var large = Desk { app: @app, session: ui.Session.new((300, 120)) }
+  _ = large.press("")
+  unspaced(@highlighted).contains(unspaced(large.selection()))
+}
+
+fn unspaced(text: Str) -> Text { text.words().list().join("") }
+
 // Returns as one line the text in the panel or dialog whose title begins so, and none from around
 // it.
 pub fn Desk.box(self, title: Str) -> Text {

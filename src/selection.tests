@@ -2,6 +2,7 @@
 import ./desk { Desk }
 import ./generated { SampleNight, read_night }
 import ./jobs { JobId }
+import ./morning { MarkKind }
 import ./samples { night_of }
 
 const label = "[YESTERDAY'S DATA]"
@@ -98,6 +99,49 @@ test "the selection stays with her job, and only that job is marked" (
       expect desk.selection().contains(" {desk.app.night.jobs[job].name} ")
     } else {
       expect desk.selection() == "" and not offers_marks(screen)
+    }
+  }
+}
+
+// On these screens lines wrap and the page scrolls, but a step's line always has room.
+type Columns = u16 where 50 <= it <= 70
+type Rows = u16 where 18 <= it <= 24
+
+table Scroll | keys: Str {
+  stay       | ""
+  page_up    | "\x1b[5~"
+  page_down  | "\x1b[6~"
+  home       | "\x1b[H"
+  end        | "\x1b[F"
+  wheel_up   | "\x1b[<64;5;14M"
+  wheel_down | "\x1b[<65;5;14M"
+}
+
+table kind_of(press: Press) -> MarkKind? {
+  :start  => :started
+  :done   => :done
+  :failed => :failed
+  :again  => :restarted
+  else    => none
+}
+
+test "a step takes a mark just while all of its line is on the screen" (
+  samples: SampleNight,
+  moves: [(Scroll, Press); 12],
+  columns: Columns,
+  rows: Rows,
+) {
+  var desk = rerunning(samples, columns, rows)
+  for (scroll, press) in moves {
+    _ = desk.press(scroll.keys)
+    was_in_sight = desk.shows_selection()
+    var expected = copy desk.app
+    _ = desk.press(press.keys)
+    if kind_of(press) is some(kind) {
+      if was_in_sight { expected.mark(kind) } else { expect desk.shows_selection() }
+      expect desk.app.record() == expected.record()
+    } else if press.keys.ends_with("3") or desk.app.selected_job() != expected.selected_job() {
+      expect desk.shows_selection()
     }
   }
 }
