@@ -20,7 +20,7 @@
 14. Restarting a step never changes a label, or what she decided for another job.
 15. Whatever she does about other jobs, a step that she has started counts as running, with its times and its label, until she marks it done or failed or takes its start back. She's never told that she can replace a file that it's reading.
 16. Apart from the exception for retries that README.md gives, repeating lines further down the log changes no answer.
-17. A mark goes only to the job that she has selected.
+17. A mark goes only to the job that she has selected, and only while she can see its step.
 
 ## Other rules
 - Events are taken in order of time, and ties in order of their lines. So a job is taken to have run early if its start is listed before its feeder's `ok` of the same time.
@@ -64,6 +64,7 @@
 - `a` does nothing on a step that isn't running. On a running one that can't be restarted, it marks nothing and says why. The help line offers it only where it restarts the step.
 - Only the screen says on a step's line whether it's ready or what it waits for. The saved checklist has the rest, with the marks.
 - An arrow at either end of the steps counts as selecting the step there. A mark that's refused doesn't. Resuming puts the selection back on the first step.
+- A step's line that wraps is in sight only if all its rows are. One that's taller than the page has to be shown from its top.
 - Steps are listed in the order that they'd start in if none had been marked.
 - A running step is taken to end its minutes after its latest start or restart. Past that it's overdue, and is taken to end now.
 - A deadline whose job was rerun this morning gives the time of that mark. If that was late, it's ranked as missed.

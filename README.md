@@ -20,6 +20,8 @@ A step says "ready" once all that it comes after are done, and can then be marke
 
 The selection is on the first step until you select or mark one, and then stays with that job wherever it moves. If the job leaves the steps, none is selected, and none can be marked. That lasts until it returns or you press an arrow, which selects the step now in its place, or else the last.
 
+Opening the page shows the selected step's line. If that's out of sight, as after the page keys, `s`, `d`, `f` and `a` mark nothing, and only bring it back.
+
 If a running step stops and you simply submit it again, press `a`. It's timed from then, its line says "attempt 2" and so on, and your choices and answers stand. `a` is refused for a job that's unsafe to repeat, since each run needs its own confirmation, and for a step behind a job that has since become undecided or unconfirmed, or is now to be rerun or restored. Use `f` for those.
 
 You can change your mind, as by printing on yesterday's data and rerunning the cause afterward. The steps that read a file which is to be replaced then have to be done again, and an unsafe one needs a new confirmation. A cause whose rerun is done takes no more choices, and nothing can be changed for a running step or for a job before it.
@@ -117,7 +119,7 @@ Most of that is tested on generated nights of seven jobs, as well as on fixed ca
 | run_log.tests | Any order of up to eight events of one job is judged as NOTES.md says. Among two jobs' events that share their times, repeats are passed over just as above, even when the clocks go back |
 | rules.tests | After each move, someone who follows the printed checklist gets what it says |
 | recovery.tests | After each mark or other move, the checklist agrees with a model of what's in each file. The previews' deadlines still come true |
-| selection.tests | After each key, the selection is on her job or on none, and a mark goes only to that job |
+| selection.tests | After each key, the selection is on her job or on none, and a mark goes only to that job. On small screens, it's made just if all of the step's line is in sight |
 | record_file.tests | Power cuts and failures at each point of a save, two copies at once, and the refusals |
 | cases.tests | Whole mornings through the real main, which is killed between steps, and a record from before there were restarts |
 | preview.tests | Each preview comes true if she goes ahead |

@@ -1,6 +1,6 @@
 // The checklist's page, on which she selects a step and marks it.
 import extra/term_ui as ui
-import extra/tui { Style }
+import extra/tui { Run, Style }
 import ./app { App }
 import ./checklist { Line }
 import ./jobs { JobId }
@@ -17,10 +17,24 @@ table key_for(kind: MarkKind) -> Char {
   :restarted => 'a'
 }
 
+// The selected step's line. The list can't tell us how much of an item is in view, so each row that
+// this line wraps to is an item of its own. `at` is the first of those.
+data Selection { job: JobId, at: Size, rows: List<List<Run>> }
+
 pub fn show(edit app: App, timeline: Timeline) {
   lines = checklist.linked_lines(app.night, app.plan, timeline)
   ui.separator()
-  ui.scroll_list(list_name, lines.size, at => show_line(app, lines[at]))
+  var selection: Selection? = none
+  ui.with_size((columns, _) => {
+    selection = app.selected_job().map(job => Selection.new(app, lines, job, columns))
+    show_list(app, lines, selection)
+  })
+
+  height = selection?.rows.size else 1
+
+  // The list has no items in view until it's laid out, just after the page is opened.
+  is_laid_out = ui.visible_items(list_name).1 > 0
+  if ui.has_changed("laid out", "{is_laid_out}") { scroll_to_selection(app, lines, height) }
 
   // Beyond the first or the last step, an arrow goes on to the list and scrolls it.
   ui.intercept_keys(event => {
@@ -30,35 +44,68 @@ pub fn show(edit app: App, timeline: Timeline) {
       else => false
     }
 
-    if has_moved { scroll_to_selection(app, lines) }
+    if has_moved { scroll_to_selection(app, lines, height) }
     has_moved
   })
 
   if app.can_undo() and ui.is_pressed(:char('u'), help: "undo") {
     app.undo()
-    scroll_to_selection(app, checklist.linked_lines(app.night, app.plan, timeline))
+    scroll_to_selection(app, checklist.linked_lines(app.night, app.plan, timeline), height)
   }
 
-  job = app.selected_job() else return
-  action = app.plan.steps[job].action
+  selected = selection else return
   for kind in MarkKind.all {
-    if action.takes(kind) and ui.is_pressed(:char(key_for(kind)), help: help_for(app, job, kind)) {
-      scroll_to_selection(app, lines)
-      app.mark(kind)
+    if ui.is_pressed(:char(key_for(kind)), help: help_for(app, selected.job, kind)) {
+      was_in_sight = selected.is_in_sight()
+      scroll_to_selection(app, lines, height)
+      if was_in_sight { app.mark(kind) }
     }
   }
 }
 
+fn Selection.new(app: App, lines: [Line], job: JobId, columns: Size) -> Selection {
+  at = line_of(lines, job)
+  run = Run {
+    text: screen_text(app, lines[at]),
+    style: Style { ..style_of(lines[at]), reverse: true },
+  }
+
+  // The last column is the scroll bar's.
+  Selection { job, at, rows: tui.wrap([run], max(columns - 1, 1)) }
+}
+
+// A line that's taller than the list is in sight if it's shown from its top.
+pub fn Selection.is_in_sight(self) -> Bool {
+  (first, end) = ui.visible_items(list_name)
+  first <= @at < end and (@at + @rows.size <= end or @at == first)
+}
+
 // A key with no help is left off the help line.
 fn help_for(app: App, job: JobId, kind: MarkKind) -> Text {
+  if not app.plan.steps[job].action.takes(kind) { return "" }
   if kind is not :restarted { return kind.name }
   if app.restart_refusal(job) is none { "again" } else { "" }
 }
 
-fn show_line(app: App, line: Line) {
-  style = if line.text.contains(yesterday_label) { styles.caution } else { styles.plain }
-  job = line.job else return ui.text(line.text, style)
-  ui.text(line.text + readiness(app, job), Style { ..style, reverse: app.selected_job() == job })
+fn show_list(app: App, lines: [Line], selection: Selection?) {
+  extra = (selection?.rows.size else 1) - 1
+  ui.scroll_list(list_name, lines.size + extra, item => match selection {
+    some(selected) if item >= selected.at => match selected.rows.get(item - selected.at) {
+      some(row) => ui.styled_text(row)
+      none => show_line(app, lines[item - extra])
+    }
+    else => show_line(app, lines[item])
+  })
+}
+
+fn show_line(app: App, line: Line) { ui.text(screen_text(app, line), style_of(line)) }
+
+fn screen_text(app: App, line: Line) -> Text {
+  line.text + (line.job.map(job => readiness(app, job)) else "")
+}
+
+fn style_of(line: Line) -> Style {
+  if line.text.contains(yesterday_label) { styles.caution } else { styles.plain }
 }
 
 fn readiness(app: App, job: JobId) -> Text {
@@ -67,11 +114,15 @@ fn readiness(app: App, job: JobId) -> Text {
   if awaited.is_empty() { "  ready" } else { "  waits for {app.night.names(awaited)}" }
 }
 
-fn scroll_to_selection(app: App, lines: [Line]) {
-  job = app.selected_job() else return
-  at = lines.find_where(line => line.job == job) else panic("each step has a line")
+fn line_of(lines: [Line], job: JobId) -> Size {
+  lines.find_where(line => line.job == job) else panic("each step has a line")
+}
+
+// `height` is the number of rows of the line that was selected when the list was drawn.
+fn scroll_to_selection(app: App, lines: [Line], height: Size) {
+  at = line_of(lines, app.selected_job() else return)
   (first, end) = ui.visible_items(list_name)
 
   // The first and the last of those may be only partly in view.
-  if at <= first or at >= end - 1 { ui.scroll_to(list_name, at) }
+  if at <= first or at + height >= end { ui.scroll_to(list_name, at) }
 }

@@ -21,6 +21,9 @@ pub fn show(edit app: App, local: Zone, save: fn(Str) -> Notice) {
     last ui.is_pressed(key, _, _) returned true and key is :char('Y')
   }
 
+  // No step is marked while it's out of sight.
+  claim before App.mark(_, _) { last checklist_view.Selection.is_in_sight(_) returned true }
+
   timeline = Timeline { local, start: app.start }
   header(app, timeline)
   page_tabs(edit app)
