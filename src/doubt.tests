@@ -60,6 +60,17 @@ test "she can go on with that success, which is labeled" {
   expect not desk.saved.contains("INCOMPLETE")
 }
 
+test "the checklist still gives that success after a restore" {
+  var desk = paid_once()
+  _ = desk.press("y3dw")
+  expect not desk.saved.contains("succeeded")
+  for (keys, start) in [("1r3w", "- pay"), ("2cY3w", "[ ] 1. rerun pay")] {
+    expect desk.press(keys).join(" ").contains("It already succeeded at 01:00.")
+    expect desk.entry("pay").starts_with(start)
+    expect desk.entry("pay").contains("It already succeeded at 01:00.")
+  }
+}
+
 type NameSize = Int where 1 <= it <= 120
 type MessageSize = Int where 0 <= it <= 1000
 type UsableWidth = u16 where 50 <= it <= 140

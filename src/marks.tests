@@ -210,6 +210,13 @@ test "an unsafe job that fails after this morning's success is in doubt, and can
   expect desk.entry("print").starts_with("- print {label}: unsafe to repeat, so this morning's")
 }
 
+test "this morning's success is still on the checklist after a restore" {
+  var desk = printed()
+  _ = desk.press("1r2cY3{up}{up}d{down}d{down}f1y3d1r{each("", "2cY", "2cY3f", "2cY3f1y")}w")
+  expect desk.saved.contains("done: restore print")
+  expect desk.entry("print").contains("It already succeeded at 06:30.")
+}
+
 test "if that result is kept, what was built on it is done as before" {
   var desk = Desk.new(night_of([
     "failed load,5,safe,,,x",
