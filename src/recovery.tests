@@ -27,6 +27,7 @@ test "the checklist stays true as she carries it out" (samples: SampleNight, day
     her.make(move)
     check_checklist(her)
     check_questions(her)
+    check_successes(her)
     has_marked = her.events.size > marks and her.events[marks].kind is not :failed
     if has_marked or move is :wait { expect her.app.plan.order == order }
   }
@@ -216,13 +217,38 @@ fn check_questions(her: Worker) {
   expect numbers_of(night, her.app.unsafe_jobs) == her.asked()
   for job in her.asked() {
     id = id_of(night, "j{job}")
-    told = match disk.files[job].rerun_at {
-      some(at) => "It already succeeded at {clock(at)}."
-      none => her.model.jobs[job].warnings().join(" ")
+    expect (history.success(night, her.timeline(), id) else "") == her.latest_success(job)
+    expect night.has_result(id) == disk.files[job].has_result
+  }
+}
+
+// Returns what she has to be told of an unsafe job, which is nothing if it has no success.
+fn Worker.latest_success(self, job: Int) -> Text {
+  match @disk().files[job].rerun_at {
+    some(at) => "It already succeeded at {clock(at)}."
+    none => @model.jobs[job].warnings().join(" ")
+  }
+}
+
+// However an unsafe job's result was lost or put in doubt, its entry gives its latest success
+// unless its step is done.
+fn check_successes(her: Worker) {
+  text = checklist.lines(her.app.night, her.app.plan, her.timeline())
+    .join("\n")
+    .replace("\n       ", " ")
+  for job, files in her.disk().files {
+    if not her.model.jobs[job].is_unsafe or (files.has_result and not files.is_in_doubt) {
+      continue
     }
 
-    expect (history.success(night, her.timeline(), id) else "") == told
-    expect night.has_result(id) == disk.files[job].has_result
+    entry = text.lines().first_where(line => {
+      line.starts_with("  - j{job}")
+        or (line.starts_with("[") and line.cut('.').1?.words().get(1) == "j{job}")
+    }) else panic("j{job} has no entry")
+
+    told = if entry.starts_with("[x]") { "" } else { her.latest_success(job) }
+    expect entry.contains(told)
+    expect entry.contains("It already succeeded") == told.contains("It already succeeded")
   }
 }
 
