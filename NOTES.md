@@ -2,6 +2,7 @@
 
 ## Open questions about the spec
 - **Should the times allow for a running step's second run, if a file that it reads is to be replaced?** Here they don't. Its deadline and the steps after it are timed from this run. Once it's marked done it has to be done again (rule 11), and they move.
+- **Should NOT TO BE RUN give the time of an unsafe job's success while its result stands?** Here it gives it only for a result that's in doubt or was restored. One that's merely stale, or ran early, has it in the panels and the dialog.
 
 ## Rules that must always hold
 1. A job marked unsafe to repeat is never scheduled without a separate confirmation.
@@ -70,7 +71,7 @@
 - A deadline whose job was rerun this morning gives the time of that mark. If that was late, it's ranked as missed.
 - A deadline whose own job's restore is done still says "not run", and is ranked as missed.
 - A step that's marked failed is a cause from then on, and counts among the failures at the top of the screen. The failures after it fold under it. Its choice, its answer and the answers after it are withdrawn.
-- This morning's runs count as last night's do. So an unsafe job that fails after a success has a result in doubt. A restore that's done leaves it no result to keep, though she's still told of the success.
+- This morning's runs count as last night's do. So an unsafe job that fails after a success has a result in doubt. A restore that's done leaves it no result to keep, though its panels and its dialog still give its latest success. So does its entry on the checklist, unless that's a done step.
 - A done step has to be done again if a job that feeds it is to be rerun or restored, is running, or has been marked done since. So does one whose feeder has been marked failed since, unless that feeder's result is kept. If she goes back to her earlier choice, it's done as before.
 - A done step stays done, and is shown as stale, while a job that feeds it has to be done again but is unconfirmed or stopped. It has to be done again as soon as that job is scheduled.
 - Once the restore of a file that its job updates in place is done, a rerun doesn't take the label off, since it reads yesterday's copy. A restore that wasn't marked done leaves no label.
@@ -85,5 +86,6 @@
 - It isn't written until she changes something. `q` asks first if its last save failed.
 - If two copies of the program have one record open, the first to save keeps it. The other's saves fail, and its screen says so.
 - The inputs are the same if both files have the same bytes, and the time zone puts the log's start at the same moment. An empty file is a damaged record.
+- The log is judged afresh on resuming. If an older record has a choice for a job that's no longer a cause, the choice is ignored and its marks stand.
 - Resuming withdraws each unused confirmation as `u` does, so the answers after it go too.
 - Without `--start`, the clock isn't compared with the marks.

@@ -118,7 +118,7 @@ Most of that is tested on generated nights of seven jobs, as well as on fixed ca
 | reading.tests | The links, outcomes, folding and ranking match a model, and a repeated line changes nothing on nights whose events all have different times |
 | run_log.tests | Any order of up to eight events of one job is judged as NOTES.md says. Among two jobs' events that share their times, repeats are passed over just as above, even when the clocks go back |
 | rules.tests | After each move, someone who follows the printed checklist gets what it says |
-| recovery.tests | After each mark or other move, the checklist agrees with a model of what's in each file. The previews' deadlines still come true |
+| recovery.tests | After each mark or other move, the checklist agrees with a model of what's in each file, and gives the success of an unsafe job that's in doubt or was restored. The previews' deadlines still come true |
 | selection.tests | After each key, the selection is on her job or on none, and a mark goes only to that job. On small screens, it's made just if all of the step's line is in sight |
 | record_file.tests | Power cuts and failures at each point of a save, two copies at once, and the refusals |
 | cases.tests | Whole mornings through the real main, which is killed between steps, and a record from before there were restarts |

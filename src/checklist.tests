@@ -1,4 +1,5 @@
 import ./decisions { Decisions }
+import ./morning { Mark }
 import ./samples { id_of, night_of, parse_night, six, six_o_clock }
 
 test "a whole checklist" {
@@ -109,4 +110,13 @@ test "a message can't send codes to a terminal" {
   )
   text = lines(night, Plan.new(night, Decisions.new(), six), six_o_clock()).join("\n")
   expect text.contains("failed: \u{fffd}[2J")
+}
+
+// An older record can have this, from when a repeated start was taken for a new attempt.
+test "a job that was restored though it isn't a cause has its success given too" {
+  var night = night_of(["ok pay,1,unsafe,,,paid"]), decided = Decisions.new()
+  night.add_mark(Mark { job: 0, work: :restore, kind: :done, at: six, is_on_yesterday: true })
+  if each(false, true) { decided.answer(0, :confirmed, []) }
+  expect lines(night, Plan.new(night, decided, six), six_o_clock())
+    .any(line => line.contains("It already succeeded at 01:00."))
 }
