@@ -1,4 +1,5 @@
 # Reviews
+Bugs 1, 4 and 5 below have since been fixed, and so have the selection that moved to another job, the doubled `f` and the mark on a step that's out of sight. Bugs 2, 3 and 6 are open.
 
 ## 2027-01-07, at 1dd6d21
 I read the code and its claims, and typed into the built program on a terminal. I tried:
