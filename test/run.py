@@ -55,13 +55,13 @@ def the_example():
 
 
 def a_large_night(
-    name, count, uses, has_failed, keys, produces=lambda job: [job], repeat="safe", earlier=()
+    name, count, uses, has_failed, keys, produces=lambda job: [job], repeat=lambda job: "safe", earlier=()
 ):
     with open("jobs.csv", "w") as jobs, open("night.log", "w") as log:
         jobs.write("job,minutes,repeat,deadline,uses,produces\n")
         for job in range(count):
             files = ",".join(" ".join(f"f{file}" for file in of(job)) for of in (uses, produces))
-            jobs.write(f"j{job},1,{repeat},{'08:30' if job % 100 == 99 else ''},{files}\n")
+            jobs.write(f"j{job},1,{repeat(job)},{'08:30' if job % 100 == 99 else ''},{files}\n")
             log.writelines(f"2027-01-07 00:30 j{job} {event}\n" for event in earlier)
             log.write(f"2027-01-07 01:00 j{job} {'failed' if has_failed(job) else 'ok'}\n")
     began = time.monotonic()
@@ -105,7 +105,7 @@ assert "[ ] 1. rerun j0 " in shared and "- j9999: waits for j9998." in shared
 assert "06:00  failed: rerun j0" in a_morning("shared", "r3sfuf")
 
 
-def a_wide_night(name, uses, produces, has_failed=lambda job: job == 0, repeat="safe"):
+def a_wide_night(name, uses, produces, has_failed=lambda job: job == 0, repeat=lambda job: "safe"):
     """Goes through every page on a night where one of the program's lists is as long as it can be."""
     return a_large_night(name, WIDE, uses, has_failed, "\ryr2cY3" + DOWN, produces, repeat)
 
@@ -133,7 +133,9 @@ in_place = a_wide_night(
 )
 assert f"[ ] 2. rerun j1 {LABEL}" in in_place and "f49999, and a rerun doesn't" in in_place
 
-unsafe = a_wide_night("unsafe", all_but_first(lambda job: [0]), lambda job: [job], repeat="unsafe")
+unsafe = a_wide_night(
+    "unsafe", all_but_first(lambda job: [0]), lambda job: [job], repeat=lambda job: "unsafe"
+)
 assert "[ ] 1. rerun j0 " in unsafe and f"- j49999 {LABEL}: unsafe to repeat, and not" in unsafe
 
 # Every job is unsafe and in doubt: it succeeded and failed, and the odd ones were then marked ok.
@@ -143,9 +145,24 @@ doubts = a_large_night(
     all_but_first(lambda job: [0]),
     lambda job: job % 2 == 0,
     "\rr2k" + DOWN + "cY3",
-    repeat="unsafe",
+    repeat=lambda job: "unsafe",
     earlier=["started", "ok", "started", "failed"],
 )
 assert f"- j0 {LABEL}: unsafe to repeat, so last night's result is kept." in doubts
 assert doubts.count("It already succeeded at 00:30.") == WIDE
 assert doubts.count("It was marked ok at 01:00") == WIDE // 2
+
+# j3 is running on the file of j2, as every later job will, when j0 fails and j2 has to be restored.
+UP = "\x1b[A"
+reading = a_large_night(
+    "reading",
+    WIDE,
+    all_but_first(lambda job: [min(job - 1, 2)]),
+    lambda job: job != 1,
+    f"r{DOWN}y2k3d{DOWN}d2cY3{UP}f1{DOWN}y{DOWN}r{UP}{UP}r2k3{DOWN}{DOWN}s{UP}{UP}f",
+    repeat=lambda job: "unsafe" if job == 1 else "safe",
+    earlier=["skipped"] * 3,
+)
+assert f"[>] 2. rerun j3 {LABEL}  06:00-06:01  running" in reading
+assert f"[ ] 1. restore j2 {LABEL}  06:01\n       Wait until" in reading
+assert f"rerun j49999 {LABEL}  06:01-06:02" in reading
