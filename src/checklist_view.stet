@@ -24,16 +24,16 @@ data Selection { job: JobId, at: Size, rows: List<List<Run>> }
 pub fn show(edit app: App, timeline: Timeline) {
   lines = checklist.linked_lines(app.night, app.plan, timeline)
   ui.separator()
-  var selection: Selection? = none
-  ui.with_size((columns, _) => {
+  var selection: Selection? = none, is_laid_out = false
+  ui.with_size((columns, rows) => {
+    is_laid_out = rows > 0
     selection = app.selected_job().map(job => Selection.new(app, lines, job, columns))
     show_list(app, lines, selection)
   })
 
   height = selection?.rows.size else 1
 
-  // The list has no items in view until it's laid out, just after the page is opened.
-  is_laid_out = ui.visible_items(list_name).1 > 0
+  // The list has no size until it's laid out, just after the page is opened.
   if ui.has_changed("laid out", "{is_laid_out}") { scroll_to_selection(app, lines, height) }
 
   // Beyond the first or the last step, an arrow goes on to the list and scrolls it.
