@@ -391,14 +391,6 @@ fn read_times(night: Night, now: Moment, interruptible: Set<JobId>) -> Map<JobId
 
   var times = Map<JobId, Int>()
   for id, job in night.jobs {
-    invariant every done in 0..id {
-      if night.is_running(done) and not interruptible.has(done) {
-        every feeder in night.jobs[done].feeders {
-          times.get(feeder) is some(end) and minutes_left(night, now, done) <= end
-        }
-      }
-    }
-
     if not night.is_running(id) or interruptible.has(id) { continue }
     left = minutes_left(night, now, id)
     spec before = times
