@@ -77,7 +77,7 @@ The proofs cover working out the plan and the previews from the jobs, how each o
 - Each rerun is listed once, after every rerun and restore whose files it uses. Until it's marked, it's timed to start as soon as they've finished, and so have the running steps that read its own files. A restore is timed after those running steps too. A done step takes no time.
 - A step counts as running just if its latest mark is a start or a restart, whatever else is decided or marked. It's timed from that mark, and is taken to end now if it's overdue. If it was labeled when it started, it still is.
 - No step is ready, or takes a mark, while it's still to do and a running step reads one of its files.
-- A rerun counts as done only if it was marked so, and no file that it read has been replaced since that mark, or is to be. It keeps the label of that mark. A file that an older record says was replaced while it ran isn't noticed.
+- A rerun counts as done only if it was marked so, and no file that it read has been replaced since that mark, or is to be. It keeps the label of that mark. If an older record has a file being replaced while the rerun was running, that isn't noticed.
 - A result is labeled if it's built on yesterday's data, through any number of reruns or of earlier successes. That includes a file that its job updates in place, but an attempt that failed is taken to have put nothing in it.
 - A result in doubt is labeled unless it's rerun. So is a result that was built on it and isn't rerun, or that will be built on it as it stands.
 - A result is marked stale just if a file that went into it is replaced, through any number of earlier results. A stale result is either rebuilt or labeled.
@@ -97,6 +97,7 @@ The proofs cover working out the plan and the previews from the jobs, how each o
 
 **The marks** (src/app.stet, src/morning.stet, src/restart_rules.stet, src/record.stet)
 - The selected step is marked done or failed just if it's ready or running, and started just if it's a ready rerun. It's restarted just if it's running, is safe to repeat, isn't behind a stopped job and reads no file that's to be replaced. The mark has the step's label, and the plan's start time.
+- Once the selection is following a job, only an arrow or `u` takes it to another. The screen makes no mark without first checking that the step is in sight. When it begins to follow a job, and that the check is right, are only tested.
 - No start or restart is marked for an unsafe job that has no unused confirmation, or on the output of a job that's stopped.
 - A restart changes no job's label, nor what's to be done with any job. A job's restarts are counted from its latest start.
 - Any mark uses up its job's confirmation. A failure also withdraws the job's choice and the answers after it, and a mark changes no other decision.
