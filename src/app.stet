@@ -341,6 +341,9 @@ pub fn App.mark(edit self, kind: MarkKind) {
 
   prove answers_mark(@night, job, kind, @decisions, decisions)
   night.add_mark(Mark { job, work, kind, at: @start, is_on_yesterday: step.is_on_yesterday })
+
+  // Without this step, the first claim needs a long search.
+  prove adds_mark(@night, night, job, step, kind, @start)
   @followed_job = job
   spec was = Planned { night: @night.value, decisions: @decisions, steps: @plan.steps }
   @replan(Frozen.of(night), decisions)

@@ -48,6 +48,7 @@ pub fn Night.new(catalog: Catalog, log: RunLog, local: Zone) -> Night {
 }
 
 pub fn Night.add_mark(edit self, mark: Mark) {
+  claim @morning.marks == old @morning.marks + [mark]
   claim if mark.kind is :restarted and (old self).is_running(mark.job) {
     has_same_progress(old self, self)
   }
