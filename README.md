@@ -36,7 +36,7 @@ With `--record FILE`, every choice, answer and mark is saved at once, and starti
 
 Resuming withdraws any confirmation that you haven't used, since you may have run that job without marking it. If a save fails, the top of the screen says RECORD NOT SAVED until one succeeds. It's tried again at your next change, or at `w`.
 
-The program exits with 1, and leaves the file alone, if the record is damaged, was made from other inputs or in another time zone, or is itself an input or the checklist. It does the same for a `--start` before the record's latest mark.
+The program exits with 1, and leaves the file alone, if the record is damaged, was made from other inputs, or is itself an input or the checklist. Another time zone counts as another input if it moves the log's start. It does the same for a `--start` before the record's latest mark.
 
 ## The two files
 The jobs file is CSV. `minutes` is how long the job takes, `repeat` is `safe` or `unsafe`, and `deadline` may be empty. Files are separated by spaces, commas, semicolons or bars, so their names can't hold those.
@@ -65,6 +65,17 @@ A log whose first and last events are 24 hours or more apart is refused, and so 
 If an unsafe job succeeded, and a later attempt failed or never ended, you're told of both before you confirm it. `k` goes on with that success. Its result is labeled as yesterday's data until it's rerun on today's inputs, since the log can't show what the later attempt left in its files.
 
 If the log has a job's starts, but none between a failure and the `ok` after it, that job is shown as "marked ok after it failed". It counts as failed, and its result is labeled, as are those built on it. If the job really was rerun, add the missing `started` line to the log, between the failure and the `ok`.
+
+## Known limits
+- The times suppose that any number of jobs can run at once. Each starts as soon as the jobs that feed it have finished.
+- A record from another time zone opens if the log's times have offsets, and the deadlines then move.
+- Repeating a choice saves the record, which stops another copy of the program from saving.
+- After a job that feeds it fails, a restore's entry can say "its inputs change" and name no file.
+- A backup that was taken before a failed update is scheduled again after it, which would replace the good copy.
+- Events are lost if a log's lines end in bare carriage returns, or if it's joined to another without its last line end.
+- A trailing comma in the jobs file's header lets a misplaced cell through, so a file can be dropped from a job.
+- An unsafe job that succeeded twice isn't pointed out. A restore hides this morning's failed run from its dialog.
+- The selection among the unsafe jobs stays on its row when the list changes, so it can land on another job.
 
 ## What's proved
 The proofs cover working out the plan and the previews from the jobs, how each one ended, and the operator's decisions and marks. Reading the two files, judging how each job ended, and the text on the screen and the checklist are only tested. `stet prove --list-claims` lists the claims.

@@ -175,7 +175,7 @@ pub fn Worker.readers(self, states: [State], job: Int) -> List<Int> {
     .filter(other => states[other] is :running and @model.jobs[other].feeders.has(job))
 }
 
-// A new attempt is a new run, so rules 2, 5 and 10 apply to it.
+// A new attempt is a new run, so rules 1, 2 and 5 apply to it.
 fn Worker.may_restart(self, job: Int) -> Bool {
   states = @states()
   states[job] is :running
