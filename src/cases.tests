@@ -1,12 +1,10 @@
 // Whole mornings, through the real main. Each `reopen` kills the program and starts it again.
 import codec
 import server/scenarios { write_file }
+import ./keys { down, up }
 import ./machine { Sitting, on_machine, refusal, with_record }
 import ./samples { letters_log }
-
-const label = "[YESTERDAY'S DATA]"
-const up = "\x1b[A"
-const down = "\x1b[B"
+import ./shown { label }
 
 fn Sitting.steps(self) -> List<Text> { @press("3").filter(line => line.starts_with("[")) }
 

@@ -1,9 +1,6 @@
 import ./desk { Desk }
+import ./keys { down, page_up, up }
 import ./samples { example_night, night_of }
-
-const up = "\x1b[A"
-const down = "\x1b[B"
-const page_up = "\x1b[5~"
 
 // The example's first cause is rerun, on a screen of 80 by 24.
 fn on_checklist() -> Desk {

@@ -3,6 +3,7 @@ import extra/term_ui as ui
 import ./app { App }
 import ./night { Night }
 import ./samples { app_at_six, moment_at, six_o_clock }
+import ./shown { entry_in, squeezed }
 import ./view
 
 pub type Desk {
@@ -70,15 +71,4 @@ pub fn Desk.box(self, title: Str) -> Text {
   words.join(" ")
 }
 
-// Returns as one line what the saved checklist says of this job, as a step or as one not to be run.
-pub fn Desk.entry(self, name: Str) -> Text {
-  entries = squeezed(@saved.replace("\n       ", " ").lines())
-  entries.first_where(entry => match entry.replace(":", "").words().list() {
-    ["[", "]", _, _, job, ..] | ["-", job, ..] => job == name
-    else => false
-  }) else ""
-}
-
-pub fn squeezed(lines: [Str]) -> List<Text> {
-  lines.map(line => line.words().list().join(" ")).filter(line => not line.is_empty())
-}
+pub fn Desk.entry(self, name: Str) -> Text { entry_in(@saved, name) }

@@ -1,8 +1,8 @@
 // Results that the log leaves in doubt, as the operator meets them.
 import ./desk { Desk }
+import ./keys { down, end, home }
 import ./samples { parse_night }
-
-const label = "[YESTERDAY'S DATA]"
+import ./shown { label }
 
 // The events are such as "01:00 pay ok", and the screen has 24 rows.
 fn desk_for(jobs: List<Text>, events: List<Text>, columns: u16 = 80) -> Desk {
@@ -110,8 +110,8 @@ fn check_in_sight(
     columns,
   )
 
-  _ = desk.press("r\x1b[B".repeat(others + 1) + "2")
-  if has_marks { _ = desk.press("\x1b[FcY3s2\x1b[H") }
+  _ = desk.press("r{down}".repeat(others + 1) + "2")
+  if has_marks { _ = desk.press("{end}cY3s2{home}") }
   expect desk.app.night.morning.marks.is_empty() != has_marks
   panel = desk.box("pay")
   _ = desk.press("c")

@@ -1,9 +1,9 @@
 // Runs the real main on a simulated machine, on which it can be killed and started again.
 import extra/tui
 import server/scenarios { HostProcess, read_file_bytes, run_command, start_command, wait }
-import ./desk { squeezed }
 import ./main
 import ./samples { letters_jobs, letters_log }
+import ./shown { squeezed }
 
 pub const with_record = "jobs.csv night.log --record morning.rec"
 

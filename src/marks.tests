@@ -1,10 +1,8 @@
 // Marks, as the operator meets them on the screen.
 import ./desk { Desk }
+import ./keys { down, up }
 import ./samples { letters_jobs, letters_log, night_of, parse_night }
-
-const label = "[YESTERDAY'S DATA]"
-const up = "\x1b[A"
-const down = "\x1b[B"
+import ./shown { label }
 
 fn letters() -> Desk { Desk.new(parse_night(letters_jobs(), letters_log), 100, 50) }
 

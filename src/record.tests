@@ -1,8 +1,7 @@
 import ./app { App }
 import ./desk { Desk }
+import ./keys { down }
 import ./samples { letters_jobs, letters_log, night_of, parse_night, six }
-
-const down = "\x1b[B"
 
 fn record_after(keys: Str) -> Record {
   var desk = Desk.new(parse_night(letters_jobs(), letters_log))

@@ -1,16 +1,15 @@
 import system { FakeDisk }
 import server/scenarios { power_loss, read_file, read_file_bytes, set_disk_fault, write_file }
+import ./keys { down, up }
 import ./morning { Mark }
 import ./samples { letters_jobs, six }
 import ./machine { Sitting, on_machine, refusal, with_record }
-
-const down = "\x1b[B"
 
 fn is_warned(screen: [Text]) -> Bool { screen.any(line => line.starts_with("RECORD NOT SAVED")) }
 
 test "what the screen has shown outlasts a power cut" with scenarios {
   on_machine(scene: () => {
-    shown = Sitting.open("06:00").press("y3d{down}s\x1b[A")
+    shown = Sitting.open("06:00").press("y3d{down}s{up}")
     power_loss()
     expect Sitting.open("06:00").press("3") == shown
   })

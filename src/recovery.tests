@@ -8,9 +8,8 @@ import ./history
 import ./morning { Work }
 import ./outlook { Timeline }
 import ./samples { id_of, six_o_clock }
+import ./shown { entry_in, label }
 import ./worker { Move, State, Worker }
-
-const label = " [YESTERDAY'S DATA]"
 
 data Day { first_choices: [Bool; 7], first_steps: u8, moves: [Move; 24] }
 
@@ -91,7 +90,7 @@ fn clock(minute: Int) -> Text {
 }
 
 fn name(job: Int, is_labeled: Bool) -> Text {
-  if is_labeled { "j{job}{label}" } else { "j{job}" }
+  if is_labeled { "j{job} {label}" } else { "j{job}" }
 }
 
 fn check_checklist(her: Worker) {
@@ -114,7 +113,7 @@ fn check_checklist(her: Worker) {
     due = her.model.jobs[job].due else continue
     expected =
       "  j{job}, due {clock(due)}: {outlook(state, ends.get(job), disk.files[job].rerun_at, due)}"
-    expect lines.has(if is_labeled { expected + label } else { expected })
+    expect lines.has(if is_labeled { "{expected} {label}" } else { expected })
   }
 
   expect lines.filter(line => line.starts_with("  06:")) == marks(her)
@@ -233,19 +232,14 @@ fn Worker.latest_success(self, job: Int) -> Text {
 // However an unsafe job's result was lost or put in doubt, its entry gives its latest success
 // unless its step is done.
 fn check_successes(her: Worker) {
-  text = checklist.lines(her.app.night, her.app.plan, her.timeline())
-    .join("\n")
-    .replace("\n       ", " ")
+  text = checklist.lines(her.app.night, her.app.plan, her.timeline()).join("\n")
   for job, files in her.disk().files {
     if not her.model.jobs[job].is_unsafe or (files.has_result and not files.is_in_doubt) {
       continue
     }
 
-    entry = text.lines().first_where(line => {
-      line.starts_with("  - j{job}")
-        or (line.starts_with("[") and line.cut('.').1?.words().get(1) == "j{job}")
-    }) else panic("j{job} has no entry")
-
+    entry = entry_in(text, "j{job}")
+    expect not entry.is_empty()
     told = if entry.starts_with("[x]") { "" } else { her.latest_success(job) }
     expect entry.contains(told)
     expect entry.contains("It already succeeded") == told.contains("It already succeeded")

@@ -4,8 +4,7 @@ import ./checklist
 import ./generated { Model, SampleNight, number_of, numbers_of }
 import ./operator { Moves, Operator }
 import ./samples { six_o_clock }
-
-const label = "[YESTERDAY'S DATA]"
+import ./shown { label }
 
 test "someone who follows the checklist gets what it says" (samples: SampleNight, moves: Moves) {
   var her = Operator.new(samples)

@@ -1,10 +1,8 @@
 // A step that's running while the steps before it change, through the real main.
 import server/scenarios { write_file }
+import ./keys { down, up }
 import ./machine { Sitting, on_machine }
-
-const label = "[YESTERDAY'S DATA]"
-const up = "\x1b[A"
-const down = "\x1b[B"
+import ./shown { label }
 
 // `print` runs on the file of `rate`, which counts as done only while the result of `post` is kept.
 // At 06:30 `extract` fails, which withdraws that answer, so `rate` is then to be restored.

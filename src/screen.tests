@@ -3,26 +3,26 @@
 import ./app { App }
 import ./checklist
 import ./decisions { Choice }
-import ./desk { Desk, squeezed }
+import ./desk { Desk }
 import ./generated { Model, SampleNight, number_of, read_night }
 import ./history
 import ./jobs { JobId }
+import ./keys { down }
 import ./preview { Preview }
 import ./samples { id_of, six, six_o_clock }
-
-const label = "[YESTERDAY'S DATA]"
+import ./shown { label, squeezed }
 
 table Press | keys: Str {
   rerun     | "1r"
   yesterday | "1y"
   hold      | "1h"
-  next      | "1\x1b[B"
+  next      | "1{down}"
   unfold    | "1\r"
-  rerun_all | "1r\x1b[Br\x1b[Br"
+  rerun_all | "1r{down}r{down}r"
   confirm   | "2cY"
   keep      | "2k"
   withdraw  | "2u"
-  ask_next  | "2\x1b[B"
+  ask_next  | "2{down}"
 }
 
 test "every page shows what has been worked out" (samples: SampleNight, presses: [Press; 6]) {
@@ -159,7 +159,7 @@ test "she's never asked to confirm a job without being told of its success" (sam
   // She reruns every cause, and then confirms each job that she's asked about.
   model = Model.new(samples)
   var desk = Desk.new(read_night(samples)), row = 0
-  _ = desk.press("r\x1b[B".repeat(7) + "2")
+  _ = desk.press("r{down}".repeat(7) + "2")
   while desk.app.unsafe_jobs.get(row) is some(id) {
     name = copy desk.app.night.jobs[id].name
     (job, has_result) = (model.jobs[number_of(name)], model.has_result(number_of(name)))
@@ -173,7 +173,7 @@ test "she's never asked to confirm a job without being told of its success" (sam
     }
 
     _ = desk.press("Y")
-    _ = desk.press("\x1b[B")
+    _ = desk.press(down)
     row += 1
   }
 }

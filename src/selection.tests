@@ -2,12 +2,10 @@
 import ./desk { Desk }
 import ./generated { SampleNight, read_night }
 import ./jobs { JobId }
+import ./keys { down, end, home, page_down, page_up, up }
 import ./morning { MarkKind }
 import ./samples { night_of }
-
-const label = "[YESTERDAY'S DATA]"
-const up = "\x1b[A"
-const down = "\x1b[B"
+import ./shown { label }
 
 fn Desk.mark_count(self) -> Size { @app.night.morning.marks.size }
 
@@ -53,8 +51,8 @@ test "u selects its mark's step, and no other if that's left unconfirmed" {
 
 // Each begins and ends on the checklist's page, and changes the steps at most once.
 table Press | keys: Str {
-  up        | "\x1b[A"
-  down      | "\x1b[B"
+  up        | up
+  down      | down
   start     | "s"
   done      | "d"
   failed    | "f"
@@ -63,8 +61,8 @@ table Press | keys: Str {
   rerun     | "1r3"
   yesterday | "1y3"
   hold      | "1h3"
-  earlier   | "1\x1b[A3"
-  confirm   | "2cY\x1b[B3"
+  earlier   | "1{up}3"
+  confirm   | "2cY{down}3"
 }
 
 // Returns the checklist's page, once she has chosen to rerun every cause.
@@ -109,10 +107,10 @@ type Rows = u16 where 18 <= it <= 24
 
 table Scroll | keys: Str {
   stay       | ""
-  page_up    | "\x1b[5~"
-  page_down  | "\x1b[6~"
-  home       | "\x1b[H"
-  end        | "\x1b[F"
+  page_up    | page_up
+  page_down  | page_down
+  home       | home
+  end        | end
   wheel_up   | "\x1b[<64;5;14M"
   wheel_down | "\x1b[<65;5;14M"
 }

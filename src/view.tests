@@ -1,8 +1,7 @@
 // A Session runs the view with no terminal.
+import ./keys { down, up }
 import ./plan { Plan }
 import ./samples { app_at_six, example_night, night_of, parse_night, six, six_o_clock }
-
-const down = "\x1b[B"
 
 fn render(edit session: ui.Session, edit app: App) -> Text {
   session
@@ -76,7 +75,7 @@ test "a confirmation is withdrawn by u, or by a change to what the job would rea
   expect payments_after(both).contains("rerun       pay\n rerun       post")
   expect payments_after("{both}u").contains("rerun       pay\n unconfirmed post")
   expect payments_after("{both}1y2").contains("unconfirmed pay")
-  expect payments_after("{both}\x1b[AkcY").contains("rerun       pay\n unconfirmed post")
+  expect payments_after("{both}{up}kcY").contains("rerun       pay\n unconfirmed post")
 }
 
 test "k keeps last night's result, with its label" {
@@ -150,7 +149,7 @@ test "whatever is pressed, only Y in its dialog confirms a job" (
     "\t",
     "\x1b",
     down,
-    "\x1b[A",
+    up,
   ]
   night = night_of(["failed a,5,unsafe,,,x", "ok b,5,unsafe,08:00,x,y", "failed c,5,unsafe,,x,"])
   var app = app_at_six(night), session = ui.Session.new((columns, rows)), confirmed = Set<Int>()
