@@ -9,8 +9,9 @@ import ./view
 pub type Desk {
   pub readonly app: App,
   pub readonly saved: Text = "",
+  // The screen just as it was last drawn, with its borders and spacing.
+  pub readonly screen: Text = "",
   session: ui.Session,
-  screen: Text = "",
   highlighted: Text = "",
 }
 
@@ -19,9 +20,10 @@ pub fn Desk.new(take night: Night, columns: u16 = 300, rows: u16 = 120) -> Desk 
   Desk { app: app_at_six(night), session: ui.Session.new((columns, rows)) }
 }
 
-// Returns the lines that aren't blank, without their borders or any extra spaces.
-pub fn Desk.press(edit self, keys: Str) -> List<Text> {
-  @session.send_keys(keys)
+// Returns the lines that aren't blank, without their borders or any extra spaces. A terminal sends
+// Escape and then a key just as it does Alt with that key, and `uses_alt` says which is meant.
+pub fn Desk.press(edit self, keys: Str, uses_alt: Bool = true) -> List<Text> {
+  @session.send_keys(keys, uses_alt)
   frame = @session.render((edit provider) => with ui.View = edit provider {
     view.show(edit @app, six_o_clock().local, text => {
       @saved = text
@@ -33,6 +35,8 @@ pub fn Desk.press(edit self, keys: Str) -> List<Text> {
   @highlighted = ui.highlighted_text(frame)
   squeezed(@screen.replace("│", "").lines())
 }
+
+pub fn Desk.has_quit(self) -> Bool { @session.has_quit() }
 
 pub fn Desk.wait_until(edit self, clock: Str) { @app.set_start(moment_at(clock)) }
 

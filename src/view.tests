@@ -1,24 +1,15 @@
-// A Session runs the view with no terminal.
+import ./desk { Desk }
 import ./keys { down, up }
+import ./night { Night }
 import ./plan { Plan }
-import ./samples { app_at_six, example_night, night_of, parse_night, six, six_o_clock }
-
-fn render(edit session: ui.Session, edit app: App) -> Text {
-  session
-    .render((edit provider) => with ui.View = edit provider {
-      show(edit app, six_o_clock().local, _ => :saved("out.txt"))
-    })
-    .text()
-}
+import ./samples { example_night, night_of, parse_night, six }
 
 // Returns the text on an 80 by 24 screen after these keys are typed.
-fn screen_of(take app: App, keys: Str) -> Text {
-  var session = ui.Session.new((80, 24))
-  session.send_keys(keys)
-  render(edit session, edit app)
+fn screen_after(keys: Str, take night: Night = example_night()) -> Text {
+  var desk = Desk.new(night, 80, 24)
+  _ = desk.press(keys)
+  desk.screen
 }
-
-fn screen_after(keys: Str) -> Text { screen_of(app_at_six(example_night()), keys) }
 
 test "knock-on failures are folded under their causes until Enter" {
   expect screen_after("").contains("40 failures, 5 causes")
@@ -29,7 +20,7 @@ test "knock-on failures are folded under their causes until Enter" {
 }
 
 test "a good night says so" {
-  expect screen_of(app_at_six(night_of(["ok a,1,safe,,,"])), "\rr").contains("No job failed.")
+  expect screen_after("\rr", night_of(["ok a,1,safe,,,"])).contains("No job failed.")
 }
 
 test "a choice moves the deadlines that depend on it" {
@@ -46,7 +37,7 @@ test "a choice on a knock-on failure is made for its cause" {
 // `pay` succeeded on an old file, and `post` on what `pay` made.
 fn payments_after(keys: Str) -> Text {
   night = night_of(["failed load,5,safe,,,x", "ok pay,5,unsafe,,x,y", "ok post,5,unsafe,,y,"])
-  screen_of(app_at_six(night), keys)
+  screen_after(keys, night)
 }
 
 test "an unsafe job is confirmed only by c and then a capital Y" {
@@ -59,10 +50,9 @@ test "an unsafe job is confirmed only by c and then a capital Y" {
 }
 
 test "Escape closes the dialog, so that a later Y confirms nothing" {
-  var app = app_at_six(night_of(["failed pay,5,unsafe,,,"])), session = ui.Session.new((80, 24))
-  session.send_keys("r2c\x1bY", uses_alt: false)
-  screen = render(edit session, edit app)
-  expect screen.contains("unconfirmed pay") and not screen.contains("Run pay again?")
+  var desk = Desk.new(night_of(["failed pay,5,unsafe,,,"]), 80, 24)
+  _ = desk.press("r2c\x1bY", uses_alt: false)
+  expect desk.screen.contains("unconfirmed pay") and not desk.screen.contains("Run pay again?")
 }
 
 test "the dialog warns of a run on yesterday's data" {
@@ -108,11 +98,10 @@ test "q asks first if a decision hasn't been written" {
 }
 
 test "only d discards decisions that haven't been written" {
-  var app = app_at_six(example_night()), session = ui.Session.new((80, 24))
+  var desk = Desk.new(example_night(), 80, 24)
   key = each("q", "\r", "y", "Y", "d")
-  session.send_keys("rq{key}")
-  _ = render(edit session, edit app)
-  expect session.has_quit() == (key == "d")
+  _ = desk.press("rq{key}")
+  expect desk.has_quit() == (key == "d")
 }
 
 test "the notice of a save lasts only while it's true" {
@@ -122,7 +111,7 @@ test "the notice of a save lasts only while it's true" {
   expect not screen_after("rwy").contains("Wrote")
 }
 
-type ScreenSide = Int where 1 <= it <= 100
+type ScreenSide = u16 where 1 <= it <= 100
 
 test "whatever is pressed, only Y in its dialog confirms a job" (
   presses: [u8; 40],
@@ -152,14 +141,14 @@ test "whatever is pressed, only Y in its dialog confirms a job" (
     up,
   ]
   night = night_of(["failed a,5,unsafe,,,x", "ok b,5,unsafe,08:00,x,y", "failed c,5,unsafe,,x,"])
-  var app = app_at_six(night), session = ui.Session.new((columns, rows)), confirmed = Set<Int>()
+  var desk = Desk.new(night, columns, rows), confirmed = Set<Int>()
   for press in presses {
     key = keys[press % keys.size]
-    if key == "Y" and app.dialog is some(:confirm(job)) { confirmed.add(job) }
-    session.send_keys(key)
-    _ = render(edit session, edit app)
-    expect app.plan.order.all(id => app.plan.steps[id].action is :restore or confirmed.has(id))
-    expect app.plan.steps == Plan.new(night, app.decisions, six).steps
+    if key == "Y" and desk.app.dialog is some(:confirm(job)) { confirmed.add(job) }
+    _ = desk.press(key)
+    plan = desk.app.plan.value
+    expect plan.order.all(id => plan.steps[id].action is :restore or confirmed.has(id))
+    expect plan == Plan.new(night, desk.app.decisions, six)
   }
 }
 
@@ -167,12 +156,12 @@ const letters = "PROD.INSURANCE.RENEWALS.PRINT_RENEWAL_LETTERS"
 
 test "a long name leaves room for its deadline's time and label" {
   night = night_of(["failed load,5,safe,,,x", "skipped {letters},1,safe,08:30,x,"])
-  lines = screen_of(app_at_six(night), "y").lines().map(line => line.words().list().join(" "))
+  lines = screen_after("y", night).lines().map(line => line.words().list().join(" "))
   expect lines[1..3] == ["{letters}, due 08:30: [YESTERDAY'S DATA]", "06:01, 2h29m to spare"]
 }
 
 type NameSize = Int where 1 <= it <= 120
-type UsableWidth = Int where 50 <= it <= 140
+type UsableWidth = u16 where 50 <= it <= 140
 
 test "no name or message pushes a label off the screen" (
   name_size: NameSize,
@@ -185,11 +174,11 @@ test "no name or message pushes a label off the screen" (
     "2027-01-07 01:00 {load} failed {"oh ".repeat(message_size)}",
   )
 
-  var app = app_at_six(night), session = ui.Session.new((columns, 200))
-  session.send_keys("y2cY")
-  unsafe_page = render(edit session, edit app).lines().map(line => Text(line))
-  session.send_keys("1\r")
-  causes_page = render(edit session, edit app).lines().map(line => Text(line))
+  var desk = Desk.new(night, columns, 200)
+  _ = desk.press("y2cY")
+  unsafe_page = desk.screen.lines().map(line => Text(line))
+  _ = desk.press("1\r")
+  causes_page = desk.screen.lines().map(line => Text(line))
 
   // The line at the top, the rows of both lists, and the preview of yesterday's data.
   expect is_labeled(causes_page, " print")
@@ -201,8 +190,8 @@ test "no name or message pushes a label off the screen" (
 
   // The checklist's lines wrap, which may split a label: one for the deadline, and one for each
   // step.
-  session.send_keys("3")
-  checklist_page = render(edit session, edit app).cut_text("RECOVERY CHECKLIST").1 else ""
+  _ = desk.press("3")
+  checklist_page = desk.screen.cut_text("RECOVERY CHECKLIST").1 else ""
   expect checklist_page.count("[YESTERDAY'S") == 3 and checklist_page.count("DATA]") == 3
 }
 
@@ -218,7 +207,7 @@ test "the dialog has the job's whole name, and its warning, however long the mes
     "2027-01-07 01:00 load failed\n2027-01-07 01:01 {name} failed {"at line 9 ".repeat(200)}",
   )
 
-  screen = screen_of(app_at_six(night), "y2c")
+  screen = screen_after("y2c", night)
   expect screen.contains("It would run on yesterday's data.") and screen.contains("│ {name} ")
 }
 
@@ -229,7 +218,7 @@ test "a deadline that she gave up isn't hidden behind those that were met" {
     "ok c,1,safe,06:50,,",
     "failed print,1,safe,08:30,,",
   ])
-  lines = screen_of(app_at_six(night), "y").lines().map(line => line.words().list().join(" "))
+  lines = screen_after("y", night).lines().map(line => line.words().list().join(" "))
   expect lines[1..5] == [
     "print, due 08:30: not run [YESTERDAY'S DATA]",
     "a, due 06:30: done last night",
