@@ -2,7 +2,7 @@
 import extra/term_ui as ui
 import ./app { App }
 import ./night { Night }
-import ./samples { app_at_six, moment_at, six_o_clock }
+import ./samples { app_at_six, letters_jobs, letters_log, moment_at, parse_night, six_o_clock }
 import ./shown { entry_in, squeezed }
 import ./view
 
@@ -20,6 +20,9 @@ pub fn Desk.new(take night: Night, columns: u16 = 300, rows: u16 = 120) -> Desk 
   Desk { app: app_at_six(night), session: ui.Session.new((columns, rows)) }
 }
 
+// The night of `letters_jobs`.
+pub fn letters() -> Desk { Desk.new(parse_night(letters_jobs(), letters_log), 100, 50) }
+
 // Returns the lines that aren't blank, without their borders or any extra spaces. A terminal sends
 // Escape and then a key just as it does Alt with that key, and `uses_alt` says which is meant.
 pub fn Desk.press(edit self, keys: Str, uses_alt: Bool = true) -> List<Text> {
@@ -34,6 +37,11 @@ pub fn Desk.press(edit self, keys: Str, uses_alt: Bool = true) -> List<Text> {
   @screen = frame.text()
   @highlighted = ui.highlighted_text(frame)
   squeezed(@screen.replace("│", "").lines())
+}
+
+// Presses the keys, and returns the first line of each step on the screen.
+pub fn steps_after(edit desk: Desk, keys: Str) -> List<Text> {
+  desk.press(keys).filter(line => line.starts_with("["))
 }
 
 pub fn Desk.has_quit(self) -> Bool { @session.has_quit() }

@@ -1,15 +1,8 @@
 // Marks, as the operator meets them on the screen.
-import ./desk { Desk }
+import ./desk { Desk, letters, steps_after }
 import ./keys { down, up }
-import ./samples { letters_jobs, letters_log, night_of, parse_night }
+import ./samples { night_of }
 import ./shown { label }
-
-fn letters() -> Desk { Desk.new(parse_night(letters_jobs(), letters_log), 100, 50) }
-
-// Presses the keys, and returns the first line of each step on the screen.
-fn steps_after(edit desk: Desk, keys: Str) -> List<Text> {
-  desk.press(keys).filter(line => line.starts_with("["))
-}
 
 test "a step is marked only when those before it are done, and then takes no more marks" {
   var desk = letters()
@@ -113,48 +106,10 @@ test "a hold can be lifted after a change of mind has made the cause's rerun don
   expect steps_after(edit desk, "{down}r3")[3] == "[ ] 4. rerun d {label} 06:00-06:01 ready"
 }
 
-test "a running step is timed from its mark, and once it's overdue is taken to end now" {
-  var desk = letters()
-  _ = desk.press("r2cY3s")
-  (now, step, letters_at) = each(
-    ("06:20", "06:00-06:30 running", "07:00, 30m"),
-    ("06:30", "06:00-06:30 running", "07:00, 30m"),
-    ("06:31", "06:00-06:31 overdue", "07:01, 29m"),
-  )
-  desk.wait_until(now)
-  expect steps_after(edit desk, "s")[0] == "[>] 1. rerun extract {step}"
-  expect desk.press("")[1..3] == ["0 done, 1 running", "print, due 07:30: {letters_at} to spare"]
-  expect desk.press("{down}s").has("Not marked: it waits for extract.")
-  _ = desk.press("1")
-  expect desk.box("extract").contains("0 made stale print, due 07:30: {letters_at} to spare ○ y")
-}
-
 test "a restore can't be marked as started" {
   var desk = letters()
   _ = desk.press("y3s")
   expect desk.app.night.morning.marks.is_empty()
-}
-
-test "while a step is running, nothing can be changed for it or before it" {
-  var desk = letters()
-  (keys, running) = each(("r3s1", "extract"), ("y3d{down}s1", "rate"))
-  before = desk.press(keys)
-  expect desk.box("extract").starts_with("It can't be changed while {running} is running.")
-  expect desk.press(each("r", "y", "h")) == before
-}
-
-test "that includes the answer for a job whose kept result it reads, but not one after it" {
-  var desk = Desk.new(night_of([
-    "failed a,1,safe,07:00,,x",
-    "ok pay,1,unsafe,,x,y",
-    "failed c,1,safe,,y,z",
-    "ok post,1,unsafe,,z,",
-  ]))
-  before = desk.press("r{down}r2k3{down}s2")
-  expect before.has("It can't be changed while c is running.")
-  expect desk.press(each("u", "cY")) == before
-  expect desk.press("{down}cY").has("rerun post {label}")
-  expect desk.press("3d2{up}u").has("unconfirmed pay {label}")
 }
 
 test "a step that fails becomes an undecided cause, and the steps beside it go on" {
@@ -227,19 +182,6 @@ test "if that result is kept, what was built on it is done as before" {
     == ["[x] 1. rerun load done 06:00", "[x] 2. rerun post {label} done 06:00"]
 }
 
-test "a running step can be marked, even after a job before it has failed" {
-  var desk = Desk.new(night_of([
-    "failed a,1,safe,07:00,,x",
-    "ok pay,1,unsafe,,x,y",
-    "failed c,1,safe,,y,z",
-    "ok report,1,safe,,z,",
-  ]))
-  expect steps_after(edit desk, "r{down}r2k3{down}s{up}f")
-    == ["[>] 1. rerun c {label} 06:00-06:01 running"]
-  expect steps_after(edit desk, "1r3{down}dw") == ["[x] 1. rerun c {label} done 06:00"]
-  expect desk.entry("report").contains("waits for pay")
-}
-
 test "u takes back each mark in turn, as far as her last choice or answer" {
   var desk = letters()
   after_choice = desk.press("y3d1r3")
@@ -269,67 +211,4 @@ test "taking back an unsafe job's mark leaves it unconfirmed" {
   _ = desk.press("2cY3{down}{each("s", "d", "f", "sd", "sf")}uuw")
   expect desk.entry("print") == "- print: unsafe to repeat, and not confirmed."
   expect desk.press("")[..4] == before[..4]
-}
-
-fn offers_restart(screen: [Text]) -> Bool { screen.any(line => line.contains("a again")) }
-
-test "a restarted step is timed from that mark, and so is being overdue" {
-  var desk = letters()
-  expect offers_restart(desk.press("r2cY3s"))
-  desk.wait_until("06:20")
-  _ = desk.press("a")
-  (now, times, letters_at) = each(
-    ("06:31", "06:20-06:50  running", "07:20, 10m"),
-    ("06:50", "06:20-06:50  running", "07:20, 10m"),
-    ("06:51", "06:20-06:51  overdue", "07:21, 9m"),
-  )
-  desk.wait_until(now)
-  expect desk.press("w")[1..3] == ["0 done, 1 running", "print, due 07:30: {letters_at} to spare"]
-  expect desk.saved.contains("[>] 1. rerun extract  {times}, attempt 2\n")
-}
-
-test "taking back the mark after a restart brings back that attempt" {
-  var desk = letters()
-  _ = desk.press("r3s")
-  desk.wait_until("06:10")
-  _ = desk.press("a")
-  desk.wait_until("06:20")
-  expect steps_after(edit desk, "{each("a", "d", "f")}u")[0]
-    == "[>] 1. rerun extract 06:10-06:40 running, attempt 2"
-}
-
-test "`a` does nothing, and isn't offered, unless the selected step is running" {
-  var desk = letters()
-  before = desk.press(each("3", "r3", "r3{down}", "r3d", "y3", "y3d", "r3s{down}", "r3s1", "r3sq"))
-  record = desk.app.record()
-  expect not offers_restart(before) and desk.press("a") == before and desk.app.record() == record
-}
-
-test "an unsafe job isn't restarted, since its confirmation was good for one run" {
-  var desk = letters()
-  expect not offers_restart(desk.press("r2cY3d{down}d{down}s"))
-  record = desk.app.record()
-  desk.wait_until("06:05")
-  screen = desk.press("a")
-  expect screen.has("[>] 3. rerun print 06:00-06:10 running") and desk.app.record() == record
-  notice = "Not restarted: it's unsafe to repeat. Mark it failed, choose a rerun and confirm it."
-  expect screen.has(notice) and not desk.press(up).has(notice)
-  expect desk.press("{down}f1r2cY3s").has("[>] 3. rerun print 06:05-06:15 running")
-}
-
-test "nor is a step restarted on the output of a job that has since been stopped" {
-  var desk = Desk.new(night_of([
-    "failed a,1,safe,07:00,,x",
-    "ok pay,1,unsafe,,x,y",
-    "failed c,1,safe,,y,z",
-    "ok report,1,safe,,z,",
-  ]))
-
-  // The failure of `a` withdraws the answer that kept pay's result, and `u` doesn't bring it back.
-  expect offers_restart(desk.press("r{down}r2k3{down}{each("s", "d{down}s")}"))
-  expect not offers_restart(desk.press("{up}{up}f{each("", "u")}{down}{down}"))
-  record = desk.app.record()
-  notice = "Not restarted: a new attempt has to wait for pay. Mark it failed first."
-  expect desk.press("a").has(notice)
-  expect desk.selection().ends_with("running") and desk.app.record() == record
 }

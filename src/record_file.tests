@@ -3,7 +3,7 @@ import server/scenarios { power_loss, read_file, read_file_bytes, set_disk_fault
 import ./keys { down, up }
 import ./morning { Mark }
 import ./samples { letters_jobs, six }
-import ./machine { Sitting, on_machine, refusal, with_record }
+import ./machine { Sitting, on_machine, open_first_format_record, refusal, with_record }
 
 fn is_warned(screen: [Text]) -> Bool { screen.any(line => line.starts_with("RECORD NOT SAVED")) }
 
@@ -122,4 +122,13 @@ test "wherever a save fails, the next one can succeed"
   expect failure is not none or opened().found == with_marks(2)
   Fs.failing_changes = []
   expect file.save(with_marks(3)) is none and opened().found == with_marks(3)
+}
+
+test "a record from before there were restarts still opens" with scenarios {
+  on_machine(scene: () => {
+    expect open_first_format_record("06:20").steps() == [
+      "[>] 1. rerun extract 06:00-06:30 running",
+      "[ ] 2. rerun rate 06:30-06:50 waits for extract",
+    ]
+  })
 }

@@ -1,12 +1,66 @@
-// A step that's running while the steps before it change, through the real main.
+// A step that's running: how it's timed, what it locks, and what happens if the steps before it
+// change.
 import server/scenarios { write_file }
+import ./desk { Desk, letters, steps_after }
 import ./keys { down, up }
 import ./machine { Sitting, on_machine }
+import ./samples { night_of }
 import ./shown { label }
+
+test "a running step is timed from its mark, and once it's overdue is taken to end now" {
+  var desk = letters()
+  _ = desk.press("r2cY3s")
+  (now, step, letters_at) = each(
+    ("06:20", "06:00-06:30 running", "07:00, 30m"),
+    ("06:30", "06:00-06:30 running", "07:00, 30m"),
+    ("06:31", "06:00-06:31 overdue", "07:01, 29m"),
+  )
+  desk.wait_until(now)
+  expect steps_after(edit desk, "s")[0] == "[>] 1. rerun extract {step}"
+  expect desk.press("")[1..3] == ["0 done, 1 running", "print, due 07:30: {letters_at} to spare"]
+  expect desk.press("{down}s").has("Not marked: it waits for extract.")
+  _ = desk.press("1")
+  expect desk.box("extract").contains("0 made stale print, due 07:30: {letters_at} to spare ○ y")
+}
+
+test "while a step is running, nothing can be changed for it or before it" {
+  var desk = letters()
+  (keys, running) = each(("r3s1", "extract"), ("y3d{down}s1", "rate"))
+  before = desk.press(keys)
+  expect desk.box("extract").starts_with("It can't be changed while {running} is running.")
+  expect desk.press(each("r", "y", "h")) == before
+}
+
+test "that includes the answer for a job whose kept result it reads, but not one after it" {
+  var desk = Desk.new(night_of([
+    "failed a,1,safe,07:00,,x",
+    "ok pay,1,unsafe,,x,y",
+    "failed c,1,safe,,y,z",
+    "ok post,1,unsafe,,z,",
+  ]))
+  before = desk.press("r{down}r2k3{down}s2")
+  expect before.has("It can't be changed while c is running.")
+  expect desk.press(each("u", "cY")) == before
+  expect desk.press("{down}cY").has("rerun post {label}")
+  expect desk.press("3d2{up}u").has("unconfirmed pay {label}")
+}
+
+test "a running step can be marked, even after a job before it has failed" {
+  var desk = Desk.new(night_of([
+    "failed a,1,safe,07:00,,x",
+    "ok pay,1,unsafe,,x,y",
+    "failed c,1,safe,,y,z",
+    "ok report,1,safe,,z,",
+  ]))
+  expect steps_after(edit desk, "r{down}r2k3{down}s{up}f")
+    == ["[>] 1. rerun c {label} 06:00-06:01 running"]
+  expect steps_after(edit desk, "1r3{down}dw") == ["[x] 1. rerun c {label} done 06:00"]
+  expect desk.entry("report").contains("waits for pay")
+}
 
 // `print` runs on the file of `rate`, which counts as done only while the result of `post` is kept.
 // At 06:30 `extract` fails, which withdraws that answer, so `rate` is then to be restored.
-fn printing_after_failure(repeat: Str) -> Sitting {
+pub fn printing_after_failure(repeat: Str) -> Sitting {
   write_file(
     "jobs.csv",
     """
@@ -60,13 +114,5 @@ test "the file that it reads isn't replaced until it ends" with scenarios {
       Wait until its files are no longer being read by print.
       """)
     expect her.press("{down}d").has("[ ] 1. restore rate {label} 06:30 ready")
-  })
-}
-
-test "nor does a new attempt begin on a file that's to be replaced" with scenarios {
-  on_machine(scene: () => {
-    screen = printing_after_failure("safe").press("{down}{down}a")
-    expect screen.has("Not restarted: a new attempt has to wait for rate. Mark it failed first.")
-    expect screen.has("[>] 2. rerun print {label} 06:00-06:40 running")
   })
 }

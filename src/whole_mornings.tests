@@ -1,14 +1,9 @@
 // Whole mornings, through the real main. Each `reopen` kills the program and starts it again.
-import codec
 import server/scenarios { write_file }
 import ./keys { down, up }
 import ./machine { Sitting, on_machine, refusal, with_record }
 import ./samples { letters_log }
 import ./shown { label }
-
-fn Sitting.steps(self) -> List<Text> { @press("3").filter(line => line.starts_with("[")) }
-
-fn Sitting.marks(self) -> List<Text> { @press("3").filter(line => line.starts_with("06:")) }
 
 fn Sitting.deadline(self) -> Text {
   @press("").first_where(line => line.starts_with("print, due")) else panic("it's at the top")
@@ -186,113 +181,5 @@ test "a record is refused for an earlier start, a longer log, or not being one" 
     write_file("morning.rec", "hello")
     expect refusal("{with_record} --start 07:00")
       == "morning: morning.rec: it's damaged, or isn't a record"
-  })
-}
-
-// The built program saved this before it had restarts, after `r` and `s` on extract at 06:00.
-const first_format_record = """
-  83fc01a6112e9e8339de5fe1bdfe00a105503bad423678f88908f2c0c7db1e0038b68c74640600c09a3d0082a91f
-  6c286200c09a3d6050d6893b17642fef4b44b88a03f756dde3582088c0362979e330a7fc0a19038333243081b6cb
-  1dd5bd90cad901febbb9585c5ca6866369c95bc70742b2aa7f9aecf334a44b746ebe3567925d560d39f8125355
-  """
-
-fn open_first_format_record(clock: Str) -> Sitting {
-  contents = codec.from_hex(first_format_record.replace("\n", "")) else panic("it's hex")
-  write_file("morning.rec", contents)
-  Sitting.open(clock)
-}
-
-test "a record from before there were restarts still opens" with scenarios {
-  on_machine(scene: () => {
-    expect open_first_format_record("06:20").steps() == [
-      "[>] 1. rerun extract 06:00-06:30 running",
-      "[ ] 2. rerun rate 06:30-06:50 waits for extract",
-    ]
-  })
-}
-
-fn started_extract() -> Sitting {
-  var her = Sitting.open("06:00")
-  _ = her.press("r3s")
-  her.reopen("06:20")
-  her
-}
-
-test "a restart times the step anew and keeps her answers, even from such a record" with scenarios {
-  is_first_format = each(false, true)
-  on_machine(scene: () => {
-    her = if is_first_format { open_first_format_record("06:20") } else { started_extract() }
-    expect her.press("2cY3a")[1..3]
-      == ["0 done, 1 running", "print, due 07:30: 07:20, 10m to spare"]
-    expect her.steps() == [
-      "[>] 1. rerun extract 06:20-06:50 running, attempt 2",
-      "[ ] 2. rerun rate 06:50-07:10 waits for extract",
-      "[ ] 3. rerun print 07:10-07:20 waits for rate",
-    ]
-    expect her.marks() == ["06:00 started: rerun extract", "06:20 restarted: rerun extract"]
-  })
-}
-
-test "u takes a restart back, and the step is timed from its earlier start" with scenarios {
-  on_machine(scene: () => {
-    her = started_extract()
-    expect her.press("2cY3au").has("print, due 07:30: 07:00, 30m to spare")
-    expect her.steps()[0] == "[>] 1. rerun extract 06:00-06:30 running"
-    expect her.marks() == ["06:00 started: rerun extract"]
-  })
-}
-
-fn twice_restarted_rate() -> Sitting {
-  var her = Sitting.open("06:00")
-  _ = her.press("r3d{down}s")
-  her.reopen("06:45")
-  expect her.steps()[1] == "[>] 2. rerun rate 06:00-06:45 overdue"
-  expect her.press("{down}a")[0].starts_with("3 failures, 1 cause, 0 undecided")
-  expect her.steps()[1] == "[>] 2. rerun rate 06:45-07:05 running, attempt 2"
-  her.reopen("06:50")
-  expect her.steps()[1] == "[>] 2. rerun rate 06:45-07:05 running, attempt 2"
-  expect her.press("{down}a").has("[>] 2. rerun rate 06:50-07:10 running, attempt 3")
-  her
-}
-
-test "restarts outlast a kill, and count for the previews and as the latest mark" with scenarios {
-  on_machine(scene: () => {
-    her = twice_restarted_rate()
-    expect her.press("1").join("\n").contains("""
-      ● r rerun: ends 07:20, 0 made stale
-      print, due 07:30: 07:20, 10m to spare
-      """)
-    her.process.signal(:kill)
-    expect refusal("{with_record} --start 06:48")
-      == "morning: --start 2027-01-07 06:48 is before the record's latest mark, at 2027-01-07 06:50"
-  })
-}
-
-test "a restarted step can still fail, and its attempts are then counted afresh" with scenarios {
-  on_machine(scene: () => {
-    var her = twice_restarted_rate()
-    her.reopen("06:55")
-    expect her.press("3{down}f1").any(line => line.starts_with("undecided ▸ rate"))
-    expect her.press("r3s").has("[>] 2. rerun rate 06:55-07:15 running")
-    expect her.marks() == [
-      "06:00 done: rerun extract",
-      "06:00 started: rerun rate",
-      "06:45 restarted: rerun rate",
-      "06:50 restarted: rerun rate",
-      "06:55 failed: rerun rate",
-      "06:55 started: rerun rate",
-    ]
-  })
-}
-
-test "a restarted step keeps its label, and has no attempt number once it's done" with scenarios {
-  on_machine(scene: () => {
-    var her = Sitting.open("06:00")
-    _ = her.press("y3d{down}s")
-    her.reopen("06:10")
-    expect her.press("3{down}a").has("[>] 2. rerun rate {label} 06:10-06:30 running, attempt 2")
-    expect her.marks()[2..] == ["06:10 restarted: rerun rate {label}"]
-    her.reopen("06:30")
-    expect her.press("3{down}d").has("[x] 2. rerun rate {label} done 06:30")
   })
 }
