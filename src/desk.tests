@@ -20,6 +20,16 @@ pub fn Desk.new(take night: Night, columns: u16 = 300, rows: u16 = 120) -> Desk 
   Desk { app: app_at_six(night), session: ui.Session.new((columns, rows)) }
 }
 
+// The events are such as "01:00 pay ok", and the screen has 24 rows.
+pub fn desk_for(jobs: List<Text>, events: List<Text>, columns: u16 = 80) -> Desk {
+  night = parse_night(
+    "job,minutes,repeat,deadline,uses,produces\n{jobs.join("\n")}",
+    events.map(event => "2027-01-07 {event}").join("\n"),
+  )
+
+  Desk.new(night, columns, 24)
+}
+
 // The night of `letters_jobs`.
 pub fn letters() -> Desk { Desk.new(parse_night(letters_jobs(), letters_log), 100, 50) }
 

@@ -1,18 +1,7 @@
 // Results that the log leaves in doubt, as the operator meets them.
-import ./desk { Desk }
+import ./desk { Desk, desk_for }
 import ./keys { down, end, home }
-import ./samples { parse_night }
 import ./shown { label }
-
-// The events are such as "01:00 pay ok", and the screen has 24 rows.
-fn desk_for(jobs: List<Text>, events: List<Text>, columns: u16 = 80) -> Desk {
-  night = parse_night(
-    "job,minutes,repeat,deadline,uses,produces\n{jobs.join("\n")}",
-    events.map(event => "2027-01-07 {event}").join("\n"),
-  )
-
-  Desk.new(night, columns, 24)
-}
 
 // Returns the first line of each of the saved checklist's steps.
 fn steps(desk: Desk) -> List<Text> {
@@ -156,40 +145,4 @@ test "what a later job put into its own file, on an ok that's in doubt, stays la
 
   _ = desk.press("rw")
   expect steps(desk) == ["1. rerun extract  06:00-06:10", "2. rerun post {label}  06:10-06:30"]
-}
-
-test "a repeated line doesn't hide that a job ran early" {
-  log: List<Text> = [
-    "00:30 extract started",
-    "01:00 print started",
-    "01:00 extract ok",
-    "01:10 print ok",
-  ]
-  again: List<Text> = each([], log, [log[1]])
-  var desk = desk_for(["extract,30,safe,,,a", "print,10,unsafe,07:30,a,c"], log + again)
-  expect desk.press("")[0].starts_with("1 failure, 1 cause")
-  expect desk.press("")
-    .any(line => line.starts_with("undecided print {label} ran before its inputs were ready"))
-}
-
-// Returns the screen after these events of `pay`, which the log has once or twice.
-fn pay_after(events: [Str]) -> Text {
-  log = events.map(event => "{event[..5]} pay {event[6..]}")
-  var desk = desk_for(["pay,10,unsafe,07:00,,p"], each(log, log + log))
-  desk.press("").join("\n")
-}
-
-test "nor that it never ended" {
-  expect pay_after(["00:50 started", "01:00 ok", "01:00 started", "01:00 ok"])
-    .contains("undecided pay {label} started and never ended")
-}
-
-test "a repeated start isn't a new attempt" {
-  expect pay_after(["01:00 started", "01:00 ok", "01:00 started"]).contains("No job failed")
-}
-
-test "unless the job also failed at that time, since it may be a retry" {
-  retry: List<Str> = ["01:00 started", "01:00 failed", "01:00 started"]
-  expect pay_after(retry).contains("undecided pay started and never ended")
-  expect pay_after(retry + ["01:20 ok"]).contains("No job failed")
 }

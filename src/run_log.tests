@@ -1,3 +1,6 @@
+import ./desk { desk_for }
+import ./shown { label }
+
 const two_jobs = "job,minutes,repeat,deadline,uses,produces\na,1,safe,,,x\nb,1,safe,,x,"
 
 fn read_log(text: Str) -> RunLog {
@@ -100,6 +103,8 @@ test "a job is marked ok just if an ok follows a failure and its last start is b
   }
 }
 
+// The rest of these tests are about repeated lines.
+
 // There are few of each, so that lines often share a time. In October two of these come twice.
 const sample_times: List<Text> = ["00:50", "01:10", "01:40", "02:10"]
 const sample_dates: List<Text> = ["2027-01-07", "2027-10-31"]
@@ -157,4 +162,40 @@ test "a new attempt within a minute needs seconds, or a message of its own" {
     ("02:00+01:00 a started", Outcome.succeeded),
   )
   expect outcomes(["01:00 a started", "01:00 a ok", line])[0] == outcome
+}
+
+test "a repeated line doesn't hide that a job ran early" {
+  log: List<Text> = [
+    "00:30 extract started",
+    "01:00 print started",
+    "01:00 extract ok",
+    "01:10 print ok",
+  ]
+  again: List<Text> = each([], log, [log[1]])
+  var desk = desk_for(["extract,30,safe,,,a", "print,10,unsafe,07:30,a,c"], log + again)
+  expect desk.press("")[0].starts_with("1 failure, 1 cause")
+  expect desk.press("")
+    .any(line => line.starts_with("undecided print {label} ran before its inputs were ready"))
+}
+
+// Returns the screen after these events of `pay`, which the log has once or twice.
+fn pay_after(events: [Str]) -> Text {
+  log = events.map(event => "{event[..5]} pay {event[6..]}")
+  var desk = desk_for(["pay,10,unsafe,07:00,,p"], each(log, log + log))
+  desk.press("").join("\n")
+}
+
+test "nor that it never ended" {
+  expect pay_after(["00:50 started", "01:00 ok", "01:00 started", "01:00 ok"])
+    .contains("undecided pay {label} started and never ended")
+}
+
+test "a repeated start isn't a new attempt" {
+  expect pay_after(["01:00 started", "01:00 ok", "01:00 started"]).contains("No job failed")
+}
+
+test "unless the job also failed at that time, since it may be a retry" {
+  retry: List<Str> = ["01:00 started", "01:00 failed", "01:00 started"]
+  expect pay_after(retry).contains("undecided pay started and never ended")
+  expect pay_after(retry + ["01:20 ok"]).contains("No job failed")
 }
