@@ -54,6 +54,13 @@ pub fn steps_after(edit desk: Desk, keys: Str) -> List<Text> {
   desk.press(keys).filter(line => line.starts_with("["))
 }
 
+// Returns the keys for marks that the help line offers, such as "df".
+pub fn Desk.offered_marks(self) -> Text {
+  help = squeezed(@screen.lines()).last() else ""
+  offers: List<Str> = ["s started", "d done", "f failed", "a again"]
+  offers.filter(offer => help.contains(offer)).map(offer => Text(offer[..1])).join("")
+}
+
 pub fn Desk.has_quit(self) -> Bool { @session.has_quit() }
 
 pub fn Desk.wait_until(edit self, clock: Str) { @app.set_start(moment_at(clock)) }

@@ -19,6 +19,14 @@ test "a step is marked only when those before it are done, and then takes no mor
   expect desk.press("")[1..3] == ["1 done, 0 running", "print, due 07:30: 06:55, 35m to spare"]
 }
 
+test "a step that waits is offered s, d and f, and each says what it waits for" {
+  var desk = letters()
+  before = desk.press("r3{down}")
+  expect desk.offered_marks() == "sdf" and desk.press("a") == before
+  expect desk.press(each("s", "d", "f")).has("Not marked: it waits for extract.")
+  expect desk.app.night.morning.marks.is_empty()
+}
+
 // All three steps are done on yesterday's data, by 06:30.
 fn printed() -> Desk {
   var desk = letters()
@@ -106,9 +114,10 @@ test "a hold can be lifted after a change of mind has made the cause's rerun don
   expect steps_after(edit desk, "{down}r3")[3] == "[ ] 4. rerun d {label} 06:00-06:01 ready"
 }
 
-test "a restore can't be marked as started" {
+test "a restore is offered only d and f, and s says nothing" {
   var desk = letters()
-  _ = desk.press("y3s")
+  before = desk.press("y3")
+  expect desk.offered_marks() == "df" and desk.press("s") == before
   expect desk.app.night.morning.marks.is_empty()
 }
 

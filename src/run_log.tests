@@ -199,3 +199,20 @@ test "unless the job also failed at that time, since it may be a retry" {
   expect pay_after(retry).contains("undecided pay started and never ended")
   expect pay_after(retry + ["01:20 ok"]).contains("No job failed")
 }
+
+test "a second ok at the same time, with a message of its own, doesn't hide an early run" {
+  at = each("01:00", "01:01")
+  var desk = desk_for(
+    ["extract,30,safe,,,policies", "print,10,unsafe,07:30,policies,"],
+    ["01:00 print ok", "01:00 extract ok", "{at} print ok sent"],
+    columns: 120,
+  )
+
+  expect desk.press("").has(
+    if at == "01:00" {
+      "undecided print {label} ran before its inputs were ready: extract finished later"
+    } else {
+      "No job failed."
+    }
+  )
+}

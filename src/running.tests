@@ -31,6 +31,22 @@ test "while a step is running, nothing can be changed for it or before it" {
   expect desk.press(each("r", "y", "h")) == before
 }
 
+test "a cause that's running still has the previews of all three choices" {
+  var desk = letters()
+  _ = desk.press("r3s")
+  desk.wait_until("06:20")
+  expect desk.press("1").join("\n").contains("""
+    It can't be changed while extract is running.
+    If undecided causes are rerun, and unsafe jobs confirmed:
+    ● r rerun: ends 07:00, 0 made stale
+    print, due 07:30: 07:00, 30m to spare
+    ○ y yesterday's data: ends 06:50, 0 made stale, 3 on yesterday's data
+    print, due 07:30: 06:50, 40m to spare {label}
+    ○ h hold: 3 jobs wait
+    print, due 07:30: NOT SCHEDULED
+    """)
+}
+
 test "that includes the answer for a job whose kept result it reads, but not one after it" {
   var desk = Desk.new(night_of([
     "failed a,1,safe,07:00,,x",
@@ -114,5 +130,19 @@ test "the file that it reads isn't replaced until it ends" with scenarios {
       Wait until its files are no longer being read by print.
       """)
     expect her.press("{down}d").has("[ ] 1. restore rate {label} 06:30 ready")
+  })
+}
+
+test "a step that ran on a file which is to be replaced is to do again once it's done"
+    with scenarios {
+  on_machine(scene: () => {
+    her = printing_after_failure("safe")
+    screen = her.press("{down}{down}d")
+    expect screen.has("print, due 07:00: 07:10, LATE by 10m {label}")
+    expect screen.join("\n").contains("""
+      [ ] 2. rerun print {label} 06:30-07:10 waits for rate
+      After 1.
+      It SUCCEEDED at 06:30, but its inputs change: c.
+      """)
   })
 }

@@ -9,11 +9,6 @@ import ./shown { label }
 
 fn Desk.mark_count(self) -> Size { @app.night.morning.marks.size }
 
-fn offers_marks(screen: [Text]) -> Bool {
-  help = screen[screen.size - 1]
-  ["s started", "d done", "f failed", "a again"].any(offer => help.contains(offer))
-}
-
 // She has done `extract`, and `rate` has failed. `pay` is ready.
 fn failed_rate() -> Desk {
   var desk = Desk.new(night_of([
@@ -27,8 +22,8 @@ fn failed_rate() -> Desk {
 
 test "no step is selected while her job is off the list, and it is again when it returns" {
   var desk = failed_rate()
-  screen = desk.press("fdsa")
-  expect desk.mark_count() == 3 and desk.selection() == "" and not offers_marks(screen)
+  _ = desk.press("fdsa")
+  expect desk.mark_count() == 3 and desk.selection() == "" and desk.offered_marks() == ""
   after = desk.press("1y3d")
   expect desk.selection() == "[x] 2. restore rate {label} done 06:00"
   expect after.has("[ ] 3. rerun pay 06:00-06:10 ready")
@@ -80,7 +75,7 @@ test "the selection stays with her job, and only that job is marked" (
   for press in presses {
     (order, marks, can_undo) =
       (copy desk.app.plan.order, copy desk.app.night.morning.marks, desk.app.can_undo())
-    screen = desk.press(press.keys)
+    _ = desk.press(press.keys)
     if desk.app.night.morning.marks.get(marks.size) is some(mark) {
       expect mark.job == (hers else order[0])
       hers = mark.job
@@ -96,7 +91,7 @@ test "the selection stays with her job, and only that job is marked" (
     if now.get(place) is some(job) and (hers else job) == job {
       expect desk.selection().contains(" {desk.app.night.jobs[job].name} ")
     } else {
-      expect desk.selection() == "" and not offers_marks(screen)
+      expect desk.selection() == "" and desk.offered_marks() == ""
     }
   }
 }
