@@ -2,7 +2,7 @@ import ./decisions { Decisions }
 import ./morning { Mark }
 import ./samples { id_of, night_of, parse_night, six, six_o_clock }
 
-test "a whole checklist" {
+test "a checklist with each kind of entry reads exactly as it should" {
   night = night_of([
     "failed extract,50,safe,,db,policies",
     "failed rates,10,safe,,,rates",
@@ -78,7 +78,7 @@ test "a rerun doesn't take yesterday's data out of a file that's updated in plac
   expect text.contains("print, due 08:30: 06:15, 2h15m to spare [YESTERDAY'S DATA]")
 }
 
-test "nor does a later attempt in the night, however that ended" {
+test "no later attempt in the night takes yesterday's data out of a file that's updated in place" {
   ending = each("ok", "failed", "started")
   text = after_posting([
     "01:00 load failed",
@@ -113,7 +113,7 @@ test "a message can't send codes to a terminal" {
 }
 
 // An older record can have this, from when a repeated start was taken for a new attempt.
-test "a job that was restored though it isn't a cause has its success given too" {
+test "the checklist gives the success of a job that was restored though it isn't a cause" {
   var night = night_of(["ok pay,1,unsafe,,,paid"]), decided = Decisions.new()
   night.add_mark(Mark { job: 0, work: :restore, kind: :done, at: six, is_on_yesterday: true })
   if each(false, true) { decided.answer(0, :confirmed, []) }

@@ -41,7 +41,7 @@ test "she's told that an unsafe job succeeded before it failed" {
   expect not desk.saved.contains(label)
 }
 
-test "she can go on with that success, which is labeled" {
+test "she can keep an unsafe job's success from before its failure, which is labeled" {
   var desk = paid_once()
   _ = desk.press("r2kw")
   expect steps(desk) == ["1. rerun ledger {label}  06:00-06:20"]
@@ -49,7 +49,7 @@ test "she can go on with that success, which is labeled" {
   expect not desk.saved.contains("INCOMPLETE")
 }
 
-test "the checklist still gives that success after a restore" {
+test "the checklist still gives an unsafe job's success of last night after a restore" {
   var desk = paid_once()
   _ = desk.press("y3dw")
   expect not desk.saved.contains("succeeded")
@@ -65,21 +65,21 @@ type MessageSize = Int where 0 <= it <= 1000
 type UsableWidth = u16 where 50 <= it <= 140
 type JobCount = Int where 0 <= it <= 40
 
-test "no name, message or list of other jobs pushes that success out of sight" (
+test "no name, message or list of other jobs pushes an unsafe job's success out of sight" (
   name_size: NameSize,
   message_size: MessageSize,
   others: JobCount,
   columns: UsableWidth,
-  is_marked: Bool,
+  has_ok_by_hand: Bool,
 ) {
-  check_in_sight(name_size, message_size, others, columns, is_marked)
+  check_in_sight(name_size, message_size, others, columns, has_ok_by_hand)
 }
 
-test "nor do the longest of them, on the narrowest screen" {
+test "an unsafe job's success stays in sight beside the longest texts, on the narrowest screen" {
   check_in_sight(each(1, 120), each(0, 419, 1000), each(0, 40), 50, each(false, true))
 }
 
-test "nor does the count of this morning's steps" {
+test "the count of this morning's steps doesn't push an unsafe job's success out of sight" {
   check_in_sight(each(1, 120), each(0, 419, 1000), 40, 50, each(false, true), has_marks: true)
 }
 
@@ -88,14 +88,14 @@ fn check_in_sight(
   message_size: Size,
   others: Size,
   columns: u16,
-  is_marked: Bool,
+  has_ok_by_hand: Bool,
   has_marks: Bool = false,
 ) {
   pay = "pay{"_".repeat(name_size)}"
-  mark: List<Text> = if is_marked { ["00:50 {pay} started", "02:05 {pay} ok"] } else { [] }
+  by_hand: List<Text> = if has_ok_by_hand { ["00:50 {pay} started", "02:05 {pay} ok"] } else { [] }
   var desk = desk_for(
     ["{pay},10,unsafe,07:00,,"] + List.filled_by(others, at => "j{at},1,unsafe,08:00,,"),
-    ["01:00 {pay} ok", "02:00 {pay} failed {"oh ".repeat(message_size)}"] + mark,
+    ["01:00 {pay} ok", "02:00 {pay} failed {"oh ".repeat(message_size)}"] + by_hand,
     columns,
   )
 
@@ -105,7 +105,7 @@ fn check_in_sight(
   panel = desk.box("pay")
   _ = desk.press("c")
   for text in [panel, desk.box("Run pay")] {
-    expect text.contains("succeeded at 01:00.") and text.contains("ok at 02:05") == is_marked
+    expect text.contains("succeeded at 01:00.") and text.contains("ok at 02:05") == has_ok_by_hand
     expect text.contains("A rerun would do its work a second time.")
   }
 }
@@ -131,7 +131,7 @@ test "a job that was marked ok after it failed is a cause, and is labeled until 
   expect not desk.saved.contains(label)
 }
 
-test "that ok is trusted if the job was started again, or if none of its starts is logged" {
+test "an ok after a failure is trusted if the job was started again, or has no start in the log" {
   starts: List<Str> = each(["00:50 started", "01:01 started"], [])
   var desk = report_after(starts + ["01:00 failed", "01:05 ok"])
   expect desk.press("").has("No job failed.")

@@ -106,7 +106,7 @@ pub fn Model.new(samples: SampleNight) -> Model {
       feeders,
       outcome,
       succeeded_at: latest_success(samples, number).map(minute => shown_time(minute)),
-      marked_ok_at: latest_mark(samples, number).map(minute => shown_time(minute)),
+      marked_ok_at: latest_ok_by_hand(samples, number).map(minute => shown_time(minute)),
       has_updated: not updates.is_empty(),
       has_updated_early: updates.any(began => is_early(samples, began, feeders)),
       is_unsafe: sample.is_unsafe,
@@ -225,7 +225,7 @@ fn latest_success(samples: SampleNight, job: Int) -> Int? {
   if history.before == "started ok" { 2 * job + 1 } else { none }
 }
 
-fn latest_mark(samples: SampleNight, job: Int) -> Int? {
+fn latest_ok_by_hand(samples: SampleNight, job: Int) -> Int? {
   history = history_of(samples, job)
   if history.outcome is :marked_ok { return last_attempt(samples, job).1 }
   if history is :mark_failed { 2 * job + 1 } else { none }

@@ -60,7 +60,7 @@ test "the terminal is put back after SIGTERM" {
   expect Terminal.mode is :normal and Signals.exit_signal == :term
 }
 
-test "it says so if there's no terminal" {
+test "the program says so if there's no terminal" {
   run_as_written()
   Terminal.attached = false
   expect main() == 1 and Log.lines.any(line => line.contains("can't use the terminal"))
@@ -185,7 +185,7 @@ test "a start before the log's last event is refused" {
     == ["morning: --start 2027-01-07 06:00 is before the log's last event, at {last}"]
 }
 
-test "a start at the log's last event isn't" {
+test "a start at the log's last event is accepted" {
   run_as_written()
   set_up_night("2027-01-07 06:05", "06:05")
   expect main() == 0 and last_screen().contains("start 06:05")
@@ -243,7 +243,7 @@ test "the checklist can't overwrite the record, even by a link that led nowhere 
   expect Saved.decode(Fs.files.get("morning.rec") else []) is not none
 }
 
-test "a record is refused in another time zone, where its times would be wrong" {
+test "a record is refused in another time zone, if that moves the log's start" {
   run_as_written()
   Env.arguments += ["--record", "morning.rec"]
   Stdin.after(1s, "rqd")

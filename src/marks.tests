@@ -92,7 +92,7 @@ test "a cause whose rerun is done takes no more choices" {
   expect not desk.box("extract").contains("yesterday")
 }
 
-test "one whose restore is done can be rerun, and the preview names this morning's results" {
+test "a cause whose restore is done can be rerun, and the preview names this morning's results" {
   var desk = printed()
   screen = desk.press("1")
   expect screen.has("○ r rerun: ends 09:00, 2 made stale")
@@ -138,7 +138,7 @@ test "a step that fails becomes an undecided cause, and the steps beside it go o
   expect desk.press("r2").has("unconfirmed print {label}")
 }
 
-test "the failures after it fold under it, and no longer under the first cause" {
+test "the failures after a failed step fold under it, and no longer under the first cause" {
   var desk = letters()
   expect desk.press("r3d{down}f1\r")[4..7] == [
     "undecided ▾ rate (+1) Its rerun was marked failed at 06:00.",
@@ -172,14 +172,14 @@ test "an unsafe job that fails after this morning's success is in doubt, and can
   expect desk.entry("print").starts_with("- print {label}: unsafe to repeat, so this morning's")
 }
 
-test "this morning's success is still on the checklist after a restore" {
+test "an unsafe job's success of this morning is still on the checklist after a restore" {
   var desk = printed()
   _ = desk.press("1r2cY3{up}{up}d{down}d{down}f1y3d1r{each("", "2cY", "2cY3f", "2cY3f1y")}w")
   expect desk.saved.contains("done: restore print")
   expect desk.entry("print").contains("It already succeeded at 06:30.")
 }
 
-test "if that result is kept, what was built on it is done as before" {
+test "if an unsafe job fails and its result is kept, what was built on that is done as before" {
   var desk = Desk.new(night_of([
     "failed load,5,safe,,,x",
     "skipped pay,5,unsafe,,x,y",

@@ -37,7 +37,7 @@ test "resuming keeps the choices and the marks, and withdraws an unused confirma
   expect app.unsafe_jobs == [2] and app.can_undo()
 }
 
-test "a result that she kept stays kept, unless it's after such a confirmation" {
+test "on resuming, a kept result stays kept unless it's after an unused confirmation" {
   night = night_of([
     "failed load,5,safe,,,x",
     "ok pay,5,unsafe,,x,y",

@@ -19,7 +19,10 @@ fn Day.list(self) -> List<Move> {
   moves
 }
 
-test "the checklist stays true as she carries it out" (samples: SampleNight, day: Day) {
+test "the checklist agrees with a model of the files after each move of a generated morning" (
+  samples: SampleNight,
+  day: Day,
+) {
   var her = Worker.new(samples)
   for move in day.list() {
     (order, marks) = (copy her.app.plan.order, her.events.size)

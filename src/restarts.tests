@@ -53,7 +53,7 @@ test "an unsafe job isn't restarted, since its confirmation was good for one run
   expect desk.press("{down}f1r2cY3s").has("[>] 3. rerun print 06:05-06:15 running")
 }
 
-test "nor is a step restarted on the output of a job that has since been stopped" {
+test "a step isn't restarted on the output of a job that has since been stopped" {
   var desk = Desk.new(night_of([
     "failed a,1,safe,07:00,,x",
     "ok pay,1,unsafe,,x,y",
@@ -70,7 +70,7 @@ test "nor is a step restarted on the output of a job that has since been stopped
   expect desk.selection().ends_with("running") and desk.app.record() == record
 }
 
-test "nor does a new attempt begin on a file that's to be replaced" with scenarios {
+test "a step isn't restarted on a file that's to be replaced" with scenarios {
   on_machine(scene: () => {
     screen = printing_after_failure("safe").press("{down}{down}a")
     expect screen.has("Not restarted: a new attempt has to wait for rate. Mark it failed first.")
@@ -85,7 +85,7 @@ fn started_extract() -> Sitting {
   her
 }
 
-test "a restart times the step anew and keeps her answers, even from such a record" with scenarios {
+test "a restart times the step anew and keeps her answers, in an old record too" with scenarios {
   is_first_format = each(false, true)
   on_machine(scene: () => {
     her = if is_first_format { open_first_format_record("06:20") } else { started_extract() }

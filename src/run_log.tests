@@ -141,7 +141,9 @@ test "apart from retries, repeating lines further down changes no answer" (
   }
 }
 
-test "every other line counts, as it would with a message of its own" (lines: [SampleLine; 12]) {
+test "a line that isn't a repeat counts as it would with a message of its own" (
+  lines: [SampleLine; 12],
+) {
   date = each(sample_dates)
   var distinct = List<Text>()
   for at, line in lines {
@@ -185,7 +187,7 @@ fn pay_after(events: [Str]) -> Text {
   desk.press("").join("\n")
 }
 
-test "nor that it never ended" {
+test "a repeated ok doesn't hide that a job's next attempt never ended" {
   expect pay_after(["00:50 started", "01:00 ok", "01:00 started", "01:00 ok"])
     .contains("undecided pay {label} started and never ended")
 }
@@ -194,7 +196,7 @@ test "a repeated start isn't a new attempt" {
   expect pay_after(["01:00 started", "01:00 ok", "01:00 started"]).contains("No job failed")
 }
 
-test "unless the job also failed at that time, since it may be a retry" {
+test "a repeated start is a new attempt if the job also failed at that time" {
   retry: List<Str> = ["01:00 started", "01:00 failed", "01:00 started"]
   expect pay_after(retry).contains("undecided pay started and never ended")
   expect pay_after(retry + ["01:20 ok"]).contains("No job failed")

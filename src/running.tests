@@ -47,7 +47,7 @@ test "a cause that's running still has the previews of all three choices" {
     """)
 }
 
-test "that includes the answer for a job whose kept result it reads, but not one after it" {
+test "a running step locks the answer for a kept result that it reads, but not one after it" {
   var desk = Desk.new(night_of([
     "failed a,1,safe,07:00,,x",
     "ok pay,1,unsafe,,x,y",
@@ -119,7 +119,7 @@ test "a step goes on running, with its times and label, when an earlier one fail
   })
 }
 
-test "the file that it reads isn't replaced until it ends" with scenarios {
+test "a file that a running step reads isn't replaced until that step ends" with scenarios {
   repeat = each("unsafe", "safe")
   on_machine(scene: () => {
     her = printing_after_failure(repeat)

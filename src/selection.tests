@@ -30,7 +30,7 @@ test "no step is selected while her job is off the list, and it is again when it
   expect after.has("pay, due 07:00: 06:10, 50m to spare")
 }
 
-test "an arrow then selects the last step, if none is in that job's place" {
+test "if her job has left the list and no step is in its place, an arrow selects the last" {
   var desk = failed_rate()
   _ = desk.press("{each(down, up)}s")
   expect desk.selection() == "[>] 2. rerun pay 06:00-06:10 running"

@@ -37,7 +37,7 @@ test "a time of day is the next one, even across midnight and a change of the cl
   expect next_time(london, evening, time.time_of_day(evening + 9h)) == evening + 8h
 }
 
-test "it may be in the second of the two hours that share their times in October" {
+test "a time of day may be in the second of the two hours that share their times in October" {
   london = zone.parse_posix("GMT0BST,M3.5.0/1,M10.5.0") else panic("that's a zone")
   second_hour = time.parse("2027-10-31T01:10:00Z") else panic("that's a time")
   expect next_time(london, second_hour, time.time_of_day(second_hour + 20m)) == second_hour + 20m

@@ -108,7 +108,8 @@ test "she can print on yesterday's data, and rerun the cause afterward" with sce
   })
 }
 
-test "or keep what she printed, which is labeled and stale" with scenarios {
+test "if she reruns the cause after printing, she can keep that result, labeled and stale"
+    with scenarios {
   on_machine(scene: () => {
     her = changed_mind()
     expect her.press("2k3")
@@ -121,7 +122,7 @@ test "or keep what she printed, which is labeled and stale" with scenarios {
   })
 }
 
-test "if she goes back to her earlier choice, it's all done as before" with scenarios {
+test "if she goes back to her earlier choice, the steps are done as before" with scenarios {
   on_machine(scene: () => {
     her = changed_mind()
     expect her.press("y2").has("No unsafe job is ready to be run again.")
@@ -151,7 +152,8 @@ fn overdue_print() -> Sitting {
   her
 }
 
-test "u goes back to her last answer, and doesn't bring that back" with scenarios {
+test "u takes back the marks since her last confirmation, but doesn't bring it back"
+    with scenarios {
   on_machine(scene: () => {
     her = overdue_print()
     expect her.press("d").has("print, due 07:30: done 07:35, LATE by 5m")
