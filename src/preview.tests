@@ -1,5 +1,6 @@
 import ./generated { Model, SampleNight, number_of, numbers_of }
-import ./operator { Moves, Operator }
+import ./decision_moves { DecisionMoves, make }
+import ./operator { Operator }
 import ./plan { Step }
 import ./samples { example_night, id_of, names_of, night_of, six, six_o_clock }
 
@@ -108,11 +109,11 @@ test "supposing that a cause is rerun doesn't undo an answer that she gave" {
   expect Preview.new(night, decided, id_of(night, "c"), :yesterday, six).minutes == 0
 }
 
-test "each preview comes true if she goes ahead" (samples: SampleNight, moves: Moves) {
+test "each preview comes true if she goes ahead" (samples: SampleNight, moves: DecisionMoves) {
   var her = Operator.new(samples)
   check_previews(her)
   for move in moves.list() {
-    her.make(move)
+    make(edit her, move)
     check_previews(her)
   }
 }
@@ -157,7 +158,7 @@ fn check_previews(her: Operator) {
 }
 
 fn plan_after(take her: Operator, choice: Choice) -> Plan {
-  her.go_ahead(choice)
+  her.go_ahead(her.cause_at(her.app.selected_row), choice)
   her.app.plan.value
 }
 

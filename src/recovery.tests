@@ -1,5 +1,5 @@
 // Tries the rules from end to end on generated mornings. After each of her moves, the checklist's
-// text has to say what worker.tests and disk.tests make of them.
+// text has to say what operator.tests and disk.tests make of them.
 import ./checklist
 import ./decisions { Choice }
 import ./disk { Disk, Event }
@@ -9,24 +9,17 @@ import ./morning { Work }
 import ./outlook { Timeline }
 import ./samples { id_of, six_o_clock }
 import ./shown { entry_in, label }
-import ./worker { Move, State, Worker }
-
-data Day { first_choices: [Bool; 7], first_steps: u8, moves: [Move; 24] }
-
-fn Day.list(self) -> List<Move> {
-  var moves: List<Move> = [:decide_all(@first_choices), :finish(@first_steps)]
-  moves.extend(@moves)
-  moves
-}
+import ./morning_moves { MorningMoves, Move, make }
+import ./operator { Operator, State }
 
 test "the checklist agrees with a model of the files after each move of a generated morning" (
   samples: SampleNight,
-  day: Day,
+  moves: MorningMoves,
 ) {
-  var her = Worker.new(samples)
-  for move in day.list() {
+  var her = Operator.new(samples)
+  for move in moves.list() {
     (order, marks) = (copy her.app.plan.order, her.events.size)
-    her.make(move)
+    make(edit her, move)
     check_checklist(her)
     check_questions(her)
     check_successes(her)
@@ -36,14 +29,18 @@ test "the checklist agrees with a model of the files after each move of a genera
 }
 
 // Her other moves seldom leave a step running, so here she starts one after each of them.
-test "a restart changes no label and no decision" (samples: SampleNight, day: Day, pick: u8) {
-  var her = Worker.new(samples)
-  for move in day.list() {
-    her.make(move)
-    her.make(:mark_ready(pick, :started))
-    her.make(:wait)
+test "a restart changes no label and no decision" (
+  samples: SampleNight,
+  moves: MorningMoves,
+  pick: u8,
+) {
+  var her = Operator.new(samples)
+  for move in moves.list() {
+    make(edit her, move)
+    make(edit her, :mark_ready(pick, :started))
+    make(edit her, :wait)
     before = copy her.app
-    her.make(:mark_ready(pick, :restarted))
+    make(edit her, :mark_ready(pick, :restarted))
     check_checklist(her)
     expect her.app.plan.steps.map(step => step.is_on_yesterday)
       == before.plan.steps.map(step => step.is_on_yesterday)
@@ -59,7 +56,7 @@ test "a step goes on running when a file before it is to be replaced" (
   done_first: [Bool; 7],
   moves: [Move; 12],
 ) {
-  var her = Worker.new(with_chain(samples))
+  var her = Operator.new(with_chain(samples))
   her.choose(0, :yesterday)
   her.choose(2, :rerun)
   her.answer(1, :keep)
@@ -71,7 +68,7 @@ test "a step goes on running when a file before it is to be replaced" (
   her.choose(0, :rerun)
   her.choose(1, :rerun)
   her.answer(1, :keep)
-  her.make(:decide_all([true; 7]))
+  make(edit her, :decide_all([true; 7]))
   for job in 3..7 {
     if her.states()[job].is_step() {
       her.mark(job, if done_first[job] { :done } else { :started })
@@ -81,12 +78,12 @@ test "a step goes on running when a file before it is to be replaced" (
   her.mark(0, :failed)
   check_checklist(her)
   for move in moves {
-    her.make(move)
+    make(edit her, move)
     check_checklist(her)
   }
 }
 
-fn Worker.timeline(self) -> Timeline { Timeline { ..six_o_clock(), start: @app.start } }
+fn Operator.timeline(self) -> Timeline { Timeline { ..six_o_clock(), start: @app.start } }
 
 fn clock(minute: Int) -> Text {
   "{(6 + minute / 60).zero_pad(2)}:{(minute % 60).zero_pad(2)}"
@@ -96,7 +93,7 @@ fn name(job: Int, is_labeled: Bool) -> Text {
   if is_labeled { "j{job} {label}" } else { "j{job}" }
 }
 
-fn check_checklist(her: Worker) {
+fn check_checklist(her: Operator) {
   lines = checklist.lines(her.app.night, her.app.plan, her.timeline())
   states = her.states()
   (disk, ends) = follow(her, states, lines.filter(line => line.starts_with("[")))
@@ -124,7 +121,7 @@ fn check_checklist(her: Worker) {
 
 // Checks each step's line, and does those that are left. Returns the files then, and when each of
 // those steps ends.
-fn follow(her: Worker, states: [State], headings: [Text]) -> (Disk, Map<Int, Int>) {
+fn follow(her: Operator, states: [State], headings: [Text]) -> (Disk, Map<Int, Int>) {
   var disk = her.disk(), ends = Map<Int, Int>(), seen = Set<Int>()
   for at, heading in headings {
     job = number_of(heading.cut_text(" j").1.map(rest => "j{rest[..1]}") else panic("it has a job"))
@@ -174,7 +171,7 @@ fn follow(her: Worker, states: [State], headings: [Text]) -> (Disk, Map<Int, Int
   (disk, ends)
 }
 
-fn Worker.end_of_run(self, job: Int) -> Int {
+fn Operator.end_of_run(self, job: Int) -> Int {
   since = @disk().files[job].running_since else panic("it's running")
   max(since + @model.jobs[job].minutes, @minute)
 }
@@ -202,7 +199,7 @@ fn span(minutes: Int) -> Text {
   if minutes < 60 { "{minutes}m" } else { "{minutes / 60}h{(minutes % 60).zero_pad(2)}m" }
 }
 
-fn marks(her: Worker) -> List<Text> {
+fn marks(her: Operator) -> List<Text> {
   var disk = Disk.after(her.model, []), lines = List<Text>()
   for event in her.events {
     job = name(event.job, disk.would_label(event.job, event.work))
@@ -213,7 +210,7 @@ fn marks(her: Worker) -> List<Text> {
   lines
 }
 
-fn check_questions(her: Worker) {
+fn check_questions(her: Operator) {
   (night, disk) = (her.app.night, her.disk())
   expect numbers_of(night, her.app.causes.map(cause => cause.job)) == her.causes()
   expect numbers_of(night, her.app.unsafe_jobs) == her.asked()
@@ -225,7 +222,7 @@ fn check_questions(her: Worker) {
 }
 
 // Returns what she has to be told of an unsafe job, which is nothing if it has no success.
-fn Worker.latest_success(self, job: Int) -> Text {
+fn Operator.latest_success(self, job: Int) -> Text {
   match @disk().files[job].rerun_at {
     some(at) => "It already succeeded at {clock(at)}."
     none => @model.jobs[job].warnings().join(" ")
@@ -234,7 +231,7 @@ fn Worker.latest_success(self, job: Int) -> Text {
 
 // However an unsafe job's result was lost or put in doubt, its entry gives its latest success
 // unless its step is done.
-fn check_successes(her: Worker) {
+fn check_successes(her: Operator) {
   text = checklist.lines(her.app.night, her.app.plan, her.timeline()).join("\n")
   for job, files in her.disk().files {
     if not her.model.jobs[job].is_unsafe or (files.has_result and not files.is_in_doubt) {
@@ -249,10 +246,13 @@ fn check_successes(her: Worker) {
   }
 }
 
-test "each preview comes true, however far she has got" (samples: SampleNight, day: Day) {
-  var her = Worker.new(samples)
-  for at, move in day.list() {
-    her.make(move)
+test "each preview comes true, however far she has got" (
+  samples: SampleNight,
+  moves: MorningMoves,
+) {
+  var her = Operator.new(samples)
+  for at, move in moves.list() {
+    make(edit her, move)
     causes = her.causes()
     if at % 4 != 1 or causes.is_empty() { continue }
 
@@ -264,12 +264,12 @@ test "each preview comes true, however far she has got" (samples: SampleNight, d
   }
 }
 
-fn is_held_up(her: Worker) -> Bool {
+fn is_held_up(her: Operator) -> Bool {
   states = her.states()
   her.model.numbers().any(job => her.is_locked(job) and states[job] is :stopped | :unconfirmed)
 }
 
-fn check_preview(her: Worker, cause: Int, position: Size, choice: Choice) {
+fn check_preview(her: Operator, cause: Int, position: Size, choice: Choice) {
   (preview, night) = (her.app.previews[position], her.app.night)
   var ahead = copy her, held = copy her
   ahead.go_ahead(cause, choice)

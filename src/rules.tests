@@ -2,15 +2,19 @@
 // to the text of the checklist. What's expected is worked out from the generated night alone.
 import ./checklist
 import ./generated { Model, SampleNight, number_of, numbers_of }
-import ./operator { Moves, Operator }
+import ./decision_moves { DecisionMoves, make }
+import ./operator { Operator }
 import ./samples { six_o_clock }
 import ./shown { label }
 
-test "someone who follows the checklist gets what it says" (samples: SampleNight, moves: Moves) {
+test "someone who follows the checklist gets what it says" (
+  samples: SampleNight,
+  moves: DecisionMoves,
+) {
   var her = Operator.new(samples)
   check_checklist(her)
   for move in moves.list() {
-    her.make(move)
+    make(edit her, move)
     check_checklist(her)
   }
 }
