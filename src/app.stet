@@ -1,5 +1,6 @@
 // The state of the interface, and what the operator can do to it. This module knows nothing about
 // the screen.
+import ./marking { Refusal }
 import ./answer_rules {
   answers_mark, confirms_only, feeds_running, spares_others, spares_running, withdraws_answers,
 }
@@ -8,10 +9,10 @@ import ./jobs { JobId }
 import ./morning { Mark, MarkKind }
 import ./night { Cause, Night }
 import ./plan { Plan }
-import ./plan_rules { adds_mark, is_being_read, is_markable, runs_until_marked }
+import ./plan_rules { adds_mark, is_being_read, is_markable, is_sound }
 import ./preview { Preview }
 import ./record { Record }
-import ./restart_rules { Planned, restarts_keep_labels, stands_alike }
+import ./restart_rules { Planned, has_same_progress, restart_changes_only_times, stands_alike }
 
 // A line of the queue, which is a cause itself or a failure that's shown under it.
 pub data QueueRow { cause: Cause, job: JobId }
@@ -19,12 +20,11 @@ pub data QueueRow { cause: Cause, job: JobId }
 pub type Page = causes | unsafe | checklist
 pub type Dialog = confirm(JobId) | quit
 
-// How the last attempt to save the checklist went, or why a step wasn't marked.
-pub type Notice =
-  | saved(file: Text)
-  | not_saved(reason: Text)
-  | waits_for(List<JobId>)
-  | not_restarted(RestartRefusal)
+// How an attempt to save the checklist went.
+pub type ChecklistSave = saved(file: Text) | not_saved(reason: Text)
+
+// What the line above the help says, until it's no longer true.
+pub type Notice = save(ChecklistSave) | refusal(Refusal)
 
 // How the record stands. One that's due is saved before the screen is drawn again.
 pub type Recording = off | saved | due | failed(reason: Text)
@@ -36,16 +36,6 @@ pub fn Lock.describe(self, night: Night) -> Text {
   match self {
     :rerun_done => "Its rerun is done, so it takes no more choices."
     :running(job) => "It can't be changed while {night.jobs[job].name} is running."
-  }
-}
-
-// Why a running step can't be restarted.
-pub type RestartRefusal = unsafe | waits_for(JobId)
-
-pub fn RestartRefusal.describe(self, night: Night) -> Text {
-  match self {
-    :unsafe => "it's unsafe to repeat. Mark it failed, choose a rerun and confirm it."
-    :waits_for(job) => "a new attempt has to wait for {night.jobs[job].name}. Mark it failed first."
   }
 }
 
@@ -78,10 +68,7 @@ pub type App {
 }
   // The plan is never out of date, so it keeps its rules for the decisions as they are now.
   claim @plan == Plan.new(@night, @decisions, @start)
-  claim Planned { night: @night.value, decisions: @decisions, steps: @plan.steps }.is_sound()
-
-  // Whatever she does about other jobs, a step that she has started counts as running.
-  claim every id, step in @plan.steps { runs_until_marked(@night, step, id) }
+  claim is_sound(@night, @decisions, @plan.steps)
 
   // A changed choice or answer withdraws every answer after it. `mark` has a claim of its own,
   // since using a confirmation isn't a change.
@@ -274,16 +261,8 @@ pub fn App.move_selection(edit self, steps: Int) -> Bool {
   @followed_place = wanted.clamp(0, @plan.order.size - 1)
   @followed_job = @plan.order[@followed_place]
   if @followed_job == previous { return false }
-  if @notice is some(:waits_for(_) | :not_restarted(_)) { @notice = none }
+  if @notice is some(:refusal(_)) { @notice = none }
   true
-}
-
-// A restart is a new run. An unsafe job has used up its confirmation, and no run may begin on the
-// output of a job that has been stopped since the step was started, or whose files are now to be
-// replaced.
-pub fn App.restart_refusal(self, job: JobId) -> RestartRefusal? {
-  if @night.jobs[job].is_unsafe { return :unsafe }
-  :waits_for(try (@plan.steps[job].stopped_by else @plan.pending_feeders(@night, job).first()))
 }
 
 // Marks the selected step, if it's ready.
@@ -299,6 +278,8 @@ pub fn App.mark(edit self, kind: MarkKind) {
   // A restart changes no label, and nothing that's to be done.
   claim if kind is :restarted {
     every id, step in @plan.steps { stands_alike((old @plan).steps[id], step) }
+  } by {
+    restart_changes_only_times((old self).planned(), @planned())
   }
 
   // No run of an unsafe job begins without a confirmation of its own, and no run at all on the
@@ -318,19 +299,23 @@ pub fn App.mark(edit self, kind: MarkKind) {
   }
 
   job = @selected_job() else return
+  match marking.response(@night, @plan, job, kind) {
+    :accepted => @add_mark(job, kind)
+    :refused(refusal) => @notice = :refusal(refusal)
+    :ignored => {}
+  }
+}
+
+fn App.add_mark(edit self, job: JobId, kind: MarkKind) {
+  proved require job < @night.jobs.size and @plan.steps.size == @night.jobs.size
+  proved require @plan.steps[job].action is :rerun | :running | :restore
+  claim adds_mark(old @night, @night, job, (old @plan).steps[job], kind, old @start)
+  claim answers_mark(old @night, job, kind, old @decisions, @decisions)
+  claim if kind is :restarted and (old @night).is_running(job) {
+    has_same_progress(old @night, @night)
+  }
+
   step = @plan.steps[job]
-  if not step.action.takes(kind) { return }
-  awaited = @plan.awaited(@night, job)
-  if not awaited.is_empty() {
-    @notice = :waits_for(awaited)
-    return
-  }
-
-  if kind is :restarted and @restart_refusal(job) is some(refusal) {
-    @notice = :not_restarted(refusal)
-    return
-  }
-
   work = step.action.work else panic("only a step takes a mark")
   var night = copy @night.value, decisions = copy @decisions
   if kind is :failed {
@@ -339,27 +324,15 @@ pub fn App.mark(edit self, kind: MarkKind) {
     decisions.use_up(job)
   }
 
-  prove answers_mark(@night, job, kind, @decisions, decisions)
   night.add_mark(Mark { job, work, kind, at: @start, is_on_yesterday: step.is_on_yesterday })
-
-  // Without this step, the first claim needs a long search.
-  prove adds_mark(@night, night, job, step, kind, @start)
   @followed_job = job
-  spec was = Planned { night: @night.value, decisions: @decisions, steps: @plan.steps }
   @replan(Frozen.of(night), decisions)
-  spec now = Planned { night: @night.value, decisions: @decisions, steps: @plan.steps }
-  prove was.steps.size == now.steps.size
-  prove was.is_sound() and now.is_sound()
-  prove if kind is :restarted { was.night.progress(job).running_since is not none }
-  prove if kind is :restarted { restart_rules.has_same_progress(was.night, now.night) }
-  prove every id in 0..now.steps.size {
-    if kind is :restarted { stands_alike(was.steps[id], now.steps[id]) }
-  } by {
-    restarts_keep_labels(was, now, id)
-  }
-
   if kind is :failed { @list_causes(job) }
   @update_previews()
+}
+
+spec fn App.planned(self) -> Planned {
+  Planned { night: @night.value, decisions: @decisions, steps: @plan.steps }
 }
 
 pub fn App.can_undo(self) -> Bool { @night.morning.marks.size > @settled_marks }
@@ -391,10 +364,10 @@ pub fn App.undo(edit self) {
 pub fn App.ask_to_quit(edit self) { @dialog = :quit }
 
 // A record that couldn't be saved is then tried again.
-pub fn App.note_checklist_save(edit self, take notice: Notice) {
-  if notice is :saved(_) { @has_unsaved_changes = false }
+pub fn App.note_checklist_save(edit self, take save: ChecklistSave) {
+  if save is :saved(_) { @has_unsaved_changes = false }
   if @recording is :failed(_) { @recording = :due }
-  @notice = notice
+  @notice = :save(save)
 }
 
 fn App.decide(edit self, take decisions: Decisions) {

@@ -1,6 +1,8 @@
 // The checklist's page, on which she selects a step and marks it.
 import extra/term_ui as ui
 import extra/tui { Run, Style }
+import ./marking { Refusal }
+import ./night { Night }
 import ./app { App }
 import ./checklist { Line }
 import ./jobs { JobId }
@@ -80,12 +82,25 @@ pub fn Selection.is_in_sight(self) -> Bool {
   first <= @at < end and (@at + @rows.size <= end or @at == first)
 }
 
-// A key with no help is left off the help line.
+// A key with no help is left off the help line. One that only has to wait its turn is offered.
 fn help_for(app: App, job: JobId, kind: MarkKind) -> Text {
-  if not app.plan.steps[job].action.takes(kind) { return "" }
-  if kind is not :restarted { return kind.name }
-  if app.restart_refusal(job) is none { "again" } else { "" }
+  match marking.response(app.night, app.plan, job, kind) {
+    :accepted | :refused(:waits_for(_)) => if kind is :restarted { "again" } else { kind.name }
+    :refused(_) | :ignored => ""
+  }
 }
+
+pub fn show_refusal(night: Night, refusal: Refusal) {
+  match refusal {
+    :waits_for(jobs) => ui.label("Not marked: it waits for {night.names(jobs)}.", styles.alarm)
+    :restart_is_unsafe =>
+      not_restarted("it's unsafe to repeat. Mark it failed, choose a rerun and confirm it.")
+    :restart_waits_for(job) =>
+      not_restarted("a new attempt has to wait for {night.jobs[job].name}. Mark it failed first.")
+  }
+}
+
+fn not_restarted(reason: Str) { ui.text("Not restarted: {reason}", styles.alarm) }
 
 fn show_list(app: App, lines: [Line], selection: Selection?) {
   extra = (selection?.rows.size else 1) - 1
@@ -109,9 +124,12 @@ fn style_of(line: Line) -> Style {
 }
 
 fn readiness(app: App, job: JobId) -> Text {
-  if app.plan.steps[job].action is not :rerun | :restore { return "" }
-  awaited = app.plan.awaited(app.night, job)
-  if awaited.is_empty() { "  ready" } else { "  waits for {app.night.names(awaited)}" }
+  if app.plan.steps[job].action is :running { return "" }
+  match marking.response(app.night, app.plan, job, :done) {
+    :accepted => "  ready"
+    :refused(:waits_for(jobs)) => "  waits for {app.night.names(jobs)}"
+    :refused(_) | :ignored => ""
+  }
 }
 
 fn line_of(lines: [Line], job: JobId) -> Size {

@@ -10,7 +10,7 @@ import terminal
 import time { TimeOfDay }
 import zone { Zone }
 import extra/term_ui as ui
-import ./app { App, Notice }
+import ./app { App, ChecklistSave }
 import ./jobs { BadInput, Catalog }
 import ./morning { Mark }
 import ./night { Night }
@@ -42,7 +42,7 @@ type Failure { message: Text }
 // How long the program has to finish after a signal such as SIGTERM.
 const time_to_stop = 5s
 
-fn save(out: Path, checklist: Str, record: RecordFile?) -> Notice {
+fn save(out: Path, checklist: Str, record: RecordFile?) -> ChecklistSave {
   {
     // One may be a link to the other, which didn't show while neither was there.
     if record is some(file) and io.is_same_file(out, file.path) {

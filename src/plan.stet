@@ -1,7 +1,7 @@
 // What the operator's decisions mean for every job.
 import ./decisions { Decisions }
 import ./jobs { JobId }
-import ./morning { MarkKind, Work }
+import ./morning { Work }
 import ./night { Night }
 import ./plan_rules {
   is_being_read, is_timed_from_mark, keeps_rules, needs_choice, passes_labels_on,
@@ -27,14 +27,6 @@ pub table Action | work: Work? | rewrites: Bool | blocks: Bool {
   unconfirmed    | none        | false          | true
   // A job before it is stopped.
   blocked        | none        | false          | true
-}
-
-// Returns whether its step can be given this mark, once those that it comes after are done.
-pub table Action.takes(self, kind: MarkKind) -> Bool {
-  :rerun                         | :started         => true
-  :running                       | :restarted       => true
-  :rerun or :running or :restore | :done or :failed => true
-  _                              | _                => false
 }
 
 pub data Step {
@@ -132,27 +124,6 @@ pub fn Plan.new(
 
 // Returns the minutes until all of the reruns have finished.
 pub fn Plan.minutes(self) -> Int { @steps.map(step => step.finish).max() else 0 }
-
-// Returns the steps that have to be done before this one can be.
-pub fn Plan.awaited(self, night: Night, id: JobId) -> List<JobId> {
-  require @steps.size == night.jobs.size and id < @steps.size
-
-  // No step is ready if it would replace a file that a running one reads.
-  claim if @steps[id].action is :rerun | :restore and is_being_read(night, @steps, id) {
-    not result.is_empty()
-  }
-
-  match @steps[id].action {
-    :rerun => @pending_feeders(night, id) + @readers(night, id)
-    :restore => @readers(night, id)
-    else => []
-  }
-}
-
-// Returns the jobs that feed this one, and whose files are still to be replaced.
-pub fn Plan.pending_feeders(self, night: Night, id: JobId) -> List<JobId> {
-  night.jobs[id].feeders.filter(feeder => @steps[feeder].action.rewrites)
-}
 
 // Returns the running steps that read this job's files.
 pub fn Plan.readers(self, night: Night, id: JobId) -> List<JobId> {

@@ -303,6 +303,14 @@ pub spec fn keeps_rules(night: Night, decisions: Decisions, steps: [Step], id: J
     and is_marked_stale(night, steps, id)
 }
 
+// Each job's step keeps its rules. And whatever she does about other jobs, a step that she has
+// started counts as running.
+pub spec fn is_sound(night: Night, decisions: Decisions, steps: [Step]) -> Bool {
+  steps.size == night.jobs.size and every id in 0..steps.size {
+    keeps_rules(night, decisions, steps, id) and runs_until_marked(night, steps[id], id)
+  }
+}
+
 // A step can be marked once all that it comes after are done, and its files aren't being read. Only
 // a rerun can be started, and a step that's done takes no more marks. Only a running step can be
 // restarted, if it's safe to repeat, nothing stops it and its inputs stand.

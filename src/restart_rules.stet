@@ -4,7 +4,7 @@ import ./jobs { JobId }
 import ./morning { Progress }
 import ./night { Night }
 import ./plan { Step }
-import ./plan_rules { keeps_rules, runs_until_marked }
+import ./plan_rules { is_sound, keeps_rules }
 
 // A plan's steps, and what they were worked out from.
 pub data Planned { night: Night, decisions: Decisions, steps: List<Step> }
@@ -15,12 +15,6 @@ pub spec fn stands_alike(was: Step, now: Step) -> Bool {
     and (now.stopped_by is none) == (was.stopped_by is none)
     and now.was_on_yesterday == was.was_on_yesterday
     and now.is_on_yesterday == was.is_on_yesterday
-}
-
-pub spec fn Planned.is_sound(self) -> Bool {
-  @steps.size == @night.jobs.size and every id in 0..@steps.size {
-    keeps_rules(@night, @decisions, @steps, id) and runs_until_marked(@night, @steps[id], id)
-  }
 }
 
 // The same steps are running, though perhaps from other times, and the same have ended.
@@ -41,18 +35,34 @@ spec fn has_same_decisions(was: Planned, now: Planned) -> Bool {
   }
 }
 
+// Both plans keep their rules, and they were made from the same facts, apart from when the running
+// steps began.
+spec fn differs_by_restarts(was: Planned, now: Planned) -> Bool {
+  is_sound(was.night, was.decisions, was.steps)
+    and is_sound(now.night, now.decisions, now.steps)
+    and identical(now.night.jobs, was.night.jobs)
+    and identical(now.night.runs, was.night.runs)
+    and has_same_progress(was.night, now.night)
+    and has_same_decisions(was, now)
+}
+
 // The plan's rules ask whether a step is running, but never since when.
-pub proof fn restarts_keep_labels(was: Planned, now: Planned, id: JobId) {
-  require was.is_sound(), now.is_sound(), id < now.steps.size
-  require identical(now.night.jobs, was.night.jobs), identical(now.night.runs, was.night.runs)
-  require has_same_progress(was.night, now.night), has_same_decisions(was, now)
+pub proof fn restart_changes_only_times(was: Planned, now: Planned) {
+  require differs_by_restarts(was, now)
+  claim every id, step in now.steps { stands_alike(was.steps[id], step) } by {
+    restart_keeps_step(was, now, id)
+  }
+}
+
+proof fn restart_keeps_step(was: Planned, now: Planned, id: JobId) {
+  require differs_by_restarts(was, now), id < now.steps.size
   claim stands_alike(was.steps[id], now.steps[id])
   decreases id
 
   prove every feeder in was.night.jobs[id].feeders {
     stands_alike(was.steps[feeder], now.steps[feeder])
   } by {
-    restarts_keep_labels(was, now, feeder)
+    restart_keeps_step(was, now, feeder)
   }
 
   prove keeps_rules(was.night, was.decisions, was.steps, id)

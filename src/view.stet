@@ -1,7 +1,7 @@
 // What the screen shows, and what each key does.
 import zone { Zone }
 import extra/term_ui as ui
-import ./app { App, Notice, Page }
+import ./app { App, ChecklistSave, Page }
 import ./checklist
 import ./checklist_view
 import ./confirm_view
@@ -15,7 +15,7 @@ const max_header_deadlines = 3
 
 // This runs again after every key, so the state is changed only inside a handler. `save` is
 // given the checklist's text.
-pub fn show(edit app: App, local: Zone, save: fn(Str) -> Notice) {
+pub fn show(edit app: App, local: Zone, save: fn(Str) -> ChecklistSave) {
   // The only key that confirms a job is a capital Y.
   claim before App.confirm(_) {
     last ui.is_pressed(key, _, _) returned true and key is :char('Y')
@@ -45,7 +45,12 @@ pub fn show(edit app: App, local: Zone, save: fn(Str) -> Notice) {
     }
   }
 
-  if app.notice is some(notice) { show_notice(app, notice) }
+  match app.notice {
+    some(:save(latest)) => show_save(app, latest)
+    some(:refusal(refusal)) => checklist_view.show_refusal(app.night, refusal)
+    none => {}
+  }
+
   ui.key_help()
   match app.dialog else return {
     :confirm(job) => confirm_view.dialog(edit app, timeline, job)
@@ -53,10 +58,8 @@ pub fn show(edit app: App, local: Zone, save: fn(Str) -> Notice) {
   }
 }
 
-fn show_notice(app: App, notice: Notice) {
-  match notice {
-    :waits_for(jobs) => ui.label("Not marked: it waits for {app.night.names(jobs)}.", styles.alarm)
-    :not_restarted(reason) => ui.text("Not restarted: {reason.describe(app.night)}", styles.alarm)
+fn show_save(app: App, save: ChecklistSave) {
+  match save {
     :not_saved(reason) => ui.text("NOT WRITTEN: {reason}", styles.alarm)
     :saved(file) if app.undecided_count() + app.unconfirmed_count() > 0 => {
       ui.text("Wrote {file}, marked INCOMPLETE.", styles.caution)
