@@ -68,7 +68,7 @@ pub type App {
 }
   // The plan is never out of date, so it keeps its rules for the decisions as they are now.
   claim @plan == Plan.new(@night, @decisions, @start)
-  claim is_sound(@night, @decisions, @plan.steps)
+  claim is_sound(@night, @decisions, @plan.steps) and @plan.readers.are_right(@night, @plan.steps)
 
   // A changed choice or answer withdraws every answer after it. `mark` has a claim of its own,
   // since using a confirmation isn't a change.

@@ -95,7 +95,7 @@ fn replaced_files(night: Night, plan: Plan) -> Map<Text, JobId> {
 }
 
 fn heading(night: Night, plan: Plan, timeline: Timeline, id: JobId, number: Int) -> Text {
-  step = plan.steps[id]
+  (step, times) = (plan.steps[id], plan.times[id])
   work = step.action.work else panic("the order has only steps")
   title = "{number}. {work.name} {labeled_name(night, plan, id)}"
   if not step.action.rewrites and night.progress(id).done is some(mark) {
@@ -103,7 +103,7 @@ fn heading(night: Night, plan: Plan, timeline: Timeline, id: JobId, number: Int)
   }
 
   (start, finish) =
-    (timeline.format(timeline.after(step.start)), timeline.format(timeline.after(step.finish)))
+    (timeline.format(timeline.after(times.start)), timeline.format(timeline.after(times.finish)))
   if night.progress(id).running_since is some(since) {
     is_overdue = night.expected_end(id) is some(end) and timeline.start > end
     status = if is_overdue { "overdue" } else { "running" }
@@ -135,9 +135,9 @@ fn notes_when_done(night: Night, plan: Plan, id: JobId) -> List<Text> {
 fn instructions(night: Night, plan: Plan, id: JobId, numbers: Map<JobId, Int>) -> List<Text> {
   step = plan.steps[id]
   var out = List<Text>()
-  if step.action is not :running and step.read_until is not none {
-    readers = night.names(plan.readers(night, id))
-    out.push("Wait until its files are no longer being read by {readers}.")
+  readers = plan.readers.of(id)
+  if not readers.is_empty() {
+    out.push("Wait until its files are no longer being read by {night.names(readers)}.")
   }
 
   if step.action is :restore { return out + [restore_instruction(night.jobs[id].produces)] }

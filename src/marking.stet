@@ -22,12 +22,13 @@ pub type Refusal =
 
 pub fn response(night: Night, plan: Plan, job: JobId, kind: MarkKind) -> Response {
   require plan.steps.size == night.jobs.size and job < plan.steps.size
+  proved require plan.readers.are_right(night, plan.steps)
   claim (result is :accepted) == is_markable(night, plan, job, kind)
 
   match (plan.steps[job].action, kind) {
     (:rerun, :started | :done | :failed) =>
-      accepted_after(pending_feeders(night, plan, job) + plan.readers(night, job))
-    (:restore, :done | :failed) => accepted_after(plan.readers(night, job))
+      accepted_after(pending_feeders(night, plan, job) + plan.readers.of(job))
+    (:restore, :done | :failed) => accepted_after(plan.readers.of(job))
     (:running, :done | :failed) => :accepted
     (:running, :restarted) => response_to_restart(night, plan, job)
     else => :ignored

@@ -35,9 +35,8 @@ pub fn Timeline.format(self, at: Moment) -> Text {
 }
 
 pub fn Timeline.verdict(self, night: Night, plan: Plan, deadline: Deadline) -> Verdict {
-  step = plan.steps[deadline.job]
-  finish = @after(step.finish)
-  match step.action {
+  finish = @after(plan.times[deadline.job].finish)
+  match plan.steps[deadline.job].action {
     :leave | :keep | :done => {
       at = night.progress(deadline.job).succeeded_at else return :done
       if at > deadline.due { :done_late(at) } else { :done_on_time(at) }

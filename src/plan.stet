@@ -3,10 +3,8 @@ import ./decisions { Decisions }
 import ./jobs { JobId }
 import ./morning { Work }
 import ./night { Night }
-import ./plan_rules {
-  is_being_read, is_timed_from_mark, keeps_rules, needs_choice, passes_labels_on,
-  runs_unless_interrupted, runs_until_marked, waits_for_readers,
-}
+import ./plan_rules { is_scheduled, is_sound, keeps_rules, needs_choice, passes_labels_on }
+import ./schedule { Readers, Times }
 
 // `work` is what the job's step on the checklist is, if it has one. `rewrites` is whether the job's
 // files will change, and `blocks` is whether it's stopped.
@@ -34,13 +32,6 @@ pub data Step {
   // The job that those after this one have to wait for. A step that's running or done isn't stopped
   // itself, but it passes on a hold of its own, or one from before it.
   stopped_by: JobId?,
-  // In minutes from the start. They're 0 unless it's a step that isn't done.
-  start: Int,
-  finish: Int,
-  // When the running steps that read its files will have ended, if there are any.
-  read_until: Int?,
-  // When it would start if no step had been marked, which gives it a place that no mark changes.
-  turn: Int,
   // The files that it has now were built, however indirectly, on one that wasn't today's.
   was_on_yesterday: Bool,
   // The result that there will be after the recovery is built on yesterday's data, or is in doubt.
@@ -54,89 +45,42 @@ pub data Step {
 // Yesterday's files stand in for the job's, or will.
 pub fn Step.restores(self) -> Bool { @action is :restore | :restored }
 
-// `steps` has an item for each job. `order` lists the restores and reruns, done or not.
-pub type Plan { pub readonly steps: List<Step>, pub readonly order: List<JobId> }
+// `steps` and `times` have an item for each job. `order` lists the restores and reruns, done or
+// not.
+pub type Plan {
+  pub readonly steps: List<Step>,
+  pub readonly times: List<Times>,
+  pub readonly order: List<JobId>,
+  pub readonly readers: Readers,
+}
 
-// Only a preview gives `interruptible`. If one of those jobs is running, and its choice or its
-// inputs change, it's planned as if that run were given up.
-pub fn Plan.new(
-  night: Night,
-  decisions: Decisions,
-  now: Moment,
-  interruptible: Set<JobId> = Set(),
-) -> Plan {
-  claim result.steps.size == night.jobs.size
-  claim every id in 0..night.jobs.size { keeps_rules(night, decisions, result.steps, id) }
+pub fn Plan.new(night: Night, decisions: Decisions, now: Moment) -> Plan {
+  claim is_sound(night, decisions, result.steps) and is_scheduled(night, now, result)
   claim every id in 0..night.jobs.size { passes_labels_on(night, result.steps, id) }
-  claim every id, step in result.steps { is_timed_from_mark(night, now, step, id) }
-  claim every id, step in result.steps {
-    interruptible.has(id) or runs_until_marked(night, step, id)
-  }
 
-  claim every id in 0..night.jobs.size {
-    runs_unless_interrupted(night, decisions, interruptible, result.steps, id)
-  }
-
-  claim every id in 0..night.jobs.size { waits_for_readers(night, result.steps, id) }
-
-  // The order has each restore and rerun, and nothing else, once.
-  claim every id, step in result.steps {
-    result.order.has(id) == (step.action is :rerun | :running | :done | :restore | :restored)
-  }
-
-  claim every at, id in result.order {
-    id < night.jobs.size and every before in 0..at { result.order[before] != id }
-  }
-
-  // No rerun is listed before a job that feeds it.
-  claim every at, id in result.order {
-    every later in at..result.order.size {
-      not (result.steps[id].action is :rerun | :running | :done
-        and night.jobs[id].feeders.has(result.order[later]))
-    }
-  }
-
-  read_until = read_times(night, now, interruptible)
   var steps = List<Step>()
   for id in 0..night.jobs.size {
     invariant every done in 0..id { keeps_rules(night, decisions, steps, done) }
 
-    invariant every done in 0..id {
-      steps[done].read_until == read_until.get(done)
-        and if steps[done].action is :running {
-          steps[done].finish == minutes_left(night, now, done)
-        }
-    }
-
-    // A feeder's turn is no later than that of the rerun that it feeds, so sorting puts it first.
-    invariant every done in 0..id {
-      steps[done].turn >= 0 and every feeder in night.jobs[done].feeders {
-        steps[done].action.work is not some(:rerun) or steps[feeder].turn <= steps[done].turn
-      }
-    }
-
-    steps.push(next_step(night, decisions, now, interruptible, steps, id, read_until.get(id)))
+    steps.push(next_step(night, decisions, steps, id, is_running: night.is_running(id)))
   }
 
-  order = work_order(steps)
-  Plan { steps, order }
+  Plan.of(night, steps, now)
+}
+
+// Schedules steps that `next_step` has worked out.
+pub fn Plan.of(night: Night, take steps: List<Step>, now: Moment) -> Plan {
+  require steps.size == night.jobs.size
+  claim result.steps == old steps and is_scheduled(night, now, result)
+
+  readers = Readers.new(night, steps)
+  times = schedule.times(night, steps, readers, now)
+  order = schedule.order(night, steps)
+  Plan { steps, times, order, readers }
 }
 
 // Returns the minutes until all of the reruns have finished.
-pub fn Plan.minutes(self) -> Int { @steps.map(step => step.finish).max() else 0 }
-
-// Returns the running steps that read this job's files.
-pub fn Plan.readers(self, night: Night, id: JobId) -> List<JobId> {
-  require @steps.size == night.jobs.size and id < @steps.size
-  claim result.is_empty() == not is_being_read(night, @steps, id)
-
-  var readers = List<JobId>()
-  for other, step in @steps {
-    if step.action is :running and night.jobs[other].feeders.has(id) { readers.push(other) }
-  }
-
-  readers
-}
+pub fn Plan.minutes(self) -> Int { @times.map(times => times.finish).max() else 0 }
 
 pub fn Plan.would_read_yesterday(self, night: Night, id: JobId) -> Bool {
   night.jobs[id].feeders.any(feeder => @steps[feeder].is_on_yesterday) or @has_old_update(night, id)
@@ -162,22 +106,20 @@ pub fn Plan.jobs_where(self, test: fn(Step) -> Bool) -> List<JobId> {
   ids
 }
 
-// `earlier` has the steps of the jobs before this one, which include all that feed it.
-fn next_step(
+// `earlier` has the steps of the jobs before this one, which include all that feed it. A job that
+// was started is planned as if that run were given up, unless `is_running`.
+pub fn next_step(
   night: Night,
   decisions: Decisions,
-  now: Moment,
-  interruptible: Set<JobId>,
   earlier: [Step],
   id: JobId,
-  read_until: Int?,
+  is_running: Bool,
 ) -> Step {
   proved require earlier.size == id and id < night.jobs.size
   proved require every done in 0..id { keeps_rules(night, decisions, earlier, done) }
+  proved require night.is_running(id) or not is_running
   claim keeps_rules(night, decisions, earlier + [result], id)
-  claim runs_unless_interrupted(night, decisions, interruptible, earlier + [result], id)
-  claim is_timed_from_mark(night, now, result, id) and result.read_until == read_until
-  claim if result.action is :running { result.finish == minutes_left(night, now, id) }
+  claim (result.action is :running) == is_running
 
   job = night.jobs[id]
 
@@ -191,25 +133,11 @@ fn next_step(
 
   prove every feeder in job.feeders { (earlier[feeder].stopped_by else 0) < id }
 
-  action = action_for(night, decisions, earlier, id, interruptible.has(id))
-  start = match action {
-    :rerun => max(ready_at(earlier, job.feeders), read_until else 0)
-    :restore => read_until else 0
-    else => 0
-  }
-
+  action: Action = if is_running { :running } else { action_for(night, decisions, earlier, id) }
   was_on_yesterday = read_old_file(night, earlier, id)
   step = Step {
     action,
     stopped_by: stopper(night, decisions, earlier, id, action),
-    start,
-    finish: match action {
-      :rerun => start + job.minutes
-      :running => minutes_left(night, now, id)
-      else => start
-    },
-    read_until,
-    turn: if action.work is some(:rerun) { turn_after(night, earlier, job.feeders) } else { 0 },
     was_on_yesterday,
     is_on_yesterday: match action {
       :restore | :restored => true
@@ -231,7 +159,6 @@ fn next_step(
   prove plan_rules.counts_as_done(night, decisions, steps, id)
   prove plan_rules.follows_decisions(night, decisions, steps, id)
   prove plan_rules.passes_stops_on(night, decisions, steps, id)
-  prove plan_rules.waits_for_feeders(night, steps, id)
   prove plan_rules.is_accounted_for(night, steps, id)
   prove plan_rules.is_labeled(night, steps, id)
   prove plan_rules.is_marked_stale(night, steps, id)
@@ -268,20 +195,9 @@ fn read_old_file(night: Night, earlier: [Step], id: JobId) -> Bool {
   (timing is :early or has_old_feeder) and not job.updated_files().is_empty()
 }
 
-fn action_for(
-  night: Night,
-  decisions: Decisions,
-  earlier: [Step],
-  id: JobId,
-  is_interruptible: Bool,
-) -> Action {
+// Returns what's to be done with a job that isn't running.
+fn action_for(night: Night, decisions: Decisions, earlier: [Step], id: JobId) -> Action {
   (job, progress) = (night.jobs[id], night.progress(id))
-  if night.is_running(id) {
-    is_outdated = (night.is_cause(id) and decisions.choices.get(id) is not some(:rerun))
-      or job.feeders.any(feeder => earlier[feeder].action.rewrites)
-    if not (is_interruptible and is_outdated) { return :running }
-  }
-
   has_new_input = job.feeders.any(feeder => changes_for(night, earlier, feeder, id))
   if progress.has_done(:rerun) and not has_new_input and not job.feeders.any(feeder => {
     night.morning.has_spoiled(feeder, id) and earlier[feeder].action is not :keep
@@ -290,6 +206,7 @@ fn action_for(
   }
 
   if night.is_cause(id) {
+    // A run that's given up may have spoiled the restored files.
     is_restored = progress.has_done(:restore) and progress.running_since is none
     match decisions.choices.get(id) else return :undecided {
       :hold => return if is_restored { :restored } else { :hold }
@@ -338,95 +255,4 @@ fn stopper(
   }
 
   none
-}
-
-// For each job whose files a running step reads, returns the minutes until the last such step ends.
-// One that's interruptible holds nothing up.
-fn read_times(night: Night, now: Moment, interruptible: Set<JobId>) -> Map<JobId, Int> {
-  claim every id, job in night.jobs {
-    if night.is_running(id) and not interruptible.has(id) {
-      every feeder in job.feeders {
-        result.get(feeder) is some(end) and minutes_left(night, now, id) <= end
-      }
-    }
-  }
-
-  claim every feeder, end in result {
-    any id, job in night.jobs {
-      night.is_running(id)
-        and not interruptible.has(id)
-        and job.feeders.has(feeder)
-        and minutes_left(night, now, id) == end
-    }
-  }
-
-  var times = Map<JobId, Int>()
-  for id, job in night.jobs {
-    if not night.is_running(id) or interruptible.has(id) { continue }
-    left = minutes_left(night, now, id)
-    spec before = times
-    for at, feeder in job.feeders {
-      invariant every other, was in before { times.get(other) is some(end) and was <= end }
-      invariant every other in job.feeders[..at] { times.get(other) is some(end) and left <= end }
-
-      times[feeder] = max(times.get(feeder) else 0, left)
-    }
-  }
-
-  times
-}
-
-// A step that's overdue is taken to end now.
-fn minutes_left(night: Night, now: Moment, id: JobId) -> Int {
-  end = night.expected_end(id) else panic("it's running")
-  max((end - now).ms().ceil_div(60_000), 0)
-}
-
-fn turn_after(night: Night, earlier: [Step], feeders: [JobId]) -> Int {
-  claim result >= 0 and every feeder in feeders { earlier[feeder].turn <= result }
-
-  var turn = 0
-  for feeder in feeders {
-    minutes = if earlier[feeder].action.work is some(:rerun) {
-      night.jobs[feeder].minutes
-    } else {
-      0
-    }
-
-    turn = max(turn, earlier[feeder].turn + minutes)
-  }
-
-  turn
-}
-
-fn ready_at(earlier: [Step], feeders: [JobId]) -> Int {
-  claim result >= 0 and every feeder in feeders { earlier[feeder].finish <= result }
-  claim result == 0 or any feeder in feeders { earlier[feeder].finish == result }
-
-  var ready = 0
-  for feeder in feeders { ready = max(ready, earlier[feeder].finish) }
-  ready
-}
-
-// The position breaks a tie, which puts a feeder that takes no time before the jobs that it feeds.
-fn work_order(steps: [Step]) -> List<JobId> {
-  claim every id, step in steps { result.has(id) == (step.action.work is not none) }
-  claim every at, id in result {
-    id < steps.size and every before in 0..at { result[before] != id }
-  }
-
-  claim every at, id in result {
-    every later in at..result.size {
-      steps[id].turn < steps[result[later]].turn
-        or (steps[id].turn == steps[result[later]].turn and id <= result[later])
-    }
-  }
-
-  var order = List<JobId>()
-  for id, step in steps {
-    if step.action.work is not none { order.push(id) }
-  }
-
-  order.sort_by(id => (steps[id].turn, id))
-  order
 }

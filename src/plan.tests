@@ -76,7 +76,7 @@ test "a job starts when its slowest feeder finishes" {
   ])
   plan = plan_for(night, [("slow", :rerun), ("quick", :rerun)])
   expect names_of(night, plan.order) == "slow quick middle join"
-  expect plan.order.map(id => plan.steps[id].finish) == [30, 0, 10, 35] and plan.minutes() == 35
+  expect plan.order.map(id => plan.times[id].finish) == [30, 0, 10, 35] and plan.minutes() == 35
   expect plan_for(night, [("slow", :yesterday), ("quick", :rerun)]).minutes() == 15
 }
 

@@ -1,5 +1,6 @@
 // The rules that every plan keeps. `Plan.new` claims them for each job, and the proofs at the end
 // follow them along chains of any length.
+import ./schedule { Times }
 import ./decisions { Decisions }
 import ./jobs { JobId }
 import ./morning { Mark, MarkKind, Work, latest_start, start_label }
@@ -80,21 +81,6 @@ pub spec fn is_authorized(night: Night, decisions: Decisions, steps: [Step], id:
   }
 }
 
-// A step that was started is running, unless it's interruptible and its choice or inputs change.
-pub spec fn runs_unless_interrupted(
-  night: Night,
-  decisions: Decisions,
-  interruptible: Set<JobId>,
-  steps: [Step],
-  id: JobId,
-) -> Bool {
-  is_outdated = (needs_choice(night, id) and decisions.choices.get(id) is not some(:rerun))
-    or any feeder in night.jobs[id].feeders { steps[feeder].action is :rerun | :running | :restore }
-  (steps[id].action is :running)
-    == (night.progress(id).running_since is not none
-      and not (interruptible.has(id) and is_outdated))
-}
-
 // A job that has to be rerun waits if one that feeds it is stopped, whatever she has answered.
 pub spec fn waits_behind_stops(night: Night, steps: [Step], id: JobId) -> Bool {
   (action, feeders) = (steps[id].action, night.jobs[id].feeders)
@@ -161,33 +147,6 @@ pub spec fn passes_stops_on(night: Night, decisions: Decisions, steps: [Step], i
   }
 }
 
-// A rerun takes the job's time, and starts as soon as all that feed it have finished and its own
-// files aren't being read. None of its feeders is stopped. Any other step that isn't running takes
-// no time.
-pub spec fn waits_for_feeders(night: Night, steps: [Step], id: JobId) -> Bool {
-  step = steps[id]
-  if step.action is :running { return step.start == 0 and step.finish >= 0 }
-  free_at = step.read_until else 0
-  if step.action is :restore { return step.start == free_at and step.finish == free_at }
-  if step.action is not :rerun { return step.start == 0 and step.finish == 0 }
-  step.start >= max(free_at, 0)
-    and (step.start == max(free_at, 0)
-      or any feeder in night.jobs[id].feeders { steps[feeder].finish == step.start })
-    and step.finish == step.start + night.jobs[id].minutes
-    and every feeder in night.jobs[id].feeders {
-      steps[feeder].finish <= step.start and steps[feeder].stopped_by is none
-    }
-}
-
-// A running step ends its minutes after its latest start or restart, rounded up to a whole minute
-// from now. If that has passed, it ends now.
-pub spec fn is_timed_from_mark(night: Night, now: Moment, step: Step, id: JobId) -> Bool {
-  if step.action is not :running { return true }
-  since = latest_start(night.morning.marks, id) else return false
-  left = (since + 1m * night.jobs[id].minutes - now).ms()
-  if left <= 0 { step.finish == 0 } else { left <= step.finish * 60_000 < left + 60_000 }
-}
-
 // This goes by the marks alone. A step is running from its start until its next ending, and has the
 // label that it was started with.
 pub spec fn runs_until_marked(night: Night, step: Step, id: JobId) -> Bool {
@@ -203,21 +162,6 @@ pub spec fn is_being_read(night: Night, steps: [Step], id: JobId) -> Bool {
       and steps[other].action is :running
       and any file in reader.uses { night.jobs[id].produces.has(file) }
   }
-}
-
-// A step that's still to do waits for each running one that reads its files, and no longer.
-pub spec fn waits_for_readers(night: Night, steps: [Step], id: JobId) -> Bool {
-  if steps[id].action is not :rerun | :restore { return true }
-  (every other, reader in night.jobs {
-    if steps[other].action is :running and reader.feeders.has(id) {
-      steps[id].read_until is some(end) and steps[other].finish <= end
-    }
-  })
-    and (steps[id].read_until is none or any other, reader in night.jobs {
-      steps[other].action is :running
-        and reader.feeders.has(id)
-        and steps[id].read_until == steps[other].finish
-    })
 }
 
 // A job is left alone only if it succeeded last night and hasn't run since, and no job that feeds
@@ -297,7 +241,6 @@ pub spec fn keeps_rules(night: Night, decisions: Decisions, steps: [Step], id: J
     and counts_as_done(night, decisions, steps, id)
     and follows_decisions(night, decisions, steps, id)
     and passes_stops_on(night, decisions, steps, id)
-    and waits_for_feeders(night, steps, id)
     and is_accounted_for(night, steps, id)
     and is_labeled(night, steps, id)
     and is_marked_stale(night, steps, id)
@@ -309,6 +252,83 @@ pub spec fn is_sound(night: Night, decisions: Decisions, steps: [Step]) -> Bool 
   steps.size == night.jobs.size and every id in 0..steps.size {
     keeps_rules(night, decisions, steps, id) and runs_until_marked(night, steps[id], id)
   }
+}
+
+// The job's step is still to do, and the other's is running on its files.
+pub spec fn is_read_by(night: Night, steps: [Step], id: JobId, other: JobId) -> Bool {
+  steps[id].action is :rerun | :restore
+    and other < steps.size
+    and steps[other].action is :running
+    and night.jobs[other].feeders.has(id)
+}
+
+// A step that's still to do starts as soon as no running one reads its files, and if it's a rerun,
+// all that feed it have finished. A rerun takes the job's time. Any other step that isn't running
+// takes none.
+pub spec fn waits_for_feeders_and_readers(
+  night: Night,
+  steps: [Step],
+  times: [Times],
+  id: JobId,
+) -> Bool {
+  (action, own, job) = (steps[id].action, times[id], night.jobs[id])
+  if action is :running { return own.start == 0 and own.finish >= 0 }
+  if action is not :rerun | :restore { return own.start == 0 and own.finish == 0 }
+  own.start >= 0
+    and own.finish == own.start + (if action is :rerun { job.minutes } else { 0 })
+    and (every other in 0..steps.size {
+      if comes_after(night, steps, id, other) { times[other].finish <= own.start }
+    })
+    and (own.start == 0 or any other in 0..steps.size {
+      comes_after(night, steps, id, other) and times[other].finish == own.start
+    })
+}
+
+spec fn comes_after(night: Night, steps: [Step], id: JobId, other: JobId) -> Bool {
+  (steps[id].action is :rerun and night.jobs[id].feeders.has(other))
+    or is_read_by(night, steps, id, other)
+}
+
+// A running step ends its minutes after its latest start or restart, rounded up to a whole minute
+// from now. If that has passed, it ends now.
+pub spec fn is_timed_from_mark(
+  night: Night,
+  now: Moment,
+  step: Step,
+  times: Times,
+  id: JobId,
+) -> Bool {
+  if step.action is not :running { return true }
+  since = latest_start(night.morning.marks, id) else return false
+  left = (since + 1m * night.jobs[id].minutes - now).ms()
+  if left <= 0 { times.finish == 0 } else { left <= times.finish * 60_000 < left + 60_000 }
+}
+
+// The order has each restore and rerun, and nothing else, once. No rerun is listed before a job
+// that feeds it.
+pub spec fn is_in_order(night: Night, steps: [Step], order: [JobId]) -> Bool {
+  (every id, step in steps {
+    order.has(id) == (step.action is :rerun | :running | :done | :restore | :restored)
+  })
+    and (every at, id in order {
+      id < steps.size and every before in 0..at { order[before] != id }
+    })
+    and every at, id in order {
+      every later in at..order.size {
+        not (steps[id].action is :rerun | :running | :done
+          and night.jobs[id].feeders.has(order[later]))
+      }
+    }
+}
+
+pub spec fn is_scheduled(night: Night, now: Moment, plan: Plan) -> Bool {
+  plan.times.size == plan.steps.size
+    and plan.readers.are_right(night, plan.steps)
+    and is_in_order(night, plan.steps, plan.order)
+    and every id, step in plan.steps {
+      is_timed_from_mark(night, now, step, plan.times[id], id)
+        and waits_for_feeders_and_readers(night, plan.steps, plan.times, id)
+    }
 }
 
 // A step can be marked once all that it comes after are done, and its files aren't being read. Only

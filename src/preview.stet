@@ -3,8 +3,11 @@ import ./decisions { Choice, Decisions }
 import ./jobs { JobId }
 import ./night { Deadline, Night }
 import ./outlook { Forecast, Timeline }
-import ./plan { Plan, Step }
-import ./plan_rules { is_marked_stale, keeps_rules, left_result, succeeded_last }
+import ./plan { Plan, Step, next_step }
+import ./plan_rules {
+  is_marked_stale, keeps_rules, left_result, needs_choice, passes_labels_on, runs_until_marked,
+  succeeded_last,
+}
 
 // The lists have only the cause and the jobs that it affects.
 pub type Preview {
@@ -64,7 +67,8 @@ pub fn Preview.new(
   var chosen = copy decisions
   chosen.choose(cause, choice, night.downstream(cause))
   going = going_ahead(night, chosen)
-  supposed = Plan.new(night, going, now, reconsidered(night, decisions, cause, choice))
+  interruptible = interruptible_runs(night, decisions, cause, choice)
+  supposed = Plan.of(night, supposed_steps(night, going, interruptible), now)
   steps = supposed.steps
   prove every id in 0..steps.size {
     if steps[cause].action is :rerun | :running | :restore
@@ -90,7 +94,8 @@ pub fn Preview.new(
     on_yesterday: affected.filter(id => steps[id].is_on_yesterday),
     stopped: affected.filter(id => steps[id].action.blocks),
     deadlines: night.deadlines.filter(deadline => is_affected.has(deadline.job)),
-    minutes: affected.map(id => steps[id].finish).max() else panic("the cause is affected"),
+    minutes: affected.map(id => supposed.times[id].finish).max()
+      else panic("the cause is affected"),
     supposed,
   }
 }
@@ -233,10 +238,55 @@ proof fn blames_with_reason(night: Night, steps: [Step], cause: JobId, id: JobId
 
 // Returns the running steps that keep her from making this choice, unless she has made it already.
 // The preview shows what it would lead to all the same.
-fn reconsidered(night: Night, decisions: Decisions, cause: JobId, choice: Choice) -> Set<JobId> {
+fn interruptible_runs(
+  night: Night,
+  decisions: Decisions,
+  cause: JobId,
+  choice: Choice,
+) -> Set<JobId> {
   current = if night.is_running(cause) { Choice.rerun } else { decisions.choices.get(cause) }
   if current == choice { return Set() }
   Set.of(([cause] + night.downstream(cause)).filter(id => night.is_running(id)))
+}
+
+// These are the steps of `Plan.new`, except that an interruptible run is given up if its choice or
+// its inputs change.
+fn supposed_steps(night: Night, decisions: Decisions, interruptible: Set<JobId>) -> List<Step> {
+  claim result.size == night.jobs.size
+  claim every id in 0..night.jobs.size { keeps_rules(night, decisions, result, id) }
+  claim every id in 0..night.jobs.size { passes_labels_on(night, result, id) }
+  claim every id, step in result { interruptible.has(id) or runs_until_marked(night, step, id) }
+  claim every id in 0..night.jobs.size {
+    runs_unless_interrupted(night, decisions, interruptible, result, id)
+  }
+
+  var steps = List<Step>()
+  for id, job in night.jobs {
+    invariant every done in 0..id { keeps_rules(night, decisions, steps, done) }
+
+    is_given_up = interruptible.has(id)
+      and ((night.is_cause(id) and decisions.choices.get(id) is not some(:rerun))
+        or job.feeders.any(feeder => steps[feeder].action.rewrites))
+    is_running = night.is_running(id) and not is_given_up
+    steps.push(next_step(night, decisions, steps, id, is_running))
+  }
+
+  steps
+}
+
+// A step that was started is running, unless it's interruptible and its choice or inputs change.
+spec fn runs_unless_interrupted(
+  night: Night,
+  decisions: Decisions,
+  interruptible: Set<JobId>,
+  steps: [Step],
+  id: JobId,
+) -> Bool {
+  is_outdated = (needs_choice(night, id) and decisions.choices.get(id) is not some(:rerun))
+    or any feeder in night.jobs[id].feeders { steps[feeder].action is :rerun | :running | :restore }
+  (steps[id].action is :running)
+    == (night.progress(id).running_since is not none
+      and not (interruptible.has(id) and is_outdated))
 }
 
 // Supposes that each open question is answered with a rerun. Otherwise a job that has two causes

@@ -147,7 +147,7 @@ fn check_previews(her: Operator) {
       == affected.filter(job => steps[job].is_on_yesterday)
     expect numbers_of(night, preview.stopped)
       == affected.filter(job => steps[job].action is :hold | :blocked)
-    expect preview.minutes == affected.map(job => steps[job].finish).max()
+    expect preview.minutes == affected.map(job => plan.times[id_of(night, "j{job}")].finish).max()
     expect numbers_of(night, preview.deadlines.map(deadline => deadline.job))
       == affected.filter(job => model.jobs[job].due is not none)
     for deadline in preview.deadlines {

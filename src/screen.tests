@@ -65,7 +65,7 @@ fn tabs_at(screen: [Text]) -> Size {
 fn check_top(app: App, screen: [Text]) {
   undecided = app.causes.count(cause => not app.decisions.choices.has(cause.job))
   expect screen[0].contains(", {undecided} undecided")
-  end = app.plan.order.map(job => app.plan.steps[job].finish).max() else 0
+  end = app.plan.order.map(job => app.plan.times[job].finish).max() else 0
   expect screen[0].ends_with(
     if end > 0 { "reruns end 06:{end.zero_pad(2)}" } else { "start 06:00" }
   )
