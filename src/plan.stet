@@ -1,6 +1,6 @@
 // What the operator's decisions mean for every job.
 import ./decisions { Decisions }
-import ./jobs { JobId }
+import ./jobs { Job, JobId }
 import ./morning { Work }
 import ./night { Night }
 import ./plan_rules { is_scheduled, is_sound, keeps_rules, needs_choice, passes_labels_on }
@@ -82,8 +82,9 @@ pub fn Plan.of(night: Night, take steps: List<Step>, now: Moment) -> Plan {
 // Returns the minutes until all of the reruns have finished.
 pub fn Plan.minutes(self) -> Int { @times.map(times => times.finish).max() else 0 }
 
+// Returns whether a rerun of this job would be labeled, whatever is now to be done with it.
 pub fn Plan.would_read_yesterday(self, night: Night, id: JobId) -> Bool {
-  night.jobs[id].feeders.any(feeder => @steps[feeder].is_on_yesterday) or @has_old_update(night, id)
+  reads_yesterday(night.jobs[id], @steps, @steps[id].was_on_yesterday)
 }
 
 // The job has put yesterday's data into a file that it updates in place.
@@ -141,8 +142,7 @@ pub fn next_step(
     was_on_yesterday,
     is_on_yesterday: match action {
       :restore | :restored => true
-      :rerun | :running => job.feeders.any(feeder => earlier[feeder].is_on_yesterday)
-        or (was_on_yesterday and not job.updated_files().is_empty())
+      :rerun | :running => reads_yesterday(job, earlier, was_on_yesterday)
         or (action is :running and night.progress(id).started_on_yesterday)
       :leave | :done | :keep | :hold | :undecided | :unconfirmed | :blocked =>
         was_on_yesterday or night.is_in_doubt(id)
@@ -171,12 +171,20 @@ pub fn changes_for(night: Night, steps: [Step], feeder: JobId, id: JobId) -> Boo
   steps[feeder].action.rewrites or night.morning.has_replaced(feeder, id)
 }
 
+// A rerun reads its feeders' files as they will be, and those that it updates as they are now.
+fn reads_yesterday(job: Job, steps: [Step], was_on_yesterday: Bool) -> Bool {
+  job.feeders.any(feeder => steps[feeder].is_on_yesterday)
+    or (was_on_yesterday and not job.updated_files().is_empty())
+}
+
 // Only the last attempt counts, except in a file that's updated in place, which holds the work of
 // every attempt that succeeded.
 fn read_old_file(night: Night, earlier: [Step], id: JobId) -> Bool {
   (job, run) = (night.jobs[id], night.runs[id])
 
-  // A file is only ever replaced because it wasn't today's.
+  // A file is only ever replaced because it wasn't today's, and a running feeder is replacing its
+  // files. It goes on even if the reason for its rerun has gone, and then nothing else would label
+  // the results that it makes stale (`stale_results_are_labeled`).
   has_old_feeder = job.feeders.any(feeder => {
     night.is_still_failed(feeder)
       or earlier[feeder].was_on_yesterday
