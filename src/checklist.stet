@@ -174,11 +174,8 @@ fn warnings(
 
     when = night.progress(id).succeeded_at.map(at => "at {timeline.format(at)}") else "last night"
     out.push("It SUCCEEDED {when}, but its inputs change: {changed.join(", ")}.")
-  } else if night.is_cause(id)
-      or night.runs[id].outcome is :unfinished
-      or night.has_result(id)
-      or earlier_success(night, timeline, id) is not none {
-    out.extend(attempts(night, timeline, id))
+  } else {
+    out.extend(history.for_entry(night, timeline, id, plan.steps[id].action))
   }
 
   if plan.steps[id].action is :rerun | :running and plan.has_old_update(night, id) {
@@ -192,22 +189,6 @@ fn warnings(
   out
 }
 
-// Gives this morning's last attempt and last night's, after any success that they would hide.
-fn attempts(night: Night, timeline: Timeline, id: JobId) -> List<Text> {
-  var out = List<Text>()
-  if earlier_success(night, timeline, id) is some(success) { out.push(success) }
-  if history.this_morning(night, timeline, id) is some(latest) { out.push(latest) }
-  out.push("Last night it {night.runs[id].describe()}")
-  out
-}
-
-// Gives an unsafe job's latest success, if its result is in doubt or has been replaced by a
-// restore.
-fn earlier_success(night: Night, timeline: Timeline, id: JobId) -> Text? {
-  if night.has_result(id) and not night.is_in_doubt(id) { return none }
-  history.success(night, timeline, id)
-}
-
 fn old_update(night: Night, id: JobId) -> Text {
   "It put yesterday's data into {night.jobs[id].updated_files().join(", ")}"
 }
@@ -216,10 +197,8 @@ fn not_run(night: Night, plan: Plan, timeline: Timeline) -> List<Text> {
   var out = List<Text>()
   for id, step in plan.steps {
     reason = reason_not_run(night, plan, id) else continue
-    needs_history = step.action is :hold | :undecided
-      or night.is_in_doubt(id)
-      or earlier_success(night, timeline, id) is not none
-    past = if needs_history { " {attempts(night, timeline, id).join(" ")}." } else { "" }
+    told = history.for_entry(night, timeline, id, step.action)
+    past = if told.is_empty() { "" } else { " {told.join(" ")}." }
     update = if plan.has_old_update(night, id) { " {old_update(night, id)}." } else { "" }
     stale = if step.is_stale { " {stale_note}" } else { "" }
     out.push("  - {labeled_name(night, plan, id)}: {reason}.{past}{update}{stale}")

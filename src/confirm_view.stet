@@ -69,9 +69,8 @@ fn explain(app: App, timeline: Timeline, job: JobId) {
     runs.push(Run { text: "{warning}\n", style: styles.alarm })
   }
 
-  (name, last) = (app.night.jobs[job].name, app.night.runs[job].describe())
-  since = history.this_morning(app.night, timeline, job).map(text => " {text}") else ""
-  runs.push(Run { text: "{name} is marked unsafe to repeat.{since} Last night it {last}." })
+  attempts = history.attempts(app.night, timeline, job).join(" ")
+  runs.push(Run { text: "{app.night.jobs[job].name} is marked unsafe to repeat. {attempts}." })
   ui.styled_text(runs)
   if app.night.has_result(job) {
     ui.text(

@@ -79,11 +79,7 @@ fn details(app: App, timeline: Timeline, row: QueueRow) {
       ui.text(warning, styles.alarm)
     }
 
-    (name, last) = (app.night.jobs[row.job].name, app.night.runs[row.job].describe())
-    match history.this_morning(app.night, timeline, row.job) {
-      some(latest) => ui.text("{name}: {latest} Last night it {last}", styles.muted)
-      none => ui.text("{name} {last}", styles.muted)
-    }
+    ui.text(history.named_attempts(app.night, timeline, row.job), styles.muted)
   }))
 }
 
