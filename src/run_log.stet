@@ -42,17 +42,19 @@ type EventKind = started | ok | failed | skipped
 // time could mean.
 data Event { at: Moment, later_at: Moment?, job: JobId, kind: EventKind, message: Text }
 
-// A job's last attempt. The numbers are positions in the night's events.
-data Attempt {
+// What one job's events add up to. The numbers are positions in the night's events.
+data History {
+  // Its last attempt.
   outcome: Outcome = :never_ran,
   message: Text = "",
   start: Size = 0,
   end: Size = 0,
+  // These outlast a later attempt.
   first_success_start: Size? = none,
   succeeded_at: Moment? = none,
   marked_ok_at: Moment? = none,
-  // The message of a failure that was then marked ok, if the job hasn't been started since.
-  marked_failure: Text? = none,
+  // The message of a failure that was then marked ok by hand. Only a start ends that doubt.
+  overruled_failure: Text? = none,
 }
 
 pub fn parse(text: Str, catalog: Catalog, local: Zone) -> RunLog {
@@ -73,8 +75,8 @@ pub fn parse(text: Str, catalog: Catalog, local: Zone) -> RunLog {
     fail BadInput { message: "it has to cover less than 24 hours, and it runs from {from} to {to}" }
   }
 
-  attempts = last_attempts(events, catalog.jobs.size)
-  runs = List.filled_by(attempts.size, id => judge(catalog.jobs, attempts, id))
+  histories = histories_of(events, catalog.jobs.size)
+  runs = List.filled_by(histories.size, id => judge(catalog.jobs, histories, id))
   RunLog { began: first.at, ended: last.at, runs }
 }
 
@@ -147,66 +149,86 @@ fn settle_times(edit events: List<Event>) {
   }
 }
 
-fn last_attempts(events: [Event], job_count: Size) -> List<Attempt> {
-  var attempts = List.filled(job_count, Attempt {})
+// Returns an item for each job.
+fn histories_of(events: [Event], job_count: Size) -> List<History> {
+  var histories = List.filled(job_count, History {})
   ever_started =
     Set.of(events.filter_map(event => if event.kind is :started { event.job } else { none }))
   for position, event in events {
-    edit attempt = attempts[event.job]
+    edit history = histories[event.job]
+    match event.kind {
+      :started => history.begin_attempt(position, event.message)
+      :failed => history.end_attempt(:failed, position, event.message)
 
-    // A skip touches no file, so what an earlier attempt did still stands.
-    if event.kind is :skipped and attempt.outcome is not :never_ran { continue }
+      // A skip touches no file, so what an earlier attempt did still stands.
+      :skipped if history.outcome is not :never_ran => {}
+      :skipped => history.end_attempt(:skipped, position, event.message)
+      :ok if history.outcome is :succeeded => history.add_second_ok(events, position)
 
-    // Joined logs may report one success twice, which mustn't hide when that attempt began.
-    is_repeat = event.kind is :ok and attempt.outcome is :succeeded
-    if is_repeat and event.at == events[attempt.end].at { continue }
-    if is_repeat and attempt.marked_failure is not none { continue }
-
-    // A rerun would have been logged, so this ok may be someone's way to let the night go on. Only
-    // a start ends the doubt.
-    is_mark = event.kind is :ok and attempt.outcome is :failed and ever_started.has(event.job)
-    if is_mark { attempt.marked_failure = attempt.message }
-    if event.kind is :started { attempt.marked_failure = none }
-
-    has_start =
-      attempt.outcome is :unfinished or (is_repeat and events[attempt.start].kind is :started)
-    if event.kind is :started or not has_start { attempt.start = position }
-    attempt.end = position
-    attempt.outcome = outcome_after(event.kind)
-    attempt.message = event.message
-    if event.kind is :ok {
-      if attempt.first_success_start is none { attempt.first_success_start = attempt.start }
-      if not is_mark { attempt.succeeded_at = event.at }
-      attempt.marked_ok_at = if is_mark { event.at } else { none }
+      // A rerun would have been logged, so this ok may be someone's way to let the night go on.
+      :ok if history.outcome is :failed and ever_started.has(event.job) =>
+        history.add_ok_by_hand(event, position)
+      :ok => history.add_success(event, position)
     }
   }
 
-  attempts
+  histories
 }
 
-table outcome_after(kind: EventKind) -> Outcome {
-  :started => :unfinished
-  :ok      => :succeeded
-  :failed  => :failed
-  :skipped => :skipped
+fn History.begin_attempt(edit self, position: Size, message: Str) {
+  @start = position
+  @end = position
+  @outcome = :unfinished
+  @message = message
+  @overruled_failure = none
+}
+
+// An ending with no start of its own is an attempt that began as it ended.
+fn History.end_attempt(edit self, outcome: Outcome, position: Size, message: Str) {
+  if @outcome is not :unfinished { @start = position }
+  @end = position
+  @outcome = outcome
+  @message = message
+  if outcome is :succeeded and @first_success_start is none { @first_success_start = @start }
+}
+
+fn History.add_success(edit self, event: Event, position: Size) {
+  @end_attempt(:succeeded, position, event.message)
+  @succeeded_at = event.at
+  @marked_ok_at = none
+}
+
+fn History.add_ok_by_hand(edit self, event: Event, position: Size) {
+  @overruled_failure = @message
+  @end_attempt(:succeeded, position, event.message)
+  @marked_ok_at = event.at
+}
+
+// One success may be reported again in other words, which `drop_repeats` keeps. That mustn't hide
+// when the attempt began, or end the doubt about an ok by hand.
+fn History.add_second_ok(edit self, events: [Event], position: Size) {
+  (event, began) = (events[position], @start)
+  if event.at == events[@end].at or @overruled_failure is not none { return }
+  @add_success(event, position)
+  if events[began].kind is :started { @start = began }
 }
 
 // A job that began before a feeder's success read an old file, though both are logged as ok.
-fn judge(jobs: [Job], attempts: [Attempt], id: JobId) -> Run {
-  attempt = attempts[id]
-  first_success = attempt.first_success_start.map(start => {
-    if late_feeder(jobs[id], attempts, start) is none { Timing.in_turn } else { Timing.early }
+fn judge(jobs: [Job], histories: [History], id: JobId) -> Run {
+  history = histories[id]
+  first_success = history.first_success_start.map(start => {
+    if late_feeder(jobs[id], histories, start) is none { Timing.in_turn } else { Timing.early }
   })
 
   run = Run {
-    outcome: attempt.outcome,
-    message: attempt.message,
+    outcome: history.outcome,
+    message: history.message,
     first_success,
-    succeeded_at: attempt.succeeded_at,
-    marked_ok_at: attempt.marked_ok_at,
+    succeeded_at: history.succeeded_at,
+    marked_ok_at: history.marked_ok_at,
   }
 
-  if attempt.marked_failure is some(failure) {
+  if history.overruled_failure is some(failure) {
     again = if run.outcome is :failed { "then it {run.describe()}" } else { "" }
     parts: List<Text> = [failure, again]
     return Run {
@@ -216,14 +238,14 @@ fn judge(jobs: [Job], attempts: [Attempt], id: JobId) -> Run {
     }
   }
 
-  if attempt.outcome is :succeeded
-      and late_feeder(jobs[id], attempts, attempt.start) is some(late) {
+  if history.outcome is :succeeded
+      and late_feeder(jobs[id], histories, history.start) is some(late) {
     return Run { ..run, outcome: :ran_early, message: "{jobs[late].name} finished later" }
   }
 
   run
 }
 
-fn late_feeder(job: Job, attempts: [Attempt], start: Size) -> JobId? {
-  job.feeders.first_where(id => attempts[id].outcome is :succeeded and attempts[id].end > start)
+fn late_feeder(job: Job, histories: [History], start: Size) -> JobId? {
+  job.feeders.first_where(id => histories[id].outcome is :succeeded and histories[id].end > start)
 }
