@@ -71,10 +71,10 @@ fn steps(night: Night, plan: Plan, timeline: Timeline) -> List<Line> {
   for position, id in plan.order {
     numbers[id] = position + 1
     out.push(Line { text: heading(night, plan, timeline, id, position + 1), job: id })
-    notes = if plan.steps[id].action.rewrites {
-      instructions(night, plan, id, numbers) + warnings(night, plan, timeline, id, replaced)
-    } else {
+    notes = if plan.steps[id].action.is_done() {
       notes_when_done(night, plan, id)
+    } else {
+      instructions(night, plan, id, numbers) + warnings(night, plan, timeline, id, replaced)
     }
 
     for note in notes { out.push(Line { text: indent + note }) }
@@ -98,7 +98,7 @@ fn heading(night: Night, plan: Plan, timeline: Timeline, id: JobId, number: Int)
   (step, times) = (plan.steps[id], plan.times[id])
   work = step.action.work else panic("the order has only steps")
   title = "{number}. {work.name} {labeled_name(night, plan, id)}"
-  if not step.action.rewrites and night.progress(id).done is some(mark) {
+  if step.action.is_done() and night.progress(id).done is some(mark) {
     return "[x] {title}  done {timeline.format(mark.at)}"
   }
 
@@ -144,7 +144,7 @@ fn instructions(night: Night, plan: Plan, id: JobId, numbers: Map<JobId, Int>) -
 
   // A running step doesn't come after one that now has to wait for it.
   feeders = night.jobs[id].feeders.filter(feeder => {
-    step.action is not :running or not plan.steps[feeder].action.rewrites
+    step.action is not :running or plan.steps[feeder].action.is_done()
   })
 
   earlier = feeders.filter_map(feeder => numbers.get(feeder)).sorted()

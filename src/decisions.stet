@@ -9,7 +9,8 @@ pub table Choice | title: Str {
   hold           | "hold"
 }
 
-// For a job that's unsafe to repeat. `keep` goes on with the result that it made last night.
+// For a job that's unsafe to repeat. `keep` goes on with the result that it has, whether that was
+// made last night or this morning.
 pub type Answer = confirmed | keep
 
 pub type Decisions {

@@ -27,6 +27,8 @@ pub table Action | work: Work? | rewrites: Bool | blocks: Bool {
   blocked        | none        | false          | true
 }
 
+pub fn Action.is_done(self) -> Bool { self is :done | :restored }
+
 pub data Step {
   action: Action,
   // The job that those after this one have to wait for. A step that's running or done isn't stopped

@@ -1,5 +1,5 @@
-// The rules that every plan keeps. `Plan.new` claims them for each job, and the proofs at the end
-// follow them along chains of any length.
+// The rules that every plan keeps. `Plan.new` and the previews claim them for each job, and the
+// proofs at the end follow them along chains of any length.
 import ./schedule { Times }
 import ./decisions { Decisions }
 import ./jobs { JobId }
@@ -72,13 +72,11 @@ pub spec fn needs_choice(night: Night, id: JobId) -> Bool {
       and every feeder in night.jobs[id].feeders { night.runs[feeder].outcome is :succeeded })
 }
 
-// An unsafe job is scheduled only if it's confirmed, and a job is running only if it's marked so.
+// An unsafe job is scheduled only if it's confirmed.
 pub spec fn is_authorized(night: Night, decisions: Decisions, steps: [Step], id: JobId) -> Bool {
-  match steps[id].action {
-    :rerun => not night.jobs[id].is_unsafe or decisions.answers.get(id) is some(:confirmed)
-    :running => night.progress(id).running_since is not none
-    else => true
-  }
+  steps[id].action is not :rerun
+    or not night.jobs[id].is_unsafe
+    or decisions.answers.get(id) is some(:confirmed)
 }
 
 // A job that has to be rerun waits if one that feeds it is stopped, whatever she has answered.
@@ -385,12 +383,7 @@ pub proof fn labels_follow_reruns(night: Night, decisions: Decisions, plan: Plan
 
 // However many successes lie between a failure or a restore and a result that isn't rebuilt, it's
 // labeled.
-pub proof fn labels_follow_last_night(
-  night: Night,
-  decisions: Decisions,
-  plan: Plan,
-  chain: [JobId],
-) {
+pub proof fn labels_follow_results(night: Night, decisions: Decisions, plan: Plan, chain: [JobId]) {
   require plan.steps.size == night.jobs.size, is_chain(night, chain), chain.size > 1
   require every id in 0..night.jobs.size { keeps_rules(night, decisions, plan.steps, id) }
   require not succeeded_last(night, chain[0])
@@ -400,7 +393,7 @@ pub proof fn labels_follow_last_night(
   claim last.was_on_yesterday and (last.action is :rerun | :running or last.is_on_yesterday)
 
   if chain.size > 2 {
-    labels_follow_last_night(night, decisions, plan, chain[..chain.size - 1])
+    labels_follow_results(night, decisions, plan, chain[..chain.size - 1])
   }
 }
 
@@ -421,7 +414,7 @@ pub proof fn doubts_are_labeled(night: Night, decisions: Decisions, plan: Plan, 
 }
 
 // However many successes lie between a replaced file and a result, that result is marked stale.
-pub proof fn staleness_follows_last_night(
+pub proof fn staleness_follows_results(
   night: Night,
   decisions: Decisions,
   plan: Plan,
@@ -434,7 +427,7 @@ pub proof fn staleness_follows_last_night(
   claim plan.steps[chain[chain.size - 1]].is_stale
 
   if chain.size > 2 {
-    staleness_follows_last_night(night, decisions, plan, chain[..chain.size - 1])
+    staleness_follows_results(night, decisions, plan, chain[..chain.size - 1])
   }
 }
 

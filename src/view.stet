@@ -107,7 +107,7 @@ fn header(app: App, timeline: Timeline) {
   })
 
   if not app.night.morning.marks.is_empty() {
-    done = app.plan.steps.count(step => step.action is :done | :restored)
+    done = app.plan.steps.count(step => step.action.is_done())
     running = app.plan.steps.count(step => step.action is :running)
     ui.label(" {done} done, {running} running", styles.strong)
   }
