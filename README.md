@@ -1,22 +1,43 @@
 # The Morning After the Batch
-A full-screen recovery queue for failed overnight jobs. It folds knock-on failures under their causes, and puts the cause behind the first deadline at the top. For each cause you choose a rerun, yesterday's data or a hold, and see beforehand when the jobs would finish and which results would go stale. Then it writes an ordered checklist, and follows you as you mark its steps. It runs no job itself.
+This program helps an operator to recover from a night of failed batch jobs. It reads the night's log and a list of the files that each job uses and produces, and works out which few failures caused all the others. You decide what to do about each of those causes, and see beforehand when the jobs would finish and which results would go out of date. The program then writes a checklist of steps in a safe order, and keeps it up to date as you mark them off. It runs in a terminal, and it runs no job itself.
+
+## Running it
+Build the program, and give it a jobs file and a log.
 
     stet build
     tmp/main example/jobs.csv example/night.log --start 06:00
 
-The example is an insurer's night with forty failures. Rerunning the first cause would print the renewal letters 15 minutes late, and yesterday's data would leave 40 minutes to spare.
+`--start` says when the recovery begins. Without it, the times follow the clock. The checklist is written to checklist.txt, or to the file that you give with `--out FILE`.
 
-Without `--start`, the times follow the clock. The checklist goes to checklist.txt, or to `--out FILE`.
+## A walk through the example
+The example is an insurer's night, and its renewal letters have to be printed by 08:30. After the commands above, the top line says "40 failures, 5 causes, 5 undecided". Each cause has a row, with the failures that it led to folded under it. The cause behind the first deadline is at the top.
 
+1. **Decide the first cause.** The panel below the list compares your three choices for `extract_policies`. A rerun would print the letters at 08:45, which is 15 minutes late. Going on with yesterday's copy of its data would leave 40 minutes to spare. A hold would make every job after it wait. Press `y` for yesterday's data. Every result that will be built on it is now labeled `[YESTERDAY'S DATA]`.
+2. **Rerun the other four causes.** For each of them, press the down arrow and then `r`. The letters are still "NOT SCHEDULED", because printing them is unsafe to repeat.
+3. **Confirm the letters.** Press `2` for the page of unsafe jobs. Press `c`, and then a capital `Y`, to confirm `print_renewal_letters`. Its deadline now says "07:50, 40m to spare".
+4. **Answer for the other unsafe jobs.** Press down, `c` and `Y` to confirm `email_renewals`. Press down again, and the panel warns that `collect_direct_debits` already succeeded at 02:10. Press `k` to keep that result, so that nobody is charged twice. That lets `print_arrears_letters` join the list, so press down, `c` and `Y` once more.
+5. **Save the checklist.** Press `3` to read it, and `w` to write it. The screen says "Wrote checklist.txt." Press `q` to quit.
+
+The steps in checklist.txt begin like this.
+
+    [ ] 1. restore extract_policies [YESTERDAY'S DATA]  06:00
+           Don't run it. Put yesterday's policies.raw in place.
+           Last night it failed: ORA-01555: snapshot too old
+    [ ] 2. rerun validate_policies [YESTERDAY'S DATA]  06:00-06:10
+           After 1.
+
+Further down, `collect_direct_debits` is listed under NOT TO BE RUN. Its result is called stale, which means that a file that went into it is being replaced.
+
+## The keys
 | Where | Keys |
 |-|-|
-| Everywhere | `1` `2` `3` change the page, the arrows move, `w` writes the checklist, `q` quits |
-| 1 Causes | `r` rerun, `y` yesterday's data, `h` hold, Enter unfolds the knock-on failures, Tab moves between the queue and the details |
-| 2 Unsafe jobs | `c` and then a capital `Y` confirm a rerun, `k` keeps last night's result, `u` withdraws either |
-| 3 Checklist | The arrows select a step, and the page keys scroll. `s` marks it as started, `d` as done and `f` as failed. `a` restarts a running one. `u` takes back the latest mark |
+| Everywhere | `1`, `2` and `3` change the page, and the arrows move. `w` writes the checklist, and `q` quits. |
+| 1 Causes | `r` chooses a rerun, `y` yesterday's data and `h` a hold. Enter unfolds the failures under a cause. Tab moves between the list and the panel. |
+| 2 Unsafe jobs | `c` and then a capital `Y` confirm a rerun. `k` keeps the result that the job already has. `u` withdraws either answer. |
+| 3 Checklist | The arrows select a step, and the page keys scroll. `s` marks the step as started, `d` as done and `f` as failed. `a` restarts a running step. `u` takes back the latest mark. |
 
 ## Carrying it out
-A step says "ready" once all that it comes after are done, and can then be marked. The mark's time is the start that's on the screen. A running step shows `[>]` and a done one `[x]`, and the times allow for both. A step that you've started stays running, with its label, until you mark it done or failed or take its start back. Meanwhile any step that would replace a file which it reads has to wait. A step that fails becomes a cause, for you to decide again. The checklist lists every mark under THIS MORNING.
+As you work through the checklist, you can mark each step on page 3. A step says "ready" once all the steps that it comes after are done, and can then be marked. A mark is given the start time that's at the top of the screen. A running step shows `[>]` and a done one `[x]`, and the times allow for both. A step that you've started stays running, with its label, until you mark it done or failed or take its start back. Meanwhile any step that would replace a file which it reads has to wait. A step that fails becomes a cause, for you to decide again. The checklist lists every mark under THIS MORNING.
 
 The selection is on the first step until you select or mark one, and then stays with that job wherever it moves. If the job leaves the steps, none is selected, and none can be marked. That lasts until it returns or you press an arrow, which selects the step now in its place, or else the last.
 
@@ -31,15 +52,17 @@ With `--record FILE`, every choice, answer and mark is saved at once, and starti
 
 **If the log is still growing, copy it first, and always open the copy.** A record belongs to the exact files that it was made from, so one more line in the log gets it refused.
 
-    cp night.log night-at-six.log
-    tmp/main jobs.csv night-at-six.log --record morning.rec
+    cp example/night.log night-at-six.log
+    tmp/main example/jobs.csv night-at-six.log --start 06:00 --record morning.rec
+
+To try it, press `y`, `3` and `d`, which marks the first step done. Press `w` and `q`, and run the second command again. On page 3, that step is still done.
 
 Resuming withdraws any confirmation that you haven't used, since you may have run that job without marking it. If a save fails, the top of the screen says RECORD NOT SAVED until one succeeds. It's tried again at your next change, or at `w`.
 
 The program exits with 1, and leaves the file alone, if the record is damaged, was made from other inputs, or is itself an input or the checklist. Another time zone counts as another input if it moves the log's start. It does the same for a `--start` before the record's latest mark.
 
 ## The two files
-The jobs file is CSV. `minutes` is how long the job takes, `repeat` is `safe` or `unsafe`, and `deadline` may be empty. Files are separated by spaces, commas, semicolons or bars, so their names can't hold those.
+The jobs file is CSV, with a row for each job. One job feeds another if it produces a file that the other uses. `minutes` is how long the job takes, `repeat` is `safe` or `unsafe`, and `deadline` may be empty. Files are separated by spaces, commas, semicolons or bars, so their names can't hold those.
 
     job,minutes,repeat,deadline,uses,produces
     extract,55,safe,,policy_db,policies.dat
