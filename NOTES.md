@@ -3,7 +3,7 @@
 ## Rules that must always hold
 1. A job marked unsafe to repeat is never scheduled without a separate confirmation. That's good for one run, so a job that has a mark needs a new one. No confirmation outlasts a change to a choice or an answer before it.
 2. Each rerun comes after all the reruns that feed it.
-3. Every result built on yesterday's data is labeled, however indirectly it depends on it. A result that's stale or in doubt is labeled until it's rebuilt, and so is everything built on it.
+3. Every result built on yesterday's data is labeled, however indirectly it depends on it. A stale result is either rebuilt or labeled. A result in doubt is labeled until it's rebuilt, and so is everything built on it.
 4. No failed job, and no successful job whose inputs will change, is left off the checklist.
 5. Nothing runs on the output of a job that's held, undecided or waiting for a confirmation.
 6. Before a choice is made, its preview names the results that it would make stale.

@@ -101,66 +101,72 @@ If the log has a job's starts, but none between a failure and the `ok` after it,
 - The selection among the unsafe jobs stays on its row when the list changes, so it can land on another job.
 
 ## What's proved
-The proofs cover working out the plan and the previews from the jobs, how each one ended, and the operator's decisions and marks. Reading the two files, judging how each job ended, and the text on the screen and the checklist are only tested. `stet prove --list-claims` lists the claims.
+`stet prove` proves the rules below for every night, and for anything that you decide or mark. The proofs begin once the two files have been read and the program has judged how each job ended. They stop at the plan, before it's put into words on the screen or the checklist. Those parts are only tested. `stet prove --list-claims` gives each rule exactly.
 
-**The links** (src/jobs.stet)
-- A job's feeders are exactly the other jobs that produce a file which it uses. Sorting the jobs loses none and changes none.
+**No unsafe job is run again without your say.**
+- It's scheduled or started only if you've confirmed that very job, and its old result is kept only if you said to keep it.
+- Only a capital `Y` in its dialog confirms it. That the dialog shows the right name is only tested.
+- A confirmation is good for one run. It doesn't come back when you take a mark back or resume.
+- If you change a choice or an answer, the jobs after it lose their answers, and a new choice also withdraws the cause's own. Every other job keeps its answer.
 
-**The plan** (src/plan.stet, src/plan_rules.stet)
-- An unsafe job is scheduled only if that job is confirmed. Its result is kept only if it has one, and she said to keep it.
-- Each rerun is listed once, after every rerun and restore whose files it uses. Until it's marked, it's timed to start as soon as they've finished, and so have the running steps that read its own files. A restore is timed after those running steps too. A done step takes no time.
-- A step counts as running just if its latest mark is a start or a restart, whatever else is decided or marked. It's timed from that mark, and is taken to end now if it's overdue. If it was labeled when it started, it still is.
-- No step is ready, or takes a mark, while it's still to do and a running step reads one of its files.
-- A rerun counts as done only if it was marked so, and no file that it read has been replaced since that mark, or is to be. It keeps the label of that mark. If an older record has a file being replaced while the rerun was running, that isn't noticed.
-- A result is labeled if it's built on yesterday's data, through any number of reruns or of earlier successes. That includes a file that its job updates in place, but an attempt that failed is taken to have put nothing in it.
-- A result in doubt is labeled unless it's rerun. So is a result that was built on it and isn't rerun, or that will be built on it as it stands.
-- A result is marked stale just if a file that went into it is replaced, through any number of earlier results. A stale result is either rebuilt or labeled.
-- A job is left alone only if it succeeded last night and none of its inputs has changed or will.
-- Each cause gets what was chosen for it, unless its step is running or done. Nothing is scheduled on the output of a job that's held, undecided, unconfirmed or waiting for one of those, even beyond a rerun that's done.
+**The steps are in a safe order.**
+- Each rerun is listed once, after every step whose files it uses. No link between two jobs is missed, so long as both spell the file alike.
+- A rerun waits for the steps that feed it. A rerun or a restore also waits for any running step that's reading the files which it will replace. Its times allow for that, and it can't be marked until then.
+- Nothing is scheduled or started on the output of a job that's held, undecided or unconfirmed, however far back that job is.
 
-**The previews** (src/preview.stet)
-- A preview calls a result stale only if the cause, or a failure after it, is to have its files replaced, and the result was built on those. A hold makes nothing stale.
-- If the cause is to be rerun or restored, the preview names every success that was built on its files, directly or through other successes. It stops at a job that's to be restored itself.
-- A preview is worked out with its choice made, unless the cause's rerun is done. That she gets what it shows by going ahead is only tested.
+**Nothing that needs attention is passed over.**
+- A job is left alone only if it succeeded last night, and none of its inputs has changed or will.
+- Each cause gets what you chose for it, unless its step is already running or done.
+- A rerun counts as done only if you marked it so, and the files that it read still stand. An older record may have a file being replaced while the rerun was running, and that isn't noticed.
 
-**The operator's decisions** (src/app.stet, src/answer_rules.stet, src/view.stet)
-- The plan is always the one for the decisions, the marks and the start time as they are now.
-- No job is confirmed at the start, even on resuming. Only a capital `Y` confirms one, and only the one whose dialog is open. That the dialog shows that job's name is only tested.
-- A changed choice or answer withdraws the answer of every job after it, however far after, and a changed choice withdraws the cause's own. What was decided for any other job stands.
-- A choice or an answer takes effect unless the job's rerun is done, or it or a job after it is running. It never changes what was decided for a running job, or for one before it.
+**Old data is always labeled.**
+- A result is labeled if it's built on yesterday's data, through any number of jobs. That includes a file which a job updates in place, though an attempt that failed is taken to have added nothing to it.
+- A result in doubt is labeled until it's rerun, and so is what's built on it.
+- A result is called stale exactly when a file that went into it is replaced. A stale result is always either rebuilt or labeled.
 
-**The marks** (src/app.stet, src/morning.stet, src/restart_rules.stet, src/record.stet)
-- The selected step is marked done or failed just if it's ready or running, and started just if it's a ready rerun. It's restarted just if it's running, is safe to repeat, isn't behind a stopped job and reads no file that's to be replaced. The mark has the step's label, and the plan's start time.
-- Once the selection is following a job, only an arrow or `u` takes it to another. The screen makes no mark without first checking that the step is in sight. When it begins to follow a job, and that the check is right, are only tested.
-- No start or restart is marked for an unsafe job that has no unused confirmation, or on the output of a job that's stopped.
-- A restart changes no job's label, nor what's to be done with any job. A job's restarts are counted from its latest start.
-- Any mark uses up its job's confirmation. A failure also withdraws the job's choice and the answers after it, and a mark changes no other decision.
-- `u` takes back only the latest mark, and brings back no answer. How far back it goes is only tested.
-- A record has all of the marks and decisions, and its bytes read back as they were written. Resuming keeps its marks, with their labels, and its choices. Getting those bytes to the disk and back is only tested.
+**A preview names what its choice would make stale.**
+- If the choice would replace the cause's files, the preview names every successful job that was built on them. It stops at a job that's to be restored itself.
+- It names nothing that goes stale only because of an unrelated cause, and a hold names nothing. That its times and counts come true is only tested.
+
+**The plan keeps up with your marks.**
+- The plan is always the one for your latest decisions and marks.
+- A step that's ready or running can always be marked done or failed, and a ready rerun can be started. A running step can be restarted if it's safe to repeat, nothing before it is stopped and its inputs stand. No other mark is ever made.
+- A mark changes no decision for another job, except that a failure withdraws the answers after it.
+- A step that you've started stays running, with its label, whatever you do about other jobs. It's timed from its latest start or restart, and meanwhile you can't change a choice or an answer for it or for a job before it.
+- A restart changes no label, and nothing that's to be done.
+- Once the selection is following a job, only an arrow or `u` takes it to another. The screen checks that a step is in sight before it marks it. When it begins to follow a job, and that the check is right, are only tested.
+- `u` takes back only the latest mark. How far back it can go is only tested.
+- A record holds all your decisions and marks, and resuming keeps its choices and its marks. Getting it to the disk and back is only tested.
 
 ## What's checked on every run
-That the jobs are sorted with their feeders first, that a preview is for a cause, and that only a step is marked. The program panics otherwise.
+The program refuses to start if the log covers 24 hours or more, if `--start` is before the log's end or the record's latest mark, or if the record is damaged or belongs to other inputs.
 
-That the log covers less than 24 hours, that `--start` isn't before its end or the record's latest mark, and that the record's checksum and inputs match. It refuses to start otherwise.
+It also checks its own work in three places, and panics if that's wrong. The jobs must be sorted with their feeders first, a preview must be for a cause, and only a step may be marked.
 
 ## What's only tested
-Reading the two files, judging from the log how each job ended, folding and ranking the causes, the previews' times and counts, refreshing the previews, listing the unsafe jobs, times of day and deadlines, the warning that an unsafe job already succeeded, the times, attempt number and "overdue" on a running step's line, that it gains no label, that marking keeps the steps' order, the other keys, the screen, the checklist's text and saving, and saving the record.
+These parts have tests, but no proof:
+- reading the two files, and judging from the log how each job ended
+- folding the failures under their causes, and ranking the causes
+- the times and counts in a preview, and keeping the previews and the list of unsafe jobs up to date
+- turning the plan into times of day, and comparing those with the deadlines
+- the warning that an unsafe job already succeeded
+- that a running step gains no label, and that marking a step doesn't change the order
+- the keys, all the text on the screen and the checklist, and saving the checklist and the record
 
-Most of that is tested on generated nights of seven jobs, as well as on fixed cases. The jobs have several files each, and deadlines. The logs have skips, second attempts, repeated lines, and jobs that never ended, ran early or were marked ok. A generated operator chooses, confirms, keeps results and changes her mind. Another also marks and restarts steps, takes marks back, waits and resumes.
+`stet test --scripts` runs the tests. Besides fixed cases, they make up nights of seven jobs, whose logs have skips, second attempts, repeated lines, and jobs that never ended, ran early or were marked ok. A simulated operator (src/operator.tests) then works through each night. With one set of moves she only decides and changes her mind. With the other she also marks and restarts steps, takes marks back, waits and resumes.
 
 | Tests in src/ | What they check |
 |-|-|
-| reading.tests | The links, outcomes, folding and ranking match a model, and a repeated line changes nothing on nights whose events all have different times |
-| run_log.tests | Any order of up to eight events of one job is judged as NOTES.md says. Among two jobs' events that share their times, repeats are passed over just as above, even when the clocks go back |
-| rules.tests | After each move, someone who follows the printed checklist gets what it says |
-| recovery.tests | After each mark or other move, the checklist agrees with a model of what's in each file, and gives the success of an unsafe job that's in doubt or was restored. The previews' deadlines still come true |
-| selection.tests | After each key, the selection is on her job or on none, and a mark goes only to that job. On small screens, it's made just if all of the step's line is in sight |
-| record_file.tests | Power cuts and failures at each point of a save, two copies at once, and the refusals |
-| cases.tests | Whole mornings through the real main, which is killed between steps, and a record from before there were restarts |
-| preview.tests | Each preview comes true if she goes ahead |
-| screen.tests | Each page, and the saved checklist, say what was worked out. She's told of an unsafe job's success whenever she's asked about it |
-| doubt.tests | That warning stays on a screen of 24 rows and 50 columns or more, beside long names, messages and lists |
-| main.tests | On logs of 0 to 26 hours, a deadline and the start are on the right day, or the night is refused |
-| view.tests | The label stays on a screen of 50 columns or more, beside long names and messages |
+| reading.tests, run_log.tests | The links between jobs, their outcomes and the causes match a separate model. Repeated lines are passed over as described above. |
+| rules.tests | Someone who follows the printed checklist gets what it says. |
+| recovery.tests | After each mark, the checklist agrees with a model of what's in each file. |
+| preview.tests | Each preview comes true if she goes ahead. |
+| marks.tests, running.tests, restarts.tests | Marks, running steps and restarts behave as described above, in fixed cases. |
+| selection.tests | A mark goes only to the selected job, and only while its line is in sight. |
+| screen.tests, history.tests | Each page and the saved checklist say what was worked out, and tell her of a job's earlier attempts. |
+| view.tests, doubt.tests | Long names and messages don't push a label off a screen of 50 columns, or the warning of an earlier success off one that also has just 24 rows. |
+| main.tests | A deadline and the start are put on the right day, or the night is refused. |
+| record_file.tests | The record survives a power cut or a failure at each point of a save, and two copies that save at once. |
+| whole_mornings.tests | Whole mornings go right when the program is killed between steps. |
 
-Apart from repeats, events at the same time, time zones, the clocks' changes and other refused inputs have only fixed cases. test/run.py runs the built program on nights of up to 50,000 jobs, and of as many files for one job. On three of them it makes marks, kills the program and resumes.
+Time zones, the clocks' changes, refused inputs and events that share a time have mostly fixed cases. test/run.py presses the walk-through's keys in the built program. It also runs nights of up to 50,000 jobs, and on three of those it makes marks, kills the program and resumes.
