@@ -9,7 +9,7 @@ import ./jobs { JobId }
 import ./morning { Mark, MarkKind }
 import ./night { Cause, Night }
 import ./plan { Plan }
-import ./plan_rules { adds_mark, is_being_read, is_markable, is_sound }
+import ./plan_rules { adds_mark, is_being_read, is_markable, is_scheduled, is_sound }
 import ./preview { Preview }
 import ./record { Record }
 import ./restart_rules { Planned, has_same_progress, restart_changes_only_times, stands_alike }
@@ -68,7 +68,7 @@ pub type App {
 }
   // The plan is never out of date, so it keeps its rules for the decisions as they are now.
   claim @plan == Plan.new(@night, @decisions, @start)
-  claim is_sound(@night, @decisions, @plan.steps) and @plan.readers.are_right(@night, @plan.steps)
+  claim is_sound(@night, @decisions, @plan.steps) and is_scheduled(@night, @start, @plan)
 
   // A changed choice or answer withdraws every answer after it. `mark` has a claim of its own,
   // since using a confirmation isn't a change.

@@ -107,6 +107,14 @@ pub fn order(night: Night, steps: [Step]) -> List<JobId> {
   require steps.size == night.jobs.size
   claim is_in_order(night, steps, result)
 
+  spec turn_of = turns(night, steps)
+  claim every at, id in result {
+    every later in at..result.size {
+      turn_of[id] < turn_of[result[later]]
+        or (turn_of[id] == turn_of[result[later]] and id <= result[later])
+    }
+  }
+
   turn = turns(night, steps)
   var ids = List<JobId>()
   for id, step in steps {
