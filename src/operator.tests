@@ -205,10 +205,13 @@ pub fn Operator.answer(edit self, job: Int, wanted: Answer?) {
     none => @app.withdraw()
   }
 
-  if @is_locked(job) or @answers.get(job) == answer { return }
+  // The same answer again changes nothing. A withdrawal takes the later answers with it, even if
+  // this job has none.
+  if @is_locked(job) or (answer is not none and @answers.get(job) == answer) { return }
+  before = copy @answers
   @forget_answers_from(job)
   if answer is some(given) { @answers[job] = given }
-  @undoable.clear()
+  if @answers != before { @undoable.clear() }
 }
 
 // Makes this choice, and then does what a preview supposes. She reruns the undecided causes,
